@@ -1,0 +1,112 @@
+// The game's whole-number arithmetic: its integer types, its operators and its ways of rounding.
+
+// A number that one of the integer types can hold.
+pub type Value = Int where -2_147_483_648 <= it <= 4_294_967_295
+
+pub table NumberType | low: Value     | high: Value {
+  int8               | -128           | 127
+  uint8              | 0              | 255
+  int16              | -32_768        | 32_767
+  uint16             | 0              | 65_535
+  int32              | -2_147_483_648 | 2_147_483_647
+  uint32             | 0              | 4_294_967_295
+}
+
+// `nearest` takes a half away from zero.
+pub type Rounding = toward_zero | down | up | nearest
+
+pub type Operator = add | subtract | multiply | divide(Rounding) | minimum | maximum
+
+// A symbol comes before any shorter one that it starts with, since the parser tries them in order.
+pub table Comparison | symbol: Str {
+  at_most            | "<="
+  at_least           | ">="
+  less               | "<"
+  greater            | ">"
+  equal              | "=="
+  unequal            | "!="
+}
+
+pub fn NumberType.holds(self, number: i128) -> Bool { @low <= number <= @high }
+
+// Returns what the game is left with when it stores `exact`.
+pub fn NumberType.wrap(self, exact: i128) -> Value {
+  claim @low <= result <= @high
+  claim if @low <= exact <= @high { result == exact }
+  claim (exact - result) % (@high - @low + 1) == 0
+
+  Int((exact - @low).floor_mod(@high - @low + 1)) + @low
+}
+
+// Says whether `quotient` is top / bottom, rounded that way, without doing any division.
+pub spec fn is_quotient(quotient: Int, top: Int, bottom: Int, rounding: Rounding) -> Bool {
+  (n, d) = if bottom < 0 { (-top, -bottom) } else { (top, bottom) }
+  rest = n - quotient * d
+  match rounding {
+    :down => 0 <= rest < d
+    :up => -d < rest <= 0
+    :toward_zero => if n >= 0 { 0 <= rest < d } else { -d < rest <= 0 }
+    :nearest => if n >= 0 { -d <= 2 * rest < d } else { -d < 2 * rest <= d }
+  }
+}
+
+pub fn divide(top: Value, bottom: Value, rounding: Rounding) -> Int {
+  require bottom != 0
+  claim is_quotient(result, top, bottom, rounding)
+
+  is_negative = (top < 0) != (bottom < 0)
+  size = (top.abs() + rounding.bias(bottom.abs(), is_negative)) / bottom.abs()
+  if is_negative { -size } else { size }
+}
+
+// Returns what to add to a dividend's size, so that dropping the remainder rounds this way.
+pub fn Rounding.bias(self, divisor: Int, is_negative: Bool) -> Int {
+  require divisor > 0
+
+  match self {
+    :toward_zero => 0
+    :down => if is_negative { divisor - 1 } else { 0 }
+    :up => if is_negative { 0 } else { divisor - 1 }
+    :nearest => divisor / 2
+  }
+}
+
+// Returns the answer before it's wrapped, or none for a division by zero.
+pub fn Operator.exact(self, left: Value, right: Value) -> i128? {
+  match self {
+    :add => i128(left) + right
+    :subtract => i128(left) - right
+    :multiply => i128(left) * right
+    :divide(rounding) => if right == 0 { none } else { i128(divide(left, right, rounding)) }
+    :minimum => i128(min(left, right))
+    :maximum => i128(max(left, right))
+  }
+}
+
+pub fn Comparison.holds(self, left: Int, right: Int) -> Bool {
+  match self {
+    :at_most => left <= right
+    :at_least => left >= right
+    :less => left < right
+    :greater => left > right
+    :equal => left == right
+    :unequal => left != right
+  }
+}
+
+test "a number wraps as it does on a console" {
+  expect NumberType.int16.wrap(32_768) == -32_768
+  expect NumberType.uint8.wrap(-1) == 255
+  expect NumberType.int8.wrap(200) == -56
+  expect NumberType.uint16.wrap(70_000) == 4464
+  expect NumberType.int32.wrap(2_147_483_648) == -2_147_483_648
+  expect NumberType.uint32.wrap(i128(4_294_967_295) * 4_294_967_295) == 1
+}
+
+test "each way of rounding, on both sides of zero" {
+  expect Rounding.all.map(rounding => divide(7, 2, rounding)) == [3, 3, 4, 4]
+  expect Rounding.all.map(rounding => divide(-7, 2, rounding)) == [-3, -4, -3, -4]
+  expect Rounding.all.map(rounding => divide(7, -3, rounding)) == [-2, -3, -2, -2]
+  expect Rounding.all.map(rounding => divide(-6, -3, rounding)) == [2, 2, 2, 2]
+  expect Operator.divide(:up).exact(1, 0) is none
+}
