@@ -13,6 +13,16 @@ pub type Expression =
   | operation(Operator, Expression, Expression)
   | choice(Comparison, left: Expression, right: Expression, yes: Expression, no: Expression)
 
+pub fn Expression.uses_element(self) -> Bool {
+  match self {
+    :element => true
+    :number(_) | :stat(_) | :step(_) => false
+    :operation(_, left, right) => left.uses_element() or right.uses_element()
+    :choice(_, left, right, yes, no) =>
+      left.uses_element() or right.uses_element() or yes.uses_element() or no.uses_element()
+  }
+}
+
 // What an expression can refer to. `steps` has the names of the steps above it.
 pub data Scope { number_type: NumberType, steps: List<Text> = [] }
 

@@ -1,0 +1,211 @@
+// A designer's file: the steps of the formula, the ranges to try, the elements and the enemies.
+import scan
+import ./expression { Expression, Scope, Stat, expect_word, read_number, read_word }
+import ./numbers { NumberType, Value }
+
+pub data Range { low: Value, high: Value } where low <= high
+pub data Step { name: Text, line: Int, expression: Expression }
+pub data Element { name: Text, bonus: Value }
+pub type HitPoints = Value where it > 0
+pub data Enemy { name: Text, hit_points: HitPoints, defense: Value, element: Size }
+
+// The last step is the damage.
+pub data Formula {
+  number_type: NumberType,
+  steps: List<Step>,
+  attack: Range,
+  defense: Range,
+  level: Range,
+  elements: List<Element>,
+  enemies: List<Enemy>,
+}
+
+// `element` is a position in the formula's elements, or 0 if it has none.
+pub data Combination { attack: Value, defense: Value, level: Value, element: Size }
+
+// `line` is none for something that the whole file lacks.
+pub data Mistake { line: Int?, message: Text }
+
+pub fn Range.size(self) -> Int { @high - @low + 1 }
+
+pub fn Formula.range(self, stat: Stat) -> Range {
+  match stat {
+    :attack => @attack
+    :defense => @defense
+    :level => @level
+  }
+}
+
+// A formula with no elements is still tried once.
+pub fn Formula.element_count(self) -> Int { max(@elements.size, 1) }
+
+pub fn Formula.combination_count(self) -> Int {
+  @attack.size() * @defense.size() * @level.size() * @element_count()
+}
+
+pub fn Combination.get(self, stat: Stat) -> Value {
+  match stat {
+    :attack => @attack
+    :defense => @defense
+    :level => @level
+  }
+}
+
+pub fn Combination.with_stat(self, stat: Stat, value: Value) -> Combination {
+  match stat {
+    :attack => Combination { ..self, attack: value }
+    :defense => Combination { ..self, defense: value }
+    :level => Combination { ..self, level: value }
+  }
+}
+
+pub fn parse(text: Str) -> Formula {
+  var draft: Draft? = none
+  for index, line in text.trim_prefix("\u{feff}").lines() {
+    var input = scan.new(line, scan.Comments { line: "#" })
+    if input.skip_to_token() is none { continue }
+
+    {
+      if edit draft is some(started) {
+        started.read_line(edit input, index + 1)
+      } else {
+        draft = Draft { scope: Scope { number_type: read_number_type(edit input) } }
+      }
+
+      if input.skip_to_token() is not none { fail input.error("didn't expect `{input.rest}`") }
+    } catch e {
+      fail Mistake { line: index + 1, message: e.message }
+    }
+  }
+
+  (draft else fail lack("the file has no formula in it")).finish()
+}
+
+fn lack(message: Str) -> Mistake { Mistake { line: none, message } }
+
+// There's no default, since every overflow depends on this.
+fn read_number_type(edit input: scan.Scanner) -> NumberType {
+  if read_word(edit input) == "numbers"
+      and NumberType.from_name(read_word(edit input)) is some(it) {
+    return it
+  }
+
+  names = NumberType.all.map(each => each.name).join(", ")
+  fail input.error("begin with `numbers` and the game's integer type: {names}")
+}
+
+// What has been read so far.
+type Draft {
+  scope: Scope,
+  steps: List<Step> = [],
+  ranges: Map<Stat, Range> = Map(),
+  elements: List<Element> = [],
+  enemies: List<Enemy> = [],
+}
+
+fn Draft.read_line(edit self, edit input: scan.Scanner, line: Int) {
+  word = read_word(edit input)
+  if input.eat_token("=") { return @read_step(edit input, word, line) }
+
+  match word {
+    "range" => @read_range(edit input)
+    "element" => @read_element(edit input)
+    "enemy" => @read_enemy(edit input)
+    else => fail input.error("expected `NAME = ...`, `range`, `element` or `enemy`")
+  }
+}
+
+fn Draft.read_step(edit self, edit input: scan.Scanner, name: Str, line: Int) {
+  if name.is_empty() or name[0].is_digit() {
+    fail input.error("a step's name starts with a letter")
+  }
+
+  if expression.is_reserved(name) { fail input.error("`{name}` can't be the name of a step") }
+  if @scope.steps.has(name) { fail input.error("there's already a step called `{name}`") }
+
+  @steps.push(Step { name, line, expression: expression.parse(edit input, @scope) })
+  @scope.steps.push(name)
+}
+
+fn Draft.read_range(edit self, edit input: scan.Scanner) {
+  stat =
+    Stat.from_name(read_word(edit input)) else fail input.error("expected attack, defense or level")
+  if @ranges.has(stat) { fail input.error("{stat.name} already has a range") }
+
+  low = read_number(edit input, @scope.number_type)
+  input.expect_token("..")
+  high = read_number(edit input, @scope.number_type)
+  if low > high { fail input.error("a range goes from low to high") }
+  @ranges[stat] = Range { low, high }
+}
+
+fn Draft.read_element(edit self, edit input: scan.Scanner) {
+  // An enemy above this line would have had no element to name.
+  if @elements.is_empty() and not @enemies.is_empty() {
+    fail input.error("list the elements before the enemies")
+  }
+
+  name = read_word(edit input)
+  if name.is_empty() or name[0].is_digit() { fail input.error("expected the element's name") }
+  if @elements.any(element => element.name == name) {
+    fail input.error("there's already an element called `{name}`")
+  }
+
+  @elements.push(Element { name, bonus: read_number(edit input, @scope.number_type) })
+}
+
+fn Draft.read_enemy(edit self, edit input: scan.Scanner) {
+  if not input.eat_token("\"") { fail input.error("expected the enemy's name, in quotes") }
+  name = input.eat_until('"')
+  if not input.eat("\"") { fail input.error("the enemy's name has no closing quote") }
+  if name.is_blank() or name.chars.any(char => char.is_unsafe_to_print()) {
+    fail input.error("an enemy's name can't be blank or have control characters")
+  }
+
+  // Hit points aren't part of the formula, so a boss may have more than its type holds.
+  expect_word(edit input, "hp")
+  hit_points = HitPoints.of(read_number(edit input, :uint32))
+    else fail input.error("an enemy needs at least 1 hp")
+  expect_word(edit input, "defense")
+  defense = read_number(edit input, @scope.number_type)
+
+  var element: Size = 0
+  if not @elements.is_empty() or input.skip_to_token() is not none {
+    expect_word(edit input, "element")
+    wanted = read_word(edit input)
+    element = @elements.find_where(each => each.name == wanted)
+      else fail input.error("no element called `{wanted}` is listed above")
+  }
+
+  @enemies.push(Enemy { name, hit_points, defense, element })
+}
+
+fn Draft.range(self, stat: Stat) -> Range {
+  @ranges.get(stat) else fail lack("{stat.name} needs a range, as in `range {stat.name} 1..99`")
+}
+
+fn Draft.finish(self) -> Formula {
+  if @steps.last()?.name != "damage" { fail lack("the last step has to be called `damage`") }
+  if @elements.is_empty()
+      and @steps.first_where(step => step.expression.uses_element()) is some(step) {
+    fail Mistake { line: step.line, message: "`element` needs a line such as `element weak 150`" }
+  }
+
+  formula = Formula {
+    number_type: @scope.number_type,
+    steps: @steps,
+    attack: @range(:attack),
+    defense: @range(:defense),
+    level: @range(:level),
+    elements: @elements,
+    enemies: @enemies,
+  }
+
+  var count = formula.element_count()
+  for stat in Stat.all {
+    count = count.checked_mul(formula.range(stat).size())
+      else fail lack("the ranges have too many combinations to count")
+  }
+
+  formula
+}

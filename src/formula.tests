@@ -1,0 +1,79 @@
+const sample = """
+  # A comment, and then a blank line.
+
+  numbers int16
+  base = attack - defense  # A comment after a step.
+  damage = base * element
+  range attack 1..10
+  range defense -2..2
+  range level 7..7
+  element neutral 1
+  element 弱点 2
+  enemy "スライム #2" hp 70000 defense 3 element 弱点
+  """
+
+test "a whole file" {
+  formula = parse(sample)
+  expect formula.steps.map(step => (step.name[..], step.line)) == [("base", 4), ("damage", 5)]
+  expect formula.defense == Range { low: -2, high: 2 }
+  expect formula.elements[1] == Element { name: "弱点", bonus: 2 }
+  expect formula.enemies
+    == [Enemy { name: "スライム #2", hit_points: 70_000, defense: 3, element: 1 }]
+  expect formula.combination_count() == 100
+}
+
+test "a file from Windows reads the same" {
+  expect parse("\u{feff}" + sample.replace("\n", "\r\n")) == parse(sample)
+}
+
+// Returns the complaint about the sample, once `from` is changed to `to`.
+fn mistake(from: Str, to: Str) -> Text {
+  _ = parse(sample.replace(from, to)) catch e { return "{e.line else 0}: {e.message}" }
+  "accepted"
+}
+
+test "a mistake in a step names its line" {
+  expect mistake("- defense", "- base") == "4: `base` isn't a stat or an earlier step"
+  expect mistake("base * element", "base element") == "5: didn't expect `element`"
+  expect mistake("damage =", "base =") == "5: there's already a step called `base`"
+  expect mistake("base =", "level =") == "4: `level` can't be the name of a step"
+  expect mistake("base =", "2x =") == "4: a step's name starts with a letter"
+  expect mistake("base =", "base") == "4: expected `NAME = ...`, `range`, `element` or `enemy`"
+}
+
+test "a mistake in a range, an element or an enemy names its line" {
+  expect mistake("1..10", "10..1") == "6: a range goes from low to high"
+  expect mistake("1..10", "1..40000") == "6: 40000 doesn't fit in int16"
+  expect mistake("range level", "range attack") == "8: attack already has a range"
+  expect mistake("range level", "range luck") == "8: expected attack, defense or level"
+  expect mistake("neutral", "弱点") == "10: there's already an element called `弱点`"
+  expect mistake("70000", "0") == "11: an enemy needs at least 1 hp"
+  expect mistake("3 element 弱点", "3") == "11: expected `element`"
+  expect mistake("3 element 弱点", "3 element ice") == "11: no element called `ice` is listed above"
+  expect mistake("#2", "\u{1b}") == "11: an enemy's name can't be blank or have control characters"
+  expect mistake("range level 7..7", `enemy "Bat" hp 1 defense 1`)
+    == "9: list the elements before the enemies"
+}
+
+test "a file that lacks something is refused" {
+  expect mistake(sample, "") == "0: the file has no formula in it"
+  expect mistake("numbers int16", "").starts_with("4: begin with `numbers`")
+  expect mistake("damage =", "total =") == "0: the last step has to be called `damage`"
+  expect mistake("range level", "#") == "0: level needs a range, as in `range level 1..99`"
+  expect mistake("\ne", "\n#") == "5: `element` needs a line such as `element weak 150`"
+}
+
+test "more combinations than a count can hold are refused" {
+  ranges = Stat.all.map(stat => "range {stat.name} 0..4294967295\n").join("")
+  expect parse("numbers uint32\n{ranges}damage = 1") fails Mistake {
+    message: "the ranges have too many combinations to count",
+    ..,
+  }
+}
+
+test "a damaged file is read or refused, and never panics" (position: u16, new_byte: u8?) {
+  var bytes = copy sample.bytes
+  index = Int(position) % bytes.size
+  if new_byte is some(byte) { bytes[index] = byte } else { bytes.truncate(index) }
+  _ = parse(bytes.utf8_lossy()) catch e { expect not e.message.is_empty() }
+}
