@@ -1,0 +1,99 @@
+// Works out how large an operation's answer can get. The SIMD version leaves out the overflow
+// check wherever these bounds fit the game's type, so a slip here would hide an overflow.
+import ./formula { Range }
+import ./numbers { Operator, Value }
+
+pub data Bounds { low: i128, high: i128 }
+
+pub fn of(operator: Operator, left: Range, right: Range) -> Bounds {
+  match operator {
+    :add => Bounds { low: left.low + right.low, high: left.high + right.high }
+    :subtract => Bounds { low: left.low - right.high, high: left.high - right.low }
+    :multiply => product(left, right)
+    :divide(_) => quotient(left, right)
+    :minimum => Bounds { low: min(left.low, right.low), high: min(left.high, right.high) }
+    :maximum => Bounds { low: max(left.low, right.low), high: max(left.high, right.high) }
+  }
+}
+
+fn product(left: Range, right: Range) -> Bounds {
+  (a, b) = (i128(left.low) * right.low, i128(left.low) * right.high)
+  (c, d) = (i128(left.high) * right.low, i128(left.high) * right.high)
+  Bounds { low: min(min(a, b), min(c, d)), high: max(max(a, b), max(c, d)) }
+}
+
+// These hold for every way of rounding.
+fn quotient(top: Range, bottom: Range) -> Bounds {
+  if bottom.low < 0 {
+    size = max(top.low.abs(), top.high.abs())
+    return Bounds { low: -size, high: size }
+  }
+
+  smallest = max(bottom.low, 1)
+  Bounds { low: min(top.low, 0).floor_div(smallest), high: max(top.high, 0).ceil_div(smallest) }
+}
+
+pub proof fn no_answer_escapes(operator: Operator, left: Range, right: Range, a: Value, b: Value) {
+  require left.low <= a <= left.high, right.low <= b <= right.high
+
+  claim if operator.exact(a, b) is some(answer) {
+    of(operator, left, right).low <= answer <= of(operator, left, right).high
+  }
+
+  match operator {
+    :multiply => product_is_inside(left, right, a, b)
+    :divide(rounding) => if b != 0 {
+      quotient_is_inside(left, right, a, b, numbers.divide(a, b, rounding), rounding)
+    }
+    else => {}
+  }
+}
+
+proof fn product_is_inside(left: Range, right: Range, a: Value, b: Value) {
+  require left.low <= a <= left.high, right.low <= b <= right.high
+
+  claim product(left, right).low <= a * b <= product(left, right).high
+
+  is_between(left.low, a, left.high, b)
+  is_between(right.low, b, right.high, left.low)
+  is_between(right.low, b, right.high, left.high)
+}
+
+proof fn is_between(low: Int, x: Int, high: Int, factor: Int) {
+  require low <= x <= high
+
+  claim min(low * factor, high * factor) <= x * factor <= max(low * factor, high * factor)
+}
+
+proof fn quotient_is_inside(
+  top: Range,
+  bottom: Range,
+  a: Value,
+  b: Value,
+  answer: Int,
+  rounding: numbers.Rounding,
+) {
+  require top.low <= a <= top.high, bottom.low <= b <= bottom.high, b != 0
+  require numbers.is_quotient(answer, a, b, rounding)
+
+  claim quotient(top, bottom).low <= answer <= quotient(top, bottom).high
+
+  prove -b.abs() < a - answer * b < b.abs()
+
+  if bottom.low < 0 {
+    prove -a.abs() <= answer <= a.abs()
+  } else {
+    smallest = max(bottom.low, 1)
+    prove if answer > 0 { (answer - 1) * smallest < a }
+    prove if answer < 0 { (answer + 1) * smallest > a }
+  }
+}
+
+test "bounds are tight enough to be of use" {
+  (stat, signed) = (Range { low: 1, high: 999 }, Range { low: -5, high: 3 })
+  expect of(:subtract, stat, stat) == Bounds { low: -998, high: 998 }
+  expect of(:multiply, stat, signed) == Bounds { low: -4995, high: 2997 }
+  expect of(:divide(:up), stat, Range { low: 100, high: 200 }) == Bounds { low: 0, high: 10 }
+  expect of(:divide(:down), stat, signed) == Bounds { low: -999, high: 999 }
+  expect of(:minimum, stat, signed) == Bounds { low: -5, high: 3 }
+}
