@@ -1,0 +1,97 @@
+// The numbers of a type around which arithmetic tends to go wrong.
+fn edges(number_type: NumberType) -> List<Value> {
+  var found = List<Value>()
+  for size in [0, 3, 7, 100, 128, 256, 32_768, 46_341, 65_536, max_small, 1 << 31, 1 << 32] {
+    for near in size - 2..=size + 1 {
+      for number in [near, -near] {
+        if number_type.holds(number) { found.push_unique(number) }
+      }
+    }
+  }
+
+  found
+}
+
+// Returns the quotients from each way of dividing that may be used for these numbers.
+fn quotients(top: Value, bottom: Value, rounding: Rounding, number_type: NumberType) -> List<i32> {
+  (a, b, key) = ([to_lane(top)], [to_lane(bottom)], order_key(number_type))
+  var out = [i32(0)], found = List<i32>()
+  divide_large(edit out, a, b, rounding, key)
+  found.push(out[0])
+  if top.abs() <= max_small and bottom.abs() <= max_small {
+    divide_small(edit out, a, b, rounding)
+    found.push(out[0])
+  }
+
+  if bottom >= 2 and Divisor(bottom, rounding).can_divide(top) {
+    divide_by(edit out, a, Divisor(bottom, rounding), key)
+    found.push(out[0])
+  }
+
+  found
+}
+
+fn expect_exact_division(top: Value, bottom: Value, number_type: NumberType) {
+  for rounding in Rounding.all {
+    for lane in quotients(top, bottom, rounding, number_type) {
+      if bottom != 0 {
+        expect lane == i32.wrap(numbers.divide(top, bottom, rounding))
+      }
+    }
+  }
+}
+
+test "every way of dividing is exact at the edges" {
+  number_type = each(NumberType.int32, NumberType.uint32)
+  for top in edges(number_type) {
+    for bottom in edges(number_type) { expect_exact_division(top, bottom, number_type) }
+  }
+}
+
+test "every way of dividing is exact beside a whole number or a half" (seed: u32, bits: u8) {
+  limit = each(max_small, (1 << 31) - 1, (1 << 32) - 1)
+  bottom = 1 + ((Int(seed *% 2_654_435_761) % limit) >> Int(bits % 32))
+  for halves in [1, limit / bottom, 2 * limit / bottom - 1, 2 * limit / bottom] {
+    for top in halves * bottom / 2 - 1..=min(halves * bottom / 2 + 1, limit) {
+      if top >= 0 { expect_exact_division(top, bottom, :uint32) }
+      if limit < 1 << 31 { expect_exact_division(-top, bottom, :int32) }
+    }
+  }
+}
+
+test "an overflow is blamed exactly when the answer doesn't fit" {
+  number_type = each(NumberType.all)
+  operator = each(Operator.add, Operator.subtract, Operator.multiply, Operator.divide(:up))
+  values = edges(number_type)
+  right = values.map(value => to_lane(value))
+  for value in values {
+    var blame = List.filled(values.size, no_blame)
+    (active, left) = (List.filled(values.size, i32(-1)), List.filled(values.size, to_lane(value)))
+    blame_overflow(edit blame, 5, active, operator, left, right, number_type)
+    for k, other in values {
+      if operator.exact(value, other) is some(exact) {
+        expect blame[k] == if number_type.holds(exact) { no_blame } else { 5 }
+      }
+    }
+  }
+}
+
+test "the earliest check keeps the blame, and an inactive lane gets none" {
+  var blame = [no_blame, 2, 9, no_blame, no_blame]
+  blame_zero(edit blame, 5, [-1, -1, -1, 0, -1], [0, 0, 0, 0, 1])
+  expect blame == [5, 2, 5, no_blame, no_blame]
+}
+
+test "lanes wrap and compare as their numbers do" {
+  number_type = each(NumberType.all)
+  var out = [i32(0)]
+  for value in edges(:int32) {
+    wrap(edit out, [to_lane(value)], number_type)
+    expect from_lane(out[0], number_type) == number_type.wrap(value)
+  }
+
+  for value in edges(number_type) {
+    combine(edit out, :less, [to_lane(value)], [100], order_key(number_type))
+    expect (out[0] == -1) == (value < 100)
+  }
+}
