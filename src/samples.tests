@@ -1,5 +1,7 @@
 // Formulas for the tests of several modules.
-import ./formula { Formula }
+import sim
+import ./formula { Combination, Formula }
+import ./numbers { Comparison, NumberType }
 
 // Puts the steps under a `numbers` line. Ranges are 1..1 unless `lines` gives them.
 pub fn formula_of(number_type: Str, lines: [Str]) -> Formula {
@@ -9,4 +11,75 @@ pub fn formula_of(number_type: Str, lines: [Str]) -> Formula {
   }
 
   formula.parse(text) catch e { panic("{e.message}") }
+}
+
+// Every combination in range, by attack, then defense, then level, then element.
+pub fn combinations(formula: Formula) -> List<Combination> {
+  var all = List<Combination>()
+  for attack in formula.attack.low..=formula.attack.high {
+    for defense in formula.defense.low..=formula.defense.high {
+      for level in formula.level.low..=formula.level.high {
+        for element in 0..formula.element_count() {
+          all.push(Combination { attack, defense, level, element })
+        }
+      }
+    }
+  }
+
+  all
+}
+
+// Makes up a file with short ranges. Its numbers lean toward the ends of their type.
+pub fn any_file() -> Text {
+  number_type = sim.one_of(NumberType.all)
+  var text = "numbers {number_type.name}\n", names: List<Text> = ["attack", "attack", "defense", "level"]
+  for stat, most in Map.of_pairs([("attack", 12), ("defense", 5), ("level", 4)]) {
+    span = Sim.below(most)
+    low = min(any_number(number_type), number_type.high - span)
+    text.add("range {stat} {low}..{low + span}\n")
+  }
+
+  for index in 0..Sim.below(3) {
+    text.add("element e{index} {any_number(number_type)}\n")
+    names.push("element")
+  }
+
+  for index in 0..Sim.below(3) {
+    text.add("s{index} = {any_expression(number_type, names, 2)}\n")
+    names.push("s{index}")
+    names.push("s{index}")
+  }
+
+  text + "damage = {any_expression(number_type, names, 3)}\n"
+}
+
+fn any_number(number_type: NumberType) -> Int {
+  number = match Sim.below(10) {
+    0 => number_type.low + Sim.below(2)
+    1 => number_type.high - Sim.below(2)
+    2 => number_type.high / (2 + Sim.below(4))
+    3 => number_type.high.isqrt() - Sim.below(4)
+    4 => -Sim.below(5)
+    else => Sim.below(8)
+  }
+
+  max(number, number_type.low)
+}
+
+fn any_expression(number_type: NumberType, names: [Text], depth: Int) -> Text {
+  if depth == 0 or Sim.below(6) == 0 {
+    return if Sim.below(3) == 0 { "{any_number(number_type)}" } else { sim.one_of(names) }
+  }
+
+  a = any_expression(number_type, names, depth - 1)
+  b = any_expression(number_type, names, depth - 1)
+  match Sim.below(8) {
+    0 => "{sim.one_of(["min", "max"])}({a}, {b})"
+    1 | 2 => "{sim.one_of(["", "round", "round_up", "round_down"])}({a} / {b})"
+    3 => {
+      (left, right) = (any_expression(number_type, names, 1), any_expression(number_type, names, 0))
+      "(if {left} {sim.one_of(Comparison.all).symbol} {right} then {a} else {b})"
+    }
+    else => "({a} {sim.one_of(["+", "-", "*"])} {b})"
+  }
 }
