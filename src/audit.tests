@@ -30,7 +30,47 @@ fn model_faults(formula: Formula) -> Faults {
   faults
 }
 
-fn model(formula: Formula) -> Audit { Audit { faults: model_faults(formula) } }
+// The combinations that differ from `at` only in having less of the stat, nearest first.
+fn below(formula: Formula, stat: Stat, at: Combination) -> List<Combination> {
+  List.filled_by(
+    at.get(stat) - formula.range(stat).low,
+    i => at.with_stat(stat, at.get(stat) - 1 - i),
+  )
+}
+
+// Every combination, from the lowest value of the stat to the highest.
+fn in_order(formula: Formula, stat: Stat) -> List<Combination> {
+  combinations(formula).sorted_by(at => at.get(stat))
+}
+
+fn model_backward(formula: Formula, stat: Stat) -> Backward {
+  var found = Backward {}
+  for at in in_order(formula, stat) {
+    here = plain.work(formula, at)
+    damage = here.damage() else continue
+    var losses = List<(Int, Bool)>()
+    for lower in below(formula, stat, at) {
+      there = plain.work(formula, lower)
+      before = there.damage() else continue
+      loss = if stat is :defense { damage - before } else { before - damage }
+      losses.push((loss, here.overflows.size + there.overflows.size > 0))
+    }
+
+    if losses.any(((loss, _)) => loss > 0) { found.behind += 1 }
+    if losses.first() is some((loss, overflowed)) and loss > 0 {
+      edit tally = if overflowed { found.by_overflow } else { found.by_formula }
+      note(edit tally, loss, at)
+    }
+  }
+
+  found
+}
+
+fn model(formula: Formula) -> Audit {
+  stats = Stat.all.filter(stat => formula.range(stat).low < formula.range(stat).high)
+  trends = stats.map(stat => Trend { stat, backward: model_backward(formula, stat) })
+  Audit { faults: model_faults(formula), trends }
+}
 
 test "the audit matches the model, however the lanes are cut" (width: u8) {
   text = any_file()
@@ -57,4 +97,36 @@ test "one overflow at the very end of the ranges is found" {
   at = Combination { attack: 32, defense: 32, level: 32, element: 0 }
   expect run(formula_of("int16", lines)).faults.overflows
     == [Tally { count: 1, largest: Example { size: 1, at } }]
+}
+
+fn backward_of(number_type: Str, lines: [Str]) -> Backward {
+  run(formula_of(number_type, lines)).trends[0].backward
+}
+
+test "a fall is counted once, and so is each attack until the damage recovers" {
+  found = backward_of("int16", [
+    "range attack 1..20",
+    "range level 1..300",
+    "damage = level + (if attack < 10 then attack else attack - 4)",
+  ])
+
+  at = Combination { attack: 10, defense: 1, level: 1, element: 0 }
+  expect found
+    == Backward { by_formula: Tally { count: 300, largest: Example { size: 3, at } }, behind: 900 }
+}
+
+test "a division by zero doesn't hide a fall across it" {
+  found = backward_of("int16", ["range attack -1..1", "damage = -6 / attack"])
+  expect found.by_formula.count == 1 and found.by_formula.largest?.size == 12
+}
+
+test "the largest possible fall is measured" {
+  signed = backward_of("int32", ["range attack 0..1", "damage = 2147483647 + attack"])
+  unsigned = backward_of("uint32", ["range attack 0..1", "damage = 4294967295 + attack"])
+  expect signed.by_overflow.largest?.size == 4_294_967_295 and unsigned == signed
+}
+
+test "for defense, it's more damage that's backward" {
+  expect backward_of("int16", ["range defense 1..9", "damage = 50 - defense"]).count() == 0
+  expect backward_of("int16", ["range defense 1..9", "damage = 50 + defense"]).count() == 8
 }

@@ -1,4 +1,5 @@
 // Counts findings of one kind, and keeps the largest as an example.
+import cpu/simd512
 import ./expression { Stat }
 import ./formula { Combination }
 import ./numbers { Value }
@@ -19,6 +20,23 @@ pub inline fn Tally.add(edit self, row: Row, count: Int, size: Int, is_largest: 
   var lane = 0
   while not is_largest(lane) { lane += 1 }
   @offer(Example { size, at: row.lanes[lane].with_stat(row.swept, row.value) }, row.swept)
+}
+
+// Adds a finding for each lane whose size isn't 0.
+pub fn Tally.add_sizes(edit self, row: Row, sizes: [u32]) {
+  (count, largest) = count_and_largest(sizes)
+  @add(row, count, largest, k => sizes[k] == largest)
+}
+
+simd fn count_and_largest(sizes: [u32]) -> (u32, u32) {
+  simd512.enable()
+  var count: u32 = 0, largest: u32 = 0
+  for size in sizes {
+    count +%= min(size, 1)
+    largest = max(largest, size)
+  }
+
+  (count, largest)
 }
 
 pub fn Tally.join(edit self, other: Tally, swept: Stat) {
