@@ -10,10 +10,11 @@ import ./faults { Faults }
 import ./formula { Combination, Formula }
 import ./machine { Machine, Plan }
 import ./program
+import ./stretches { Stretches }
 import ./tally { Row }
 
 // What one step up in a stat does.
-pub data Trend { stat: Stat, backward: Backward = Backward {} }
+pub data Trend { stat: Stat, backward: Backward = Backward {}, stretches: Stretches = Stretches {} }
 
 // A stat whose range is a single value has no trend.
 pub data Audit { faults: Faults, trends: List<Trend> }
@@ -60,17 +61,20 @@ fn Findings.add_block(edit self, formula: Formula, plan: Plan, lanes: [Combinati
   (swept, range) = (plan.swept, formula.range(plan.swept))
   var machine = Machine(plan, formula, lanes)
   var falls = backward.Tracker(lanes.size, swept, formula.number_type)
+  var flats = stretches.Tracker(lanes.size, range)
   for value in range.low..=range.high {
     machine.run(value)
     row = Row { lanes, swept, value }
     if swept is :attack { @faults.add_row(row, plan.program, machine) }
     falls.add_row(edit @trend.backward, row, machine)
+    flats.add_row(edit @trend.stretches, row, machine)
   }
 }
 
 fn Findings.join(edit self, other: Findings) {
   @faults.join(other.faults)
   @trend.backward.join(other.trend.backward, @trend.stat)
+  @trend.stretches.join(other.trend.stretches, @trend.stat)
 }
 
 // Lanes are numbered like the digits of a number: attack, defense, level and then element, leaving

@@ -66,9 +66,36 @@ fn model_backward(formula: Formula, stat: Stat) -> Backward {
   found
 }
 
+fn model_stretches(formula: Formula, stat: Stat) -> Stretches {
+  range = formula.range(stat)
+  var found = Stretches {}
+  for at in in_order(formula, stat) {
+    (value, damage) = (at.get(stat), plain.work(formula, at).damage())
+    earlier = below(formula, stat, at).map(lower => plain.work(formula, lower).damage())
+    length = earlier.find_where(other => other != damage) else earlier.size
+    if value > range.low and length == 0 { found.changes.add(value - range.low) }
+    if damage is none or length == 0 { continue }
+
+    found.useless_steps += 1
+    if value == range.high {
+      note(edit found.at_top, length, at)
+    } else if plain.work(formula, at.with_stat(stat, value + 1)).damage() != damage {
+      edit tally = if value - length == range.low { found.at_bottom } else { found.in_middle }
+      note(edit tally, length, at)
+    }
+  }
+
+  found
+}
+
 fn model(formula: Formula) -> Audit {
   stats = Stat.all.filter(stat => formula.range(stat).low < formula.range(stat).high)
-  trends = stats.map(stat => Trend { stat, backward: model_backward(formula, stat) })
+  trends = stats.map(stat => Trend {
+    stat,
+    backward: model_backward(formula, stat),
+    stretches: model_stretches(formula, stat),
+  })
+
   Audit { faults: model_faults(formula), trends }
 }
 
@@ -129,4 +156,23 @@ test "the largest possible fall is measured" {
 test "for defense, it's more damage that's backward" {
   expect backward_of("int16", ["range defense 1..9", "damage = 50 - defense"]).count() == 0
   expect backward_of("int16", ["range defense 1..9", "damage = 50 + defense"]).count() == 8
+}
+
+test "a floor, a plateau and a cap are told apart" {
+  capped = formula_of("int16", [
+    "range attack 1..40",
+    "range level 1..3",
+    "power = if attack < 20 then min(attack, 15) else attack",
+    "damage = min(max(power, 4 + level), 36 - level)",
+  ])
+
+  found = run(capped).trends[0].stretches
+  tallies = [found.at_bottom, found.in_middle, found.at_top]
+  expect tallies.map(tally => tally.count) == [3, 3, 3]
+  expect tallies.map(tally => tally.largest?.size) == [6, 4, 7]
+  expect tallies.map(tally => tally.largest?.at.attack) == [7, 19, 40]
+
+  var dead = List<(Int, Int)>()
+  found.each_dead(capped.attack, range => dead.push((range.low, range.high)))
+  expect dead == [(1, 5), (15, 19), (35, 40)]
 }
