@@ -58,7 +58,9 @@ pub fn Tracker.add_row(edit self, edit found: Backward, row: Row, machine: Machi
 // Fills in the losses, and returns how many lanes are behind their best.
 simd fn Tracker.compare(edit self, damage: [i32], overflow: [i32], zero: [i32]) -> u32 {
   require overflow.size == damage.size, zero.size == damage.size
-  require @previous.size == damage.size, @best.size == damage.size, @had_overflow.size == damage.size
+  require @previous.size == damage.size,
+    @best.size == damage.size,
+    @had_overflow.size == damage.size
   require @formula_losses.size == damage.size, @overflow_losses.size == damage.size
 
   simd512.enable()

@@ -28,7 +28,10 @@ pub fn Faults.add_row(edit self, row: Row, program: Program, machine: Machine) {
   (number_type, key) = (program.number_type, rows.order_key(program.number_type))
   (low, high) = extremes(machine.damage(), zero, key)
   if low <= high {
-    @widen(Range { low: rows.from_lane(low ^ key, number_type), high: rows.from_lane(high ^ key, number_type) })
+    @widen(Range {
+      low: rows.from_lane(low ^ key, number_type),
+      high: rows.from_lane(high ^ key, number_type),
+    })
   }
 }
 
@@ -44,14 +47,19 @@ fn Faults.widen(edit self, range: Range) {
 }
 
 // The game never reaches a check that comes after a division by zero.
-inline fn is_blamed(check: i32, blame: i32, zero: i32) -> Bool { (blame == check) & (check <= zero) }
+inline fn is_blamed(check: i32, blame: i32, zero: i32) -> Bool {
+  (blame == check) & (check <= zero)
+}
 
 simd fn count_blamed(check: i32, blame: [i32], zero: [i32]) -> u32 {
   require blame.size == zero.size
 
   simd512.enable()
   var count: u32 = 0
-  for k in 0..blame.size { count +%= if is_blamed(check, blame[k], zero[k]) { 1 } else { 0 } }
+  for k in 0..blame.size {
+    count +%= if is_blamed(check, blame[k], zero[k]) { 1 } else { 0 }
+  }
+
   count
 }
 

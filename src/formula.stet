@@ -26,6 +26,10 @@ pub data Combination { attack: Value, defense: Value, level: Value, element: Siz
 // `line` is none for something that the whole file lacks.
 pub data Mistake { line: Int?, message: Text }
 
+pub Range is Shown {
+  fn text(self) -> Text { "{@low}..{@high}" }
+}
+
 pub fn Range.size(self) -> Int { @high - @low + 1 }
 
 pub fn Formula.range(self, stat: Stat) -> Range {

@@ -2,11 +2,14 @@
 import cli
 import io
 import system
+import ./audit
 import ./formula { Combination, Formula, Mistake }
+import ./report
 import ./worksheet
 
 // Checks a role-playing game's damage formula.
 type Command =
+  | audit(file: cli.File)       // try every combination, and exit with 1 if any goes wrong
   | work(file: cli.File, Work)  // show each step for one combination
 
 data Work { attack: Int, defense: Int, level: Int, element: Text? }
@@ -46,6 +49,14 @@ fn Work.combination(self, formula: Formula) -> Combination {
 
 fn run(command: Command) -> u8 {
   match command {
+    :audit(file) => {
+      formula = read_formula(file.path())
+      found = audit.run(formula)
+      problems = report.problems(found)
+      Console.print(report.findings(formula, found))
+      Console.print(report.verdict(problems))
+      if problems.is_empty() { 0 } else { 1 }
+    }
     :work(file, work) => {
       formula = read_formula(file.path())
       for line in worksheet.lines(formula, work.combination(formula)) { Console.print(line) }

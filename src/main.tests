@@ -47,3 +47,72 @@ test "bad input is refused with exit code 2" with scenarios {
       == refused("line 3: `bass` isn't a stat or an earlier step")
   })
 }
+
+test "an audit that finds problems shows them, and exits with 1" with scenarios {
+  with_tool(() => {
+    write_file(
+      "small",
+      """
+        numbers uint8
+        power = if attack < 5 then attack * 10 else attack * 7
+        damage = max(power, 20) * 4
+        range attack 1..10
+        range defense 0..0
+        range level 1..1
+        """,
+    )
+
+    result = run_command("audit small")
+    expect result.exit_code == 1
+    expect result.stdout == """
+      Tried 10 combinations in uint8: attack 1..10, defense 0..0, level 1..1.
+      Damage runs from 24 to 252.
+
+      OVERFLOWS
+        Step `damage` (line 3) is the first to overflow in 1 combination.
+          First at attack 10, defense 0, level 1:
+            power   if 10 < 5 then 10 * 10 else 10 * 7 = 70
+            damage  max(70, 20) * 4 = 24
+                    ^ overflow: 70 * 4 is 280, which wraps to 24
+
+      BACKWARD RESULTS
+        One more attack gives less damage in 2 cases.
+          2 combinations give less damage than some lower attack does.
+          1 case with no overflow. In the worst, damage goes from 160 to 140:
+            attack 4, defense 0, level 1
+              power   if 4 < 5 then 4 * 10 else 4 * 7 = 40
+              damage  max(40, 20) * 4 = 160
+            attack 5, defense 0, level 1
+              power   if 5 < 5 then 5 * 10 else 5 * 7 = 35
+              damage  max(35, 20) * 4 = 140
+          1 case with an overflow. In the worst, damage goes from 252 to 24:
+            attack 9, defense 0, level 1
+              power   if 9 < 5 then 9 * 10 else 9 * 7 = 63
+              damage  max(63, 20) * 4 = 252
+            attack 10, defense 0, level 1
+              power   if 10 < 5 then 10 * 10 else 10 * 7 = 70
+              damage  max(70, 20) * 4 = 24
+                      ^ overflow: 70 * 4 is 280, which wraps to 24
+
+      USELESS UPGRADES
+        One more attack does nothing in 1 of 9 cases.
+          Whatever the other stats are, nothing changes along attack 1..2.
+          1 stretch at the bottom of the range. The longest stays at 80 damage:
+            attack 1..2, defense 0, level 1
+
+      FAILED: 1 overflow, 2 backward results.
+
+      """
+  })
+}
+
+test "an audit that finds only useless upgrades passes" with scenarios {
+  with_tool(() => {
+    write_file("wide", sword.replace("int16", "int32"))
+    result = run_command("audit wide")
+    expect result.exit_code == 0
+    expect result.stdout.contains("More attack never gives less damage.")
+    expect result.stdout.contains("One more attack does nothing in")
+    expect result.stdout.ends_with("PASSED: no overflows, divisions by zero or backward results.\n")
+  })
+}

@@ -32,7 +32,8 @@ pub fn combinations(formula: Formula) -> List<Combination> {
 // Makes up a file with short ranges. Its numbers lean toward the ends of their type.
 pub fn any_file() -> Text {
   number_type = sim.one_of(NumberType.all)
-  var text = "numbers {number_type.name}\n", names: List<Text> = ["attack", "attack", "defense", "level"]
+  var text = "numbers {number_type.name}\n"
+  var names: List<Text> = ["attack", "attack", "defense", "level"]
   for stat, most in Map.of_pairs([("attack", 12), ("defense", 5), ("level", 4)]) {
     span = Sim.below(most)
     low = min(any_number(number_type), number_type.high - span)

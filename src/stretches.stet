@@ -33,7 +33,10 @@ pub fn Stretches.each_dead(self, range: Range, visit: fn(Range)) {
   var start = 0
   while start < range.size() {
     end = @changes.first_from(start + 1) else range.size()
-    if end - start > 1 { visit(Range { low: range.low + start, high: range.low + end - 1 }) }
+    if end - start > 1 {
+      visit(Range { low: range.low + start, high: range.low + end - 1 })
+    }
+
     start = end
   }
 }
@@ -52,7 +55,14 @@ pub fn Tracker.new(width: Size, range: Range) -> Tracker {
   (lanes, counts) = (List.filled(width, i32(0)), List.filled(width, u32(0)))
 
   // Before the first row there's no damage to be the same as, just as after a division by zero.
-  Tracker { range, previous: lanes, previous_zero: lanes, flat: counts, ended_at_bottom: counts, ended_in_middle: counts }
+  Tracker {
+    range,
+    previous: lanes,
+    previous_zero: lanes,
+    flat: counts,
+    ended_at_bottom: counts,
+    ended_in_middle: counts,
+  }
 }
 
 pub fn Tracker.add_row(edit self, edit found: Stretches, row: Row, machine: Machine) {
@@ -74,7 +84,9 @@ type Outcome { same: u32, changed: u32, longest_at_bottom: u32, longest_in_middl
 
 // Fills in the lengths of the stretches that ended in the row before.
 simd fn Tracker.compare(edit self, damage: [i32], zero: [i32], position: u32) -> Outcome {
-  require zero.size == damage.size, @previous.size == damage.size, @previous_zero.size == damage.size
+  require zero.size == damage.size,
+    @previous.size == damage.size,
+    @previous_zero.size == damage.size
   require @flat.size == damage.size
   require @ended_at_bottom.size == damage.size, @ended_in_middle.size == damage.size
 

@@ -1,14 +1,20 @@
 // Writes out one combination's steps with the numbers filled in, to be checked by hand.
 import unicode
-import ./expression { Expression }
-import ./formula { Combination, Formula }
+import ./expression { Expression, Stat }
+import ./formula { Combination, Formula, Range }
 import ./numbers { Operator, Value }
 import ./plain
 
-// Returns words such as "attack 5, defense 3, level 1, element weak".
-pub fn describe(formula: Formula, at: Combination) -> Text {
-  element = if formula.elements.get(at.element) is some(it) { ", element {it.name}" } else { "" }
-  "attack {at.attack}, defense {at.defense}, level {at.level}{element}"
+// Returns words such as "attack 5, defense 3, level 1, element weak". `along` puts a range in place
+// of one of the stats.
+pub fn describe(formula: Formula, at: Combination, along: (Stat, Range)? = none) -> Text {
+  var parts = Stat.all.map(stat => {
+    if along is some((swept, range)) and swept == stat { return "{stat.name} {range}" }
+    "{stat.name} {at.get(stat)}"
+  })
+
+  if formula.elements.get(at.element) is some(element) { parts.push("element {element.name}") }
+  parts.join(", ")
 }
 
 // Returns a line for each step, and one below it for each of its overflows.

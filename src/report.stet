@@ -1,0 +1,191 @@
+// Words an audit for a designer. Each example that the SIMD version found is worked again by the
+// plain one, and the program panics if they disagree, so that it never prints a false example.
+import ./audit { Audit, Trend }
+import ./expression { Stat }
+import ./formula { Combination, Formula, Range }
+import ./plain
+import ./tally { Example, Tally }
+import ./worksheet
+
+const max_dead_stretches_listed = 5
+
+pub fn findings(formula: Formula, audit: Audit) -> Text {
+  var report = Report { formula }
+  report.overview(audit)
+  report.faults(audit)
+  report.heading("BACKWARD RESULTS", audit.trends.is_empty())
+  for trend in audit.trends { report.backward(trend) }
+  report.heading("USELESS UPGRADES", audit.trends.is_empty())
+  for trend in audit.trends { report.stretches(trend) }
+  report.text
+}
+
+// Returns what has to be fixed. Useless upgrades aren't included, since any cap makes some.
+pub fn problems(audit: Audit) -> List<Text> {
+  counts = [
+    (total(audit.faults.overflows), "overflow", "overflows"),
+    (total(audit.faults.zero_divisions), "division by zero", "divisions by zero"),
+    (audit.trends.sum(trend => trend.backward.count()), "backward result", "backward results"),
+  ]
+
+  var found = List<Text>()
+  for (count, one, many) in counts {
+    if count > 0 { found.push(counted(count, one, many)) }
+  }
+
+  found
+}
+
+pub fn verdict(problems: [Text]) -> Text {
+  if problems.is_empty() {
+    return "PASSED: no overflows, divisions by zero or backward results."
+  }
+
+  "FAILED: {problems.join(", ")}."
+}
+
+fn total(tallies: [Tally]) -> Int { tallies.sum(tally => tally.count) }
+
+fn counted(count: Int, one: Str, many: Str) -> Text {
+  "{count.with_commas()} {if count == 1 { one } else { many }}"
+}
+
+fn confirm(is_same: Bool) {
+  if not is_same {
+    panic("the SIMD version found an example that the plain version doesn't")
+  }
+}
+
+type Report { formula: read Formula, text: Text = "" }
+
+fn Report.line(edit self, depth: Size, line: Str) { @text.add("{"  ".repeat(depth)}{line}\n") }
+
+fn Report.heading(edit self, title: Str, is_empty: Bool) {
+  @text.add("\n{title}\n")
+  if is_empty { @line(1, "None.") }
+}
+
+fn Report.worked(edit self, depth: Size, at: Combination) {
+  for line in worksheet.lines(@formula, at) { @line(depth, line) }
+}
+
+fn Report.overview(edit self, audit: Audit) {
+  count = counted(@formula.combination_count(), "combination", "combinations")
+  var ranges = Stat.all.map(stat => "{stat.name} {@formula.range(stat)}")
+  if not @formula.elements.is_empty() { ranges.push(@formula.elements.size.with_noun("element")) }
+  @line(0, "Tried {count} in {@formula.number_type.name}: {ranges.join(", ")}.")
+  if audit.faults.damage is some(range) {
+    @line(0, "Damage runs from {range.low} to {range.high}.")
+  }
+}
+
+fn Report.faults(edit self, audit: Audit) {
+  @heading("OVERFLOWS", total(audit.faults.overflows) == 0)
+  for step, tally in audit.faults.overflows {
+    example = tally.largest else continue
+    confirm(plain.work(@formula, example.at).overflows.first()?.step == step)
+    @fault(step, "is the first to overflow", tally.count, example.at)
+  }
+
+  if total(audit.faults.zero_divisions) > 0 { @heading("DIVISIONS BY ZERO", false) }
+  for step, tally in audit.faults.zero_divisions {
+    example = tally.largest else continue
+    working = plain.work(@formula, example.at)
+    confirm(working.divided_by_zero and working.values.size == step)
+    @fault(step, "divides by zero", tally.count, example.at)
+  }
+}
+
+fn Report.fault(edit self, index: Size, what: Str, count: Int, at: Combination) {
+  step = @formula.steps[index]
+  @line(
+    1,
+    "Step `{step.name}` (line {step.line}) {what} in {counted(count, "combination", "combinations")}.",
+  )
+  @line(2, "First at {worksheet.describe(@formula, at)}:")
+  @worked(3, at)
+}
+
+fn Report.backward(edit self, trend: Trend) {
+  (stat, found) = (trend.stat, trend.backward)
+  (more, any_lower) = (if stat is :defense { "more" } else { "less" }, "some lower {stat.name}")
+  if found.count() == 0 {
+    return @line(1, "More {stat.name} never gives {more} damage.")
+  }
+
+  @line(1, "One more {stat.name} gives {more} damage in {counted(found.count(), "case", "cases")}.")
+  @line(
+    2,
+    "{counted(found.behind, "combination gives", "combinations give")} {more} damage than {any_lower} does.",
+  )
+  @fall(stat, found.by_formula, "with no overflow")
+  @fall(stat, found.by_overflow, "with an overflow")
+}
+
+fn Report.fall(edit self, stat: Stat, tally: Tally, cause: Str) {
+  Example { size, at } = tally.largest else return
+  (lower, before) = nearest_below(@formula, stat, at)
+  after = plain.work(@formula, at).damage() else panic("a backward result has no damage")
+  confirm(size == if stat is :defense { after - before } else { before - after })
+
+  @line(
+    2,
+    "{counted(tally.count, "case", "cases")} {cause}. In the worst, damage goes from {before} to {after}:",
+  )
+  for each in [lower, at] {
+    @line(3, worksheet.describe(@formula, each))
+    @worked(4, each)
+  }
+}
+
+// Returns the step down from `at`, and its damage, passing over any that divide by zero.
+fn nearest_below(formula: Formula, stat: Stat, at: Combination) -> (Combination, Int) {
+  for value in reverse formula.range(stat).low..at.get(stat) {
+    lower = at.with_stat(stat, value)
+    if plain.work(formula, lower).damage() is some(damage) { return (lower, damage) }
+  }
+
+  panic("a backward result has nothing below it")
+}
+
+fn Report.stretches(edit self, trend: Trend) {
+  (stat, found, range) = (trend.stat, trend.stretches, @formula.range(trend.stat))
+  if found.useless_steps == 0 {
+    return @line(1, "One more {stat.name} never leaves the damage the same.")
+  }
+
+  steps = @formula.combination_count() / range.size() * (range.size() - 1)
+  share = "{found.useless_steps.with_commas()} of {counted(steps, "case", "cases")}"
+  @line(1, "One more {stat.name} does nothing in {share}.")
+  @dead_stretches(trend)
+  @stretch(stat, found.at_bottom, "at the bottom of the range")
+  @stretch(stat, found.in_middle, "in the middle of the range")
+  @stretch(stat, found.at_top, "up to the top of the range")
+}
+
+fn Report.dead_stretches(edit self, trend: Trend) {
+  var longest = List<Range>(), count = 0
+  trend.stretches.each_dead(@formula.range(trend.stat), stretch => {
+    count += 1
+    longest.insert(longest.partition_point(kept => kept.size() >= stretch.size()), stretch)
+    longest.truncate(max_dead_stretches_listed)
+  })
+
+  if count == 0 { return }
+  spans = longest.sorted_by(stretch => stretch.low).map(stretch => "{stretch}").join(", ")
+  rest = if count > longest.size { ", and {(count - longest.size).with_commas()} more" } else { "" }
+  @line(2, "Whatever the other stats are, nothing changes along {trend.stat.name} {spans}{rest}.")
+}
+
+fn Report.stretch(edit self, stat: Stat, tally: Tally, place: Str) {
+  Example { size, at } = tally.largest else return
+  stretch = Range { low: at.get(stat) - size, high: at.get(stat) }
+  damage = plain.work(@formula, at).damage() else panic("a stretch has no damage")
+  confirm(plain.work(@formula, at.with_stat(stat, stretch.low)).damage() == damage)
+
+  @line(
+    2,
+    "{counted(tally.count, "stretch", "stretches")} {place}. The longest stays at {damage} damage:",
+  )
+  @line(3, worksheet.describe(@formula, at, (stat, stretch)))
+}

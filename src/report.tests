@@ -1,0 +1,21 @@
+import ./samples { any_file, formula_of }
+
+fn report_of(formula: Formula) -> Text { findings(formula, audit.run(formula)) }
+
+test "the plain version confirms every example, for made-up formulas" (_run: u32) {
+  text = any_file()
+  trace(text)
+  expect report_of(formula.parse(text)).starts_with("Tried ")
+}
+
+test "a division by zero is named, and the fall across it is shown" {
+  text = report_of(formula_of("int8", ["range attack -1..1", "damage = -6 / attack"]))
+  expect text.contains("Step `damage` (line 3) divides by zero in 1 combination.")
+  expect text.contains("damage goes from 6 to -6:\n      attack -1, defense 1, level 1\n")
+}
+
+test "only the longest dead stretches are listed, in order" {
+  lines: List<Str> = ["range attack 0..30", "damage = min(attack / 2, 12)"]
+  expect report_of(formula_of("int8", lines))
+    .contains("nothing changes along attack 0..1, 2..3, 4..5, 6..7, 24..30, and 8 more.")
+}
