@@ -17,6 +17,6 @@ element neutral 100
 element weak 200
 element bane 1500
 
-enemy "Slime"      hp 120    defense 20  element weak
+enemy "Slime"      hp 2400   defense 20  element weak
 enemy "Iron Golem" hp 45000  defense 440 element resist
 enemy "竜王"       hp 250000 defense 5   element bane

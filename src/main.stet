@@ -3,6 +3,7 @@ import cli
 import io
 import system
 import ./audit
+import ./chart
 import ./formula { Combination, Formula, Mistake }
 import ./report
 import ./worksheet
@@ -54,6 +55,7 @@ fn run(command: Command) -> u8 {
       found = audit.run(formula)
       problems = report.problems(found)
       Console.print(report.findings(formula, found))
+      if not formula.enemies.is_empty() { Console.print(chart.all(formula)) }
       Console.print(report.verdict(problems))
       if problems.is_empty() { 0 } else { 1 }
     }

@@ -116,3 +116,12 @@ test "an audit that finds only useless upgrades passes" with scenarios {
     expect result.stdout.ends_with("PASSED: no overflows, divisions by zero or backward results.\n")
   })
 }
+
+test "an audit charts each enemy" with scenarios {
+  with_tool(() => {
+    write_file("foes", sword + "\nenemy \"竜王\" hp 90 defense 2 element plain")
+    stdout = run_command("audit foes").stdout
+    expect stdout.contains("HITS TO DEFEAT\n")
+    expect stdout.contains("\n  竜王: 90 hp, defense 2, element plain\n")
+  })
+}
