@@ -136,8 +136,8 @@ inline fn execute(
 ) {
   (width, key) = (out.size, rows.order_key(formula.number_type))
   match plan.program.instructions[register] {
-    :constant(lane) => rows.fill(edit out, lane)
-    :stat(stat) if stat == plan.swept => rows.fill(edit out, rows.to_lane(value))
+    :constant(lane) => out.fill(lane)
+    :stat(stat) if stat == plan.swept => out.fill(rows.to_lane(value))
     :stat(stat) => for k, at in lanes { out[k] = rows.to_lane(at.get(stat)) }
     :element => for k, at in lanes { out[k] = rows.to_lane(formula.elements[at.element].bonus) }
     :combine(operation, a, b) =>
@@ -145,7 +145,8 @@ inline fn execute(
     :select(a, b, c) =>
       rows.select(edit out, row(earlier, a, width), row(earlier, b, width), row(earlier, c, width))
     :wrap(a) => rows.wrap(edit out, row(earlier, a, width), formula.number_type)
-    :divide_by(a, divisor) => rows.divide_by(edit out, row(earlier, a, width), divisor, key)
+    :divide_by(a, divisor, may_be_negative) =>
+      rows.divide_by(edit out, row(earlier, a, width), divisor, may_be_negative)
     :divide_small(a, b, rounding) =>
       rows.divide_small(edit out, row(earlier, a, width), row(earlier, b, width), rounding)
     :divide_large(a, b, rounding) =>

@@ -15,7 +15,7 @@ pub type Instruction =
   | combine(rows.Simple, Register, Register)
   | select(condition: Register, yes: Register, no: Register)
   | wrap(Register)
-  | divide_by(Register, rows.Divisor)
+  | divide_by(Register, rows.Divisor, may_be_negative: Bool)
   | divide_small(Register, Register, Rounding)
   | divide_large(Register, Register, Rounding)
 
@@ -35,7 +35,7 @@ pub data Program {
 pub fn Instruction.operands(self) -> List<Register> {
   match self {
     :constant(_) | :stat(_) | :element => []
-    :wrap(a) | :divide_by(a, _) => [a]
+    :wrap(a) | :divide_by(a, _, _) => [a]
     :combine(_, a, b) | :divide_small(a, b, _) | :divide_large(a, b, _) => [a, b]
     :select(a, b, c) => [a, b, c]
   }
@@ -172,7 +172,9 @@ fn instruction_for(operator: Operator, left: Operand, right: Operand) -> Instruc
 fn fastest_division(top: Operand, bottom: Operand, rounding: Rounding) -> Instruction {
   if bottom.range.size() == 1 and bottom.range.low >= 2 {
     divisor = rows.Divisor(bottom.range.low, rounding)
-    if divisor.can_divide(top.range.high) { return :divide_by(top.register, divisor) }
+    if divisor.can_divide(top.range.high) {
+      return :divide_by(top.register, divisor, top.range.low < 0)
+    }
   }
 
   if is_small(top.range) and is_small(bottom.range) {

@@ -44,11 +44,6 @@ pub simd fn combine(edit out: [i32], operation: Simple, left: [i32], right: [i32
   }
 }
 
-pub simd fn fill(edit out: [i32], lane: i32) {
-  simd512.enable()
-  for k in 0..out.size { out[k] = lane }
-}
-
 pub simd fn select(edit out: [i32], condition: [i32], yes: [i32], no: [i32]) {
   require condition.size == out.size, yes.size == out.size, no.size == out.size
 
@@ -115,7 +110,14 @@ inline fn each_quotient(
 }
 
 // A fixed divisor, as a multiplication and a shift (Granlund and Montgomery, 1994, figure 4.1).
-pub type Divisor { multiplier: u32, shift: Shift, positive_bias: u32, negative_bias: u32 }
+pub type Divisor {
+  multiplier: u32,
+  shift: Shift,
+  is_power_of_two: Bool,
+  positive_bias: u32,
+  negative_bias: u32,
+}
+
 type Shift = Int where 0 <= it < 32
 
 pub fn Divisor.new(divisor: Value, rounding: Rounding) -> Divisor {
@@ -125,6 +127,7 @@ pub fn Divisor.new(divisor: Value, rounding: Rounding) -> Divisor {
   Divisor {
     multiplier: u32(i128(1 << 32) * ((1 << bits) - divisor) / divisor + 1),
     shift: bits - 1,
+    is_power_of_two: divisor.is_power_of_two(),
     positive_bias: u32(rounding.bias(divisor, false)),
     negative_bias: u32(rounding.bias(divisor, true)),
   }
@@ -133,16 +136,42 @@ pub fn Divisor.new(divisor: Value, rounding: Rounding) -> Divisor {
 // Only a uint32 can be too large, since it may have no room for the rounding.
 pub fn Divisor.can_divide(self, top: Value) -> Bool { top + @positive_bias <= u32.max_value() }
 
-pub simd fn divide_by(edit out: [i32], top: [i32], divisor: Divisor, key: i32) {
+// Unless `may_be_negative`, every lane is read as unsigned, which is quicker.
+pub simd fn divide_by(edit out: [i32], top: [i32], divisor: Divisor, may_be_negative: Bool) {
   require top.size == out.size
 
   simd512.enable()
-  Divisor { multiplier, shift, positive_bias, negative_bias } = divisor
-  for k in 0..out.size {
-    sign = (top[k] & ~key) >> 31
-    size = u32.wrap((top[k] ^ sign) -% sign) +% if sign < 0 { negative_bias } else { positive_bias }
-    high = u32((u64(size) * u64(multiplier)) >> 32)
-    out[k] = (i32.wrap((high +% ((size -% high) >> 1)) >> shift) ^ sign) -% sign
+  (multiplier, shift) = (divisor.multiplier, divisor.shift)
+  if divisor.is_power_of_two {
+    divide_sizes(edit out, top, divisor, may_be_negative, size => (size >> 1) >> shift)
+  } else {
+    divide_sizes(edit out, top, divisor, may_be_negative, size => {
+      high = u32((u64(size) * u64(multiplier)) >> 32)
+      (high +% ((size -% high) >> 1)) >> shift
+    })
+  }
+}
+
+inline fn divide_sizes(
+  edit out: [i32],
+  top: [i32],
+  divisor: Divisor,
+  may_be_negative: Bool,
+  quotient: fn(u32) -> u32,
+) {
+  require top.size == out.size
+
+  (positive_bias, negative_bias) = (divisor.positive_bias, divisor.negative_bias)
+  if may_be_negative {
+    for k in 0..out.size {
+      sign = top[k] >> 31
+      bias = if sign < 0 { negative_bias } else { positive_bias }
+      out[k] = (i32.wrap(quotient(u32.wrap((top[k] ^ sign) -% sign) +% bias)) ^ sign) -% sign
+    }
+  } else {
+    for k in 0..out.size {
+      out[k] = i32.wrap(quotient(u32.wrap(top[k]) +% positive_bias))
+    }
   }
 }
 

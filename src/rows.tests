@@ -24,8 +24,10 @@ fn quotients(top: Value, bottom: Value, rounding: Rounding, number_type: NumberT
   }
 
   if bottom >= 2 and Divisor(bottom, rounding).can_divide(top) {
-    divide_by(edit out, a, Divisor(bottom, rounding), key)
-    found.push(out[0])
+    for may_be_negative in [top < 0, number_type is :int32] {
+      divide_by(edit out, a, Divisor(bottom, rounding), may_be_negative)
+      found.push(out[0])
+    }
   }
 
   found
