@@ -60,7 +60,7 @@ fn sweep(formula: Formula, plan: Plan, width: Int) -> Findings {
 fn Findings.add_block(edit self, formula: Formula, plan: Plan, lanes: [Combination]) {
   (swept, range) = (plan.swept, formula.range(plan.swept))
   var machine = Machine(plan, formula, lanes)
-  var falls = backward.Tracker(lanes.size, swept, formula.number_type)
+  var falls = backward.Tracker(lanes.size, swept, formula)
   var flats = stretches.Tracker(lanes.size, range)
   for value in range.low..=range.high {
     machine.run(value)

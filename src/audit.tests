@@ -1,4 +1,6 @@
 // The model here does the audit in the slow and obvious way, with the plain version.
+import bitset { BitSet }
+import ./backward { Cases }
 import ./formula { Range }
 import ./plain
 import ./samples { any_file, combinations, formula_of }
@@ -58,8 +60,9 @@ fn model_backward(formula: Formula, stat: Stat) -> Backward {
 
     if losses.any(((loss, _)) => loss > 0) { found.behind += 1 }
     if losses.first() is some((loss, overflowed)) and loss > 0 {
-      edit tally = if overflowed { found.by_overflow } else { found.by_formula }
-      note(edit tally, loss, at)
+      edit cases = if overflowed { found.by_overflow } else { found.by_formula }
+      note(edit cases.tally, loss, at)
+      cases.places.add(at.get(stat) - formula.range(stat).low)
     }
   }
 
@@ -138,19 +141,19 @@ test "a fall is counted once, and so is each attack until the damage recovers" {
   ])
 
   at = Combination { attack: 10, defense: 1, level: 1, element: 0 }
-  expect found
-    == Backward { by_formula: Tally { count: 300, largest: Example { size: 3, at } }, behind: 900 }
+  tally = Tally { count: 300, largest: Example { size: 3, at } }
+  expect found == Backward { by_formula: Cases { tally, places: BitSet.of([9]) }, behind: 900 }
 }
 
 test "a division by zero doesn't hide a fall across it" {
   found = backward_of("int16", ["range attack -1..1", "damage = -6 / attack"])
-  expect found.by_formula.count == 1 and found.by_formula.largest?.size == 12
+  expect found.by_formula.tally.count == 1 and found.by_formula.tally.largest?.size == 12
 }
 
 test "the largest possible fall is measured" {
   signed = backward_of("int32", ["range attack 0..1", "damage = 2147483647 + attack"])
   unsigned = backward_of("uint32", ["range attack 0..1", "damage = 4294967295 + attack"])
-  expect signed.by_overflow.largest?.size == 4_294_967_295 and unsigned == signed
+  expect signed.by_overflow.tally.largest?.size == 4_294_967_295 and unsigned == signed
 }
 
 test "for defense, it's more damage that's backward" {

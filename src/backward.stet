@@ -1,20 +1,24 @@
 // Counts backward results: less damage from more attack or level, or more from more defense.
+import bitset { BitSet }
 import cpu/simd512
 import ./expression { Stat }
+import ./formula { Formula, Range }
 import ./machine { Machine }
-import ./numbers { NumberType }
 import ./rows
 import ./tally { Row, Tally }
 
 // Each combination is compared with the nearest one below it that has a damage. An example is the
-// higher of the two, and its size is the difference in damage.
+// higher of the two, and its size is the difference in damage. `places` has n if one of these
+// cases is n steps up the stat's range.
+pub data Cases { tally: Tally = Tally {}, places: BitSet = BitSet.new() }
+
 pub data Backward {
-  by_formula: Tally = Tally {},   // Neither of the two overflowed.
-  by_overflow: Tally = Tally {},  // One of them did.
+  by_formula: Cases = Cases {},   // Neither of the two overflowed.
+  by_overflow: Cases = Cases {},  // One of them did.
   behind: Int = 0,                // The combinations that are backward from any one below them.
 }
 
-pub fn Backward.count(self) -> Int { @by_formula.count + @by_overflow.count }
+pub fn Backward.count(self) -> Int { @by_formula.tally.count + @by_overflow.tally.count }
 
 pub fn Backward.join(edit self, other: Backward, swept: Stat) {
   @by_formula.join(other.by_formula, swept)
@@ -22,9 +26,31 @@ pub fn Backward.join(edit self, other: Backward, swept: Stat) {
   @behind += other.behind
 }
 
+fn Cases.join(edit self, other: Cases, swept: Stat) {
+  @tally.join(other.tally, swept)
+  @places.add_all(other.places)
+}
+
+fn Cases.add_losses(edit self, row: Row, position: Size, losses: [u32]) {
+  count_before = @tally.count
+  @tally.add_sizes(row, losses)
+  if @tally.count > count_before { @places.add(position) }
+}
+
+// Visits each run of the stat's values at which there's a case.
+pub fn Cases.each_place(self, range: Range, visit: fn(Range)) {
+  var from = 0
+  while @places.first_from(from) is some(start) {
+    from = start + 1
+    while @places.has(from) { from += 1 }
+    visit(Range { low: range.low + start, high: range.low + from - 1 })
+  }
+}
+
 // What each lane remembers of its sweep. A score is a damage XORed with `key`, which makes it
 // something that should never fall.
 pub type Tracker {
+  range: Range,
   key: i32,
   previous: List<i32>,
   best: List<i32>,
@@ -33,9 +59,10 @@ pub type Tracker {
   overflow_losses: List<u32>,
 }
 
-pub fn Tracker.new(width: Size, swept: Stat, number_type: NumberType) -> Tracker {
-  key = rows.order_key(number_type)
+pub fn Tracker.new(width: Size, swept: Stat, formula: Formula) -> Tracker {
+  key = rows.order_key(formula.number_type)
   Tracker {
+    range: formula.range(swept),
     key: if swept is :defense { ~key } else { key },
     previous: List.filled(width, i32.min_value()),
     best: List.filled(width, i32.min_value()),
@@ -51,8 +78,8 @@ pub fn Tracker.add_row(edit self, edit found: Backward, row: Row, machine: Machi
   // A lane that has fallen is also behind, so most rows end here.
   if behind == 0 { return }
   found.behind += behind
-  found.by_formula.add_sizes(row, @formula_losses)
-  found.by_overflow.add_sizes(row, @overflow_losses)
+  found.by_formula.add_losses(row, row.value - @range.low, @formula_losses)
+  found.by_overflow.add_losses(row, row.value - @range.low, @overflow_losses)
 }
 
 // Fills in the losses, and returns how many lanes are behind their best.

@@ -78,14 +78,16 @@ test "an audit that finds problems shows them, and exits with 1" with scenarios 
       BACKWARD RESULTS
         One more attack gives less damage in 2 cases.
           2 combinations give less damage than some lower attack does.
-          1 case with no overflow. In the worst, damage goes from 160 to 140:
+          1 case with no overflow, on reaching attack 5.
+          In the worst, damage goes from 160 to 140:
             attack 4, defense 0, level 1
               power   if 4 < 5 then 4 * 10 else 4 * 7 = 40
               damage  max(40, 20) * 4 = 160
             attack 5, defense 0, level 1
               power   if 5 < 5 then 5 * 10 else 5 * 7 = 35
               damage  max(35, 20) * 4 = 140
-          1 case with an overflow. In the worst, damage goes from 252 to 24:
+          1 case with an overflow, on reaching attack 10.
+          In the worst, damage goes from 252 to 24:
             attack 9, defense 0, level 1
               power   if 9 < 5 then 9 * 10 else 9 * 7 = 63
               damage  max(63, 20) * 4 = 252

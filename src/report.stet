@@ -1,13 +1,14 @@
 // Words an audit for a designer. Each example that the SIMD version found is worked again by the
 // plain one, and the program panics if they disagree, so that it never prints a false example.
 import ./audit { Audit, Trend }
+import ./backward { Cases }
 import ./expression { Stat }
 import ./formula { Combination, Formula, Range }
 import ./plain
 import ./tally { Example, Tally }
 import ./worksheet
 
-const max_dead_stretches_listed = 5
+const max_spans_listed = 5
 
 pub fn findings(formula: Formula, audit: Audit) -> Text {
   var report = Report { formula }
@@ -54,6 +55,22 @@ fn confirm(is_same: Bool) {
   if not is_same {
     panic("the SIMD version found an example that the plain version doesn't")
   }
+}
+
+// Some runs of a stat's values, of which only the longest few are listed.
+type Spans { longest: List<Range> = [], count: Int = 0 }
+
+fn Spans.add(edit self, span: Range) {
+  @count += 1
+  @longest.insert(@longest.partition_point(kept => kept.size() >= span.size()), span)
+  @longest.truncate(max_spans_listed)
+}
+
+fn Spans.text(self) -> Text {
+  in_order = @longest.sorted_by(span => span.low)
+  listed = in_order.map(span => if span.size() == 1 { "{span.low}" } else { "{span}" }).join(", ")
+  if @count == @longest.size { return listed }
+  "{listed}, and {(@count - @longest.size).with_commas()} more"
 }
 
 type Report { formula: read Formula, text: Text = "" }
@@ -122,16 +139,17 @@ fn Report.backward(edit self, trend: Trend) {
   @fall(stat, found.by_overflow, "with an overflow")
 }
 
-fn Report.fall(edit self, stat: Stat, tally: Tally, cause: Str) {
-  Example { size, at } = tally.largest else return
+fn Report.fall(edit self, stat: Stat, cases: Cases, cause: Str) {
+  Example { size, at } = cases.tally.largest else return
   (lower, before) = nearest_below(@formula, stat, at)
   after = plain.work(@formula, at).damage() else panic("a backward result has no damage")
   confirm(size == if stat is :defense { after - before } else { before - after })
 
-  @line(
-    2,
-    "{counted(tally.count, "case", "cases")} {cause}. In the worst, damage goes from {before} to {after}:",
-  )
+  var places = Spans {}
+  cases.each_place(@formula.range(stat), place => places.add(place))
+  count = counted(cases.tally.count, "case", "cases")
+  @line(2, "{count} {cause}, on reaching {stat.name} {places.text()}.")
+  @line(2, "In the worst, damage goes from {before} to {after}:")
   for each in [lower, at] {
     @line(3, worksheet.describe(@formula, each))
     @worked(4, each)
@@ -164,17 +182,10 @@ fn Report.stretches(edit self, trend: Trend) {
 }
 
 fn Report.dead_stretches(edit self, trend: Trend) {
-  var longest = List<Range>(), count = 0
-  trend.stretches.each_dead(@formula.range(trend.stat), stretch => {
-    count += 1
-    longest.insert(longest.partition_point(kept => kept.size() >= stretch.size()), stretch)
-    longest.truncate(max_dead_stretches_listed)
-  })
-
-  if count == 0 { return }
-  spans = longest.sorted_by(stretch => stretch.low).map(stretch => "{stretch}").join(", ")
-  rest = if count > longest.size { ", and {(count - longest.size).with_commas()} more" } else { "" }
-  @line(2, "Whatever the other stats are, nothing changes along {trend.stat.name} {spans}{rest}.")
+  var dead = Spans {}
+  trend.stretches.each_dead(@formula.range(trend.stat), stretch => dead.add(stretch))
+  if dead.count == 0 { return }
+  @line(2, "Whatever the other stats are, nothing changes along {trend.stat.name} {dead.text()}.")
 }
 
 fn Report.stretch(edit self, stat: Stat, tally: Tally, place: Str) {

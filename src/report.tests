@@ -19,3 +19,13 @@ test "only the longest dead stretches are listed, in order" {
   expect report_of(formula_of("int8", lines))
     .contains("nothing changes along attack 0..1, 2..3, 4..5, 6..7, 24..30, and 8 more.")
 }
+
+test "a small fall's place is listed beside a large one's" {
+  lines: List<Str> = [
+    "range attack 10..40",
+    "damage = if attack == 15 then 0 else if attack > 37 then 74 - attack else attack",
+  ]
+
+  expect report_of(formula_of("int8", lines))
+    .contains("4 cases with no overflow, on reaching attack 15, 38..40.")
+}
