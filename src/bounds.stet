@@ -53,16 +53,6 @@ proof fn product_is_inside(left: Range, right: Range, a: Value, b: Value) {
   require left.low <= a <= left.high, right.low <= b <= right.high
 
   claim product(left, right).low <= a * b <= product(left, right).high
-
-  is_between(left.low, a, left.high, b)
-  is_between(right.low, b, right.high, left.low)
-  is_between(right.low, b, right.high, left.high)
-}
-
-proof fn is_between(low: Int, x: Int, high: Int, factor: Int) {
-  require low <= x <= high
-
-  claim min(low * factor, high * factor) <= x * factor <= max(low * factor, high * factor)
 }
 
 proof fn quotient_is_inside(
@@ -77,16 +67,6 @@ proof fn quotient_is_inside(
   require numbers.is_quotient(answer, a, b, rounding)
 
   claim quotient(top, bottom).low <= answer <= quotient(top, bottom).high
-
-  prove -b.abs() < a - answer * b < b.abs()
-
-  if bottom.low < 0 {
-    prove -a.abs() <= answer <= a.abs()
-  } else {
-    smallest = max(bottom.low, 1)
-    prove if answer > 0 { (answer - 1) * smallest < a }
-    prove if answer < 0 { (answer + 1) * smallest > a }
-  }
 }
 
 test "bounds are tight enough to be of use" {
