@@ -17,3 +17,23 @@
 5. A stretch is only called useless if the damage is the same all along it.
 6. A chart shows the fewest hits that defeat the enemy.
 7. A mistake in my file is refused with its line, and never audited as some other formula.
+
+## Other rules that a user would notice
+- A combination's overflow counts once, for its first step that overflows. Fixing that step can
+  uncover another.
+- A division by zero ends the formula, so that combination has no damage. It ends a stretch, but a
+  backward result is still counted across it, from the nearest value below that has a damage.
+- A backward result is "with an overflow" if either of its two combinations had one in any step.
+- The example shown is the largest of its kind. A tie goes to the lowest value of the stat that's
+  being raised, and then to the lowest attack, defense and level, and the first element.
+- A stretch is two or more values in a row. One that covers a whole range counts as reaching the top.
+- A list of the places where results go backward, or where nothing changes, has the five longest.
+- A stat whose range is a single value gets no lines on backward results or useless upgrades.
+- Elements have no order, so they aren't compared with each other. They're listed before enemies.
+- Negative damage isn't a problem in itself. A chart shows 0 or less as `never`, and a division by
+  zero as `/0`.
+- A chart samples up to 11 attacks and 3 levels, so it can miss a fall that the audit counts.
+- An enemy's defense, and the stats given to `work`, may be outside the ranges, but have to fit the
+  game's type. An enemy may have from 1 to 4,294,967,295 hp, whatever the type.
+- A step may have up to 500 terms, so that it fits on the stack. The ranges may have up to 2^63 - 1
+  combinations, so that they can be counted.

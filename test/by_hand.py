@@ -1,8 +1,9 @@
 #!/usr/bin/env python3
 """Checks the built program's reports against arithmetic that shares no code with it.
 
-The other tests run vector code a lane at a time, so this is what tries the real instructions. It
-makes up formulas, works every combination in exact fractions, and compares each count.
+The other tests run vector code a lane at a time, so this, on an optimized build, is what tries the
+real instructions. It makes up formulas, works every combination in exact fractions, and compares
+each count.
 """
 import itertools
 import math

@@ -2,8 +2,8 @@
 # Audits more combinations than 32 bits can count, with a formula whose answers are known.
 set -eu
 
-# Damage falls once in each sweep of attack, at 5000, and is behind until it's back at 5008. Only
-# the very last combination overflows: 9999 * 4999 * 99 would fit no int32, so `spike` tries it.
+# Damage falls once in each sweep of attack, at 5000, and is behind until it's back at 5008.
+# `spike` overflows in the very last combination, and in no other.
 cat > formula <<'END'
 numbers int32
 spike  = if attack + defense + level == 9999 + 4999 + 99 then attack * defense * level else 0
