@@ -3,7 +3,11 @@
 // A sweep takes one stat from the bottom of its range to the top. Each lane holds one combination
 // of the other stats, so the next step up is always the same lane of the next row. The lanes are
 // cut into blocks, which are shared among the cores.
+import cores
 import parallel
+import ./blocks { Block, Grid }
+import ./sheet { Sheet }
+import ./wavefront
 import ./backward { Backward }
 import ./expression { Stat }
 import ./faults { Faults }
@@ -19,35 +23,50 @@ pub data Trend { stat: Stat, backward: Backward = Backward {}, stretches: Stretc
 // A stat whose range is a single value has no trend.
 pub data Audit { faults: Faults, trends: List<Trend> }
 
-// With this many lanes, the rows of a typical formula fit in a core's fastest cache.
-const block_width = 256
 const parts = 64
 
-pub fn run(formula: Formula, width: Int = block_width) -> Audit {
-  require width > 0
-
-  compiled = program.compile(formula)
-  by_attack = sweep(formula, Plan(compiled, :attack), width)
-  trends = Stat.all.filter(stat => formula.range(stat).size() > 1).map(stat => {
-    if stat is :attack {
-      by_attack.trend
-    } else {
-      sweep(formula, Plan(compiled, stat), width).trend
+// Tests lower `max_sizes`, to cut the ranges into smaller blocks.
+pub fn run(formula: Formula, max_sizes: [Size; 3] = [blocks.row_size; 3]) -> Audit {
+  (compiled, grid) = (program.compile(formula), Grid(formula, max_sizes))
+  plan = Plan(compiled, grid.z.span(0).stat)
+  var faults = Faults(formula.steps.size)
+  workers = wavefront.run(grid.x.count, grid.y.count, cores.count(), faults, 0, (edit job) => {
+    for z in 0..grid.z.count {
+      for element in 0..grid.element_count {
+        block = Block { x: grid.x.span(job.x), y: grid.y.span(job.y), z: grid.z.span(z), element }
+        add_faults(edit job.worker, formula, plan, block)
+      }
     }
   })
 
-  Audit { faults: by_attack.faults, trends }
+  for worker in workers { faults.join(worker) }
+  trends = Stat.all
+    .filter(stat => formula.range(stat).size() > 1)
+    .map(stat => { sweep(formula, Plan(compiled, stat), 4 * max_sizes[0]).trend })
+
+  Audit { faults, trends }
 }
 
-// Every sweep meets the same faults, so only the one for attack counts them.
-type Findings { faults: Faults, trend: Trend }
+fn add_faults(edit faults: Faults, formula: Formula, plan: Plan, block: Block) {
+  lanes =
+    List.filled_by(block.sheet_size(), k => block.at(k % blocks.row_size, k / blocks.row_size, 0))
+  var machine = Machine(plan, formula, lanes), sheet = Sheet {}
+  for z in 1..=block.z.size {
+    machine.run(block.z.value(z))
+    sheet.read(machine.damage(), machine.blame.overflow, machine.blame.zero, formula.number_type)
+    faults.add_scores(sheet.lowest, sheet.highest, formula.number_type)
+    faults.add_sheet(block, z, plan.program, machine.blame.overflow, machine.blame.zero)
+  }
+}
+
+type Findings { trend: Trend }
 
 fn sweep(formula: Formula, plan: Plan, width: Int) -> Findings {
   lane_count = formula.combination_count() / formula.range(plan.swept).size()
   parallel.fold(
     lane_count.ceil_div(width),
     parts,
-    Findings { faults: Faults(formula.steps.size), trend: Trend { stat: plan.swept } },
+    Findings { trend: Trend { stat: plan.swept } },
     (edit found, block) => {
       first = block * width
       lanes = lanes_from(formula, plan.swept, first, min(width, lane_count - first))
@@ -65,14 +84,12 @@ fn Findings.add_block(edit self, formula: Formula, plan: Plan, lanes: [Combinati
   for value in range.low..=range.high {
     machine.run(value)
     row = Row { lanes, swept, value }
-    if swept is :attack { @faults.add_row(row, plan.program, machine) }
     falls.add_row(edit @trend.backward, row, machine)
     flats.add_row(edit @trend.stretches, row, machine)
   }
 }
 
 fn Findings.join(edit self, other: Findings) {
-  @faults.join(other.faults)
   @trend.backward.join(other.trend.backward, @trend.stat)
   @trend.stretches.join(other.trend.stretches, @trend.stat)
 }

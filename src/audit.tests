@@ -102,11 +102,11 @@ fn model(formula: Formula) -> Audit {
   Audit { faults: model_faults(formula), trends }
 }
 
-test "the audit matches the model, however the lanes are cut" (width: u8) {
+test "the audit matches the model, however the ranges are cut" (x: u8, y: u8, z: u8) {
   text = any_file()
   trace(text)
   made_up = formula.parse(text)
-  expect run(made_up, 1 + Int(width)) == model(made_up)
+  expect run(made_up, [1 + Int(x % 12), 1 + Int(y % 5), 1 + Int(z % 4)]) == model(made_up)
 }
 
 test "an overflow counts for the step that caused it, and not for those it spoils" {

@@ -1,0 +1,103 @@
+// Cuts the ranges into blocks of combinations, each small enough to work on in a core's cache.
+//
+// A block is a stack of sheets along z, a sheet is some rows along y, and a row has a lane for each
+// x. Along each axis, index 0 repeats the last value of the block before, so that each of a block's
+// own combinations can be compared with the one below it.
+import ./expression { Stat }
+import ./formula { Combination, Formula, Range }
+import ./numbers { Value }
+
+pub const row_size = 64
+pub const max_rows = 33
+pub const max_sheet_size = max_rows * row_size
+
+pub inline fn row<T: Plain>(sheet: [T], y: Int) -> edit [T] {
+  sheet[y * row_size..y * row_size + row_size]
+}
+
+pub table Axis | max_size: Size {
+  x            | 63
+  y            | 32
+  z            | 32
+}
+
+// A block's own values of one stat. `start` is how many steps up the range the first of them is.
+pub data Span { stat: Stat, range: Range, start: Size, size: Size }
+
+// An index with no value of its own repeats the nearest one, as index 0 does in the first block.
+pub fn Span.value(self, index: Int) -> Value {
+  @range.low + (@start + index - 1).clamp(0, @start + @size - 1)
+}
+
+pub fn Span.is_last(self) -> Bool { @start + @size == @range.size() }
+
+pub data Block { x: Span, y: Span, z: Span, element: Size }
+
+pub fn Block.span(self, axis: Axis) -> Span {
+  match axis {
+    :x => @x
+    :y => @y
+    :z => @z
+  }
+}
+
+pub fn Block.sheet_size(self) -> Size { (@y.size + 1) * row_size }
+
+pub fn Block.at(self, x: Int, y: Int, z: Int) -> Combination {
+  Combination { attack: 0, defense: 0, level: 0, element: @element }
+    .with_stat(@x.stat, @x.value(x))
+    .with_stat(@y.stat, @y.value(y))
+    .with_stat(@z.stat, @z.value(z))
+}
+
+// Returns a row with every bit set in the block's own lanes, and 0 in those that are repeats.
+pub inline fn Block.own_lanes(self) -> [u32; row_size] {
+  var own = [u32(0); row_size]
+  size = u32(@x.size)
+  for k in 0..row_size {
+    own[k] = if u32(k) -% 1 < size { u32.max_value() } else { 0 }
+  }
+
+  own
+}
+
+// One stat's range, cut into `count` spans of nearly equal size.
+pub type Cut { stat: Stat, range: Range, pub readonly count: Size }
+
+pub fn Cut.span(self, index: Size) -> Span {
+  (size, longer) = (@range.size() / @count, @range.size() % @count)
+  start = index * size + min(index, longer)
+  Span { stat: @stat, range: @range, start, size: size + Int(index < longer) }
+}
+
+pub data Grid { x: Cut, y: Cut, z: Cut, element_count: Size }
+
+// The longest range goes along x, which fills the lanes. Tests lower `max_sizes`, so that short
+// ranges have many blocks too.
+pub fn Grid.new(formula: Formula, max_sizes: [Size; 3]) -> Grid {
+  stats = Stat.all.sorted_by(stat => -formula.range(stat).size())
+  cuts = Axis.all.map(axis => {
+    (stat, most) = (stats[Int(axis)], min(max_sizes[Int(axis)], axis.max_size))
+    Cut { stat, range: formula.range(stat), count: formula.range(stat).size().ceil_div(most) }
+  })
+
+  Grid { x: cuts[0], y: cuts[1], z: cuts[2], element_count: formula.element_count() }
+}
+
+test "the spans of a cut have each value once, after the one below it" (low: i16, more: u8, n: u8) {
+  range = Range { low, high: Int(low) + more }
+  cut = Cut { stat: :attack, range, count: 1 + Int(n) % range.size() }
+  var next = range.low
+  for index in 0..cut.count {
+    span = cut.span(index)
+    expect span.value(0) == max(next - 1, range.low)
+    expect 0 < span.size <= range.size().ceil_div(cut.count)
+    expect span.is_last() == (index == cut.count - 1)
+    for own in 1..=span.size {
+      expect span.value(own) == next
+      next += 1
+    }
+  }
+
+  expect next == range.high + 1
+}
