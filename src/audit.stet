@@ -5,6 +5,9 @@
 // cut into blocks, which are shared among the cores.
 import cores
 import parallel
+import cpu/simd512
+import ./marks { Marks }
+import ./packed { Packed }
 import ./blocks { Block, Grid }
 import ./sheet { Sheet }
 import ./wavefront
@@ -29,34 +32,107 @@ const parts = 64
 pub fn run(formula: Formula, max_sizes: [Size; 3] = [blocks.row_size; 3]) -> Audit {
   (compiled, grid) = (program.compile(formula), Grid(formula, max_sizes))
   plan = Plan(compiled, grid.z.span(0).stat)
-  var faults = Faults(formula.steps.size)
-  workers = wavefront.run(grid.x.count, grid.y.count, cores.count(), faults, 0, (edit job) => {
-    for z in 0..grid.z.count {
-      for element in 0..grid.element_count {
-        block = Block { x: grid.x.span(job.x), y: grid.y.span(job.y), z: grid.z.span(z), element }
-        add_faults(edit job.worker, formula, plan, block)
+  trends = [grid.x, grid.y, grid.z].map(cut => Trend { stat: cut.span(0).stat })
+  var found = Audit { faults: Faults(formula.steps.size), trends }
+  workers = wavefront.run(
+    grid.x.count,
+    grid.y.count,
+    cores.count(),
+    Worker { found },
+    List<Face>(),
+    (edit job) => {
+      job.along_x.grow_to(grid.z.count * grid.element_count, Face {})
+      job.along_y.grow_to(grid.z.count * grid.element_count, Face {})
+      var along_z = List.filled(grid.element_count, Face {})
+      for z in 0..grid.z.count {
+        for element in 0..grid.element_count {
+          block = Block { x: grid.x.span(job.x), y: grid.y.span(job.y), z: grid.z.span(z), element }
+          face = z * grid.element_count + element
+          job.worker.add_block(
+            formula,
+            plan,
+            block,
+            edit job.along_x[face],
+            edit job.along_y[face],
+            edit along_z[element],
+          )
+        }
       }
+    },
+  )
+
+  for worker in workers {
+    found.faults.join(worker.found.faults)
+    for axis, trend in worker.found.trends {
+      found.trends[axis].stretches.join(trend.stretches, trend.stat)
     }
-  })
+  }
 
-  for worker in workers { faults.join(worker) }
-  trends = Stat.all
-    .filter(stat => formula.range(stat).size() > 1)
-    .map(stat => { sweep(formula, Plan(compiled, stat), 4 * max_sizes[0]).trend })
+  found.trends.retain(trend => formula.range(trend.stat).size() > 1)
+  found.trends.sort_by(trend => Int(trend.stat))
+  for edit trend in found.trends {
+    trend.backward = sweep(formula, Plan(compiled, trend.stat), 4 * max_sizes[0]).trend.backward
+  }
 
-  Audit { faults, trends }
+  found
 }
 
-fn add_faults(edit faults: Faults, formula: Formula, plan: Plan, block: Block) {
+// What a block's lines along one axis carry into the next block.
+type Face { flat: Packed = Packed.zeros() }
+
+// One core's findings, with a trend for each axis, and its room to work in.
+type Worker {
+  found: Audit,
+  changes: Marks = Marks(),
+  sheet: Sheet = Sheet {},
+  below: Sheet = Sheet {},
+  finder: stretches.Finder = stretches.Finder(),
+}
+
+simd fn Worker.add_block(
+  edit self,
+  formula: Formula,
+  plan: Plan,
+  block: Block,
+  edit x_face: Face,
+  edit y_face: Face,
+  edit z_face: Face,
+) {
+  simd512.enable()
   lanes =
     List.filled_by(block.sheet_size(), k => block.at(k % blocks.row_size, k / blocks.row_size, 0))
-  var machine = Machine(plan, formula, lanes), sheet = Sheet {}
-  for z in 1..=block.z.size {
+  var machine = Machine(plan, formula, lanes), breaks: Marks? = none
+  @changes.clear()
+  for z in 0..=block.z.size {
     machine.run(block.z.value(z))
-    sheet.read(machine.damage(), machine.blame.overflow, machine.blame.zero, formula.number_type)
-    faults.add_scores(sheet.lowest, sheet.highest, formula.number_type)
-    faults.add_sheet(block, z, plan.program, machine.blame.overflow, machine.blame.zero)
+    swap(edit @sheet, edit @below)
+    @sheet.read(machine.damage(), machine.blame.overflow, machine.blame.zero, formula.number_type)
+    if z == 0 { continue }
+
+    @found.faults.add_scores(@sheet.lowest, @sheet.highest, formula.number_type)
+    if @sheet.worst_state != sheet.clean {
+      @found.faults.add_sheet(block, z, plan.program, machine.blame.overflow, machine.blame.zero)
+    }
+
+    @changes.add_sheet(block, z, @sheet.scores, @below.scores, (a, b) => a != b)
+    if @sheet.has_holes() or @below.has_holes() {
+      @changes.add_sheet(
+        block,
+        z,
+        @sheet.states,
+        @below.states,
+        (a, b) => (a == sheet.hole) != (b == sheet.hole),
+      )
+      var holes = breaks.take() else Marks()
+      holes.add_sheet(block, z, @sheet.states, @below.states, (a, _) => a == sheet.hole)
+      breaks = holes
+    }
   }
+
+  if edit breaks is some(holes) { holes.add_all(@changes) }
+  @finder.add_block(edit @found.trends[0].stretches, edit x_face.flat, block, :x, @changes, breaks)
+  @finder.add_block(edit @found.trends[1].stretches, edit y_face.flat, block, :y, @changes, breaks)
+  @finder.add_block(edit @found.trends[2].stretches, edit z_face.flat, block, :z, @changes, breaks)
 }
 
 type Findings { trend: Trend }
@@ -80,18 +156,15 @@ fn Findings.add_block(edit self, formula: Formula, plan: Plan, lanes: [Combinati
   (swept, range) = (plan.swept, formula.range(plan.swept))
   var machine = Machine(plan, formula, lanes)
   var falls = backward.Tracker(lanes.size, swept, formula)
-  var flats = stretches.Tracker(lanes.size, range)
   for value in range.low..=range.high {
     machine.run(value)
     row = Row { lanes, swept, value }
     falls.add_row(edit @trend.backward, row, machine)
-    flats.add_row(edit @trend.stretches, row, machine)
   }
 }
 
 fn Findings.join(edit self, other: Findings) {
   @trend.backward.join(other.trend.backward, @trend.stat)
-  @trend.stretches.join(other.trend.stretches, @trend.stat)
 }
 
 // Lanes are numbered like the digits of a number: attack, defense, level and then element, leaving

@@ -3,6 +3,7 @@
 // A block is a stack of sheets along z, a sheet is some rows along y, and a row has a lane for each
 // x. Along each axis, index 0 repeats the last value of the block before, so that each of a block's
 // own combinations can be compared with the one below it.
+import bitset { BitSet }
 import ./expression { Stat }
 import ./formula { Combination, Formula, Range }
 import ./numbers { Value }
@@ -31,6 +32,17 @@ pub fn Span.value(self, index: Int) -> Value {
 
 pub fn Span.is_last(self) -> Bool { @start + @size == @range.size() }
 
+// `indexes` has a bit for each of some own values. Adds how many steps up the range they are.
+pub fn Span.add_positions(self, indexes: u64, edit positions: BitSet) {
+  var rest = indexes
+  while rest != 0 {
+    first = rest.trailing_zeros()
+    count = (~(rest >> first)).trailing_zeros()
+    _ = positions.add_range(@start + first - 1, @start + first - 1 + count)
+    rest &= rest +% (u64(1) << first)
+  }
+}
+
 pub data Block { x: Span, y: Span, z: Span, element: Size }
 
 pub fn Block.span(self, axis: Axis) -> Span {
@@ -48,6 +60,24 @@ pub fn Block.at(self, x: Int, y: Int, z: Int) -> Combination {
     .with_stat(@x.stat, @x.value(x))
     .with_stat(@y.stat, @y.value(y))
     .with_stat(@z.stat, @z.value(z))
+}
+
+// A line is the combinations that differ only along one axis.
+pub fn Block.line_count(self, axis: Axis) -> Size {
+  match axis {
+    :x => @y.size * @z.size
+    :y => @x.size * @z.size
+    :z => @x.size * @y.size
+  }
+}
+
+// Lines are numbered by x, then by y, and then by z. Line 0 has the lowest stats.
+pub fn Block.on_line(self, axis: Axis, line: Size, index: Int) -> Combination {
+  match axis {
+    :x => @at(index, 1 + line % @y.size, 1 + line / @y.size)
+    :y => @at(1 + line % @x.size, index, 1 + line / @x.size)
+    :z => @at(1 + line % @x.size, 1 + line / @x.size, index)
+  }
 }
 
 // Returns a row with every bit set in the block's own lanes, and 0 in those that are repeats.

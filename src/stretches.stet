@@ -3,9 +3,10 @@ import bitset { BitSet }
 import cpu/simd512
 import ./expression { Stat }
 import ./formula { Range }
-import ./machine { Machine }
-import ./rows
-import ./tally { Row, Tally }
+import ./blocks { Axis, Block }
+import ./marks { Marks, Steps }
+import ./packed { Packed }
+import ./tally { Example, Tally }
 
 // An example is the last combination of its stretch, and its size is the steps up to there. A floor
 // or a cap usually explains a stretch at an end of the range, so those are kept from hiding the
@@ -41,74 +42,212 @@ pub fn Stretches.each_dead(self, range: Range, visit: fn(Range)) {
   }
 }
 
-// What each lane remembers of its sweep. `flat` is the steps since its damage last changed.
-pub type Tracker {
-  range: Range,
-  previous: List<i32>,
-  previous_zero: List<i32>,
-  flat: List<u32>,
-  ended_at_bottom: List<u32>,
-  ended_in_middle: List<u32>,
+// Room to work in, with an item for each line of a block. `same` has a bit for each step that
+// leaves the damage the same. `flat` is the steps since it last changed, before those, and
+// `next_flat` is that count after them.
+pub type Finder { same: List<u32>, flat: List<u32>, next_flat: List<u32> }
+
+pub fn Finder.new() -> Finder {
+  room = List.filled(blocks.max_sheet_size, u32(0))
+  Finder { same: room, flat: room, next_flat: room }
 }
 
-pub fn Tracker.new(width: Size, range: Range) -> Tracker {
-  (lanes, counts) = (List.filled(width, i32(0)), List.filled(width, u32(0)))
+// Follows a block's lines along an axis, and brings their counts in `flat` up to date. `changes`
+// has the steps that change the outcome. If there are holes, `breaks` also has the steps from one
+// to the next, which change nothing but aren't part of a stretch.
+pub fn Finder.add_block(
+  edit self,
+  edit found: Stretches,
+  edit flat: Packed,
+  block: Block,
+  axis: Axis,
+  changes: Marks,
+  breaks: Marks?,
+) {
+  (span, lines) = (block.span(axis), block.line_count(axis))
+  marks.each_word(axis, span, steps => {
+    (in_any, in_every) = changes.any_and_every(block, steps)
+    span.add_positions(u64(in_any) << steps.first, edit found.changes)
+    if breaks is some(with_holes) {
+      @add_steps(edit found, edit flat, block, steps, with_holes)
+    } else if in_any == 0 {
+      found.useless_steps += lines * steps.count
+      flat.add_to_each(u32(steps.count))
+    } else if in_every != steps.all_bits() or flat.common() != 0 {
+      @add_steps(edit found, edit flat, block, steps, changes)
+    }
+  })
 
-  // Before the first row there's no damage to be the same as, just as after a division by zero.
-  Tracker {
-    range,
-    previous: lanes,
-    previous_zero: lanes,
-    flat: counts,
-    ended_at_bottom: counts,
-    ended_in_middle: counts,
+  if span.is_last() and flat.common() != 0 {
+    flat.unpack(edit @flat[..lines])
+    add_at_top(edit found.at_top, block, axis, @flat[..lines])
   }
 }
 
-pub fn Tracker.add_row(edit self, edit found: Stretches, row: Row, machine: Machine) {
-  position = row.value - @range.low
-  Outcome { same, changed, longest_at_bottom, longest_in_middle } =
-    @compare(machine.damage(), machine.blame.zero, u32(position))
-  if position == 0 { return }
+simd fn add_at_top(edit tally: Tally, block: Block, axis: Axis, sizes: [u32]) {
+  simd512.enable()
+  var count: u32 = 0, longest: u32 = 0
+  for size in sizes {
+    count +%= min(size, 1)
+    longest = max(longest, size)
+  }
 
-  found.useless_steps += same
-  if changed > 0 { found.changes.add(position) }
+  tally.count += count
+  span = block.span(axis)
+  if not tally.would_keep(
+    Example { size: longest, at: block.on_line(axis, 0, span.size) },
+    span.stat,
+  ) {
+    return
+  }
 
-  before = Row { ..row, value: row.value - 1 }
-  if longest_at_bottom > 0 { found.at_bottom.add_sizes(before, @ended_at_bottom) }
-  if longest_in_middle > 0 { found.in_middle.add_sizes(before, @ended_in_middle) }
-  if row.value == @range.high { found.at_top.add_sizes(row, @flat) }
+  for line, size in sizes {
+    if size == longest {
+      tally.offer(Example { size, at: block.on_line(axis, line, span.size) }, span.stat)
+    }
+  }
 }
 
-type Outcome { same: u32, changed: u32, longest_at_bottom: u32, longest_in_middle: u32 }
+fn Finder.add_steps(
+  edit self,
+  edit found: Stretches,
+  edit packed: Packed,
+  block: Block,
+  steps: Steps,
+  breaks: Marks,
+) {
+  (span, lines) = (block.span(steps.axis), block.line_count(steps.axis))
+  breaks.unmarked(block, steps, edit @same)
+  packed.unpack(edit @flat[..lines])
+  (same, flat) = (@same[..lines], @flat[..lines])
+  ends = follow(same, flat, edit @next_flat[..lines], steps, u32(span.start + steps.first - 2))
+  packed = Packed(@next_flat[..lines])
 
-// Fills in the lengths of the stretches that ended in the row before.
-simd fn Tracker.compare(edit self, damage: [i32], zero: [i32], position: u32) -> Outcome {
-  require zero.size == damage.size,
-    @previous.size == damage.size,
-    @previous_zero.size == damage.size
-  require @flat.size == damage.size
-  require @ended_at_bottom.size == damage.size, @ended_in_middle.size == damage.size
+  found.useless_steps += ends.useless_steps
+  found.at_bottom.count += ends.at_bottom
+  found.in_middle.count += ends.in_middle
+
+  // Looking at each stretch is slow, so it's only done if one of them might become the example.
+  if might_keep(
+    found.at_bottom,
+    ends.longest_at_bottom,
+    block,
+    steps,
+    Int(ends.longest_at_bottom) - span.start + 1,
+  )
+      or might_keep(found.in_middle, ends.longest_first_in_middle, block, steps, steps.first - 1)
+      or (ends.in_middle > 0 and might_keep_inner(found.in_middle, block, steps, same)) {
+    found.offer_examples(block, steps, same, flat)
+  }
+}
+
+// Says whether a stretch of this size that ends at this index could become the example.
+fn might_keep(tally: Tally, size: Int, block: Block, steps: Steps, index: Int) -> Bool {
+  size >= (tally.largest?.size else 1)
+    and tally.would_keep(
+      Example { size, at: block.on_line(steps.axis, 0, index) },
+      block.span(steps.axis).stat,
+    )
+}
+
+// The stretches that one word's steps put an end to. Only the first in each line is measured.
+type Ends {
+  useless_steps: u32,
+  at_bottom: u32,
+  in_middle: u32,
+  longest_at_bottom: u32,
+  longest_first_in_middle: u32,
+}
+
+// `steps_before` is how many steps of the range come before these.
+simd fn follow(
+  same: [u32],
+  flat: [u32],
+  edit next_flat: [u32],
+  steps: Steps,
+  steps_before: u32,
+) -> Ends {
+  require flat.size == same.size, next_flat.size == same.size
 
   simd512.enable()
-  var same: u32 = 0, changed: u32 = 0, longest_at_bottom: u32 = 0, longest_in_middle: u32 = 0
-  for k in 0..damage.size {
-    (has_damage, had_damage) = (zero[k] == rows.no_blame, @previous_zero[k] == rows.no_blame)
-    is_same = has_damage & had_damage & (damage[k] == @previous[k])
-    same +%= if is_same { 1 } else { 0 }
-    changed |= if (not is_same) & (has_damage | had_damage) { 1 } else { 0 }
+  (all_bits, unused_bits) = (steps.all_bits(), u32(32 - steps.count))
+  var useless_steps: u32 = 0, ended: u32 = 0, at_bottom: u32 = 0
+  var longest_at_bottom: u32 = 0, longest_first_in_middle: u32 = 0
+  for k in 0..same.size {
+    breaks = same[k] ^ all_bits
+    useless_steps +%= u32(same[k].count_ones())
+    ended +%= u32((((same[k] <<% 1) | min(flat[k], 1)) & breaks).count_ones())
 
-    ended = if is_same { 0 } else { @flat[k] }
-    at_bottom = if ended +% 1 == position { ended } else { 0 }
-    @ended_at_bottom[k] = at_bottom
-    @ended_in_middle[k] = ended ^ at_bottom
-    longest_at_bottom = max(longest_at_bottom, at_bottom)
-    longest_in_middle = max(longest_in_middle, ended ^ at_bottom)
+    first = if breaks == 0 { 0 } else { flat[k] +% u32(breaks.trailing_zeros()) }
+    from_bottom = if flat[k] == steps_before { first } else { 0 }
+    at_bottom +%= min(from_bottom, 1)
+    longest_at_bottom = max(longest_at_bottom, from_bottom)
+    longest_first_in_middle = max(longest_first_in_middle, first ^ from_bottom)
 
-    @flat[k] = if is_same { @flat[k] +% 1 } else { 0 }
-    @previous[k] = damage[k]
-    @previous_zero[k] = zero[k]
+    last = u32(breaks.leading_zeros()) -% unused_bits
+    next_flat[k] = if breaks == 0 { last +% flat[k] } else { last }
   }
 
-  Outcome { same, changed, longest_at_bottom, longest_in_middle }
+  Ends {
+    useless_steps,
+    at_bottom,
+    in_middle: ended - at_bottom,
+    longest_at_bottom,
+    longest_first_in_middle,
+  }
+}
+
+// Says whether a stretch that lies within one of these words could become the example.
+fn might_keep_inner(tally: Tally, block: Block, steps: Steps, same: [u32]) -> Bool {
+  kept = tally.largest else return true
+  if kept.size >= steps.count { return false }
+
+  // One of the same size has to end sooner than the kept one, or as soon and with lower stats.
+  span = block.span(steps.axis)
+  level_with = kept.at.get(span.stat) - span.value(steps.first)
+  wins_tie = might_keep(tally, kept.size, block, steps, steps.first + level_with)
+  sooner = (level_with + Int(wins_tie)).clamp(0, steps.count)
+  has_stretch(same, steps, kept.size, u32((1 << sooner) - 1))
+}
+
+// Says whether any word ends a stretch that's longer than `size`, or that long with its last step
+// among `sooner`.
+simd fn has_stretch(same: [u32], steps: Steps, size: Int, sooner: u32) -> Bool {
+  require 1 <= size < 32
+
+  simd512.enable()
+
+  // Each shift doubles the run of bits that a bit stands for, until that's `size`.
+  (a, b, c) = ((size - 1).clamp(0, 1), (size - 2).clamp(0, 2), (size - 4).clamp(0, 4))
+  (d, e) = ((size - 8).clamp(0, 8), (size - 16).clamp(0, 16))
+  var found: u32 = 0
+  for word in same {
+    var long = word & (word <<% a)
+    long &= long <<% b
+    long &= long <<% c
+    long &= long <<% d
+    long &= long <<% e
+    found |= long & ~(word >> 1) & (sooner | (long <<% 1))
+  }
+
+  found & (steps.all_bits() >> 1) != 0
+}
+
+fn Stretches.offer_examples(edit self, block: Block, steps: Steps, same: [u32], flat: [u32]) {
+  span = block.span(steps.axis)
+  for line, word in same {
+    breaks = word ^ steps.all_bits()
+    var ends = ((word <<% 1) | min(flat[line], 1)) & breaks
+    while ends != 0 {
+      bit = ends.trailing_zeros()
+      ends &= ends - 1
+      earlier = breaks & ((u32(1) << bit) - 1)
+      size = if earlier == 0 { bit + flat[line] } else { bit - earlier.bit_width() }
+      index = steps.first + bit - 1
+      edit tally = if size == span.start + index - 1 { @at_bottom } else { @in_middle }
+      if size >= (tally.largest?.size else 1) {
+        tally.offer(Example { size, at: block.on_line(steps.axis, line, index) }, span.stat)
+      }
+    }
+  }
 }

@@ -1,0 +1,70 @@
+// Keeps a list of counts in little memory. There's one for each line that passes from a block to
+// the next, and those of neighboring lines are usually close together, or all the same.
+import cpu/simd512
+
+// Each count is `least` more than its offset. The default is any number of zeros.
+pub type Packed { least: u32 = 0, offsets: Offsets = :zeros }
+
+type Offsets = zeros | bytes(List<u8>) | halves(List<u16>) | words(List<u32>)
+
+pub fn Packed.zeros() -> Packed { Packed {} }
+
+pub simd fn Packed.new(counts: [u32]) -> Packed {
+  require counts.size > 0
+
+  simd512.enable()
+  var least = u32.max_value(), most: u32 = 0
+  for count in counts {
+    least = min(least, count)
+    most = max(most, count)
+  }
+
+  offsets: Offsets = match most - least {
+    0 => :zeros
+    1..=0xff => :bytes(narrowed(counts, u8(0), count => u8.wrap(count -% least)))
+    0x100..=0xffff => :halves(narrowed(counts, u16(0), count => u16.wrap(count -% least)))
+    else => :words(narrowed(counts, u32(0), count => count -% least))
+  }
+
+  Packed { least, offsets }
+}
+
+inline fn narrowed<T: Plain>(counts: [u32], zero: T, narrow: fn(u32) -> T) -> List<T> {
+  var offsets = List.filled(counts.size, zero)
+  for k in 0..counts.size { offsets[k] = narrow(counts[k]) }
+  offsets
+}
+
+// Returns the count, if they're all the same.
+pub fn Packed.common(self) -> u32? {
+  if @offsets is :zeros { @least } else { none }
+}
+
+pub fn Packed.add_to_each(edit self, amount: u32) { @least += amount }
+
+pub simd fn Packed.unpack(self, edit counts: [u32]) {
+  simd512.enable()
+  least = @least
+  match @offsets {
+    :zeros => counts.fill(least)
+    :bytes(offsets) => widen(edit counts, offsets, offset => least +% u32(offset))
+    :halves(offsets) => widen(edit counts, offsets, offset => least +% u32(offset))
+    :words(offsets) => widen(edit counts, offsets, offset => least +% offset)
+  }
+}
+
+inline fn widen<T: Plain>(edit counts: [u32], offsets: [T], count_of: fn(T) -> u32) {
+  require offsets.size == counts.size
+
+  for k in 0..counts.size { counts[k] = count_of(offsets[k]) }
+}
+
+test "counts come back as they went in, however far apart they are" (least: u16, added: u8) {
+  spread: u32 = each(0, 1, 0xff, 0x100, 0xffff, 0x1_0000, 0xfff0_0000)
+  counts = [spread + least, u32(least), spread / 2 + least]
+  var packed = Packed(counts), unpacked = [u32(0); 3]
+  packed.add_to_each(added)
+  packed.unpack(edit unpacked)
+  expect unpacked[..] == counts.map(count => count + added)
+  expect (packed.common() is none) == (spread > 0)
+}
