@@ -1,7 +1,7 @@
 // The model here does the audit in the slow and obvious way, with the plain version.
 import bitset { BitSet }
 import ./backward { Cases }
-import ./formula { Range }
+import ./formula { Combination, Range }
 import ./plain
 import ./samples { any_file, combinations, formula_of }
 import ./tally { Example, Tally }
@@ -102,11 +102,12 @@ fn model(formula: Formula) -> Audit {
   Audit { faults: model_faults(formula), trends }
 }
 
-test "the audit matches the model, however the ranges are cut" (x: u8, y: u8, z: u8) {
+test "the audit matches the model, however the ranges are cut" (x: u8, y: u8, z: u8, per_job: u8) {
   text = any_file()
   trace(text)
   made_up = formula.parse(text)
-  expect run(made_up, [1 + Int(x % 12), 1 + Int(y % 5), 1 + Int(z % 4)]) == model(made_up)
+  block: [Size; 3] = [1 + Int(x % 12), 1 + Int(y % 5), 1 + Int(z % 4)]
+  expect run(made_up, Sizes { block, blocks_per_job: 1 + Int(per_job % 8) }) == model(made_up)
 }
 
 test "an overflow counts for the step that caused it, and not for those it spoils" {

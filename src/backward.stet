@@ -2,10 +2,11 @@
 import bitset { BitSet }
 import cpu/simd512
 import ./expression { Stat }
-import ./formula { Formula, Range }
-import ./machine { Machine }
-import ./rows
-import ./tally { Row, Tally }
+import ./blocks { Axis, Block, row_size }
+import ./formula { Range }
+import ./packed { Packed }
+import ./sheet { Sheet, clean, hole }
+import ./tally { Tally }
 
 // Each combination is compared with the nearest one below it that has a damage. An example is the
 // higher of the two, and its size is the difference in damage. `places` has n if one of these
@@ -31,10 +32,16 @@ fn Cases.join(edit self, other: Cases, swept: Stat) {
   @places.add_all(other.places)
 }
 
-fn Cases.add_losses(edit self, row: Row, position: Size, losses: [u32]) {
-  count_before = @tally.count
-  @tally.add_sizes(row, losses)
-  if @tally.count > count_before { @places.add(position) }
+fn Cases.add_losses(edit self, block: Block, axis: Axis, z: Size, losses: [u32]) {
+  span = block.span(axis)
+  found = @tally.add_sheet(block, z, span.stat, losses)
+  indexes = match axis {
+    :x => found.lanes
+    :y => found.rows
+    :z => u64(min(found.count, 1)) << z
+  }
+
+  span.add_positions(indexes, edit @places)
 }
 
 // Visits each run of the stat's values at which there's a case.
@@ -47,66 +54,275 @@ pub fn Cases.each_place(self, range: Range, visit: fn(Range)) {
   }
 }
 
-// What each lane remembers of its sweep. A score is a damage XORed with `key`, which makes it
-// something that should never fall.
-pub type Tracker {
-  range: Range,
-  key: i32,
-  previous: List<i32>,
-  best: List<i32>,
-  had_overflow: List<i32>,
-  formula_losses: List<u32>,
-  overflow_losses: List<u32>,
-}
+// One combination, with its score turned so that it should never fall.
+type Point { score: u32, state: u32 }
 
-pub fn Tracker.new(width: Size, swept: Stat, formula: Formula) -> Tracker {
-  key = rows.order_key(formula.number_type)
-  Tracker {
-    range: formula.range(swept),
-    key: if swept is :defense { ~key } else { key },
-    previous: List.filled(width, i32.min_value()),
-    best: List.filled(width, i32.min_value()),
-    had_overflow: List.filled(width, i32(0)),
-    formula_losses: List.filled(width, u32(0)),
-    overflow_losses: List.filled(width, u32(0)),
+// What a line has to remember, besides its latest point. `held` is the last point that had a
+// damage, while the line is in a hole. `lag` is how far its last damage is behind its best. Most
+// lines have nothing but zeros here.
+type Line { lag: u32, held: Point }
+
+type Step { line: Line, formula_loss: u32, overflow_loss: u32, behind: u32 }
+
+inline fn Line.step(self, lower: Point, higher: Point) -> Step {
+  (was_hole, is_hole) = (lower.state == hole, higher.state == hole)
+  before = if was_hole { @held.score } else { lower.score }
+  state_before = if was_hole { @held.state } else { lower.state }
+  after = if is_hole { before } else { higher.score }
+  (loss, lag) = (max(before, after) -% after, max(before +% @lag, after) -% after)
+  formula_loss = if (state_before | higher.state) == clean { loss } else { 0 }
+  held = Point {
+    score: if is_hole { before } else { 0 },
+    state: if is_hole { state_before } else { clean },
+  }
+
+  Step {
+    line: Line { lag, held },
+    formula_loss,
+    overflow_loss: loss ^ formula_loss,
+    behind: if is_hole { 0 } else { min(lag, 1) },
   }
 }
 
-pub fn Tracker.add_row(edit self, edit found: Backward, row: Row, machine: Machine) {
-  behind = @compare(machine.damage(), machine.blame.overflow, machine.blame.zero)
+// The `Line`s that leave a block along one axis, if they aren't all zeros.
+pub type Memory { lags: Packed, held_scores: Packed, held_states: Packed }
 
-  // A lane that has fallen is also behind, so most rows end here.
-  if behind == 0 { return }
-  found.behind += behind
-  found.by_formula.add_losses(row, row.value - @range.low, @formula_losses)
-  found.by_overflow.add_losses(row, row.value - @range.low, @overflow_losses)
+// Room for a sheet of losses of each kind.
+pub type Losses { by_formula: List<u32> = [], by_overflow: List<u32> = [] }
+
+pub fn Losses.new() -> Losses { Losses {} }
+
+// A block's `Line`s along one axis. The lists are empty until one has something to remember. Along
+// y and z they have whole rows, and not just the block's own lanes.
+pub type Tracker {
+  axis: Axis,
+  lags: List<u32> = [],
+  held_scores: List<u32> = [],
+  held_states: List<u32> = [],
 }
 
-// Fills in the losses, and returns how many lanes are behind their best.
-simd fn Tracker.compare(edit self, damage: [i32], overflow: [i32], zero: [i32]) -> u32 {
-  require overflow.size == damage.size, zero.size == damage.size
-  require @previous.size == damage.size,
-    @best.size == damage.size,
-    @had_overflow.size == damage.size
-  require @formula_losses.size == damage.size, @overflow_losses.size == damage.size
+pub fn Tracker.new(axis: Axis, block: Block, memory: Box<Memory>?) -> Tracker {
+  var tracker = Tracker { axis }
+  if memory is some(kept) {
+    tracker.make_room(block)
+    kept.value.lags.unpack(edit tracker.lags)
+    kept.value.held_scores.unpack(edit tracker.held_scores)
+    kept.value.held_states.unpack(edit tracker.held_states)
+  }
 
+  tracker
+}
+
+fn Tracker.make_room(edit self, block: Block) {
+  size = match @axis {
+    :x => block.line_count(:x)
+    :y => block.z.size * row_size
+    :z => block.y.size * row_size
+  }
+
+  @lags.grow_to(size, 0)
+  @held_scores.grow_to(size, 0)
+  @held_states.grow_to(size, 0)
+}
+
+pub fn Tracker.memory(self) -> Box<Memory>? {
+  if @lags.is_empty() { return none }
+  (lags, held_scores, held_states) = (Packed(@lags), Packed(@held_scores), Packed(@held_states))
+  if lags.common() == 0 and held_scores.common() == 0 and held_states.common() == 0 { return none }
+  Box.of(Memory { lags, held_scores, held_states })
+}
+
+// Takes each step up to a lane of sheet `z`. `below` is sheet `z - 1`.
+pub fn Tracker.add_sheet(
+  edit self,
+  edit found: Backward,
+  edit losses: Losses,
+  block: Block,
+  z: Size,
+  sheet: Sheet,
+  below: Sheet,
+) {
+  lower = match @axis {
+    :x => sheet.from(row_size - 1)
+    :y => sheet.from(0)
+    :z => below.from(row_size)
+  }
+
+  turn = if block.span(@axis).stat is :defense { u32.max_value() } else { 0 }
+  steps = Steps { block, z, lower, higher: sheet.from(row_size), turn }
+  has_holes = sheet.has_holes() or (@axis is :z and below.has_holes())
+  may_lose = has_holes or steps.has_fall()
+  if not may_lose and @lags.is_empty() { return }
+
+  @make_room(block)
+  if not may_lose and @axis is :x {
+    found.behind += @climb_rows(steps)
+    return
+  }
+
+  losses.by_formula.grow_to(block.sheet_size(), 0)
+  losses.by_overflow.grow_to(block.sheet_size(), 0)
+  found.behind += match @axis {
+    :x if has_holes => @walk_rows(edit losses, steps)
+    :x => @scan_rows(edit losses, steps)
+    :y | :z => @cross_rows(edit losses, steps)
+  }
+
+  if may_lose {
+    found.by_formula.add_losses(block, @axis, z, losses.by_formula)
+    if has_holes or max(sheet.worst_state, below.worst_state) != clean {
+      found.by_overflow.add_losses(block, @axis, z, losses.by_overflow)
+    }
+  }
+}
+
+// The steps up to sheet `z` along one axis, from each point of `lower` to the same of `higher`.
+// Both begin with the block's first own row. A score is XORed with `turn`.
+type Steps { block: read Block, z: Size, lower: sheet.Lanes, higher: sheet.Lanes, turn: u32 }
+
+simd fn Steps.has_fall(self) -> Bool {
   simd512.enable()
-  key = @key
+  (own, turn) = (@block.own_lanes(), @turn)
+  var falls = [u32(0); row_size]
+  for y in 0..@block.y.size {
+    (before, after) = (blocks.row(@lower.scores, y), blocks.row(@higher.scores, y))
+    for k in 0..row_size {
+      falls[k] |= max(before[k] ^ turn, after[k] ^ turn) ^ after[k] ^ turn
+    }
+  }
+
+  var any: u32 = 0
+  for k in 0..row_size { any |= falls[k] & own[k] }
+  any != 0
+}
+
+inline fn sum_of_own(counts: [u32; row_size], block: Block) -> u32 {
+  own = block.own_lanes()
+  var sum: u32 = 0
+  for k in 0..row_size { sum +%= counts[k] & own[k] }
+  sum
+}
+
+// Each of the rest takes the steps, fills in the losses and returns how many points are behind.
+// This one is for y and z, where each lane is a line of its own.
+simd fn Tracker.cross_rows(edit self, edit losses: Losses, steps: Steps) -> u32 {
+  simd512.enable()
+  turn = steps.turn
+  var behind = [u32(0); row_size]
+  for y in 0..steps.block.y.size {
+    index = if @axis is :y { steps.z - 1 } else { y }
+    edit lags = blocks.row(edit @lags, index)
+    edit held_scores = blocks.row(edit @held_scores, index)
+    edit held_states = blocks.row(edit @held_states, index)
+    edit by_formula = blocks.row(edit losses.by_formula, y + 1)
+    edit by_overflow = blocks.row(edit losses.by_overflow, y + 1)
+    (before, states_before) = (blocks.row(steps.lower.scores, y), blocks.row(steps.lower.states, y))
+    (after, states_after) = (blocks.row(steps.higher.scores, y), blocks.row(steps.higher.states, y))
+    for k in 0..row_size {
+      step = Line {
+        lag: lags[k],
+        held: Point { score: held_scores[k], state: held_states[k] },
+      }.step(
+        Point { score: before[k] ^ turn, state: states_before[k] },
+        Point { score: after[k] ^ turn, state: states_after[k] },
+      )
+
+      lags[k] = step.line.lag
+      held_scores[k] = step.line.held.score
+      held_states[k] = step.line.held.state
+      by_formula[k] = step.formula_loss
+      by_overflow[k] = step.overflow_loss
+      behind[k] +%= step.behind
+    }
+  }
+
+  sum_of_own(behind, steps.block)
+}
+
+// Along x, a row is one line. This takes it a step at a time, which holes need.
+fn Tracker.walk_rows(edit self, edit losses: Losses, steps: Steps) -> u32 {
   var behind: u32 = 0
-  for k in 0..damage.size {
-    has_damage = zero[k] == rows.no_blame
-    has_overflow: i32 = if overflow[k] == rows.no_blame { 0 } else { -1 }
-    (previous, had_overflow) = (@previous[k], @had_overflow[k])
-    score = if has_damage { damage[k] ^ key } else { previous }
-    loss = u32.wrap(max(previous, score) -% score)
-    either = u32.wrap(has_overflow | had_overflow)
-    @formula_losses[k] = loss & ~either
-    @overflow_losses[k] = loss & either
-    behind +%= if has_damage & (score < @best[k]) { 1 } else { 0 }
-    @best[k] = max(@best[k], score)
-    @previous[k] = score
-    @had_overflow[k] = if has_damage { has_overflow } else { had_overflow }
+  for y in 0..steps.block.y.size {
+    index = (steps.z - 1) * steps.block.y.size + y
+    var line = Line {
+      lag: @lags[index],
+      held: Point { score: @held_scores[index], state: @held_states[index] },
+    }
+
+    for k in y * row_size + 1..=y * row_size + steps.block.x.size {
+      step = line.step(
+        Point { score: steps.lower.scores[k] ^ steps.turn, state: steps.lower.states[k] },
+        Point { score: steps.higher.scores[k] ^ steps.turn, state: steps.higher.states[k] },
+      )
+
+      line = step.line
+      losses.by_formula[row_size + k] = step.formula_loss
+      losses.by_overflow[row_size + k] = step.overflow_loss
+      behind += step.behind
+    }
+
+    (@lags[index], @held_scores[index], @held_states[index]) =
+      (line.lag, line.held.score, line.held.state)
   }
 
   behind
+}
+
+// With no holes along x, the best score so far is a running maximum.
+simd fn Tracker.scan_rows(edit self, edit losses: Losses, steps: Steps) -> u32 {
+  simd512.enable()
+  turn = steps.turn
+  var behind = [u32(0); row_size]
+  for y in 0..steps.block.y.size {
+    edit lag = @lags[(steps.z - 1) * steps.block.y.size + y]
+    edit by_formula = blocks.row(edit losses.by_formula, y + 1)
+    edit by_overflow = blocks.row(edit losses.by_overflow, y + 1)
+    (before, states_before) = (blocks.row(steps.lower.scores, y), blocks.row(steps.lower.states, y))
+    (scores, states) = (blocks.row(steps.higher.scores, y), blocks.row(steps.higher.states, y))
+    best_before = (scores[0] ^ turn) + lag
+    var after = [u32(0); row_size], best = [u32(0); row_size]
+    for k in 0..row_size { after[k] = scores[k] ^ turn }
+    for k in 0..row_size { best[k] = max(after[k], best_before) }
+    best = spread(spread(spread(spread(spread(spread(best, 1), 2), 4), 8), 16), 32)
+    for k in 0..row_size { behind[k] +%= min(best[k] -% after[k], 1) }
+    for k in 0..row_size {
+      loss = max(before[k] ^ turn, after[k]) -% after[k]
+      formula_loss = if (states_before[k] | states[k]) == clean { loss } else { 0 }
+      by_formula[k] = formula_loss
+      by_overflow[k] = loss ^ formula_loss
+    }
+
+    lag = best[row_size - 1] - after[row_size - 1]
+  }
+
+  sum_of_own(behind, steps.block)
+}
+
+inline fn spread(row: [u32; row_size], distance: Size) -> [u32; row_size] {
+  var moved = [u32(0); row_size]
+  for k in 0..row_size {
+    moved[k] = row[if k < distance { k } else { k - distance }]
+  }
+
+  for k in 0..row_size { moved[k] = max(moved[k], row[k]) }
+  moved
+}
+
+// With no falls along x either, there are no losses, and a line can only be catching up.
+simd fn Tracker.climb_rows(edit self, steps: Steps) -> u32 {
+  simd512.enable()
+  turn = steps.turn
+  var behind = [u32(0); row_size]
+  for y in 0..steps.block.y.size {
+    edit lag = @lags[(steps.z - 1) * steps.block.y.size + y]
+    scores = blocks.row(steps.higher.scores, y)
+    best = (scores[0] ^ turn) + lag
+    for k in 0..row_size {
+      behind[k] +%= if (scores[k] ^ turn) < best { 1 } else { 0 }
+    }
+
+    lag = best - min(best, scores[row_size - 1] ^ turn)
+  }
+
+  sum_of_own(behind, steps.block)
 }

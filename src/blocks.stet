@@ -92,7 +92,7 @@ pub inline fn Block.own_lanes(self) -> [u32; row_size] {
 }
 
 // One stat's range, cut into `count` spans of nearly equal size.
-pub type Cut { stat: Stat, range: Range, pub readonly count: Size }
+pub type Cut { pub readonly stat: Stat, range: Range, pub readonly count: Size }
 
 pub fn Cut.span(self, index: Size) -> Span {
   (size, longer) = (@range.size() / @count, @range.size() % @count)

@@ -21,6 +21,12 @@ pub data Sheet {
 
 pub fn Sheet.has_holes(self) -> Bool { @worst_state == hole }
 
+pub data Lanes { scores: [u32], states: [u32] }
+
+pub fn Sheet.from(self, lane: Size) -> Lanes {
+  Lanes { scores: @scores[lane..], states: @states[lane..] }
+}
+
 pub simd fn Sheet.read(
   edit self,
   damage: [i32],
