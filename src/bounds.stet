@@ -1,7 +1,7 @@
 // Works out how large an operation's answer can get. The SIMD version leaves out the overflow
 // check wherever these bounds fit the game's type, so a slip here would hide an overflow.
 import ./formula { Range }
-import ./numbers { Operator, Value }
+import ./numbers { Operator, Rounding, Value }
 
 pub data Bounds { low: i128, high: i128 }
 
@@ -10,7 +10,7 @@ pub fn of(operator: Operator, left: Range, right: Range) -> Bounds {
     :add => Bounds { low: left.low + right.low, high: left.high + right.high }
     :subtract => Bounds { low: left.low - right.high, high: left.high - right.low }
     :multiply => product(left, right)
-    :divide(_) => quotient(left, right)
+    :divide(rounding) => quotient(left, right, rounding)
     :minimum => Bounds { low: min(left.low, right.low), high: min(left.high, right.high) }
     :maximum => Bounds { low: max(left.low, right.low), high: max(left.high, right.high) }
   }
@@ -22,15 +22,17 @@ fn product(left: Range, right: Range) -> Bounds {
   Bounds { low: min(min(a, b), min(c, d)), high: max(max(a, b), max(c, d)) }
 }
 
-// These hold for every way of rounding.
-fn quotient(top: Range, bottom: Range) -> Bounds {
+fn quotient(top: Range, bottom: Range, rounding: Rounding) -> Bounds {
   if bottom.low < 0 {
     size = max(top.low.abs(), top.high.abs())
     return Bounds { low: -size, high: size }
   }
 
-  smallest = max(bottom.low, 1)
-  Bounds { low: min(top.low, 0).floor_div(smallest), high: max(top.high, 0).ceil_div(smallest) }
+  (smallest, largest) = (max(bottom.low, 1), max(bottom.high, 1))
+  Bounds {
+    low: numbers.divide(top.low, if top.low < 0 { smallest } else { largest }, rounding),
+    high: numbers.divide(top.high, if top.high < 0 { largest } else { smallest }, rounding),
+  }
 }
 
 pub proof fn no_answer_escapes(operator: Operator, left: Range, right: Range, a: Value, b: Value) {
@@ -61,19 +63,27 @@ proof fn quotient_is_inside(
   a: Value,
   b: Value,
   answer: Int,
-  rounding: numbers.Rounding,
+  rounding: Rounding,
 ) {
   require top.low <= a <= top.high, bottom.low <= b <= bottom.high, b != 0
   require numbers.is_quotient(answer, a, b, rounding)
 
-  claim quotient(top, bottom).low <= answer <= quotient(top, bottom).high
+  claim quotient(top, bottom, rounding).low <= answer <= quotient(top, bottom, rounding).high
 }
 
 test "bounds are tight enough to be of use" {
   (stat, signed) = (Range { low: 1, high: 999 }, Range { low: -5, high: 3 })
   expect of(:subtract, stat, stat) == Bounds { low: -998, high: 998 }
   expect of(:multiply, stat, signed) == Bounds { low: -4995, high: 2997 }
-  expect of(:divide(:up), stat, Range { low: 100, high: 200 }) == Bounds { low: 0, high: 10 }
+  expect of(:divide(:up), stat, Range { low: 100, high: 200 }) == Bounds { low: 1, high: 10 }
   expect of(:divide(:down), stat, signed) == Bounds { low: -999, high: 999 }
   expect of(:minimum, stat, signed) == Bounds { low: -5, high: 3 }
+}
+
+test "no quotient escapes its bounds" (tops: [i8; 3], bottoms: [i8; 3], rounding: Rounding) {
+  (a, b) = (tops.sorted(), bottoms.sorted())
+  found = quotient(Range { low: a[0], high: a[2] }, Range { low: b[0], high: b[2] }, rounding)
+  if b[1] != 0 {
+    expect found.low <= numbers.divide(a[1], b[1], rounding) <= found.high
+  }
 }
