@@ -9,8 +9,7 @@ import ./blocks { Axis, Block, Grid }
 import ./expression { Stat }
 import ./faults { Faults }
 import ./formula { Formula }
-import ./machine { Plan }
-import ./program
+import ./program { Program }
 import ./stretches { Stretches }
 import ./wavefront { Job }
 import ./worker { Face, Worker }
@@ -27,7 +26,7 @@ pub data Sizes { block: [Size; 3] = [blocks.row_size; 3], blocks_per_job: Size =
 
 pub fn run(formula: Formula, sizes: Sizes = Sizes {}) -> Audit {
   grid = Grid(formula, sizes.block)
-  plan = Plan(program.compile(formula), grid.z.stat)
+  compiled = program.compile(formula)
   trends = [grid.x, grid.y, grid.z].map(cut => Trend { stat: cut.stat })
   var found = Audit { faults: Faults(formula.steps.size), trends }
 
@@ -36,9 +35,9 @@ pub fn run(formula: Formula, sizes: Sizes = Sizes {}) -> Audit {
     grid.x.count.ceil_div(width),
     grid.y.count,
     cores.count(),
-    Worker(found),
+    Worker(found, compiled),
     List<Face>(),
-    (edit job) => run_job(edit job, formula, plan, grid, width),
+    (edit job) => run_job(edit job, compiled, grid, width),
   )
 
   for worker in workers { found.join(worker.found) }
@@ -48,13 +47,7 @@ pub fn run(formula: Formula, sizes: Sizes = Sizes {}) -> Audit {
 }
 
 // A job has `width` spans of x, one span of y, and every span of z with every element.
-fn run_job(
-  edit job: Job<Worker, List<Face>>,
-  formula: Formula,
-  plan: Plan,
-  grid: Grid,
-  width: Size,
-) {
+fn run_job(edit job: Job<Worker, List<Face>>, program: Program, grid: Grid, width: Size) {
   (first, depth) = (job.x * width, grid.z.count * grid.element_count)
   job.along_x.grow_to(depth, Face {})
   job.along_y.grow_to(width * depth, Face {})
@@ -72,8 +65,7 @@ fn run_job(
         block.element = element
         index = z * grid.element_count + element
         job.worker.add_block(
-          formula,
-          plan,
+          program,
           block,
           edit job.along_x[index],
           edit job.along_y[x * depth + index],

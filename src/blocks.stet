@@ -16,6 +16,11 @@ pub inline fn row<T: Plain>(sheet: [T], y: Int) -> edit [T] {
   sheet[y * row_size..y * row_size + row_size]
 }
 
+// A single row stands for a sheet whose rows are all the same.
+pub inline fn row_or_only(sheet: [i32], y: Int) -> [i32] {
+  row(sheet, if sheet.size == row_size { 0 } else { y })
+}
+
 pub table Axis | max_size: Size {
   x            | 63
   y            | 32
@@ -29,6 +34,8 @@ pub data Span { stat: Stat, range: Range, start: Size, size: Size }
 pub fn Span.value(self, index: Int) -> Value {
   @range.low + (@start + index - 1).clamp(0, @start + @size - 1)
 }
+
+pub fn Span.values(self) -> Range { Range { low: @value(0), high: @value(@size) } }
 
 pub fn Span.is_last(self) -> Bool { @start + @size == @range.size() }
 
@@ -51,6 +58,10 @@ pub fn Block.span(self, axis: Axis) -> Span {
     :y => @y
     :z => @z
   }
+}
+
+pub fn Block.axis(self, stat: Stat) -> Axis {
+  if stat == @x.stat { :x } else if stat == @y.stat { :y } else { :z }
 }
 
 pub fn Block.sheet_size(self) -> Size { (@y.size + 1) * row_size }

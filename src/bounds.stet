@@ -1,9 +1,15 @@
 // Works out how large an operation's answer can get. The SIMD version leaves out the overflow
 // check wherever these bounds fit the game's type, so a slip here would hide an overflow.
 import ./formula { Range }
-import ./numbers { Operator, Rounding, Value }
+import ./numbers { NumberType, Operator, Rounding, Value }
 
 pub data Bounds { low: i128, high: i128 }
+
+// Returns none unless every number in these bounds fits the type.
+pub fn Bounds.within(self, number_type: NumberType) -> Range? {
+  if not (number_type.holds(@low) and number_type.holds(@high)) { return none }
+  Range { low: Int(@low), high: Int(@high) }
+}
 
 pub fn of(operator: Operator, left: Range, right: Range) -> Bounds {
   match operator {

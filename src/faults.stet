@@ -1,6 +1,6 @@
 // Counts the overflows and divisions by zero, and keeps the range of the damage.
 import cpu/simd512
-import ./blocks { Block }
+import ./blocks { Block, row_or_only, row_size }
 import ./formula { Range }
 import ./numbers { NumberType }
 import ./program { Program }
@@ -37,17 +37,23 @@ simd fn add_blame(
   blame: [i32],
   zero: [i32],
 ) {
-  require zero.size == blame.size, blame.size <= blocks.max_sheet_size
-
   simd512.enable()
   var check = rows.no_blame
   for lane in blame { check = min(check, lane) }
   while check != rows.no_blame {
     var blamed = [u32(0); blocks.max_sheet_size], next = rows.no_blame
-    for k in 0..blame.size {
+    for lane in blame {
+      next = min(next, if lane > check { lane } else { rows.no_blame })
+    }
+
+    for y in 1..=block.y.size {
+      (blames, zeros) = (row_or_only(blame, y), row_or_only(zero, y))
+      edit row = blocks.row(edit blamed, y)
+
       // The game never reaches a check that comes after a division by zero.
-      blamed[k] = if (blame[k] == check) & (check <= zero[k]) { 1 } else { 0 }
-      next = min(next, if blame[k] > check { blame[k] } else { rows.no_blame })
+      for k in 0..row_size {
+        row[k] = if (blames[k] == check) & (check <= zeros[k]) { 1 } else { 0 }
+      }
     }
 
     _ = tallies[program.checks[check].step].add_sheet(block, z, :attack, blamed)
@@ -66,7 +72,4 @@ pub fn Faults.join(edit self, other: Faults) {
   if other.damage is some(range) { @widen(range) }
 }
 
-fn Faults.widen(edit self, range: Range) {
-  known = @damage else range
-  @damage = Range { low: min(known.low, range.low), high: max(known.high, range.high) }
-}
+fn Faults.widen(edit self, range: Range) { @damage = range.joined(@damage else range) }

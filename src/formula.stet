@@ -30,6 +30,17 @@ pub Range is Shown {
   fn text(self) -> Text { "{@low}..{@high}" }
 }
 
+pub fn Range.only(value: Value) -> Range { Range { low: value, high: value } }
+
+pub fn Range.whole(number_type: NumberType) -> Range {
+  Range { low: number_type.low, high: number_type.high }
+}
+
+// Returns the least range that covers both.
+pub fn Range.joined(self, other: Range) -> Range {
+  Range { low: min(@low, other.low), high: max(@high, other.high) }
+}
+
 pub fn Range.size(self) -> Int { @high - @low + 1 }
 
 pub fn Formula.range(self, stat: Stat) -> Range {

@@ -1,155 +1,114 @@
-// Runs a program for many combinations side by side, while one stat, the swept one, goes through
-// its range. Whatever doesn't depend on that stat is worked out only once.
-import ./expression { Stat }
-import ./formula { Combination, Formula }
-import ./numbers { Value }
-import ./program { Program, Register }
+// Runs a program on a block, a sheet at a time.
+import ./blocks { Block, row_size }
+import ./formula { Range }
+import ./layout { Layout, Place }
+import ./numbers { NumberType }
+import ./plan { Instruction, Plan, Register }
+import ./program { Program }
 import ./rows
 
-// Some of a program's instructions and checks, by their positions.
-type Work { instructions: List<Register> = [], checks: List<Size> = [] }
-
-// A program, divided for sweeping one stat.
-pub type Plan {
-  pub readonly program: Program,
-  pub readonly swept: Stat,
-  once: Work,
-  each_time: Work,
-}
-
-pub fn Plan.new(program: Program, swept: Stat) -> Plan {
-  var varies = List<Bool>()
-  for instruction in program.instructions {
-    varies.push(instruction == :stat(swept) or instruction.operands().any(other => varies[other]))
-  }
-
-  var plan = Plan { program, swept, once: Work {}, each_time: Work {} }
-  var is_needed = List.filled(program.instructions.size, false)
-  is_needed[program.damage] = true
-  for index, check in program.checks {
-    for register in check.operands() { is_needed[register] = true }
-    edit work = if check.operands().any(other => varies[other]) {
-      plan.each_time
-    } else {
-      plan.once
-    }
-
-    work.checks.push(index)
-  }
-
-  for register, instruction in reverse program.instructions {
-    if not is_needed[register] { continue }
-    for other in instruction.operands() { is_needed[other] = true }
-    edit work = if varies[register] { plan.each_time } else { plan.once }
-    work.instructions.insert(0, register)
-  }
-
-  plan
-}
-
-// For each lane, the first check of each kind that it failed.
-pub data Blame { overflow: List<i32>, zero: List<i32> }
-
 pub type Machine {
-  plan: read Plan,
-  formula: read Formula,
-  lanes: [Combination],
-  registers: List<i32>,
-  fixed_blame: Blame,
-  pub readonly blame: Blame,
+  number_type: NumberType,
+  plan: Plan,
+  layout: Layout = Layout(),
+  memory: List<i32> = [],
+  results: Results = Results { damage: 0, overflow: 0, zero: 0 },
 }
 
-// The swept stat of each combination in `lanes` is ignored.
-pub fn Machine.new(plan: Plan, formula: Formula, lanes: [Combination]) -> Machine {
-  clean = List.filled(lanes.size, rows.no_blame)
-  blame = Blame { overflow: clean, zero: clean }
-  registers = List.filled(plan.program.instructions.size * lanes.size, i32(0))
-  var machine = Machine { plan, formula, lanes, registers, fixed_blame: blame, blame }
-  machine.perform(plan.once, formula.range(plan.swept).low)
-  machine.fixed_blame = machine.blame
-  machine
+type Results { damage: Register, overflow: Register, zero: Register }
+
+pub fn Machine.new(program: Program) -> Machine {
+  Machine { number_type: program.number_type, plan: Plan(program) }
 }
 
-// Works out every lane's damage and blame, with the swept stat at this value.
-pub fn Machine.run(edit self, value: Value) {
-  if not @plan.each_time.checks.is_empty() {
-    @blame.overflow.copy_from(@fixed_blame.overflow)
-    @blame.zero.copy_from(@fixed_blame.zero)
+// Gets ready for a block, and works out whatever is the same in each of its sheets.
+pub fn Machine.start(edit self, program: Program, block: Block) {
+  @plan.make(program, block)
+  @results = Results {
+    damage: @plan.register(program.damage),
+    overflow: @plan.register(program.blame.overflow),
+    zero: @plan.register(program.blame.zero),
   }
 
-  @perform(@plan.each_time, value)
+  @layout.make(@plan.instructions, [@results.damage, @results.overflow, @results.zero], block)
+  @memory.grow_to(@layout.memory_size, 0)
+  @perform(block, 0, each_sheet: false)
 }
 
-// A lane that has divided by zero holds rubbish.
-pub fn Machine.damage(self) -> [i32] { row(@registers, @plan.program.damage, @lanes.size) }
+// Works out the damage and the blame in sheet `z`.
+pub fn Machine.run(edit self, block: Block, z: Size) { @perform(block, z, each_sheet: true) }
 
-fn row(registers: [i32], register: Register, width: Size) -> [i32] {
-  registers[register * width..(register + 1) * width]
+// Like the blame, this is a single row if every row is the same. A lane that has divided by zero
+// holds rubbish.
+pub fn Machine.damage(self) -> [i32] { @lanes(@results.damage) }
+
+// For each lane, the first check for an overflow that it failed.
+pub fn Machine.overflow(self) -> [i32] { @lanes(@results.overflow) }
+
+// For each lane, the first check for a division by zero that it failed.
+pub fn Machine.zero(self) -> [i32] { @lanes(@results.zero) }
+
+fn Machine.lanes(self, register: Register) -> [i32] {
+  place = @layout.places[register]
+  @memory[start_of(place)..][..place.size]
 }
 
-fn Machine.perform(edit self, work: Work, value: Value) {
-  (width, number_type) = (@lanes.size, @plan.program.number_type)
-  for register in work.instructions {
-    start = register * width
-    execute(
-      edit @registers[start..start + width],
-      @registers[..start],
-      @plan,
-      register,
-      value,
-      @formula,
-      @lanes,
-    )
-  }
+inline fn start_of(place: Place) -> Size { place.start else panic("a result has no place") }
 
-  for index in work.checks {
-    check = @plan.program.checks[index]
-    active = row(@registers, check.active, width)
-    match check.danger {
-      :overflow(operator, a, b) => {
-        (left, right) = (row(@registers, a, width), row(@registers, b, width))
-        rows.blame_overflow(
-          edit @blame.overflow,
-          i32(index),
-          active,
-          operator,
-          left,
-          right,
-          number_type,
-        )
-      }
-      :zero_divisor(divisor) =>
-        rows.blame_zero(edit @blame.zero, i32(index), active, row(@registers, divisor, width))
-    }
+fn Machine.perform(edit self, block: Block, z: Size, each_sheet: Bool) {
+  registers = if each_sheet { @layout.each_sheet[..] } else { @layout.once[..] }
+  for register in reverse registers {
+    (start, size) = (start_of(@layout.places[register]), @layout.places[register].size)
+    @memory.edit_split(start, (before, edit rest) => rest.edit_split(size, (edit out, after) => {
+      inputs = Inputs { before, after, end: start + size, places: @layout.places }
+      execute(edit out, inputs, @plan.instructions[register], block, z, @number_type)
+    }))
   }
 }
 
-// An instruction only reads the registers before its own, which are in `earlier`.
+// The memory on both sides of an instruction's own place, which ends at `end`.
+type Inputs { before: [i32], after: [i32], end: Size, places: [Place] }
+
+inline fn Inputs.get(self, register: Register) -> [i32] {
+  (start, size) = (start_of(@places[register]), @places[register].size)
+  if start < @end { @before[start..][..size] } else { @after[start - @end..][..size] }
+}
+
 inline fn execute(
   edit out: [i32],
-  earlier: [i32],
-  plan: Plan,
-  register: Register,
-  value: Value,
-  formula: Formula,
-  lanes: [Combination],
+  inputs: Inputs,
+  instruction: Instruction,
+  block: Block,
+  z: Size,
+  number_type: NumberType,
 ) {
-  (width, key) = (out.size, rows.order_key(formula.number_type))
-  match plan.program.instructions[register] {
-    :constant(lane) => out.fill(lane)
-    :stat(stat) if stat == plan.swept => out.fill(rows.to_lane(value))
-    :stat(stat) => for k, at in lanes { out[k] = rows.to_lane(at.get(stat)) }
-    :element => for k, at in lanes { out[k] = rows.to_lane(formula.elements[at.element].bonus) }
+  key = rows.order_key(number_type)
+  match instruction {
+    :constant(lane) => rows.fill(edit out, lane)
+    :stat(:x) => for x in 0..row_size { out[x] = rows.to_lane(block.x.value(x)) }
+    :stat(:y) => for y in 0..=block.y.size {
+      rows.fill(edit blocks.row(edit out, y), rows.to_lane(block.y.value(y)))
+    }
+    :stat(:z) => rows.fill(edit out, rows.to_lane(block.z.value(z)))
     :combine(operation, a, b) =>
-      rows.combine(edit out, operation, row(earlier, a, width), row(earlier, b, width), key)
-    :select(a, b, c) =>
-      rows.select(edit out, row(earlier, a, width), row(earlier, b, width), row(earlier, c, width))
-    :wrap(a) => rows.wrap(edit out, row(earlier, a, width), formula.number_type)
+      rows.combine(edit out, operation, inputs.get(a), inputs.get(b), key)
+    :choose(test, a, b, yes, no) => rows.choose(
+      edit out,
+      test,
+      inputs.get(a),
+      inputs.get(b),
+      inputs.get(yes),
+      inputs.get(no),
+      key,
+    )
+    :wrap(a) => rows.wrap(edit out, inputs.get(a), number_type)
     :divide_by(a, divisor, may_be_negative) =>
-      rows.divide_by(edit out, row(earlier, a, width), divisor, may_be_negative)
+      rows.divide_by(edit out, inputs.get(a), divisor, may_be_negative)
     :divide_small(a, b, rounding) =>
-      rows.divide_small(edit out, row(earlier, a, width), row(earlier, b, width), rounding)
+      rows.divide_small(edit out, inputs.get(a), inputs.get(b), rounding)
     :divide_large(a, b, rounding) =>
-      rows.divide_large(edit out, row(earlier, a, width), row(earlier, b, width), rounding, key)
+      rows.divide_large(edit out, inputs.get(a), inputs.get(b), rounding, key)
+    :blame_overflow(operator, a, b, check) =>
+      rows.blame_overflow(edit out, check, operator, inputs.get(a), inputs.get(b), number_type)
   }
 }

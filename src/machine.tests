@@ -1,27 +1,40 @@
+import ./blocks { row_or_only }
+import ./expression { Stat }
+import ./formula { Formula }
 import ./plain
-import ./samples { any_file, combinations, formula_of }
+import ./samples { any_file, formula_of, whole_block }
 
-// Compares every combination's damage and blame with the plain version's, sweeping each stat.
+// Compares every combination's damage and blame with the plain version's, with each stat along each
+// axis.
 fn expect_same_as_plain(formula: Formula) {
   compiled = program.compile(formula)
+  var machine = Machine(compiled)
   for stat in Stat.all {
-    (plan, range) = (Plan(compiled, stat), formula.range(stat))
-    lanes = combinations(formula).filter(at => at.get(stat) == range.low)
-    var machine = Machine(plan, formula, lanes)
-    for value in range.low..=range.high {
-      machine.run(value)
-      for k, lane in lanes {
-        working = plain.work(formula, lane.with_stat(stat, value))
-        (overflow, zero) = (machine.blame.overflow[k], machine.blame.zero[k])
-        if zero == rows.no_blame {
-          expect rows.from_lane(machine.damage()[k], formula.number_type) == working.damage()
-        } else {
-          expect working.divided_by_zero and compiled.checks[zero].step == working.values.size
-        }
-
-        blamed: Size? = if overflow < zero { compiled.checks[overflow].step } else { none }
-        expect blamed == working.overflows.first()?.step
+    for element in 0..formula.element_count() {
+      block = whole_block(formula, stat, element)
+      machine.start(compiled, block)
+      for z in 1..=block.z.size {
+        machine.run(block, z)
+        expect_sheet(formula, compiled, machine, block, z)
       }
+    }
+  }
+}
+
+fn expect_sheet(formula: Formula, compiled: Program, machine: Machine, block: Block, z: Size) {
+  for y in 1..=block.y.size {
+    for x in 1..=block.x.size {
+      working = plain.work(formula, block.at(x, y, z))
+      (overflow, zero) = (row_or_only(machine.overflow(), y)[x], row_or_only(machine.zero(), y)[x])
+      if zero == rows.no_blame {
+        expect rows.from_lane(row_or_only(machine.damage(), y)[x], formula.number_type)
+          == working.damage()
+      } else {
+        expect working.divided_by_zero and compiled.checks[zero].step == working.values.size
+      }
+
+      blamed: Size? = if overflow < zero { compiled.checks[overflow].step } else { none }
+      expect blamed == working.overflows.first()?.step
     }
   }
 }

@@ -1,189 +1,172 @@
-// Compiles a formula to a flat list of operations on rows.
+// Compiles a formula to a flat list of nodes. The checks for overflows and divisions by zero are
+// nodes too, so whatever makes the arithmetic cheaper does the same for them.
 import ./bounds
 import ./expression { Expression, Stat }
 import ./formula { Formula, Range }
-import ./numbers { Comparison, NumberType, Operator, Rounding, Value }
-import ./rows
+import ./numbers { Comparison, NumberType, Operator, Value }
+import ./rows { Test }
 
-// Each instruction has a row of its own for its result, and is named by its position.
-pub type Register = Size
+// A node is named by its position, and only uses the nodes before it.
+pub type NodeId = Size
 
-pub type Instruction =
-  | constant(i32)
+// `overflow` is the number of its check where that operation overflows, and `no_blame` elsewhere.
+pub type Node =
+  | number(Value)
   | stat(Stat)
   | element
-  | combine(rows.Simple, Register, Register)
-  | select(condition: Register, yes: Register, no: Register)
-  | wrap(Register)
-  | divide_by(Register, rows.Divisor, may_be_negative: Bool)
-  | divide_small(Register, Register, Rounding)
-  | divide_large(Register, Register, Rounding)
+  | operation(Operator, NodeId, NodeId)
+  | choice(Test, left: NodeId, right: NodeId, yes: NodeId, no: NodeId)
+  | overflow(Operator, NodeId, NodeId, check: i32)
 
-pub type Danger = overflow(Operator, Register, Register) | zero_divisor(Register)
+pub type Danger = overflow | zero_divisor
+pub data Check { step: Size, danger: Danger }
 
-// `active` says which lanes reach this operation, and don't pass it on the other side of an `if`.
-pub data Check { step: Size, active: Register, danger: Danger }
+// For each kind of danger, the node that gives the first check that failed, or `no_blame`.
+pub data Blame { overflow: NodeId, zero: NodeId }
 
 // The checks are in the order that the game would meet them.
 pub data Program {
   number_type: NumberType,
-  instructions: List<Instruction>,
+  bonuses: List<Value>,
+  nodes: List<Node>,
   checks: List<Check>,
-  damage: Register,
-}
-
-pub fn Instruction.operands(self) -> List<Register> {
-  match self {
-    :constant(_) | :stat(_) | :element => []
-    :wrap(a) | :divide_by(a, _, _) => [a]
-    :combine(_, a, b) | :divide_small(a, b, _) | :divide_large(a, b, _) => [a, b]
-    :select(a, b, c) => [a, b, c]
-  }
-}
-
-pub fn Check.operands(self) -> List<Register> {
-  match @danger {
-    :overflow(_, left, right) => [@active, left, right]
-    :zero_divisor(divisor) => [@active, divisor]
-  }
+  damage: NodeId,
+  blame: Blame,
 }
 
 // The program is only right for combinations within the formula's ranges.
 pub fn compile(formula: Formula) -> Program {
-  var compiler = Compiler { formula }
-  everywhere = compiler.emit(:constant(-1))
+  var compiler = Compiler { formula }, suspects = Suspects {}
   for step in formula.steps {
-    compiler.steps.push(compiler.expression(step.expression, everywhere))
+    compiler.steps.push(compiler.expression(step.expression, edit suspects))
   }
 
+  blame = compiler.blame(suspects)
   Program {
     number_type: formula.number_type,
-    instructions: compiler.instructions,
+    bonuses: formula.elements.map(element => element.bonus),
+    nodes: compiler.nodes,
     checks: compiler.checks,
-    damage: compiler.steps[formula.steps.size - 1].register,
+    damage: compiler.steps[formula.steps.size - 1],
+    blame,
   }
 }
 
-// A register, and the range of the numbers in it, leaving out the lanes that hold rubbish.
-type Operand { register: Register, range: Range }
+// The blame from each check in a formula, or in one side of an `if`.
+type Suspects { overflows: List<NodeId> = [], zeros: List<NodeId> = [] }
 
+// `ranges` has the range of each node, leaving out the lanes that hold rubbish.
 type Compiler {
   formula: read Formula,
-  instructions: List<Instruction> = [],
+  nodes: List<Node> = [],
+  ranges: List<Range> = [],
   checks: List<Check> = [],
-  steps: List<Operand> = [],
+  steps: List<NodeId> = [],
 }
 
-fn Compiler.emit(edit self, instruction: Instruction) -> Register {
-  if @instructions.find(instruction) is some(same) { return same }
-  @instructions.push(instruction)
-  @instructions.size - 1
+fn Compiler.emit(edit self, node: Node, range: Range) -> NodeId {
+  simplest: Node = if range.size() == 1 { :number(range.low) } else { node }
+  if @nodes.find(simplest) is some(same) { return same }
+  @nodes.push(simplest)
+  @ranges.push(range)
+  @nodes.size - 1
 }
 
-fn Compiler.operand(edit self, instruction: Instruction, range: Range) -> Operand {
-  is_fixed = range.low == range.high
-  register = @emit(if is_fixed { :constant(rows.to_lane(range.low)) } else { instruction })
-  Operand { register, range }
-}
+fn Compiler.number(edit self, value: Value) -> NodeId { @emit(:number(value), Range.only(value)) }
 
-fn Compiler.expression(edit self, expression: Expression, active: Register) -> Operand {
+fn Compiler.expression(edit self, expression: Expression, edit suspects: Suspects) -> NodeId {
   match expression {
-    :number(value) => @operand(:constant(rows.to_lane(value)), Range { low: value, high: value })
-    :stat(stat) => @operand(:stat(stat), @formula.range(stat))
+    :number(value) => @number(value)
+    :stat(stat) => @emit(:stat(stat), @formula.range(stat))
     :element => {
       bonuses = @formula.elements.map(element => element.bonus).sorted()
-      @operand(:element, Range { low: bonuses[0], high: bonuses[bonuses.size - 1] })
+      @emit(:element, Range { low: bonuses[0], high: bonuses[bonuses.size - 1] })
     }
     :step(index) => @steps[index]
     :operation(operator, first, second) => {
-      left = @expression(first, active)
-      right = @expression(second, active)
-      @operation(operator, left, right, active)
+      left = @expression(first, edit suspects)
+      right = @expression(second, edit suspects)
+      @operation(operator, left, right, edit suspects)
     }
     :choice(comparison, first, second, if_so, if_not) => {
-      left = @expression(first, active)
-      right = @expression(second, active)
-      holds = @compare(comparison, left.register, right.register)
-      nowhere = @emit(:constant(0))
-      yes = @expression(if_so, @emit(:select(holds, active, nowhere)))
-      no = @expression(if_not, @emit(:select(holds, nowhere, active)))
-      (low, high) = (min(yes.range.low, no.range.low), max(yes.range.high, no.range.high))
-      @operand(:select(holds, yes.register, no.register), Range { low, high })
+      left = @expression(first, edit suspects)
+      right = @expression(second, edit suspects)
+      (yes, blame_if_so) = @side(if_so)
+      (no, blame_if_not) = @side(if_not)
+      suspects.overflows.push(
+        @choice(comparison, left, right, blame_if_so.overflow, blame_if_not.overflow)
+      )
+      suspects.zeros.push(@choice(comparison, left, right, blame_if_so.zero, blame_if_not.zero))
+      @choice(comparison, left, right, yes, no)
     }
   }
 }
 
-fn Compiler.compare(
-  edit self,
-  comparison: Comparison,
-  left: Register,
-  right: Register,
-) -> Register {
-  match comparison {
-    :less => @emit(:combine(:less, left, right))
-    :greater => @emit(:combine(:less, right, left))
-    :equal => @emit(:combine(:equal, left, right))
-    :at_least => @opposite(@compare(:less, left, right))
-    :at_most => @opposite(@compare(:greater, left, right))
-    :unequal => @opposite(@compare(:equal, left, right))
-  }
+fn Compiler.side(edit self, expression: Expression) -> (NodeId, Blame) {
+  var suspects = Suspects {}
+  value = @expression(expression, edit suspects)
+  (value, @blame(suspects))
 }
 
-fn Compiler.opposite(edit self, condition: Register) -> Register {
-  nowhere = @emit(:constant(0))
-  @emit(:combine(:equal, condition, nowhere))
+fn Compiler.choice(
+  edit self,
+  comparison: Comparison,
+  left: NodeId,
+  right: NodeId,
+  yes: NodeId,
+  no: NodeId,
+) -> NodeId {
+  if yes == no { return yes }
+  node: Node = match comparison {
+    :less => :choice(:less, left, right, yes, no)
+    :greater => :choice(:less, right, left, yes, no)
+    :at_least => :choice(:less, left, right, no, yes)
+    :at_most => :choice(:less, right, left, no, yes)
+    :equal => :choice(:equal, left, right, yes, no)
+    :unequal => :choice(:equal, left, right, no, yes)
+  }
+
+  @emit(node, @ranges[yes].joined(@ranges[no]))
 }
 
 fn Compiler.operation(
   edit self,
   operator: Operator,
-  left: Operand,
-  right: Operand,
-  active: Register,
-) -> Operand {
-  (step, number_type) = (@steps.size, @formula.number_type)
-  if operator is :divide(_) and right.range.low <= 0 <= right.range.high {
-    @checks.push(Check { step, active, danger: :zero_divisor(right.register) })
+  left: NodeId,
+  right: NodeId,
+  edit suspects: Suspects,
+) -> NodeId {
+  if operator is :divide(_) and @ranges[right].low <= 0 <= @ranges[right].high {
+    check = @number(@check(:zero_divisor))
+    (zero, no_blame) = (@number(0), @number(rows.no_blame))
+    suspects.zeros.push(@choice(:equal, right, zero, check, no_blame))
   }
 
-  instruction = instruction_for(operator, left, right)
-  exact = bounds.of(operator, left.range, right.range)
-  if number_type.holds(exact.low) and number_type.holds(exact.high) {
-    return @operand(instruction, Range { low: Int(exact.low), high: Int(exact.high) })
+  if bounds.of(operator, @ranges[left], @ranges[right]).within(@formula.number_type)
+      is some(range) {
+    return @emit(:operation(operator, left, right), range)
   }
 
-  @checks.push(Check { step, active, danger: :overflow(operator, left.register, right.register) })
-  unwrapped = @emit(instruction)
-  register = if number_type is :int32 | :uint32 { unwrapped } else { @emit(:wrap(unwrapped)) }
-  Operand { register, range: Range { low: number_type.low, high: number_type.high } }
+  check = @check(:overflow)
+  blames = Range { low: check, high: rows.no_blame }
+  suspects.overflows.push(@emit(:overflow(operator, left, right, check), blames))
+  @emit(:operation(operator, left, right), Range.whole(@formula.number_type))
 }
 
-fn instruction_for(operator: Operator, left: Operand, right: Operand) -> Instruction {
-  match operator {
-    :add => :combine(:add, left.register, right.register)
-    :subtract => :combine(:subtract, left.register, right.register)
-    :multiply => :combine(:multiply, left.register, right.register)
-    :minimum => :combine(:minimum, left.register, right.register)
-    :maximum => :combine(:maximum, left.register, right.register)
-    :divide(rounding) => fastest_division(left, right, rounding)
-  }
+fn Compiler.check(edit self, danger: Danger) -> i32 {
+  @checks.push(Check { step: @steps.size, danger })
+  i32(@checks.size - 1)
 }
 
-fn fastest_division(top: Operand, bottom: Operand, rounding: Rounding) -> Instruction {
-  if bottom.range.size() == 1 and bottom.range.low >= 2 {
-    divisor = rows.Divisor(bottom.range.low, rounding)
-    if divisor.can_divide(top.range.high) {
-      return :divide_by(top.register, divisor, top.range.low < 0)
-    }
-  }
-
-  if is_small(top.range) and is_small(bottom.range) {
-    :divide_small(top.register, bottom.register, rounding)
-  } else {
-    :divide_large(top.register, bottom.register, rounding)
-  }
+fn Compiler.blame(edit self, suspects: Suspects) -> Blame {
+  Blame { overflow: @first_of(suspects.overflows), zero: @first_of(suspects.zeros) }
 }
 
-fn is_small(range: Range) -> Bool {
-  -rows.max_small <= range.low and range.high <= rows.max_small
+fn Compiler.first_of(edit self, blames: [NodeId]) -> NodeId {
+  var first = @number(rows.no_blame)
+  for blame in blames {
+    first = @emit(:operation(:minimum, first, blame), @ranges[first].joined(@ranges[blame]))
+  }
+
+  first
 }

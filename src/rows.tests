@@ -12,10 +12,12 @@ fn edges(number_type: NumberType) -> List<Value> {
   found
 }
 
+fn row_of(value: Value) -> [i32; row_size] { [to_lane(value); row_size] }
+
 // Returns the quotients from each way of dividing that may be used for these numbers.
 fn quotients(top: Value, bottom: Value, rounding: Rounding, number_type: NumberType) -> List<i32> {
-  (a, b, key) = ([to_lane(top)], [to_lane(bottom)], order_key(number_type))
-  var out = [i32(0)], found = List<i32>()
+  (a, b, key) = (row_of(top), row_of(bottom), order_key(number_type))
+  var out = row_of(0), found = List<i32>()
   divide_large(edit out, a, b, rounding, key)
   found.push(out[0])
   if top.abs() <= max_small and bottom.abs() <= max_small {
@@ -65,11 +67,11 @@ test "an overflow is blamed exactly when the answer doesn't fit" {
   number_type = each(NumberType.all)
   operator = each(Operator.add, Operator.subtract, Operator.multiply, Operator.divide(:up))
   values = edges(number_type)
-  right = values.map(value => to_lane(value))
+  var right = values.map(value => to_lane(value))
+  right.grow_to(values.size.round_up(row_size), 0)
   for value in values {
-    var blame = List.filled(values.size, no_blame)
-    (active, left) = (List.filled(values.size, i32(-1)), List.filled(values.size, to_lane(value)))
-    blame_overflow(edit blame, 5, active, operator, left, right, number_type)
+    var blame = List.filled(right.size, i32(0))
+    blame_overflow(edit blame, 5, operator, row_of(value), right, number_type)
     for k, other in values {
       if operator.exact(value, other) is some(exact) {
         expect blame[k] == if number_type.holds(exact) { no_blame } else { 5 }
@@ -78,22 +80,24 @@ test "an overflow is blamed exactly when the answer doesn't fit" {
   }
 }
 
-test "the earliest check keeps the blame, and an inactive lane gets none" {
-  var blame = [no_blame, 2, 9, no_blame, no_blame]
-  blame_zero(edit blame, 5, [-1, -1, -1, 0, -1], [0, 0, 0, 0, 1])
-  expect blame == [5, 2, 5, no_blame, no_blame]
-}
-
 test "lanes wrap and compare as their numbers do" {
   number_type = each(NumberType.all)
-  var out = [i32(0)]
+  var out = row_of(0)
   for value in edges(:int32) {
-    wrap(edit out, [to_lane(value)], number_type)
+    wrap(edit out, row_of(value), number_type)
     expect from_lane(out[0], number_type) == number_type.wrap(value)
   }
 
   for value in edges(number_type) {
-    combine(edit out, :less, [to_lane(value)], [100], order_key(number_type))
+    choose(
+      edit out,
+      :less,
+      row_of(value),
+      row_of(100),
+      row_of(-1),
+      row_of(0),
+      order_key(number_type),
+    )
     expect (out[0] == -1) == (value < 100)
   }
 }

@@ -1,5 +1,7 @@
 // Formulas for the tests of several modules.
 import sim
+import ./blocks { Block, Span }
+import ./expression { Stat }
 import ./formula { Combination, Formula }
 import ./numbers { Comparison, NumberType }
 
@@ -27,6 +29,16 @@ pub fn combinations(formula: Formula) -> List<Combination> {
   }
 
   all
+}
+
+// One block that has all of the ranges, with `first` along x.
+pub fn whole_block(formula: Formula, first: Stat = :attack, element: Size = 0) -> Block {
+  spans = List.filled_by(3, axis => {
+    stat = Stat.all[(Int(first) + axis) % 3]
+    Span { stat, range: formula.range(stat), start: 0, size: formula.range(stat).size() }
+  })
+
+  Block { x: spans[0], y: spans[1], z: spans[2], element }
 }
 
 // Makes up a file with short ranges. Its numbers lean toward the ends of their type.

@@ -1,5 +1,7 @@
 // What the formula came to, for each combination in one sheet of a block.
 import cpu/simd512
+import ./blocks { Block, row_or_only, row_size }
+import ./machine { Machine }
 import ./numbers { NumberType }
 import ./rows
 
@@ -27,31 +29,31 @@ pub fn Sheet.from(self, lane: Size) -> Lanes {
   Lanes { scores: @scores[lane..], states: @states[lane..] }
 }
 
-pub simd fn Sheet.read(
-  edit self,
-  damage: [i32],
-  overflow: [i32],
-  zero: [i32],
-  number_type: NumberType,
-) {
-  require overflow.size == damage.size, zero.size == damage.size
-
+// Reads the sheet that the machine has just run.
+pub simd fn Sheet.read(edit self, machine: Machine, block: Block, number_type: NumberType) {
   simd512.enable()
-  @scores.grow_to(damage.size, 0)
-  @states.grow_to(damage.size, 0)
-  edit scores = @scores[..damage.size]
-  edit states = @states[..damage.size]
-  least = rows.to_lane(number_type.low)
+  @scores.grow_to(block.sheet_size(), 0)
+  @states.grow_to(block.sheet_size(), clean)
+  (all_damage, least) = (machine.damage(), rows.to_lane(number_type.low))
+  (overflows, zeros) = (machine.overflow(), machine.zero())
+  for y in 0..=block.y.size {
+    (damage, overflow, zero) =
+      (row_or_only(all_damage, y), row_or_only(overflows, y), row_or_only(zeros, y))
+    edit scores = blocks.row(edit @scores, y)
+    edit states = blocks.row(edit @states, y)
+    for k in 0..row_size {
+      unless_hole = if overflow[k] == rows.no_blame { clean } else { overflowed }
+      states[k] = if zero[k] == rows.no_blame { unless_hole } else { hole }
+      scores[k] = if zero[k] == rows.no_blame { u32.wrap(damage[k] -% least) } else { 0 }
+    }
+  }
+
+  (scores, states) = (@scores[..block.sheet_size()], @states[..block.sheet_size()])
   var worst_state = clean, lowest = u32.max_value(), highest: u32 = 0
-  for k in 0..damage.size {
-    (score, is_hole) = (u32.wrap(damage[k] -% least), zero[k] != rows.no_blame)
-    unless_hole = if overflow[k] == rows.no_blame { clean } else { overflowed }
-    state = if is_hole { hole } else { unless_hole }
-    scores[k] = if is_hole { 0 } else { score }
-    states[k] = state
-    worst_state = max(worst_state, state)
-    lowest = min(lowest, if is_hole { u32.max_value() } else { score })
-    highest = max(highest, if is_hole { 0 } else { score })
+  for k in 0..block.sheet_size() {
+    worst_state = max(worst_state, states[k])
+    lowest = min(lowest, if states[k] == hole { u32.max_value() } else { scores[k] })
+    highest = max(highest, scores[k])
   }
 
   (@worst_state, @lowest, @highest) = (worst_state, lowest, highest)

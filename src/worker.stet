@@ -3,10 +3,10 @@ import cpu/simd512
 import ./audit { Audit }
 import ./backward { Losses, Memory, Tracker }
 import ./blocks { Axis, Block }
-import ./formula { Formula }
-import ./machine { Machine, Plan }
+import ./machine { Machine }
 import ./marks { Marks }
 import ./packed { Packed }
+import ./program { Program }
 import ./sheet { Sheet, clean, hole }
 import ./stretches { Finder }
 
@@ -17,6 +17,7 @@ pub data Face { flat: Packed = Packed.zeros(), memory: Box<Memory>? = none }
 // steps that change the outcome, and `breaks` those that leave a hole, if there are any.
 pub type Worker {
   pub readonly found: Audit,
+  machine: Machine,
   changes: Marks = Marks(),
   breaks: Marks? = none,
   sheet: Sheet = Sheet {},
@@ -25,12 +26,13 @@ pub type Worker {
   finder: Finder = Finder(),
 }
 
-pub fn Worker.new(found: Audit) -> Worker { Worker { found } }
+pub fn Worker.new(found: Audit, program: Program) -> Worker {
+  Worker { found, machine: Machine(program) }
+}
 
 pub fn Worker.add_block(
   edit self,
-  formula: Formula,
-  plan: Plan,
+  program: Program,
   block: Block,
   edit x: Face,
   edit y: Face,
@@ -41,7 +43,7 @@ pub fn Worker.add_block(
     Tracker(:y, block, y.memory),
     Tracker(:z, block, z.memory),
   ]
-  @compare(formula, plan, block, edit trackers)
+  @compare(program, block, edit trackers)
   (x.memory, y.memory, z.memory) =
     (trackers[0].memory(), trackers[1].memory(), trackers[2].memory())
 
@@ -57,21 +59,18 @@ fn Worker.find_stretches(edit self, block: Block, axis: Axis, edit face: Face) {
   @finder.add_block(edit found, edit face.flat, block, axis, @changes, @breaks)
 }
 
-fn Worker.compare(edit self, formula: Formula, plan: Plan, block: Block, edit trackers: [Tracker]) {
-  lanes =
-    List.filled_by(block.sheet_size(), k => block.at(k % blocks.row_size, k / blocks.row_size, 0))
-  var machine = Machine(plan, formula, lanes)
+fn Worker.compare(edit self, program: Program, block: Block, edit trackers: [Tracker]) {
+  @machine.start(program, block)
   @changes.clear()
   for z in 0..=block.z.size {
-    machine.run(block.z.value(z))
-    (overflow, zero) = (machine.blame.overflow[..], machine.blame.zero[..])
+    @machine.run(block, z)
     swap(edit @sheet, edit @below)
-    @sheet.read(machine.damage(), overflow, zero, formula.number_type)
+    @sheet.read(@machine, block, program.number_type)
     if z == 0 { continue }
 
-    @found.faults.add_scores(@sheet.lowest, @sheet.highest, formula.number_type)
+    @found.faults.add_scores(@sheet.lowest, @sheet.highest, program.number_type)
     if @sheet.worst_state != clean {
-      @found.faults.add_sheet(block, z, plan.program, overflow, zero)
+      @found.faults.add_sheet(block, z, program, @machine.overflow(), @machine.zero())
     }
 
     @mark(block, z)

@@ -1,0 +1,193 @@
+// Chooses the instructions that run a program on one block. The stats only vary a little there, so
+// bounds settle most of the `if`s, caps and checks, and allow quicker ways to divide.
+import ./blocks { Axis, Block }
+import ./bounds
+import ./formula { Range }
+import ./numbers { NumberType, Operator, Rounding, Value }
+import ./program { Node, NodeId, Program }
+import ./rows { Test }
+
+// An instruction's result is named by its position.
+pub type Register = Size
+
+pub type Instruction =
+  | constant(i32)
+  | stat(Axis)
+  | combine(rows.Simple, Register, Register)
+  | choose(Test, left: Register, right: Register, yes: Register, no: Register)
+  | wrap(Register)
+  | divide_by(Register, rows.Divisor, may_be_negative: Bool)
+  | divide_small(Register, Register, Rounding)
+  | divide_large(Register, Register, Rounding)
+  | blame_overflow(Operator, Register, Register, check: i32)
+
+pub inline fn Instruction.each_operand(self, visit: fn(Register)) {
+  match self {
+    :constant(_) | :stat(_) => {}
+    :wrap(a) | :divide_by(a, _, _) => visit(a)
+    :combine(_, a, b)
+      | :divide_small(a, b, _)
+      | :divide_large(a, b, _)
+      | :blame_overflow(_, a, b, _) => for operand in [a, b] { visit(operand) }
+    :choose(_, a, b, c, d) => for operand in [a, b, c, d] { visit(operand) }
+  }
+}
+
+// What a node comes to in the block, leaving out the lanes that hold rubbish. It has no register if
+// that's a single number.
+type Operand { range: Range, register: Register? }
+
+fn fixed(value: Value) -> Operand { Operand { range: Range.only(value), register: none } }
+
+pub type Plan {
+  number_type: NumberType,
+  operands: List<Operand>,
+  pub readonly instructions: List<Instruction> = [],
+}
+
+pub fn Plan.new(program: Program) -> Plan {
+  Plan { number_type: program.number_type, operands: List.filled(program.nodes.size, fixed(0)) }
+}
+
+pub fn Plan.make(edit self, program: Program, block: Block) {
+  @instructions.clear()
+  for id, node in program.nodes { @operands[id] = @operand(node, program, block) }
+}
+
+pub fn Plan.range(self, node: NodeId) -> Range { @operands[node].range }
+
+pub fn Plan.register(edit self, node: NodeId) -> Register { @load(@operands[node]) }
+
+fn Plan.load(edit self, operand: Operand) -> Register {
+  operand.register else @push(:constant(rows.to_lane(operand.range.low)))
+}
+
+fn Plan.push(edit self, instruction: Instruction) -> Register {
+  @instructions.push(instruction)
+  @instructions.size - 1
+}
+
+fn Plan.emit(edit self, instruction: Instruction, range: Range) -> Operand {
+  if range.size() == 1 { return fixed(range.low) }
+  Operand { range, register: @push(instruction) }
+}
+
+fn Plan.operand(edit self, node: Node, program: Program, block: Block) -> Operand {
+  match node {
+    :number(value) => fixed(value)
+    :element => fixed(program.bonuses[block.element])
+    :stat(stat) => @emit(:stat(block.axis(stat)), block.span(block.axis(stat)).values())
+    :operation(operator, a, b) => @operation(operator, @operands[a], @operands[b])
+    :choice(test, a, b, yes, no) =>
+      @choice(test, @operands[a], @operands[b], @operands[yes], @operands[no])
+    :overflow(operator, a, b, check) => {
+      if bounds.of(operator, @range(a), @range(b)).within(@number_type) is not none {
+        return fixed(rows.no_blame)
+      }
+
+      instruction = Instruction.blame_overflow(operator, @register(a), @register(b), check)
+      @emit(instruction, Range { low: check, high: rows.no_blame })
+    }
+  }
+}
+
+fn Plan.choice(
+  edit self,
+  test: Test,
+  left: Operand,
+  right: Operand,
+  yes: Operand,
+  no: Operand,
+) -> Operand {
+  if outcome(test, left.range, right.range) is some(holds) {
+    return if holds { yes } else { no }
+  }
+
+  instruction = Instruction.choose(test, @load(left), @load(right), @load(yes), @load(no))
+  @emit(instruction, yes.range.joined(no.range))
+}
+
+// Returns none unless the test comes out the same for all of these numbers.
+fn outcome(test: Test, left: Range, right: Range) -> Bool? {
+  match test {
+    :less if left.high < right.low => true
+    :less if left.low >= right.high => false
+    :equal if left.high < right.low or right.high < left.low => false
+    :equal if left.size() == 1 and right.size() == 1 => true
+    else => none
+  }
+}
+
+fn Plan.operation(edit self, operator: Operator, left: Operand, right: Operand) -> Operand {
+  exact = bounds.of(operator, left.range, right.range)
+
+  // These never wrap, though blame goes through them, which may not fit the game's type.
+  if operator is :minimum | :maximum {
+    if left.range.high <= right.range.low {
+      return if operator is :minimum { left } else { right }
+    }
+
+    if right.range.high <= left.range.low {
+      return if operator is :minimum { right } else { left }
+    }
+
+    return @unwrapped(operator, left, right, Range { low: Int(exact.low), high: Int(exact.high) })
+  }
+
+  if exact.within(@number_type) is some(range) { return @unwrapped(operator, left, right, range) }
+  var instruction = @instruction_for(operator, left, right)
+  if @number_type is not :int32 | :uint32 { instruction = :wrap(@push(instruction)) }
+  @emit(instruction, Range.whole(@number_type))
+}
+
+// The exact answer is always in `range`.
+fn Plan.unwrapped(
+  edit self,
+  operator: Operator,
+  left: Operand,
+  right: Operand,
+  range: Range,
+) -> Operand {
+  if range.size() == 1 { return fixed(range.low) }
+  @emit(@instruction_for(operator, left, right), range)
+}
+
+fn Plan.instruction_for(
+  edit self,
+  operator: Operator,
+  left: Operand,
+  right: Operand,
+) -> Instruction {
+  match operator {
+    :add => :combine(:add, @load(left), @load(right))
+    :subtract => :combine(:subtract, @load(left), @load(right))
+    :multiply => :combine(:multiply, @load(left), @load(right))
+    :minimum => :combine(:minimum, @load(left), @load(right))
+    :maximum => :combine(:maximum, @load(left), @load(right))
+    :divide(rounding) => @fastest_division(left, right, rounding)
+  }
+}
+
+fn Plan.fastest_division(
+  edit self,
+  top: Operand,
+  bottom: Operand,
+  rounding: Rounding,
+) -> Instruction {
+  if bottom.range.size() == 1 and bottom.range.low >= 2 {
+    divisor = rows.Divisor(bottom.range.low, rounding)
+    if divisor.can_divide(top.range.high) {
+      return :divide_by(@load(top), divisor, top.range.low < 0)
+    }
+  }
+
+  if is_small(top.range) and is_small(bottom.range) {
+    :divide_small(@load(top), @load(bottom), rounding)
+  } else {
+    :divide_large(@load(top), @load(bottom), rounding)
+  }
+}
+
+fn is_small(range: Range) -> Bool {
+  -rows.max_small <= range.low and range.high <= rows.max_small
+}
