@@ -180,3 +180,16 @@ test "a floor, a plateau and a cap are told apart" {
   found.each_dead(capped.attack, range => dead.push((range.low, range.high)))
   expect dead == [(1, 5), (15, 19), (35, 40)]
 }
+
+test "a block is compared the same, whether or not its damage fits 16 bits" {
+  (jump, sign) = (each(32_767, 32_768, 65_531, 65_532, 65_535, 65_536), each("+", "-"))
+  stat = each(Stat.all).name
+  made_up = formula_of("int32", [
+    "range attack 0..1",
+    "range defense 0..1",
+    "range level 0..2",
+    "damage = attack + level - defense {sign} min({stat}, 1) * {jump}",
+  ])
+
+  expect run(made_up) == model(made_up)
+}

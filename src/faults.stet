@@ -72,4 +72,4 @@ pub fn Faults.join(edit self, other: Faults) {
   if other.damage is some(range) { @widen(range) }
 }
 
-fn Faults.widen(edit self, range: Range) { @damage = range.joined(@damage else range) }
+pub fn Faults.widen(edit self, range: Range) { @damage = range.joined(@damage else range) }

@@ -2,7 +2,7 @@
 import ./blocks { Block, row_size }
 import ./formula { Range }
 import ./layout { Layout, Place }
-import ./numbers { NumberType }
+import ./numbers { NumberType, Value }
 import ./plan { Instruction, Plan, Register }
 import ./program { Program }
 import ./rows
@@ -37,6 +37,23 @@ pub fn Machine.start(edit self, program: Program, block: Block) {
 
 // Works out the damage and the blame in sheet `z`.
 pub fn Machine.run(edit self, block: Block, z: Size) { @perform(block, z, each_sheet: true) }
+
+// Returns the least that the block's damage could be, if none of its combinations can go wrong, and
+// 16 bits can hold how far each is above that.
+pub fn Machine.narrow_base(self, program: Program) -> Value? {
+  damage = @plan.range(program.damage)
+  first_check = min(@plan.range(program.blame.overflow).low, @plan.range(program.blame.zero).low)
+  if first_check == rows.no_blame and damage.size() <= 1 << 16 { damage.low } else { none }
+}
+
+// Writes how far each damage is above the `narrow_base`.
+pub fn Machine.narrow_damage(self, edit out: [u16], base: Value) {
+  rows.narrow(edit out, @damage(), rows.to_lane(base))
+}
+
+pub fn Machine.has_same_damage_in_each_sheet(self) -> Bool {
+  not @layout.places[@results.damage].varies_along_z
+}
 
 // Like the blame, this is a single row if every row is the same. A lane that has divided by zero
 // holds rubbish.

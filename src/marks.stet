@@ -7,13 +7,14 @@ import ./blocks { Axis, Block, Span, row_size }
 const max_x_lines = 32 * 32
 const word_bits = 32
 const half_bits = 16
+const halves_size = 32 * 2 * row_size
 
 // `x` has every line's first word, and then every line's second. `y` and `z` have a row of the
 // words' low halves and then a row of their high halves, for each z or y.
 pub type Marks { x: List<u32>, y: List<u16>, z: List<u16> }
 
 pub fn Marks.new() -> Marks {
-  halves = List.filled(32 * 2 * row_size, u16(0))
+  halves = List.filled(halves_size, u16(0))
   Marks { x: List.filled(2 * max_x_lines, u32(0)), y: halves, z: halves }
 }
 
@@ -65,6 +66,78 @@ inline fn add_row(
   for k in 0..row_size {
     row[k] |= if test(lower[k], higher[k]) { bit } else { 0 }
   }
+}
+
+// Marks each step up to sheet `z` that changes the damage, and says whether any goes backward. This
+// is where most combinations are compared. It needs 16-bit sheets, and no `clear` before the first.
+pub simd fn Marks.compare(edit self, block: Block, z: Size, sheet: [u16], below: [u16]) -> Bool {
+  simd512.enable()
+  if z == 1 { @z[..block.y.size * 2 * row_size].fill(0) }
+  match block.axis(:defense) {
+    :x => @compare_rows(block, z, sheet, below, (here, a, b, c) => excess(here, b, c, a))
+    :y => @compare_rows(block, z, sheet, below, (here, a, b, c) => excess(here, a, c, b))
+    :z => @compare_rows(block, z, sheet, below, (here, a, b, c) => excess(here, a, b, c))
+  }
+}
+
+// Returns 0 unless the damage is backward from one of the three below it.
+inline fn excess(damage: u16, weaker: u16, also_weaker: u16, with_less_defense: u16) -> u16 {
+  max(weaker, also_weaker).saturating_sub(damage) | damage.saturating_sub(with_less_defense)
+}
+
+// `backward` is given a lane, and the ones below it along x, y and z.
+inline fn Marks.compare_rows(
+  edit self,
+  block: Block,
+  z: Size,
+  sheet: [u16],
+  below: [u16],
+  backward: fn(u16, u16, u16, u16) -> u16,
+) -> Bool {
+  require sheet.size == blocks.max_sheet_size, below.size == blocks.max_sheet_size
+  require 1 <= z <= word_bits, block.y.size <= word_bits
+  require @x.size == 2 * max_x_lines, @y.size == halves_size, @z.size == halves_size
+
+  rows = block.y.size
+  (first_line, z_half, z_bit) =
+    ((z - 1) * rows, (z - 1) / half_bits, u16(1) << ((z - 1) % half_bits))
+  var above = [u16(0); row_size], excesses = [u16(0); row_size]
+  for k in 0..row_size { above[k] = sheet[k] }
+  for half in 0..2 {
+    var y_bit = [u16(1); word_bits], y_marks = [u16(0); row_size]
+    for y in half * half_bits..min((half + 1) * half_bits, rows) {
+      (at, z_at) = ((y + 1) * row_size, (2 * y + z_half) * row_size)
+      var here = [u16(0); row_size], left = [u16(0); row_size], under = [u16(0); row_size]
+      var z_marks = [u16(0); row_size]
+      for k in 0..row_size { here[k] = sheet[at + k] }
+      for k in 0..row_size { left[k] = sheet[at + k - 1] }
+      for k in 0..row_size { under[k] = below[at + k] }
+      for k in 0..row_size { z_marks[k] = @z[z_at + k] }
+
+      @x[first_line + y] = masks.bitmask_x32(k => here[k] != left[k])
+      @x[max_x_lines + first_line + y] = masks.bitmask_x32(k => here[k + 32] != left[k + 32])
+      for k in 0..row_size {
+        y_marks[k] = if here[k] != above[k] { y_marks[k] +% y_bit[k % 32] } else { y_marks[k] }
+      }
+
+      for k in 0..row_size {
+        z_marks[k] = if here[k] != under[k] { z_marks[k] +% z_bit } else { z_marks[k] }
+      }
+
+      for k in 0..row_size { @z[z_at + k] = z_marks[k] }
+      for k in 0..row_size {
+        excesses[k] |= backward(here[k], left[k], above[k], under[k])
+      }
+
+      for k in 0..word_bits { y_bit[k] +%= y_bit[k] }
+      above = here
+    }
+
+    for k in 0..row_size { @y[(2 * (z - 1) + half) * row_size + k] = y_marks[k] }
+  }
+
+  // Lane 0 has no neighbor on its left, and belongs to another block.
+  masks.bitmask_x64(k => excesses[k] != 0) > 1
 }
 
 // The steps that one of a line's words is about: those up to `count` indexes, from `first`.

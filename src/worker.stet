@@ -2,7 +2,8 @@
 import cpu/simd512
 import ./audit { Audit }
 import ./backward { Losses, Memory, Tracker }
-import ./blocks { Axis, Block }
+import ./blocks { Axis, Block, row_size }
+import ./formula { Range }
 import ./machine { Machine }
 import ./marks { Marks }
 import ./packed { Packed }
@@ -20,6 +21,8 @@ pub type Worker {
   machine: Machine,
   changes: Marks = Marks(),
   breaks: Marks? = none,
+  narrow: List<u16> = List.filled(blocks.max_sheet_size, u16(0)),
+  narrow_below: List<u16> = List.filled(blocks.max_sheet_size, u16(0)),
   sheet: Sheet = Sheet {},
   below: Sheet = Sheet {},
   losses: Losses = Losses(),
@@ -38,16 +41,19 @@ pub fn Worker.add_block(
   edit y: Face,
   edit z: Face,
 ) {
-  var trackers = [
-    Tracker(:x, block, x.memory),
-    Tracker(:y, block, y.memory),
-    Tracker(:z, block, z.memory),
-  ]
-  @compare(program, block, edit trackers)
-  (x.memory, y.memory, z.memory) =
-    (trackers[0].memory(), trackers[1].memory(), trackers[2].memory())
+  @machine.start(program, block)
+  has_memory = x.memory is not none or y.memory is not none or z.memory is not none
+  if has_memory or not @compare_quickly(program, block) {
+    var trackers = [
+      Tracker(:x, block, x.memory),
+      Tracker(:y, block, y.memory),
+      Tracker(:z, block, z.memory),
+    ]
+    @compare_fully(program, block, edit trackers)
+    (x.memory, y.memory, z.memory) =
+      (trackers[0].memory(), trackers[1].memory(), trackers[2].memory())
+  }
 
-  if edit @breaks is some(breaks) { breaks.add_all(@changes) }
   @find_stretches(block, :x, edit x)
   @find_stretches(block, :y, edit y)
   @find_stretches(block, :z, edit z)
@@ -59,8 +65,38 @@ fn Worker.find_stretches(edit self, block: Block, axis: Axis, edit face: Face) {
   @finder.add_block(edit found, edit face.flat, block, axis, @changes, @breaks)
 }
 
-fn Worker.compare(edit self, program: Program, block: Block, edit trackers: [Tracker]) {
-  @machine.start(program, block)
+// Most blocks have nothing wrong in them, and can be compared in 16-bit lanes. For any other, this
+// gives up and returns false, having counted nothing.
+fn Worker.compare_quickly(edit self, program: Program, block: Block) -> Bool {
+  base = @machine.narrow_base(program) else return false
+  var lowest = u16.max_value(), highest: u16 = 0
+  for z in 0..=block.z.size {
+    swap(edit @narrow, edit @narrow_below)
+    if z < 2 or not @machine.has_same_damage_in_each_sheet() {
+      @machine.run(block, z)
+      @machine.narrow_damage(edit @narrow[..block.sheet_size()], base)
+    }
+
+    if z > 0 and @changes.compare(block, z, @narrow, @narrow_below) { return false }
+
+    // With nothing backward, the least and greatest damage are at corners of the block.
+    if z == 1 or z == block.z.size {
+      for corner in [
+        row_size + 1,
+        2 * row_size - 1,
+        block.y.size * row_size + 1,
+        block.sheet_size() - 1,
+      ] {
+        (lowest, highest) = (min(lowest, @narrow[corner]), max(highest, @narrow[corner]))
+      }
+    }
+  }
+
+  @found.faults.widen(Range { low: base + lowest, high: base + highest })
+  true
+}
+
+fn Worker.compare_fully(edit self, program: Program, block: Block, edit trackers: [Tracker]) {
   @changes.clear()
   for z in 0..=block.z.size {
     @machine.run(block, z)
@@ -78,6 +114,8 @@ fn Worker.compare(edit self, program: Program, block: Block, edit trackers: [Tra
       tracker.add_sheet(edit @found.trends[axis].backward, edit @losses, block, z, @sheet, @below)
     }
   }
+
+  if edit @breaks is some(breaks) { breaks.add_all(@changes) }
 }
 
 simd fn Worker.mark(edit self, block: Block, z: Size) {
