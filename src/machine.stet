@@ -3,19 +3,26 @@ import ./blocks { Block, row_size }
 import ./formula { Range }
 import ./layout { Layout, Place }
 import ./numbers { NumberType, Value }
-import ./plan { Instruction, Plan, Register }
+import ./plan { Instruction, Plan, Register, Scaled }
 import ./program { Program }
 import ./rows
+import ./scale { Scale }
 
 pub type Machine {
   number_type: NumberType,
   plan: Plan,
   layout: Layout = Layout(),
   memory: List<i32> = [],
-  results: Results = Results { damage: 0, overflow: 0, zero: 0 },
+  results: Results = Results {},
 }
 
-type Results { damage: Register, overflow: Register, zero: Register }
+// The damage's last scale is left until it's asked for, when it can go straight to where it's
+// wanted.
+type Results {
+  damage: Scaled = Scaled { source: 0, factor: none, scale: Scale(Range.only(0)) },
+  overflow: Register = 0,
+  zero: Register = 0,
+}
 
 pub fn Machine.new(program: Program) -> Machine {
   Machine { number_type: program.number_type, plan: Plan(program) }
@@ -25,12 +32,17 @@ pub fn Machine.new(program: Program) -> Machine {
 pub fn Machine.start(edit self, program: Program, block: Block) {
   @plan.make(program, block)
   @results = Results {
-    damage: @plan.register(program.damage),
+    damage: @plan.scaled(program.damage),
     overflow: @plan.register(program.blame.overflow),
     zero: @plan.register(program.blame.zero),
   }
 
-  @layout.make(@plan.instructions, [@results.damage, @results.overflow, @results.zero], block)
+  Scaled { source, factor, .. } = @results.damage
+  @layout.make(
+    @plan.instructions,
+    [source, factor else source, @results.overflow, @results.zero],
+    block,
+  )
   @memory.grow_to(@layout.memory_size, 0)
   @perform(block, 0, each_sheet: false)
 }
@@ -48,18 +60,27 @@ pub fn Machine.narrow_base(self, program: Program) -> Value? {
 
 // Writes how far each damage is above the `narrow_base`.
 pub fn Machine.narrow_damage(self, edit out: [u16], base: Value) {
-  rows.narrow(edit out, @damage(), rows.to_lane(base))
+  @results.damage.scale.apply_narrow(
+    edit out,
+    @lanes(@results.damage.source),
+    @damage_factors(),
+    base,
+  )
 }
 
 pub fn Machine.has_same_damage_in_each_sheet(self) -> Bool {
-  not @layout.places[@results.damage].varies_along_z
+  Scaled { source, factor, .. } = @results.damage
+  not (@layout.places[source].varies_along_z or @layout.places[factor else source].varies_along_z)
 }
 
-// Like the blame, this is a single row if every row is the same. A lane that has divided by zero
-// holds rubbish.
-pub fn Machine.damage(self) -> [i32] { @lanes(@results.damage) }
+// A lane that has divided by zero gets rubbish.
+pub fn Machine.damage(self, edit out: [i32]) {
+  @results.damage.scale.apply(edit out, @lanes(@results.damage.source), @damage_factors())
+}
 
-// For each lane, the first check for an overflow that it failed.
+fn Machine.damage_factors(self) -> [i32]? { @lanes(try @results.damage.factor) }
+
+// For each lane, the first check for an overflow that it failed. This may be a single row.
 pub fn Machine.overflow(self) -> [i32] { @lanes(@results.overflow) }
 
 // For each lane, the first check for a division by zero that it failed.
@@ -118,6 +139,10 @@ inline fn execute(
       inputs.get(no),
       key,
     )
+    :scale(Scaled { source, factor: none, scale }) =>
+      scale.apply(edit out, inputs.get(source), none)
+    :scale(Scaled { source, factor: some(factor), scale }) =>
+      scale.apply(edit out, inputs.get(source), inputs.get(factor))
     :wrap(a) => rows.wrap(edit out, inputs.get(a), number_type)
     :divide_by(a, divisor, may_be_negative) =>
       rows.divide_by(edit out, inputs.get(a), divisor, may_be_negative)

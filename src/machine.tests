@@ -22,13 +22,14 @@ fn expect_same_as_plain(formula: Formula) {
 }
 
 fn expect_sheet(formula: Formula, compiled: Program, machine: Machine, block: Block, z: Size) {
+  var damage = List.filled(block.sheet_size(), i32(0))
+  machine.damage(edit damage)
   for y in 1..=block.y.size {
     for x in 1..=block.x.size {
       working = plain.work(formula, block.at(x, y, z))
       (overflow, zero) = (row_or_only(machine.overflow(), y)[x], row_or_only(machine.zero(), y)[x])
       if zero == rows.no_blame {
-        expect rows.from_lane(row_or_only(machine.damage(), y)[x], formula.number_type)
-          == working.damage()
+        expect rows.from_lane(blocks.row(damage, y)[x], formula.number_type) == working.damage()
       } else {
         expect working.divided_by_zero and compiled.checks[zero].step == working.values.size
       }

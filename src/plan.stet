@@ -6,15 +6,20 @@ import ./formula { Range }
 import ./numbers { NumberType, Operator, Rounding, Value }
 import ./program { Node, NodeId, Program }
 import ./rows { Test }
+import ./scale { Scale }
 
 // An instruction's result is named by its position.
 pub type Register = Size
+
+// A scale of one register, or of the product of two.
+pub data Scaled { source: Register, factor: Register?, scale: Scale }
 
 pub type Instruction =
   | constant(i32)
   | stat(Axis)
   | combine(rows.Simple, Register, Register)
   | choose(Test, left: Register, right: Register, yes: Register, no: Register)
+  | scale(Scaled)
   | wrap(Register)
   | divide_by(Register, rows.Divisor, may_be_negative: Bool)
   | divide_small(Register, Register, Rounding)
@@ -24,6 +29,10 @@ pub type Instruction =
 pub inline fn Instruction.each_operand(self, visit: fn(Register)) {
   match self {
     :constant(_) | :stat(_) => {}
+    :scale(scaled) => {
+      visit(scaled.source)
+      if scaled.factor is some(factor) { visit(factor) }
+    }
     :wrap(a) | :divide_by(a, _, _) => visit(a)
     :combine(_, a, b)
       | :divide_small(a, b, _)
@@ -149,7 +158,46 @@ fn Plan.unwrapped(
   range: Range,
 ) -> Operand {
   if range.size() == 1 { return fixed(range.low) }
-  @emit(@instruction_for(operator, left, right), range)
+  scaled = if right.register is none {
+    @scale_further(left, operator, right.range.low, range)
+  } else if left.register is none and operator is :add | :multiply | :minimum | :maximum {
+    @scale_further(right, operator, left.range.low, range)
+  } else {
+    none
+  }
+
+  @emit(
+    if scaled is some(it) { :scale(it) } else { @instruction_for(operator, left, right) },
+    range,
+  )
+}
+
+// Joins the operation to the operand's own scale if it can, and otherwise begins a new one.
+fn Plan.scale_further(
+  edit self,
+  operand: Operand,
+  operator: Operator,
+  number: Value,
+  answers: Range,
+) -> Scaled? {
+  source = try operand.register
+  so_far = @as_scaled(operand)
+  if so_far.scale.then(operator, number, answers) is some(scale) {
+    return Scaled { ..so_far, scale }
+  }
+
+  Scaled { source, factor: none, scale: try Scale(operand.range).then(operator, number, answers) }
+}
+
+pub fn Plan.scaled(edit self, node: NodeId) -> Scaled { @as_scaled(@operands[node]) }
+
+fn Plan.as_scaled(edit self, operand: Operand) -> Scaled {
+  register = @load(operand)
+  match @instructions[register] {
+    :scale(scaled) => scaled
+    :combine(:multiply, a, b) => Scaled { source: a, factor: b, scale: Scale(operand.range) }
+    else => Scaled { source: register, factor: none, scale: Scale(operand.range) }
+  }
 }
 
 fn Plan.instruction_for(

@@ -36,18 +36,6 @@ pub simd fn fill(edit row: [i32], lane: i32) {
   for k in 0..row_size { row[k] = lane }
 }
 
-// Writes how far each lane is above `least`, which has to be less than 2^16.
-pub simd fn narrow(edit out: [u16], lanes: [i32], least: i32) {
-  simd512.enable()
-  for y in 0..out.size / row_size {
-    wide = row_or_only(lanes, y)
-    var above = [i32(0); row_size]
-    for k in 0..row_size { above[k] = wide[k] -% least }
-    edit row = blocks.row(edit out, y)
-    for k in 0..row_size { row[k] = u16.wrap(above[k]) }
-  }
-}
-
 pub type Simple = add | subtract | multiply | minimum | maximum
 
 pub simd fn combine(edit out: [i32], operation: Simple, left: [i32], right: [i32], key: i32) {

@@ -34,7 +34,9 @@ pub simd fn Sheet.read(edit self, machine: Machine, block: Block, number_type: N
   simd512.enable()
   @scores.grow_to(block.sheet_size(), 0)
   @states.grow_to(block.sheet_size(), clean)
-  (all_damage, least) = (machine.damage(), rows.to_lane(number_type.low))
+  var all_damage = [i32(0); blocks.max_sheet_size]
+  machine.damage(edit all_damage[..block.sheet_size()])
+  least = rows.to_lane(number_type.low)
   (overflows, zeros) = (machine.overflow(), machine.zero())
   for y in 0..=block.y.size {
     (damage, overflow, zero) =
