@@ -2,8 +2,13 @@
 import ./blocks { Block, row_size }
 import ./plan { Instruction, Register }
 
-// A result that doesn't vary along y has a single row. `start` is none if nothing needs it.
-pub data Place { size: Size, varies_along_z: Bool, start: Size? = none }
+// A result that doesn't vary along y has a single row. `start` is none if nothing needs it. One
+// that's kept for the elements has a place for each z, `stride` apart.
+pub data Place { size: Size, varies_along_z: Bool, start: Size? = none, stride: Size = 0 }
+
+pub inline fn Place.start_for(self, z: Size) -> Size {
+  (@start else panic("a result has no place")) + z * @stride
+}
 
 // `once` and `each_sheet` are the instructions to run, from last to first.
 pub type Layout {
@@ -12,21 +17,51 @@ pub type Layout {
   pub readonly each_sheet: List<Register> = [],
   pub readonly memory_size: Size = 0,
   free_sheets: List<Size> = [],
+  shared_count: Size = 0,
+  kept_size: Size = 0,
 }
 
 pub fn Layout.new() -> Layout { Layout {} }
 
-// This works back from the `results`, so a result is given a sheet at its last use, and the sheet
-// is free again above the instruction that fills it. Few sheets are in use, and they stay in the
-// cache.
-pub fn Layout.make(edit self, instructions: [Instruction], results: [Register], block: Block) {
-  @places.clear()
+pub fn Layout.make_shared(edit self, instructions: [Instruction], kept: [Register], block: Block) {
+  (@shared_count, @kept_size) = (0, 0)
+  @begin(instructions, block)
+  for register in kept {
+    edit place = @places[register]
+    if place.start is not none { continue }
+    place.start = @memory_size
+    place.stride = if place.varies_along_z { place.size } else { 0 }
+    @memory_size += place.size + block.z.size * place.stride
+  }
+
+  @kept_size = @memory_size
+  @finish(instructions)
+  @shared_count = instructions.size
+}
+
+pub fn Layout.make_for_element(
+  edit self,
+  instructions: [Instruction],
+  results: [Register],
+  block: Block,
+) {
+  @begin(instructions, block)
+  for register in results { @allocate(register, may_reuse: false) }
+  @finish(instructions)
+}
+
+fn Layout.begin(edit self, instructions: [Instruction], block: Block) {
+  @places.truncate(@shared_count)
   @once.clear()
   @each_sheet.clear()
   @free_sheets.clear()
-  @memory_size = 0
-  for instruction in instructions { @places.push(@shape_of(instruction, block)) }
-  for register in results { @allocate(register, may_reuse: false) }
+  @memory_size = @kept_size
+  for instruction in instructions[@shared_count..] { @places.push(@shape_of(instruction, block)) }
+}
+
+// This works back from the results. Each is given a sheet at its last use, and the sheet is free
+// again above the instruction that fills it. So few sheets are in use, and they stay in the cache.
+fn Layout.finish(edit self, instructions: [Instruction]) {
   @add_needed(instructions, each_sheet: true)
   @add_needed(instructions, each_sheet: false)
 }
@@ -46,8 +81,8 @@ fn Layout.shape_of(self, instruction: Instruction, block: Block) -> Place {
 }
 
 fn Layout.add_needed(edit self, instructions: [Instruction], each_sheet: Bool) {
-  for register in reverse 0..instructions.size {
-    Place { size, varies_along_z, start: some(start) } = @places[register] else continue
+  for register in reverse @shared_count..instructions.size {
+    Place { size, varies_along_z, start: some(start), stride } = @places[register] else continue
     if varies_along_z != each_sheet { continue }
     if each_sheet { @each_sheet.push(register) } else { @once.push(register) }
 
@@ -56,7 +91,7 @@ fn Layout.add_needed(edit self, instructions: [Instruction], each_sheet: Bool) {
       @allocate(operand, may_reuse: @places[operand].varies_along_z == each_sheet)
     })
 
-    if size > row_size { @free_sheets.push(start) }
+    if size > row_size and stride == 0 { @free_sheets.push(start) }
   }
 }
 

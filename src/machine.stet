@@ -13,6 +13,7 @@ pub type Machine {
   plan: Plan,
   layout: Layout = Layout(),
   memory: List<i32> = [],
+  z: Size = 0,
   results: Results = Results {},
 }
 
@@ -28,9 +29,18 @@ pub fn Machine.new(program: Program) -> Machine {
   Machine { number_type: program.number_type, plan: Plan(program) }
 }
 
-// Gets ready for a block, and works out whatever is the same in each of its sheets.
+// Works out what doesn't depend on the element, for all the blocks with these stats.
+pub fn Machine.share(edit self, program: Program, block: Block) {
+  kept = @plan.make_shared(program, block)
+  @layout.make_shared(@plan.instructions, kept, block)
+  @memory.grow_to(@layout.memory_size, 0)
+  @perform(block, 0, each_sheet: false)
+  for z in 0..=block.z.size { @perform(block, z, each_sheet: true) }
+}
+
+// Gets ready for one of those blocks, and works out whatever is the same in each of its sheets.
 pub fn Machine.start(edit self, program: Program, block: Block) {
-  @plan.make(program, block)
+  @plan.make_for_element(program, block)
   @results = Results {
     damage: @plan.scaled(program.damage),
     overflow: @plan.register(program.blame.overflow),
@@ -38,7 +48,7 @@ pub fn Machine.start(edit self, program: Program, block: Block) {
   }
 
   Scaled { source, factor, .. } = @results.damage
-  @layout.make(
+  @layout.make_for_element(
     @plan.instructions,
     [source, factor else source, @results.overflow, @results.zero],
     block,
@@ -88,27 +98,26 @@ pub fn Machine.zero(self) -> [i32] { @lanes(@results.zero) }
 
 fn Machine.lanes(self, register: Register) -> [i32] {
   place = @layout.places[register]
-  @memory[start_of(place)..][..place.size]
+  @memory[place.start_for(@z)..][..place.size]
 }
 
-inline fn start_of(place: Place) -> Size { place.start else panic("a result has no place") }
-
 fn Machine.perform(edit self, block: Block, z: Size, each_sheet: Bool) {
+  @z = z
   registers = if each_sheet { @layout.each_sheet[..] } else { @layout.once[..] }
   for register in reverse registers {
-    (start, size) = (start_of(@layout.places[register]), @layout.places[register].size)
+    (start, size) = (@layout.places[register].start_for(z), @layout.places[register].size)
     @memory.edit_split(start, (before, edit rest) => rest.edit_split(size, (edit out, after) => {
-      inputs = Inputs { before, after, end: start + size, places: @layout.places }
+      inputs = Inputs { before, after, end: start + size, places: @layout.places, z }
       execute(edit out, inputs, @plan.instructions[register], block, z, @number_type)
     }))
   }
 }
 
 // The memory on both sides of an instruction's own place, which ends at `end`.
-type Inputs { before: [i32], after: [i32], end: Size, places: [Place] }
+type Inputs { before: [i32], after: [i32], end: Size, places: [Place], z: Size }
 
 inline fn Inputs.get(self, register: Register) -> [i32] {
-  (start, size) = (start_of(@places[register]), @places[register].size)
+  (start, size) = (@places[register].start_for(@z), @places[register].size)
   if start < @end { @before[start..][..size] } else { @after[start - @end..][..size] }
 }
 

@@ -12,6 +12,7 @@ fn expect_same_as_plain(formula: Formula) {
   for stat in Stat.all {
     for element in 0..formula.element_count() {
       block = whole_block(formula, stat, element)
+      if element == 0 { machine.share(compiled, block) }
       machine.start(compiled, block)
       for z in 1..=block.z.size {
         machine.run(block, z)
@@ -61,5 +62,15 @@ test "a step that's worked out once doesn't take the blame from an earlier one" 
     "first = attack * 100",
     "second = level * 100 / attack",
     "damage = first + second + 9 / level",
+  ]))
+}
+
+test "what's kept for the elements isn't overwritten by the next sheet's work" {
+  expect_same_as_plain(formula_of("int8", [
+    "range defense 100..103",
+    "range level 1..3",
+    "element plain 1",
+    "element absorb -1",
+    "damage = max(defense / level, 40) * element",
   ]))
 }

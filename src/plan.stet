@@ -48,19 +48,36 @@ type Operand { range: Range, register: Register? }
 
 fn fixed(value: Value) -> Operand { Operand { range: Range.only(value), register: none } }
 
+// The first `shared_count` instructions are for all the elements, and the rest are for one.
 pub type Plan {
   number_type: NumberType,
   operands: List<Operand>,
   pub readonly instructions: List<Instruction> = [],
+  shared_count: Size = 0,
 }
 
 pub fn Plan.new(program: Program) -> Plan {
-  Plan { number_type: program.number_type, operands: List.filled(program.nodes.size, fixed(0)) }
+  operands = program.nodes.map(node => fixed(if node is :number(value) { value } else { 0 }))
+  Plan { number_type: program.number_type, operands }
 }
 
-pub fn Plan.make(edit self, program: Program, block: Block) {
+// Begins a new plan, and returns the registers that have to be kept for the elements.
+pub fn Plan.make_shared(edit self, program: Program, block: Block) -> List<Register> {
   @instructions.clear()
-  for id, node in program.nodes { @operands[id] = @operand(node, program, block) }
+  @shared_count = 0
+  @add_nodes(program.stages.shared, program, block)
+  @shared_count = @instructions.size
+  program.stages.kept.filter_map(id => @operands[id].register)
+}
+
+// Replaces the last element's instructions with those for this block's.
+pub fn Plan.make_for_element(edit self, program: Program, block: Block) {
+  @instructions.truncate(@shared_count)
+  @add_nodes(program.stages.each_element, program, block)
+}
+
+fn Plan.add_nodes(edit self, ids: [NodeId], program: Program, block: Block) {
+  for id in ids { @operands[id] = @operand(program.nodes[id], program, block) }
 }
 
 pub fn Plan.range(self, node: NodeId) -> Range { @operands[node].range }
@@ -193,10 +210,14 @@ pub fn Plan.scaled(edit self, node: NodeId) -> Scaled { @as_scaled(@operands[nod
 
 fn Plan.as_scaled(edit self, operand: Operand) -> Scaled {
   register = @load(operand)
+  unscaled = Scaled { source: register, factor: none, scale: Scale(operand.range) }
+
+  // A shared result is kept, but what it was made from isn't.
+  if register < @shared_count { return unscaled }
   match @instructions[register] {
     :scale(scaled) => scaled
-    :combine(:multiply, a, b) => Scaled { source: a, factor: b, scale: Scale(operand.range) }
-    else => Scaled { source: register, factor: none, scale: Scale(operand.range) }
+    :combine(:multiply, a, b) => Scaled { ..unscaled, source: a, factor: b }
+    else => unscaled
   }
 }
 

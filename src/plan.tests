@@ -6,7 +6,7 @@ fn last_of(number_type: Str, step: Str, attacks: Size = 1000) -> Instruction {
   compiled = program.compile(formula)
   var plan = Plan(compiled), block = whole_block(formula)
   block.x.size = attacks
-  plan.make(compiled, block)
+  plan.make_for_element(compiled, block)
   register = plan.register(compiled.damage)
   plan.instructions[register]
 }

@@ -18,6 +18,14 @@ pub type Node =
   | choice(Test, left: NodeId, right: NodeId, yes: NodeId, no: NodeId)
   | overflow(Operator, NodeId, NodeId, check: i32)
 
+fn Node.operands(self) -> List<NodeId> {
+  match self {
+    :number(_) | :stat(_) | :element => []
+    :operation(_, a, b) | :overflow(_, a, b, _) => [a, b]
+    :choice(_, a, b, yes, no) => [a, b, yes, no]
+  }
+}
+
 pub type Danger = overflow | zero_divisor
 pub data Check { step: Size, danger: Danger }
 
@@ -32,7 +40,14 @@ pub data Program {
   checks: List<Check>,
   damage: NodeId,
   blame: Blame,
+  stages: Stages,
 }
+
+// The `shared` nodes are worked out once for all the elements. Those that the rest use are `kept`.
+pub data Stages { shared: List<NodeId> = [], kept: List<NodeId> = [], each_element: List<NodeId> }
+
+// Each may take a whole block's memory, so more than these wouldn't stay in a core's cache.
+const max_kept = 8
 
 // The program is only right for combinations within the formula's ranges.
 pub fn compile(formula: Formula) -> Program {
@@ -42,13 +57,15 @@ pub fn compile(formula: Formula) -> Program {
   }
 
   blame = compiler.blame(suspects)
+  damage = compiler.steps[formula.steps.size - 1]
   Program {
     number_type: formula.number_type,
     bonuses: formula.elements.map(element => element.bonus),
     nodes: compiler.nodes,
     checks: compiler.checks,
-    damage: compiler.steps[formula.steps.size - 1],
+    damage,
     blame,
+    stages: compiler.stages([damage, blame.overflow, blame.zero]),
   }
 }
 
@@ -60,6 +77,7 @@ type Compiler {
   formula: read Formula,
   nodes: List<Node> = [],
   ranges: List<Range> = [],
+  uses_element: List<Bool> = [],
   checks: List<Check> = [],
   steps: List<NodeId> = [],
 }
@@ -69,6 +87,7 @@ fn Compiler.emit(edit self, node: Node, range: Range) -> NodeId {
   if @nodes.find(simplest) is some(same) { return same }
   @nodes.push(simplest)
   @ranges.push(range)
+  @uses_element.push(simplest is :element or simplest.operands().any(other => @uses_element[other]))
   @nodes.size - 1
 }
 
@@ -162,11 +181,27 @@ fn Compiler.blame(edit self, suspects: Suspects) -> Blame {
   Blame { overflow: @first_of(suspects.overflows), zero: @first_of(suspects.zeros) }
 }
 
+// Those that the elements share go first, so that they're kept as one.
 fn Compiler.first_of(edit self, blames: [NodeId]) -> NodeId {
   var first = @number(rows.no_blame)
-  for blame in blames {
+  for blame in blames.sorted_by(each => @uses_element[each]) {
     first = @emit(:operation(:minimum, first, blame), @ranges[first].joined(@ranges[blame]))
   }
 
   first
+}
+
+fn Compiler.stages(self, results: [NodeId]) -> Stages {
+  varying = List.filled_by(@nodes.size, id => NodeId(id)).filter(id => @nodes[id] is not :number(_))
+  each_element = varying.filter(id => @uses_element[id])
+  shared = varying.filter(id => not @uses_element[id])
+  var wanted = Set.of(results)
+  for id in each_element { wanted.extend(@nodes[id].operands()) }
+
+  kept = shared.filter(id => wanted.has(id))
+  if @formula.element_count() == 1 or kept.size > max_kept {
+    return Stages { each_element: varying }
+  }
+
+  Stages { shared, kept, each_element }
 }

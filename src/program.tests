@@ -16,3 +16,14 @@ test "repeated work is done once" {
   program = compiled("int32", "attack * level + attack * level")
   expect program.nodes.count(node => node is :operation(:multiply, _, _)) == 1
 }
+
+fn kept_by(sums: Int) -> Int {
+  terms = List.filled_by(sums, n => "(attack + {n}) * element").join(" + ")
+  damage = "damage = {terms}"
+  lines: List<Str> = ["range attack 0..999", "element a 1", "element b 2", damage]
+  compile(formula_of("int32", lines)).stages.kept.size
+}
+
+test "the elements share their work, unless there's too much to keep" {
+  expect kept_by(max_kept) == max_kept and kept_by(max_kept + 1) == 0
+}

@@ -33,6 +33,7 @@ pub fn Worker.new(found: Audit, program: Program) -> Worker {
   Worker { found, machine: Machine(program) }
 }
 
+// The blocks that differ only in their element have to come one after another, in order.
 pub fn Worker.add_block(
   edit self,
   program: Program,
@@ -41,6 +42,7 @@ pub fn Worker.add_block(
   edit y: Face,
   edit z: Face,
 ) {
+  if block.element == 0 { @machine.share(program, block) }
   @machine.start(program, block)
   has_memory = x.memory is not none or y.memory is not none or z.memory is not none
   if has_memory or not @compare_quickly(program, block) {
