@@ -157,6 +157,8 @@ inline fn execute(
       rows.divide_by(edit out, inputs.get(a), divisor, may_be_negative)
     :divide_small(a, b, rounding) =>
       rows.divide_small(edit out, inputs.get(a), inputs.get(b), rounding)
+    :divide_by_guess(a, b, rounding) =>
+      rows.divide_by_guess(edit out, inputs.get(a), inputs.get(b), rounding)
     :divide_large(a, b, rounding) =>
       rows.divide_large(edit out, inputs.get(a), inputs.get(b), rounding, key)
     :blame_overflow(operator, a, b, check) =>

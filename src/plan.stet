@@ -23,6 +23,7 @@ pub type Instruction =
   | wrap(Register)
   | divide_by(Register, rows.Divisor, may_be_negative: Bool)
   | divide_small(Register, Register, Rounding)
+  | divide_by_guess(Register, Register, Rounding)
   | divide_large(Register, Register, Rounding)
   | blame_overflow(Operator, Register, Register, check: i32)
 
@@ -36,6 +37,7 @@ pub inline fn Instruction.each_operand(self, visit: fn(Register)) {
     :wrap(a) | :divide_by(a, _, _) => visit(a)
     :combine(_, a, b)
       | :divide_small(a, b, _)
+      | :divide_by_guess(a, b, _)
       | :divide_large(a, b, _)
       | :blame_overflow(_, a, b, _) => for operand in [a, b] { visit(operand) }
     :choose(_, a, b, c, d) => for operand in [a, b, c, d] { visit(operand) }
@@ -252,6 +254,8 @@ fn Plan.fastest_division(
 
   if is_small(top.range) and is_small(bottom.range) {
     :divide_small(@load(top), @load(bottom), rounding)
+  } else if rows.can_guess(top.range, bottom.range) {
+    :divide_by_guess(@load(top), @load(bottom), rounding)
   } else {
     :divide_large(@load(top), @load(bottom), rounding)
   }

@@ -6,6 +6,7 @@
 // nothing here may panic, whatever is in a lane.
 import cpu/simd512
 import ./blocks { row_or_only, row_size }
+import ./formula { Range }
 import ./numbers { NumberType, Operator, Rounding, Value }
 
 pub fn to_lane(value: Value) -> i32 { i32.wrap(value) }
@@ -99,6 +100,31 @@ pub simd fn divide_small(edit out: [i32], top: [i32], bottom: [i32], rounding: R
 
 // Only rubbish is ever clamped.
 inline fn small_lane(quotient: F32) -> i32 { i32(quotient.to_int_clamped(-max_small, max_small)) }
+
+// Up to here, a float quotient of any two i32s is within a quarter of the true one.
+const max_guess = 1 << 20
+
+pub fn can_guess(top: Range, bottom: Range) -> Bool {
+  top.low >= 0
+    and bottom.low >= 0
+    and top.high + bottom.high <= i32.max_value()
+    and top.high < max_guess * max(bottom.low, 1)
+}
+
+// Guesses each quotient with floats, and corrects it by its remainder. It needs `can_guess`.
+pub simd fn divide_by_guess(edit out: [i32], top: [i32], bottom: [i32], rounding: Rounding) {
+  simd512.enable()
+  match rounding {
+    :toward_zero | :down => each_lane(edit out, top, bottom, (a, b) => guess_and_correct(a, b))
+    :up => each_lane(edit out, top, bottom, (a, b) => guess_and_correct(a +% b -% 1, b))
+    :nearest => each_lane(edit out, top, bottom, (a, b) => guess_and_correct(a +% (b >> 1), b))
+  }
+}
+
+inline fn guess_and_correct(top: i32, bottom: i32) -> i32 {
+  right_or_one_more = small_lane(F32(top) / F32(bottom) + 0.5)
+  right_or_one_more +% ((top -% right_or_one_more *% bottom) >> 31)
+}
 
 pub simd fn divide_large(edit out: [i32], top: [i32], bottom: [i32], rounding: Rounding, key: i32) {
   simd512.enable()

@@ -25,6 +25,11 @@ fn quotients(top: Value, bottom: Value, rounding: Rounding, number_type: NumberT
     found.push(out[0])
   }
 
+  if can_guess(Range.only(top), Range.only(bottom)) {
+    divide_by_guess(edit out, a, b, rounding)
+    found.push(out[0])
+  }
+
   if bottom >= 2 and Divisor(bottom, rounding).can_divide(top) {
     for may_be_negative in [top < 0, number_type is :int32] {
       divide_by(edit out, a, Divisor(bottom, rounding), may_be_negative)
@@ -53,7 +58,7 @@ test "every way of dividing is exact at the edges" {
 }
 
 test "every way of dividing is exact beside a whole number or a half" (seed: u32, bits: u8) {
-  limit = each(max_small, (1 << 31) - 1, (1 << 32) - 1)
+  limit = each(max_small, 1 << 30, (1 << 31) - 1, (1 << 32) - 1)
   bottom = 1 + ((Int(seed *% 2_654_435_761) % limit) >> Int(bits % 32))
   for halves in [1, limit / bottom, 2 * limit / bottom - 1, 2 * limit / bottom] {
     for top in halves * bottom / 2 - 1..=min(halves * bottom / 2 + 1, limit) {
