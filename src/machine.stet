@@ -1,4 +1,5 @@
 // Runs a program on a block, a sheet at a time.
+import cpu/simd512
 import ./blocks { Block, row_size }
 import ./formula { Range }
 import ./layout { Layout, Place }
@@ -58,7 +59,10 @@ pub fn Machine.start(edit self, program: Program, block: Block) {
 }
 
 // Works out the damage and the blame in sheet `z`.
-pub fn Machine.run(edit self, block: Block, z: Size) { @perform(block, z, each_sheet: true) }
+pub inline fn Machine.run(edit self, block: Block, z: Size) {
+  @z = z
+  if not @layout.each_sheet.is_empty() { @perform(block, z, each_sheet: true) }
+}
 
 // Returns the least that the block's damage could be, if none of its combinations can go wrong, and
 // 16 bits can hold how far each is above that.
@@ -101,8 +105,8 @@ fn Machine.lanes(self, register: Register) -> [i32] {
   @memory[place.start_for(@z)..][..place.size]
 }
 
-fn Machine.perform(edit self, block: Block, z: Size, each_sheet: Bool) {
-  @z = z
+simd fn Machine.perform(edit self, block: Block, z: Size, each_sheet: Bool) {
+  simd512.enable()
   registers = if each_sheet { @layout.each_sheet[..] } else { @layout.once[..] }
   for register in reverse registers {
     (start, size) = (@layout.places[register].start_for(z), @layout.places[register].size)
@@ -157,8 +161,9 @@ inline fn execute(
       rows.divide_by(edit out, inputs.get(a), divisor, may_be_negative)
     :divide_small(a, b, rounding) =>
       rows.divide_small(edit out, inputs.get(a), inputs.get(b), rounding)
-    :divide_by_guess(a, b, rounding) =>
-      rows.divide_by_guess(edit out, inputs.get(a), inputs.get(b), rounding)
+    :reciprocal(a) => rows.reciprocal(edit out, inputs.get(a))
+    :divide_by_guess(a, b, c, rounding) =>
+      rows.divide_by_guess(edit out, inputs.get(a), inputs.get(b), inputs.get(c), rounding)
     :divide_large(a, b, rounding) =>
       rows.divide_large(edit out, inputs.get(a), inputs.get(b), rounding, key)
     :blame_overflow(operator, a, b, check) =>

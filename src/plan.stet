@@ -23,7 +23,8 @@ pub type Instruction =
   | wrap(Register)
   | divide_by(Register, rows.Divisor, may_be_negative: Bool)
   | divide_small(Register, Register, Rounding)
-  | divide_by_guess(Register, Register, Rounding)
+  | reciprocal(Register)
+  | divide_by_guess(Register, Register, reciprocal: Register, Rounding)
   | divide_large(Register, Register, Rounding)
   | blame_overflow(Operator, Register, Register, check: i32)
 
@@ -34,12 +35,10 @@ pub inline fn Instruction.each_operand(self, visit: fn(Register)) {
       visit(scaled.source)
       if scaled.factor is some(factor) { visit(factor) }
     }
-    :wrap(a) | :divide_by(a, _, _) => visit(a)
-    :combine(_, a, b)
-      | :divide_small(a, b, _)
-      | :divide_by_guess(a, b, _)
-      | :divide_large(a, b, _)
-      | :blame_overflow(_, a, b, _) => for operand in [a, b] { visit(operand) }
+    :wrap(a) | :reciprocal(a) | :divide_by(a, _, _) => visit(a)
+    :combine(_, a, b) | :blame_overflow(_, a, b, _) => for operand in [a, b] { visit(operand) }
+    :divide_small(a, b, _) | :divide_large(a, b, _) => for operand in [a, b] { visit(operand) }
+    :divide_by_guess(a, b, c, _) => for operand in [a, b, c] { visit(operand) }
     :choose(_, a, b, c, d) => for operand in [a, b, c, d] { visit(operand) }
   }
 }
@@ -255,7 +254,8 @@ fn Plan.fastest_division(
   if is_small(top.range) and is_small(bottom.range) {
     :divide_small(@load(top), @load(bottom), rounding)
   } else if rows.can_guess(top.range, bottom.range) {
-    :divide_by_guess(@load(top), @load(bottom), rounding)
+    divisor = @load(bottom)
+    :divide_by_guess(@load(top), divisor, @push(:reciprocal(divisor)), rounding)
   } else {
     :divide_large(@load(top), @load(bottom), rounding)
   }

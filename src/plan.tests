@@ -16,7 +16,7 @@ test "each division gets the fastest method that's exact for it" {
   expect last_of("int32", "(attack - 500) / 100") is :divide_by(_, _, true)
   expect last_of("uint32", "(attack - level) / 100") is :divide_by(_, _, false)
   expect last_of("int32", "attack / level") is :divide_small(_, _, _)
-  expect last_of("int32", "attack * 9999 / (level + 9)") is :divide_by_guess(_, _, _)
+  expect last_of("int32", "attack * 9999 / (level + 9)") is :divide_by_guess(_, _, _, _)
   expect last_of("int32", "attack * 9999 / level") is :divide_large(_, _, _)
   expect last_of("uint32", "round_up((attack - level) / 100)") is :divide_large(_, _, _)
 }

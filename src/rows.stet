@@ -101,7 +101,7 @@ pub simd fn divide_small(edit out: [i32], top: [i32], bottom: [i32], rounding: R
 // Only rubbish is ever clamped.
 inline fn small_lane(quotient: F32) -> i32 { i32(quotient.to_int_clamped(-max_small, max_small)) }
 
-// Up to here, a float quotient of any two i32s is within a quarter of the true one.
+// Up to here, the roundings in a float's guess at a quotient add up to well under a half.
 const max_guess = 1 << 20
 
 pub fn can_guess(top: Range, bottom: Range) -> Bool {
@@ -111,19 +111,45 @@ pub fn can_guess(top: Range, bottom: Range) -> Bool {
     and top.high < max_guess * max(bottom.low, 1)
 }
 
-// Guesses each quotient with floats, and corrects it by its remainder. It needs `can_guess`.
-pub simd fn divide_by_guess(edit out: [i32], top: [i32], bottom: [i32], rounding: Rounding) {
+// Each lane gets the bits of a float.
+pub simd fn reciprocal(edit out: [i32], lanes: [i32]) {
+  simd512.enable()
+  each_lane(edit out, lanes, lanes, (a, _) => i32.wrap((1.0 / F32(a)).bits()))
+}
+
+// Guesses each quotient from the `reciprocal` of `bottom`, which is often the same for a whole
+// block, and corrects it by its remainder. It needs `can_guess`.
+pub simd fn divide_by_guess(
+  edit out: [i32],
+  top: [i32],
+  bottom: [i32],
+  reciprocals: [i32],
+  rounding: Rounding,
+) {
   simd512.enable()
   match rounding {
-    :toward_zero | :down => each_lane(edit out, top, bottom, (a, b) => guess_and_correct(a, b))
-    :up => each_lane(edit out, top, bottom, (a, b) => guess_and_correct(a +% b -% 1, b))
-    :nearest => each_lane(edit out, top, bottom, (a, b) => guess_and_correct(a +% (b >> 1), b))
+    :toward_zero | :down => each_guess(edit out, top, bottom, reciprocals, _ => 0)
+    :up => each_guess(edit out, top, bottom, reciprocals, b => b -% 1)
+    :nearest => each_guess(edit out, top, bottom, reciprocals, b => b >> 1)
   }
 }
 
-inline fn guess_and_correct(top: i32, bottom: i32) -> i32 {
-  right_or_one_more = small_lane(F32(top) / F32(bottom) + 0.5)
-  right_or_one_more +% ((top -% right_or_one_more *% bottom) >> 31)
+inline fn each_guess(
+  edit out: [i32],
+  top: [i32],
+  bottom: [i32],
+  reciprocals: [i32],
+  bias: fn(i32) -> i32,
+) {
+  for y in 0..out.size / row_size {
+    (a, b, bits) = (row_or_only(top, y), row_or_only(bottom, y), row_or_only(reciprocals, y))
+    edit row = blocks.row(edit out, y)
+    for k in 0..row_size {
+      biased = a[k] +% bias(b[k])
+      right_or_one_more = small_lane(F32(biased).mul_add(F32.from_bits(u32.wrap(bits[k])), 0.5))
+      row[k] = right_or_one_more +% ((biased -% right_or_one_more *% b[k]) >> 31)
+    }
+  }
 }
 
 pub simd fn divide_large(edit out: [i32], top: [i32], bottom: [i32], rounding: Rounding, key: i32) {

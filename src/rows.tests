@@ -26,7 +26,9 @@ fn quotients(top: Value, bottom: Value, rounding: Rounding, number_type: NumberT
   }
 
   if can_guess(Range.only(top), Range.only(bottom)) {
-    divide_by_guess(edit out, a, b, rounding)
+    var reciprocals = row_of(0)
+    reciprocal(edit reciprocals, b)
+    divide_by_guess(edit out, a, b, reciprocals, rounding)
     found.push(out[0])
   }
 

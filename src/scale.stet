@@ -102,6 +102,8 @@ pub simd fn Scale.apply_narrow(self, edit out: [u16], lanes: [i32], factors: [i3
   @apply_as(edit out, lanes, factors, least, answer => u16.wrap(answer))
 }
 
+type Row = [u32; row_size]
+
 // This and the next two choose a loop that has only the operations that are needed.
 inline fn Scale.apply_as<T: Plain>(
   self,
@@ -114,6 +116,8 @@ inline fn Scale.apply_as<T: Plain>(
   (least, most, base) = (@least, @most, u32.wrap(@base - origin))
   if @is_limited() {
     @divide_each(edit out, lanes, factors, n => min(max(n, least), most) +% base, store)
+  } else if base == 0 {
+    @divide_each(edit out, lanes, factors, n => n, store)
   } else {
     @divide_each(edit out, lanes, factors, n => n +% base, store)
   }
@@ -128,15 +132,27 @@ inline fn Scale.divide_each<T: Plain>(
   store: fn(u32) -> T,
 ) {
   match @division {
-    :by_one => @multiply_each(edit out, lanes, factors, finish, store)
-    :shift(shift) => @multiply_each(edit out, lanes, factors, n => finish(n >> shift), store)
-    :reciprocal(by, shift) => @multiply_each(
-      edit out,
-      lanes,
-      factors,
-      n => finish(u32((u64(n) * u64(by)) >> 32) >> shift),
-      store,
-    )
+    :by_one => @multiply_each(edit out, lanes, factors, store, (edit row) => {
+      for k in 0..row_size { row[k] = finish(row[k]) }
+    })
+    :shift(shift) => @multiply_each(edit out, lanes, factors, store, (edit row) => {
+      for k in 0..row_size { row[k] = finish(row[k] >> shift) }
+    })
+    :reciprocal(by, shift) => @multiply_each(edit out, lanes, factors, store, (edit row) => {
+      multiply_high(edit row, by)
+      for k in 0..row_size { row[k] = finish(row[k] >> shift) }
+    })
+  }
+}
+
+// The processor multiplies the even and the odd lanes separately, and it's quicker to say so.
+inline fn multiply_high(edit row: Row, by: u32) {
+  var even = [u64(0); row_size / 2], odd = [u64(0); row_size / 2]
+  for k in 0..row_size / 2 { even[k] = u64(row[2 * k]) * u64(by) }
+  for k in 0..row_size / 2 { odd[k] = u64(row[2 * k + 1]) * u64(by) }
+  for k in 0..row_size / 2 {
+    row[2 * k] = u32(even[k] >> 32)
+    row[2 * k + 1] = u32(odd[k] >> 32)
   }
 }
 
@@ -145,29 +161,33 @@ inline fn Scale.multiply_each<T: Plain>(
   edit out: [T],
   lanes: [i32],
   factors: [i32]?,
-  finish: fn(u32) -> u32,
   store: fn(u32) -> T,
+  finish: fn(edit Row),
 ) {
   times = u32.wrap(@times)
   plus = u32.wrap(@plus) -% u32.wrap(@input.low) *% times
-  if factors is some(others) {
-    each_lane(edit out, lanes, others, (a, b) => finish(u32.wrap(a *% b) *% times +% plus), store)
-  } else {
-    each_lane(edit out, lanes, lanes, (a, _) => finish(u32.wrap(a) *% times +% plus), store)
+  match factors {
+    none => each_row(edit out, lanes, lanes, (a, _) => u32.wrap(a) *% times +% plus, finish, store)
+    some(others) if times == 1 =>
+      each_row(edit out, lanes, others, (a, b) => u32.wrap(a *% b) +% plus, finish, store)
+    some(others) =>
+      each_row(edit out, lanes, others, (a, b) => u32.wrap(a *% b) *% times +% plus, finish, store)
   }
 }
 
-inline fn each_lane<T: Plain>(
+inline fn each_row<T: Plain>(
   edit out: [T],
   left: [i32],
   right: [i32],
-  answer: fn(i32, i32) -> u32,
+  start: fn(i32, i32) -> u32,
+  finish: fn(edit Row),
   store: fn(u32) -> T,
 ) {
   for y in 0..out.size / row_size {
     (a, b) = (row_or_only(left, y), row_or_only(right, y))
     var answers = [u32(0); row_size]
-    for k in 0..row_size { answers[k] = answer(a[k], b[k]) }
+    for k in 0..row_size { answers[k] = start(a[k], b[k]) }
+    finish(edit answers)
     edit row = blocks.row(edit out, y)
     for k in 0..row_size { row[k] = store(answers[k]) }
   }
