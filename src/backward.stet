@@ -141,6 +141,7 @@ pub fn Tracker.add_sheet(
   z: Size,
   sheet: Sheet,
   below: Sheet,
+  may_fall: Bool,
 ) {
   lower = match @axis {
     :x => sheet.from(row_size - 1)
@@ -151,12 +152,12 @@ pub fn Tracker.add_sheet(
   turn = if block.span(@axis).stat is :defense { u32.max_value() } else { 0 }
   steps = Steps { block, z, lower, higher: sheet.from(row_size), turn }
   has_holes = sheet.has_holes() or (@axis is :z and below.has_holes())
-  may_lose = has_holes or steps.has_fall()
+  may_lose = has_holes or (may_fall and steps.has_fall())
   if not may_lose and @lags.is_empty() { return }
 
   @make_room(block)
-  if not may_lose and @axis is :x {
-    found.behind += @climb_rows(steps)
+  if not may_lose {
+    found.behind += if @axis is :x { @climb_rows(steps) } else { @climb_across_rows(steps) }
     return
   }
 
@@ -168,11 +169,9 @@ pub fn Tracker.add_sheet(
     :y | :z => @cross_rows(edit losses, steps)
   }
 
-  if may_lose {
-    found.by_formula.add_losses(block, @axis, z, losses.by_formula)
-    if has_holes or max(sheet.worst_state, below.worst_state) != clean {
-      found.by_overflow.add_losses(block, @axis, z, losses.by_overflow)
-    }
+  found.by_formula.add_losses(block, @axis, z, losses.by_formula)
+  if max(sheet.worst_state, below.worst_state) != clean {
+    found.by_overflow.add_losses(block, @axis, z, losses.by_overflow)
   }
 }
 
@@ -308,7 +307,7 @@ inline fn spread(row: [u32; row_size], distance: Size) -> [u32; row_size] {
   moved
 }
 
-// With no falls along x either, there are no losses, and a line can only be catching up.
+// With no falls or holes, there are no losses, and a line can only be catching up. This is for x.
 simd fn Tracker.climb_rows(edit self, steps: Steps) -> u32 {
   simd512.enable()
   turn = steps.turn
@@ -322,6 +321,24 @@ simd fn Tracker.climb_rows(edit self, steps: Steps) -> u32 {
     }
 
     lag = best - min(best, scores[row_size - 1] ^ turn)
+  }
+
+  sum_of_own(behind, steps.block)
+}
+
+// The same, for y and z.
+simd fn Tracker.climb_across_rows(edit self, steps: Steps) -> u32 {
+  simd512.enable()
+  turn = steps.turn
+  var behind = [u32(0); row_size]
+  for y in 0..steps.block.y.size {
+    edit lags = blocks.row(edit @lags, if @axis is :y { steps.z - 1 } else { y })
+    (before, after) = (blocks.row(steps.lower.scores, y), blocks.row(steps.higher.scores, y))
+    for k in 0..row_size {
+      lag = max((before[k] ^ turn) +% lags[k], after[k] ^ turn) -% (after[k] ^ turn)
+      lags[k] = lag
+      behind[k] +%= min(lag, 1)
+    }
   }
 
   sum_of_own(behind, steps.block)

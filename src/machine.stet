@@ -15,6 +15,7 @@ pub type Machine {
   layout: Layout = Layout(),
   memory: List<i32> = [],
   z: Size = 0,
+  pub readonly may_go_wrong: Bool = false,
   results: Results = Results {},
 }
 
@@ -42,6 +43,8 @@ pub fn Machine.share(edit self, program: Program, block: Block) {
 // Gets ready for one of those blocks, and works out whatever is the same in each of its sheets.
 pub fn Machine.start(edit self, program: Program, block: Block) {
   @plan.make_for_element(program, block)
+  first_check = min(@plan.range(program.blame.overflow).low, @plan.range(program.blame.zero).low)
+  @may_go_wrong = first_check != rows.no_blame
   @results = Results {
     damage: @plan.scaled(program.damage),
     overflow: @plan.register(program.blame.overflow),
@@ -68,8 +71,7 @@ pub inline fn Machine.run(edit self, block: Block, z: Size) {
 // 16 bits can hold how far each is above that.
 pub fn Machine.narrow_base(self, program: Program) -> Value? {
   damage = @plan.range(program.damage)
-  first_check = min(@plan.range(program.blame.overflow).low, @plan.range(program.blame.zero).low)
-  if first_check == rows.no_blame and damage.size() <= 1 << 16 { damage.low } else { none }
+  if not @may_go_wrong and damage.size() <= 1 << 16 { damage.low } else { none }
 }
 
 // Writes how far each damage is above the `narrow_base`.

@@ -46,7 +46,7 @@ pub simd fn Packed.unpack(self, edit counts: [u32]) {
   simd512.enable()
   least = @least
   match @offsets {
-    :zeros => for k in 0..counts.size { counts[k] = least }
+    :zeros => counts.fill(least)
     :bytes(offsets) => widen(edit counts, offsets, offset => least +% u32(offset))
     :halves(offsets) => widen(edit counts, offsets, offset => least +% u32(offset))
     :words(offsets) => widen(edit counts, offsets, offset => least +% offset)

@@ -1,6 +1,6 @@
 // What the formula came to, for each combination in one sheet of a block.
 import cpu/simd512
-import ./blocks { Block, row_or_only, row_size }
+import ./blocks { row_or_only, row_size }
 import ./machine { Machine }
 import ./numbers { NumberType }
 import ./rows
@@ -29,34 +29,52 @@ pub fn Sheet.from(self, lane: Size) -> Lanes {
   Lanes { scores: @scores[lane..], states: @states[lane..] }
 }
 
-// Reads the sheet that the machine has just run.
-pub simd fn Sheet.read(edit self, machine: Machine, block: Block, number_type: NumberType) {
+// Reads the sheet that the machine has just run. `damage` is room to work in.
+pub simd fn Sheet.read(edit self, machine: Machine, edit damage: [i32], number_type: NumberType) {
   simd512.enable()
-  @scores.grow_to(block.sheet_size(), 0)
-  @states.grow_to(block.sheet_size(), clean)
-  var all_damage = [i32(0); blocks.max_sheet_size]
-  machine.damage(edit all_damage[..block.sheet_size()])
-  least = rows.to_lane(number_type.low)
-  (overflows, zeros) = (machine.overflow(), machine.zero())
-  for y in 0..=block.y.size {
-    (damage, overflow, zero) =
-      (row_or_only(all_damage, y), row_or_only(overflows, y), row_or_only(zeros, y))
-    edit scores = blocks.row(edit @scores, y)
+  machine.damage(edit damage)
+  @scores.grow_to(damage.size, 0)
+  @states.grow_to(damage.size, clean)
+  if machine.may_go_wrong {
+    @read_blame(machine.overflow(), machine.zero(), damage.size)
+  } else if @worst_state != clean {
+    @states.fill(clean)
+    @worst_state = clean
+  }
+
+  edit scores = @scores[..damage.size]
+  (states, least) = (@states[..damage.size], rows.to_lane(number_type.low))
+  var lowest = u32.max_value(), highest: u32 = 0
+  for k in 0..damage.size {
+    score = if states[k] == hole { 0 } else { u32.wrap(damage[k] -% least) }
+    scores[k] = score
+    lowest = min(lowest, if states[k] == hole { u32.max_value() } else { score })
+    highest = max(highest, score)
+  }
+
+  (@lowest, @highest) = (lowest, highest)
+}
+
+simd fn Sheet.read_blame(edit self, overflows: [i32], zeros: [i32], size: Size) {
+  simd512.enable()
+  @states.truncate(size)
+  for y in 0..size / row_size {
+    (overflow, zero) = (row_or_only(overflows, y), row_or_only(zeros, y))
     edit states = blocks.row(edit @states, y)
     for k in 0..row_size {
       unless_hole = if overflow[k] == rows.no_blame { clean } else { overflowed }
       states[k] = if zero[k] == rows.no_blame { unless_hole } else { hole }
-      scores[k] = if zero[k] == rows.no_blame { u32.wrap(damage[k] -% least) } else { 0 }
     }
   }
 
-  (scores, states) = (@scores[..block.sheet_size()], @states[..block.sheet_size()])
-  var worst_state = clean, lowest = u32.max_value(), highest: u32 = 0
-  for k in 0..block.sheet_size() {
-    worst_state = max(worst_state, states[k])
-    lowest = min(lowest, if states[k] == hole { u32.max_value() } else { scores[k] })
-    highest = max(highest, scores[k])
-  }
+  var worst_state = clean
+  for state in @states { worst_state = max(worst_state, state) }
+  @worst_state = worst_state
+}
 
-  (@worst_state, @lowest, @highest) = (worst_state, lowest, highest)
+// Writes how far each score is above `least`, which has to be less than 2^16.
+pub simd fn Sheet.narrow(self, edit out: [u16], least: u32) {
+  simd512.enable()
+  scores = @scores[..out.size]
+  for k in 0..out.size { out[k] = u16.wrap(scores[k] -% least) }
 }

@@ -23,6 +23,7 @@ pub type Worker {
   breaks: Marks? = none,
   narrow: List<u16> = List.filled(blocks.max_sheet_size, u16(0)),
   narrow_below: List<u16> = List.filled(blocks.max_sheet_size, u16(0)),
+  damage: List<i32> = [],
   sheet: Sheet = Sheet {},
   below: Sheet = Sheet {},
   losses: Losses = Losses(),
@@ -100,10 +101,11 @@ fn Worker.compare_quickly(edit self, program: Program, block: Block) -> Bool {
 
 fn Worker.compare_fully(edit self, program: Program, block: Block, edit trackers: [Tracker]) {
   @changes.clear()
+  @damage.grow_to(block.sheet_size(), 0)
   for z in 0..=block.z.size {
     @machine.run(block, z)
     swap(edit @sheet, edit @below)
-    @sheet.read(@machine, block, program.number_type)
+    @sheet.read(@machine, edit @damage[..block.sheet_size()], program.number_type)
     if z == 0 { continue }
 
     @found.faults.add_scores(@sheet.lowest, @sheet.highest, program.number_type)
@@ -111,22 +113,40 @@ fn Worker.compare_fully(edit self, program: Program, block: Block, edit trackers
       @found.faults.add_sheet(block, z, program, @machine.overflow(), @machine.zero())
     }
 
-    @mark(block, z)
+    may_fall = @mark(block, z)
     for axis, edit tracker in trackers {
-      tracker.add_sheet(edit @found.trends[axis].backward, edit @losses, block, z, @sheet, @below)
+      tracker.add_sheet(
+        edit @found.trends[axis].backward,
+        edit @losses,
+        block,
+        z,
+        @sheet,
+        @below,
+        may_fall,
+      )
     }
   }
 
   if edit @breaks is some(breaks) { breaks.add_all(@changes) }
 }
 
-simd fn Worker.mark(edit self, block: Block, z: Size) {
+// Marks the steps up to sheet `z`. Returns false if it has seen that none of them is backward.
+simd fn Worker.mark(edit self, block: Block, z: Size) -> Bool {
   simd512.enable()
+  has_holes = @sheet.has_holes() or @below.has_holes()
+  least = min(@sheet.lowest, @below.lowest)
+  if not has_holes and max(@sheet.highest, @below.highest) - least < 1 << 16 {
+    @sheet.narrow(edit @narrow[..block.sheet_size()], least)
+    @below.narrow(edit @narrow_below[..block.sheet_size()], least)
+    return @changes.compare(block, z, @narrow, @narrow_below)
+  }
+
   @changes.add_sheet(block, z, @sheet.scores, @below.scores, (a, b) => a != b)
-  if not (@sheet.has_holes() or @below.has_holes()) { return }
+  if not has_holes { return true }
 
   @changes.add_sheet(block, z, @sheet.states, @below.states, (a, b) => (a == hole) != (b == hole))
   var breaks = @breaks.take() else Marks()
   breaks.add_sheet(block, z, @sheet.states, @below.states, (a, _) => a == hole)
   @breaks = breaks
+  true
 }
