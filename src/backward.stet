@@ -85,7 +85,11 @@ inline fn Line.step(self, lower: Point, higher: Point) -> Step {
 }
 
 // The `Line`s that leave a block along one axis, if they aren't all zeros.
-pub type Memory { lags: Packed, held_scores: Packed, held_states: Packed }
+pub type Memory {
+  lags: Packed = Packed(),
+  held_scores: Packed = Packed(),
+  held_states: Packed = Packed(),
+}
 
 // Room for a sheet of losses of each kind.
 pub type Losses { by_formula: List<u32> = [], by_overflow: List<u32> = [] }
@@ -125,11 +129,16 @@ fn Tracker.make_room(edit self, block: Block) {
   @held_states.grow_to(size, 0)
 }
 
-pub fn Tracker.memory(self) -> Box<Memory>? {
-  if @lags.is_empty() { return none }
-  (lags, held_scores, held_states) = (Packed(@lags), Packed(@held_scores), Packed(@held_states))
-  if lags.common() == 0 and held_scores.common() == 0 and held_states.common() == 0 { return none }
-  Box.of(Memory { lags, held_scores, held_states })
+pub fn Tracker.save(self, edit memory: Box<Memory>?) {
+  if @lags.is_empty() { return }
+  var boxed = memory.take() else Box.of(Memory {})
+  edit kept = boxed.value
+  kept.lags.pack(@lags)
+  kept.held_scores.pack(@held_scores)
+  kept.held_states.pack(@held_states)
+  if kept.lags.common() != 0 or kept.held_scores.common() != 0 or kept.held_states.common() != 0 {
+    memory = boxed
+  }
 }
 
 // Takes each step up to a lane of sheet `z`. `below` is sheet `z - 1`.

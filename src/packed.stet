@@ -7,9 +7,10 @@ pub type Packed { least: u32 = 0, offsets: Offsets = :zeros }
 
 type Offsets = zeros | bytes(List<u8>) | halves(List<u16>) | words(List<u32>)
 
-pub fn Packed.zeros() -> Packed { Packed {} }
+pub fn Packed.new() -> Packed { Packed {} }
 
-pub simd fn Packed.new(counts: [u32]) -> Packed {
+// Replaces the counts, in the same memory if it's the right size.
+pub simd fn Packed.pack(edit self, counts: [u32]) {
   require counts.size > 0
 
   simd512.enable()
@@ -19,20 +20,30 @@ pub simd fn Packed.new(counts: [u32]) -> Packed {
     most = max(most, count)
   }
 
-  offsets: Offsets = match most - least {
-    0 => :zeros
-    1..=0xff => :bytes(narrowed(counts, u8(0), count => u8.wrap(count -% least)))
-    0x100..=0xffff => :halves(narrowed(counts, u16(0), count => u16.wrap(count -% least)))
-    else => :words(narrowed(counts, u32(0), count => count -% least))
+  @least = least
+  match most - least {
+    0 => @offsets = :zeros
+    1..=0xff => {
+      if @offsets is not :bytes(_) { @offsets = :bytes([]) }
+      if edit @offsets is :bytes(offsets) {
+        narrow(edit offsets, counts, count => u8.wrap(count -% least))
+      }
+    }
+    0x100..=0xffff => {
+      if @offsets is not :halves(_) { @offsets = :halves([]) }
+      if edit @offsets is :halves(offsets) {
+        narrow(edit offsets, counts, count => u16.wrap(count -% least))
+      }
+    }
+    else => @offsets = :words(counts.map(count => count - least))
   }
-
-  Packed { least, offsets }
 }
 
-inline fn narrowed<T: Plain>(counts: [u32], zero: T, narrow: fn(u32) -> T) -> List<T> {
-  var offsets = List.filled(counts.size, zero)
-  for k in 0..counts.size { offsets[k] = narrow(counts[k]) }
-  offsets
+inline fn narrow<T: Plain>(edit offsets: List<T>, counts: [u32], offset_of: fn(u32) -> T) {
+  offsets.truncate(counts.size)
+  offsets.grow_to(counts.size, offset_of(0))
+  edit out = offsets[..counts.size]
+  for k in 0..counts.size { out[k] = offset_of(counts[k]) }
 }
 
 // Returns the count, if they're all the same.
@@ -62,7 +73,9 @@ inline fn widen<T: Plain>(edit counts: [u32], offsets: [T], count_of: fn(T) -> u
 test "counts come back as they went in, however far apart they are" (least: u16, added: u8) {
   spread: u32 = each(0, 1, 0xff, 0x100, 0xffff, 0x1_0000, 0xfff0_0000)
   counts = [spread + least, u32(least), spread / 2 + least]
-  var packed = Packed(counts), unpacked = [u32(0); 3]
+  var packed = Packed(), unpacked = [u32(0); 3]
+  packed.pack([1, 2, 3, each(4, 400)])
+  packed.pack(counts)
   packed.add_to_each(added)
   packed.unpack(edit unpacked)
   expect unpacked[..] == counts.map(count => count + added)

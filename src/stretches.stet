@@ -121,7 +121,7 @@ fn Finder.add_steps(
   packed.unpack(edit @flat[..lines])
   (same, flat) = (@same[..lines], @flat[..lines])
   ends = follow(same, flat, edit @next_flat[..lines], steps, u32(span.start + steps.first - 2))
-  packed = Packed(@next_flat[..lines])
+  packed.pack(@next_flat[..lines])
 
   found.useless_steps += ends.useless_steps
   found.at_bottom.count += ends.at_bottom
@@ -137,7 +137,7 @@ fn Finder.add_steps(
   )
       or might_keep(found.in_middle, ends.longest_first_in_middle, block, steps, steps.first - 1)
       or (ends.in_middle > 0 and might_keep_inner(found.in_middle, block, steps, same)) {
-    found.offer_examples(block, steps, same, flat)
+    found.offer_examples(block, steps, same, flat, ends)
   }
 }
 
@@ -233,7 +233,14 @@ simd fn has_stretch(same: [u32], steps: Steps, size: Int, sooner: u32) -> Bool {
   found & (steps.all_bits() >> 1) != 0
 }
 
-fn Stretches.offer_examples(edit self, block: Block, steps: Steps, same: [u32], flat: [u32]) {
+fn Stretches.offer_examples(
+  edit self,
+  block: Block,
+  steps: Steps,
+  same: [u32],
+  flat: [u32],
+  known: Ends,
+) {
   span = block.span(steps.axis)
   for line, word in same {
     breaks = word ^ steps.all_bits()
@@ -244,8 +251,10 @@ fn Stretches.offer_examples(edit self, block: Block, steps: Steps, same: [u32], 
       earlier = breaks & ((u32(1) << bit) - 1)
       size = if earlier == 0 { bit + flat[line] } else { bit - earlier.bit_width() }
       index = steps.first + bit - 1
-      edit tally = if size == span.start + index - 1 { @at_bottom } else { @in_middle }
-      if size >= (tally.largest?.size else 1) {
+      is_at_bottom = size == span.start + index - 1
+      edit tally = if is_at_bottom { @at_bottom } else { @in_middle }
+      longest = if is_at_bottom { known.longest_at_bottom } else { known.longest_first_in_middle }
+      if size >= longest and not tally.has_better(size, span.value(index), span.stat) {
         tally.offer(Example { size, at: block.on_line(steps.axis, line, index) }, span.stat)
       }
     }

@@ -68,6 +68,11 @@ pub fn Tally.join(edit self, other: Tally, swept: Stat) {
   if other.largest is some(example) { @offer(example, swept) }
 }
 
+// Says whether the kept example beats any of this size, with the swept stat at this value.
+pub fn Tally.has_better(self, size: Int, value: Int, swept: Stat) -> Bool {
+  @largest is some(kept) and (-kept.size, Int(kept.at.get(swept))) < (-size, value)
+}
+
 pub fn Tally.would_keep(self, example: Example, swept: Stat) -> Bool {
   kept = @largest else return true
   example.rank(swept) < kept.rank(swept)

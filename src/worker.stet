@@ -12,7 +12,7 @@ import ./sheet { Sheet, clean, hole }
 import ./stretches { Finder }
 
 // What a block's lines along one axis carry into the next block.
-pub data Face { flat: Packed = Packed.zeros(), memory: Box<Memory>? = none }
+pub data Face { flat: Packed = Packed(), memory: Box<Memory>? = none }
 
 // `found` has a trend for each axis, and the rest is room to work in. `changes` has the block's
 // steps that change the outcome, and `breaks` those that leave a hole, if there are any.
@@ -53,8 +53,9 @@ pub fn Worker.add_block(
       Tracker(:z, block, z.memory),
     ]
     @compare_fully(program, block, edit trackers)
-    (x.memory, y.memory, z.memory) =
-      (trackers[0].memory(), trackers[1].memory(), trackers[2].memory())
+    trackers[0].save(edit x.memory)
+    trackers[1].save(edit y.memory)
+    trackers[2].save(edit z.memory)
   }
 
   @find_stretches(block, :x, edit x)
@@ -66,6 +67,7 @@ pub fn Worker.add_block(
 fn Worker.find_stretches(edit self, block: Block, axis: Axis, edit face: Face) {
   edit found = @found.trends[Int(axis)].stretches
   @finder.add_block(edit found, edit face.flat, block, axis, @changes, @breaks)
+  if block.span(axis).is_last() { face = Face {} }
 }
 
 // Most blocks have nothing wrong in them, and can be compared in 16-bit lanes. For any other, this
