@@ -1,4 +1,5 @@
 // Charts how many hits each enemy takes, at a few attacks and levels.
+import parallel
 import unicode
 import ./formula { Combination, Enemy, Formula, HitPoints, Range }
 import ./numbers { Value }
@@ -21,7 +22,7 @@ pub fn all(formula: Formula) -> Text {
   text.add(
     "  Bars are on a log scale. ! is more hits than in the row above, and * is an overflow.\n"
   )
-  for enemy in formula.enemies { text.add("\n{chart(formula, enemy)}") }
+  for each in parallel.map(formula.enemies, enemy => chart(formula, enemy)) { text.add("\n{each}") }
   text
 }
 
