@@ -193,3 +193,16 @@ test "a block is compared the same, whether or not its damage fits 16 bits" {
 
   expect run(made_up) == model(made_up)
 }
+
+test "blocks of the full size find the same as small ones" {
+  set_time_limit(120s)
+  damage: Str = each(
+    "damage = min(max((attack / 3 + level / 7) * 9 / (9 + defense / 5), 2), 20)",
+    "damage = (attack / 4 + level / 3 - defense / 2) * 40000 * (if attack > 33 then 1 else 3000)",
+    "damage = 99 / (attack / 2 + level / 3 - defense)",
+  )
+
+  made_up =
+    formula_of("int32", ["range attack 1..63", "range defense 1..32", "range level 1..32", damage])
+  expect run(made_up) == run(made_up, Sizes { block: [11, 5, 7] })
+}

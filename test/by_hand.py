@@ -113,11 +113,11 @@ def reported_counts(report):
                     for kind, pattern in PATTERNS.items() for found in re.finditer(pattern, report)})
 
 
-def check_one(seed):
+def check_one(seed, sizes):
     random.seed(seed)
     type_name, (low, high) = random.choice(list(TYPES.items()))
     ranges = []
-    for size in random.sample([5, 9, 17], 3):
+    for size in random.sample(sizes, 3):
         start = min(any_number(low, high), high - size + 1)
         ranges.append(range(start, start + size))
     elements = [any_number(low, high) for _ in range(2)]
@@ -145,4 +145,8 @@ def check_one(seed):
 
 
 for seed in range(int(os.environ.get("FORMULAS", 300))):
-    check_one(seed)
+    check_one(seed, [5, 9, 17])
+
+# These fill a block's words, and cross from one block to the next.
+for seed, sizes in enumerate([[126, 3, 2], [64, 33, 2], [20, 19, 18]] * 6):
+    check_one(seed, sizes)
