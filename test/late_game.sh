@@ -31,7 +31,7 @@ cat > expected <<'END'
 Tried 7,919,208,000 combinations in int32: attack 1..9999, defense 0..999, level 1..99, 8 elements.
 Damage runs from 1 to 99999.
 OVERFLOWS
-  Step `combo` (line 9) is the first to overflow in 9,441,128 combinations.
+  Step `combo` (line 7) is the first to overflow in 9,441,128 combinations.
     First at attack 8826, defense 0, level 99, element absorb:
                ^ overflow: 101492 * 21160 is 2147570720, which wraps to -2147396576
 BACKWARD RESULTS
