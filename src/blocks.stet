@@ -111,16 +111,23 @@ pub fn Cut.span(self, index: Size) -> Span {
   Span { stat: @stat, range: @range, start, size: size + Int(index < longer) }
 }
 
+const long_cut = 64
+
 pub data Grid { x: Cut, y: Cut, z: Cut, element_count: Size }
 
 // The longest range goes along x, which fills the lanes. Tests lower `max_sizes`, so that short
 // ranges have many blocks too.
 pub fn Grid.new(formula: Formula, max_sizes: [Size; 3]) -> Grid {
   stats = Stat.all.sorted_by(stat => -formula.range(stat).size())
-  cuts = Axis.all.map(axis => {
+  var cuts = Axis.all.map(axis => {
     (stat, most) = (stats[Int(axis)], min(max_sizes[Int(axis)], axis.max_size))
     Cut { stat, range: formula.range(stat), count: formula.range(stat).size().ceil_div(most) }
   })
+
+  // The cores can only work on different spans of y, so a long audit needs several of them.
+  if cuts[0].count >= long_cut {
+    cuts[1].count = max(cuts[1].count, min(cuts[1].range.size() / 2, 4))
+  }
 
   Grid { x: cuts[0], y: cuts[1], z: cuts[2], element_count: formula.element_count() }
 }
