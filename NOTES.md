@@ -7,6 +7,9 @@
 - **What is one "case" of more attack giving less damage?** We count both readings: the upgrades
   that do less than the attack just below, and the combinations that do less than any lower attack.
 - **Is 64-bit arithmetic needed?** We assume not. A formula uses one type of 8, 16 or 32 bits.
+- **May the audit skip combinations whose result is already known?** The spec says that every one is
+  evaluated and compared, so we assume not. Bounds drop needless arithmetic, but a block that's all at
+  the floor or the cap is still compared lane by lane. Skipping those might save a tenth of the time.
 
 ## Rules that must always hold
 1. Every case in range where more attack gives less damage is counted, once.

@@ -19,8 +19,7 @@ Each backward result or overflow that it shows has its arithmetic written out, t
 `audit` exits with 1 if it finds an overflow, a division by zero or a backward result, and otherwise
 with 0. `work` shows the steps for one combination. Both exit with 2 for bad input.
 
-The example has 200 million combinations, which take half a second on four cores. Twenty billion
-take about a minute. Here's part of its report:
+The example has 200 million combinations. Here's part of its report:
 
     One more attack gives less damage in 13,060 cases.
       184,882 combinations give less damage than some lower attack does.
@@ -30,6 +29,16 @@ take about a minute. Here's part of its report:
           edge     if 500 <= 500 then 500 else 495 + (500 - 500) * 3 / 4 = 500
           power    500 + (500 + 48) / 32 * (500 * 48 / 32) = 13250
           ...
+
+## Speed
+
+examples/late_game.txt has 8 billion combinations. On four cores with AVX-512 they take 0.26 s and
+7 MB, or 0.29 s and 9 MB with a fall and some overflows. With only AVX2 they take 0.6 s. slow/load.sh
+times both. It takes two or three times as long if `element` comes in an early step, since the
+elements share the steps before it, or if most combinations have something wrong.
+
+Memory grows by a byte or a few for each combination of an element and the two shorter ranges. One long
+range beside two of under four values runs on a single core.
 
 ## Writing a formula
 
@@ -66,8 +75,9 @@ Every operation is done in the game's type. An answer that doesn't fit is an ove
 **Proved,** for all numbers:
 - Wrapping gives the number of the game's type that the hardware would, and leaves one that fits alone.
 - The plain version's division rounds correctly in each of the four ways.
-- No operation's answer is outside the bounds worked out for it, which decide where an overflow check
-  can be left out. Carrying those bounds from one operation to the next is only tested.
+- No operation's answer is outside the bounds worked out for it. Carrying those bounds from one
+  operation to the next is only tested, and so is using them to leave out a check, a cap or one side
+  of an `if`, and to choose a way to divide.
 - For a given damage, the number of hits is the fewest that defeat the enemy. Laying out the chart is
   only tested.
 
@@ -79,11 +89,17 @@ stretch. The program stops if they disagree.
 - That SIMD damage matches the plain version exactly, and blames the same step. Made-up formulas are
   compared on every combination, and division and overflow are tried at the edges of the types.
 - That every case is counted. Whole audits are compared with a slow model, and test/by_hand.py
-  compares the built program's counts with its own, in exact fractions.
+  compares the built program's counts with its own, in exact fractions. test/late_game.sh checks the
+  findings for 8 billion combinations.
 - Reading the file, and wording the report.
 
 ## The code
 
 formula and expression read the file. plain defines what it means, with the arithmetic in numbers.
-program compiles it, using bounds, and machine runs it on the SIMD kernels in rows. audit sweeps the
-stats and feeds faults, backward and stretches, and report, worksheet and chart write the results.
+program compiles it. blocks cuts up the ranges, audit goes through the blocks, and wavefront shares
+them among the cores, each of which has a worker.
+
+For each block, plan chooses instructions, using bounds, and layout places their results. machine runs
+them on the SIMD kernels in rows and scale, a sheet at a time. marks compares each combination with the
+three below it. faults, backward and stretches keep tallies of what's found, and packed holds what one
+block hands to the next. report, worksheet and chart write the results.
