@@ -37,8 +37,13 @@ examples/late_game.txt has 8 billion combinations. On four cores with AVX-512 th
 times both. It takes two or three times as long if `element` comes in an early step, since the
 elements share the steps before it, or if most combinations have something wrong.
 
-Memory grows by a byte or a few for each combination of an element and the two shorter ranges. One long
-range beside two of under four values runs on a single core.
+Memory grows in two ways. It takes from nothing to a few bytes for each combination of an element and
+the two shorter ranges. And each core that's at work keeps up to three bits for each value of each
+range, with as much again while they're added up, to list where the damage changes or falls. That only
+shows on a huge range: `damage = attack` takes 100 MB for 400 million attacks, and 1 GB for all of
+int32. With falls all along the range it takes twice that or more.
+
+One long range beside two of under four values runs on a single core.
 
 ## Writing a formula
 
