@@ -3,16 +3,16 @@
 
 The other tests run vector code a lane at a time, so this, on an optimized build, is what tries the
 real instructions. It makes up formulas, works every combination in exact fractions, and compares
-each count.
+every finding: its count, its places and its example.
 """
+import difflib
 import itertools
 import math
 import operator
 import os
 import random
-import re
 import subprocess
-from collections import Counter
+from collections import defaultdict
 from fractions import Fraction
 
 TYPES = {f"int{bits}": (-2 ** (bits - 1), 2 ** (bits - 1) - 1) for bits in (8, 16, 32)}
@@ -81,36 +81,125 @@ def work(steps, values, low, high):
     return values["damage"], next(iter(overflows), None), None
 
 
-def expected_counts(results, ranges):
-    counts = Counter()
-    for at, (damage, overflow, zero) in results.items():
-        counts["overflow", overflow] += overflow is not None
-        counts["zero", zero] += zero is not None
-        if damage is None:
-            continue
-        for axis, stat in enumerate(STATS):
-            lower = [results[at[:axis] + (value,) + at[axis + 1:]][0]
-                     for value in range(ranges[axis].start, at[axis])]
-            sign = -1 if stat == "defense" else 1
-            losses = [sign * (other - damage) for other in lower if other is not None]
-            counts["backward", stat] += bool(losses) and losses[-1] > 0
-            counts["behind", stat] += any(loss > 0 for loss in losses)
-            counts["useless", stat] += lower[-1:] == [damage]
-    return +counts
+def counted(count, one, many=None):
+    return f"{count:,} {one if count == 1 else many or one + 's'}"
 
 
-PATTERNS = {
-    "overflow": r"Step `(?P<name>\w+)` .* first to overflow in (?P<count>[\d,]+)",
-    "zero": r"Step `(?P<name>\w+)` .* divides by zero in (?P<count>[\d,]+)",
-    "backward": r"One more (?P<name>\w+) gives \w+ damage in (?P<count>[\d,]+)",
-    "behind": r"(?P<count>[\d,]+) combinations? gives? \w+ damage than some lower (?P<name>\w+)",
-    "useless": r"One more (?P<name>\w+) does nothing in (?P<count>[\d,]+)",
-}
+def describe(at):
+    return "attack {}, defense {}, level {}, element e{}".format(*at)
 
 
-def reported_counts(report):
-    return Counter({(kind, found["name"]): int(found["count"].replace(",", ""))
-                    for kind, pattern in PATTERNS.items() for found in re.finditer(pattern, report)})
+def replaced(at, axis, value):
+    return at[:axis] + (value,) + at[axis + 1:]
+
+
+def largest(examples, axis):
+    """Takes pairs of a size and a combination, and more. NOTES.md says how a tie is settled."""
+    return min(examples, key=lambda example: (-example[0], example[1][axis], example[1]))
+
+
+def runs(values):
+    """Returns the first and last of each run of consecutive numbers."""
+    firsts = sorted(value for value in values if value - 1 not in values)
+    return list(zip(firsts, sorted(value for value in values if value + 1 not in values)))
+
+
+def longest_five(spans):
+    longest = sorted(sorted(spans, key=lambda span: (span[0] - span[1], span[0]))[:5])
+    listed = ", ".join(f"{low}..{high}" if low < high else str(low) for low, high in longest)
+    return listed + (f", and {len(spans) - 5:,} more" if len(spans) > 5 else "")
+
+
+def fault_lines(results, steps, column, what):
+    for line, name in enumerate(steps, start=2):
+        if found := [at for at, result in results.items() if result[column] == name]:
+            yield f"Step `{name}` (line {line}) {what} in {counted(len(found), 'combination')}."
+            yield f"First at {describe(min(found))}:"
+
+
+def sweeps(results, axis):
+    """Returns each list of the combinations that differ only in one stat, with their results."""
+    found = defaultdict(list)
+    for at, result in results.items():
+        found[replaced(at, axis, None)].append((at, *result))
+    return found.values()
+
+
+def backward_lines(all_sweeps, axis):
+    stat = STATS[axis]
+    sign, more = (-1, "more") if stat == "defense" else (1, "less")
+    falls, behind = {"no overflow": [], "an overflow": []}, 0
+    for sweep in all_sweeps:
+        best = -math.inf
+        with_damage = [point for point in sweep if point[1] is not None]
+        for (lower, before, first, _), (at, after, second, _) in itertools.pairwise(with_damage):
+            best = max(best, sign * before)
+            behind += sign * after < best
+            if sign * after < sign * before:
+                cause = "an overflow" if first or second else "no overflow"
+                falls[cause].append((abs(before - after), at, lower, before, after))
+
+    if not (count := sum(map(len, falls.values()))):
+        yield f"More {stat} never gives {more} damage."
+        return
+    yield f"One more {stat} gives {more} damage in {counted(count, 'case')}."
+    yield (f"{counted(behind, 'combination gives', 'combinations give')} {more} damage "
+           f"than some lower {stat} does.")
+    for cause, cases in falls.items():
+        if cases:
+            places = longest_five(runs({case[1][axis] for case in cases}))
+            _, at, lower, before, after = largest(cases, axis)
+            yield f"{counted(len(cases), 'case')} with {cause}, on reaching {stat} {places}."
+            yield f"In the worst, damage goes from {before} to {after}:"
+            yield from [describe(lower), describe(at)]
+
+
+def stretch_lines(all_sweeps, axis, values):
+    stat = STATS[axis]
+    bottom, middle, top, unchanged = [], [], [], set(values[1:])
+    for sweep in all_sweeps:
+        for damage, group in itertools.groupby(sweep, key=lambda point: point[1]):
+            points = [point[0] for point in group]
+            first, last = points[0][axis], points[-1][axis]
+            unchanged.discard(first)
+            if damage is not None and first < last:
+                place = top if last == values[-1] else bottom if first == values[0] else middle
+                place.append((last - first, points[-1], damage))
+
+    if not (useless := sum(stretch[0] for stretch in bottom + middle + top)):
+        yield f"One more {stat} never leaves the damage the same."
+        return
+    cases = counted(len(all_sweeps) * (len(values) - 1), "case")
+    yield f"One more {stat} does nothing in {useless:,} of {cases}."
+    if dead := [(low - 1, high) for low, high in runs(unchanged)]:
+        yield f"Whatever the other stats are, nothing changes along {stat} {longest_five(dead)}."
+    for place, found in [("at the bottom", bottom), ("in the middle", middle), ("up to the top", top)]:
+        if found:
+            size, at, damage = largest(found, axis)
+            yield (f"{counted(len(found), 'stretch', 'stretches')} {place} of the range. "
+                   f"The longest stays at {damage} damage:")
+            yield describe(replaced(at, axis, f"{at[axis] - size}..{at[axis]}"))
+
+
+def expected_findings(results, steps, ranges):
+    lines, stretches = [], []
+    if damages := [damage for damage, _, _ in results.values() if damage is not None]:
+        lines.append(f"Damage runs from {min(damages)} to {max(damages)}.")
+    lines += fault_lines(results, steps, 1, "is the first to overflow")
+    lines += fault_lines(results, steps, 2, "divides by zero")
+    for axis, values in enumerate(ranges):
+        all_sweeps = sweeps(results, axis)
+        lines += backward_lines(all_sweeps, axis)
+        stretches += stretch_lines(all_sweeps, axis, values)
+    return lines + stretches
+
+
+def reported_findings(report, steps):
+    """Leaves out the headings, the verdict and the worked steps."""
+    skipped = {"", "Tried", "None.", "OVERFLOWS", "DIVISIONS", "BACKWARD", "USELESS", "PASSED:",
+               "FAILED:", "^", *steps}
+    lines = [line.strip() for line in report.splitlines()]
+    return [line for line in lines if line.split(" ")[0] not in skipped]
 
 
 def check_one(seed, sizes):
@@ -135,13 +224,14 @@ def check_one(seed, sizes):
 
     results = {at: work(steps, dict(zip(STATS, at), element=elements[at[3]]), low, high)
                for at in itertools.product(*ranges, range(len(elements)))}
-    expected = expected_counts(results, ranges)
+    expected = expected_findings(results, steps, ranges)
     run = subprocess.run([os.environ["PROGRAM"], "audit", "formula"], capture_output=True, text=True)
-    context = f"seed {seed}:\n{text}\n{run.stdout}{run.stderr}\nexpected {expected}"
-    assert reported_counts(run.stdout) == expected, context
-    assert run.returncode == any(kind != "useless" for kind, _ in expected), context
-    if damages := [damage for damage, _, _ in results.values() if damage is not None]:
-        assert f"Damage runs from {min(damages)} to {max(damages)}." in run.stdout, context
+    reported = reported_findings(run.stdout, steps)
+    differences = "\n".join(difflib.unified_diff(expected, reported, "expected", "reported"))
+    context = f"seed {seed}:\n{text}\n{run.stderr}\n{differences}"
+    assert reported == expected, context
+    has_problem = any(line.startswith(("Step", "In the worst")) for line in expected)
+    assert run.returncode == has_problem, context
 
 
 for seed in range(int(os.environ.get("FORMULAS", 300))):
