@@ -6,8 +6,10 @@ real instructions. It makes up formulas, works every combination in exact fracti
 every finding: its count, its places and its example.
 """
 import difflib
+import functools
 import itertools
 import math
+import multiprocessing
 import operator
 import os
 import random
@@ -44,24 +46,78 @@ def any_number(low, high):
     return max(low, random.choice(choices))
 
 
-def any_expression(names, low, high, depth):
-    """Returns its text, and a function that takes the names' values and a way to store a number."""
-    if depth == 0:
-        if random.random() < 0.3:
-            number = any_number(low, high)
-            return str(number), lambda values, store: number
-        name = random.choice(names)
-        return name, lambda values, store: values[name]
+def term(value):
+    """An expression is its text, and a function of the names' values and a way to store a number."""
+    if isinstance(value, int):
+        return str(value), lambda values, store: value
+    return (value, lambda values, store: values[value]) if isinstance(value, str) else value
 
-    texts, (a, b, c, d) = zip(*(any_expression(names, low, high, random.randrange(depth))
-                                for _ in range(4)))
-    if random.random() < 0.15:
-        symbol, holds = random.choice(list(COMPARISONS.items()))
-        text = "(if {} {symbol} {} then {} else {})".format(*texts, symbol=symbol)
-        return text, lambda *args: c(*args) if holds(a(*args), b(*args)) else d(*args)
 
-    form, exact = random.choice(list(OPERATIONS.items()))
+def operation(form, *operands):
+    (texts, (a, b)), exact = zip(*map(term, operands)), OPERATIONS[form]
     return form.format(*texts), lambda values, store: store(exact(a(values, store), b(values, store)))
+
+
+def choice(symbol, *operands):
+    (texts, (a, b, c, d)), holds = zip(*map(term, operands)), COMPARISONS[symbol]
+    text = "(if {} {symbol} {} then {} else {})".format(*texts, symbol=symbol)
+    return text, lambda *args: c(*args) if holds(a(*args), b(*args)) else d(*args)
+
+
+def any_expression(names, low, high, depth):
+    if depth == 0:
+        return term(any_number(low, high) if random.random() < 0.3 else random.choice(names))
+
+    operands = [any_expression(names, low, high, random.randrange(depth)) for _ in range(4)]
+    if random.random() < 0.15:
+        return choice(random.choice(list(COMPARISONS)), *operands)
+    return operation(random.choice(list(OPERATIONS)), *operands[:2])
+
+
+def any_formula(sizes):
+    """Returns the name of a type, the ranges, the elements and the steps."""
+    type_name, (low, high) = random.choice(list(TYPES.items()))
+    ranges = []
+    for size in random.sample(sizes, 3):
+        size = min(size, high - low + 1)
+        start = min(any_number(low, high), high - size + 1)
+        ranges.append(range(start, start + size))
+    elements = [any_number(low, high) for _ in range(2)]
+    steps = {}
+    for name in ["first", "second", "damage"]:
+        steps[name] = any_expression(STATS + ["element"] + list(steps) * 3, low, high, 3)
+    return type_name, ranges, elements, steps
+
+
+def game_formula(sizes):
+    """Most of this one's blocks are sound. Its rare falls, holes and overflows are inside a range."""
+    add, subtract, multiply, least, most, *divisions = (
+        functools.partial(operation, form) for form in OPERATIONS)
+
+    def share(value, times, over):
+        return random.choice(divisions)(multiply(value, times), over)
+
+    ranges = [range(1, size + 1) for size in random.sample(sizes, 3)]
+    knee, steps = random.choice(ranges[0]), {}
+    past_knee = add(share(subtract("attack", knee), 1, random.choice([1, 2, 40, 200])), knee)
+    dip = random.choice([0, 0, 1, 9])
+    steps["edge"] = choice("<=", "attack", knee, "attack", subtract(past_knee, dip))
+    steps["power"] = share("edge", add("level", 30), random.choice([1, 7, 32, 1000]))
+    steps["guarded"] = random.choice([
+        subtract("power", share("defense", 3, random.choice([1, 4, 100]))),
+        share("power", "attack", add("attack", "defense")),
+        share("power", 100, add(100, "defense"))])
+    spot = sum(map(random.choice, ranges))
+    gap = subtract(add(add("attack", "defense"), "level"), spot)
+    steps["spoiled"] = random.choice([
+        term("guarded"),
+        add("guarded", share(0, 0, gap)),
+        choice("==", gap, 0, multiply("guarded", random.choice([0, 30000])), "guarded")])
+    boosted = share("spoiled", "element", 100)
+    steps["damage"] = least(most(boosted, random.choice([1, 20])), random.choice([99, 999, 32767]))
+    if (type_name := random.choice(["int32", "int32", "uint32", "int16"])) != "int16":
+        steps["damage"] = random.choice([steps["damage"], boosted])
+    return type_name, ranges, random.sample([0, 50, 100, 133, 4000], 2), steps
 
 
 def work(steps, values, low, high):
@@ -202,30 +258,23 @@ def reported_findings(report, steps):
     return [line for line in lines if line.split(" ")[0] not in skipped]
 
 
-def check_one(seed, sizes):
+def check_one(draw, seed, sizes):
     random.seed(seed)
-    type_name, (low, high) = random.choice(list(TYPES.items()))
-    ranges = []
-    for size in random.sample(sizes, 3):
-        start = min(any_number(low, high), high - size + 1)
-        ranges.append(range(start, start + size))
-    elements = [any_number(low, high) for _ in range(2)]
-    steps = {}
-    for name in ["first", "second", "damage"]:
-        steps[name] = any_expression(STATS + ["element"] + list(steps) * 3, low, high, 3)
-
+    type_name, ranges, elements, steps = draw(sizes)
+    low, high = TYPES[type_name]
     lines = [f"numbers {type_name}"]
     lines += [f"{name} = {text}" for name, (text, _) in steps.items()]
     lines += [f"range {stat} {span[0]}..{span[-1]}" for stat, span in zip(STATS, ranges)]
     lines += [f"element e{index} {bonus}" for index, bonus in enumerate(elements)]
     text = "\n".join(lines)
-    with open("formula", "w") as file:
+    path = f"formula-{os.getpid()}"
+    with open(path, "w") as file:
         file.write(text)
 
     results = {at: work(steps, dict(zip(STATS, at), element=elements[at[3]]), low, high)
                for at in itertools.product(*ranges, range(len(elements)))}
     expected = expected_findings(results, steps, ranges)
-    run = subprocess.run([os.environ["PROGRAM"], "audit", "formula"], capture_output=True, text=True)
+    run = subprocess.run([os.environ["PROGRAM"], "audit", path], capture_output=True, text=True)
     reported = reported_findings(run.stdout, steps)
     differences = "\n".join(difflib.unified_diff(expected, reported, "expected", "reported"))
     context = f"seed {seed}:\n{text}\n{run.stderr}\n{differences}"
@@ -234,9 +283,21 @@ def check_one(seed, sizes):
     assert run.returncode == has_problem, context
 
 
-for seed in range(int(os.environ.get("FORMULAS", 300))):
-    check_one(seed, [5, 9, 17])
+def cases():
+    # These have several blocks along each axis, or enough along one to be shared among the cores.
+    for seed, sizes in enumerate([[70, 40, 34], [4100, 9, 2], [300, 70, 2], [1000, 4, 3]] * 3):
+        yield game_formula if seed < 8 else any_formula, seed, sizes
 
-# These fill a block's words, and cross from one block to the next.
-for seed, sizes in enumerate([[126, 3, 2], [64, 33, 2], [20, 19, 18]] * 6):
-    check_one(seed, sizes)
+    # These fill a block's words, and cross from one block to the next.
+    for seed, sizes in enumerate([[126, 3, 2], [64, 33, 2], [20, 19, 18]] * 6):
+        yield any_formula, seed, sizes
+    for seed, sizes in enumerate([[400, 3, 2], [130, 35, 2]] * 10):
+        yield game_formula, seed, sizes
+
+    for seed in range(int(os.environ.get("FORMULAS", 300))):
+        yield any_formula, seed, [5, 9, 17]
+
+
+if __name__ == "__main__":
+    with multiprocessing.Pool(4) as pool:
+        pool.starmap(check_one, cases(), chunksize=1)
