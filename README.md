@@ -87,8 +87,8 @@ Every operation is done in the game's type. An answer that doesn't fit is an ove
   only tested.
 
 **Checked on every run:** each example of an overflow, a division by zero or a backward result is
-worked again by the plain version before it's printed, and so are both ends of each example of a
-stretch. The program stops if they disagree.
+worked again by the plain version before it's printed, and so is every value along each example of a
+stretch, or 100,000 of them spread evenly if it's longer. The program stops if they disagree.
 
 **Only tested:**
 - That SIMD damage matches the plain version exactly, and blames the same step. Made-up formulas are

@@ -1,7 +1,7 @@
 // Charts how many hits each enemy takes, at a few attacks and levels.
 import parallel
 import unicode
-import ./formula { Combination, Enemy, Formula, HitPoints, Range }
+import ./formula { Combination, Enemy, Formula, HitPoints }
 import ./numbers { Value }
 import ./plain
 
@@ -24,15 +24,6 @@ pub fn all(formula: Formula) -> Text {
   )
   for each in parallel.map(formula.enemies, enemy => chart(formula, enemy)) { text.add("\n{each}") }
   text
-}
-
-// Returns both ends of the range, and evenly spread values between them.
-fn samples(range: Range, most: Int) -> List<Value> {
-  if range.size() <= most {
-    return List.filled_by(range.size(), i => Value(range.low + i))
-  }
-
-  List.filled_by(most, i => Value(range.low + (range.size() - 1) * i / (most - 1)))
 }
 
 type Outcome = hits(Int) | no_damage | divides_by_zero
@@ -73,8 +64,7 @@ fn Cell.bar(self, most: Int) -> Text {
 }
 
 fn chart(formula: Formula, enemy: Enemy) -> Text {
-  (attacks, levels) =
-    (samples(formula.attack, attack_samples), samples(formula.level, level_samples))
+  (attacks, levels) = (formula.attack.samples(attack_samples), formula.level.samples(level_samples))
   cells = attacks.map(attack => levels.map(level => cell(formula, enemy, attack, level)))
   var most = 1
   for row in cells {

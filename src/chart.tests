@@ -1,12 +1,5 @@
 import ./samples { formula_of }
 
-test "samples take in both ends of a range, with no repeats" {
-  expect samples(Range { low: 1, high: 99 }, 3) == [1, 50, 99]
-  expect samples(Range { low: -1, high: 1 }, 11) == [-1, 0, 1]
-  expect samples(Range { low: 7, high: 7 }, 3) == [7]
-  expect samples(Range { low: 0, high: 4_294_967_295 }, 3) == [0, 2_147_483_647, 4_294_967_295]
-}
-
 test "a chart shows hits, and marks what goes wrong" {
   formula = formula_of("int8", [
     "range attack 0..5",

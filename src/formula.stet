@@ -43,6 +43,16 @@ pub fn Range.joined(self, other: Range) -> Range {
 
 pub fn Range.size(self) -> Int { @high - @low + 1 }
 
+// Returns both ends, and evenly spread values between them.
+pub fn Range.samples(self, most: Int) -> List<Value> {
+  claim if @size() <= most {
+    result.size == @size() and every i, value in result { value == @low + i }
+  }
+
+  if @size() <= most { return List.filled_by(@size(), i => Value(@low + i)) }
+  List.filled_by(most, i => Value(@low + (@size() - 1) * i / (most - 1)))
+}
+
 pub fn Formula.range(self, stat: Stat) -> Range {
   match stat {
     :attack => @attack

@@ -77,3 +77,10 @@ test "a damaged file is read or refused, and never panics" (position: u16, new_b
   if new_byte is some(byte) { bytes[index] = byte } else { bytes.truncate(index) }
   _ = parse(bytes.utf8_lossy()) catch e { expect not e.message.is_empty() }
 }
+
+test "samples take in both ends of a range, with no repeats" {
+  expect Range { low: 1, high: 99 }.samples(3) == [1, 50, 99]
+  expect Range { low: -1, high: 1 }.samples(11) == [-1, 0, 1]
+  expect Range { low: 7, high: 7 }.samples(3) == [7]
+  expect Range { low: 0, high: 4_294_967_295 }.samples(3) == [0, 2_147_483_647, 4_294_967_295]
+}

@@ -1,14 +1,17 @@
 // Words an audit for a designer. Each example that the SIMD version found is worked again by the
 // plain one, and the program panics if they disagree, so that it never prints a false example.
+import parallel
 import ./audit { Audit, Trend }
 import ./backward { Cases }
 import ./expression { Stat }
 import ./formula { Combination, Formula, Range }
+import ./numbers { Value }
 import ./plain
 import ./tally { Example, Tally }
 import ./worksheet
 
 const max_spans_listed = 5
+const max_confirmed = 100_000
 
 pub fn findings(formula: Formula, audit: Audit) -> Text {
   var report = Report { formula }
@@ -192,11 +195,27 @@ fn Report.stretch(edit self, stat: Stat, tally: Tally, place: Str) {
   Example { size, at } = tally.largest else return
   stretch = Range { low: at.get(stat) - size, high: at.get(stat) }
   damage = plain.work(@formula, at).damage() else panic("a stretch has no damage")
-  confirm(plain.work(@formula, at.with_stat(stat, stretch.low)).damage() == damage)
+  confirm(stays_at(damage, @formula, at, stat, stretch))
 
   @line(
     2,
     "{counted(tally.count, "stretch", "stretches")} {place}. The longest stays at {damage} damage:",
   )
   @line(3, worksheet.describe(@formula, at, (stat, stretch)))
+}
+
+// Says whether the plain version gives this damage all along a stretch. One that's longer than
+// `most` is tried at that many values, spread evenly, since it could take minutes to try them all.
+fn stays_at(
+  damage: Value,
+  formula: Formula,
+  at: Combination,
+  stat: Stat,
+  stretch: Range,
+  most: Int = max_confirmed,
+) -> Bool {
+  parallel.find_where(
+    stretch.samples(most),
+    value => plain.work(formula, at.with_stat(stat, value)).damage() != damage,
+  ) is none
 }
