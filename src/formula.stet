@@ -41,7 +41,12 @@ pub fn Range.joined(self, other: Range) -> Range {
   Range { low: min(@low, other.low), high: max(@high, other.high) }
 }
 
+pub spec fn Range.has(self, number: Int) -> Bool { @low <= number <= @high }
+
 pub fn Range.size(self) -> Int { @high - @low + 1 }
+
+// Says whether 32 bits can tell its numbers apart.
+pub fn Range.fits_lane(self) -> Bool { @size() <= 1 << 32 }
 
 // Returns both ends, and evenly spread values between them.
 pub fn Range.samples(self, most: Int) -> List<Value> {

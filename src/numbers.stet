@@ -50,9 +50,47 @@ pub spec fn is_quotient(quotient: Int, top: Int, bottom: Int, rounding: Rounding
   }
 }
 
+pub spec fn quotient(top: Int, bottom: Int, rounding: Rounding) -> Int {
+  opaque
+
+  require bottom != 0
+  claim is_quotient(result, top, bottom, rounding)
+
+  (n, d) = if bottom < 0 { (-top, -bottom) } else { (top, bottom) }
+  match rounding {
+    :down => if n >= 0 { n / d } else { -((d - 1 - n) / d) }
+    :up => if n >= 0 { (n + d - 1) / d } else { -(-n / d) }
+    :toward_zero => if n >= 0 { n / d } else { -(-n / d) }
+    :nearest => if n >= 0 { (n + d / 2) / d } else { -((d / 2 - n) / d) }
+  }
+}
+
+pub proof fn only_one_quotient(candidate: Int, top: Int, bottom: Int, rounding: Rounding) {
+  require bottom != 0, is_quotient(candidate, top, bottom, rounding)
+
+  claim candidate == quotient(top, bottom, rounding)
+}
+
+// Why dividing by a fixed number can be a multiplication and a shift. If `near / one` is at least
+// `n / over`, and the error is under `1 / over`, they round down to the same.
+pub proof fn near_fraction_is_exact(n: Int, over: Int, near: Int, one: Int) {
+  require n >= 0, over > 0, one > 0, 0 <= near * over - n * one < one
+
+  claim near >= 0 and near / one == n / over
+
+  q = n / over
+  mul_monotonic(q * over, n, one)
+  mul_monotonic(n + 1, (q + 1) * over, one)
+  prove q * one * over <= near * over < (q + 1) * one * over
+  prove q * one <= near < (q + 1) * one
+}
+
 pub fn divide(top: Value, bottom: Value, rounding: Rounding) -> Int {
   require bottom != 0
   claim is_quotient(result, top, bottom, rounding)
+  claim result == quotient(top, bottom, rounding) by {
+    only_one_quotient(result, top, bottom, rounding)
+  }
 
   is_negative = (top < 0) != (bottom < 0)
   size = (top.abs() + rounding.bias(bottom.abs(), is_negative)) / bottom.abs()
@@ -71,8 +109,25 @@ pub fn Rounding.bias(self, divisor: Int, is_negative: Bool) -> Int {
   }
 }
 
+pub spec fn Operator.divides_by_zero(self, right: Int) -> Bool { self is :divide(_) and right == 0 }
+
+// The answer in exact arithmetic. It means nothing for a division by zero.
+pub spec fn Operator.answer(self, left: Int, right: Int) -> Int {
+  match self {
+    :add => left + right
+    :subtract => left - right
+    :multiply => left * right
+    :divide(rounding) => if right == 0 { 0 } else { quotient(left, right, rounding) }
+    :minimum => min(left, right)
+    :maximum => max(left, right)
+  }
+}
+
 // Returns the answer before it's wrapped, or none for a division by zero.
 pub fn Operator.exact(self, left: Value, right: Value) -> i128? {
+  claim (result is none) == @divides_by_zero(right)
+  claim if result is some(exact) { exact == @answer(left, right) }
+
   match self {
     :add => i128(left) + right
     :subtract => i128(left) - right

@@ -177,9 +177,9 @@ fn Plan.unwrapped(
 ) -> Operand {
   if range.size() == 1 { return fixed(range.low) }
   scaled = if right.register is none {
-    @scale_further(left, operator, right.range.low, range)
+    @scale_further(left, operator, right.range.low)
   } else if left.register is none and operator is :add | :multiply | :minimum | :maximum {
-    @scale_further(right, operator, left.range.low, range)
+    @scale_further(right, operator, left.range.low)
   } else {
     none
   }
@@ -191,20 +191,12 @@ fn Plan.unwrapped(
 }
 
 // Joins the operation to the operand's own scale if it can, and otherwise begins a new one.
-fn Plan.scale_further(
-  edit self,
-  operand: Operand,
-  operator: Operator,
-  number: Value,
-  answers: Range,
-) -> Scaled? {
+fn Plan.scale_further(edit self, operand: Operand, operator: Operator, number: Value) -> Scaled? {
   source = try operand.register
   so_far = @as_scaled(operand)
-  if so_far.scale.then(operator, number, answers) is some(scale) {
-    return Scaled { ..so_far, scale }
-  }
+  if so_far.scale.then(operator, number) is some(scale) { return Scaled { ..so_far, scale } }
 
-  Scaled { source, factor: none, scale: try Scale(operand.range).then(operator, number, answers) }
+  Scaled { source, factor: none, scale: try Scale(operand.range).then(operator, number) }
 }
 
 pub fn Plan.scaled(edit self, node: NodeId) -> Scaled { @as_scaled(@operands[node]) }
