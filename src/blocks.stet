@@ -18,8 +18,21 @@ pub inline fn row<T: Plain>(sheet: [T], y: Int) -> edit [T] {
 
 // A single row stands for a sheet whose rows are all the same.
 pub inline fn row_or_only(sheet: [i32], y: Int) -> [i32] {
+  claim result.size == row_size
+  claim if y >= 0 {
+    every k in 0..row_size { result[k] == lane(sheet, y * row_size + k) }
+  }
+
   row(sheet, if sheet.size == row_size { 0 } else { y })
 }
+
+// Lane k of a sheet, counting through its rows, or of the single row that stands for it.
+pub spec fn lane(sheet: [i32], k: Int) -> i32 {
+  sheet.get(if sheet.size == row_size { k % row_size } else { k }) else 0
+}
+
+// How many lanes are in a sheet's whole rows.
+pub spec fn lane_count(size: Int) -> Int { size / row_size * row_size }
 
 pub table Axis | max_size: Size {
   x            | 63

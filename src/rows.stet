@@ -5,24 +5,28 @@
 // divided by zero, or is on the side of an `if` that it doesn't take, holds rubbish. That's why
 // nothing here may panic, whatever is in a lane.
 import cpu/simd512
-import ./blocks { row_or_only, row_size }
+import ./blocks { lane, lane_count, row_or_only, row_size }
 import ./formula { Range }
 import ./numbers { NumberType, Operator, Rounding, Value }
 
 pub fn to_lane(value: Value) -> i32 { i32.wrap(value) }
 
-pub fn from_lane(lane: i32, number_type: NumberType) -> Value {
-  if number_type is :uint32 { Int(u32.wrap(lane)) } else { Int(lane) }
+pub fn from_lane(bits: i32, number_type: NumberType) -> Value {
+  if number_type is :uint32 { Int(u32.wrap(bits)) } else { Int(bits) }
 }
 
 // Lanes compare as their numbers do, once they've been XORed with this.
 pub fn order_key(number_type: NumberType) -> i32 {
+  claim every bits: i32 { (bits ^ result) - result == from_lane(bits, number_type) }
+
   if number_type is :uint32 { i32.min_value() } else { 0 }
 }
 
-inline fn to_float(lane: i32, key: i32) -> F64 { F64(lane ^ key) - F64(key) }
+inline fn to_float(bits: i32, key: i32) -> F64 { F64(bits ^ key) - F64(key) }
 
 inline fn each_lane(edit out: [i32], left: [i32], right: [i32], operation: fn(i32, i32) -> i32) {
+  claim every k in 0..lane_count(out.size) { out[k] == operation(lane(left, k), lane(right, k)) }
+
   for y in 0..out.size / row_size {
     (a, b) = (row_or_only(left, y), row_or_only(right, y))
     edit row = blocks.row(edit out, y)
@@ -30,27 +34,57 @@ inline fn each_lane(edit out: [i32], left: [i32], right: [i32], operation: fn(i3
   }
 }
 
-pub simd fn fill(edit row: [i32], lane: i32) {
+pub simd fn fill(edit row: [i32], bits: i32) {
   require row.size == row_size
 
   simd512.enable()
-  for k in 0..row_size { row[k] = lane }
+  for k in 0..row_size { row[k] = bits }
 }
 
 pub type Simple = add | subtract | multiply | minimum | maximum
 
+pub spec fn Simple.of(self, a: i32, b: i32, key: i32) -> i32 {
+  match self {
+    :add => i32.wrap(a + b)
+    :subtract => i32.wrap(a - b)
+    :multiply => i32.wrap(a * b)
+    :minimum => if (a ^ key) < (b ^ key) { a } else { b }
+    :maximum => if (a ^ key) < (b ^ key) { b } else { a }
+  }
+}
+
+inline fn lesser(a: i32, b: i32, key: i32) -> i32 {
+  claim result == Simple.minimum.of(a, b, key) by bits
+
+  min(a ^ key, b ^ key) ^ key
+}
+
+inline fn greater(a: i32, b: i32, key: i32) -> i32 {
+  claim result == Simple.maximum.of(a, b, key) by bits
+
+  max(a ^ key, b ^ key) ^ key
+}
+
 pub simd fn combine(edit out: [i32], operation: Simple, left: [i32], right: [i32], key: i32) {
+  claim every k in 0..lane_count(out.size) {
+    out[k] == operation.of(lane(left, k), lane(right, k), key)
+  }
+
   simd512.enable()
   match operation {
     :add => each_lane(edit out, left, right, (a, b) => a +% b)
     :subtract => each_lane(edit out, left, right, (a, b) => a -% b)
     :multiply => each_lane(edit out, left, right, (a, b) => a *% b)
-    :minimum => each_lane(edit out, left, right, (a, b) => min(a ^ key, b ^ key) ^ key)
-    :maximum => each_lane(edit out, left, right, (a, b) => max(a ^ key, b ^ key) ^ key)
+    :minimum => each_lane(edit out, left, right, (a, b) => lesser(a, b, key))
+    :maximum => each_lane(edit out, left, right, (a, b) => greater(a, b, key))
   }
 }
 
 pub type Test = less | equal
+
+pub spec fn Test.holds(self, a: Int, b: Int) -> Bool {
+  if self is :less { a < b } else { a == b }
+}
 
 pub simd fn choose(
   edit out: [i32],
@@ -61,23 +95,56 @@ pub simd fn choose(
   no: [i32],
   key: i32,
 ) {
+  claim every k in 0..lane_count(out.size) { out[k] == chosen(test, left, right, yes, no, key, k) }
+
   simd512.enable()
   for y in 0..out.size / row_size {
+    invariant every k in 0..y * row_size { out[k] == chosen(test, left, right, yes, no, key, k) }
+
     (a, b) = (row_or_only(left, y), row_or_only(right, y))
     (if_so, if_not) = (row_or_only(yes, y), row_or_only(no, y))
-    edit row = blocks.row(edit out, y)
-    match test {
-      :less => for k in 0..row_size {
-        row[k] = if (a[k] ^ key) < (b[k] ^ key) { if_so[k] } else { if_not[k] }
-      }
-      :equal => for k in 0..row_size {
-        row[k] = if a[k] == b[k] { if_so[k] } else { if_not[k] }
-      }
+    choose_row(edit blocks.row(edit out, y), test, a, b, if_so, if_not, key)
+  }
+}
+
+pub spec fn chosen(
+  test: Test,
+  left: [i32],
+  right: [i32],
+  yes: [i32],
+  no: [i32],
+  key: i32,
+  k: Int,
+) -> i32 {
+  if test.holds(lane(left, k) ^ key, lane(right, k) ^ key) { lane(yes, k) } else { lane(no, k) }
+}
+
+inline fn choose_row(
+  edit row: [i32],
+  test: Test,
+  a: [i32],
+  b: [i32],
+  yes: [i32],
+  no: [i32],
+  key: i32,
+) {
+  claim every k in 0..row_size {
+    row[k] == if test.holds(a[k] ^ key, b[k] ^ key) { yes[k] } else { no[k] }
+  }
+
+  match test {
+    :less => for k in 0..row_size {
+      row[k] = if (a[k] ^ key) < (b[k] ^ key) { yes[k] } else { no[k] }
+    }
+    :equal => for k in 0..row_size {
+      row[k] = if a[k] == b[k] { yes[k] } else { no[k] }
     }
   }
 }
 
 pub simd fn wrap(edit out: [i32], lanes: [i32], number_type: NumberType) {
+  claim every k in 0..lane_count(out.size) { out[k] == to_lane(number_type.wrap(lane(lanes, k))) }
+
   simd512.enable()
   (low, mask) = (to_lane(number_type.low), i32.wrap(number_type.high - number_type.low))
   each_lane(edit out, lanes, lanes, (a, _) => ((a -% low) & mask) +% low)

@@ -3,7 +3,7 @@
 part proofs/scale
 
 import cpu/simd512
-import ./blocks { row_or_only, row_size }
+import ./blocks { lane, lane_count, row_or_only, row_size }
 import ./formula { Range }
 import ./numbers { Operator, Rounding, Value }
 
@@ -256,14 +256,35 @@ fn fraction(input: Range, times: Int, plus: Int, over: Int, base: Int, output: R
   Scale { input, output, times, plus, division: :reciprocal(by, bits - 1), base }
 }
 
+// The number in the scale's input range, if there is one, that has these low 32 bits.
+pub spec fn Scale.number_in(self, bits: Int) -> Int { @input.low + u32.wrap(bits - @input.low) }
+
+pub spec fn product(lanes: [i32], factors: [i32]?, k: Int) -> i32 {
+  if factors is some(others) { lane(lanes, k) *% lane(others, k) } else { lane(lanes, k) }
+}
+
 // Scales each lane, or its product with the same lane of `factors`.
 pub simd fn Scale.apply(self, edit out: [i32], lanes: [i32], factors: [i32]?) {
+  claim every k in 0..lane_count(out.size) {
+    x = @number_in(product(lanes, factors, k))
+    if @input.has(x) { out[k] == i32.wrap(@answer(x)) }
+  } by {
+    lane_is_exact(self, product(lanes, factors, k), 0)
+  }
+
   simd512.enable()
   @apply_as(edit out, lanes, factors, 0, answer => i32.wrap(answer))
 }
 
 // The same, but it writes how far each answer is above `least`, which has to be less than 2^16.
 pub simd fn Scale.apply_narrow(self, edit out: [u16], lanes: [i32], factors: [i32]?, least: Value) {
+  claim every k in 0..lane_count(out.size) {
+    x = @number_in(product(lanes, factors, k))
+    if @input.has(x) and 0 <= @answer(x) - least < 1 << 16 { out[k] == @answer(x) - least }
+  } by {
+    lane_is_exact(self, product(lanes, factors, k), least)
+  }
+
   simd512.enable()
   @apply_as(edit out, lanes, factors, least, answer => u16.wrap(answer))
 }
@@ -279,13 +300,17 @@ inline fn Scale.apply_as<T: Plain>(
   origin: Value,
   store: fn(u32) -> T,
 ) {
+  claim every k in 0..lane_count(out.size) {
+    identical(out[k], store(@lane_answer(product(lanes, factors, k), origin)))
+  }
+
   (least, most, base) = (@least, @most, u32.wrap(@base - origin))
   if @is_limited() {
-    @divide_each(edit out, lanes, factors, n => min(max(n, least), most) +% base, store)
+    @divide_each(edit out, lanes, factors, n => store(min(max(n, least), most) +% base))
   } else if base == 0 {
-    @divide_each(edit out, lanes, factors, n => n, store)
+    @divide_each(edit out, lanes, factors, n => store(n))
   } else {
-    @divide_each(edit out, lanes, factors, n => n +% base, store)
+    @divide_each(edit out, lanes, factors, n => store(n +% base))
   }
 }
 
@@ -294,29 +319,29 @@ inline fn Scale.divide_each<T: Plain>(
   edit out: [T],
   lanes: [i32],
   factors: [i32]?,
-  finish: fn(u32) -> u32,
-  store: fn(u32) -> T,
+  finish: fn(u32) -> T,
 ) {
+  claim every k in 0..lane_count(out.size) {
+    identical(out[k], finish(@division.of_lane(@lane_start(product(lanes, factors, k)))))
+  }
+
   match @division {
-    :by_one => @multiply_each(edit out, lanes, factors, store, (edit row) => {
-      for k in 0..row_size { row[k] = finish(row[k]) }
-    })
-    :shift(shift) => @multiply_each(edit out, lanes, factors, store, (edit row) => {
-      for k in 0..row_size { row[k] = finish(row[k] >> shift) }
-    })
-    :reciprocal(by, shift) => @multiply_each(edit out, lanes, factors, store, (edit row) => {
-      multiply_high(edit row, by)
-      for k in 0..row_size { row[k] = finish(row[k] >> shift) }
-    })
+    :by_one => @multiply_each(edit out, lanes, factors, none, finish)
+    :shift(shift) => @multiply_each(edit out, lanes, factors, none, n => finish(n >> shift))
+    :reciprocal(by, shift) => @multiply_each(edit out, lanes, factors, by, n => finish(n >> shift))
   }
 }
 
 // The processor multiplies the even and the odd lanes separately, and it's quicker to say so.
 inline fn multiply_high(edit row: Row, by: u32) {
+  claim every k in 0..row_size { row[k] == high_half((old row)[k], by) }
+
   var even = [u64(0); row_size / 2], odd = [u64(0); row_size / 2]
   for k in 0..row_size / 2 { even[k] = u64(row[2 * k]) * u64(by) }
   for k in 0..row_size / 2 { odd[k] = u64(row[2 * k + 1]) * u64(by) }
   for k in 0..row_size / 2 {
+    invariant every j in 0..2 * k { row[j] == high_half((old row)[j], by) }
+
     row[2 * k] = u32(even[k] >> 32)
     row[2 * k + 1] = u32(odd[k] >> 32)
   }
@@ -327,17 +352,28 @@ inline fn Scale.multiply_each<T: Plain>(
   edit out: [T],
   lanes: [i32],
   factors: [i32]?,
-  store: fn(u32) -> T,
-  finish: fn(edit Row),
+  reciprocal: u32?,
+  finish: fn(u32) -> T,
 ) {
+  claim every k in 0..lane_count(out.size) {
+    identical(out[k], finish(high_half(@lane_start(product(lanes, factors, k)), reciprocal)))
+  }
+
   times = u32.wrap(@times)
   plus = u32.wrap(@plus) -% u32.wrap(@input.low) *% times
   match factors {
-    none => each_row(edit out, lanes, lanes, (a, _) => u32.wrap(a) *% times +% plus, finish, store)
+    none =>
+      each_row(edit out, lanes, lanes, (a, _) => u32.wrap(a) *% times +% plus, reciprocal, finish)
     some(others) if times == 1 =>
-      each_row(edit out, lanes, others, (a, b) => u32.wrap(a *% b) +% plus, finish, store)
-    some(others) =>
-      each_row(edit out, lanes, others, (a, b) => u32.wrap(a *% b) *% times +% plus, finish, store)
+      each_row(edit out, lanes, others, (a, b) => u32.wrap(a *% b) +% plus, reciprocal, finish)
+    some(others) => each_row(
+      edit out,
+      lanes,
+      others,
+      (a, b) => u32.wrap(a *% b) *% times +% plus,
+      reciprocal,
+      finish,
+    )
   }
 }
 
@@ -346,15 +382,23 @@ inline fn each_row<T: Plain>(
   left: [i32],
   right: [i32],
   start: fn(i32, i32) -> u32,
-  finish: fn(edit Row),
-  store: fn(u32) -> T,
+  reciprocal: u32?,
+  finish: fn(u32) -> T,
 ) {
+  claim every k in 0..lane_count(out.size) {
+    identical(out[k], finish(high_half(start(lane(left, k), lane(right, k)), reciprocal)))
+  }
+
   for y in 0..out.size / row_size {
+    invariant every k in 0..y * row_size {
+      identical(out[k], finish(high_half(start(lane(left, k), lane(right, k)), reciprocal)))
+    }
+
     (a, b) = (row_or_only(left, y), row_or_only(right, y))
     var answers = [u32(0); row_size]
     for k in 0..row_size { answers[k] = start(a[k], b[k]) }
-    finish(edit answers)
+    if reciprocal is some(by) { multiply_high(edit answers, by) }
     edit row = blocks.row(edit out, y)
-    for k in 0..row_size { row[k] = store(answers[k]) }
+    for k in 0..row_size { row[k] = finish(answers[k]) }
   }
 }

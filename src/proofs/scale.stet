@@ -83,3 +83,39 @@ proof fn reciprocal_is_exact(n: Int, over: Int, by: u32, shift: Shift) {
   numbers.near_fraction_is_exact(n, over, n * by, one)
   in_lowest_terms(0, n * by, 1 << shift, 1 << 32)
 }
+
+// What the lanes work out, in arithmetic that wraps.
+
+spec fn Scale.lane_start(self, bits: i32) -> u32 {
+  times = u32.wrap(@times)
+  u32.wrap(bits) *% times +% (u32.wrap(@plus) -% u32.wrap(@input.low) *% times)
+}
+
+spec fn high_half(n: u32, reciprocal: u32?) -> u32 {
+  if reciprocal is some(by) { u32((u64(n) * u64(by)) >> 32) } else { n }
+}
+
+spec fn Division.of_lane(self, n: u32) -> u32 {
+  match self {
+    :by_one => n
+    :shift(shift) => n >> shift
+    :reciprocal(by, shift) => high_half(n, by) >> shift
+  }
+}
+
+spec fn Scale.lane_answer(self, bits: i32, origin: Value) -> u32 {
+  min(max(@division.of_lane(@lane_start(bits)), @least), @most) +% u32.wrap(@base - origin)
+}
+
+proof fn lane_is_exact(scale: Scale, bits: i32, origin: Value) {
+  claim if scale.input.has(scale.number_in(bits)) {
+    scale.lane_answer(bits, origin) == u32.wrap(scale.answer(scale.number_in(bits)) - origin)
+  }
+
+  x = scale.number_in(bits)
+  if scale.input.has(x) {
+    prove 0 <= scale.start(x) <= u32.max_value()
+    prove scale.lane_start(bits) == u32.wrap(scale.start(x))
+    prove scale.division.of_lane(scale.lane_start(bits)) == scale.division.of(scale.start(x))
+  }
+}
