@@ -71,6 +71,15 @@ pub proof fn only_one_quotient(candidate: Int, top: Int, bottom: Int, rounding: 
   claim candidate == quotient(top, bottom, rounding)
 }
 
+pub proof fn divides_by_size(top: Value, bottom: Value, rounding: Rounding) {
+  require bottom > 0
+
+  spec size = (max(top, -top) + rounding.bias(bottom, top < 0)) / bottom
+  claim quotient(top, bottom, rounding) == if top < 0 { -size } else { size }
+
+  only_one_quotient(if top < 0 { -size } else { size }, top, bottom, rounding)
+}
+
 // Why dividing by a fixed number can be a multiplication and a shift. If `near / one` is at least
 // `n / over`, and the error is under `1 / over`, they round down to the same.
 pub proof fn near_fraction_is_exact(n: Int, over: Int, near: Int, one: Int) {

@@ -246,20 +246,30 @@ inline fn each_quotient(
 
 // A fixed divisor, as a multiplication and a shift (Granlund and Montgomery, 1994, figure 4.1).
 pub type Divisor {
+  pub readonly number: ProofOnly<Value>,
+  pub readonly rounding: ProofOnly<Rounding>,
   multiplier: u32,
   shift: Shift,
   is_power_of_two: Bool,
   positive_bias: u32,
   negative_bias: u32,
 }
+  claim 1 << @shift < @number <= 2 << @shift
+  claim if @is_power_of_two { @number == 2 << @shift }
+  claim @multiplier + (1 << 32) == (1 << 32) * (2 << @shift) / @number + 1
+  claim @positive_bias == @rounding.bias(@number, false)
+  claim @negative_bias == @rounding.bias(@number, true)
 
 type Shift = Int where 0 <= it < 32
 
 pub fn Divisor.new(divisor: Value, rounding: Rounding) -> Divisor {
   require divisor >= 2
+  claim result.number == divisor and result.rounding == rounding
 
   bits = (divisor - 1).bit_width()
   Divisor {
+    number: proof_only(divisor),
+    rounding: proof_only(rounding),
     multiplier: u32(i128(1 << 32) * ((1 << bits) - divisor) / divisor + 1),
     shift: bits - 1,
     is_power_of_two: divisor.is_power_of_two(),
@@ -271,18 +281,40 @@ pub fn Divisor.new(divisor: Value, rounding: Rounding) -> Divisor {
 // Only a uint32 can be too large, since it may have no room for the rounding.
 pub fn Divisor.can_divide(self, top: Value) -> Bool { top + @positive_bias <= u32.max_value() }
 
+// Says whether `out` has the quotient of the number in `bits`, if this divisor can divide that. A
+// divisor of a negative number has to fit an int32 too.
+pub spec fn Divisor.gives(self, out: i32, bits: i32, may_be_negative: Bool) -> Bool {
+  top = from_lane(bits, if may_be_negative { :int32 } else { :uint32 })
+  if @can_divide(top) and (top >= 0 or @number <= i32.max_value()) {
+    out == i32.wrap(numbers.quotient(top, @number, @rounding))
+  } else {
+    true
+  }
+}
+
 // Unless `may_be_negative`, every lane is read as unsigned, which is quicker.
 pub simd fn divide_by(edit out: [i32], top: [i32], divisor: Divisor, may_be_negative: Bool) {
+  claim every k in 0..lane_count(out.size) { divisor.gives(out[k], lane(top, k), may_be_negative) }
+
   simd512.enable()
-  (multiplier, shift) = (divisor.multiplier, divisor.shift)
   if divisor.is_power_of_two {
-    divide_sizes(edit out, top, divisor, may_be_negative, size => (size >> 1) >> shift)
+    divide_sizes(edit out, top, divisor, may_be_negative, size => divisor.by_shift(size))
   } else {
-    divide_sizes(edit out, top, divisor, may_be_negative, size => {
-      high = u32((u64(size) * u64(multiplier)) >> 32)
-      (high +% ((size -% high) >> 1)) >> shift
-    })
+    divide_sizes(edit out, top, divisor, may_be_negative, size => divisor.by_product(size))
   }
+}
+
+inline fn Divisor.by_shift(self, size: u32) -> u32 {
+  claim if @is_power_of_two { result == size / @number } by { cases @shift }
+
+  (size >> 1) >> @shift
+}
+
+inline fn Divisor.by_product(self, size: u32) -> u32 {
+  claim result == size / @number by { product_is_exact(self, size) }
+
+  high = u32((u64(size) * u64(@multiplier)) >> 32)
+  (high +% ((size -% high) >> 1)) >> @shift
 }
 
 inline fn divide_sizes(
@@ -292,16 +324,49 @@ inline fn divide_sizes(
   may_be_negative: Bool,
   quotient: fn(u32) -> u32,
 ) {
-  (positive_bias, negative_bias) = (divisor.positive_bias, divisor.negative_bias)
-  if may_be_negative {
-    each_lane(edit out, top, top, (a, _) => {
-      sign = a >> 31
-      bias = if sign < 0 { negative_bias } else { positive_bias }
-      (i32.wrap(quotient(u32.wrap((a ^ sign) -% sign) +% bias)) ^ sign) -% sign
-    })
-  } else {
-    each_lane(edit out, top, top, (a, _) => i32.wrap(quotient(u32.wrap(a) +% positive_bias)))
+  claim if every size: u32 { quotient(size) == size / divisor.number } {
+    every k in 0..lane_count(out.size) { divisor.gives(out[k], lane(top, k), may_be_negative) }
   }
+
+  if may_be_negative {
+    each_lane(edit out, top, top, (a, _) => divisor.of_signed(a, quotient))
+  } else {
+    each_lane(edit out, top, top, (a, _) => divisor.of_unsigned(a, quotient))
+  }
+}
+
+inline fn Divisor.of_signed(self, a: i32, quotient: fn(u32) -> u32) -> i32 {
+  claim if every size: u32 { quotient(size) == size / @number } { @gives(result, a, true) }
+
+  sign = a >> 31
+  bias = if sign < 0 { @negative_bias } else { @positive_bias }
+  size = u32.wrap((a ^ sign) -% sign)
+  prove size == max(a, -a) and sign == if a < 0 { -1 } else { 0 }
+  proof numbers.divides_by_size(a, @number, @rounding)
+  (i32.wrap(quotient(size +% bias)) ^ sign) -% sign
+}
+
+inline fn Divisor.of_unsigned(self, a: i32, quotient: fn(u32) -> u32) -> i32 {
+  claim if every size: u32 { quotient(size) == size / @number } { @gives(result, a, false) }
+
+  proof numbers.divides_by_size(u32.wrap(a), @number, @rounding)
+  i32.wrap(quotient(u32.wrap(a) +% @positive_bias))
+}
+
+proof fn product_is_exact(divisor: Divisor, size: u32) {
+  spec high = size * divisor.multiplier / (1 << 32)
+  claim 0 <= high <= size
+  claim (high + (size - high) / 2) / (1 << divisor.shift) == size / divisor.number
+
+  (over, scale) = (divisor.number, 2 << divisor.shift)
+  (one, by) = ((1 << 32) * scale, divisor.multiplier + (1 << 32))
+  prove 0 < by * over - one <= scale
+  mul_nonnegative(size, by * over - one)
+  mul_monotonic(by * over - one, scale, size)
+  mul_monotonic(size + 1, 1 << 32, scale)
+  numbers.near_fraction_is_exact(size, over, size * by, one)
+  prove size * by / (1 << 32) == high + size
+  prove size * by / one == (high + size) / 2 / (1 << divisor.shift) by { cases divisor.shift }
 }
 
 // A row of blame has, for each lane, the number of the first check that it failed, or this.
