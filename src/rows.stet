@@ -171,17 +171,36 @@ inline fn small_lane(quotient: F32) -> i32 { i32(quotient.to_int_clamped(-max_sm
 // Up to here, the roundings in a float's guess at a quotient add up to well under a half.
 const max_guess = 1 << 20
 
+pub spec fn is_guessable(top: Int, bottom: Int) -> Bool {
+  0 <= top < max_guess * bottom and top + bottom <= i32.max_value()
+}
+
 pub fn can_guess(top: Range, bottom: Range) -> Bool {
+  claim every a in top.low..=top.high {
+    every b in bottom.low..=bottom.high {
+      if result and b != 0 { is_guessable(a, b) }
+    }
+  }
+
   top.low >= 0
     and bottom.low >= 0
     and top.high + bottom.high <= i32.max_value()
     and top.high < max_guess * max(bottom.low, 1)
 }
 
-// Each lane gets the bits of a float.
+// Returns the bits of a float.
+pub inline fn reciprocal_of(number: i32) -> i32 { i32.wrap((1.0 / F32(number)).bits()) }
+
 pub simd fn reciprocal(edit out: [i32], lanes: [i32]) {
+  claim every k in 0..lane_count(out.size) { out[k] == reciprocal_of(lane(lanes, k)) }
+
   simd512.enable()
-  each_lane(edit out, lanes, lanes, (a, _) => i32.wrap((1.0 / F32(a)).bits()))
+  each_lane(edit out, lanes, lanes, (a, _) => reciprocal_of(a))
+}
+
+pub spec fn is_guessed(out: i32, a: i32, b: i32, reciprocal_bits: i32, rounding: Rounding) -> Bool {
+  not (is_guessable(a, b) and reciprocal_bits == reciprocal_of(b))
+    or out == numbers.quotient(a, b, rounding)
 }
 
 // Guesses each quotient from the `reciprocal` of `bottom`, which is often the same for a whole
@@ -193,11 +212,15 @@ pub simd fn divide_by_guess(
   reciprocals: [i32],
   rounding: Rounding,
 ) {
+  claim every k in 0..lane_count(out.size) {
+    is_guessed(out[k], lane(top, k), lane(bottom, k), lane(reciprocals, k), rounding)
+  }
+
   simd512.enable()
   match rounding {
-    :toward_zero | :down => each_guess(edit out, top, bottom, reciprocals, _ => 0)
-    :up => each_guess(edit out, top, bottom, reciprocals, b => b -% 1)
-    :nearest => each_guess(edit out, top, bottom, reciprocals, b => b >> 1)
+    :toward_zero | :down => each_guess(edit out, top, bottom, reciprocals, :down)
+    :up => each_guess(edit out, top, bottom, reciprocals, :up)
+    :nearest => each_guess(edit out, top, bottom, reciprocals, :nearest)
   }
 }
 
@@ -206,17 +229,54 @@ inline fn each_guess(
   top: [i32],
   bottom: [i32],
   reciprocals: [i32],
-  bias: fn(i32) -> i32,
+  rounding: Rounding,
 ) {
+  claim every k in 0..lane_count(out.size) {
+    out[k] == guess(lane(top, k), lane(bottom, k), lane(reciprocals, k), rounding)
+  }
+
   for y in 0..out.size / row_size {
     (a, b, bits) = (row_or_only(top, y), row_or_only(bottom, y), row_or_only(reciprocals, y))
     edit row = blocks.row(edit out, y)
-    for k in 0..row_size {
-      biased = a[k] +% bias(b[k])
-      right_or_one_more = small_lane(F32(biased).mul_add(F32.from_bits(u32.wrap(bits[k])), 0.5))
-      row[k] = right_or_one_more +% ((biased -% right_or_one_more *% b[k]) >> 31)
-    }
+    for k in 0..row_size { row[k] = guess(a[k], b[k], bits[k], rounding) }
   }
+}
+
+inline fn guess(a: i32, b: i32, reciprocal_bits: i32, rounding: Rounding) -> i32 {
+  claim is_guessed(result, a, b, reciprocal_bits, rounding)
+  claim if rounding is :down { is_guessed(result, a, b, reciprocal_bits, :toward_zero) }
+
+  biased = a +% match rounding {
+    :toward_zero | :down => 0
+    :up => b -% 1
+    :nearest => b >> 1
+  }
+
+  right_or_one_more = small_lane(F32(biased).mul_add(F32.from_bits(u32.wrap(reciprocal_bits)), 0.5))
+  proof if is_guessable(a, b) and reciprocal_bits == reciprocal_of(b) {
+    prove biased == a + rounding.bias(b, false)
+    guess_is_close(biased, b)
+    prove biased / b <= right_or_one_more <= biased / b + 1
+    prove -b <= biased - right_or_one_more * b < b
+    prove biased -% right_or_one_more *% b == biased - right_or_one_more * b
+    numbers.divides_by_size(a, b, rounding)
+    numbers.divides_by_size(a, b, :toward_zero)
+  }
+
+  right_or_one_more +% ((biased -% right_or_one_more *% b) >> 31)
+}
+
+proof fn guess_is_close(a: i32, b: i32) {
+  require b > 0, 0 <= a <= (max_guess + 1) * b
+
+  spec near = F32(a).mul_add(F32.from_bits(u32.wrap(reciprocal_of(b))), 0.5)
+  claim a / b <= small_lane(near) <= a / b + 1
+
+  prove identical(F32.from_bits(u32.wrap(reciprocal_of(b))), 1.0 / F32(b))
+  g = F32(a).mul_add(1.0 / F32(b), 0.5)
+  prove F64(a) / F64(b) <= 1_048_578.0
+  prove (F64(g) - F64(a) / F64(b) - 0.5).abs() <= 0.4
+  prove F64(a / b) - 0.01 <= F64(a) / F64(b) <= F64(a / b) + 1.01
 }
 
 pub simd fn divide_large(edit out: [i32], top: [i32], bottom: [i32], rounding: Rounding, key: i32) {
