@@ -29,6 +29,8 @@ pub table Comparison | symbol: Str {
 
 pub fn NumberType.holds(self, number: i128) -> Bool { @low <= number <= @high }
 
+pub spec fn NumberType.has(self, number: Int) -> Bool { @low <= number <= @high }
+
 // Returns what the game is left with when it stores `exact`.
 pub fn NumberType.wrap(self, exact: i128) -> Value {
   claim @low <= result <= @high

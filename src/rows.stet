@@ -4,6 +4,8 @@
 // A lane holds the low 32 bits of its number, so a large uint32 looks negative. A lane that has
 // divided by zero, or is on the side of an `if` that it doesn't take, holds rubbish. That's why
 // nothing here may panic, whatever is in a lane.
+part proofs/rows
+
 import cpu/simd512
 import ./blocks { lane, lane_count, row_or_only, row_size }
 import ./formula { Range }
@@ -22,7 +24,11 @@ pub fn order_key(number_type: NumberType) -> i32 {
   if number_type is :uint32 { i32.min_value() } else { 0 }
 }
 
-inline fn to_float(bits: i32, key: i32) -> F64 { F64(bits ^ key) - F64(key) }
+inline fn to_float(bits: i32, key: i32) -> F64 {
+  claim if key == 0 or key == i32.min_value() { result == F64(Int(bits ^ key) - key) }
+
+  F64(bits ^ key) - F64(key)
+}
 
 inline fn each_lane(edit out: [i32], left: [i32], right: [i32], operation: fn(i32, i32) -> i32) {
   claim every k in 0..lane_count(out.size) { out[k] == operation(lane(left, k), lane(right, k)) }
@@ -266,19 +272,6 @@ inline fn guess(a: i32, b: i32, reciprocal_bits: i32, rounding: Rounding) -> i32
   right_or_one_more +% ((biased -% right_or_one_more *% b) >> 31)
 }
 
-proof fn guess_is_close(a: i32, b: i32) {
-  require b > 0, 0 <= a <= (max_guess + 1) * b
-
-  spec near = F32(a).mul_add(F32.from_bits(u32.wrap(reciprocal_of(b))), 0.5)
-  claim a / b <= small_lane(near) <= a / b + 1
-
-  prove identical(F32.from_bits(u32.wrap(reciprocal_of(b))), 1.0 / F32(b))
-  g = F32(a).mul_add(1.0 / F32(b), 0.5)
-  prove F64(a) / F64(b) <= 1_048_578.0
-  prove (F64(g) - F64(a) / F64(b) - 0.5).abs() <= 0.4
-  prove F64(a / b) - 0.01 <= F64(a) / F64(b) <= F64(a / b) + 1.01
-}
-
 pub simd fn divide_large(edit out: [i32], top: [i32], bottom: [i32], rounding: Rounding, key: i32) {
   simd512.enable()
   match rounding {
@@ -413,27 +406,27 @@ inline fn Divisor.of_unsigned(self, a: i32, quotient: fn(u32) -> u32) -> i32 {
   i32.wrap(quotient(u32.wrap(a) +% @positive_bias))
 }
 
-proof fn product_is_exact(divisor: Divisor, size: u32) {
-  spec high = size * divisor.multiplier / (1 << 32)
-  claim 0 <= high <= size
-  claim (high + (size - high) / 2) / (1 << divisor.shift) == size / divisor.number
-
-  (over, scale) = (divisor.number, 2 << divisor.shift)
-  (one, by) = ((1 << 32) * scale, divisor.multiplier + (1 << 32))
-  prove 0 < by * over - one <= scale
-  mul_nonnegative(size, by * over - one)
-  mul_monotonic(by * over - one, scale, size)
-  mul_monotonic(size + 1, 1 << 32, scale)
-  numbers.near_fraction_is_exact(size, over, size * by, one)
-  prove size * by / (1 << 32) == high + size
-  prove size * by / one == (high + size) / 2 / (1 << divisor.shift) by { cases divisor.shift }
-}
-
 // A row of blame has, for each lane, the number of the first check that it failed, or this.
 pub const no_blame = i32.max_value()
 
-// Blames `check` in each lane where the operation's exact answer doesn't fit the type. A
-// product may be rounded as an F64, but only if it's far outside every type.
+// Says whether `blame` is right for these two lanes. If either holds rubbish, it may be either.
+pub spec fn is_blamed(
+  blame: i32,
+  check: i32,
+  operator: Operator,
+  a: i32,
+  b: i32,
+  number_type: NumberType,
+) -> Bool {
+  (left, right) = (from_lane(a, number_type), from_lane(b, number_type))
+  if number_type.has(left) and number_type.has(right) and not operator.divides_by_zero(right) {
+    blame == if number_type.has(operator.answer(left, right)) { no_blame } else { check }
+  } else {
+    blame == check or blame == no_blame
+  }
+}
+
+// Blames `check` in each lane where the operation's exact answer doesn't fit the type.
 pub simd fn blame_overflow(
   edit blame: [i32],
   check: i32,
@@ -442,6 +435,12 @@ pub simd fn blame_overflow(
   right: [i32],
   number_type: NumberType,
 ) {
+  claim every k in 0..lane_count(blame.size) {
+    is_blamed(blame[k], check, operator, lane(left, k), lane(right, k), number_type)
+  } by {
+    floats_tell(operator, lane(left, k), lane(right, k), number_type)
+  }
+
   simd512.enable()
   match operator {
     :add => blame_outside(edit blame, check, left, right, number_type, (a, b) => a + b)
@@ -452,6 +451,7 @@ pub simd fn blame_overflow(
   }
 }
 
+// The limits are a half beyond the type's, which is more than a float can be out by near them.
 inline fn blame_outside(
   edit blame: [i32],
   check: i32,
@@ -460,7 +460,14 @@ inline fn blame_outside(
   number_type: NumberType,
   exact: fn(F64, F64) -> F64,
 ) {
-  (key, low, high) = (order_key(number_type), F64(number_type.low), F64(number_type.high))
+  claim every k in 0..lane_count(blame.size) {
+    key = order_key(number_type)
+    answer = exact(to_float(lane(left, k), key), to_float(lane(right, k), key))
+    blame[k] == if is_outside(answer, number_type) { check } else { no_blame }
+  }
+
+  key = order_key(number_type)
+  (low, high) = (F64(number_type.low) - 0.5, F64(number_type.high) + 0.5)
   each_lane(edit blame, left, right, (a, b) => {
     answer = exact(to_float(a, key), to_float(b, key))
     if (answer < low) | (answer > high) { check } else { no_blame }
