@@ -167,7 +167,7 @@ inline fn execute(
     :divide_by_guess(a, b, c, rounding) =>
       rows.divide_by_guess(edit out, inputs.get(a), inputs.get(b), inputs.get(c), rounding)
     :divide_large(a, b, rounding) =>
-      rows.divide_large(edit out, inputs.get(a), inputs.get(b), rounding, key)
+      rows.divide_large(edit out, inputs.get(a), inputs.get(b), rounding, number_type)
     :blame_overflow(operator, a, b, check) =>
       rows.blame_overflow(edit out, check, operator, inputs.get(a), inputs.get(b), number_type)
   }

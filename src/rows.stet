@@ -160,8 +160,17 @@ pub simd fn wrap(edit out: [i32], lanes: [i32], number_type: NumberType) {
 // since the true quotient is then further from any other answer than the float's error.
 pub const max_small = 1 << 22
 
-// Neither number may be further from 0 than `max_small`.
+pub spec fn is_small_quotient(out: i32, a: i32, b: i32, rounding: Rounding) -> Bool {
+  b == 0 or max(max(a, -a), max(b, -b)) > max_small or out == numbers.quotient(a, b, rounding)
+}
+
+// Neither number may be further from 0 than `max_small`. This and `divide_large` rely on a float
+// division being exact where it can be, which the prover doesn't know.
 pub simd fn divide_small(edit out: [i32], top: [i32], bottom: [i32], rounding: Rounding) {
+  tested claim every k in 0..lane_count(out.size) {
+    is_small_quotient(out[k], lane(top, k), lane(bottom, k), rounding)
+  }
+
   simd512.enable()
   match rounding {
     :toward_zero => each_lane(edit out, top, bottom, (a, b) => small_lane(F32(a) / F32(b)))
@@ -272,8 +281,30 @@ inline fn guess(a: i32, b: i32, reciprocal_bits: i32, rounding: Rounding) -> i32
   right_or_one_more +% ((biased -% right_or_one_more *% b) >> 31)
 }
 
-pub simd fn divide_large(edit out: [i32], top: [i32], bottom: [i32], rounding: Rounding, key: i32) {
+pub spec fn is_large_quotient(
+  out: i32,
+  a: i32,
+  b: i32,
+  rounding: Rounding,
+  number_type: NumberType,
+) -> Bool {
+  (top, bottom) = (from_lane(a, number_type), from_lane(b, number_type))
+  bottom == 0 or out == i32.wrap(numbers.quotient(top, bottom, rounding))
+}
+
+pub simd fn divide_large(
+  edit out: [i32],
+  top: [i32],
+  bottom: [i32],
+  rounding: Rounding,
+  number_type: NumberType,
+) {
+  tested claim every k in 0..lane_count(out.size) {
+    is_large_quotient(out[k], lane(top, k), lane(bottom, k), rounding, number_type)
+  }
+
   simd512.enable()
+  key = order_key(number_type)
   match rounding {
     :toward_zero => each_quotient(edit out, top, bottom, key, x => x.trunc())
     :down => each_quotient(edit out, top, bottom, key, x => x.floor())

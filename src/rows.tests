@@ -16,9 +16,9 @@ fn row_of(value: Value) -> [i32; row_size] { [to_lane(value); row_size] }
 
 // Returns the quotients from each way of dividing that may be used for these numbers.
 fn quotients(top: Value, bottom: Value, rounding: Rounding, number_type: NumberType) -> List<i32> {
-  (a, b, key) = (row_of(top), row_of(bottom), order_key(number_type))
+  (a, b) = (row_of(top), row_of(bottom))
   var out = row_of(0), found = List<i32>()
-  divide_large(edit out, a, b, rounding, key)
+  divide_large(edit out, a, b, rounding, number_type)
   found.push(out[0])
   if top.abs() <= max_small and bottom.abs() <= max_small {
     divide_small(edit out, a, b, rounding)
@@ -66,6 +66,46 @@ test "every way of dividing is exact beside a whole number or a half" (seed: u32
     for top in halves * bottom / 2 - 1..=min(halves * bottom / 2 + 1, limit) {
       if top >= 0 { expect_exact_division(top, bottom, :uint32) }
       if limit < 1 << 31 { expect_exact_division(-top, bottom, :int32) }
+    }
+  }
+}
+
+// A float's error is likeliest to change an answer when the quotient is as large as it can be, and
+// is beside a whole number or a half. A row tries 64 divisors at once.
+test "the float divisions are exact for a run of divisors, with the largest dividends" (seed: u32) {
+  (limit, number_type) = each(
+    (max_small, NumberType.int32),
+    ((1 << 31) - 1, NumberType.int32),
+    ((1 << 32) - 1, NumberType.uint32),
+  )
+  first = 1 + ((Int(seed *% 2_654_435_761) % (limit - row_size)) >> Int(seed % 22))
+  signs = if number_type is :int32 {
+    [(1, 1), (1, -1), (-1, 1), (-1, -1)][seed % 4]
+  } else {
+    (1, 1)
+  }
+
+  bottoms = List.filled_by(row_size, k => Value(signs.1 * (first + k)))
+  var out = row_of(0)
+  for rounding in Rounding.all {
+    for halves_less in 0..2 {
+      for offset in -1..=1 {
+        tops = bottoms.map(bottom => {
+          top = (2 * limit / bottom.abs() - halves_less) * bottom.abs() / 2 + offset
+          Value(signs.0 * top.clamp(0, limit))
+        })
+
+        (a, b) = (tops.map(to_lane), bottoms.map(to_lane))
+        if limit == max_small {
+          divide_small(edit out, a, b, rounding)
+        } else {
+          divide_large(edit out, a, b, rounding, number_type)
+        }
+
+        for k in 0..row_size {
+          expect out[k] == to_lane(numbers.divide(tops[k], bottoms[k], rounding))
+        }
+      }
     }
   }
 }
