@@ -31,11 +31,20 @@ pub fn NumberType.holds(self, number: i128) -> Bool { @low <= number <= @high }
 
 pub spec fn NumberType.has(self, number: Int) -> Bool { @low <= number <= @high }
 
+pub spec fn NumberType.wrapped(self, exact: Int) -> Int {
+  claim @has(result) by { cases self }
+  claim (result == exact) == @has(exact) by { cases self }
+
+  size = @high - @low + 1
+  ((exact - @low) % size + size) % size + @low
+}
+
 // Returns what the game is left with when it stores `exact`.
 pub fn NumberType.wrap(self, exact: i128) -> Value {
   claim @low <= result <= @high
   claim if @low <= exact <= @high { result == exact }
   claim (exact - result) % (@high - @low + 1) == 0
+  claim result == @wrapped(exact) by { cases self }
 
   Int((exact - @low).floor_mod(@high - @low + 1)) + @low
 }
@@ -149,7 +158,19 @@ pub fn Operator.exact(self, left: Value, right: Value) -> i128? {
   }
 }
 
+pub spec fn Comparison.is_true(self, left: Int, right: Int) -> Bool {
+  if left < right {
+    self is :less | :at_most | :unequal
+  } else if left == right {
+    self is :equal | :at_most | :at_least
+  } else {
+    self is :greater | :at_least | :unequal
+  }
+}
+
 pub fn Comparison.holds(self, left: Int, right: Int) -> Bool {
+  claim result == @is_true(left, right)
+
   match self {
     :at_most => left <= right
     :at_least => left >= right

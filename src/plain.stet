@@ -2,6 +2,7 @@
 // defines what a formula means, and the SIMD version has to match it.
 import ./expression { Expression }
 import ./formula { Combination, Formula }
+import ./meaning
 import ./numbers { Operator, Value }
 
 pub data Overflow {
@@ -24,11 +25,25 @@ pub fn Working.damage(self) -> Value? {
   if @divided_by_zero { none } else { @values.last() }
 }
 
+spec fn Working.first_overflow(self) -> Int? { @overflows.first()?.step }
+
 pub fn work(formula: Formula, at: Combination) -> Working {
+  claim result.values == meaning.of(formula, at).values
+  claim result.divided_by_zero == meaning.of(formula, at).divided_by_zero
+  claim result.overflows.first()?.step == meaning.of(formula, at).first_overflow
+
   var working = Working {}
-  for step in formula.steps {
-    value = working.evaluate(step.expression, formula, at)
-      else return Working { ..working, divided_by_zero: true }
+  for done, step in formula.steps {
+    spec so_far = meaning.progress(formula, at, done)
+
+    invariant not so_far.divided_by_zero and not working.divided_by_zero
+    invariant working.values == so_far.values and working.first_overflow() == so_far.first_overflow
+
+    value = working.evaluate(step.expression, formula, at) else {
+      proof meaning.stays_stopped(formula, at, done + 1, formula.steps.size)
+      return Working { ..working, divided_by_zero: true }
+    }
+
     working.values.push(value)
   }
 
@@ -42,6 +57,15 @@ fn Working.evaluate(
   formula: Formula,
   at: Combination,
 ) -> Value? {
+  spec expected = meaning.outcome(expression, formula, at, old @values)
+  claim result == expected.value
+  claim @values == old @values and @divided_by_zero == old @divided_by_zero
+  claim if expected.has_overflowed and (old @overflows).is_empty() {
+    @first_overflow() == @values.size
+  } else {
+    @first_overflow() == (old self).first_overflow()
+  }
+
   match expression {
     :number(value) => value
     :stat(stat) => at.get(stat)

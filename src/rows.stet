@@ -149,7 +149,9 @@ inline fn choose_row(
 }
 
 pub simd fn wrap(edit out: [i32], lanes: [i32], number_type: NumberType) {
-  claim every k in 0..lane_count(out.size) { out[k] == to_lane(number_type.wrap(lane(lanes, k))) }
+  claim every k in 0..lane_count(out.size) {
+    out[k] == i32.wrap(number_type.wrapped(lane(lanes, k)))
+  }
 
   simd512.enable()
   (low, mask) = (to_lane(number_type.low), i32.wrap(number_type.high - number_type.low))
