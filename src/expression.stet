@@ -23,6 +23,19 @@ pub fn Expression.uses_element(self) -> Bool {
   }
 }
 
+// Says whether every number that's written in it fits the type.
+pub spec fn Expression.fits(self, number_type: NumberType) -> Bool {
+  match self {
+    :number(value) => number_type.has(value)
+    :stat(_) | :element | :step(_) => true
+    :operation(_, left, right) => left.fits(number_type) and right.fits(number_type)
+    :choice(_, left, right, yes, no) => left.fits(number_type)
+      and right.fits(number_type)
+      and yes.fits(number_type)
+      and no.fits(number_type)
+  }
+}
+
 // What an expression can refer to. `steps` has the names of the steps above it.
 pub data Scope { number_type: NumberType, steps: List<Text> = [] }
 
@@ -48,6 +61,8 @@ pub fn expect_word(edit input: scan.Scanner, word: Str) {
 }
 
 pub fn read_number(edit input: scan.Scanner, number_type: NumberType) -> Value {
+  claim if succeeds { number_type.has(result) }
+
   sign = if input.eat_token("-") { "-" } else { "" }
   digits = read_word(edit input)
   if digits.is_empty() or not digits.bytes.all(byte => byte.is_digit()) {
@@ -63,11 +78,17 @@ pub fn read_number(edit input: scan.Scanner, number_type: NumberType) -> Value {
 }
 
 pub fn parse(edit input: scan.Scanner, scope: Scope) -> Expression {
+  claim if succeeds { result.fits(scope.number_type) }
+
   var parser = Parser { scope }
   parser.expression(edit input)
 }
 
 type Parser { scope: Scope, terms: Int = 0 }
+
+spec fn Parser.has_read(self, expression: Expression, before: Parser) -> Bool {
+  @scope.number_type == before.scope.number_type and expression.fits(@scope.number_type)
+}
 
 fn Parser.count_term(edit self, input: scan.Scanner) {
   @terms += 1
@@ -77,6 +98,8 @@ fn Parser.count_term(edit self, input: scan.Scanner) {
 }
 
 fn Parser.expression(edit self, edit input: scan.Scanner) -> Expression {
+  claim if succeeds { @has_read(result, old self) }
+
   var ahead = input
   if read_word(edit ahead) != "if" { return @sum(edit input) }
 
@@ -99,6 +122,8 @@ fn read_comparison(edit input: scan.Scanner) -> Comparison {
 }
 
 fn Parser.sum(edit self, edit input: scan.Scanner) -> Expression {
+  claim if succeeds { @has_read(result, old self) }
+
   var total = @product(edit input)
   loop {
     operator: Operator = if input.eat_token("+") {
@@ -116,6 +141,8 @@ fn Parser.sum(edit self, edit input: scan.Scanner) -> Expression {
 }
 
 fn Parser.product(edit self, edit input: scan.Scanner) -> Expression {
+  claim if succeeds { @has_read(result, old self) }
+
   var total = @term(edit input)
   loop {
     operator: Operator = if input.eat_token("*") {
@@ -133,6 +160,8 @@ fn Parser.product(edit self, edit input: scan.Scanner) -> Expression {
 }
 
 fn Parser.term(edit self, edit input: scan.Scanner) -> Expression {
+  claim if succeeds { @has_read(result, old self) }
+
   @count_term(input)
   if input.eat_token("(") {
     inner = @expression(edit input)
@@ -169,6 +198,8 @@ fn Parser.term(edit self, edit input: scan.Scanner) -> Expression {
 }
 
 fn Parser.pair(edit self, edit input: scan.Scanner, operator: Operator) -> Expression {
+  claim if succeeds { @has_read(result, old self) }
+
   input.expect_token("(")
   left = @expression(edit input)
   input.expect_token(",")
@@ -184,6 +215,8 @@ fn Parser.rounded(
   name: Str,
   rounding: numbers.Rounding,
 ) -> Expression {
+  claim if succeeds { @has_read(result, old self) }
+
   input.expect_token("(")
   inner = @expression(edit input)
   input.expect_token(")")

@@ -10,15 +10,19 @@ pub type HitPoints = Value where it > 0
 pub data Enemy { name: Text, hit_points: HitPoints, defense: Value, element: Size }
 
 // The last step is the damage.
-pub data Formula {
-  number_type: NumberType,
-  steps: List<Step>,
-  attack: Range,
-  defense: Range,
-  level: Range,
-  elements: List<Element>,
-  enemies: List<Enemy>,
+pub type Formula {
+  pub readonly number_type: NumberType,
+  pub readonly steps: List<Step>,
+  pub readonly attack: Range,
+  pub readonly defense: Range,
+  pub readonly level: Range,
+  pub readonly elements: List<Element>,
+  pub readonly enemies: List<Enemy>,
 }
+  // Every number in a formula, its ranges and its elements fits the game's type.
+  claim every step in @steps { step.expression.fits(@number_type) }
+  claim @attack.fits(@number_type) and @defense.fits(@number_type) and @level.fits(@number_type)
+  claim every element in @elements { @number_type.has(element.bonus) }
 
 // `element` is a position in the formula's elements, or 0 if it has none.
 pub data Combination { attack: Value, defense: Value, level: Value, element: Size }
@@ -42,6 +46,10 @@ pub fn Range.joined(self, other: Range) -> Range {
 }
 
 pub spec fn Range.has(self, number: Int) -> Bool { @low <= number <= @high }
+
+pub spec fn Range.fits(self, number_type: NumberType) -> Bool {
+  number_type.has(@low) and number_type.has(@high)
+}
 
 pub fn Range.size(self) -> Int { @high - @low + 1 }
 
@@ -71,6 +79,14 @@ pub fn Formula.element_count(self) -> Int { max(@elements.size, 1) }
 
 pub fn Formula.combination_count(self) -> Int {
   @attack.size() * @defense.size() * @level.size() * @element_count()
+}
+
+// Says whether this is one of the combinations that an audit tries.
+pub spec fn Formula.has(self, at: Combination) -> Bool {
+  @attack.has(at.attack)
+    and @defense.has(at.defense)
+    and @level.has(at.level)
+    and at.element < max(@elements.size, 1)
 }
 
 pub fn Combination.get(self, stat: Stat) -> Value {
@@ -132,6 +148,9 @@ type Draft {
   elements: List<Element> = [],
   enemies: List<Enemy> = [],
 }
+  claim every step in @steps { step.expression.fits(@scope.number_type) }
+  claim every _, range in @ranges { range.fits(@scope.number_type) }
+  claim every element in @elements { @scope.number_type.has(element.bonus) }
 
 fn Draft.read_line(edit self, edit input: scan.Scanner, line: Int) {
   word = read_word(edit input)
