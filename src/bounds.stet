@@ -7,6 +7,10 @@ pub data Bounds { low: i128, high: i128 }
 
 // Returns none unless every number in these bounds fits the type.
 pub fn Bounds.within(self, number_type: NumberType) -> Range? {
+  claim if result is some(range) {
+    range.low == @low and range.high == @high and range.fits(number_type)
+  }
+
   if not (number_type.holds(@low) and number_type.holds(@high)) { return none }
   Range { low: Int(@low), high: Int(@high) }
 }
@@ -20,6 +24,48 @@ pub fn of(operator: Operator, left: Range, right: Range) -> Bounds {
     :minimum => Bounds { low: min(left.low, right.low), high: min(left.high, right.high) }
     :maximum => Bounds { low: max(left.low, right.low), high: max(left.high, right.high) }
   }
+}
+
+// Returns the range of the operation's answers, or none if one of them might not fit the type.
+pub inline fn if_it_fits(
+  operator: Operator,
+  left: Range,
+  right: Range,
+  number_type: NumberType,
+) -> Range? {
+  claim if result is some(range) {
+    range.fits(number_type) and covers(range, operator, left, right)
+  }
+
+  prove every a in left.low..=left.high {
+    every b in right.low..=right.high {
+      operator.divides_by_zero(b)
+        or of(operator, left, right).low <= operator.answer(a, b) <= of(operator, left, right).high
+    }
+  } by {
+    no_answer_escapes(operator, left, right, a, b)
+  }
+
+  of(operator, left, right).within(number_type)
+}
+
+pub spec fn covers(range: Range, operator: Operator, left: Range, right: Range) -> Bool {
+  every a in left.low..=left.high {
+    every b in right.low..=right.high {
+      operator.divides_by_zero(b) or range.has(operator.answer(a, b))
+    }
+  }
+}
+
+// The range of a `min` or a `max`. These never wrap, though blame goes through them, which may not
+// fit the game's type.
+pub inline fn extreme(operator: Operator, left: Range, right: Range) -> Range {
+  require operator is :minimum | :maximum
+  claim result.low == operator.answer(left.low, right.low)
+  claim result.high == operator.answer(left.high, right.high)
+
+  exact = of(operator, left, right)
+  Range { low: Int(exact.low), high: Int(exact.high) }
 }
 
 fn product(left: Range, right: Range) -> Bounds {

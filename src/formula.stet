@@ -51,6 +51,10 @@ pub spec fn Range.fits(self, number_type: NumberType) -> Bool {
   number_type.has(@low) and number_type.has(@high)
 }
 
+pub spec fn Range.fits_lanes_of(self, number_type: NumberType) -> Bool {
+  @fits(if number_type is :uint32 { :uint32 } else { :int32 })
+}
+
 pub fn Range.size(self) -> Int { @high - @low + 1 }
 
 // Says whether 32 bits can tell its numbers apart.

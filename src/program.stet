@@ -1,10 +1,14 @@
 // Compiles a formula to a flat list of nodes. The checks for overflows and divisions by zero are
 // nodes too, so whatever makes the arithmetic cheaper does the same for them.
+part proofs/program
+
 import ./bounds
 import ./expression { Expression, Stat }
 import ./formula { Formula, Range }
+import ./meaning
 import ./numbers { Comparison, NumberType, Operator, Value }
 import ./rows { Test }
+import ./trace { Known, Trace, exactly }
 
 // A node is named by its position, and only uses the nodes before it.
 pub type NodeId = Size
@@ -23,6 +27,17 @@ fn Node.operands(self) -> List<NodeId> {
     :number(_) | :stat(_) | :element => []
     :operation(_, a, b) | :overflow(_, a, b, _) => [a, b]
     :choice(_, a, b, yes, no) => [a, b, yes, no]
+  }
+}
+
+// Says whether the node only uses nodes before position `id`, and has numbers that fit a lane.
+pub spec fn Node.can_be_at(self, id: Int, number_type: NumberType) -> Bool {
+  match self {
+    :number(value) => rows.can_hold(value, number_type)
+    :stat(_) | :element => true
+    :operation(_, a, b) => a < id and b < id
+    :overflow(_, a, b, check) => a < id and b < id and check >= 0
+    :choice(_, a, b, yes, no) => a < id and b < id and yes < id and no < id
   }
 }
 
@@ -51,8 +66,22 @@ const max_kept = 8
 
 // The program is only right for combinations within the formula's ranges.
 pub fn compile(formula: Formula) -> Program {
+  claim every t: Trace {
+    if t.is_for(formula)
+        and t.follows(result.nodes)
+        and not meaning.of(formula, t.at).divided_by_zero {
+      t.of(result.damage) == exactly(meaning.of(formula, t.at).values.last() else 0)
+    }
+  }
+
   var compiler = Compiler { formula }, suspects = Suspects {}
-  for step in formula.steps {
+  for done, step in formula.steps {
+    invariant identical(compiler.formula, formula) and compiler.steps.size == done
+    invariant suspects.are_before(compiler.nodes.size)
+    invariant every t: Trace {
+      if compiler.is_traced_by(t) { compiler.steps_are(t, meaning.progress(formula, t.at, done)) }
+    }
+
     compiler.steps.push(compiler.expression(step.expression, edit suspects))
   }
 
@@ -81,8 +110,29 @@ type Compiler {
   checks: List<Check> = [],
   steps: List<NodeId> = [],
 }
+  claim @ranges.size == @nodes.size and @uses_element.size == @nodes.size
+  claim every id, node in @nodes { node.can_be_at(id, @formula.number_type) }
+  claim every range in @ranges { range.fits_lanes_of(@formula.number_type) }
+  claim every id in @steps { id < @nodes.size }
+  // No node is ever outside its range, which is what lets a check be left out.
+  claim every t: Trace {
+    if t.is_for(@formula) and t.follows(@nodes) {
+      every id, range in @ranges { t.of(id).is_within(range) }
+    }
+  }
 
 fn Compiler.emit(edit self, node: Node, range: Range) -> NodeId {
+  proved require node.can_be_at(@nodes.size, @formula.number_type)
+  proved require range.fits_lanes_of(@formula.number_type)
+  proved require every t: Trace {
+    if @is_traced_by(t) { t.work(node).is_within(range) }
+  }
+
+  claim @extends(old self) and @checks == old @checks and result < @nodes.size
+  claim every t: Trace {
+    if @is_traced_by(t) { (old self).is_traced_by(t) and t.gives(result, t.work(node)) }
+  }
+
   simplest: Node = if range.size() == 1 { :number(range.low) } else { node }
   if @nodes.find(simplest) is some(same) { return same }
   @nodes.push(simplest)
@@ -91,9 +141,27 @@ fn Compiler.emit(edit self, node: Node, range: Range) -> NodeId {
   @nodes.size - 1
 }
 
-fn Compiler.number(edit self, value: Value) -> NodeId { @emit(:number(value), Range.only(value)) }
+fn Compiler.number(edit self, value: Value) -> NodeId {
+  proved require rows.can_hold(value, @formula.number_type)
+  claim @extends(old self) and @checks == old @checks and result < @nodes.size
+  claim every t: Trace {
+    if @is_traced_by(t) {
+      (old self).is_traced_by(t) and t.of(result) == exactly(value)
+    }
+  }
+
+  @emit(:number(value), Range.only(value))
+}
 
 fn Compiler.expression(edit self, expression: Expression, edit suspects: Suspects) -> NodeId {
+  proved require expression.fits(@formula.number_type) and suspects.are_before(@nodes.size)
+  claim @extends(old self) and result < @nodes.size and suspects.are_before(@nodes.size)
+  claim every t: Trace {
+    if @is_traced_by(t) {
+      (old self).is_traced_by(t) and @has_value(t, result, expression)
+    }
+  }
+
   match expression {
     :number(value) => @number(value)
     :stat(stat) => @emit(:stat(stat), @formula.range(stat))
@@ -122,6 +190,14 @@ fn Compiler.expression(edit self, expression: Expression, edit suspects: Suspect
 }
 
 fn Compiler.side(edit self, expression: Expression) -> (NodeId, Blame) {
+  proved require expression.fits(@formula.number_type)
+  claim @extends(old self) and result.0 < @nodes.size and result.1.is_before(@nodes.size)
+  claim every t: Trace {
+    if @is_traced_by(t) {
+      (old self).is_traced_by(t) and @has_value(t, result.0, expression)
+    }
+  }
+
   var suspects = Suspects {}
   value = @expression(expression, edit suspects)
   (value, @blame(suspects))
@@ -135,6 +211,14 @@ fn Compiler.choice(
   yes: NodeId,
   no: NodeId,
 ) -> NodeId {
+  proved require max(max(left, right), max(yes, no)) < @nodes.size
+  claim @extends(old self) and @checks == old @checks and result < @nodes.size
+  claim every t: Trace {
+    if @is_traced_by(t) {
+      (old self).is_traced_by(t) and t.gives(result, t.chosen(comparison, left, right, yes, no))
+    }
+  }
+
   if yes == no { return yes }
   node: Node = match comparison {
     :less => :choice(:less, left, right, yes, no)
@@ -155,13 +239,26 @@ fn Compiler.operation(
   right: NodeId,
   edit suspects: Suspects,
 ) -> NodeId {
+  proved require max(left, right) < @nodes.size and suspects.are_before(@nodes.size)
+  claim @extends(old self) and result < @nodes.size and suspects.are_before(@nodes.size)
+  claim every t: Trace {
+    if @is_traced_by(t) {
+      (old self).is_traced_by(t) and t.gives(result, t.work(:operation(operator, left, right)))
+    }
+  }
+
+  if operator is :minimum | :maximum {
+    range = bounds.extreme(operator, @ranges[left], @ranges[right])
+    return @emit(:operation(operator, left, right), range)
+  }
+
   if operator is :divide(_) and @ranges[right].low <= 0 <= @ranges[right].high {
     check = @number(@check(:zero_divisor))
     (zero, no_blame) = (@number(0), @number(rows.no_blame))
     suspects.zeros.push(@choice(:equal, right, zero, check, no_blame))
   }
 
-  if bounds.of(operator, @ranges[left], @ranges[right]).within(@formula.number_type)
+  if bounds.if_it_fits(operator, @ranges[left], @ranges[right], @formula.number_type)
       is some(range) {
     return @emit(:operation(operator, left, right), range)
   }
@@ -173,18 +270,37 @@ fn Compiler.operation(
 }
 
 fn Compiler.check(edit self, danger: Danger) -> i32 {
+  require @checks.size < rows.no_blame
+
   @checks.push(Check { step: @steps.size, danger })
   i32(@checks.size - 1)
 }
 
 fn Compiler.blame(edit self, suspects: Suspects) -> Blame {
+  proved require suspects.are_before(@nodes.size)
+  claim @extends(old self) and @checks == old @checks and result.is_before(@nodes.size)
+  claim every t: Trace {
+    if @is_traced_by(t) { (old self).is_traced_by(t) }
+  }
+
   Blame { overflow: @first_of(suspects.overflows), zero: @first_of(suspects.zeros) }
 }
 
 // Those that the elements share go first, so that they're kept as one.
 fn Compiler.first_of(edit self, blames: [NodeId]) -> NodeId {
+  proved require every id in blames { id < @nodes.size }
+  claim @extends(old self) and @checks == old @checks and result < @nodes.size
+  claim every t: Trace {
+    if @is_traced_by(t) { (old self).is_traced_by(t) }
+  }
+
   var first = @number(rows.no_blame)
   for blame in blames.sorted_by(each => @uses_element[each]) {
+    invariant @extends(old self) and @checks == old @checks and first < @nodes.size
+    invariant every t: Trace {
+      if @is_traced_by(t) { (old self).is_traced_by(t) }
+    }
+
     first = @emit(:operation(:minimum, first, blame), @ranges[first].joined(@ranges[blame]))
   }
 

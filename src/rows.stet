@@ -17,6 +17,11 @@ pub fn from_lane(bits: i32, number_type: NumberType) -> Value {
   if number_type is :uint32 { Int(u32.wrap(bits)) } else { Int(bits) }
 }
 
+// Says whether a lane reads back as this number. A blame does, though it may not fit the type.
+pub spec fn can_hold(number: Int, number_type: NumberType) -> Bool {
+  if number_type is :uint32 { NumberType.uint32.has(number) } else { NumberType.int32.has(number) }
+}
+
 // Lanes compare as their numbers do, once they've been XORed with this.
 pub fn order_key(number_type: NumberType) -> i32 {
   claim every bits: i32 { (bits ^ result) - result == from_lane(bits, number_type) }
