@@ -58,6 +58,47 @@ pub data Program {
   stages: Stages,
 }
 
+// Says whether, for every combination in range, the nodes give the damage that the formula means,
+// and blame the first step that overflows and the one that divides by zero.
+pub spec fn Program.is_compiled_from(self, formula: Formula) -> Bool {
+  @number_type == formula.number_type
+    and @bonuses == formula.elements.map(element => element.bonus)
+    and every t: Trace {
+      if t.is_for(formula) and t.follows(@nodes) {
+        meant = meaning.of(formula, t.at)
+        blames(@checks, t.of(@blame.overflow), t.of(@blame.zero), meant)
+          and (meant.divided_by_zero
+            or meant.values.is_empty()
+            or t.of(@damage) == exactly(meant.values[meant.values.size - 1]))
+      } else {
+        true
+      }
+    }
+}
+
+// The game never reaches a check that comes after a division by zero, so an overflow only counts if
+// its check comes first.
+pub spec fn blames(checks: [Check], overflow: Known, zero: Known, meant: meaning.Progress) -> Bool {
+  zero_step: Int? = if meant.divided_by_zero { meant.values.size } else { none }
+  zero.is_exact()
+    and not overflow.is_rubbish
+    and overflow.low <= overflow.high <= rows.no_blame
+    and if zero_step is some(step) {
+      is_in_step(checks, zero.low, step)
+    } else {
+      zero.low == rows.no_blame
+    }
+    and if meant.first_overflow is some(step) {
+      overflow.is_exact() and overflow.low < zero.low and is_in_step(checks, overflow.low, step)
+    } else {
+      overflow.low > zero.low or overflow.low == rows.no_blame
+    }
+}
+
+pub spec fn is_in_step(checks: [Check], check: Int, step: Int) -> Bool {
+  0 <= check < min(checks.size, rows.no_blame) and checks[check].step == step
+}
+
 // The `shared` nodes are worked out once for all the elements. Those that the rest use are `kept`.
 pub data Stages { shared: List<NodeId> = [], kept: List<NodeId> = [], each_element: List<NodeId> }
 
@@ -66,20 +107,23 @@ const max_kept = 8
 
 // The program is only right for combinations within the formula's ranges.
 pub fn compile(formula: Formula) -> Program {
-  claim every t: Trace {
-    if t.is_for(formula)
-        and t.follows(result.nodes)
-        and not meaning.of(formula, t.at).divided_by_zero {
-      t.of(result.damage) == exactly(meaning.of(formula, t.at).values.last() else 0)
-    }
-  }
+  claim result.is_compiled_from(formula)
 
   var compiler = Compiler { formula }, suspects = Suspects {}
   for done, step in formula.steps {
     invariant identical(compiler.formula, formula) and compiler.steps.size == done
     invariant suspects.are_before(compiler.nodes.size)
     invariant every t: Trace {
-      if compiler.is_traced_by(t) { compiler.steps_are(t, meaning.progress(formula, t.at, done)) }
+      if compiler.is_traced_by(t) {
+        so_far = meaning.progress(formula, t.at, done)
+        compiler.steps_are(t, so_far)
+          and blames(
+            compiler.checks,
+            least(t, suspects.overflows),
+            least(t, suspects.zeros),
+            so_far,
+          )
+      }
     }
 
     compiler.steps.push(compiler.expression(step.expression, edit suspects))
@@ -114,6 +158,7 @@ type Compiler {
   claim every id, node in @nodes { node.can_be_at(id, @formula.number_type) }
   claim every range in @ranges { range.fits_lanes_of(@formula.number_type) }
   claim every id in @steps { id < @nodes.size }
+  claim @checks.size <= rows.no_blame
   // No node is ever outside its range, which is what lets a check be left out.
   claim every t: Trace {
     if t.is_for(@formula) and t.follows(@nodes) {
@@ -162,6 +207,19 @@ fn Compiler.expression(edit self, expression: Expression, edit suspects: Suspect
     }
   }
 
+  claim every t: Trace {
+    if @is_traced_by(t) {
+      outcome = reached(t, @formula, @steps, expression)
+      adds_blame(
+        (old suspects).first(t),
+        suspects.first(t),
+        (old @checks).size,
+        @checks.size,
+        outcome,
+      )
+    }
+  }
+
   match expression {
     :number(value) => @number(value)
     :stat(stat) => @emit(:stat(stat), @formula.range(stat))
@@ -195,6 +253,13 @@ fn Compiler.side(edit self, expression: Expression) -> (NodeId, Blame) {
   claim every t: Trace {
     if @is_traced_by(t) {
       (old self).is_traced_by(t) and @has_value(t, result.0, expression)
+    }
+  }
+
+  claim every t: Trace {
+    if @is_traced_by(t) {
+      outcome = reached(t, @formula, @steps, expression)
+      adds_blame(Failed {}, result.1.first(t), (old @checks).size, @checks.size, outcome)
     }
   }
 
@@ -247,6 +312,19 @@ fn Compiler.operation(
     }
   }
 
+  claim every t: Trace {
+    if @is_traced_by(t) {
+      outcome = outcome_of(operator, t.of(left), t.of(right), t.number_type)
+      adds_blame(
+        (old suspects).first(t),
+        suspects.first(t),
+        (old @checks).size,
+        @checks.size,
+        outcome,
+      )
+    }
+  }
+
   if operator is :minimum | :maximum {
     range = bounds.extreme(operator, @ranges[left], @ranges[right])
     return @emit(:operation(operator, left, right), range)
@@ -280,28 +358,41 @@ fn Compiler.blame(edit self, suspects: Suspects) -> Blame {
   proved require suspects.are_before(@nodes.size)
   claim @extends(old self) and @checks == old @checks and result.is_before(@nodes.size)
   claim every t: Trace {
-    if @is_traced_by(t) { (old self).is_traced_by(t) }
+    if @is_traced_by(t) {
+      (old self).is_traced_by(t)
+        and t.gives(result.overflow, least(t, suspects.overflows))
+        and t.gives(result.zero, least(t, suspects.zeros))
+    }
   }
 
   Blame { overflow: @first_of(suspects.overflows), zero: @first_of(suspects.zeros) }
 }
 
 // Those that the elements share go first, so that they're kept as one.
-fn Compiler.first_of(edit self, blames: [NodeId]) -> NodeId {
-  proved require every id in blames { id < @nodes.size }
+fn Compiler.first_of(edit self, ids: [NodeId]) -> NodeId {
+  proved require every id in ids { id < @nodes.size }
   claim @extends(old self) and @checks == old @checks and result < @nodes.size
   claim every t: Trace {
-    if @is_traced_by(t) { (old self).is_traced_by(t) }
+    if @is_traced_by(t) {
+      (old self).is_traced_by(t) and t.gives(result, least(t, ids))
+    }
   }
 
+  in_order = ids.sorted_by(each => @uses_element[each])
   var first = @number(rows.no_blame)
-  for blame in blames.sorted_by(each => @uses_element[each]) {
+  for done, blame in in_order {
     invariant @extends(old self) and @checks == old @checks and first < @nodes.size
     invariant every t: Trace {
-      if @is_traced_by(t) { (old self).is_traced_by(t) }
+      if @is_traced_by(t) {
+        (old self).is_traced_by(t) and t.gives(first, least(t, in_order[..done]))
+      }
     }
 
     first = @emit(:operation(:minimum, first, blame), @ranges[first].joined(@ranges[blame]))
+  }
+
+  prove every t: Trace { least(t, in_order) == least(t, ids) } by {
+    order_is_ignored(t, in_order, ids)
   }
 
   first

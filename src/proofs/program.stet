@@ -49,3 +49,101 @@ spec fn Compiler.has_value(self, t: Trace, id: Int, expression: Expression) -> B
     true
   }
 }
+
+// The first check that any of these nodes blames.
+spec fn least(t: Trace, ids: [NodeId]) -> Known {
+  claim result.is_rubbish == any id in ids { t.of(id).is_rubbish }
+  claim if result.is_rubbish {
+    result == trace.rubbish()
+  } else {
+    max(result.low, result.high) <= rows.no_blame
+  }
+
+  claim result.is_rubbish
+    or every id in ids { result.low <= t.of(id).low and result.high <= t.of(id).high }
+  claim result.is_rubbish
+    or result.low == rows.no_blame
+    or any id in ids { result.low == t.of(id).low }
+  claim result.is_rubbish
+    or result.high == rows.no_blame
+    or any id in ids { result.high == t.of(id).high }
+
+  last = ids.last() else return exactly(rows.no_blame)
+  trace.operation(:minimum, least(t, ids[..ids.size - 1]), t.of(last), t.number_type)
+}
+
+proof fn order_is_ignored(t: Trace, a: [NodeId], b: [NodeId]) {
+  require is_permutation(a, b)
+
+  claim least(t, a) == least(t, b)
+}
+
+// The first check of each kind that has failed.
+spec data Failed { overflow: Known = exactly(rows.no_blame), zero: Known = exactly(rows.no_blame) }
+
+spec fn Suspects.first(self, t: Trace) -> Failed {
+  Failed { overflow: least(t, @overflows), zero: least(t, @zeros) }
+}
+
+spec fn Blame.first(self, t: Trace) -> Failed {
+  Failed { overflow: t.of(@overflow), zero: t.of(@zero) }
+}
+
+// What one operation comes to, or none if an operand is rubbish.
+spec fn outcome_of(
+  operator: Operator,
+  left: Known,
+  right: Known,
+  number_type: NumberType,
+) -> meaning.Outcome? {
+  if not trace.has_answer(:add, left, right, number_type) { return none }
+  if operator.divides_by_zero(right.low) { return meaning.Outcome { value: none } }
+  answer = operator.answer(left.low, right.low)
+  meaning.Outcome {
+    value: number_type.wrapped(answer),
+    has_overflowed: not number_type.has(answer),
+  }
+}
+
+// Says whether the checks from `start` up to `end` add the right blame for this outcome. Even where
+// the game doesn't reach them, they never take the blame from an earlier check.
+spec fn adds_blame(
+  before: Failed,
+  after: Failed,
+  start: Int,
+  end: Int,
+  reached: meaning.Outcome?,
+) -> Bool {
+  is_running = before.zero == exactly(rows.no_blame)
+  is_clean = before.overflow == exactly(rows.no_blame)
+  keeps_earlier(before.overflow, after.overflow, start)
+    and keeps_earlier(before.zero, after.zero, start)
+    and if reached is some(outcome) and is_running {
+      (if outcome.value is none {
+        is_among(after.zero, start, end)
+      } else {
+        after.zero == before.zero
+      })
+        and if not is_clean {
+          true
+        } else if outcome.has_overflowed {
+          is_among(after.overflow, start, min(end, after.zero.low))
+        } else {
+          after.overflow.low > after.zero.low or after.overflow == before.overflow
+        }
+    } else {
+      true
+    }
+}
+
+spec fn is_among(blame: Known, start: Int, end: Int) -> Bool {
+  blame.is_exact() and start <= blame.low < end
+}
+
+spec fn keeps_earlier(before: Known, after: Known, start: Int) -> Bool {
+  before.is_rubbish
+    or before.low > before.high
+    or (not after.is_rubbish
+      and min(before.low, start) <= after.low <= after.high <= before.high
+      and after.low <= before.low)
+}
