@@ -23,10 +23,20 @@ pub type Node =
   | overflow(Operator, NodeId, NodeId, check: i32)
 
 fn Node.operands(self) -> List<NodeId> {
+  claim every id: NodeId { result.has(id) == @uses(id) }
+
   match self {
     :number(_) | :stat(_) | :element => []
     :operation(_, a, b) | :overflow(_, a, b, _) => [a, b]
     :choice(_, a, b, yes, no) => [a, b, yes, no]
+  }
+}
+
+pub spec fn Node.uses(self, id: Int) -> Bool {
+  match self {
+    :number(_) | :stat(_) | :element => false
+    :operation(_, a, b) | :overflow(_, a, b, _) => id == a or id == b
+    :choice(_, a, b, yes, no) => id == a or id == b or id == yes or id == no
   }
 }
 
@@ -48,15 +58,19 @@ pub data Check { step: Size, danger: Danger }
 pub data Blame { overflow: NodeId, zero: NodeId }
 
 // The checks are in the order that the game would meet them.
-pub data Program {
-  number_type: NumberType,
-  bonuses: List<Value>,
-  nodes: List<Node>,
-  checks: List<Check>,
-  damage: NodeId,
-  blame: Blame,
-  stages: Stages,
+pub type Program {
+  pub readonly number_type: NumberType,
+  pub readonly bonuses: List<Value>,
+  pub readonly nodes: List<Node>,
+  pub readonly checks: List<Check>,
+  pub readonly damage: NodeId,
+  pub readonly blame: Blame,
+  pub readonly stages: Stages,
 }
+  claim every id, node in @nodes { node.can_be_at(id, @number_type) }
+  claim every bonus in @bonuses { @number_type.has(bonus) }
+  claim @damage < @nodes.size and @blame.is_before(@nodes.size)
+  claim @stages.suit(@nodes)
 
 // Says whether, for every combination in range, the nodes give the damage that the formula means,
 // and blame the first step that overflows and the one that divides by zero.
@@ -101,6 +115,26 @@ pub spec fn is_in_step(checks: [Check], check: Int, step: Int) -> Bool {
 
 // The `shared` nodes are worked out once for all the elements. Those that the rest use are `kept`.
 pub data Stages { shared: List<NodeId> = [], kept: List<NodeId> = [], each_element: List<NodeId> }
+
+// Says whether each node but a number is in one stage, and nothing shared depends on the element.
+pub spec fn Stages.suit(self, nodes: [Node]) -> Bool {
+  is_rising(@shared)
+    and is_rising(@each_element)
+    and (every id, node in nodes {
+      (node is :number(_)) != (@shared.has(id) or @each_element.has(id))
+    })
+    and every id in @shared {
+      id < nodes.size
+        and nodes[id] is not :element
+        and every later in @each_element { later != id and not nodes[id].uses(later) }
+    }
+}
+
+pub spec fn is_rising(ids: [NodeId]) -> Bool {
+  every j in 0..ids.size {
+    every i in 0..j { ids[i] < ids[j] }
+  }
+}
 
 // Each may take a whole block's memory, so more than these wouldn't stay in a core's cache.
 const max_kept = 8
@@ -157,6 +191,11 @@ type Compiler {
   claim @ranges.size == @nodes.size and @uses_element.size == @nodes.size
   claim every id, node in @nodes { node.can_be_at(id, @formula.number_type) }
   claim every range in @ranges { range.fits_lanes_of(@formula.number_type) }
+  claim every id, node in @nodes {
+    @uses_element[id]
+      or (node is not :element
+        and every other in 0..id { not (node.uses(other) and @uses_element[other]) })
+  }
   claim every id in @steps { id < @nodes.size }
   claim @checks.size <= rows.no_blame
   // No node is ever outside its range, which is what lets a check be left out.
@@ -399,6 +438,8 @@ fn Compiler.first_of(edit self, ids: [NodeId]) -> NodeId {
 }
 
 fn Compiler.stages(self, results: [NodeId]) -> Stages {
+  claim result.suit(@nodes)
+
   varying = List.filled_by(@nodes.size, id => NodeId(id)).filter(id => @nodes[id] is not :number(_))
   each_element = varying.filter(id => @uses_element[id])
   shared = varying.filter(id => not @uses_element[id])
