@@ -6,7 +6,7 @@
 import bitset { BitSet }
 import ./expression { Stat }
 import ./formula { Combination, Formula, Range }
-import ./numbers { Value }
+import ./numbers { NumberType, Value }
 
 pub const row_size = 64
 pub const max_rows = 33
@@ -48,6 +48,15 @@ pub fn Span.value(self, index: Int) -> Value {
   @range.low + (@start + index - 1).clamp(0, @start + @size - 1)
 }
 
+// Says whether some index has this value.
+pub spec fn Span.has(self, value: Int) -> Bool {
+  max(@start - 1, 0) <= value - @range.low < @start + @size
+}
+
+pub spec fn Span.fits(self, number_type: NumberType) -> Bool {
+  @range.fits(number_type) and @size > 0 and @range.low + @start + @size - 1 <= @range.high
+}
+
 pub fn Span.values(self) -> Range { Range { low: @value(0), high: @value(@size) } }
 
 pub fn Span.is_last(self) -> Bool { @start + @size == @range.size() }
@@ -75,6 +84,17 @@ pub fn Block.span(self, axis: Axis) -> Span {
 
 pub fn Block.axis(self, stat: Stat) -> Axis {
   if stat == @x.stat { :x } else if stat == @y.stat { :y } else { :z }
+}
+
+pub spec fn Block.fits(self, number_type: NumberType) -> Bool {
+  @x.fits(number_type) and @y.fits(number_type) and @z.fits(number_type)
+}
+
+// Says whether some lane has these stats, whatever its element is.
+pub spec fn Block.has_stats_of(self, at: Combination) -> Bool {
+  @span(@axis(:attack)).has(at.attack)
+    and @span(@axis(:defense)).has(at.defense)
+    and @span(@axis(:level)).has(at.level)
 }
 
 pub fn Block.sheet_size(self) -> Size { (@y.size + 1) * row_size }

@@ -1,12 +1,15 @@
 // Chooses the instructions that run a program on one block. The stats only vary a little there, so
 // bounds settle most of the `if`s, caps and checks, and allow quicker ways to divide.
+part proofs/plan
+
 import ./blocks { Axis, Block }
 import ./bounds
 import ./formula { Range }
 import ./numbers { NumberType, Operator, Rounding, Value }
-import ./program { Node, NodeId, Program }
+import ./program { Node, NodeId, Program, is_rising }
 import ./rows { Test }
 import ./scale { Scale }
+import ./trace { Known, Trace }
 
 // An instruction's result is named by its position.
 pub type Register = Size
@@ -57,13 +60,48 @@ pub type Plan {
   shared_count: Size = 0,
 }
 
+pub spec fn Plan.is_for(self, program: Program) -> Bool {
+  @number_type == program.number_type
+    and @operands.size == program.nodes.size
+    and every id, node in program.nodes {
+      if node is :number(value) { @operands[id] == fixed(value) } else { true }
+    }
+}
+
+// Says whether the trace is of one of the block's combinations, with any element.
+pub spec fn is_in(t: Trace, program: Program, block: Block) -> Bool {
+  t.number_type == program.number_type
+    and t.follows(program.nodes)
+    and block.has_stats_of(t.at)
+    and block.fits(t.number_type)
+}
+
+pub spec fn has_element(t: Trace, program: Program, block: Block) -> Bool {
+  t.bonus == (program.bonuses.get(block.element) else 0)
+}
+
+pub spec fn Plan.has_shared(self, program: Program, block: Block) -> Bool {
+  @is_for(program) and every t: Trace {
+    not is_in(t, program, block) or every id in program.stages.shared { @bounds_hold(t, id) }
+  }
+}
+
+// Says whether a node's range in the block is true of it.
+pub spec fn Plan.bounds_hold(self, t: Trace, id: Int) -> Bool {
+  @operands.get(id) is some(operand) and operand.allows(t.of(id), t.number_type)
+}
+
 pub fn Plan.new(program: Program) -> Plan {
+  claim result.is_for(program)
+
   operands = program.nodes.map(node => fixed(if node is :number(value) { value } else { 0 }))
   Plan { number_type: program.number_type, operands }
 }
 
 // Begins a new plan, and returns the registers that have to be kept for the elements.
 pub fn Plan.make_shared(edit self, program: Program, block: Block) -> List<Register> {
+  claim if (old self).is_for(program) { @has_shared(program, block) }
+
   @instructions.clear()
   @shared_count = 0
   @add_nodes(program.stages.shared, program, block)
@@ -73,12 +111,47 @@ pub fn Plan.make_shared(edit self, program: Program, block: Block) -> List<Regis
 
 // Replaces the last element's instructions with those for this block's.
 pub fn Plan.make_for_element(edit self, program: Program, block: Block) {
+  claim if (old self).has_shared(program, block) { @has_shared(program, block) }
+
+  // No node is outside its range in the block, however many operations that was carried through.
+  claim every t: Trace {
+    if (old self).has_shared(program, block)
+        and is_in(t, program, block)
+        and has_element(t, program, block) {
+      every id in 0..program.nodes.size { @bounds_hold(t, id) }
+    }
+  }
+
   @instructions.truncate(@shared_count)
   @add_nodes(program.stages.each_element, program, block)
 }
 
 fn Plan.add_nodes(edit self, ids: [NodeId], program: Program, block: Block) {
-  for id in ids { @operands[id] = @operand(program.nodes[id], program, block) }
+  proved require is_rising(ids)
+  claim @number_type == old @number_type and @shared_count == old @shared_count
+  claim @operands.size == (old @operands).size
+  claim every id, operand in @operands { ids.has(id) or operand == (old @operands)[id] }
+  claim every t: Trace {
+    if (old self).can_add(t, ids, program, block) {
+      every id in ids { @bounds_hold(t, id) }
+    }
+  }
+
+  for done, id in ids {
+    invariant @number_type == old @number_type and @shared_count == old @shared_count
+    invariant @operands.size == (old @operands).size
+    invariant every other, operand in @operands {
+      ids.has(other) or operand == (old @operands)[other]
+    }
+
+    invariant every t: Trace {
+      if (old self).can_add(t, ids, program, block) {
+        every i in 0..done { @bounds_hold(t, ids[i]) }
+      }
+    }
+
+    @operands[id] = @operand(program.nodes[id], program, block)
+  }
 }
 
 pub fn Plan.range(self, node: NodeId) -> Range { @operands[node].range }
@@ -95,20 +168,25 @@ fn Plan.push(edit self, instruction: Instruction) -> Register {
 }
 
 fn Plan.emit(edit self, instruction: Instruction, range: Range) -> Operand {
+  claim result.range == range
+
   if range.size() == 1 { return fixed(range.low) }
   Operand { range, register: @push(instruction) }
 }
 
 fn Plan.operand(edit self, node: Node, program: Program, block: Block) -> Operand {
+  claim every t: Trace {
+    if (old self).can_work(t, node, program, block) { result.allows(t.work(node), @number_type) }
+  }
+
   match node {
     :number(value) => fixed(value)
     :element => fixed(program.bonuses[block.element])
     :stat(stat) => @emit(:stat(block.axis(stat)), block.span(block.axis(stat)).values())
-    :operation(operator, a, b) => @operation(operator, @operands[a], @operands[b])
-    :choice(test, a, b, yes, no) =>
-      @choice(test, @operands[a], @operands[b], @operands[yes], @operands[no])
+    :operation(operator, a, b) => @operation(operator, a, b)
+    :choice(test, a, b, yes, no) => @choice(test, a, b, yes, no)
     :overflow(operator, a, b, check) => {
-      if bounds.of(operator, @range(a), @range(b)).within(@number_type) is not none {
+      if bounds.if_it_fits(operator, @range(a), @range(b), @number_type) is not none {
         return fixed(rows.no_blame)
       }
 
@@ -121,11 +199,17 @@ fn Plan.operand(edit self, node: Node, program: Program, block: Block) -> Operan
 fn Plan.choice(
   edit self,
   test: Test,
-  left: Operand,
-  right: Operand,
-  yes: Operand,
-  no: Operand,
+  a: NodeId,
+  b: NodeId,
+  if_so: NodeId,
+  if_not: NodeId,
 ) -> Operand {
+  spec node = Node.choice(test, a, b, if_so, if_not)
+  claim every t: Trace {
+    if (old self).has_operands(t, node) { result.allows(t.work(node), @number_type) }
+  }
+
+  (left, right, yes, no) = (@operands[a], @operands[b], @operands[if_so], @operands[if_not])
   if outcome(test, left.range, right.range) is some(holds) {
     return if holds { yes } else { no }
   }
@@ -136,6 +220,12 @@ fn Plan.choice(
 
 // Returns none unless the test comes out the same for all of these numbers.
 fn outcome(test: Test, left: Range, right: Range) -> Bool? {
+  claim if result is some(holds) {
+    every a in left.low..=left.high {
+      every b in right.low..=right.high { test.holds(a, b) == holds }
+    }
+  }
+
   match test {
     :less if left.high < right.low => true
     :less if left.low >= right.high => false
@@ -145,10 +235,13 @@ fn outcome(test: Test, left: Range, right: Range) -> Bool? {
   }
 }
 
-fn Plan.operation(edit self, operator: Operator, left: Operand, right: Operand) -> Operand {
-  exact = bounds.of(operator, left.range, right.range)
+fn Plan.operation(edit self, operator: Operator, a: NodeId, b: NodeId) -> Operand {
+  spec node = Node.operation(operator, a, b)
+  claim every t: Trace {
+    if (old self).has_operands(t, node) { result.allows(t.work(node), @number_type) }
+  }
 
-  // These never wrap, though blame goes through them, which may not fit the game's type.
+  (left, right) = (@operands[a], @operands[b])
   if operator is :minimum | :maximum {
     if left.range.high <= right.range.low {
       return if operator is :minimum { left } else { right }
@@ -158,10 +251,13 @@ fn Plan.operation(edit self, operator: Operator, left: Operand, right: Operand) 
       return if operator is :minimum { right } else { left }
     }
 
-    return @unwrapped(operator, left, right, Range { low: Int(exact.low), high: Int(exact.high) })
+    return @unwrapped(operator, left, right, bounds.extreme(operator, left.range, right.range))
   }
 
-  if exact.within(@number_type) is some(range) { return @unwrapped(operator, left, right, range) }
+  if bounds.if_it_fits(operator, left.range, right.range, @number_type) is some(range) {
+    return @unwrapped(operator, left, right, range)
+  }
+
   var instruction = @instruction_for(operator, left, right)
   if @number_type is not :int32 | :uint32 { instruction = :wrap(@push(instruction)) }
   @emit(instruction, Range.whole(@number_type))
@@ -175,6 +271,8 @@ fn Plan.unwrapped(
   right: Operand,
   range: Range,
 ) -> Operand {
+  claim result.range == range
+
   if range.size() == 1 { return fixed(range.low) }
   scaled = if right.register is none {
     @scale_further(left, operator, right.range.low)

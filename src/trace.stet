@@ -21,6 +21,10 @@ pub spec fn Known.is_within(self, range: Range) -> Bool {
   @is_rubbish or range.low <= @low <= @high <= range.high
 }
 
+pub spec fn Known.meets(self, range: Range) -> Bool {
+  @is_rubbish or max(@low, range.low) <= min(@high, range.high)
+}
+
 // Says whether the operation has a definite answer.
 pub spec fn has_answer(
   operator: Operator,
