@@ -4,6 +4,7 @@ part proofs/plan
 
 import ./blocks { Axis, Block }
 import ./bounds
+import ./execution { Execution }
 import ./formula { Range }
 import ./numbers { NumberType, Operator, Rounding, Value }
 import ./program { Node, NodeId, Program, is_rising }
@@ -80,10 +81,28 @@ pub spec fn has_element(t: Trace, program: Program, block: Block) -> Bool {
   t.bonus == (program.bonuses.get(block.element) else 0)
 }
 
+// Says whether the two are about the same combination.
+pub spec fn is_lane_of(e: Execution, t: Trace, block: Block) -> Bool {
+  e.number_type == t.number_type
+    and e.stat(block.axis(:attack)) == t.at.attack
+    and e.stat(block.axis(:defense)) == t.at.defense
+    and e.stat(block.axis(:level)) == t.at.level
+}
+
 pub spec fn Plan.has_shared(self, program: Program, block: Block) -> Bool {
-  @is_for(program) and every t: Trace {
-    not is_in(t, program, block) or every id in program.stages.shared { @bounds_hold(t, id) }
-  }
+  @is_for(program)
+    and (every t: Trace {
+      not is_in(t, program, block) or every id in program.stages.shared { @bounds_hold(t, id) }
+    })
+    and @shared_count <= @instructions.size
+    and every t: Trace {
+      every e: Execution {
+        not (is_in(t, program, block)
+            and is_lane_of(e, t, block)
+            and e.runs(@instructions[..@shared_count]))
+          or every id in program.stages.shared { @carries(e, t, id) }
+      }
+    }
 }
 
 // Says whether a node's range in the block is true of it.
@@ -96,6 +115,11 @@ pub fn Plan.new(program: Program) -> Plan {
 
   operands = program.nodes.map(node => fixed(if node is :number(value) { value } else { 0 }))
   Plan { number_type: program.number_type, operands }
+}
+
+// Says whether a node's lane has the number that it should.
+pub spec fn Plan.carries(self, e: Execution, t: Trace, id: Int) -> Bool {
+  @operands.get(id) is some(operand) and operand.carries(e, t.of(id))
 }
 
 // Begins a new plan, and returns the registers that have to be kept for the elements.
@@ -122,6 +146,20 @@ pub fn Plan.make_for_element(edit self, program: Program, block: Block) {
     }
   }
 
+  // Whatever checks, caps and sides of an `if` were left out, each node's lane has the right
+  // number.
+  claim every t: Trace {
+    every e: Execution {
+      if (old self).has_shared(program, block)
+          and is_in(t, program, block)
+          and has_element(t, program, block)
+          and is_lane_of(e, t, block)
+          and e.runs(@instructions) {
+        every id in 0..program.nodes.size { @carries(e, t, id) }
+      }
+    }
+  }
+
   @instructions.truncate(@shared_count)
   @add_nodes(program.stages.each_element, program, block)
 }
@@ -134,6 +172,15 @@ fn Plan.add_nodes(edit self, ids: [NodeId], program: Program, block: Block) {
   claim every t: Trace {
     if (old self).can_add(t, ids, program, block) {
       every id in ids { @bounds_hold(t, id) }
+    }
+  }
+
+  claim (old @instructions).is_prefix_of(@instructions)
+  claim every t: Trace {
+    every e: Execution {
+      if (old self).can_add_lanes(e, t, ids, program, block) and e.runs(@instructions) {
+        every id in ids { @carries(e, t, id) }
+      }
     }
   }
 
@@ -150,6 +197,15 @@ fn Plan.add_nodes(edit self, ids: [NodeId], program: Program, block: Block) {
       }
     }
 
+    invariant (old @instructions).is_prefix_of(@instructions)
+    invariant every t: Trace {
+      every e: Execution {
+        if (old self).can_add_lanes(e, t, ids, program, block) and e.runs(@instructions) {
+          every i in 0..done { @carries(e, t, ids[i]) }
+        }
+      }
+    }
+
     @operands[id] = @operand(program.nodes[id], program, block)
   }
 }
@@ -159,16 +215,53 @@ pub fn Plan.range(self, node: NodeId) -> Range { @operands[node].range }
 pub fn Plan.register(edit self, node: NodeId) -> Register { @load(@operands[node]) }
 
 fn Plan.load(edit self, operand: Operand) -> Register {
+  claim @extends(old self)
+  claim every e: Execution {
+    if e.runs(@instructions) { e.lane(result) == operand.lane(e) }
+  }
+
+  claim if operand.register is some(register) {
+    result == register
+  } else {
+    @instructions.get(result) is some(:constant(_))
+  }
+
   operand.register else @push(:constant(rows.to_lane(operand.range.low)))
 }
 
 fn Plan.push(edit self, instruction: Instruction) -> Register {
+  claim @extends(old self)
+  claim @instructions == old @instructions + [instruction] and result == (old @instructions).size
+  claim every e: Execution {
+    if e.runs(@instructions) {
+      e.instructions[result] == instruction and e.may_give(instruction, e.lane(result))
+    }
+  }
+
   @instructions.push(instruction)
   @instructions.size - 1
 }
 
 fn Plan.emit(edit self, instruction: Instruction, range: Range) -> Operand {
   claim result.range == range
+  claim @extends(old self)
+  claim every e: Execution {
+    every number in range.low..=range.high {
+      if e.runs(@instructions)
+          and range.fits_lanes_of(e.number_type)
+          and gives(e, instruction, number) {
+        result.has(e, number)
+      }
+    }
+  }
+
+  claim every e: Execution {
+    if e.runs(@instructions) and result.register is some(register) {
+      e.instructions.get(register) == instruction and e.may_give(instruction, e.lane(register))
+    }
+  }
+
+  claim (result.register is none) == (range.low == range.high)
 
   if range.size() == 1 { return fixed(range.low) }
   Operand { range, register: @push(instruction) }
@@ -177,6 +270,18 @@ fn Plan.emit(edit self, instruction: Instruction, range: Range) -> Operand {
 fn Plan.operand(edit self, node: Node, program: Program, block: Block) -> Operand {
   claim every t: Trace {
     if (old self).can_work(t, node, program, block) { result.allows(t.work(node), @number_type) }
+  }
+
+  claim @extends(old self)
+  claim every t: Trace {
+    every e: Execution {
+      if e.runs(@instructions)
+          and (old self).carries_operands(e, t, node)
+          and (old self).can_work(t, node, program, block)
+          and is_lane_of(e, t, block) {
+        result.carries(e, t.work(node))
+      }
+    }
   }
 
   match node {
@@ -209,12 +314,30 @@ fn Plan.choice(
     if (old self).has_operands(t, node) { result.allows(t.work(node), @number_type) }
   }
 
+  claim @extends(old self)
+  claim every t: Trace {
+    every e: Execution {
+      if e.runs(@instructions) and (old self).carries_operands(e, t, node) {
+        result.carries(e, t.work(node))
+      }
+    }
+  }
+
   (left, right, yes, no) = (@operands[a], @operands[b], @operands[if_so], @operands[if_not])
   if outcome(test, left.range, right.range) is some(holds) {
     return if holds { yes } else { no }
   }
 
   instruction = Instruction.choose(test, @load(left), @load(right), @load(yes), @load(no))
+  prove every e: Execution {
+    if e.runs(@instructions) { picks(e, instruction, test, left, right, yes, no) }
+  } by {
+    lane_is_number(e, left)
+    lane_is_number(e, right)
+    lane_is_number(e, yes)
+    lane_is_number(e, no)
+  }
+
   @emit(instruction, yes.range.joined(no.range))
 }
 
@@ -239,6 +362,15 @@ fn Plan.operation(edit self, operator: Operator, a: NodeId, b: NodeId) -> Operan
   spec node = Node.operation(operator, a, b)
   claim every t: Trace {
     if (old self).has_operands(t, node) { result.allows(t.work(node), @number_type) }
+  }
+
+  claim @extends(old self)
+  claim every t: Trace {
+    every e: Execution {
+      if e.runs(@instructions) and (old self).carries_operands(e, t, node) {
+        result.carries(e, t.work(node))
+      }
+    }
   }
 
   (left, right) = (@operands[a], @operands[b])
@@ -272,6 +404,16 @@ fn Plan.unwrapped(
   range: Range,
 ) -> Operand {
   claim result.range == range
+  claim @extends(old self)
+  claim every e: Execution {
+    answer = operator.answer(left.number(e), right.number(e))
+    if e.runs(@instructions)
+        and can_operate(e, operator, left, right)
+        and range.fits_lanes_of(e.number_type)
+        and range.has(answer) {
+      result.has(e, answer)
+    }
+  }
 
   if range.size() == 1 { return fixed(range.low) }
   scaled = if right.register is none {
@@ -290,6 +432,13 @@ fn Plan.unwrapped(
 
 // Joins the operation to the operand's own scale if it can, and otherwise begins a new one.
 fn Plan.scale_further(edit self, operand: Operand, operator: Operator, number: Value) -> Scaled? {
+  claim @extends(old self)
+  claim every e: Execution {
+    if result is some(scaled) and e.runs(@instructions) and operand.is_sound(e) {
+      e.scaled(scaled) == operator.answer(operand.number(e), number)
+    }
+  }
+
   source = try operand.register
   so_far = @as_scaled(operand)
   if so_far.scale.then(operator, number) is some(scale) { return Scaled { ..so_far, scale } }
@@ -300,6 +449,11 @@ fn Plan.scale_further(edit self, operand: Operand, operator: Operator, number: V
 pub fn Plan.scaled(edit self, node: NodeId) -> Scaled { @as_scaled(@operands[node]) }
 
 fn Plan.as_scaled(edit self, operand: Operand) -> Scaled {
+  claim @extends(old self)
+  claim every e: Execution {
+    if e.runs(@instructions) and operand.is_sound(e) { e.scaled(result) == operand.number(e) }
+  }
+
   register = @load(operand)
   unscaled = Scaled { source: register, factor: none, scale: Scale(operand.range) }
 
@@ -318,6 +472,14 @@ fn Plan.instruction_for(
   left: Operand,
   right: Operand,
 ) -> Instruction {
+  claim @extends(old self)
+  claim result is not :scale(_)
+  claim every e: Execution {
+    if e.runs(@instructions) and can_operate(e, operator, left, right) {
+      gives(e, result, operator.answer(left.number(e), right.number(e)))
+    }
+  }
+
   match operator {
     :add => :combine(:add, @load(left), @load(right))
     :subtract => :combine(:subtract, @load(left), @load(right))
@@ -334,6 +496,14 @@ fn Plan.fastest_division(
   bottom: Operand,
   rounding: Rounding,
 ) -> Instruction {
+  claim @extends(old self)
+  claim result is not :scale(_)
+  claim every e: Execution {
+    if e.runs(@instructions) and can_operate(e, :divide(rounding), top, bottom) {
+      gives(e, result, numbers.quotient(top.number(e), bottom.number(e), rounding))
+    }
+  }
+
   if bottom.range.size() == 1 and bottom.range.low >= 2 {
     divisor = rows.Divisor(bottom.range.low, rounding)
     if divisor.can_divide(top.range.high) {
