@@ -1,13 +1,19 @@
 // Runs a program on a block, a sheet at a time.
+part proofs/machine
+
 import cpu/simd512
 import ./blocks { Block, row_size }
-import ./formula { Range }
+import ./execution { Execution }
+import ./expression { Stat }
+import ./formula { Combination, Formula, Range }
 import ./layout { Layout, Place }
 import ./numbers { NumberType, Value }
+import ./plain
 import ./plan { Instruction, Plan, Register, Scaled }
-import ./program { Program }
+import ./program { Program, is_in_step }
 import ./rows
 import ./scale { Scale }
+import ./traces { Trace }
 
 pub type Machine {
   number_type: NumberType,
@@ -27,12 +33,35 @@ type Results {
   zero: Register = 0,
 }
 
+pub spec fn Machine.is_for(self, program: Program) -> Bool { @plan.is_for(program) }
+
+pub spec fn Machine.has_shared(self, program: Program, block: Block) -> Bool {
+  @plan.has_shared(program, block)
+}
+
+pub spec fn Machine.is_planned_for(self, program: Program, block: Block) -> Bool {
+  @has_shared(program, block) and every t: Trace {
+    if plan.is_in(t, program, block) and plan.has_element(t, program, block) {
+      @has_bounds(t, program) and every e: Execution {
+        not (plan.is_lane_of(e, t, block) and e.runs(@plan.instructions))
+          or @has_results(e, t, program)
+      }
+    } else {
+      true
+    }
+  }
+}
+
 pub fn Machine.new(program: Program) -> Machine {
+  claim result.is_for(program)
+
   Machine { number_type: program.number_type, plan: Plan(program) }
 }
 
 // Works out what doesn't depend on the element, for all the blocks with these stats.
 pub fn Machine.share(edit self, program: Program, block: Block) {
+  claim if (old self).is_for(program) { @has_shared(program, block) }
+
   kept = @plan.make_shared(program, block)
   @layout.make_shared(@plan.instructions, kept, block)
   @memory.grow_to(@layout.memory_size, 0)
@@ -42,6 +71,8 @@ pub fn Machine.share(edit self, program: Program, block: Block) {
 
 // Gets ready for one of those blocks, and works out whatever is the same in each of its sheets.
 pub fn Machine.start(edit self, program: Program, block: Block) {
+  claim if (old self).has_shared(program, block) { @is_planned_for(program, block) }
+
   @plan.make_for_element(program, block)
   first_check = min(@plan.range(program.blame.overflow).low, @plan.range(program.blame.zero).low)
   @may_go_wrong = first_check != rows.no_blame
@@ -72,6 +103,78 @@ pub inline fn Machine.run(edit self, block: Block, z: Size) {
 pub fn Machine.narrow_base(self, program: Program) -> Value? {
   damage = @plan.range(program.damage)
   if not @may_go_wrong and damage.size() <= 1 << 16 { damage.low } else { none }
+}
+
+// A block only goes unchecked if none of its combinations overflows or divides by zero, and is only
+// compared in 16 bits if each damage fits them.
+pub proof fn quick_blocks_are_safe(
+  machine: Machine,
+  formula: Formula,
+  program: Program,
+  block: Block,
+  at: Combination,
+) {
+  require program.is_compiled_from(formula), machine.is_planned_for(program, block)
+  require block.fits(formula.number_type),
+    block.has_stats_of(at),
+    at.element == block.element,
+    formula.has(at)
+
+  claim if plain.work(formula, at) returns working {
+    (machine.may_go_wrong or (working.overflows.is_empty() and not working.divided_by_zero))
+      and if machine.narrow_base(program) is some(base) and working.damage() is some(damage) {
+        0 <= damage - base < 1 << 16
+      } else {
+        true
+      }
+  }
+
+  is_traced(formula, program, block, at)
+}
+
+// If each instruction does what it should in a combination's lane, the damage is the plain
+// version's. The first overflow is blamed on its own step, and so is a division by zero.
+pub proof fn matches_plain(
+  machine: Machine,
+  formula: Formula,
+  program: Program,
+  block: Block,
+  at: Combination,
+  e: Execution,
+) {
+  require program.is_compiled_from(formula), machine.is_planned_for(program, block)
+  require block.fits(formula.number_type),
+    block.has_stats_of(at),
+    at.element == block.element,
+    formula.has(at)
+  require e.runs(machine.plan.instructions), e.number_type == formula.number_type
+  require every stat: Stat { e.stat(block.axis(stat)) == at.get(stat) }
+
+  spec (overflow, zero) = (e.lane(machine.results.overflow), e.lane(machine.results.zero))
+  claim if plain.work(formula, at) returns working {
+    if working.damage() is some(damage) { e.scaled(machine.results.damage) == damage }
+  }
+
+  claim if plain.work(formula, at) returns working {
+    if working.overflows.first() is some(first) {
+      overflow < zero and is_in_step(program.checks, overflow, first.step)
+    } else {
+      overflow == rows.no_blame or overflow > zero
+    }
+  }
+
+  claim if plain.work(formula, at) returns working {
+    if working.divided_by_zero {
+      is_in_step(program.checks, zero, working.values.size)
+    } else {
+      zero == rows.no_blame
+    }
+  }
+
+  is_traced(formula, program, block, at)
+  prove e.stat(block.axis(:attack)) == at.get(:attack)
+  prove e.stat(block.axis(:defense)) == at.get(:defense)
+  prove e.stat(block.axis(:level)) == at.get(:level)
 }
 
 // Writes how far each damage is above the `narrow_base`.

@@ -10,7 +10,7 @@ import ./numbers { NumberType, Operator, Rounding, Value }
 import ./program { Node, NodeId, Program, is_rising }
 import ./rows { Test }
 import ./scale { Scale }
-import ./trace { Known, Trace }
+import ./traces { Known, Trace }
 
 // An instruction's result is named by its position.
 pub type Register = Size
@@ -212,7 +212,18 @@ fn Plan.add_nodes(edit self, ids: [NodeId], program: Program, block: Block) {
 
 pub fn Plan.range(self, node: NodeId) -> Range { @operands[node].range }
 
-pub fn Plan.register(edit self, node: NodeId) -> Register { @load(@operands[node]) }
+pub fn Plan.register(edit self, node: NodeId) -> Register {
+  claim @extends(old self)
+  claim every e: Execution {
+    every t: Trace {
+      if e.runs(@instructions) and @carries(e, t, node) and not t.of(node).is_rubbish {
+        t.of(node).low <= e.number(result) <= t.of(node).high
+      }
+    }
+  }
+
+  @load(@operands[node])
+}
 
 fn Plan.load(edit self, operand: Operand) -> Register {
   claim @extends(old self)
@@ -446,7 +457,18 @@ fn Plan.scale_further(edit self, operand: Operand, operator: Operator, number: V
   Scaled { source, factor: none, scale: try Scale(operand.range).then(operator, number) }
 }
 
-pub fn Plan.scaled(edit self, node: NodeId) -> Scaled { @as_scaled(@operands[node]) }
+pub fn Plan.scaled(edit self, node: NodeId) -> Scaled {
+  claim @extends(old self)
+  claim every e: Execution {
+    every t: Trace {
+      if e.runs(@instructions) and @carries(e, t, node) and t.of(node).is_exact() {
+        e.scaled(result) == t.of(node).low
+      }
+    }
+  }
+
+  @as_scaled(@operands[node])
+}
 
 fn Plan.as_scaled(edit self, operand: Operand) -> Scaled {
   claim @extends(old self)

@@ -8,7 +8,7 @@ import ./formula { Formula, Range }
 import ./meaning
 import ./numbers { Comparison, NumberType, Operator, Value }
 import ./rows { Test }
-import ./trace { Known, Trace, exactly }
+import ./traces { Known, Trace, exactly }
 
 // A node is named by its position, and only uses the nodes before it.
 pub type NodeId = Size

@@ -33,7 +33,7 @@ spec fn Plan.can_add(self, t: Trace, ids: [NodeId], program: Program, block: Blo
 }
 
 // Planning a node only adds instructions.
-spec fn Plan.extends(self, before: Plan) -> Bool {
+pub spec fn Plan.extends(self, before: Plan) -> Bool {
   @number_type == before.number_type
     and @operands == before.operands
     and @shared_count == before.shared_count

@@ -54,7 +54,7 @@ spec fn Compiler.has_value(self, t: Trace, id: Int, expression: Expression) -> B
 spec fn least(t: Trace, ids: [NodeId]) -> Known {
   claim result.is_rubbish == any id in ids { t.of(id).is_rubbish }
   claim if result.is_rubbish {
-    result == trace.rubbish()
+    result == traces.rubbish()
   } else {
     max(result.low, result.high) <= rows.no_blame
   }
@@ -69,7 +69,7 @@ spec fn least(t: Trace, ids: [NodeId]) -> Known {
     or any id in ids { result.high == t.of(id).high }
 
   last = ids.last() else return exactly(rows.no_blame)
-  trace.operation(:minimum, least(t, ids[..ids.size - 1]), t.of(last), t.number_type)
+  traces.operation(:minimum, least(t, ids[..ids.size - 1]), t.of(last), t.number_type)
 }
 
 proof fn order_is_ignored(t: Trace, a: [NodeId], b: [NodeId]) {
@@ -96,7 +96,7 @@ spec fn outcome_of(
   right: Known,
   number_type: NumberType,
 ) -> meaning.Outcome? {
-  if not trace.has_answer(:add, left, right, number_type) { return none }
+  if not traces.has_answer(:add, left, right, number_type) { return none }
   if operator.divides_by_zero(right.low) { return meaning.Outcome { value: none } }
   answer = operator.answer(left.low, right.low)
   meaning.Outcome {

@@ -21,6 +21,8 @@ pub spec fn Known.is_within(self, range: Range) -> Bool {
   @is_rubbish or range.low <= @low <= @high <= range.high
 }
 
+pub spec fn Known.may_be(self, number: Int) -> Bool { @is_rubbish or @low <= number <= @high }
+
 pub spec fn Known.meets(self, range: Range) -> Bool {
   @is_rubbish or max(@low, range.low) <= min(@high, range.high)
 }
