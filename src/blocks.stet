@@ -43,8 +43,14 @@ pub table Axis | max_size: Size {
 // A block's own values of one stat. `start` is how many steps up the range the first of them is.
 pub data Span { stat: Stat, range: Range, start: Size, size: Size }
 
+pub spec fn Span.value_at(self, index: Int) -> Int {
+  @range.low + min(max(@start + index - 1, 0), @start + @size - 1)
+}
+
 // An index with no value of its own repeats the nearest one, as index 0 does in the first block.
 pub fn Span.value(self, index: Int) -> Value {
+  claim result == @value_at(index)
+
   @range.low + (@start + index - 1).clamp(0, @start + @size - 1)
 }
 

@@ -2,7 +2,7 @@
 part proofs/machine
 
 import cpu/simd512
-import ./blocks { Block, row_size }
+import ./blocks { Block, lane_count, row_size }
 import ./execution { Execution }
 import ./expression { Stat }
 import ./formula { Combination, Formula, Range }
@@ -226,6 +226,8 @@ simd fn Machine.perform(edit self, block: Block, z: Size, each_sheet: Bool) {
 type Inputs { before: [i32], after: [i32], end: Size, places: [Place], z: Size }
 
 inline fn Inputs.get(self, register: Register) -> [i32] {
+  claim result == @lanes(register)
+
   (start, size) = (@places[register].start_for(@z), @places[register].size)
   if start < @end { @before[start..][..size] } else { @after[start - @end..][..size] }
 }
@@ -238,11 +240,29 @@ inline fn execute(
   z: Size,
   number_type: NumberType,
 ) {
+  // Each instruction does what the plan's proof supposes, if its inputs are its operands' results.
+  // The two float divisions are left to their tested claims.
+  claim every k in 0..lane_count(out.size) {
+    every e: Execution {
+      if instruction is not :divide_small(_, _, _) | :divide_large(_, _, _)
+          and has_shape(instruction, out.size, block)
+          and e.number_type == number_type
+          and inputs.are_from(e, instruction, k)
+          and is_at(e, block, k, z) {
+        e.may_give(instruction, out[k])
+      }
+    }
+  }
+
   key = rows.order_key(number_type)
   match instruction {
     :constant(lane) => rows.fill(edit out, lane)
     :stat(:x) => for x in 0..row_size { out[x] = rows.to_lane(block.x.value(x)) }
     :stat(:y) => for y in 0..=block.y.size {
+      invariant every k in 0..min(y * row_size, out.size) {
+        out[k] == i32.wrap(block.y.value_at(k / row_size))
+      }
+
       rows.fill(edit blocks.row(edit out, y), rows.to_lane(block.y.value(y)))
     }
     :stat(:z) => rows.fill(edit out, rows.to_lane(block.z.value(z)))

@@ -47,6 +47,18 @@ pub inline fn Instruction.each_operand(self, visit: fn(Register)) {
   }
 }
 
+pub spec fn Instruction.operands(self) -> [Register] {
+  match self {
+    :constant(_) | :stat(_) => []
+    :scale(scaled) => [scaled.source, scaled.factor else scaled.source]
+    :wrap(a) | :reciprocal(a) | :divide_by(a, _, _) => [a]
+    :combine(_, a, b) | :blame_overflow(_, a, b, _) => [a, b]
+    :divide_small(a, b, _) | :divide_large(a, b, _) => [a, b]
+    :divide_by_guess(a, b, c, _) => [a, b, c]
+    :choose(_, a, b, c, d) => [a, b, c, d]
+  }
+}
+
 // What a node comes to in the block, leaving out the lanes that hold rubbish. It has no register if
 // that's a single number.
 type Operand { range: Range, register: Register? }

@@ -47,6 +47,7 @@ inline fn each_lane(edit out: [i32], left: [i32], right: [i32], operation: fn(i3
 
 pub simd fn fill(edit row: [i32], bits: i32) {
   require row.size == row_size
+  claim every k in 0..row_size { row[k] == bits }
 
   simd512.enable()
   for k in 0..row_size { row[k] = bits }

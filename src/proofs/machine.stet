@@ -25,3 +25,29 @@ proof fn is_traced(formula: Formula, program: Program, block: Block, at: Combina
 
   traces.exists(formula, at, program.nodes, program.nodes.size)
 }
+
+spec fn Inputs.lanes(self, register: Register) -> [i32] {
+  place = @places.get(register) else return []
+  start = (place.start else 0) + @z * place.stride
+  (side, from) = if start < @end { (@before, start) } else { (@after, start - @end) }
+  if from + place.size <= side.size { side[from..from + place.size] } else { [] }
+}
+
+spec fn Inputs.are_from(self, e: Execution, instruction: Instruction, k: Int) -> Bool {
+  every register in instruction.operands() { e.lane(register) == blocks.lane(@lanes(register), k) }
+}
+
+// Says whether the execution has the stats of lane k in sheet z.
+spec fn is_at(e: Execution, block: Block, k: Int, z: Int) -> Bool {
+  e.x == block.x.value_at(k % row_size)
+    and e.y == block.y.value_at(k / row_size)
+    and e.z == block.z.value_at(z)
+}
+
+spec fn has_shape(instruction: Instruction, size: Int, block: Block) -> Bool {
+  match instruction {
+    :stat(:x) => size == row_size
+    :stat(:y) => size == (block.y.size + 1) * row_size
+    else => true
+  }
+}
