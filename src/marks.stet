@@ -1,5 +1,7 @@
 // A bit for each step up in a block, along each of its three axes. A line's bits are in one word,
 // or two along x, so whatever reads them gets through 32 steps at once in each lane.
+part proofs/marks
+
 import masks
 import cpu/simd512
 import ./blocks { Axis, Block, Span, row_size }
@@ -68,9 +70,41 @@ inline fn add_row(
   }
 }
 
+// The damage one step down along an axis, from lane x of row y.
+pub spec fn lower(axis: Axis, sheet: [u16], below: [u16], x: Int, y: Int) -> u16 {
+  match axis {
+    :x => damage_at(sheet, x - 1, y)
+    :y => damage_at(sheet, x, y - 1)
+    :z => damage_at(below, x, y)
+  }
+}
+
+pub spec fn damage_at(sheet: [u16], x: Int, y: Int) -> u16 { sheet.get(y * row_size + x) else 0 }
+
+pub spec fn is_backward(
+  block: Block,
+  axis: Axis,
+  sheet: [u16],
+  below: [u16],
+  x: Int,
+  y: Int,
+) -> Bool {
+  (before, after) = (lower(axis, sheet, below, x, y), damage_at(sheet, x, y))
+  if axis == block.axis(:defense) { after > before } else { after < before }
+}
+
 // Marks each step up to sheet `z` that changes the damage, and says whether any goes backward. This
 // is where most combinations are compared. It needs 16-bit sheets, and no `clear` before the first.
 pub simd fn Marks.compare(edit self, block: Block, z: Size, sheet: [u16], below: [u16]) -> Bool {
+  // No backward step is missed, along any axis, and none is made up.
+  claim result == any y in 1..=block.y.size {
+    any x in 1..row_size {
+      is_backward(block, :x, sheet, below, x, y)
+        or is_backward(block, :y, sheet, below, x, y)
+        or is_backward(block, :z, sheet, below, x, y)
+    }
+  }
+
   simd512.enable()
   if z == 1 { @z[..block.y.size * 2 * row_size].fill(0) }
   match block.axis(:defense) {
@@ -82,6 +116,8 @@ pub simd fn Marks.compare(edit self, block: Block, z: Size, sheet: [u16], below:
 
 // Returns 0 unless the damage is backward from one of the three below it.
 inline fn excess(damage: u16, weaker: u16, also_weaker: u16, with_less_defense: u16) -> u16 {
+  claim (result != 0) == (damage < weaker or damage < also_weaker or damage > with_less_defense)
+
   max(weaker, also_weaker).saturating_sub(damage) | damage.saturating_sub(with_less_defense)
 }
 
@@ -97,6 +133,9 @@ inline fn Marks.compare_rows(
   require sheet.size == blocks.max_sheet_size, below.size == blocks.max_sheet_size
   require 1 <= z <= word_bits, block.y.size <= word_bits
   require @x.size == 2 * max_x_lines, @y.size == halves_size, @z.size == halves_size
+  claim result == any y in 1..=block.y.size {
+    any x in 1..row_size { is_excessive(sheet, below, x, y, backward) }
+  }
 
   rows = block.y.size
   (first_line, z_half, z_bit) =
@@ -104,8 +143,23 @@ inline fn Marks.compare_rows(
   var above = [u16(0); row_size], excesses = [u16(0); row_size]
   for k in 0..row_size { above[k] = sheet[k] }
   for half in 0..2 {
+    spec done = min(half * half_bits, rows)
+
+    invariant every k in 0..row_size { above[k] == damage_at(sheet, k, done) }
+    invariant every k in 0..row_size {
+      (excesses[k] != 0) == any row in 1..done + 1 { is_excessive(sheet, below, k, row, backward) }
+    }
+
     var y_bit = [u16(1); word_bits], y_marks = [u16(0); row_size]
     for y in half * half_bits..min((half + 1) * half_bits, rows) {
+      spec passed = min(y, rows)
+
+      invariant every k in 0..row_size { above[k] == damage_at(sheet, k, passed) }
+      invariant every k in 0..row_size {
+        (excesses[k] != 0)
+          == any row in 1..passed + 1 { is_excessive(sheet, below, k, row, backward) }
+      }
+
       (at, z_at) = ((y + 1) * row_size, (2 * y + z_half) * row_size)
       var here = [u16(0); row_size], left = [u16(0); row_size], under = [u16(0); row_size]
       var z_marks = [u16(0); row_size]
@@ -136,8 +190,16 @@ inline fn Marks.compare_rows(
     for k in 0..row_size { @y[(2 * (z - 1) + half) * row_size + k] = y_marks[k] }
   }
 
-  // Lane 0 has no neighbor on its left, and belongs to another block.
-  masks.bitmask_x64(k => excesses[k] != 0) > 1
+  any_after_first(excesses)
+}
+
+// Lane 0 has no neighbor on its left, and belongs to another block.
+inline fn any_after_first(row: [u16; row_size]) -> Bool {
+  claim result == any k in 1..row_size { row[k] != 0 }
+
+  mask = masks.bitmask_x64(k => row[k] != 0)
+  prove (mask > 1) == any k in 1..64 { has_bit(mask, k) } by bits
+  mask > 1
 }
 
 // The steps that one of a line's words is about: those up to `count` indexes, from `first`.
