@@ -20,6 +20,31 @@ pub fn Marks.new() -> Marks {
   Marks { x: List.filled(2 * max_x_lines, u32(0)), y: halves, z: halves }
 }
 
+// Says whether the step up to this combination along the axis is marked.
+pub spec fn Marks.has(self, block: Block, axis: Axis, x: Int, y: Int, z: Int) -> Bool {
+  match axis {
+    :x => has_bit32(
+      @x.get(x / word_bits * max_x_lines + (z - 1) * block.y.size + y - 1) else 0,
+      x % word_bits,
+    )
+    :y => has_step(@y, z - 1, y - 1, x)
+    :z => has_step(@z, y - 1, z - 1, x)
+  }
+}
+
+spec fn has_step(halves: [u16], index: Int, step: Int, x: Int) -> Bool {
+  has_bit(halves.get((2 * index + step / half_bits) * row_size + x) else 0, step % half_bits)
+}
+
+// Says whether no step along z is marked from sheet `z` up.
+pub spec fn Marks.is_clear_from(self, block: Block, z: Int) -> Bool {
+  every y in 1..=block.y.size {
+    every x in 0..row_size {
+      every later in z..=word_bits { not @has(block, :z, x, y, later) }
+    }
+  }
+}
+
 pub fn Marks.clear(edit self) {
   @x.fill(0)
   @y.fill(0)
@@ -93,6 +118,26 @@ pub spec fn is_backward(
   if axis == block.axis(:defense) { after > before } else { after < before }
 }
 
+pub spec fn Marks.adds_changes(
+  self,
+  before: Marks,
+  block: Block,
+  z: Int,
+  sheet: [u16],
+  below: [u16],
+) -> Bool {
+  every axis: Axis {
+    every y in 1..=block.y.size {
+      every x in 0..row_size {
+        @has(block, axis, x, y, z) == (damage_at(sheet, x, y) != lower(axis, sheet, below, x, y))
+          and every earlier in 1..z {
+            @has(block, axis, x, y, earlier) == before.has(block, axis, x, y, earlier)
+          }
+      }
+    }
+  }
+}
+
 // Marks each step up to sheet `z` that changes the damage, and says whether any goes backward. This
 // is where most combinations are compared. It needs 16-bit sheets, and no `clear` before the first.
 pub simd fn Marks.compare(edit self, block: Block, z: Size, sheet: [u16], below: [u16]) -> Bool {
@@ -105,13 +150,25 @@ pub simd fn Marks.compare(edit self, block: Block, z: Size, sheet: [u16], below:
     }
   }
 
+  // A step is marked just if it changes the damage, and the sheets before keep their marks.
+  claim if z == 1 or (old self).is_clear_from(block, z) {
+    @is_clear_from(block, z + 1) and @adds_changes(old self, block, z, sheet, below)
+  }
+
   simd512.enable()
   if z == 1 { @z[..block.y.size * 2 * row_size].fill(0) }
-  match block.axis(:defense) {
+  spec before = self
+  goes_backward = match block.axis(:defense) {
     :x => @compare_rows(block, z, sheet, below, (here, a, b, c) => excess(here, b, c, a))
     :y => @compare_rows(block, z, sheet, below, (here, a, b, c) => excess(here, a, c, b))
     :z => @compare_rows(block, z, sheet, below, (here, a, b, c) => excess(here, a, b, c))
   }
+
+  proof if z == 1 or (old self).is_clear_from(block, z) {
+    marks_are_changes(self, before, block, z, sheet, below)
+  }
+
+  goes_backward
 }
 
 // Returns 0 unless the damage is backward from one of the three below it.
@@ -137,6 +194,10 @@ inline fn Marks.compare_rows(
     any x in 1..row_size { is_excessive(sheet, below, x, y, backward) }
   }
 
+  claim has_x_marks(@x, old @x, (z - 1) * block.y.size, block.y.size, sheet)
+  claim has_y_marks(@y, old @y, z, 2, block.y.size, sheet)
+  claim has_z_marks(@z, old @z, z, block.y.size, sheet, below)
+
   rows = block.y.size
   (first_line, z_half, z_bit) =
     ((z - 1) * rows, (z - 1) / half_bits, u16(1) << ((z - 1) % half_bits))
@@ -150,6 +211,10 @@ inline fn Marks.compare_rows(
       (excesses[k] != 0) == any row in 1..done + 1 { is_excessive(sheet, below, k, row, backward) }
     }
 
+    invariant has_x_marks(@x, old @x, first_line, done, sheet)
+    invariant has_y_marks(@y, old @y, z, half, rows, sheet)
+    invariant has_z_marks(@z, old @z, z, done, sheet, below)
+
     var y_bit = [u16(1); word_bits], y_marks = [u16(0); row_size]
     for y in half * half_bits..min((half + 1) * half_bits, rows) {
       spec passed = min(y, rows)
@@ -159,6 +224,11 @@ inline fn Marks.compare_rows(
         (excesses[k] != 0)
           == any row in 1..passed + 1 { is_excessive(sheet, below, k, row, backward) }
       }
+
+      invariant has_x_marks(@x, old @x, first_line, passed, sheet)
+      invariant has_z_marks(@z, old @z, z, passed, sheet, below)
+      invariant every k in 0..word_bits { y_bit[k] == u16.wrap(1 << (y - half * half_bits)) }
+      invariant every k in 0..row_size { has_y_steps(y_marks[k], half, passed, k, sheet) }
 
       (at, z_at) = ((y + 1) * row_size, (2 * y + z_half) * row_size)
       var here = [u16(0); row_size], left = [u16(0); row_size], under = [u16(0); row_size]
@@ -170,8 +240,13 @@ inline fn Marks.compare_rows(
 
       @x[first_line + y] = masks.bitmask_x32(k => here[k] != left[k])
       @x[max_x_lines + first_line + y] = masks.bitmask_x32(k => here[k + 32] != left[k + 32])
+      spec marks_before = y_marks
       for k in 0..row_size {
         y_marks[k] = if here[k] != above[k] { y_marks[k] +% y_bit[k % 32] } else { y_marks[k] }
+      }
+
+      prove every k in 0..row_size { has_y_steps(y_marks[k], half, y + 1, k, sheet) } by {
+        adds_bit(marks_before[k], y - half * half_bits)
       }
 
       for k in 0..row_size {
