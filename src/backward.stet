@@ -84,11 +84,75 @@ inline fn Line.step(self, lower: Point, higher: Point) -> Step {
   }
 }
 
+// The nearest of these points to the end that has a damage.
+spec fn last_damage(points: [Point]) -> Point? {
+  last = points.last() else return none
+  if last.state != hole { last } else { last_damage(points[..points.size - 1]) }
+}
+
+spec fn best_score(points: [Point]) -> Int {
+  claim result >= (last_damage(points)?.score else 0) and result <= u32.max_value()
+  claim every point in points { point.state == hole or point.score <= result }
+  claim result == 0 or any point in points { point.state != hole and point.score == result }
+
+  last = points.last() else return 0
+  max(best_score(points[..points.size - 1]), if last.state == hole { 0 } else { Int(last.score) })
+}
+
+// Says whether this is what a line should remember of all its points so far, from any block.
+spec fn Line.remembers(self, points: [Point]) -> Bool {
+  latest = points.last() else return false
+  nothing = Point { score: 0, state: clean }
+  last = last_damage(points) else nothing
+  @lag == best_score(points) - last.score
+    and @held == if latest.state == hole { last } else { nothing }
+}
+
+// Each fall from the nearest damage below is counted once, under the right cause, and a point is
+// behind just if some lower one does better. A line keeps all that it needs for that.
+pub proof fn steps_count_each_fall(line: Line, points: [Point], next: Point) {
+  require points.size > 0, line.remembers(points)
+
+  spec step = line.step(points[points.size - 1], next)
+  claim step.line.remembers(points + [next])
+  claim (step.formula_loss, step.overflow_loss)
+    == if next.state != hole and last_damage(points) is some(last) and last.score > next.score {
+      loss = u32(last.score - next.score)
+      if last.state == clean and next.state == clean { (loss, u32(0)) } else { (u32(0), loss) }
+    } else {
+      (u32(0), u32(0))
+    }
+
+  claim step.behind == Int(
+    next.state != hole and any point in points { point.state != hole and point.score > next.score }
+  )
+}
+
+// So a line starts as zeros, and stays so through a block that has no hole and no fall.
+pub proof fn zeros_are_enough(first: Point, next: Point) {
+  spec zeros = Line { lag: 0, held: Point { score: 0, state: clean } }
+  claim zeros.remembers([first])
+  claim if first.state != hole and next.state != hole and first.score <= next.score {
+    zeros.step(first, next) == Step { line: zeros, formula_loss: 0, overflow_loss: 0, behind: 0 }
+  }
+}
+
 // The `Line`s that leave a block along one axis, if they aren't all zeros.
 pub type Memory {
   lags: Packed = Packed(),
   held_scores: Packed = Packed(),
   held_states: Packed = Packed(),
+}
+
+spec fn remembered(memory: Box<Memory>?, index: Int) -> Line {
+  kept = memory else return Line { lag: 0, held: Point { score: 0, state: clean } }
+  Line {
+    lag: u32.wrap(kept.value.lags.get(index)),
+    held: Point {
+      score: u32.wrap(kept.value.held_scores.get(index)),
+      state: u32.wrap(kept.value.held_states.get(index)),
+    },
+  }
 }
 
 // Room for a sheet of losses of each kind.
@@ -104,8 +168,26 @@ pub type Tracker {
   held_scores: List<u32> = [],
   held_states: List<u32> = [],
 }
+  claim @held_scores.size == @lags.size and @held_states.size == @lags.size
+
+spec fn Tracker.line(self, index: Int) -> Line {
+  Line {
+    lag: @lags.get(index) else 0,
+    held: Point { score: @held_scores.get(index) else 0, state: @held_states.get(index) else 0 },
+  }
+}
+
+spec fn room_for(axis: Axis, block: Block) -> Int {
+  match axis {
+    :x => block.y.size * block.z.size
+    :y => block.z.size * row_size
+    :z => block.y.size * row_size
+  }
+}
 
 pub fn Tracker.new(axis: Axis, block: Block, memory: Box<Memory>?) -> Tracker {
+  claim every index in 0..room_for(axis, block) { result.line(index) == remembered(memory, index) }
+
   var tracker = Tracker { axis }
   if memory is some(kept) {
     tracker.make_room(block)
@@ -118,6 +200,9 @@ pub fn Tracker.new(axis: Axis, block: Block, memory: Box<Memory>?) -> Tracker {
 }
 
 fn Tracker.make_room(edit self, block: Block) {
+  claim @axis == old @axis and @lags.size == max((old @lags).size, room_for(@axis, block))
+  claim every index: Size { @line(index) == (old self).line(index) }
+
   size = match @axis {
     :x => block.line_count(:x)
     :y => block.z.size * row_size
@@ -130,6 +215,9 @@ fn Tracker.make_room(edit self, block: Block) {
 }
 
 pub fn Tracker.save(self, edit memory: Box<Memory>?) {
+  // The next block is handed just what each line remembers.
+  claim every index in 0..@lags.size { remembered(memory, index) == @line(index) }
+
   if @lags.is_empty() { return }
   var boxed = memory.take() else Box.of(Memory {})
   edit kept = boxed.value

@@ -7,15 +7,31 @@ pub type Packed { least: u32 = 0, offsets: Offsets = :zeros }
 
 type Offsets = zeros | bytes(List<u8>) | halves(List<u16>) | words(List<u32>)
 
-pub fn Packed.new() -> Packed { Packed {} }
+pub spec fn Packed.get(self, k: Int) -> Int {
+  @least + match @offsets {
+    :zeros => 0
+    :bytes(offsets) => Int(offsets.get(k) else 0)
+    :halves(offsets) => Int(offsets.get(k) else 0)
+    :words(offsets) => Int(offsets.get(k) else 0)
+  }
+}
+
+pub fn Packed.new() -> Packed {
+  claim every k: Size { result.get(k) == 0 }
+
+  Packed {}
+}
 
 // Replaces the counts, in the same memory if it's the right size.
 pub simd fn Packed.pack(edit self, counts: [u32]) {
   require counts.size > 0
+  claim every k, count in counts { @get(k) == count }
 
   simd512.enable()
   var least = u32.max_value(), most: u32 = 0
-  for count in counts {
+  for done, count in counts {
+    invariant every k in 0..done { least <= counts[k] <= most }
+
     least = min(least, count)
     most = max(most, count)
   }
@@ -40,6 +56,9 @@ pub simd fn Packed.pack(edit self, counts: [u32]) {
 }
 
 inline fn narrow<T: Plain>(edit offsets: List<T>, counts: [u32], offset_of: fn(u32) -> T) {
+  claim offsets.size == counts.size
+    and every k, count in counts { identical(offsets[k], offset_of(count)) }
+
   offsets.truncate(counts.size)
   offsets.grow_to(counts.size, offset_of(0))
   edit out = offsets[..counts.size]
@@ -48,12 +67,22 @@ inline fn narrow<T: Plain>(edit offsets: List<T>, counts: [u32], offset_of: fn(u
 
 // Returns the count, if they're all the same.
 pub fn Packed.common(self) -> u32? {
+  claim if result is some(count) {
+    every k: Size { @get(k) == count }
+  }
+
   if @offsets is :zeros { @least } else { none }
 }
 
-pub fn Packed.add_to_each(edit self, amount: u32) { @least += amount }
+pub fn Packed.add_to_each(edit self, amount: u32) {
+  claim every k: Size { @get(k) == (old self).get(k) + amount }
+
+  @least += amount
+}
 
 pub simd fn Packed.unpack(self, edit counts: [u32]) {
+  claim every k, count in counts { count == u32.wrap(@get(k)) }
+
   simd512.enable()
   least = @least
   match @offsets {
