@@ -132,6 +132,12 @@ pub fn Block.on_line(self, axis: Axis, line: Size, index: Int) -> Combination {
 
 // Returns a row with every bit set in the block's own lanes, and 0 in those that are repeats.
 pub inline fn Block.own_lanes(self) -> [u32; row_size] {
+  claim if @x.size < row_size {
+    every k in 0..row_size {
+      result[k] == if 1 <= k <= @x.size { u32.max_value() } else { 0 }
+    }
+  }
+
   var own = [u32(0); row_size]
   size = u32(@x.size)
   for k in 0..row_size {

@@ -1,4 +1,6 @@
 // Counts findings of one kind, and keeps the largest as an example.
+part proofs/tally
+
 import masks
 import cpu/simd512
 import ./blocks { Block, row_size }
@@ -11,8 +13,37 @@ pub data Tally { count: Int = 0, largest: Example? = none }
 // Where a sheet's findings are: `lanes` has a bit for each x, and `rows` has one for each y.
 pub data Survey { count: u32, largest: u32, lanes: u64, rows: u64 }
 
+pub spec fn is_set(sizes: [u32], x: Int, y: Int) -> Bool {
+  (sizes.get(y * row_size + x) else 0) != 0
+}
+
+// How many of a sheet's lanes aren't 0, in rows 1 to `rows` and lanes 1 to `lanes`.
+pub spec fn count_own(sizes: [u32], lanes: Int, rows: Int) -> Int {
+  claim result >= 0
+
+  if rows <= 0 {
+    0
+  } else {
+    count_own(sizes, lanes, rows - 1) + count_in_row(sizes, lanes, rows)
+  }
+}
+
+pub spec fn count_in_row(sizes: [u32], lanes: Int, y: Int) -> Int {
+  claim 0 <= result <= max(lanes, 0)
+
+  if lanes <= 0 {
+    0
+  } else {
+    count_in_row(sizes, lanes - 1, y) + Int(is_set(sizes, lanes, y))
+  }
+}
+
 // Adds a finding for each of the block's own combinations in sheet `z` whose size isn't 0.
 pub fn Tally.add_sheet(edit self, block: Block, z: Size, swept: Stat, sizes: [u32]) -> Survey {
+  claim if block.x.size < row_size {
+    @count == old @count + count_own(sizes, block.x.size, block.y.size)
+  }
+
   found = survey(block, sizes)
   @count += found.count
   size = Int(found.largest)
@@ -27,14 +58,26 @@ pub fn Tally.add_sheet(edit self, block: Block, z: Size, swept: Stat, sizes: [u3
 }
 
 simd fn survey(block: Block, sizes: [u32]) -> Survey {
+  claim if block.x.size < row_size { result.count == count_own(sizes, block.x.size, block.y.size) }
+
   simd512.enable()
   own = block.own_lanes()
   var count: u32 = 0, lanes: u64 = 0, rows: u64 = 0, largest_by_lane = [u32(0); row_size]
   own_bits = masks.bitmask_x64(k => own[k] != 0)
-  for y in 1..=block.y.size {
+  for y in 1..block.y.size + 1 {
+    invariant if block.x.size < row_size { count == count_own(sizes, block.x.size, y - 1) }
+
     row = blocks.row(sizes, y)
     for k in 0..row_size { largest_by_lane[k] = max(largest_by_lane[k], row[k]) }
     bits = masks.bitmask_x64(k => row[k] != 0) & own_bits
+    proof if block.x.size < row_size {
+      prove every k in 0..64 {
+        has_bit(bits, k) == (1 <= k <= block.x.size and is_set(sizes, k, y))
+      }
+
+      ones_count_row(bits, sizes, block.x.size, y)
+    }
+
     count += u32(bits.count_ones())
     lanes |= bits
     rows |= u64(Int(bits != 0)) << y
@@ -64,6 +107,8 @@ simd fn first_with(size: u32, block: Block, sizes: [u32], row_by_row: Bool) -> (
 }
 
 pub fn Tally.join(edit self, other: Tally, swept: Stat) {
+  claim @count == old @count + other.count
+
   @count += other.count
   if other.largest is some(example) { @offer(example, swept) }
 }
