@@ -1,4 +1,6 @@
 // Counts backward results: less damage from more attack or level, or more from more defense.
+part proofs/backward
+
 import bitset { BitSet }
 import cpu/simd512
 import ./expression { Stat }
@@ -6,7 +8,7 @@ import ./blocks { Axis, Block, row_size }
 import ./formula { Range }
 import ./packed { Packed }
 import ./sheet { Sheet, clean, hole }
-import ./tally { Tally }
+import ./tally { Tally, count_own, is_set }
 
 // Each combination is compared with the nearest one below it that has a damage. An example is the
 // higher of the two, and its size is the difference in damage. `places` has n if one of these
@@ -130,10 +132,10 @@ pub proof fn steps_count_each_fall(line: Line, points: [Point], next: Point) {
 
 // So a line starts as zeros, and stays so through a block that has no hole and no fall.
 pub proof fn zeros_are_enough(first: Point, next: Point) {
-  spec zeros = Line { lag: 0, held: Point { score: 0, state: clean } }
-  claim zeros.remembers([first])
+  claim zeros().remembers([first])
   claim if first.state != hole and next.state != hole and first.score <= next.score {
-    zeros.step(first, next) == Step { line: zeros, formula_loss: 0, overflow_loss: 0, behind: 0 }
+    zeros().step(first, next)
+      == Step { line: zeros(), formula_loss: 0, overflow_loss: 0, behind: 0 }
   }
 }
 
@@ -145,7 +147,7 @@ pub type Memory {
 }
 
 spec fn remembered(memory: Box<Memory>?, index: Int) -> Line {
-  kept = memory else return Line { lag: 0, held: Point { score: 0, state: clean } }
+  kept = memory else return zeros()
   Line {
     lag: u32.wrap(kept.value.lags.get(index)),
     held: Point {
@@ -293,20 +295,57 @@ simd fn Steps.has_fall(self) -> Bool {
 }
 
 inline fn sum_of_own(counts: [u32; row_size], block: Block) -> u32 {
+  claim every sizes: List<u32> {
+    if block.x.size < row_size and block.y.size <= 32 and every x in 1..=block.x.size {
+      counts[x] == tally.count_in_column(sizes, x, block.y.size)
+    } {
+      result == count_own(sizes, block.x.size, block.y.size)
+    }
+  } by {
+    tally.columns_add_up(sizes, block.x.size, block.y.size)
+  }
+
   own = block.own_lanes()
   var sum: u32 = 0
-  for k in 0..row_size { sum +%= counts[k] & own[k] }
+  for k in 0..row_size {
+    invariant every sizes: List<u32> {
+      if block.x.size < row_size and block.y.size <= 32 and every x in 1..=block.x.size {
+        counts[x] == tally.count_in_column(sizes, x, block.y.size)
+      } {
+        sum <= 32 * k
+          and sum == tally.count_by_columns(sizes, min(k - 1, block.x.size), block.y.size)
+      }
+    }
+
+    sum +%= counts[k] & own[k]
+  }
+
   sum
 }
 
 // Each of the rest takes the steps, fills in the losses and returns how many points are behind.
 // This one is for y and z, where each lane is a line of its own.
 simd fn Tracker.cross_rows(edit self, edit losses: Losses, steps: Steps) -> u32 {
+  spec applies = steps.fit() and old @axis != :x
+  claim if applies {
+    @has_taken(old self, steps) and losses.are_from(old self, steps, steps.block.y.size)
+  }
+
+  claim if applies { result == (old self).count_behind(steps) }
+
   simd512.enable()
   turn = steps.turn
   var behind = [u32(0); row_size]
   for y in 0..steps.block.y.size {
+    invariant @axis == old @axis
+    invariant if applies {
+      @has_crossed(old self, steps, y) and losses.are_from(old self, steps, y)
+    }
+
+    invariant if applies { (old self).counts_by_lane(behind, steps, y) }
+
     index = if @axis is :y { steps.z - 1 } else { y }
+    spec (was, losses_were, behind_was) = (self, losses, behind)
     edit lags = blocks.row(edit @lags, index)
     edit held_scores = blocks.row(edit @held_scores, index)
     edit held_states = blocks.row(edit @held_states, index)
@@ -330,6 +369,26 @@ simd fn Tracker.cross_rows(edit self, edit losses: Losses, steps: Steps) -> u32 
       by_overflow[k] = step.overflow_loss
       behind[k] +%= step.behind
     }
+
+    prove every x in 0..row_size {
+      step = was.line(index * row_size + x).step(steps.from(x, y + 1), steps.to(x, y + 1))
+      @line(index * row_size + x) == step.line
+        and losses.has(step, x, y + 1)
+        and behind[x] == behind_was[x] +% step.behind
+    }
+
+    prove every other: Size { other / row_size == index or @line(other) == was.line(other) }
+    prove every k in 0..(y + 1) * row_size {
+      losses.by_formula.get(k) == losses_were.by_formula.get(k)
+        and losses.by_overflow.get(k) == losses_were.by_overflow.get(k)
+    }
+
+    prove if applies {
+      every x in 1..=steps.block.x.size {
+        was.line(index * row_size + x).step(steps.from(x, y + 1), steps.to(x, y + 1))
+          == (old self).step_to(steps, x, y + 1)
+      }
+    }
   }
 
   sum_of_own(behind, steps.block)
@@ -337,15 +396,51 @@ simd fn Tracker.cross_rows(edit self, edit losses: Losses, steps: Steps) -> u32 
 
 // Along x, a row is one line. This takes it a step at a time, which holes need.
 fn Tracker.walk_rows(edit self, edit losses: Losses, steps: Steps) -> u32 {
+  spec applies = steps.fit() and old @axis == :x
+  claim if applies {
+    @has_taken(old self, steps) and losses.are_from(old self, steps, steps.block.y.size)
+  }
+
+  claim if applies { result == (old self).count_behind(steps) }
+
   var behind: u32 = 0
   for y in 0..steps.block.y.size {
+    invariant if applies {
+      @has_walked(old self, steps, y) and losses.are_from(old self, steps, y)
+    }
+
+    invariant if applies {
+      behind == count_own((old self).behind(steps), steps.block.x.size, y)
+    }
+
     index = (steps.z - 1) * steps.block.y.size + y
     var line = Line {
       lag: @lags[index],
       held: Point { score: @held_scores[index], state: @held_states[index] },
     }
 
-    for k in y * row_size + 1..=y * row_size + steps.block.x.size {
+    spec behind_before = behind
+    for k in y * row_size + 1..y * row_size + steps.block.x.size + 1 {
+      spec done = k - y * row_size - 1
+
+      invariant if applies {
+        line
+          == if done == 0 {
+            (old self).line(index)
+          } else {
+            (old self).step_to(steps, done, y + 1).line
+          }
+      }
+
+      invariant if applies {
+        losses.are_from(old self, steps, y)
+          and every x in 1..done + 1 { losses.has((old self).step_to(steps, x, y + 1), x, y + 1) }
+      }
+
+      invariant if applies {
+        behind == behind_before + tally.count_in_row((old self).behind(steps), done, y + 1)
+      }
+
       step = line.step(
         Point { score: steps.lower.scores[k] ^ steps.turn, state: steps.lower.states[k] },
         Point { score: steps.higher.scores[k] ^ steps.turn, state: steps.higher.states[k] },

@@ -26,3 +26,65 @@ proof fn takes_one_bit(bits: u64, at: Int) {
   claim bits.count_ones() == rest.count_ones() + Int(has_bit(bits, at)) by { cases at }
   claim every k in 0..64 { has_bit(rest, k) == (k != at and has_bit(bits, k)) }
 }
+
+pub spec fn count_in_column(sizes: [u32], x: Int, rows: Int) -> Int {
+  claim 0 <= result <= max(rows, 0)
+
+  if rows <= 0 {
+    0
+  } else {
+    count_in_column(sizes, x, rows - 1) + Int(is_set(sizes, x, rows))
+  }
+}
+
+pub spec fn count_by_columns(sizes: [u32], lanes: Int, rows: Int) -> Int {
+  if lanes <= 0 {
+    0
+  } else {
+    count_by_columns(sizes, lanes - 1, rows) + count_in_column(sizes, lanes, rows)
+  }
+}
+
+pub proof fn columns_add_up(sizes: [u32], lanes: Int, rows: Int) {
+  require rows >= 0
+
+  claim count_by_columns(sizes, lanes, rows) == count_own(sizes, lanes, rows)
+
+  if rows > 0 {
+    columns_add_up(sizes, lanes, rows - 1)
+    adds_row(sizes, lanes, rows)
+  }
+}
+
+proof fn adds_row(sizes: [u32], lanes: Int, rows: Int) {
+  require rows > 0
+
+  claim count_by_columns(sizes, lanes, rows)
+    == count_by_columns(sizes, lanes, rows - 1) + count_in_row(sizes, lanes, rows)
+}
+
+pub proof fn same_count(a: [u32], b: [u32], lanes: Int, rows: Int) {
+  require every y in 1..=rows {
+    every x in 1..=lanes { is_set(a, x, y) == is_set(b, x, y) }
+  }
+
+  claim count_own(a, lanes, rows) == count_own(b, lanes, rows)
+
+  if rows > 0 {
+    same_count(a, b, lanes, rows - 1)
+    prove every n in 0..=lanes { count_in_row(a, n, rows) == count_in_row(b, n, rows) }
+  }
+}
+
+pub proof fn counts_nothing(sizes: [u32], lanes: Int, rows: Int) {
+  require every y in 1..=rows {
+    every x in 1..=lanes { not is_set(sizes, x, y) }
+  }
+
+  claim count_own(sizes, lanes, rows) == 0
+
+  if rows > 0 {
+    counts_nothing(sizes, lanes, rows - 1)
+    prove every n in 0..=lanes { count_in_row(sizes, n, rows) == 0 }
+  }
+}

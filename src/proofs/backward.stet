@@ -1,0 +1,131 @@
+// What a sheet's steps come to if each line is walked a step at a time, which is what each of the
+// vector kernels has to match. Rows are numbered from 1, as in a sheet.
+part of backward
+
+spec fn zeros() -> Line { Line { lag: 0, held: Point { score: 0, state: clean } } }
+
+spec fn point(lanes: sheet.Lanes, k: Int, turn: u32) -> Point {
+  Point { score: (lanes.scores.get(k) else 0) ^ turn, state: lanes.states.get(k) else 0 }
+}
+
+spec fn Steps.from(self, x: Int, y: Int) -> Point { point(@lower, (y - 1) * row_size + x, @turn) }
+
+spec fn Steps.to(self, x: Int, y: Int) -> Point { point(@higher, (y - 1) * row_size + x, @turn) }
+
+spec fn Steps.fit(self) -> Bool {
+  1 <= @block.x.size < row_size and 1 <= @block.y.size <= 32 and 1 <= @z <= @block.z.size
+}
+
+spec fn Steps.line_index(self, axis: Axis, x: Int, y: Int) -> Int {
+  match axis {
+    :x => (@z - 1) * @block.y.size + y - 1
+    :y => (@z - 1) * row_size + x
+    :z => (y - 1) * row_size + x
+  }
+}
+
+// The step up to lane x of row y.
+spec fn Tracker.step_to(self, steps: Steps, x: Int, y: Int) -> Step {
+  decreases max(x, 0) + max(y, 0)
+
+  line = if @axis is :x and x > 1 {
+    @step_to(steps, x - 1, y).line
+  } else if @axis is :y and y > 1 {
+    @step_to(steps, x, y - 1).line
+  } else {
+    @line(steps.line_index(@axis, x, y))
+  }
+
+  line.step(steps.from(x, y), steps.to(x, y))
+}
+
+// A sheet with a 1 for each point that's behind.
+spec fn Tracker.behind(self, steps: Steps) -> [u32] {
+  opaque
+
+  claim every y in 1..=32 {
+    every x in 0..row_size { is_set(result, x, y) == (@step_to(steps, x, y).behind != 0) }
+  }
+
+  range_list(0, blocks.max_sheet_size).map(k => @step_to(steps, k % row_size, k / row_size).behind)
+}
+
+spec fn Tracker.count_behind(self, steps: Steps) -> Int {
+  count_own(@behind(steps), steps.block.x.size, steps.block.y.size)
+}
+
+// Says whether each line remembers what it would after its last step in this sheet.
+spec fn Tracker.has_taken(self, before: Tracker, steps: Steps) -> Bool {
+  (lanes, rows) = (steps.block.x.size, steps.block.y.size)
+  @axis == before.axis
+    and match @axis {
+      :x => every y in 1..=rows {
+        @line(steps.line_index(:x, lanes, y)) == before.step_to(steps, lanes, y).line
+      }
+      :y => every x in 1..=lanes {
+        @line(steps.line_index(:y, x, rows)) == before.step_to(steps, x, rows).line
+      }
+      :z => every y in 1..=rows {
+        every x in 1..=lanes {
+          @line(steps.line_index(:z, x, y)) == before.step_to(steps, x, y).line
+        }
+      }
+    }
+    and @keeps_others(before, steps)
+}
+
+// Along x and y, each sheet has lines of its own.
+spec fn Tracker.keeps_others(self, before: Tracker, steps: Steps) -> Bool {
+  size = if @axis is :x { steps.block.y.size } else { row_size }
+  @axis == before.axis
+    and (@axis is :z or every index: Size {
+      (steps.z - 1) * size <= index < (steps.z - 1) * size + size
+        or @line(index) == before.line(index)
+    })
+}
+
+spec fn Losses.has(self, step: Step, x: Int, y: Int) -> Bool {
+  @by_formula.get(y * row_size + x) == step.formula_loss
+    and @by_overflow.get(y * row_size + x) == step.overflow_loss
+}
+
+spec fn Losses.are_from(self, tracker: Tracker, steps: Steps, rows: Int) -> Bool {
+  every y in 1..rows + 1 {
+    every x in 1..=steps.block.x.size { @has(tracker.step_to(steps, x, y), x, y) }
+  }
+}
+
+// Says whether the first `rows` rows are done, along y or z.
+spec fn Tracker.has_crossed(self, before: Tracker, steps: Steps, rows: Int) -> Bool {
+  @keeps_others(before, steps) and every x in 1..=steps.block.x.size {
+    if @axis is :y {
+      index = steps.line_index(:y, x, 1)
+      @line(index)
+        == if rows == 0 { before.line(index) } else { before.step_to(steps, x, rows).line }
+    } else {
+      every y in 1..=steps.block.y.size {
+        index = steps.line_index(:z, x, y)
+        @line(index) == if y > rows { before.line(index) } else { before.step_to(steps, x, y).line }
+      }
+    }
+  }
+}
+
+// The same, along x.
+spec fn Tracker.has_walked(self, before: Tracker, steps: Steps, rows: Int) -> Bool {
+  @keeps_others(before, steps) and every y in 1..=steps.block.y.size {
+    index = steps.line_index(:x, 1, y)
+    @line(index)
+      == if y > rows {
+        before.line(index)
+      } else {
+        before.step_to(steps, steps.block.x.size, y).line
+      }
+  }
+}
+
+spec fn Tracker.counts_by_lane(self, behind: [u32; row_size], steps: Steps, rows: Int) -> Bool {
+  every x in 1..=steps.block.x.size {
+    behind[min(x, row_size - 1)] == tally.count_in_column(@behind(steps), x, rows)
+  }
+}
