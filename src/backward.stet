@@ -279,19 +279,37 @@ pub fn Tracker.add_sheet(
 type Steps { block: read Block, z: Size, lower: sheet.Lanes, higher: sheet.Lanes, turn: u32 }
 
 simd fn Steps.has_fall(self) -> Bool {
+  claim if @fit() { result == @fall() }
+
   simd512.enable()
   (own, turn) = (@block.own_lanes(), @turn)
   var falls = [u32(0); row_size]
   for y in 0..@block.y.size {
+    invariant every x in 0..row_size {
+      (falls[x] != 0) == any row in 1..y + 1 { @from(x, row).score > @to(x, row).score }
+    }
+
     (before, after) = (blocks.row(@lower.scores, y), blocks.row(@higher.scores, y))
+    spec falls_were = falls
     for k in 0..row_size {
-      falls[k] |= max(before[k] ^ turn, after[k] ^ turn) ^ after[k] ^ turn
+      falls[k] |= max(before[k] ^ turn, after[k] ^ turn) ^ (after[k] ^ turn)
+    }
+
+    prove every x in 0..row_size {
+      (falls[x] != 0) == (falls_were[x] != 0 or @from(x, y + 1).score > @to(x, y + 1).score)
     }
   }
 
-  var any: u32 = 0
-  for k in 0..row_size { any |= falls[k] & own[k] }
-  any != 0
+  var fallen: u32 = 0
+  for k in 0..row_size {
+    invariant if @fit() {
+      (fallen != 0) == any x in 1..min(k, @block.x.size + 1) { falls[x] != 0 }
+    }
+
+    fallen |= falls[k] & own[k]
+  }
+
+  fallen != 0
 }
 
 inline fn sum_of_own(counts: [u32; row_size], block: Block) -> u32 {
@@ -461,10 +479,25 @@ fn Tracker.walk_rows(edit self, edit losses: Losses, steps: Steps) -> u32 {
 
 // With no holes along x, the best score so far is a running maximum.
 simd fn Tracker.scan_rows(edit self, edit losses: Losses, steps: Steps) -> u32 {
+  spec applies =
+    steps.fit() and old @axis == :x and (old self).has_no_holes(steps) and steps.are_along_rows()
+  claim if applies {
+    @has_taken(old self, steps) and losses.are_from(old self, steps, steps.block.y.size)
+  }
+
+  claim if applies { result == (old self).count_behind(steps) }
+
   simd512.enable()
   turn = steps.turn
   var behind = [u32(0); row_size]
   for y in 0..steps.block.y.size {
+    invariant if applies {
+      @has_walked(old self, steps, y) and losses.are_from(old self, steps, y)
+    }
+
+    invariant if applies { (old self).counts_by_lane(behind, steps, y) }
+
+    spec (was, losses_were, behind_was) = (self, losses, behind)
     edit lag = @lags[(steps.z - 1) * steps.block.y.size + y]
     edit by_formula = blocks.row(edit losses.by_formula, y + 1)
     edit by_overflow = blocks.row(edit losses.by_overflow, y + 1)
@@ -474,8 +507,19 @@ simd fn Tracker.scan_rows(edit self, edit losses: Losses, steps: Steps) -> u32 {
     var after = [u32(0); row_size], best = [u32(0); row_size]
     for k in 0..row_size { after[k] = scores[k] ^ turn }
     for k in 0..row_size { best[k] = max(after[k], best_before) }
-    best = spread(spread(spread(spread(spread(spread(best, 1), 2), 4), 8), 16), 32)
+    best = running_max(best)
+    proof if applies {
+      prove every x in 0..row_size { after[x] == steps.to(x, y + 1).score }
+      lags_behind_best(old self, steps, best, y + 1)
+    }
+
     for k in 0..row_size { behind[k] +%= min(best[k] -% after[k], 1) }
+    prove if applies {
+      every x in 1..=steps.block.x.size {
+        behind[x] == behind_was[x] +% (old self).step_to(steps, x, y + 1).behind
+      }
+    }
+
     for k in 0..row_size {
       loss = max(before[k] ^ turn, after[k]) -% after[k]
       formula_loss = if (states_before[k] | states[k]) == clean { loss } else { 0 }
@@ -484,12 +528,39 @@ simd fn Tracker.scan_rows(edit self, edit losses: Losses, steps: Steps) -> u32 {
     }
 
     lag = best[row_size - 1] - after[row_size - 1]
+    prove every k in 0..(y + 1) * row_size {
+      losses.by_formula.get(k) == losses_were.by_formula.get(k)
+        and losses.by_overflow.get(k) == losses_were.by_overflow.get(k)
+    }
+
+    prove if applies {
+      every x in 1..=steps.block.x.size {
+        losses.has((old self).step_to(steps, x, y + 1), x, y + 1)
+      }
+    }
+
+    prove every other: Size {
+      other == steps.line_index(:x, 1, y + 1) or @line(other) == was.line(other)
+    }
   }
 
   sum_of_own(behind, steps.block)
 }
 
+inline fn running_max(row: [u32; row_size]) -> [u32; row_size] {
+  claim result[0] == row[0] and every k in 1..row_size { result[k] == max(result[k - 1], row[k]) }
+
+  prove is_max_over(row, row, 1)
+  spread(spread(spread(spread(spread(spread(row, 1), 2), 4), 8), 16), 32)
+}
+
 inline fn spread(row: [u32; row_size], distance: Size) -> [u32; row_size] {
+  claim every first: [u32; row_size] {
+    if distance > 0 and is_max_over(row, first, distance) {
+      is_max_over(result, first, 2 * distance)
+    }
+  }
+
   var moved = [u32(0); row_size]
   for k in 0..row_size {
     moved[k] = row[if k < distance { k } else { k - distance }]
@@ -501,18 +572,40 @@ inline fn spread(row: [u32; row_size], distance: Size) -> [u32; row_size] {
 
 // With no falls or holes, there are no losses, and a line can only be catching up. This is for x.
 simd fn Tracker.climb_rows(edit self, steps: Steps) -> u32 {
+  spec applies = steps.fit()
+    and old @axis == :x
+    and (old self).has_no_holes(steps)
+    and steps.are_along_rows()
+    and not steps.fall()
+  claim if applies {
+    @has_taken(old self, steps) and result == (old self).count_behind(steps)
+  }
+
   simd512.enable()
   turn = steps.turn
   var behind = [u32(0); row_size]
   for y in 0..steps.block.y.size {
+    invariant if applies {
+      @has_walked(old self, steps, y) and (old self).counts_by_lane(behind, steps, y)
+    }
+
+    spec was = self
     edit lag = @lags[(steps.z - 1) * steps.block.y.size + y]
     scores = blocks.row(steps.higher.scores, y)
     best = (scores[0] ^ turn) + lag
+    proof if applies {
+      climbing_is_running_best(steps, best, y + 1)
+      lags_behind_best(old self, steps, steps.climbed(best, y + 1), y + 1)
+    }
+
     for k in 0..row_size {
       behind[k] +%= if (scores[k] ^ turn) < best { 1 } else { 0 }
     }
 
     lag = best - min(best, scores[row_size - 1] ^ turn)
+    prove every other: Size {
+      other == steps.line_index(:x, 1, y + 1) or @line(other) == was.line(other)
+    }
   }
 
   sum_of_own(behind, steps.block)
@@ -520,16 +613,35 @@ simd fn Tracker.climb_rows(edit self, steps: Steps) -> u32 {
 
 // The same, for y and z.
 simd fn Tracker.climb_across_rows(edit self, steps: Steps) -> u32 {
+  spec applies = steps.fit() and old @axis != :x and (old self).has_no_holes(steps)
+  claim if applies {
+    @has_taken(old self, steps) and result == (old self).count_behind(steps)
+  }
+
   simd512.enable()
   turn = steps.turn
   var behind = [u32(0); row_size]
   for y in 0..steps.block.y.size {
+    invariant @axis == old @axis
+    invariant if applies {
+      @has_crossed(old self, steps, y) and (old self).counts_by_lane(behind, steps, y)
+    }
+
+    spec (was, behind_was, index) = (self, behind, if @axis is :y { steps.z - 1 } else { y })
     edit lags = blocks.row(edit @lags, if @axis is :y { steps.z - 1 } else { y })
     (before, after) = (blocks.row(steps.lower.scores, y), blocks.row(steps.higher.scores, y))
     for k in 0..row_size {
       lag = max((before[k] ^ turn) +% lags[k], after[k] ^ turn) -% (after[k] ^ turn)
       lags[k] = lag
       behind[k] +%= min(lag, 1)
+    }
+
+    prove every other: Size { other / row_size == index or @line(other) == was.line(other) }
+    prove if applies {
+      every x in 1..=steps.block.x.size {
+        step = (old self).step_to(steps, x, y + 1)
+        @line(index * row_size + x) == step.line and behind[x] == behind_was[x] +% step.behind
+      }
     }
   }
 

@@ -129,3 +129,81 @@ spec fn Tracker.counts_by_lane(self, behind: [u32; row_size], steps: Steps, rows
     behind[min(x, row_size - 1)] == tally.count_in_column(@behind(steps), x, rows)
   }
 }
+
+// The quicker kernels are for steps with no hole, where a line has no point to hold on to.
+spec fn Tracker.has_no_holes(self, steps: Steps) -> Bool {
+  every y in 1..=steps.block.y.size {
+    every x in 1..=steps.block.x.size {
+      steps.from(x, y).state != hole
+        and steps.to(x, y).state != hole
+        and @line(steps.line_index(@axis, x, y)).held == zeros().held
+    }
+  }
+}
+
+spec fn Steps.fall(self) -> Bool {
+  any y in 1..=@block.y.size {
+    any x in 1..=@block.x.size { @from(x, y).score > @to(x, y).score }
+  }
+}
+
+// Each step begins where the one on its left ended, and the spare lanes repeat the last own one.
+spec fn Steps.are_along_rows(self) -> Bool {
+  every y in 1..=@block.y.size {
+    every x in 1..row_size {
+      @from(x, y) == @to(x - 1, y)
+        and (x <= @block.x.size or @to(x, y).score == @to(@block.x.size, y).score)
+    }
+  }
+}
+
+// Says whether `best` has the best score up to each lane of row y, starting from `first`.
+spec fn Steps.has_running_best(self, best: [u32], first: Int, y: Int) -> Bool {
+  best.size == row_size
+    and best[0] == first
+    and every x in 1..row_size { best[x] == max(best[x - 1], @to(x, y).score) }
+}
+
+// Says whether each lane has the greatest of the `width` lanes of `row` that end there.
+spec fn is_max_over(spread_out: [u32; row_size], row: [u32; row_size], width: Int) -> Bool {
+  every k in 0..row_size {
+    (every j in max(k + 1 - width, 0)..k + 1 { row[j] <= spread_out[k] })
+      and any j in max(k + 1 - width, 0)..k + 1 { row[j] == spread_out[k] }
+  }
+}
+
+proof fn lags_behind_best(tracker: Tracker, steps: Steps, best: [u32], y: Int) {
+  require tracker.axis is :x,
+    steps.fit(),
+    tracker.has_no_holes(steps),
+    steps.are_along_rows(),
+    1 <= y <= steps.block.y.size
+  require steps.has_running_best(
+    best,
+    steps.to(0, y).score + tracker.line(steps.line_index(:x, 1, y)).lag,
+    y,
+  )
+
+  claim every x in 1..=steps.block.x.size {
+    step = tracker.step_to(steps, x, y)
+    step.line.held == zeros().held and step.line.lag == best[x] - steps.to(x, y).score
+  }
+
+  claim best[row_size - 1] == best[steps.block.x.size]
+
+  prove every x in steps.block.x.size..row_size { best[x] == best[steps.block.x.size] }
+}
+
+proof fn climbing_is_running_best(steps: Steps, first: u32, y: Int) {
+  require steps.fit(),
+    steps.are_along_rows(),
+    not steps.fall(),
+    1 <= y <= steps.block.y.size,
+    first >= steps.to(0, y).score
+
+  claim steps.has_running_best(steps.climbed(first, y), first, y)
+}
+
+spec fn Steps.climbed(self, first: u32, y: Int) -> [u32] {
+  range_list(0, row_size).map(x => max(first, @to(x, y).score))
+}
