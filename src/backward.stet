@@ -35,6 +35,10 @@ fn Cases.join(edit self, other: Cases, swept: Stat) {
 }
 
 fn Cases.add_losses(edit self, block: Block, axis: Axis, z: Size, losses: [u32]) {
+  claim if block.x.size < row_size {
+    @tally.count == old @tally.count + count_own(losses, block.x.size, block.y.size)
+  }
+
   span = block.span(axis)
   found = @tally.add_sheet(block, z, span.stat, losses)
   indexes = match axis {
@@ -67,6 +71,8 @@ type Line { lag: u32, held: Point }
 type Step { line: Line, formula_loss: u32, overflow_loss: u32, behind: u32 }
 
 inline fn Line.step(self, lower: Point, higher: Point) -> Step {
+  claim if lower.state == clean and higher.state == clean { result.overflow_loss == 0 }
+
   (was_hole, is_hole) = (lower.state == hole, higher.state == hole)
   before = if was_hole { @held.score } else { lower.score }
   state_before = if was_hole { @held.state } else { lower.state }
@@ -242,19 +248,47 @@ pub fn Tracker.add_sheet(
   below: Sheet,
   may_fall: Bool,
 ) {
-  lower = match @axis {
-    :x => sheet.from(row_size - 1)
-    :y => sheet.from(0)
-    :z => below.from(row_size)
+  spec expected = Steps(old @axis, block, z, sheet, below)
+  spec applies = expected.fit()
+    and sheet.covers(block)
+    and below.covers(block)
+    and repeats_last_lane(sheet, block)
+    and (old self).holds_only_in_holes(expected)
+    and (may_fall or not expected.fall())
+
+  // Whichever kernel is chosen, or none, the counts are those of walking each line a step at a
+  // time.
+  claim if applies {
+    found.by_formula.tally.count
+        == (old found).by_formula.tally.count + (old self).count_losses(expected, false)
+      and found.by_overflow.tally.count
+        == (old found).by_overflow.tally.count + (old self).count_losses(expected, true)
+      and found.behind == (old found).behind + (old self).count_behind(expected)
   }
 
-  turn = if block.span(@axis).stat is :defense { u32.max_value() } else { 0 }
-  steps = Steps { block, z, lower, higher: sheet.from(row_size), turn }
+  claim if applies { @has_taken(old self, expected) }
+
+  steps = Steps(@axis, block, z, sheet, below)
   has_holes = sheet.has_holes() or (@axis is :z and below.has_holes())
   may_lose = has_holes or (may_fall and steps.has_fall())
+  proof if applies {
+    prove has_holes or @has_no_holes(steps)
+    prove @axis != :x or steps.are_along_rows()
+    if not may_lose {
+      no_fall_no_loss(self, steps)
+      if @lags.is_empty() { nothing_to_remember(self, steps) }
+    }
+  }
+
   if not may_lose and @lags.is_empty() { return }
 
   @make_room(block)
+  spec roomy = self
+  proof if applies {
+    same_lines_take_same_steps(old self, self, steps)
+    prove has_holes or @has_no_holes(steps)
+  }
+
   if not may_lose {
     found.behind += if @axis is :x { @climb_rows(steps) } else { @climb_across_rows(steps) }
     return
@@ -268,6 +302,16 @@ pub fn Tracker.add_sheet(
     :y | :z => @cross_rows(edit losses, steps)
   }
 
+  proof if applies {
+    prove losses.are_from(roomy, steps, block.y.size)
+    prove losses.are_from(old self, steps, block.y.size)
+    tally.same_count(losses.by_formula, (old self).losses(steps, false), block.x.size, block.y.size)
+    tally.same_count(losses.by_overflow, (old self).losses(steps, true), block.x.size, block.y.size)
+    if max(sheet.worst_state, below.worst_state) == clean {
+      clean_steps_lose_by_formula(old self, steps)
+    }
+  }
+
   found.by_formula.add_losses(block, @axis, z, losses.by_formula)
   if max(sheet.worst_state, below.worst_state) != clean {
     found.by_overflow.add_losses(block, @axis, z, losses.by_overflow)
@@ -277,6 +321,27 @@ pub fn Tracker.add_sheet(
 // The steps up to sheet `z` along one axis, from each point of `lower` to the same of `higher`.
 // Both begin with the block's first own row. A score is XORed with `turn`.
 type Steps { block: read Block, z: Size, lower: sheet.Lanes, higher: sheet.Lanes, turn: u32 }
+
+inline fn Steps.new(axis: Axis, block: Block, z: Size, sheet: Sheet, below: Sheet) -> Steps {
+  claim result.block == block and result.z == z and result.go_up(axis, sheet, below)
+
+  // More defense should give less damage, so its scores are turned upside down.
+  claim every a: u32 {
+    every b: u32 {
+      ((a ^ result.turn) > (b ^ result.turn))
+        == if block.span(axis).stat is :defense { a < b } else { a > b }
+    }
+  }
+
+  lower = match axis {
+    :x => sheet.from(row_size - 1)
+    :y => sheet.from(0)
+    :z => below.from(row_size)
+  }
+
+  turn = if block.span(axis).stat is :defense { u32.max_value() } else { 0 }
+  Steps { block, z, lower, higher: sheet.from(row_size), turn }
+}
 
 simd fn Steps.has_fall(self) -> Bool {
   claim if @fit() { result == @fall() }

@@ -1,6 +1,6 @@
 // What the formula came to, for each combination in one sheet of a block.
 import cpu/simd512
-import ./blocks { row_or_only, row_size }
+import ./blocks { Block, row_or_only, row_size }
 import ./machine { Machine }
 import ./numbers { NumberType }
 import ./rows
@@ -22,6 +22,15 @@ pub data Sheet {
 }
 
 pub fn Sheet.has_holes(self) -> Bool { @worst_state == hole }
+
+// Says whether it has all of a block's rows, and `worst_state` is true of them.
+pub spec fn Sheet.covers(self, block: Block) -> Bool {
+  size = (block.y.size + 1) * row_size
+  @scores.size >= size
+    and @states.size >= size
+    and @worst_state <= hole
+    and every k in 0..size { @states[k] <= @worst_state }
+}
 
 pub data Lanes { scores: [u32], states: [u32] }
 

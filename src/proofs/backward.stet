@@ -13,7 +13,7 @@ spec fn Steps.from(self, x: Int, y: Int) -> Point { point(@lower, (y - 1) * row_
 spec fn Steps.to(self, x: Int, y: Int) -> Point { point(@higher, (y - 1) * row_size + x, @turn) }
 
 spec fn Steps.fit(self) -> Bool {
-  1 <= @block.x.size < row_size and 1 <= @block.y.size <= 32 and 1 <= @z <= @block.z.size
+  1 <= @block.x.size < row_size and 1 <= @block.y.size <= 32 and 1 <= @z <= 32
 }
 
 spec fn Steps.line_index(self, axis: Axis, x: Int, y: Int) -> Int {
@@ -206,4 +206,152 @@ proof fn climbing_is_running_best(steps: Steps, first: u32, y: Int) {
 
 spec fn Steps.climbed(self, first: u32, y: Int) -> [u32] {
   range_list(0, row_size).map(x => max(first, @to(x, y).score))
+}
+
+// A sheet with each step's loss of one kind.
+spec fn Tracker.losses(self, steps: Steps, by_overflow: Bool) -> [u32] {
+  opaque
+
+  claim every y in 1..=32 {
+    every x in 0..row_size {
+      step = @step_to(steps, x, y)
+      is_set(result, x, y)
+        == ((if by_overflow { step.overflow_loss } else { step.formula_loss }) != 0)
+    }
+  }
+
+  range_list(0, blocks.max_sheet_size).map(k => {
+    step = @step_to(steps, k % row_size, k / row_size)
+    if by_overflow { step.overflow_loss } else { step.formula_loss }
+  })
+}
+
+spec fn Tracker.count_losses(self, steps: Steps, by_overflow: Bool) -> Int {
+  count_own(@losses(steps, by_overflow), steps.block.x.size, steps.block.y.size)
+}
+
+// Says whether a line only holds on to a point if it comes into this sheet in a hole.
+spec fn Tracker.holds_only_in_holes(self, steps: Steps) -> Bool {
+  every y in 1..=steps.block.y.size {
+    every x in 1..=steps.block.x.size {
+      first = steps.from(if @axis is :x { 1 } else { x }, if @axis is :y { 1 } else { y })
+      first.state == hole or @line(steps.line_index(@axis, x, y)).held == zeros().held
+    }
+  }
+}
+
+proof fn same_lines_take_same_steps(a: Tracker, b: Tracker, steps: Steps) {
+  require steps.fit(), a.axis == b.axis, every index: Size { a.line(index) == b.line(index) }
+
+  claim every y in 1..=steps.block.y.size {
+    every x in 1..=steps.block.x.size { a.step_to(steps, x, y) == b.step_to(steps, x, y) }
+  } by {
+    same_step(a, b, steps, x, y)
+  }
+
+  claim a.count_behind(steps) == b.count_behind(steps) by {
+    prove every y in 1..=steps.block.y.size {
+      every x in 1..=steps.block.x.size { a.step_to(steps, x, y) == b.step_to(steps, x, y) }
+    } by {
+      same_step(a, b, steps, x, y)
+    }
+
+    tally.same_count(a.behind(steps), b.behind(steps), steps.block.x.size, steps.block.y.size)
+  }
+}
+
+proof fn same_step(a: Tracker, b: Tracker, steps: Steps, x: Int, y: Int) {
+  require steps.fit(), a.axis == b.axis, every index: Size { a.line(index) == b.line(index) }
+  require 1 <= x < row_size, 1 <= y <= 32
+  decreases x + y
+
+  claim a.step_to(steps, x, y) == b.step_to(steps, x, y)
+
+  prove 0 <= steps.line_index(a.axis, x, y) <= 4096
+
+  if x > 1 { same_step(a, b, steps, x - 1, y) }
+  if y > 1 { same_step(a, b, steps, x, y - 1) }
+}
+
+proof fn no_fall_no_loss(tracker: Tracker, steps: Steps) {
+  require steps.fit(), tracker.has_no_holes(steps), not steps.fall()
+
+  claim tracker.count_losses(steps, false) == 0 and tracker.count_losses(steps, true) == 0
+
+  tally.counts_nothing(tracker.losses(steps, false), steps.block.x.size, steps.block.y.size)
+  tally.counts_nothing(tracker.losses(steps, true), steps.block.x.size, steps.block.y.size)
+}
+
+proof fn clean_steps_lose_by_formula(tracker: Tracker, steps: Steps) {
+  require steps.fit()
+  require every y in 1..=steps.block.y.size {
+    every x in 1..=steps.block.x.size {
+      steps.from(x, y).state == clean and steps.to(x, y).state == clean
+    }
+  }
+
+  claim tracker.count_losses(steps, true) == 0
+
+  prove every y in 1..=steps.block.y.size {
+    every x in 1..=steps.block.x.size { tracker.step_to(steps, x, y).overflow_loss == 0 }
+  } by {
+    unfold tracker.step_to(steps, x, y)
+  }
+
+  tally.counts_nothing(tracker.losses(steps, true), steps.block.x.size, steps.block.y.size)
+}
+
+proof fn nothing_to_remember(tracker: Tracker, steps: Steps) {
+  require steps.fit(), tracker.has_no_holes(steps), not steps.fall(), tracker.lags.is_empty()
+
+  claim tracker.count_behind(steps) == 0 and tracker.has_taken(tracker, steps)
+
+  prove every y in 1..=steps.block.y.size {
+    every x in 1..=steps.block.x.size {
+      tracker.step_to(steps, x, y).line == zeros() and tracker.step_to(steps, x, y).behind == 0
+    }
+  } by {
+    stays_zeros(tracker, steps, x, y)
+  }
+
+  tally.counts_nothing(tracker.behind(steps), steps.block.x.size, steps.block.y.size)
+}
+
+proof fn stays_zeros(tracker: Tracker, steps: Steps, x: Int, y: Int) {
+  require steps.fit(), tracker.has_no_holes(steps), not steps.fall(), tracker.lags.is_empty()
+  require 1 <= x <= steps.block.x.size, 1 <= y <= steps.block.y.size
+  decreases x + y
+
+  claim tracker.step_to(steps, x, y).line == zeros() and tracker.step_to(steps, x, y).behind == 0
+
+  if x > 1 { stays_zeros(tracker, steps, x - 1, y) }
+  if y > 1 { stays_zeros(tracker, steps, x, y - 1) }
+}
+
+// Says whether each step goes to a lane of the sheet, from the one below it along the axis.
+spec fn Steps.go_up(self, axis: Axis, sheet: Sheet, below: Sheet) -> Bool {
+  every y in 1..=@block.y.size {
+    every x in 0..row_size {
+      k = y * row_size + x
+      @to(x, y) == point_of(sheet, k, @turn)
+        and @from(x, y) == match axis {
+          :x => point_of(sheet, k - 1, @turn)
+          :y => point_of(sheet, k - row_size, @turn)
+          :z => point_of(below, k, @turn)
+        }
+    }
+  }
+}
+
+spec fn point_of(of: Sheet, k: Int, turn: u32) -> Point {
+  Point { score: (of.scores.get(k) else 0) ^ turn, state: of.states.get(k) else 0 }
+}
+
+// Says whether the lanes past a block's last own one repeat it.
+spec fn repeats_last_lane(of: Sheet, block: Block) -> Bool {
+  every y in 1..=block.y.size {
+    every x in block.x.size..row_size {
+      of.scores.get(y * row_size + x) == of.scores.get(y * row_size + block.x.size)
+    }
+  }
 }
