@@ -112,6 +112,20 @@ pub fn Block.at(self, x: Int, y: Int, z: Int) -> Combination {
     .with_stat(@z.stat, @z.value(z))
 }
 
+pub spec fn Block.has_sizes_in_limits(self) -> Bool {
+  1 <= @x.size <= Axis.x.max_size
+    and 1 <= @y.size <= Axis.y.max_size
+    and 1 <= @z.size <= Axis.z.max_size
+}
+
+pub spec fn Block.lines(self, axis: Axis) -> Int {
+  match axis {
+    :x => @y.size * @z.size
+    :y => @x.size * @z.size
+    :z => @x.size * @y.size
+  }
+}
+
 // A line is the combinations that differ only along one axis.
 pub fn Block.line_count(self, axis: Axis) -> Size {
   match axis {

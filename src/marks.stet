@@ -32,6 +32,17 @@ pub spec fn Marks.has(self, block: Block, axis: Axis, x: Int, y: Int, z: Int) ->
   }
 }
 
+// The same, for the step up to an index on one of the block's own lines.
+pub spec fn Marks.has_on_line(self, block: Block, axis: Axis, line: Int, index: Int) -> Bool {
+  require block.x.size > 0 and block.y.size > 0
+
+  match axis {
+    :x => @has(block, :x, index, 1 + line % block.y.size, 1 + line / block.y.size)
+    :y => @has(block, :y, 1 + line % block.x.size, index, 1 + line / block.x.size)
+    :z => @has(block, :z, 1 + line % block.x.size, 1 + line / block.x.size, index)
+  }
+}
+
 spec fn has_step(halves: [u16], index: Int, step: Int, x: Int) -> Bool {
   has_bit(halves.get((2 * index + step / half_bits) * row_size + x) else 0, step % half_bits)
 }
@@ -280,6 +291,14 @@ inline fn any_after_first(row: [u16; row_size]) -> Bool {
 // The steps that one of a line's words is about: those up to `count` indexes, from `first`.
 pub data Steps { axis: Axis, first: Size, count: Int where 1 <= it <= word_bits }
 
+pub spec fn Steps.are_in_one_word(self) -> Bool {
+  if @axis is :x {
+    @first % word_bits + @count <= word_bits
+  } else {
+    1 <= @first and @first - 1 + @count <= word_bits
+  }
+}
+
 // There's no step up to the bottom of a range.
 pub inline fn each_word(axis: Axis, span: Span, visit: fn(Steps)) {
   var first: Size = if span.start == 0 { 2 } else { 1 }
@@ -310,10 +329,26 @@ fn Marks.halves(self, block: Block, axis: Axis) -> [u16] {
 // Returns the steps that are marked in any line, and those that are marked in every line. Those
 // lines include a few of the block before along x.
 pub simd fn Marks.any_and_every(self, block: Block, steps: Steps) -> (u32, u32) {
+  claim every line in 0..block.lines(steps.axis) {
+    every bit in 0..steps.count {
+      if block.has_sizes_in_limits() and steps.are_in_one_word() {
+        if @has_on_line(block, steps.axis, line, steps.first + bit) {
+          has_bit32(result.0, bit)
+        } else {
+          not has_bit32(result.1, bit)
+        }
+      }
+    }
+  } by {
+    line_is_in_word(self, block, steps, line, bit)
+  }
+
   simd512.enable()
   var in_any: u32 = 0, in_every = u32.max_value()
   if steps.axis is :x {
-    for word in @x_words(block, steps) {
+    for done, word in @x_words(block, steps) {
+      invariant every line in 0..done { is_between(in_every, @word(block, steps, line), in_any) }
+
       in_any |= word
       in_every &= word
     }
@@ -321,15 +356,78 @@ pub simd fn Marks.any_and_every(self, block: Block, steps: Steps) -> (u32, u32) 
     halves = @halves(block, steps.axis)
     var ors = [[u16(0); row_size]; 2], ands = [[u16.max_value(); row_size]; 2]
     for index in 0..halves.size / (2 * row_size) {
+      invariant are_between(ands, halves, ors, 2 * index)
+
       for half in 0..2 {
+        invariant are_between(ands, halves, ors, 2 * index + half)
+
         row = blocks.row(halves, 2 * index + half)
+        spec (ors_were, ands_were) = (ors, ands)
         for k in 0..row_size { ors[half][k] |= row[k] }
         for k in 0..row_size { ands[half][k] &= row[k] }
+        prove every k in 0..row_size {
+          ors[half][k] == ors_were[half][k] | row[k]
+            and ands[half][k] == ands_were[half][k] & row[k]
+        }
+
+        prove ors[1 - half] == ors_were[1 - half] and ands[1 - half] == ands_were[1 - half]
+        prove every i in 0..(2 * index + half + 1) * row_size {
+          is_between(
+            ands[i / row_size % 2][i % row_size],
+            halves[i],
+            ors[i / row_size % 2][i % row_size],
+          )
+        } by {
+          stays_between(
+            ands_were[half][i % row_size],
+            halves[i],
+            ors_were[half][i % row_size],
+            row[i % row_size],
+          )
+        }
       }
     }
 
-    for k in 0..row_size { in_any |= joined(ors[0][k], ors[1][k]) }
-    for k in 0..row_size { in_every &= joined(ands[0][k], ands[1][k]) }
+    for k in 0..row_size {
+      invariant every j in 0..k { is_between(0, joined(ors[0][j], ors[1][j]), in_any) }
+
+      in_any |= joined(ors[0][k], ors[1][k])
+    }
+
+    for k in 0..row_size {
+      invariant every j in 0..k { in_every & ~joined(ands[0][j], ands[1][j]) == 0 }
+
+      in_every &= joined(ands[0][k], ands[1][k])
+    }
+
+    prove every index in 0..halves.size / (2 * row_size) {
+      every k in 0..row_size { is_between(in_every, word_in(halves, index, k), in_any) }
+    } by {
+      (low, high) = (2 * index * row_size + k, (2 * index + 1) * row_size + k)
+      prove is_between(ands[0][k], halves[low], ors[0][k])
+        and is_between(ands[1][k], halves[high], ors[1][k])
+      halves_are_between(
+        in_every,
+        ands[0][k],
+        ands[1][k],
+        halves[low],
+        halves[high],
+        ors[0][k],
+        ors[1][k],
+        in_any,
+      )
+    }
+  }
+
+  prove every line in 0..block.lines(steps.axis) {
+    if block.has_sizes_in_limits() { is_between(in_every, @word(block, steps, line), in_any) }
+  } by {
+    if steps.axis != :x {
+      (index, x, halves) =
+        (line / block.x.size, 1 + line % block.x.size, @halves(block, steps.axis))
+      prove index < if steps.axis is :y { block.z.size } else { block.y.size }
+      prove @word(block, steps, line) == word_in(halves, index, x)
+    }
   }
 
   (
@@ -343,6 +441,16 @@ inline fn joined(low: u16, high: u16) -> u32 { u32(low) | (u32(high) << half_bit
 // Writes a word for each of the block's own lines, with a bit for each step that isn't marked.
 // `words` needs room for a row more than that.
 pub simd fn Marks.unmarked(self, block: Block, steps: Steps, edit words: [u32]) {
+  claim every line in 0..block.lines(steps.axis) {
+    if block.has_sizes_in_limits() and steps.are_in_one_word() {
+      words[line] <= steps.all_bits() and every bit in 0..steps.count {
+        has_bit32(words[line], bit) != @has_on_line(block, steps.axis, line, steps.first + bit)
+      }
+    }
+  } by {
+    unmarked_is_right(self, block, steps, line)
+  }
+
   simd512.enable()
   (shift, all_bits) = (steps.first_bit(), steps.all_bits())
   if steps.axis is :x {
@@ -355,6 +463,20 @@ pub simd fn Marks.unmarked(self, block: Block, steps: Steps, edit words: [u32]) 
   // Lane 0 isn't the block's own. It goes to the end, where the next row overwrites it.
   halves = @halves(block, steps.axis)
   for index in 0..halves.size / (2 * row_size) {
+    invariant if block.has_sizes_in_limits() and steps.are_in_one_word() {
+      every line in 0..min(index * block.x.size, words.size) {
+        words[line] == @unmarked_word(block, steps, line)
+      }
+    }
+
+    invariant index * block.x.size <= words.size or not block.has_sizes_in_limits()
+
+    prove if block.has_sizes_in_limits() {
+      every line in index * block.x.size..index * block.x.size + block.x.size {
+        line / block.x.size == index and line % block.x.size == line - index * block.x.size
+      }
+    }
+
     (low, high) = (blocks.row(halves, 2 * index), blocks.row(halves, 2 * index + 1))
     var row = [u32(0); row_size]
     for k in 0..row_size { row[k] = (~joined(low[k], high[k]) >> shift) & all_bits }

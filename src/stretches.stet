@@ -1,4 +1,6 @@
 // Finds stretches of a stat along which the damage stays the same.
+part proofs/stretches
+
 import bitset { BitSet }
 import cpu/simd512
 import ./expression { Stat }
@@ -159,6 +161,17 @@ type Ends {
   longest_first_in_middle: u32,
 }
 
+// A stretch's length after `count` more steps. `same` has a bit for each that changes nothing.
+spec fn length_after(flat: Int, same: u32, count: Int) -> Int {
+  if count <= 0 {
+    flat
+  } else if has_bit32(same, count - 1) {
+    length_after(flat, same, count - 1) + 1
+  } else {
+    0
+  }
+}
+
 // `steps_before` is how many steps of the range come before these.
 simd fn follow(
   same: [u32],
@@ -168,12 +181,19 @@ simd fn follow(
   steps_before: u32,
 ) -> Ends {
   require flat.size == same.size, next_flat.size == same.size
+  claim every k, word in same {
+    word > steps.all_bits() or next_flat[k] == u32.wrap(length_after(flat[k], word, steps.count))
+  }
 
   simd512.enable()
   (all_bits, unused_bits) = (steps.all_bits(), u32(32 - steps.count))
   var useless_steps: u32 = 0, ended: u32 = 0, at_bottom: u32 = 0
   var longest_at_bottom: u32 = 0, longest_first_in_middle: u32 = 0
   for k in 0..same.size {
+    invariant every j in 0..k {
+      same[j] > all_bits or next_flat[j] == u32.wrap(length_after(flat[j], same[j], steps.count))
+    }
+
     breaks = same[k] ^ all_bits
     useless_steps +%= u32(same[k].count_ones())
     ended +%= u32((((same[k] <<% 1) | min(flat[k], 1)) & breaks).count_ones())
@@ -186,6 +206,7 @@ simd fn follow(
 
     last = u32(breaks.leading_zeros()) -% unused_bits
     next_flat[k] = if breaks == 0 { last +% flat[k] } else { last }
+    proof if same[k] <= all_bits { leading_zeros_measure(flat[k], same[k], steps) }
   }
 
   Ends {

@@ -130,3 +130,120 @@ proof fn marks_are_changes(
     adds_bit(before.z[(2 * (y - 1) + (z - 1) / half_bits) * row_size + x], (z - 1) % half_bits)
   }
 }
+
+// Reading the marks back, a word for each line.
+
+spec fn word_in(halves: [u16], index: Int, x: Int) -> u32 {
+  joined(
+    halves.get(2 * index * row_size + x) else 0,
+    halves.get((2 * index + 1) * row_size + x) else 0,
+  )
+}
+
+spec fn Marks.word(self, block: Block, steps: Steps, line: Int) -> u32 {
+  if steps.axis is :x {
+    return @x.get(steps.first / word_bits * max_x_lines + line) else 0
+  }
+
+  if block.x.size == 0 { return 0 }
+  word_in(if steps.axis is :y { @y } else { @z }, line / block.x.size, 1 + line % block.x.size)
+}
+
+spec fn Marks.unmarked_word(self, block: Block, steps: Steps, line: Int) -> u32 {
+  require steps.are_in_one_word()
+
+  (~@word(block, steps, line) >> steps.first_bit()) & steps.all_bits()
+}
+
+// Says whether `word` has every bit of `fewest`, and none that `most` lacks.
+spec fn is_between(fewest: u32, word: u32, most: u32) -> Bool {
+  fewest & ~word == 0 and word & ~most == 0
+}
+
+spec fn are_between(
+  ands: [[u16; row_size]; 2],
+  halves: [u16],
+  ors: [[u16; row_size]; 2],
+  rows: Int,
+) -> Bool {
+  every i in 0..min(rows * row_size, halves.size) {
+    (half, k) = (i / row_size % 2, i % row_size)
+    is_between(ands[half][k], halves[i], ors[half][k])
+  }
+}
+
+proof fn stays_between(fewest: u16, word: u16, most: u16, next: u16) {
+  claim if word == next or is_between(fewest, word, most) {
+    is_between(fewest & next, word, most | next)
+  } by bits
+}
+
+proof fn halves_are_between(
+  fewest: u32,
+  a: u16,
+  b: u16,
+  low: u16,
+  high: u16,
+  c: u16,
+  d: u16,
+  most: u32,
+) {
+  require fewest & ~joined(a, b) == 0,
+    is_between(a, low, c),
+    is_between(b, high, d),
+    is_between(0, joined(c, d), most)
+
+  claim is_between(fewest, joined(low, high), most) by bits
+}
+
+proof fn line_is_in_word(marks: Marks, block: Block, steps: Steps, line: Int, bit: Int) {
+  require block.has_sizes_in_limits(), steps.are_in_one_word(), 0 <= line, 0 <= bit < steps.count
+
+  claim marks.has_on_line(block, steps.axis, line, steps.first + bit)
+    == has_bit32(marks.word(block, steps, line), steps.first_bit() + bit)
+  claim every word: u32 {
+    has_bit32((word >> steps.first_bit()) & steps.all_bits(), bit)
+      == has_bit32(word, steps.first_bit() + bit)
+  } by {
+    shifts_bit(word, steps.first_bit(), steps.count, bit)
+  }
+
+  claim every fewest: u32 {
+    every most: u32 {
+      (word, k) = (marks.word(block, steps, line), steps.first_bit() + bit)
+      if is_between(fewest, word, most) {
+        if has_bit32(word, k) { has_bit32(most, k) } else { not has_bit32(fewest, k) }
+      }
+    }
+  }
+
+  prove line / block.y.size * block.y.size + line % block.y.size == line
+  prove every low: u16 {
+    every high: u16 {
+      k = steps.first_bit() + bit
+      has_bit32(joined(low, high), k)
+        == has_bit(if k < half_bits { low } else { high }, k % half_bits)
+    }
+  }
+}
+
+proof fn shifts_bit(word: u32, shift: Shift, count: Int, bit: Int) {
+  require 0 <= bit < count, shift + count <= word_bits
+
+  claim has_bit32((word >> shift) & (u32.max_value() >> (word_bits - count)), bit)
+    == has_bit32(word, shift + bit) by bits
+  claim has_bit32(~word, shift + bit) != has_bit32(word, shift + bit) by bits
+}
+
+proof fn unmarked_is_right(marks: Marks, block: Block, steps: Steps, line: Int) {
+  require block.has_sizes_in_limits(), steps.are_in_one_word(), 0 <= line
+
+  spec word = marks.unmarked_word(block, steps, line)
+  claim word <= steps.all_bits()
+  claim every bit in 0..steps.count {
+    has_bit32(word, bit) != marks.has_on_line(block, steps.axis, line, steps.first + bit)
+  } by {
+    line_is_in_word(marks, block, steps, line, bit)
+    shifts_bit(marks.word(block, steps, line), steps.first_bit(), steps.count, bit)
+  }
+}
