@@ -54,6 +54,27 @@ pub fn Finder.new() -> Finder {
   Finder { same: room, flat: room, next_flat: room }
 }
 
+// How many steps in a row, up to this index of a line, aren't marked. `flat` of them came before
+// the block. There's no step up to the bottom of a range.
+pub spec fn length_at(
+  flat: Int,
+  marked: Marks,
+  block: Block,
+  axis: Axis,
+  line: Int,
+  index: Int,
+) -> Int {
+  require block.has_sizes_in_limits()
+  decreases max(index, 0)
+
+  if index <= Int(block.span(axis).start == 0) { return flat }
+  if marked.has_on_line(block, axis, line, index) {
+    0
+  } else {
+    length_at(flat, marked, block, axis, line, index - 1) + 1
+  }
+}
+
 // Follows a block's lines along an axis, and brings their counts in `flat` up to date. `changes`
 // has the steps that change the outcome. If there are holes, `breaks` also has the steps from one
 // to the next, which change nothing but aren't part of a stretch.
@@ -66,8 +87,24 @@ pub fn Finder.add_block(
   changes: Marks,
   breaks: Marks?,
 ) {
+  // The next block is handed each line's length so far, whichever shortcut is taken.
+  claim if block.has_sizes_in_limits() {
+    has_lengths(flat, old flat, breaks else changes, block, axis, block.span(axis).size)
+  }
+
   (span, lines) = (block.span(axis), block.line_count(axis))
+  spec marked = breaks else changes
+  spec var done = Int(span.start == 0)
   marks.each_word(axis, span, steps => {
+    invariant if block.has_sizes_in_limits() {
+      has_lengths(flat, old flat, marked, block, axis, done)
+    }
+
+    spec was = flat
+    prove if block.has_sizes_in_limits() {
+      steps.first == done + 1 and steps.axis == axis and steps.are_in_one_word()
+    }
+
     (in_any, in_every) = changes.any_and_every(block, steps)
     span.add_positions(u64(in_any) << steps.first, edit found.changes)
     if breaks is some(with_holes) {
@@ -78,6 +115,33 @@ pub fn Finder.add_block(
     } else if in_every != steps.all_bits() or flat.common() != 0 {
       @add_steps(edit found, edit flat, block, steps, changes)
     }
+
+    proof if block.has_sizes_in_limits() {
+      prove every line in 0..lines {
+        u32.wrap(flat.get(line))
+          == u32.wrap(length_over(u32.wrap(was.get(line)), marked, block, steps, line, steps.count))
+      } by {
+        shortcuts_hold(u32.wrap(was.get(line)), marked, block, steps, line)
+      }
+
+      prove every line in 0..lines {
+        u32.wrap(flat.get(line)) == u32.wrap(
+          length_at((old flat).get(line), marked, block, axis, line, done + steps.count)
+        )
+      } by {
+        carries_on(
+          (old flat).get(line),
+          u32.wrap(was.get(line)),
+          marked,
+          block,
+          steps,
+          line,
+          steps.count,
+        )
+      }
+    }
+
+    spec done += steps.count
   })
 
   if span.is_last() and flat.common() != 0 {
@@ -118,12 +182,28 @@ fn Finder.add_steps(
   steps: Steps,
   breaks: Marks,
 ) {
+  claim every line in 0..block.lines(steps.axis) {
+    if block.has_sizes_in_limits() and steps.are_in_one_word() {
+      packed.get(line) == u32.wrap(
+        length_over(u32.wrap((old packed).get(line)), breaks, block, steps, line, steps.count)
+      )
+    }
+  }
+
   (span, lines) = (block.span(steps.axis), block.line_count(steps.axis))
   breaks.unmarked(block, steps, edit @same)
   packed.unpack(edit @flat[..lines])
   (same, flat) = (@same[..lines], @flat[..lines])
   ends = follow(same, flat, edit @next_flat[..lines], steps, u32(span.start + steps.first - 2))
   packed.pack(@next_flat[..lines])
+  prove every line in 0..lines {
+    if block.has_sizes_in_limits() and steps.are_in_one_word() {
+      length_after(flat[line], same[line], steps.count)
+        == length_over(flat[line], breaks, block, steps, line, steps.count)
+    }
+  } by {
+    word_has_length(flat[line], same[line], breaks, block, steps, line)
+  }
 
   found.useless_steps += ends.useless_steps
   found.at_bottom.count += ends.at_bottom
