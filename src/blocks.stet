@@ -163,11 +163,36 @@ pub inline fn Block.own_lanes(self) -> [u32; row_size] {
 
 // One stat's range, cut into `count` spans of nearly equal size.
 pub type Cut { pub readonly stat: Stat, range: Range, pub readonly count: Size }
+  claim 1 <= @count <= @range.high - @range.low + 1
+
+pub spec fn Cut.is_for(self, formula: Formula, axis: Axis) -> Bool {
+  @range == formula.range(@stat) and @range.high - @range.low < @count * axis.max_size
+}
 
 pub fn Cut.span(self, index: Size) -> Span {
   (size, longer) = (@range.size() / @count, @range.size() % @count)
   start = index * size + min(index, longer)
   Span { stat: @stat, range: @range, start, size: size + Int(index < longer) }
+}
+
+// The spans follow on from one end of the range to the other, so each value is in just one of them.
+pub proof fn spans_tile_range(cut: Cut, index: Size) {
+  require index < cut.count
+
+  spec span = cut.span(index)
+  claim span.stat == cut.stat and span.range == cut.range and span.size > 0
+  claim if index == 0 { span.start == 0 }
+  claim if index + 1 < cut.count { cut.span(index + 1).start == span.start + span.size }
+  claim span.start + span.size <= cut.range.size() and span.is_last() == (index + 1 == cut.count)
+}
+
+// A block is never too large for the words that mark its steps.
+pub proof fn spans_fit(cut: Cut, index: Size, formula: Formula, axis: Axis) {
+  require index < cut.count, cut.is_for(formula, axis)
+
+  claim cut.span(index).size <= axis.max_size and cut.span(index).fits(formula.number_type)
+
+  spans_tile_range(cut, index)
 }
 
 const long_cut = 64
@@ -177,6 +202,14 @@ pub data Grid { x: Cut, y: Cut, z: Cut, element_count: Size }
 // The longest range goes along x, which fills the lanes. Tests lower `max_sizes`, so that short
 // ranges have many blocks too.
 pub fn Grid.new(formula: Formula, max_sizes: [Size; 3]) -> Grid {
+  claim result.x.is_for(formula, :x)
+    and result.y.is_for(formula, :y)
+    and result.z.is_for(formula, :z)
+  claim result.x.stat != result.y.stat
+    and result.y.stat != result.z.stat
+    and result.z.stat != result.x.stat
+  claim result.element_count == max(formula.elements.size, 1)
+
   stats = Stat.all.sorted_by(stat => -formula.range(stat).size())
   var cuts = Axis.all.map(axis => {
     (stat, most) = (stats[Int(axis)], min(max_sizes[Int(axis)], axis.max_size))
