@@ -26,6 +26,14 @@ pub fn findings(formula: Formula, audit: Audit) -> Text {
 
 // Returns what has to be fixed. Useless upgrades aren't included, since any cap makes some.
 pub fn problems(audit: Audit) -> List<Text> {
+  // An audit only passes if it found no overflow, no division by zero and no backward result.
+  claim result.is_empty()
+    == (audit.faults.overflows.sum(tally => tally.count) <= 0
+      and audit.faults.zero_divisions.sum(tally => tally.count) <= 0
+      and audit.trends.sum(
+        trend => trend.backward.by_formula.tally.count + trend.backward.by_overflow.tally.count
+      ) <= 0)
+
   counts = [
     (total(audit.faults.overflows), "overflow", "overflows"),
     (total(audit.faults.zero_divisions), "division by zero", "divisions by zero"),

@@ -1,6 +1,6 @@
 // What the formula came to, for each combination in one sheet of a block.
 import cpu/simd512
-import ./blocks { Block, row_or_only, row_size }
+import ./blocks { Block, lane, row_or_only, row_size }
 import ./machine { Machine }
 import ./numbers { NumberType }
 import ./rows
@@ -34,12 +34,38 @@ pub spec fn Sheet.covers(self, block: Block) -> Bool {
 
 pub data Lanes { scores: [u32], states: [u32] }
 
-pub fn Sheet.from(self, lane: Size) -> Lanes {
-  Lanes { scores: @scores[lane..], states: @states[lane..] }
+pub fn Sheet.from(self, first: Size) -> Lanes {
+  Lanes { scores: @scores[first..], states: @states[first..] }
+}
+
+pub spec fn Sheet.has_worst_state(self) -> Bool {
+  @worst_state <= hole and every state in @states { state <= @worst_state }
+}
+
+spec fn state_for(overflow: i32, zero: i32) -> u32 {
+  if zero != rows.no_blame { hole } else if overflow != rows.no_blame { overflowed } else { clean }
 }
 
 // Reads the sheet that the machine has just run. `damage` is room to work in.
 pub simd fn Sheet.read(edit self, machine: Machine, edit damage: [i32], number_type: NumberType) {
+  claim if (old self).has_worst_state() and damage.size % row_size == 0 { @has_worst_state() }
+  claim every k, bits in damage {
+    if @states[k] != hole {
+      @scores[k] == u32.wrap(bits - number_type.low) and @lowest <= @scores[k] <= @highest
+    }
+  }
+
+  claim if (old self).has_worst_state() {
+    every k in 0..blocks.lane_count(damage.size) {
+      @states[k]
+        == if machine.may_go_wrong {
+          state_for(lane(machine.overflow(), k), lane(machine.zero(), k))
+        } else {
+          clean
+        }
+    }
+  }
+
   simd512.enable()
   machine.damage(edit damage)
   @scores.grow_to(damage.size, 0)
@@ -55,6 +81,11 @@ pub simd fn Sheet.read(edit self, machine: Machine, edit damage: [i32], number_t
   (states, least) = (@states[..damage.size], rows.to_lane(number_type.low))
   var lowest = u32.max_value(), highest: u32 = 0
   for k in 0..damage.size {
+    invariant every j in 0..k {
+      states[j] == hole
+        or (scores[j] == u32.wrap(damage[j] - number_type.low) and lowest <= scores[j] <= highest)
+    }
+
     score = if states[k] == hole { 0 } else { u32.wrap(damage[k] -% least) }
     scores[k] = score
     lowest = min(lowest, if states[k] == hole { u32.max_value() } else { score })
@@ -65,6 +96,13 @@ pub simd fn Sheet.read(edit self, machine: Machine, edit damage: [i32], number_t
 }
 
 simd fn Sheet.read_blame(edit self, overflows: [i32], zeros: [i32], size: Size) {
+  claim @states.size == min((old @states).size, size) and @scores == old @scores
+  claim every k in 0..blocks.lane_count(size) {
+    @states[k] == state_for(lane(overflows, k), lane(zeros, k))
+  }
+
+  claim if size % row_size == 0 { @has_worst_state() }
+
   simd512.enable()
   @states.truncate(size)
   for y in 0..size / row_size {
@@ -77,12 +115,20 @@ simd fn Sheet.read_blame(edit self, overflows: [i32], zeros: [i32], size: Size) 
   }
 
   var worst_state = clean
-  for state in @states { worst_state = max(worst_state, state) }
+  for done, state in @states {
+    invariant every k in 0..done { @states[k] <= worst_state }
+    invariant size % row_size != 0 or worst_state <= hole
+
+    worst_state = max(worst_state, state)
+  }
+
   @worst_state = worst_state
 }
 
 // Writes how far each score is above `least`, which has to be less than 2^16.
 pub simd fn Sheet.narrow(self, edit out: [u16], least: u32) {
+  claim every k, narrowed in out { narrowed == u16.wrap(@scores[k] - least) }
+
   simd512.enable()
   scores = @scores[..out.size]
   for k in 0..out.size { out[k] = u16.wrap(scores[k] -% least) }

@@ -88,3 +88,20 @@ pub proof fn counts_nothing(sizes: [u32], lanes: Int, rows: Int) {
     prove every n in 0..=lanes { count_in_row(sizes, n, rows) == 0 }
   }
 }
+
+pub proof fn counts_add(both: [u32], a: [u32], b: [u32], lanes: Int, rows: Int) {
+  require every y in 1..=rows {
+    every x in 1..=lanes {
+      Int(is_set(both, x, y)) == Int(is_set(a, x, y)) + Int(is_set(b, x, y))
+    }
+  }
+
+  claim count_own(both, lanes, rows) == count_own(a, lanes, rows) + count_own(b, lanes, rows)
+
+  if rows > 0 {
+    counts_add(both, a, b, lanes, rows - 1)
+    prove every n in 0..=lanes {
+      count_in_row(both, n, rows) == count_in_row(a, n, rows) + count_in_row(b, n, rows)
+    }
+  }
+}
