@@ -2,6 +2,7 @@
 import parallel
 import unicode
 import ./formula { Combination, Enemy, Formula, HitPoints }
+import ./meaning
 import ./numbers { Value }
 import ./plain
 
@@ -30,6 +31,25 @@ type Outcome = hits(Int) | no_damage | divides_by_zero
 type Cell { outcome: Outcome, has_overflow: Bool }
 
 fn cell(formula: Formula, enemy: Enemy, attack: Value, level: Value) -> Cell {
+  spec meant = meaning.of(formula, Combination {
+    attack,
+    defense: enemy.defense,
+    level,
+    element: enemy.element,
+  })
+
+  spec damage = meant.values.last() else 0
+
+  // A cell has the fewest hits that defeat the enemy, at its own defense and with its own element.
+  claim formula.steps.is_empty() or match result.outcome {
+    :hits(hits) =>
+      not meant.divided_by_zero and (hits - 1) * damage < enemy.hit_points <= hits * damage
+    :no_damage => not meant.divided_by_zero and damage <= 0
+    :divides_by_zero => meant.divided_by_zero
+  }
+
+  claim result.has_overflow == (meant.first_overflow is not none)
+
   at = Combination { attack, defense: enemy.defense, level, element: enemy.element }
   working = plain.work(formula, at)
   has_overflow = not working.overflows.is_empty()
