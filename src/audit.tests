@@ -181,6 +181,41 @@ test "a floor, a plateau and a cap are told apart" {
   expect dead == [(1, 5), (15, 19), (35, 40)]
 }
 
+// Each element is a block of its own, and the second is only searched if it might have the example.
+test "a stretch in a later block becomes the example just if it's longer, or wins the tie" {
+  (size, longer, later) = (each(1..=25), each(-1, 0, 1), each(-1, 0, 1))
+  made_up = formula_of("int16", [
+    "range attack 1..31",
+    "range level 1..2",
+    "element first 0",
+    "element second 1",
+    "end = 29 + element * {later}",
+    "start = end - {size} - element * {longer}",
+    "damage = if level + element == 2 then min(attack, start) + max(attack - end, 0) else attack",
+  ])
+
+  first = Example { size, at: Combination { attack: 29, defense: 1, level: 2, element: 0 } }
+  at = Combination { attack: 29 + later, defense: 1, level: 1, element: 1 }
+  second_wins = longer > 0 or (longer == 0 and later <= 0)
+  expect run(made_up).trends[0].stretches.in_middle.largest
+    == if second_wins { Example { size: size + longer, at } } else { first }
+}
+
+// A test's `run` has a single worker, so this plays the part of two.
+test "two workers' faults add up, and the first in the ranges is the example" {
+  steps: List<Str> = ["big = 100 * (attack + level)", "damage = 1 / (attack + level - 2)"]
+  (whole, low, high) = (
+    formula_of("int8", steps + ["range attack 0..1", "range level 1..2"]),
+    formula_of("int8", steps + ["range attack 0..1", "range level 1..1"]),
+    formula_of("int8", steps + ["range attack 0..1", "range level 2..2"]),
+  )
+
+  (one, other) = each((low, high), (high, low))
+  var faults = run(one).faults
+  faults.join(run(other).faults)
+  expect faults == model_faults(whole)
+}
+
 test "a block is compared the same, whether or not its damage fits 16 bits" {
   (jump, sign) = (each(32_767, 32_768, 65_531, 65_532, 65_535, 65_536), each("+", "-"))
   stat = each(Stat.all).name
