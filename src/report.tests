@@ -1,3 +1,5 @@
+import sim
+import tasks
 import ./samples { any_file, formula_of }
 
 fn report_of(formula: Formula) -> Text { findings(formula, audit.run(formula)) }
@@ -37,4 +39,31 @@ test "a stretch isn't confirmed if the damage differs anywhere along it" {
   at = Combination { attack: 9, defense: 1, level: 1, element: 0 }
   expect stays_at(7, made_up, at, :attack, Range { low: 2, high: 8 }) == (odd is 1 | 9)
   expect stays_at(7, made_up, at, :attack, made_up.attack, most: 3) == (odd is not 1 | 5 | 9)
+}
+
+type Forgery = nothing | overflow_step | zero_step | fall_size | stretch_size
+
+test "a report isn't written if the plain version disagrees with an example" {
+  made_up = formula_of("int8", [
+    "range attack 1..9",
+    "dip = if attack == 5 then 0 else 4",
+    "big = attack * 15",
+    "damage = dip + 0 / (attack - 1)",
+  ])
+
+  var found = audit.run(made_up)
+  forgery = each(Forgery.all)
+  match forgery {
+    :nothing => {}
+    :overflow_step => found.faults.overflows.swap(1, 2)
+    :zero_step => found.faults.zero_divisions.swap(1, 2)
+    :fall_size => if edit found.trends[0].backward.by_formula.tally.largest is some(it) {
+      it.size += 1
+    }
+    :stretch_size => if edit found.trends[0].stretches.at_top.largest is some(it) { it.size = 7 }
+  }
+
+  sim.allow_panics(1)
+  text = tasks.isolated(() => findings(made_up, found)) catch _ { "stopped" }
+  expect (text == "stopped") == (forgery != :nothing)
 }
