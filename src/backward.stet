@@ -283,7 +283,6 @@ pub fn Tracker.add_sheet(
   if not may_lose and @lags.is_empty() { return }
 
   @make_room(block)
-  spec roomy = self
   proof if applies {
     same_lines_take_same_steps(old self, self, steps)
     prove has_holes or @has_no_holes(steps)
@@ -303,8 +302,6 @@ pub fn Tracker.add_sheet(
   }
 
   proof if applies {
-    prove losses.are_from(roomy, steps, block.y.size)
-    prove losses.are_from(old self, steps, block.y.size)
     tally.same_count(losses.by_formula, (old self).losses(steps, false), block.x.size, block.y.size)
     tally.same_count(losses.by_overflow, (old self).losses(steps, true), block.x.size, block.y.size)
     if max(sheet.worst_state, below.worst_state) == clean {
@@ -420,7 +417,6 @@ simd fn Tracker.cross_rows(edit self, edit losses: Losses, steps: Steps) -> u32 
   turn = steps.turn
   var behind = [u32(0); row_size]
   for y in 0..steps.block.y.size {
-    invariant @axis == old @axis
     invariant if applies {
       @has_crossed(old self, steps, y) and losses.are_from(old self, steps, y)
     }
@@ -460,12 +456,6 @@ simd fn Tracker.cross_rows(edit self, edit losses: Losses, steps: Steps) -> u32 
         and behind[x] == behind_was[x] +% step.behind
     }
 
-    prove every other: Size { other / row_size == index or @line(other) == was.line(other) }
-    prove every k in 0..(y + 1) * row_size {
-      losses.by_formula.get(k) == losses_were.by_formula.get(k)
-        and losses.by_overflow.get(k) == losses_were.by_overflow.get(k)
-    }
-
     prove if applies {
       every x in 1..=steps.block.x.size {
         was.line(index * row_size + x).step(steps.from(x, y + 1), steps.to(x, y + 1))
@@ -490,10 +480,6 @@ fn Tracker.walk_rows(edit self, edit losses: Losses, steps: Steps) -> u32 {
   for y in 0..steps.block.y.size {
     invariant if applies {
       @has_walked(old self, steps, y) and losses.are_from(old self, steps, y)
-    }
-
-    invariant if applies {
-      behind == count_own((old self).behind(steps), steps.block.x.size, y)
     }
 
     index = (steps.z - 1) * steps.block.y.size + y
@@ -593,19 +579,11 @@ simd fn Tracker.scan_rows(edit self, edit losses: Losses, steps: Steps) -> u32 {
     }
 
     lag = best[row_size - 1] - after[row_size - 1]
-    prove every k in 0..(y + 1) * row_size {
-      losses.by_formula.get(k) == losses_were.by_formula.get(k)
-        and losses.by_overflow.get(k) == losses_were.by_overflow.get(k)
-    }
 
     prove if applies {
       every x in 1..=steps.block.x.size {
         losses.has((old self).step_to(steps, x, y + 1), x, y + 1)
       }
-    }
-
-    prove every other: Size {
-      other == steps.line_index(:x, 1, y + 1) or @line(other) == was.line(other)
     }
   }
 
@@ -654,7 +632,6 @@ simd fn Tracker.climb_rows(edit self, steps: Steps) -> u32 {
       @has_walked(old self, steps, y) and (old self).counts_by_lane(behind, steps, y)
     }
 
-    spec was = self
     edit lag = @lags[(steps.z - 1) * steps.block.y.size + y]
     scores = blocks.row(steps.higher.scores, y)
     best = (scores[0] ^ turn) + lag
@@ -668,9 +645,6 @@ simd fn Tracker.climb_rows(edit self, steps: Steps) -> u32 {
     }
 
     lag = best - min(best, scores[row_size - 1] ^ turn)
-    prove every other: Size {
-      other == steps.line_index(:x, 1, y + 1) or @line(other) == was.line(other)
-    }
   }
 
   sum_of_own(behind, steps.block)
@@ -687,7 +661,6 @@ simd fn Tracker.climb_across_rows(edit self, steps: Steps) -> u32 {
   turn = steps.turn
   var behind = [u32(0); row_size]
   for y in 0..steps.block.y.size {
-    invariant @axis == old @axis
     invariant if applies {
       @has_crossed(old self, steps, y) and (old self).counts_by_lane(behind, steps, y)
     }
@@ -701,7 +674,6 @@ simd fn Tracker.climb_across_rows(edit self, steps: Steps) -> u32 {
       behind[k] +%= min(lag, 1)
     }
 
-    prove every other: Size { other / row_size == index or @line(other) == was.line(other) }
     prove if applies {
       every x in 1..=steps.block.x.size {
         step = (old self).step_to(steps, x, y + 1)

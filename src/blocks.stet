@@ -191,8 +191,6 @@ pub proof fn spans_fit(cut: Cut, index: Size, formula: Formula, axis: Axis) {
   require index < cut.count, cut.is_for(formula, axis)
 
   claim cut.span(index).size <= axis.max_size and cut.span(index).fits(formula.number_type)
-
-  spans_tile_range(cut, index)
 }
 
 const long_cut = 64

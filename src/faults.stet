@@ -106,8 +106,6 @@ simd fn add_blame(
   }
 
   while check != rows.no_blame {
-    invariant adds_blamed(tallies, old tallies, block, program, blame, zero, check)
-
     var blamed = [u32(0); blocks.max_sheet_size], next = rows.no_blame
     for done, lane in blame {
       invariant next > check and every k in 0..done { blame[k] <= check or next <= blame[k] }

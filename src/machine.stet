@@ -259,10 +259,6 @@ inline fn execute(
     :constant(lane) => rows.fill(edit out, lane)
     :stat(:x) => for x in 0..row_size { out[x] = rows.to_lane(block.x.value(x)) }
     :stat(:y) => for y in 0..=block.y.size {
-      invariant every k in 0..min(y * row_size, out.size) {
-        out[k] == i32.wrap(block.y.value_at(k / row_size))
-      }
-
       rows.fill(edit blocks.row(edit out, y), rows.to_lane(block.y.value(y)))
     }
     :stat(:z) => rows.fill(edit out, rows.to_lane(block.z.value(z)))

@@ -215,17 +215,6 @@ inline fn Marks.compare_rows(
   var above = [u16(0); row_size], excesses = [u16(0); row_size]
   for k in 0..row_size { above[k] = sheet[k] }
   for half in 0..2 {
-    spec done = min(half * half_bits, rows)
-
-    invariant every k in 0..row_size { above[k] == damage_at(sheet, k, done) }
-    invariant every k in 0..row_size {
-      (excesses[k] != 0) == any row in 1..done + 1 { is_excessive(sheet, below, k, row, backward) }
-    }
-
-    invariant has_x_marks(@x, old @x, first_line, done, sheet)
-    invariant has_y_marks(@y, old @y, z, half, rows, sheet)
-    invariant has_z_marks(@z, old @z, z, done, sheet, below)
-
     var y_bit = [u16(1); word_bits], y_marks = [u16(0); row_size]
     for y in half * half_bits..min((half + 1) * half_bits, rows) {
       spec passed = min(y, rows)
@@ -283,9 +272,7 @@ inline fn Marks.compare_rows(
 inline fn any_after_first(row: [u16; row_size]) -> Bool {
   claim result == any k in 1..row_size { row[k] != 0 }
 
-  mask = masks.bitmask_x64(k => row[k] != 0)
-  prove (mask > 1) == any k in 1..64 { has_bit(mask, k) } by bits
-  mask > 1
+  masks.bitmask_x64(k => row[k] != 0) > 1
 }
 
 // The steps that one of a line's words is about: those up to `count` indexes, from `first`.
@@ -388,24 +375,14 @@ pub simd fn Marks.any_and_every(self, block: Block, steps: Steps) -> (u32, u32) 
       }
     }
 
-    for k in 0..row_size {
-      invariant every j in 0..k { is_between(0, joined(ors[0][j], ors[1][j]), in_any) }
+    for k in 0..row_size { in_any |= joined(ors[0][k], ors[1][k]) }
 
-      in_any |= joined(ors[0][k], ors[1][k])
-    }
-
-    for k in 0..row_size {
-      invariant every j in 0..k { in_every & ~joined(ands[0][j], ands[1][j]) == 0 }
-
-      in_every &= joined(ands[0][k], ands[1][k])
-    }
+    for k in 0..row_size { in_every &= joined(ands[0][k], ands[1][k]) }
 
     prove every index in 0..halves.size / (2 * row_size) {
       every k in 0..row_size { is_between(in_every, word_in(halves, index, k), in_any) }
     } by {
       (low, high) = (2 * index * row_size + k, (2 * index + 1) * row_size + k)
-      prove is_between(ands[0][k], halves[low], ors[0][k])
-        and is_between(ands[1][k], halves[high], ors[1][k])
       halves_are_between(
         in_every,
         ands[0][k],
@@ -425,7 +402,6 @@ pub simd fn Marks.any_and_every(self, block: Block, steps: Steps) -> (u32, u32) 
     if steps.axis != :x {
       (index, x, halves) =
         (line / block.x.size, 1 + line % block.x.size, @halves(block, steps.axis))
-      prove index < if steps.axis is :y { block.z.size } else { block.y.size }
       prove @word(block, steps, line) == word_in(halves, index, x)
     }
   }
@@ -463,19 +439,7 @@ pub simd fn Marks.unmarked(self, block: Block, steps: Steps, edit words: [u32]) 
   // Lane 0 isn't the block's own. It goes to the end, where the next row overwrites it.
   halves = @halves(block, steps.axis)
   for index in 0..halves.size / (2 * row_size) {
-    invariant if block.has_sizes_in_limits() and steps.are_in_one_word() {
-      every line in 0..min(index * block.x.size, words.size) {
-        words[line] == @unmarked_word(block, steps, line)
-      }
-    }
-
     invariant index * block.x.size <= words.size or not block.has_sizes_in_limits()
-
-    prove if block.has_sizes_in_limits() {
-      every line in index * block.x.size..index * block.x.size + block.x.size {
-        line / block.x.size == index and line % block.x.size == line - index * block.x.size
-      }
-    }
 
     (low, high) = (blocks.row(halves, 2 * index), blocks.row(halves, 2 * index + 1))
     var row = [u32(0); row_size]

@@ -44,7 +44,7 @@ pub fn NumberType.wrap(self, exact: i128) -> Value {
   claim @low <= result <= @high
   claim if @low <= exact <= @high { result == exact }
   claim (exact - result) % (@high - @low + 1) == 0
-  claim result == @wrapped(exact) by { cases self }
+  claim result == @wrapped(exact)
 
   Int((exact - @low).floor_mod(@high - @low + 1)) + @low
 }
@@ -87,8 +87,6 @@ pub proof fn divides_by_size(top: Value, bottom: Value, rounding: Rounding) {
 
   spec size = (max(top, -top) + rounding.bias(bottom, top < 0)) / bottom
   claim quotient(top, bottom, rounding) == if top < 0 { -size } else { size }
-
-  only_one_quotient(if top < 0 { -size } else { size }, top, bottom, rounding)
 }
 
 // Why dividing by a fixed number can be a multiplication and a shift. If `near / one` is at least
@@ -100,17 +98,18 @@ pub proof fn near_fraction_is_exact(n: Int, over: Int, near: Int, one: Int) {
 
   q = n / over
   mul_monotonic(q * over, n, one)
+
+  // n / over is at least 1 / over short of the next whole number, so the error can't reach that.
   mul_monotonic(n + 1, (q + 1) * over, one)
-  prove q * one * over <= near * over < (q + 1) * one * over
+
+  // So the near fraction is between the same two whole numbers.
   prove q * one <= near < (q + 1) * one
 }
 
 pub fn divide(top: Value, bottom: Value, rounding: Rounding) -> Int {
   require bottom != 0
   claim is_quotient(result, top, bottom, rounding)
-  claim result == quotient(top, bottom, rounding) by {
-    only_one_quotient(result, top, bottom, rounding)
-  }
+  claim result == quotient(top, bottom, rounding)
 
   is_negative = (top < 0) != (bottom < 0)
   size = (top.abs() + rounding.bias(bottom.abs(), is_negative)) / bottom.abs()

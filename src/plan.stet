@@ -357,8 +357,6 @@ fn Plan.choice(
   } by {
     lane_is_number(e, left)
     lane_is_number(e, right)
-    lane_is_number(e, yes)
-    lane_is_number(e, no)
   }
 
   @emit(instruction, yes.range.joined(no.range))

@@ -111,8 +111,6 @@ pub simd fn choose(
 
   simd512.enable()
   for y in 0..out.size / row_size {
-    invariant every k in 0..y * row_size { out[k] == chosen(test, left, right, yes, no, key, k) }
-
     (a, b) = (row_or_only(left, y), row_or_only(right, y))
     (if_so, if_not) = (row_or_only(yes, y), row_or_only(no, y))
     choose_row(edit blocks.row(edit out, y), test, a, b, if_so, if_not, key)
@@ -277,13 +275,11 @@ inline fn guess(a: i32, b: i32, reciprocal_bits: i32, rounding: Rounding) -> i32
 
   right_or_one_more = small_lane(F32(biased).mul_add(F32.from_bits(u32.wrap(reciprocal_bits)), 0.5))
   proof if is_guessable(a, b) and reciprocal_bits == reciprocal_of(b) {
-    prove biased == a + rounding.bias(b, false)
     guess_is_close(biased, b)
     prove biased / b <= right_or_one_more <= biased / b + 1
+
+    // So the remainder fits a lane, and is negative just if the guess is one too many.
     prove -b <= biased - right_or_one_more * b < b
-    prove biased -% right_or_one_more *% b == biased - right_or_one_more * b
-    numbers.divides_by_size(a, b, rounding)
-    numbers.divides_by_size(a, b, :toward_zero)
   }
 
   right_or_one_more +% ((biased -% right_or_one_more *% b) >> 31)
@@ -397,7 +393,7 @@ pub simd fn divide_by(edit out: [i32], top: [i32], divisor: Divisor, may_be_nega
 }
 
 inline fn Divisor.by_shift(self, size: u32) -> u32 {
-  claim if @is_power_of_two { result == size / @number } by { cases @shift }
+  claim if @is_power_of_two { result == size / @number }
 
   (size >> 1) >> @shift
 }

@@ -140,7 +140,6 @@ fn Scale.multiplied(self, factor: Value, answers: Range) -> Scale {
   prove every x in @input.low..=@input.high { @answer(x) == (x - @input.low) * @times + first }
   prove first + rise == if @times < 0 { @output.low } else { @output.high }
   prove if @times * factor < 0 { rise * factor <= 0 } else { rise * factor >= 0 }
-  prove first * factor == if @times * factor < 0 { answers.high } else { answers.low }
   straight(@input, @times * factor, answers)
 }
 
@@ -170,7 +169,6 @@ fn Scale.divided(self, divisor: Value, rounding: Rounding, answers: Range) -> Sc
   (times, over) = (@times / common, divisor / common)
   plus = (@plus + lowest - base * divisor) / common
   prove @times == times * common and divisor == over * common and over > 0
-  prove 0 <= lowest - base * divisor < divisor
   prove every x in @input.low..=@input.high {
     0 <= @start(x) and @answer(x) == @start(x) + @base and @output.has(@answer(x))
   }
@@ -191,7 +189,6 @@ fn Scale.divided(self, divisor: Value, rounding: Rounding, answers: Range) -> Sc
     prove @answer(@input.low) == (if times < 0 { @output.high } else { @output.low })
     prove @answer(@input.high) == (if times < 0 { @output.low } else { @output.high })
     prove base + plus == (if times < 0 { answers.high } else { answers.low })
-    prove base + width * times + plus == (if times < 0 { answers.low } else { answers.high })
     return straight(@input, times, answers)
   }
 
@@ -217,14 +214,12 @@ fn fraction(input: Range, times: Int, plus: Int, over: Int, base: Int, output: R
   largest = plus + max(times, 0) * width
   if largest >= max_term { return none }
   prove (input.low - input.low) * times + plus >= 0 and (input.high - input.low) * times + plus >= 0
-  prove every x in input.low..=input.high { (x - input.low) * times + plus <= largest }
 
   // Binary fractions, rounded up, give the same answers if their errors add up to under 1 / over.
   shift = min(32 - (largest / over).bit_width(), 31)
   one = 1 << shift
   (near_times, near_plus) = ((times * one).ceil_div(over), (plus * one).ceil_div(over))
   if (near_times * over - times * one) * width + (near_plus * over - plus * one) < one {
-    prove (largest / over + 1) * one <= 1 << 32 by { cases shift }
     prove every x in input.low..=input.high {
       near = (x - input.low) * near_times + near_plus
       0 <= near <= u32.max_value() and near / one == ((x - input.low) * times + plus) / over
@@ -232,8 +227,6 @@ fn fraction(input: Range, times: Int, plus: Int, over: Int, base: Int, output: R
       shift_is_exact(x - input.low, width, times, plus, over, near_times, near_plus, one, largest)
     }
 
-    prove 0 <= (input.high - input.low) * near_times + near_plus <= u32.max_value()
-    prove 0 <= (input.low - input.low) * near_times + near_plus <= u32.max_value()
     return Scale {
       input,
       output,
@@ -340,8 +333,6 @@ inline fn multiply_high(edit row: Row, by: u32) {
   for k in 0..row_size / 2 { even[k] = u64(row[2 * k]) * u64(by) }
   for k in 0..row_size / 2 { odd[k] = u64(row[2 * k + 1]) * u64(by) }
   for k in 0..row_size / 2 {
-    invariant every j in 0..2 * k { row[j] == high_half((old row)[j], by) }
-
     row[2 * k] = u32(even[k] >> 32)
     row[2 * k + 1] = u32(odd[k] >> 32)
   }
@@ -390,10 +381,6 @@ inline fn each_row<T: Plain>(
   }
 
   for y in 0..out.size / row_size {
-    invariant every k in 0..y * row_size {
-      identical(out[k], finish(high_half(start(lane(left, k), lane(right, k)), reciprocal)))
-    }
-
     (a, b) = (row_or_only(left, y), row_or_only(right, y))
     var answers = [u32(0); row_size]
     for k in 0..row_size { answers[k] = start(a[k], b[k]) }

@@ -81,11 +81,6 @@ pub simd fn Sheet.read(edit self, machine: Machine, edit damage: [i32], number_t
   (states, least) = (@states[..damage.size], rows.to_lane(number_type.low))
   var lowest = u32.max_value(), highest: u32 = 0
   for k in 0..damage.size {
-    invariant every j in 0..k {
-      states[j] == hole
-        or (scores[j] == u32.wrap(damage[j] - number_type.low) and lowest <= scores[j] <= highest)
-    }
-
     score = if states[k] == hole { 0 } else { u32.wrap(damage[k] -% least) }
     scores[k] = score
     lowest = min(lowest, if states[k] == hole { u32.max_value() } else { score })
@@ -115,12 +110,7 @@ simd fn Sheet.read_blame(edit self, overflows: [i32], zeros: [i32], size: Size) 
   }
 
   var worst_state = clean
-  for done, state in @states {
-    invariant every k in 0..done { @states[k] <= worst_state }
-    invariant size % row_size != 0 or worst_state <= hole
-
-    worst_state = max(worst_state, state)
-  }
+  for state in @states { worst_state = max(worst_state, state) }
 
   @worst_state = worst_state
 }

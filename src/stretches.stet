@@ -270,10 +270,6 @@ simd fn follow(
   var useless_steps: u32 = 0, ended: u32 = 0, at_bottom: u32 = 0
   var longest_at_bottom: u32 = 0, longest_first_in_middle: u32 = 0
   for k in 0..same.size {
-    invariant every j in 0..k {
-      same[j] > all_bits or next_flat[j] == u32.wrap(length_after(flat[j], same[j], steps.count))
-    }
-
     breaks = same[k] ^ all_bits
     useless_steps +%= u32(same[k].count_ones())
     ended +%= u32((((same[k] <<% 1) | min(flat[k], 1)) & breaks).count_ones())

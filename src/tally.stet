@@ -65,18 +65,10 @@ simd fn survey(block: Block, sizes: [u32]) -> Survey {
   var count: u32 = 0, lanes: u64 = 0, rows: u64 = 0, largest_by_lane = [u32(0); row_size]
   own_bits = masks.bitmask_x64(k => own[k] != 0)
   for y in 1..block.y.size + 1 {
-    invariant if block.x.size < row_size { count == count_own(sizes, block.x.size, y - 1) }
-
     row = blocks.row(sizes, y)
     for k in 0..row_size { largest_by_lane[k] = max(largest_by_lane[k], row[k]) }
     bits = masks.bitmask_x64(k => row[k] != 0) & own_bits
-    proof if block.x.size < row_size {
-      prove every k in 0..64 {
-        has_bit(bits, k) == (1 <= k <= block.x.size and is_set(sizes, k, y))
-      }
-
-      ones_count_row(bits, sizes, block.x.size, y)
-    }
+    proof if block.x.size < row_size { ones_count_row(bits, sizes, block.x.size, y) }
 
     count += u32(bits.count_ones())
     lanes |= bits

@@ -245,32 +245,15 @@ proof fn same_lines_take_same_steps(a: Tracker, b: Tracker, steps: Steps) {
 
   claim every y in 1..=steps.block.y.size {
     every x in 1..=steps.block.x.size { a.step_to(steps, x, y) == b.step_to(steps, x, y) }
-  } by {
-    same_step(a, b, steps, x, y)
   }
 
   claim a.count_behind(steps) == b.count_behind(steps) by {
     prove every y in 1..=steps.block.y.size {
       every x in 1..=steps.block.x.size { a.step_to(steps, x, y) == b.step_to(steps, x, y) }
-    } by {
-      same_step(a, b, steps, x, y)
     }
 
     tally.same_count(a.behind(steps), b.behind(steps), steps.block.x.size, steps.block.y.size)
   }
-}
-
-proof fn same_step(a: Tracker, b: Tracker, steps: Steps, x: Int, y: Int) {
-  require steps.fit(), a.axis == b.axis, every index: Size { a.line(index) == b.line(index) }
-  require 1 <= x < row_size, 1 <= y <= 32
-  decreases x + y
-
-  claim a.step_to(steps, x, y) == b.step_to(steps, x, y)
-
-  prove 0 <= steps.line_index(a.axis, x, y) <= 4096
-
-  if x > 1 { same_step(a, b, steps, x - 1, y) }
-  if y > 1 { same_step(a, b, steps, x, y - 1) }
 }
 
 proof fn no_fall_no_loss(tracker: Tracker, steps: Steps) {
@@ -292,12 +275,6 @@ proof fn clean_steps_lose_by_formula(tracker: Tracker, steps: Steps) {
 
   claim tracker.count_losses(steps, true) == 0
 
-  prove every y in 1..=steps.block.y.size {
-    every x in 1..=steps.block.x.size { tracker.step_to(steps, x, y).overflow_loss == 0 }
-  } by {
-    unfold tracker.step_to(steps, x, y)
-  }
-
   tally.counts_nothing(tracker.losses(steps, true), steps.block.x.size, steps.block.y.size)
 }
 
@@ -310,22 +287,9 @@ proof fn nothing_to_remember(tracker: Tracker, steps: Steps) {
     every x in 1..=steps.block.x.size {
       tracker.step_to(steps, x, y).line == zeros() and tracker.step_to(steps, x, y).behind == 0
     }
-  } by {
-    stays_zeros(tracker, steps, x, y)
   }
 
   tally.counts_nothing(tracker.behind(steps), steps.block.x.size, steps.block.y.size)
-}
-
-proof fn stays_zeros(tracker: Tracker, steps: Steps, x: Int, y: Int) {
-  require steps.fit(), tracker.has_no_holes(steps), not steps.fall(), tracker.lags.is_empty()
-  require 1 <= x <= steps.block.x.size, 1 <= y <= steps.block.y.size
-  decreases x + y
-
-  claim tracker.step_to(steps, x, y).line == zeros() and tracker.step_to(steps, x, y).behind == 0
-
-  if x > 1 { stays_zeros(tracker, steps, x - 1, y) }
-  if y > 1 { stays_zeros(tracker, steps, x, y - 1) }
 }
 
 // Says whether each step goes to a lane of the sheet, from the one below it along the axis.

@@ -85,11 +85,9 @@ proof fn adds_bit(marks: u16, bit: Int) {
 
   claim has_bit(marks, bit) or every k in 0..half_bits {
     has_bit(with_bit(marks, bit), k) == (k == bit or has_bit(marks, k))
-  } by {
-    cases bit
   }
 
-  claim u16(1) << bit == u16.wrap(1 << bit) by { cases bit }
+  claim u16(1) << bit == u16.wrap(1 << bit)
 }
 
 proof fn marks_are_changes(
@@ -109,10 +107,6 @@ proof fn marks_are_changes(
   claim marks.is_clear_from(block, z + 1) and marks.adds_changes(before, block, z, sheet, below)
 
   rows = block.y.size
-  prove 0 <= (z - 1) * rows and (z - 1) * rows + rows <= max_x_lines
-  prove every earlier in 1..z {
-    0 <= (earlier - 1) * rows and (earlier - 1) * rows + rows <= (z - 1) * rows
-  }
 
   prove every y in 1..=rows {
     every x in 0..row_size {
@@ -204,8 +198,6 @@ proof fn line_is_in_word(marks: Marks, block: Block, steps: Steps, line: Int, bi
   claim every word: u32 {
     has_bit32((word >> steps.first_bit()) & steps.all_bits(), bit)
       == has_bit32(word, steps.first_bit() + bit)
-  } by {
-    shifts_bit(word, steps.first_bit(), steps.count, bit)
   }
 
   claim every fewest: u32 {
@@ -218,21 +210,6 @@ proof fn line_is_in_word(marks: Marks, block: Block, steps: Steps, line: Int, bi
   }
 
   prove line / block.y.size * block.y.size + line % block.y.size == line
-  prove every low: u16 {
-    every high: u16 {
-      k = steps.first_bit() + bit
-      has_bit32(joined(low, high), k)
-        == has_bit(if k < half_bits { low } else { high }, k % half_bits)
-    }
-  }
-}
-
-proof fn shifts_bit(word: u32, shift: Shift, count: Int, bit: Int) {
-  require 0 <= bit < count, shift + count <= word_bits
-
-  claim has_bit32((word >> shift) & (u32.max_value() >> (word_bits - count)), bit)
-    == has_bit32(word, shift + bit) by bits
-  claim has_bit32(~word, shift + bit) != has_bit32(word, shift + bit) by bits
 }
 
 proof fn unmarked_is_right(marks: Marks, block: Block, steps: Steps, line: Int) {
@@ -242,8 +219,5 @@ proof fn unmarked_is_right(marks: Marks, block: Block, steps: Steps, line: Int) 
   claim word <= steps.all_bits()
   claim every bit in 0..steps.count {
     has_bit32(word, bit) != marks.has_on_line(block, steps.axis, line, steps.first + bit)
-  } by {
-    line_is_in_word(marks, block, steps, line, bit)
-    shifts_bit(marks.word(block, steps, line), steps.first_bit(), steps.count, bit)
   }
 }

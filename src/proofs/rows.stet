@@ -21,13 +21,7 @@ proof fn product_is_exact(divisor: Divisor, size: u32) {
 
   (over, scale) = (divisor.number, 2 << divisor.shift)
   (one, by) = ((1 << 32) * scale, divisor.multiplier + (1 << 32))
-  prove 0 < by * over - one <= scale
-  mul_nonnegative(size, by * over - one)
-  mul_monotonic(by * over - one, scale, size)
-  mul_monotonic(size + 1, 1 << 32, scale)
   numbers.near_fraction_is_exact(size, over, size * by, one)
-  prove size * by / (1 << 32) == high + size
-  prove size * by / one == (high + size) / 2 / (1 << divisor.shift) by { cases divisor.shift }
 }
 
 spec fn is_outside(answer: F64, number_type: NumberType) -> Bool {
@@ -64,7 +58,7 @@ proof fn floats_tell(operator: Operator, a: i32, b: i32, number_type: NumberType
 proof fn near_answer_tells(near: F64, exact: Int, number_type: NumberType) {
   require -(1 << 34) <= exact <= 1 << 34, (near - F64(exact)).abs() <= 0.01
 
-  claim is_outside(near, number_type) != number_type.has(exact) by { cases number_type }
+  claim is_outside(near, number_type) != number_type.has(exact)
 }
 
 proof fn product_tells(a: Value, b: Value, x: F64, y: F64, number_type: NumberType) {

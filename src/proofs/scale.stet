@@ -15,11 +15,6 @@ proof fn rounds_down_after_adding(
 
   claim numbers.quotient(top, divisor, rounding)
     == below + (top + added - below * divisor) / divisor
-
-  q = below + (top + added - below * divisor) / divisor
-  prove 0 <= top + added - q * divisor < divisor
-  prove if top == 0 { q == 0 }
-  numbers.only_one_quotient(q, top, divisor, rounding)
 }
 
 proof fn in_lowest_terms(whole: Int, rest: Int, over: Int, common: Int) {
@@ -27,14 +22,6 @@ proof fn in_lowest_terms(whole: Int, rest: Int, over: Int, common: Int) {
 
   claim whole + rest / common >= 0
   claim (whole * common + rest) / (over * common) == (whole + rest / common) / over
-
-  n = whole + rest / common
-  prove n * common <= whole * common + rest < (n + 1) * common
-  prove n >= 0
-  q = n / over
-  mul_monotonic(q * over, n, common)
-  mul_monotonic(n + 1, (q + 1) * over, common)
-  prove q * (over * common) <= whole * common + rest < (q + 1) * (over * common)
 }
 
 proof fn quotient_is_monotonic(less: Int, more: Int, divisor: Int, rounding: Rounding) {
@@ -63,11 +50,7 @@ proof fn shift_is_exact(
   claim (t * near_times + near_plus) / one == (t * times + plus) / over
 
   (n, near) = (t * times + plus, t * near_times + near_plus)
-  mul_nonnegative(t, near_times * over - times * one)
-  mul_monotonic(t, width, near_times * over - times * one)
   numbers.near_fraction_is_exact(n, over, near, one)
-  prove n / over <= largest / over
-  mul_monotonic(near / one + 1, largest / over + 1, one)
 }
 
 proof fn reciprocal_is_exact(n: Int, over: Int, by: u32, shift: Shift) {
@@ -77,11 +60,7 @@ proof fn reciprocal_is_exact(n: Int, over: Int, by: u32, shift: Shift) {
   claim Division.reciprocal(by, shift).of(n) == n / over
 
   one = (1 << 32) * (1 << shift)
-  mul_nonnegative(n, by * over - one)
-  mul_monotonic(by * over - one, 2 * (1 << shift), n)
-  mul_monotonic(n + 1, max_term, 2 * (1 << shift))
   numbers.near_fraction_is_exact(n, over, n * by, one)
-  in_lowest_terms(0, n * by, 1 << shift, 1 << 32)
 }
 
 // What the lanes work out, in arithmetic that wraps.

@@ -11,9 +11,7 @@ proof fn ones_count_row(bits: u64, sizes: [u32], lanes: Int, y: Int) {
 
   claim bits.count_ones() == count_in_row(sizes, lanes, y)
 
-  if lanes == 0 {
-    prove (every k in 0..64 { not has_bit(bits, k) }) == (bits == 0) by bits
-  } else {
+  if lanes == 0 {} else {
     takes_one_bit(bits, lanes)
     ones_count_row(bits & ~(u64(1) << lanes), sizes, lanes - 1, y)
   }
@@ -23,7 +21,7 @@ proof fn takes_one_bit(bits: u64, at: Int) {
   require 0 <= at < 64
 
   spec rest = bits & ~(u64(1) << at)
-  claim bits.count_ones() == rest.count_ones() + Int(has_bit(bits, at)) by { cases at }
+  claim bits.count_ones() == rest.count_ones() + Int(has_bit(bits, at))
   claim every k in 0..64 { has_bit(rest, k) == (k != at and has_bit(bits, k)) }
 }
 
@@ -70,10 +68,7 @@ pub proof fn same_count(a: [u32], b: [u32], lanes: Int, rows: Int) {
 
   claim count_own(a, lanes, rows) == count_own(b, lanes, rows)
 
-  if rows > 0 {
-    same_count(a, b, lanes, rows - 1)
-    prove every n in 0..=lanes { count_in_row(a, n, rows) == count_in_row(b, n, rows) }
-  }
+  if rows > 0 { same_count(a, b, lanes, rows - 1) }
 }
 
 pub proof fn counts_nothing(sizes: [u32], lanes: Int, rows: Int) {
@@ -83,10 +78,7 @@ pub proof fn counts_nothing(sizes: [u32], lanes: Int, rows: Int) {
 
   claim count_own(sizes, lanes, rows) == 0
 
-  if rows > 0 {
-    counts_nothing(sizes, lanes, rows - 1)
-    prove every n in 0..=lanes { count_in_row(sizes, n, rows) == 0 }
-  }
+  if rows > 0 { counts_nothing(sizes, lanes, rows - 1) }
 }
 
 pub proof fn counts_add(both: [u32], a: [u32], b: [u32], lanes: Int, rows: Int) {
