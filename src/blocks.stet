@@ -89,6 +89,8 @@ pub fn Block.span(self, axis: Axis) -> Span {
 }
 
 pub fn Block.axis(self, stat: Stat) -> Axis {
+  claim if stat == @x.stat or stat == @y.stat or stat == @z.stat { @span(result).stat == stat }
+
   if stat == @x.stat { :x } else if stat == @y.stat { :y } else { :z }
 }
 
@@ -106,6 +108,14 @@ pub spec fn Block.has_stats_of(self, at: Combination) -> Bool {
 pub fn Block.sheet_size(self) -> Size { (@y.size + 1) * row_size }
 
 pub fn Block.at(self, x: Int, y: Int, z: Int) -> Combination {
+  // An example names the combination that the machine worked out in that lane.
+  claim if @x.stat != @y.stat and @y.stat != @z.stat and @z.stat != @x.stat {
+    result.get(@x.stat) == @x.value_at(x)
+      and result.get(@y.stat) == @y.value_at(y)
+      and result.get(@z.stat) == @z.value_at(z)
+      and result.element == @element
+  }
+
   Combination { attack: 0, defense: 0, level: 0, element: @element }
     .with_stat(@x.stat, @x.value(x))
     .with_stat(@y.stat, @y.value(y))
