@@ -424,7 +424,7 @@ simd fn Tracker.cross_rows(edit self, edit losses: Losses, steps: Steps) -> u32 
     invariant if applies { (old self).counts_by_lane(behind, steps, y) }
 
     index = if @axis is :y { steps.z - 1 } else { y }
-    spec (was, losses_were, behind_was) = (self, losses, behind)
+    spec (was, behind_was) = (self, behind)
     edit lags = blocks.row(edit @lags, index)
     edit held_scores = blocks.row(edit @held_scores, index)
     edit held_states = blocks.row(edit @held_states, index)
@@ -548,7 +548,7 @@ simd fn Tracker.scan_rows(edit self, edit losses: Losses, steps: Steps) -> u32 {
 
     invariant if applies { (old self).counts_by_lane(behind, steps, y) }
 
-    spec (was, losses_were, behind_was) = (self, losses, behind)
+    spec behind_was = behind
     edit lag = @lags[(steps.z - 1) * steps.block.y.size + y]
     edit by_formula = blocks.row(edit losses.by_formula, y + 1)
     edit by_overflow = blocks.row(edit losses.by_overflow, y + 1)
@@ -665,7 +665,7 @@ simd fn Tracker.climb_across_rows(edit self, steps: Steps) -> u32 {
       @has_crossed(old self, steps, y) and (old self).counts_by_lane(behind, steps, y)
     }
 
-    spec (was, behind_was, index) = (self, behind, if @axis is :y { steps.z - 1 } else { y })
+    spec (behind_was, index) = (behind, if @axis is :y { steps.z - 1 } else { y })
     edit lags = blocks.row(edit @lags, if @axis is :y { steps.z - 1 } else { y })
     (before, after) = (blocks.row(steps.lower.scores, y), blocks.row(steps.higher.scores, y))
     for k in 0..row_size {
