@@ -37,11 +37,11 @@ examples/late_game.txt has 8 billion combinations. On four cores with AVX-512 th
 times both. It takes two or three times as long if `element` comes in an early step, since the
 elements share the steps before it, or if most combinations have something wrong.
 
-Memory grows in two ways. It takes from nothing to a few bytes for each combination of an element and
-the two shorter ranges. And each core that's at work keeps up to three bits for each value of each
-range, with as much again while they're added up, to list where the damage changes or falls. That only
-shows on a huge range: `damage = attack` takes 100 MB for 400 million attacks, and 1 GB for all of
-int32. With falls all along the range it takes twice that or more.
+Memory grows in two ways. It takes from nothing to about 16 bytes for each combination of an element and
+the two shorter ranges. And to list where the damage changes or falls, each core at work keeps up to
+three bits for each value of each range, and so does their total. That only shows on a huge range:
+`damage = attack` takes 100 MB for 400 million attacks, and 1 GB for all of int32. With falls all along
+the range, or on several cores, it takes a few times that.
 
 One long range beside two of under four values runs on a single core.
 
@@ -77,26 +77,59 @@ Every operation is done in the game's type. An answer that doesn't fit is an ove
 
 ## How sure it is
 
-**Proved,** for all numbers:
-- Wrapping gives the number of the game's type that the hardware would, and leaves one that fits alone.
-- The plain version's division rounds correctly in each of the four ways.
-- No operation's answer is outside the bounds worked out for it. Carrying those bounds from one
-  operation to the next is only tested, and so is using them to leave out a check, a cap or one side
-  of an `if`, and to choose a way to divide.
-- For a given damage, the number of hits is the fewest that defeat the enemy. Laying out the chart is
-  only tested.
+The proofs cover every formula and every number, for calls that return: none of them says that the
+program won't stop with a panic. They cover the pieces below. No proof covers a whole audit, since the
+code that joins the pieces is only tested.
+
+**Proved, of the damage and the overflows:**
+- The plain version gives the values, the first overflow and the division by zero that meaning.stet
+  defines. Wrapping is the hardware's, and each of the four ways of rounding is right.
+- No value is outside the bounds that are carried along the formula, for the whole ranges or for a
+  block. So a block only goes unchecked if nothing in it overflows or divides by zero, and its bounds
+  only send it straight to 16-bit lanes if each damage fits them (`quick_blocks_are_safe`).
+- If each of a block's instructions does what it should, the damage is the plain version's, whichever
+  checks, caps and sides of an `if` were left out. The first overflow is blamed on its own step, and
+  so is a division by zero (`matches_plain`).
+- Each instruction does what it should in every lane, given its operands. That includes the fixed-point
+  division in a scale, `divide_by`, `divide_by_guess` and the overflow check. It leaves out the two
+  float divisions, `divide_small` and `divide_large`.
+- Given a sheet's blame, each of its combinations counts once, for the step that's blamed.
+
+**Proved, of the comparisons:**
+- The blocks' spans cover each range once.
+- Given two 16-bit sheets, the comparison says that a step goes backward just if one does, along any
+  axis, and marks just the steps that change the damage.
+- One step along a line counts a fall from the nearest damage below once, under the right cause, and
+  counts a combination as behind just if some lower one does better.
+- A sheet's counts are those of taking each such step in turn, whichever vector kernel is used. That
+  supposes that the worker describes the sheet and its lines truly: whether it has holes or may have a
+  fall, that its spare lanes repeat the last, and that a line only holds a point while it's in a hole.
+- What a block saves for the next is what each line remembers, including its best damage so far.
+- Given a block's marks, each line's stretch is handed on at its true length.
+- The list of problems, which decides PASSED, is empty just if nothing was counted.
+
+**Proved, of the rest:**
+- A chart's cell has the fewest hits that defeat the enemy, at its own defense and element.
+- Every number in the steps, ranges and elements of a file that's accepted fits the game's type.
 
 **Checked on every run:** each example of an overflow, a division by zero or a backward result is
-worked again by the plain version before it's printed, and so is every value along each example of a
+worked again by the plain version before it's printed. So is every value along each example of a
 stretch, or 100,000 of them spread evenly if it's longer. The program stops if they disagree.
 
 **Only tested:**
-- That SIMD damage matches the plain version exactly, and blames the same step. Made-up formulas are
-  compared on every combination, and division and overflow are tried at the edges of the types.
-- That every case is counted. Whole audits are compared with a slow model, and test/by_hand.py
-  compares the built program's counts with its own, in exact fractions. test/late_game.sh checks the
-  findings for 8 billion combinations.
-- Reading the file, and wording the report.
+- `divide_small` and `divide_large`, at the edges of the types and beside whole numbers and halves.
+- That each instruction is run in its turn and is given its operands (layout, and machine's `perform`).
+  Made-up formulas are compared with the plain version on every combination.
+- That each block and sheet is visited once, in order, and that the proved pieces are given the right
+  ones (audit, wavefront and worker). Adding up the cores' findings.
+- In any other block, deciding whether two sheets fit 16 bits, and marking the changes if they don't.
+- Counting stretches and useless upgrades, the range of the damage, the lists of places, and choosing
+  each example.
+- Reading the file, wording the report, laying out a chart, and the exit code.
+
+For those, whole audits are compared with a slow model. test/by_hand.py works out every finding in exact
+fractions, for ranges of up to 4,100 values, and compares the built program's, on the real instructions
+and all cores. test/late_game.sh checks the findings for 8 billion combinations.
 
 ## The code
 
@@ -108,3 +141,7 @@ For each block, plan chooses instructions, using bounds, and layout places their
 them on the SIMD kernels in rows and scale, a sheet at a time. marks compares each combination with the
 three below it. faults, backward and stretches keep tallies of what's found, and packed holds what one
 block hands to the next. report, worksheet and chart write the results.
+
+meaning, traces and execution never run. They define, for the claims, what a formula, a program's nodes
+and a plan's instructions come to. A module's lemmas are in src/proofs/, and proofs/found/ has the
+prover's longer searches.
