@@ -127,3 +127,21 @@ test "an audit charts each enemy" with scenarios {
     expect stdout.contains("\n  竜王: 90 hp, defense 2, element plain\n")
   })
 }
+
+const metal_slime = """
+  numbers uint16
+  damage = attack * 2 + 100 - defense
+  range attack 70..80
+  range defense 0..99
+  range level 1..1
+  enemy "Metal Slime" hp 400 defense 255
+  """
+
+test "an overflow against an enemy outside the defense range fails the audit" with scenarios {
+  with_tool(() => {
+    write_file("metal", metal_slime)
+    result = run_command("audit metal")
+    expect result.exit_code == 1
+    expect result.stdout.contains("Step `damage` (line 2) is the first to overflow")
+  })
+}
