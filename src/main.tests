@@ -1,5 +1,6 @@
 // These tests run the real main on a simulated machine.
 import server/scenarios { CommandResult, run_command, write_file }
+import ./samples { any_enemies, any_file }
 
 const sword = """
   numbers int16
@@ -143,5 +144,25 @@ test "an overflow against an enemy outside the defense range fails the audit" wi
     result = run_command("audit metal")
     expect result.exit_code == 1
     expect result.stdout.contains("Step `damage` (line 2) is the first to overflow")
+  })
+}
+
+test "whatever a chart marks is explained, and fails the audit" (_run: u32) with scenarios {
+  file = any_file()
+  text = file + any_enemies(formula.parse(file))
+  trace(text)
+  with_tool(() => {
+    write_file("made_up", text)
+    result = run_command("audit made_up")
+    (findings, some(charts)) = result.stdout.cut_text("* is an overflow.") else panic("no chart")
+    for (mark, finding) in [
+      ("*", "is the first to overflow"),
+      ("/0", "divides by zero"),
+      ("!", "One more attack gives less damage"),
+    ] {
+      if charts.contains(mark) {
+        expect findings.contains(finding) and charts.contains("FAILED") and result.exit_code == 1
+      }
+    }
   })
 }

@@ -66,6 +66,22 @@ pub fn any_file() -> Text {
   text + "damage = {any_expression(number_type, names, 3)}\n"
 }
 
+// Makes up a few more lines for that file. A defense is often just beside the range, or far from
+// it.
+pub fn any_enemies(formula: Formula) -> Text {
+  var text = ""
+  for index in 0..1 + Sim.below(3) {
+    near = formula.defense.low - 1 + Sim.below(formula.defense.size() + 2)
+    is_near = Sim.below(2) == 0 and formula.number_type.holds(near)
+    defense = if is_near { near } else { any_number(formula.number_type) }
+    text.add("enemy \"foe {index}\" hp {sim.one_of([1, 100, 4_294_967_295])} defense {defense}")
+    if not formula.elements.is_empty() { text.add(" element e{Sim.below(formula.elements.size)}") }
+    text.add("\n")
+  }
+
+  text
+}
+
 fn any_number(number_type: NumberType) -> Int {
   number = match Sim.below(10) {
     0 => number_type.low + Sim.below(2)
