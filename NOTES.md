@@ -18,7 +18,8 @@
    handed a wrapped number.
 4. The SIMD damage is exactly the plain version's, for every combination.
 5. A stretch is only called useless if the damage is the same all along it.
-6. A chart shows the fewest hits that defeat the enemy.
+6. A chart shows the fewest hits that defeat the enemy. Whatever it marks as wrong is explained in the
+   report, and fails the audit.
 7. A mistake in my file is refused with its line, and never audited as some other formula.
 
 ## Other rules that a user would notice
@@ -38,5 +39,7 @@
 - A chart samples up to 11 attacks and 3 levels, so it can miss a fall that the audit counts.
 - An enemy's defense, and the stats given to `work`, may be outside the ranges, but have to fit the
   game's type. An enemy may have from 1 to 4,294,967,295 hp, whatever the type.
+- An enemy outside the defense range is only audited with its own element, and not for useless upgrades.
+  Its problems aren't added to the ranges' counts, but they fail the audit.
 - A step may have up to 500 terms, so that it fits on the stack. The ranges may have up to 2^63 - 1
   combinations, so that they can be counted.

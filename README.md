@@ -8,7 +8,8 @@ and element in range, with SIMD on all cores. It compares each with the next ste
 - **Useless upgrades:** stretches of a stat along which the damage stays the same.
 - **Charts** of how many hits each enemy takes.
 
-Each backward result or overflow that it shows has its arithmetic written out, to check by hand.
+Each backward result or overflow that it shows has its arithmetic written out, to check by hand. An
+enemy whose defense is outside the range gets an audit of its own, at every attack and level.
 
 ## Running it
 
@@ -106,7 +107,8 @@ code that joins the pieces is only tested.
   fall, that its spare lanes repeat the last, and that a line only holds a point while it's in a hole.
 - What a block saves for the next is what each line remembers, including its best damage so far.
 - Given a block's marks, each line's stretch is handed on at its true length.
-- The list of problems, which decides PASSED, is empty just if nothing was counted.
+- The list of problems, which decides PASSED, is empty just if nothing was counted, in the ranges or
+  against an enemy outside them.
 
 **Proved, of the rest:**
 - A chart's cell has the fewest hits that defeat the enemy, at its own defense and element.

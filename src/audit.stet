@@ -20,6 +20,9 @@ pub data Trend { stat: Stat, backward: Backward = Backward {}, stretches: Stretc
 // A stat whose range is a single value has no trend.
 pub data Audit { faults: Faults, trends: List<Trend> }
 
+// The audit of an enemy whose defense is outside the range. `formula` is for that enemy alone.
+pub data Outsider { name: Text, formula: Formula, found: Audit }
+
 // Tests lower these, so that short ranges are cut up too. A job has at least `blocks_per_job`,
 // since handing it to a core takes about as long as a block does.
 pub data Sizes { block: [Size; 3] = [blocks.row_size; 3], blocks_per_job: Size = 32 }
@@ -44,6 +47,15 @@ pub fn run(formula: Formula, sizes: Sizes = Sizes {}) -> Audit {
   found.trends.retain(trend => formula.range(trend.stat).size() > 1)
   found.trends.sort_by(trend => Int(trend.stat))
   found
+}
+
+// Audits the enemies that `run` leaves out, so that no chart shows a problem that wasn't counted.
+pub fn outsiders(formula: Formula) -> List<Outsider> {
+  formula.enemies.filter_map(enemy => {
+    if formula.defense.low <= enemy.defense <= formula.defense.high { return none }
+    alone = formula.against(enemy)
+    Outsider { name: enemy.name, formula: alone, found: run(alone) }
+  })
 }
 
 // A job has `width` spans of x, one span of y, and every span of z with every element.

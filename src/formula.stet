@@ -85,6 +85,14 @@ pub fn Formula.combination_count(self) -> Int {
   @attack.size() * @defense.size() * @level.size() * @element_count()
 }
 
+// Returns the formula with only this enemy's defense and element.
+pub fn Formula.against(self, enemy: Enemy) -> Formula {
+  require @number_type.holds(enemy.defense)
+
+  elements: List<Element> = if @elements.is_empty() { [] } else { [@elements[enemy.element]] }
+  Formula { ..self, defense: Range.only(enemy.defense), elements, enemies: [] }
+}
+
 // Says whether this is one of the combinations that an audit tries.
 pub spec fn Formula.has(self, at: Combination) -> Bool {
   @attack.has(at.attack)

@@ -52,9 +52,10 @@ fn run(command: Command) -> u8 {
   match command {
     :audit(file) => {
       formula = read_formula(file.path())
-      found = audit.run(formula)
-      problems = report.problems(found)
+      (found, outsiders) = (audit.run(formula), audit.outsiders(formula))
+      problems = report.problems(found, outsiders)
       Console.print(report.findings(formula, found))
+      if not outsiders.is_empty() { Console.print(report.outsider_findings(outsiders)) }
       if not formula.enemies.is_empty() { Console.print(chart.all(formula)) }
       Console.print(report.verdict(problems))
       if problems.is_empty() { 0 } else { 1 }

@@ -147,6 +147,30 @@ test "an overflow against an enemy outside the defense range fails the audit" wi
   })
 }
 
+test "an enemy outside the defense range is audited with its own element alone" with scenarios {
+  with_tool(() => {
+    ranges = sword.replace("1..30", "1..20")
+    sound = "\nenemy \"Golem\" hp 90 defense 5 element weak"
+      + "\nenemy \"Ghost\" hp 90 defense -19 element plain"
+      + "\nenemy \"Bat\" hp 90 defense 4 element weak"
+    write_file("sound", ranges + sound)
+    expect run_command("audit sound").exit_code == 0
+
+    write_file("broken", ranges + sound + "\nenemy \"Wisp\" hp 90 defense -19 element weak")
+    stdout = run_command("audit broken").stdout
+    expect stdout.contains("""
+      ENEMIES OUTSIDE THE DEFENSE RANGE
+        Golem, at defense 5: nothing goes wrong.
+        Ghost, at defense -19: nothing goes wrong.
+        Wisp, at defense -19: 1 overflow, 2 backward results.
+          Step `damage` (line 3) is the first to overflow in 1 combination.
+            First at attack 20, defense -19, level 10, element weak:
+              base    20 * 10 - (-19) = 219
+      """)
+    expect stdout.ends_with("\nFAILED: problems with 1 enemy outside the defense range.\n")
+  })
+}
+
 test "whatever a chart marks is explained, and fails the audit" (_run: u32) with scenarios {
   file = any_file()
   text = file + any_enemies(formula.parse(file))

@@ -1,7 +1,7 @@
 // Words an audit for a designer. Each example that the SIMD version found is worked again by the
 // plain one, and the program panics if they disagree, so that it never prints a false example.
 import parallel
-import ./audit { Audit, Trend }
+import ./audit { Audit, Outsider, Trend }
 import ./backward { Cases }
 import ./expression { Stat }
 import ./formula { Combination, Formula, Range }
@@ -16,7 +16,10 @@ const max_confirmed = 100_000
 pub fn findings(formula: Formula, audit: Audit) -> Text {
   var report = Report { formula }
   report.overview(audit)
-  report.faults(audit)
+  report.heading("OVERFLOWS", total(audit.faults.overflows) == 0)
+  report.overflows(audit)
+  if total(audit.faults.zero_divisions) > 0 { report.heading("DIVISIONS BY ZERO", false) }
+  report.zero_divisions(audit)
   report.heading("BACKWARD RESULTS", audit.trends.is_empty())
   for trend in audit.trends { report.backward(trend) }
   report.heading("USELESS UPGRADES", audit.trends.is_empty())
@@ -24,15 +27,43 @@ pub fn findings(formula: Formula, audit: Audit) -> Text {
   report.text
 }
 
+pub fn outsider_findings(outsiders: [Outsider]) -> Text {
+  var text = "ENEMIES OUTSIDE THE DEFENSE RANGE\n"
+  for outsider in outsiders {
+    var report = Report { formula: outsider.formula, margin: 1 }
+    report.outsider(outsider)
+    text.add(report.text)
+  }
+
+  text
+}
+
+spec fn is_clean(audit: Audit) -> Bool {
+  audit.faults.overflows.sum(tally => tally.count) <= 0
+    and audit.faults.zero_divisions.sum(tally => tally.count) <= 0
+    and audit.trends.sum(
+      trend => trend.backward.by_formula.tally.count + trend.backward.by_overflow.tally.count
+    ) <= 0
+}
+
 // Returns what has to be fixed. Useless upgrades aren't included, since any cap makes some.
-pub fn problems(audit: Audit) -> List<Text> {
-  // An audit only passes if it found no overflow, no division by zero and no backward result.
+pub fn problems(audit: Audit, outsiders: [Outsider]) -> List<Text> {
+  // An audit only passes if it found no overflow, no division by zero and no backward result, in
+  // the ranges or against any enemy.
   claim result.is_empty()
-    == (audit.faults.overflows.sum(tally => tally.count) <= 0
-      and audit.faults.zero_divisions.sum(tally => tally.count) <= 0
-      and audit.trends.sum(
-        trend => trend.backward.by_formula.tally.count + trend.backward.by_overflow.tally.count
-      ) <= 0)
+    == (is_clean(audit) and every outsider in outsiders { is_clean(outsider.found) })
+
+  var found = problems_in(audit)
+  count = outsiders.count(outsider => not problems_in(outsider.found).is_empty())
+  if count > 0 {
+    found.push("problems with {counted(count, "enemy", "enemies")} outside the defense range")
+  }
+
+  found
+}
+
+fn problems_in(audit: Audit) -> List<Text> {
+  claim result.is_empty() == is_clean(audit)
 
   counts = [
     (total(audit.faults.overflows), "overflow", "overflows"),
@@ -84,9 +115,11 @@ fn Spans.text(self) -> Text {
   "{listed}, and {(@count - @longest.size).with_commas()} more"
 }
 
-type Report { formula: read Formula, text: Text = "" }
+type Report { formula: read Formula, margin: Size = 0, text: Text = "" }
 
-fn Report.line(edit self, depth: Size, line: Str) { @text.add("{"  ".repeat(depth)}{line}\n") }
+fn Report.line(edit self, depth: Size, line: Str) {
+  @text.add("{"  ".repeat(@margin + depth)}{line}\n")
+}
 
 fn Report.heading(edit self, title: Str, is_empty: Bool) {
   @text.add("\n{title}\n")
@@ -107,15 +140,26 @@ fn Report.overview(edit self, audit: Audit) {
   }
 }
 
-fn Report.faults(edit self, audit: Audit) {
-  @heading("OVERFLOWS", total(audit.faults.overflows) == 0)
+fn Report.outsider(edit self, outsider: Outsider) {
+  found = problems_in(outsider.found)
+  summary = if found.is_empty() { "nothing goes wrong" } else { found.join(", ") }
+  @line(0, "{outsider.name}, at defense {@formula.defense.low}: {summary}.")
+  @overflows(outsider.found)
+  @zero_divisions(outsider.found)
+  for trend in outsider.found.trends {
+    if trend.backward.count() > 0 { @backward(trend) }
+  }
+}
+
+fn Report.overflows(edit self, audit: Audit) {
   for step, tally in audit.faults.overflows {
     example = tally.largest else continue
     confirm(plain.work(@formula, example.at).overflows.first()?.step == step)
     @fault(step, "is the first to overflow", tally.count, example.at)
   }
+}
 
-  if total(audit.faults.zero_divisions) > 0 { @heading("DIVISIONS BY ZERO", false) }
+fn Report.zero_divisions(edit self, audit: Audit) {
   for step, tally in audit.faults.zero_divisions {
     example = tally.largest else continue
     working = plain.work(@formula, example.at)
