@@ -84,3 +84,8 @@ test "samples take in both ends of a range, with no repeats" {
   expect Range { low: 7, high: 7 }.samples(3) == [7]
   expect Range { low: 0, high: 4_294_967_295 }.samples(3) == [0, 2_147_483_647, 4_294_967_295]
 }
+
+test "a comment doesn't hide the line after a lone CR" {
+  expect mistake("element 弱点 2", "# Pasted.\relement doom 400\nelement 弱点 2")
+    .starts_with("10: ")
+}
