@@ -1,3 +1,6 @@
+import sim
+import ./samples { any_enemies, any_file }
+
 const sample = """
   # A comment, and then a blank line.
 
@@ -88,4 +91,21 @@ test "samples take in both ends of a range, with no repeats" {
 test "a comment doesn't hide the line after a lone CR" {
   expect mistake("element 弱点 2", "# Pasted.\relement doom 400\nelement 弱点 2")
     .starts_with("10: ")
+}
+
+// Unicode says that a new line starts after each of these, as it does after LF.
+const other_breaks = ["\r", "\u{b}", "\u{c}", "\u{85}", "\u{2028}", "\u{2029}"]
+
+test "however a line ends, the file is read the same or refused at that line" (_run: u32) {
+  file = any_file()
+  lines = (file + any_enemies(parse(file))).lines().map(line => line + sim.one_of(["", " # Note."]))
+  count = 1 + Sim.below(lines.size - 1)
+  text = lines[..count].join("\n") + sim.one_of(other_breaks) + lines[count..].join("\n")
+  trace(text)
+  read = parse(text) catch e {
+    expect e.line == count
+    return
+  }
+
+  expect read == parse(lines.join("\n"))
 }
