@@ -41,5 +41,6 @@
   game's type. An enemy may have from 1 to 4,294,967,295 hp, whatever the type.
 - An enemy outside the defense range is only audited with its own element, and not for useless upgrades.
   Its problems aren't added to the ranges' counts, but they fail the audit.
+- Lines end with LF or CR LF. Any other line break with text on both sides is refused, even in a comment.
 - A step may have up to 500 terms, so that it fits on the stack. The ranges may have up to 2^63 - 1
   combinations, so that they can be counted.

@@ -1,5 +1,6 @@
 // A designer's file: the steps of the formula, the ranges to try, the elements and the enemies.
 import scan
+import unicode
 import ./expression { Expression, Scope, Stat, expect_word, read_number, read_word }
 import ./numbers { NumberType, Value }
 
@@ -120,6 +121,10 @@ pub fn Combination.with_stat(self, stat: Stat, value: Value) -> Combination {
 pub fn parse(text: Str) -> Formula {
   var draft: Draft? = none
   for index, line in text.trim_prefix("\u{feff}").lines() {
+    if unicode.trim(line).chars.any(is_line_break) {
+      fail Mistake { line: index + 1, message: "this has a line break that isn't LF or CR LF" }
+    }
+
     var input = scan.new(line, scan.Comments { line: "#" })
     if input.skip_to_token() is none { continue }
 
@@ -137,6 +142,11 @@ pub fn parse(text: Str) -> Formula {
   }
 
   (draft else fail lack("the file has no formula in it")).finish()
+}
+
+// An editor may start a new line at any of these, and a comment would then hide what comes after.
+fn is_line_break(char: Char) -> Bool {
+  char is '\r' | '\u{b}' | '\u{c}' | '\u{85}' | '\u{2028}' | '\u{2029}'
 }
 
 fn lack(message: Str) -> Mistake { Mistake { line: none, message } }

@@ -99,11 +99,12 @@ const other_breaks = ["\r", "\u{b}", "\u{c}", "\u{85}", "\u{2028}", "\u{2029}"]
 test "however a line ends, the file is read the same or refused at that line" (_run: u32) {
   file = any_file()
   lines = (file + any_enemies(parse(file))).lines().map(line => line + sim.one_of(["", " # Note."]))
-  count = 1 + Sim.below(lines.size - 1)
-  text = lines[..count].join("\n") + sim.one_of(other_breaks) + lines[count..].join("\n")
+  (count, other) = (1 + Sim.below(lines.size - 1), sim.one_of(other_breaks))
+  ending = other + sim.one_of(["", "\n", "\r\n"])
+  text = lines[..count].join("\n") + ending + lines[count..].join("\n")
   trace(text)
   read = parse(text) catch e {
-    expect e.line == count
+    expect e.line == count and ending is not "\r\n" | "\r\r\n"
     return
   }
 
