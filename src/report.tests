@@ -67,3 +67,8 @@ test "a report isn't written if the plain version disagrees with an example" {
   text = tasks.isolated(() => findings(made_up, found)) catch _ { "stopped" }
   expect (text == "stopped") == (forgery != :nothing)
 }
+
+test "a run that only divides by zero isn't listed as useless" {
+  lines: List<Str> = ["range attack 0..30", "damage = min(attack, 26) + 0 / (attack / 10)"]
+  expect report_of(formula_of("int8", lines)).contains("nothing changes along attack 26..30.")
+}
