@@ -1,5 +1,6 @@
 // The model here does the audit in the slow and obvious way, with the plain version.
 import bitset { BitSet }
+import sim
 import ./backward { Cases }
 import ./formula { Combination, Range }
 import ./plain
@@ -179,6 +180,38 @@ test "a floor, a plateau and a cap are told apart" {
   var dead = List<(Int, Int)>()
   found.each_dead(capped.attack, range => dead.push((range.low, range.high)))
   expect dead == [(1, 5), (15, 19), (35, 40)]
+}
+
+test "an upgrade is listed just if it changes nothing, and some damage stays the same" (size: u8) {
+  // The last step gives some values of one stat no damage.
+  (file, spoiled) = (any_file(), sim.one_of(Stat.all))
+  limit = sim.one_of(formula.parse(file).range(spoiled).samples(3))
+  text = file.replace("damage =", "sound =")
+    + "damage = if {spoiled.name} < {limit} then 1 / 0 else sound"
+  trace(text)
+  made_up = formula.parse(text)
+  for trend in run(made_up, Sizes { block: [1 + Int(size % 12); 3] }).trends {
+    (stat, range) = (trend.stat, made_up.range(trend.stat))
+    var listed = Set<Int>()
+    trend.stretches.each_dead(range, dead => {
+      for value in dead.low + 1..=dead.high { listed.add(value) }
+    })
+
+    for value in range.low + 1..=range.high {
+      upgrades = combinations(made_up)
+        .filter(at => at.get(stat) == value)
+        .map(
+          at => (
+            plain.work(made_up, at.with_stat(stat, value - 1)).damage(),
+            plain.work(made_up, at).damage(),
+          )
+        )
+
+      changes_nothing = upgrades.all(((before, after)) => before == after)
+      expect listed.has(value)
+        == (changes_nothing and upgrades.any(((_, after)) => after is not none))
+    }
+  }
 }
 
 // Each element is a block of its own, and the second is only searched if it might have the example.

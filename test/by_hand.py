@@ -227,7 +227,8 @@ def stretch_lines(all_sweeps, axis, values):
         return
     cases = counted(len(all_sweeps) * (len(values) - 1), "case")
     yield f"One more {stat} does nothing in {useless:,} of {cases}."
-    if dead := [(low - 1, high) for low, high in runs(unchanged)]:
+    with_damage = {at[axis] for sweep in all_sweeps for at, damage, *_ in sweep if damage is not None}
+    if dead := [(low - 1, high) for low, high in runs(unchanged & with_damage)]:
         yield f"Whatever the other stats are, nothing changes along {stat} {longest_five(dead)}."
     for place, found in [("at the bottom", bottom), ("in the middle", middle), ("up to the top", top)]:
         if found:
