@@ -31,6 +31,8 @@
 - The example shown is the largest of its kind. A tie goes to the lowest value of the stat that's
   being raised, and then to the lowest attack, defense and level, and the first element.
 - A stretch is two or more values in a row. One that covers a whole range counts as reaching the top.
+- "Whatever the other stats are, nothing changes" lets some combinations divide by zero all along the
+  stretch, but not all of them.
 - A list of the places where results go backward, or where nothing changes, has the five longest.
 - A stat whose range is a single value gets no lines on backward results or useless upgrades.
 - Elements have no order, so they aren't compared with each other. They're listed before enemies.

@@ -39,10 +39,10 @@ times both. It takes two or three times as long if `element` comes in an early s
 elements share the steps before it, or if most combinations have something wrong.
 
 Memory grows in two ways. It takes from nothing to about 16 bytes for each combination of an element and
-the two shorter ranges. And to list where the damage changes or falls, each core at work keeps up to
-three bits for each value of each range, and so does their total. That only shows on a huge range:
-`damage = attack` takes 100 MB for 400 million attacks, and 1 GB for all of int32. With falls all along
-the range, or on several cores, it takes a few times that.
+the two shorter ranges. And to list where the damage changes, stays or falls, each core at work keeps up
+to four bits for each value of each range, and so does their total. That only shows on a huge range:
+`damage = attack` takes 100 MB for 400 million attacks, and 1 GB for all of int32. With useless upgrades
+or falls along the range, or on several cores, it takes a few times that.
 
 One long range beside two of under four values runs on a single core.
 

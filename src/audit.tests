@@ -81,6 +81,7 @@ fn model_stretches(formula: Formula, stat: Stat) -> Stretches {
     if damage is none or length == 0 { continue }
 
     found.useless_steps += 1
+    found.useless.add(value - range.low)
     if value == range.high {
       note(edit found.at_top, length, at)
     } else if plain.work(formula, at.with_stat(stat, value + 1)).damage() != damage {

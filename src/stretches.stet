@@ -21,6 +21,9 @@ pub data Stretches {
 
   // Has n if the nth step up the range changes the outcome of any combination.
   changes: BitSet = BitSet.new(),
+
+  // Has n if that step leaves any combination's damage the same. A hole has no damage.
+  useless: BitSet = BitSet.new(),
 }
 
 pub fn Stretches.join(edit self, other: Stretches, swept: Stat) {
@@ -29,14 +32,16 @@ pub fn Stretches.join(edit self, other: Stretches, swept: Stat) {
   @in_middle.join(other.in_middle, swept)
   @at_top.join(other.at_top, swept)
   @changes.add_all(other.changes)
+  @useless.add_all(other.useless)
 }
 
-// Visits each stretch of the range that changes nothing, whatever the other stats are.
+// Visits each stretch of the range that changes nothing, whatever the other stats are. One that
+// only divides by zero is left out.
 pub fn Stretches.each_dead(self, range: Range, visit: fn(Range)) {
   var start = 0
   while start < range.size() {
     end = @changes.first_from(start + 1) else range.size()
-    if end - start > 1 {
+    if end - start > 1 and @useless.has(start + 1) {
       visit(Range { low: range.low + start, high: range.low + end - 1 })
     }
 
@@ -107,6 +112,8 @@ pub fn Finder.add_block(
 
     (in_any, in_every) = changes.any_and_every(block, steps)
     span.add_positions(u64(in_any) << steps.first, edit found.changes)
+    in_no_stretch = breaks?.any_and_every(block, steps).1 else in_every
+    span.add_positions(u64(in_no_stretch ^ steps.all_bits()) << steps.first, edit found.useless)
     if breaks is some(with_holes) {
       @add_steps(edit found, edit flat, block, steps, with_holes)
     } else if in_any == 0 {
