@@ -10,6 +10,16 @@
 - **May the audit skip combinations whose result is already known?** The spec says that every one is
   evaluated and compared, so we assume not. Bounds drop needless arithmetic, but a block that's all at
   the floor or the cap is still compared lane by lane. Skipping those might save a tenth of the time.
+- **Should `round` work on the exact fraction?** We assume that it changes only the last division inside
+  it, and that the others round toward zero. So `round_up(7 / 2 / 3)` is 1, where a calculator gives 2.
+  The alternative is to refuse a second division there unless it has parentheses.
+- **Should negative damage fail the audit?** We assume not, since an element may heal. So a formula
+  that forgets its floor passes, and only "Damage runs from" and a chart's `never` show it.
+- **Should a problem with an enemy outside the defense range fail the audit?** We assume so, since the
+  enemy is in the game. The alternative is to refuse the file until the range covers it.
+- **Should full-width spaces and digits be read?** We refuse them with their line, except in comments
+  and enemies' names, so `攻撃１` can't name a step. Nor can a name with `・`, or with a dakuten that's a
+  separate character. Japanese input methods type these readily.
 
 ## Rules that must always hold
 1. Every case in range where more attack gives less damage is counted, once.
@@ -36,8 +46,7 @@
 - A list of the places where results go backward, or where nothing changes, has the five longest.
 - A stat whose range is a single value gets no lines on backward results or useless upgrades.
 - Elements have no order, so they aren't compared with each other. They're listed before enemies.
-- Negative damage isn't a problem in itself. A chart shows 0 or less as `never`, and a division by
-  zero as `/0`.
+- A chart shows damage of 0 or less as `never`, and a division by zero as `/0`.
 - A chart samples up to 11 attacks and 3 levels, so it can miss a fall that the audit counts.
 - An enemy's defense, and the stats given to `work`, may be outside the ranges, but have to fit the
   game's type. An enemy may have from 1 to 4,294,967,295 hp, whatever the type.

@@ -74,7 +74,8 @@ The file is UTF-8, and names may be Japanese. `numbers` comes first, and the las
 | `min(a, b)`, `max(a, b)` | Caps and floors. |
 | `if a < b then c else d` | A choice, with `<`, `<=`, `>`, `>=`, `==` or `!=`. Only the side that's taken can go wrong. |
 
-Every operation is done in the game's type. An answer that doesn't fit is an overflow, and wraps.
+Every operation is done in the game's type. An answer that doesn't fit is an overflow, and wraps. A
+rounding function changes only the last division inside it, so `round_up(7 / 2 / 3)` is 1.
 
 ## How sure it is
 
@@ -116,7 +117,8 @@ code that joins the pieces is only tested.
 
 **Checked on every run:** each example of an overflow, a division by zero or a backward result is
 worked again by the plain version before it's printed. So is every value along each example of a
-stretch, or 100,000 of them spread evenly if it's longer. The program stops if they disagree.
+stretch, or 100,000 of them spread evenly if it's longer. The program stops if they disagree. The
+counts and the lists of places aren't worked again.
 
 **Only tested:**
 - `divide_small` and `divide_large`, at the edges of the types and beside whole numbers and halves.
@@ -127,6 +129,7 @@ stretch, or 100,000 of them spread evenly if it's longer. The program stops if t
 - In any other block, deciding whether two sheets fit 16 bits, and marking the changes if they don't.
 - Counting stretches and useless upgrades, the range of the damage, the lists of places, and choosing
   each example.
+- Which enemies get an audit of their own, and that it covers all that their charts mark.
 - Reading the file, wording the report, laying out a chart, and the exit code.
 
 For those, whole audits are compared with a slow model. test/by_hand.py works out every finding in exact
