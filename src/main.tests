@@ -190,3 +190,47 @@ test "whatever a chart marks is explained, and fails the audit" (_run: u32) with
     }
   })
 }
+
+// Returns a file that has these lines from line 2 on.
+fn file_with(lines: [Str]) -> Text {
+  "numbers int32\n{lines.join("\n")}\nrange attack 1..9\nrange defense 0..0\nrange level 1..1\n"
+}
+
+fn audit_of(file: [u8]) -> CommandResult {
+  write_file("f.txt", file)
+  run_command("audit f.txt")
+}
+
+test "stacked multipliers in a rounding function are refused, with both ways out" with scenarios {
+  with_tool(() => {
+    expect audit_of(file_with(["damage = round(attack * 150 / 100 * 125 / 100)"])) == refused(
+      "line 2: round only rounds its last division, so write one division, as in "
+        + "round(a * 3 * 5 / 8), or put the others in parentheses, as in round((a * 3 / 2) * 5 / 4)"
+    )
+
+    result = audit_of(file_with(["base = attack / 2 / 3", "damage = 1 + round_up((base / 2 / 3))"]))
+    expect result.exit_code == 2 and result.stdout == ""
+    expect result.stderr.starts_with("damage: line 3: round_up only rounds its last division")
+  })
+}
+
+test "work shows the parentheses around a rounding function's earlier divisions" with scenarios {
+  with_tool(() => {
+    write_file("stacked", file_with([
+      "twice = round((attack * 150 / 100) * 125 / 100)",
+      "once = round(attack * 150 * 125 / 10000)",
+      "mixed = round_up((twice / 2 + once) / 3)",
+      "damage = mixed * 100 / 2 / 7",
+    ]))
+
+    expect run_command("work stacked --attack 3 --defense 0 --level 1") == CommandResult {
+      stdout: """
+        twice   round((3 * 150 / 100) * 125 / 100) = 5
+        once    round(3 * 150 * 125 / 10000) = 6
+        mixed   round_up((5 / 2 + 6) / 3) = 3
+        damage  3 * 100 / 2 / 7 = 21
+
+        """,
+    }
+  })
+}
