@@ -1,4 +1,5 @@
-import ./samples { formula_of }
+import sim
+import ./samples { any_rounded, formula_of }
 
 fn worked(number_type: Str, lines: [Str], attack: Value) -> Working {
   work(formula_of(number_type, lines), Combination { attack, defense: 20, level: 3, element: 0 })
@@ -33,4 +34,20 @@ test "a division by zero leaves no damage" {
 test "the side of an `if` that isn't taken can't go wrong" {
   lines: List<Str> = ["damage = if attack > 0 then 100 / attack + 100 * 100 else 5"]
   expect worked("int8", lines, 0) == Working { values: [5] }
+}
+
+test "a rounding function rounds the exact fraction, or is refused for its divisions" (_run: u32) {
+  rounded = any_rounded()
+  place = sim.one_of(["_", "0 / 2 / 3 + _", "_ / 1 / 1", "max(_, -9999999)", "round(_ / 1)"])
+  step = "damage = {place.replace("_", rounded.text)}"
+  trace(step)
+  ranges = "range attack 1..1\nrange defense 1..1\nrange level 1..1"
+  _ = formula.parse("numbers int32\n{step}\n{ranges}") catch e {
+    expect rounded.divisions > 1 and e.line == 2
+    return
+  }
+
+  expect worked("int32", [step], 1).damage()
+    == numbers.divide(rounded.top, rounded.bottom, rounded.rounding)
+  expect rounded.divisions == 1
 }

@@ -3,7 +3,7 @@ import sim
 import ./blocks { Block, Span }
 import ./expression { Stat }
 import ./formula { Combination, Formula }
-import ./numbers { Comparison, NumberType }
+import ./numbers { Comparison, NumberType, Rounding }
 
 // Puts the steps under a `numbers` line. Ranges are 1..1 unless `lines` gives them.
 pub fn formula_of(number_type: Str, lines: [Str]) -> Formula {
@@ -111,4 +111,43 @@ fn any_expression(number_type: NumberType, names: [Text], depth: Int) -> Text {
     }
     else => "({a} {sim.one_of(["+", "-", "*"])} {b})"
   }
+}
+
+// `top / bottom` is the exact fraction that a person would round, taking whatever is in further
+// parentheses as a whole number. `divisions` counts those that aren't in any.
+pub data Rounded { text: Text, rounding: Rounding, top: Int, bottom: Int, divisions: Int }
+
+const factors: List<(Text, Int)> = [
+  ("3", 3),
+  ("-7", -7),
+  ("10", 10),
+  ("(9 / 2)", 4),
+  ("-(50 / 3 / 2)", -8),
+  ("(9 / 2 / 2 + 3)", 5),
+  ("min(27 / 2 / 2, 9)", 6),
+  ("round(17 / 2)", 9),
+  ("(if 1 < 2 then 9 / 2 / 2 else 1)", 2),
+]
+
+// Makes up a rounding function around a row of multiplications and divisions.
+pub fn any_rounded() -> Rounded {
+  first = sim.one_of(factors)
+  var text = copy first.0, top = first.1, bottom = 1, whole = first.1, divisions = 0
+  for remaining in reverse 0..1 + Sim.below(5) {
+    if Sim.below(4) == 0 { (text, top, bottom, divisions) = ("({text})", whole, 1, 0) }
+
+    (factor, value) = sim.one_of(factors)
+    if remaining == 0 or Sim.below(2) == 0 {
+      (text, bottom, whole) = ("{text} / {factor}", bottom * value, whole / value)
+      divisions += 1
+    } else {
+      (text, top, whole) = ("{text} * {factor}", top * value, whole * value)
+    }
+  }
+
+  for _ in 0..Sim.below(3) { text = "({text})" }
+
+  (name, rounding) =
+    sim.one_of([("round", Rounding.nearest), ("round_up", :up), ("round_down", :down)])
+  Rounded { text: "{name}({text})", rounding, top, bottom, divisions }
 }

@@ -1,5 +1,5 @@
 import sim
-import ./samples { any_file, combinations, formula_of }
+import ./samples { any_file, any_rounded, combinations, formula_of }
 
 test "a line of a worksheet gives its answer when it's worked alone" (_run: u32) {
   text = any_file()
@@ -20,4 +20,30 @@ test "parentheses are kept only where they're needed" {
   at = Combination { attack: 9, defense: -1, level: 5, element: 0 }
   expect lines(formula_of("int8", [step]), at)
     == ["damage  (9 - (5 - 2)) * (3 / 2) + 4 * (-1) - (if 5 > 0 then 1 else 2) = 1"]
+}
+
+// Counts the divisions that are in just one pair of parentheses.
+fn outer_divisions(text: Str) -> Int {
+  var depth = 0, count = 0
+  for char in text.chars {
+    match char {
+      '(' => depth += 1
+      ')' => depth -= 1
+      '/' if depth == 1 => count += 1
+      else => {}
+    }
+  }
+
+  count
+}
+
+test "a worked rounding function shows one division to round, and can be copied" (_run: u32) {
+  var rounded = any_rounded()
+  while rounded.divisions > 1 { rounded = any_rounded() }
+  trace(rounded.text)
+  made_up = formula_of("int32", ["damage = {rounded.text}"])
+  line = lines(made_up, combinations(made_up)[0])[0]
+  (sum, _) = line.trim_prefix("damage").cut_text(" = ")
+  expect outer_divisions(sum) == 1
+  expect formula_of("int32", ["damage = {sum}"]) == made_up
 }
