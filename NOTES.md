@@ -10,9 +10,9 @@
 - **May the audit skip combinations whose result is already known?** The spec says that every one is
   evaluated and compared, so we assume not. Bounds drop needless arithmetic, but a block that's all at
   the floor or the cap is still compared lane by lane. Skipping those might save a tenth of the time.
-- **Should `round` work on the exact fraction?** We assume that it changes only the last division inside
-  it, and that the others round toward zero. So `round_up(7 / 2 / 3)` is 1, where a calculator gives 2.
-  The alternative is to refuse a second division there unless it has parentheses.
+- **With three divisions in a rounding function, does a worked line need two pairs of parentheses?**
+  We assume not, since one pair is enough for a step. So it shows `round((90 / 2 * 5 / 4) / 3)`, and not
+  `round(((90 / 2) * 5 / 4) / 3)`, whichever was typed.
 - **Should negative damage fail the audit?** We assume not, since an element may heal. So a formula
   that forgets its floor passes, and only "Damage runs from" and a chart's `never` show it.
 - **Should a problem with an enemy outside the defense range fail the audit?** We assume so, since the
@@ -31,6 +31,8 @@
 6. A chart shows the fewest hits that defeat the enemy. Whatever it marks as wrong is explained in the
    report, and fails the audit.
 7. A mistake in my file is refused with its line, and never audited as some other formula.
+8. The arithmetic of any worked line, copied into a file as a step, is accepted (unless it's too long
+   for a step) and gives the same answer.
 
 ## Other rules that a user would notice
 - A combination's overflow counts once, for its first step that overflows. Fixing that step can

@@ -74,8 +74,12 @@ The file is UTF-8, and names may be Japanese. `numbers` comes first, and the las
 | `min(a, b)`, `max(a, b)` | Caps and floors. |
 | `if a < b then c else d` | A choice, with `<`, `<=`, `>`, `>=`, `==` or `!=`. Only the side that's taken can go wrong. |
 
-Every operation is done in the game's type. An answer that doesn't fit is an overflow, and wraps. A
-rounding function changes only the last division inside it, so `round_up(7 / 2 / 3)` is 1.
+Every operation is done in the game's type. An answer that doesn't fit is an overflow, and wraps.
+
+A rounding function rounds only its last division, so any other has to be in further parentheses or
+another function. `round(attack * 150 / 100 * 125 / 100)` is refused. If the game rounds once, write
+`round(attack * 150 * 125 / 10000)`. If it drops the first remainder, write
+`round((attack * 150 / 100) * 125 / 100)`.
 
 ## How sure it is
 

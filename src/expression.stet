@@ -84,7 +84,9 @@ pub fn parse(edit input: scan.Scanner, scope: Scope) -> Expression {
   parser.expression(edit input)
 }
 
-type Parser { scope: Scope, terms: Int = 0 }
+// `is_stacked` says whether the latest division came after another, in the same parentheses. An
+// Expression can't tell, since it keeps no parentheses.
+type Parser { scope: Scope, terms: Int = 0, is_stacked: Bool = false }
 
 spec fn Parser.has_read(self, expression: Expression, before: Parser) -> Bool {
   @scope.number_type == before.scope.number_type and expression.fits(@scope.number_type)
@@ -143,7 +145,7 @@ fn Parser.sum(edit self, edit input: scan.Scanner) -> Expression {
 fn Parser.product(edit self, edit input: scan.Scanner) -> Expression {
   claim if succeeds { @has_read(result, old self) }
 
-  var total = @term(edit input)
+  var total = @term(edit input), has_divided = false
   loop {
     operator: Operator = if input.eat_token("*") {
       :multiply
@@ -154,6 +156,10 @@ fn Parser.product(edit self, edit input: scan.Scanner) -> Expression {
     }
 
     total = :operation(operator, total, @term(edit input))
+    if operator is :divide(_) {
+      @is_stacked = has_divided
+      has_divided = true
+    }
   }
 
   total
@@ -222,5 +228,12 @@ fn Parser.rounded(
   input.expect_token(")")
   :operation(:divide(:toward_zero), top, bottom) = inner
     else fail input.error("{name} needs a division as its last operation, as in {name}(a * 3 / 2)")
+  if @is_stacked {
+    fail input.error(
+      "{name} only rounds its last division, so write one division, as in {name}(a * 3 * 5 / 8), "
+        + "or put the others in parentheses, as in {name}((a * 3 / 2) * 5 / 4)"
+    )
+  }
+
   :operation(:divide(rounding), top, bottom)
 }

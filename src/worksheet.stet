@@ -58,13 +58,33 @@ fn Numbers.fill_in(self, expression: Expression) -> Written {
     :stat(stat) => number(@at.get(stat))
     :element => number(@formula.elements[@at.element].bonus)
     :step(index) => number(@steps[index])
-    :operation(operator, left, right) => operation(operator, @fill_in(left), @fill_in(right))
+    :operation(operator, left, right) => {
+      is_rounded = operator is :divide(:down | :up | :nearest)
+      operation(
+        operator,
+        if is_rounded { @dividend(left) } else { @fill_in(left) },
+        @fill_in(right),
+      )
+    }
     :choice(comparison, left, right, yes, no) => {
       test_left = @fill_in(left).at_least(:negative)
       test_right = @fill_in(right).at_least(:negative)
       sides = "then {@fill_in(yes).at_least(:negative)} else {@fill_in(no).text}"
       Written { text: "if {test_left} {comparison.symbol} {test_right} {sides}", grip: :choice }
     }
+  }
+}
+
+// Fills in what a rounding function divides. A division that would stand beside the rounded one is
+// put in parentheses, which also take in any before it.
+fn Numbers.dividend(self, expression: Expression) -> Written {
+  match expression {
+    :operation(:multiply, left, right) => product(@dividend(left), "*", @fill_in(right))
+    :operation(:divide(:toward_zero), _, _) => Written {
+      text: "({@fill_in(expression).text})",
+      grip: :term,
+    }
+    else => @fill_in(expression)
   }
 }
 

@@ -22,6 +22,18 @@ test "parentheses are kept only where they're needed" {
     == ["damage  (9 - (5 - 2)) * (3 / 2) + 4 * (-1) - (if 5 > 0 then 1 else 2) = 1"]
 }
 
+test "a rounding function's earlier divisions get no more parentheses than they need" {
+  (typed, shown) = each(
+    ("round((9 / 2 * 5) / 3)", "round((9 / 2) * 5 / 3) = 7"),
+    ("round(((90 / 2) * 5 / 4) / 3)", "round((90 / 2 * 5 / 4) / 3) = 19"),
+    ("round_up((9 / 2 / 2 + 1) / (9 / 2 / 2))", "round_up((9 / 2 / 2 + 1) / (9 / 2 / 2)) = 2"),
+    ("round_down((round(9 / 2)) / 3) / 1 / 1", "round_down(round(9 / 2) / 3) / 1 / 1 = 1"),
+  )
+
+  made_up = formula_of("int32", ["damage = {typed}"])
+  expect lines(made_up, combinations(made_up)[0]) == ["damage  {shown}"]
+}
+
 // Counts the divisions that are in just one pair of parentheses.
 fn outer_divisions(text: Str) -> Int {
   var depth = 0, count = 0
