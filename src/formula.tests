@@ -110,3 +110,85 @@ test "however a line ends, the file is read the same or refused at that line" (_
 
   expect read == parse(lines.join("\n"))
 }
+
+// Makes up a file with Japanese names for its steps and elements.
+fn any_japanese_file() -> Text {
+  file = any_file()
+  (file + any_enemies(parse(file))).replace("s0", "攻撃10").replace("e1", "炎1")
+}
+
+// Types some of the spaces and digits full-width.
+fn widened(text: Str) -> Text {
+  var typed = ""
+  for char in text.chars {
+    if " 0123456789".char_list().find(char) is some(index) and Sim.below(2) == 0 {
+      typed.push_char("　０１２３４５６７８９".char_list()[index])
+    } else {
+      typed.push_char(char)
+    }
+  }
+
+  typed
+}
+
+// A report is made from the Formula alone, so the same Formula gives the same report.
+test "full-width spaces and digits change nothing, and enemies' names stay as typed" (_run: u32) {
+  var plain = "", typed = "", names = List<Text>()
+  for line in any_japanese_file().split('\n') {
+    padded = sim.one_of(["", " "]) + line + sim.one_of(["", " ", " # 2 ＝ \"二", "#\"１\""])
+    if padded.cut_text("\"foe ") is (before, some(rest)) {
+      name = sim.one_of(["スライム　１", "　#２ ＝・！", "Bat 3"])
+      after = rest.cut('"').1 else panic("a name has a closing quote")
+      names.push(name)
+      plain.add("{before}\"{name}\"{after}\n")
+      typed.add("{widened(before)}\"{name}\"{widened(after)}\n")
+    } else {
+      plain.add("{padded}\n")
+      typed.add("{widened(padded)}\n")
+    }
+  }
+
+  trace(typed)
+  expect parse(typed) == parse(plain)
+  expect parse(typed).enemies.map(enemy => enemy.name) == names
+}
+
+const strays: List<(Char, Text)> = [
+  ('＝', "U+FF1D"),
+  ('＊', "U+FF0A"),
+  ('\u{ff0f}', "U+FF0F"),
+  ('：', "U+FF1A"),
+  ('＃', "U+FF03"),
+  ('、', "U+3001"),
+  ('”', "U+201D"),
+  ('×', "U+00D7"),
+  ('･', "U+FF65"),
+  ('①', "U+2460"),
+  ('\u{663}', "U+0663"),
+  ('\u{3099}', "U+3099"),
+  ('゛', "U+309B"),
+  ('\u{85}', "U+0085"),
+  ('\u{a0}', "U+00A0"),
+  ('\u{200b}', "U+200B"),
+  ('\u{2028}', "U+2028"),
+  ('🔥', "U+1F525"),
+]
+
+test "wherever a character can't be read, the refusal gives its line and its code" (_run: u32) {
+  var lines = any_japanese_file().lines().map(line => line.char_list())
+  index = Sim.below(lines.size)
+  at = Sim.below(lines[index].size + 1)
+  (stray, code) = sim.one_of(strays)
+  is_in_name = lines[index][..at].count(char => char == '"') == 1
+  lines[index].insert(at, stray)
+  text = lines.map(line => line.map(char => "{char}").join("")).join("\n")
+  trace(text)
+  is_allowed = is_in_name and stray is not '\u{85}' | '\u{2028}'
+  _ = parse(text) catch e {
+    expect not is_allowed and e.line == index + 1
+    expect e.message.contains(code)
+    return
+  }
+
+  expect is_allowed
+}
