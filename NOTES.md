@@ -17,9 +17,6 @@
   that forgets its floor passes, and only "Damage runs from" and a chart's `never` show it.
 - **Should a problem with an enemy outside the defense range fail the audit?** We assume so, since the
   enemy is in the game. The alternative is to refuse the file until the range covers it.
-- **Should full-width spaces and digits be read?** We refuse them with their line, except in comments
-  and enemies' names, so `攻撃１` can't name a step. Nor can a name with `・`, or with a dakuten that's a
-  separate character. Japanese input methods type these readily.
 
 ## Rules that must always hold
 1. Every case in range where more attack gives less damage is counted, once.
@@ -33,6 +30,7 @@
 7. A mistake in my file is refused with its line, and never audited as some other formula.
 8. The arithmetic of any worked line, copied into a file as a step, is accepted (unless it's too long
    for a step) and gives the same answer.
+9. Typing spaces or digits full-width, outside enemies' names, never changes a report.
 
 ## Other rules that a user would notice
 - A combination's overflow counts once, for its first step that overflows. Fixing that step can
@@ -55,5 +53,7 @@
 - An enemy outside the defense range is only audited with its own element, and not for useless upgrades.
   Its problems aren't added to the ranges' counts, but they fail the audit.
 - Lines end with LF or CR LF. Any other line break with text on both sides is refused, even in a comment.
+- A character that can't be read is reported ahead of any other mistake on its line.
+- Full-width letters and `ー` are letters, so `ａｔｔａｃｋ` isn't `attack`, and `ー` isn't a minus sign.
 - A step may have up to 500 terms, so that it fits on the stack. The ranges may have up to 2^63 - 1
   combinations, so that they can be counted.

@@ -63,8 +63,13 @@ One long range beside two of under four values runs on a single core.
 
     enemy "Slime" hp 300 defense 10 element weak
 
-The file is UTF-8, and names may be Japanese. `numbers` comes first, and the last step is called
-`damage`. Elements and enemies are optional. A step may use the stats, `element`, earlier steps and:
+The file is UTF-8. Names may be Japanese, and may have `・` after their first letter. Full-width spaces
+and digits are read as plain ones, so `攻撃１` and `攻撃1` are one name, in `--element` too. An enemy's name
+is printed as typed. Other symbols, such as `＝`, `＊` and a separate dakuten, can only be in a comment or
+an enemy's name. Elsewhere they're refused with their line and their code, as in `U+FF1D`.
+
+`numbers` comes first, and the last step is called `damage`. Elements and enemies are optional. A step
+may use the stats, `element`, earlier steps and:
 
 | Write | For |
 |-|-|

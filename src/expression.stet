@@ -48,12 +48,13 @@ pub fn is_reserved(name: Str) -> Bool {
   words.any(word => word == name) or Stat.from_name(name) is not none
 }
 
-fn is_name_char(char: Char) -> Bool { unicode.is_letter(char) or char.is_digit() or char == '_' }
+fn is_letter(char: Char) -> Bool { unicode.is_letter(char) or char == '_' }
 
 // Returns the name or the number that comes next, or "" if something else does.
 pub fn read_word(edit input: scan.Scanner) -> Text {
   _ = input.skip_to_token()
-  input.eat_chars_while(is_name_char)
+  is_name = input.peek() is some(first) and is_letter(first)
+  input.eat_chars_while(char => is_letter(char) or char.is_digit() or (is_name and char == '・'))
 }
 
 pub fn expect_word(edit input: scan.Scanner, word: Str) {

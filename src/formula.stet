@@ -3,6 +3,7 @@ import scan
 import unicode
 import ./expression { Expression, Scope, Stat, expect_word, read_number, read_word }
 import ./numbers { NumberType, Value }
+import ./typing { code_note }
 
 pub data Range { low: Value, high: Value } where low <= high
 pub data Step { name: Text, line: Int, expression: Expression }
@@ -121,11 +122,13 @@ pub fn Combination.with_stat(self, stat: Stat, value: Value) -> Combination {
 pub fn parse(text: Str) -> Formula {
   var draft: Draft? = none
   for index, line in text.trim_prefix("\u{feff}").lines() {
-    if unicode.trim(line).chars.any(is_line_break) {
-      fail Mistake { line: index + 1, message: "this has a line break that isn't LF or CR LF" }
+    if unicode.trim(line).chars.first_where(is_line_break) is some(char) {
+      message = "this has a line break that isn't LF or CR LF{code_note(char)}"
+      fail Mistake { line: index + 1, message }
     }
 
-    var input = scan.new(line, scan.Comments { line: "#" })
+    plain = typing.plain_line(line) catch e { fail Mistake { line: index + 1, message: e.message } }
+    var input = scan.new(plain, scan.Comments { line: "#" })
     if input.skip_to_token() is none { continue }
 
     {
@@ -225,13 +228,29 @@ fn Draft.read_element(edit self, edit input: scan.Scanner) {
   @elements.push(Element { name, bonus: read_number(edit input, @scope.number_type) })
 }
 
-fn Draft.read_enemy(edit self, edit input: scan.Scanner) {
+fn read_enemy_name(edit input: scan.Scanner) -> Text {
   if not input.eat_token("\"") { fail input.error("expected the enemy's name, in quotes") }
   name = input.eat_until('"')
-  if not input.eat("\"") { fail input.error("the enemy's name has no closing quote") }
-  if name.is_blank() or name.chars.any(char => char.is_unsafe_to_print()) {
-    fail input.error("an enemy's name can't be blank or have control characters")
+  if not input.eat("\"") {
+    quote = name.chars.first_where(is_other_quote)
+    note = quote.map(char => ", and `{char}`{code_note(char)} isn't one") else ""
+    fail input.error("the enemy's name has no closing quote{note}")
   }
+
+  control = name.chars.first_where(char => char.is_unsafe_to_print())
+  if name.is_blank() or control is not none {
+    note = control.map(code_note) else ""
+    fail input.error("an enemy's name can't be blank or have control characters{note}")
+  }
+
+  name
+}
+
+// A Japanese input method types one of these for `"`.
+fn is_other_quote(char: Char) -> Bool { char is '“' | '”' | '\u{ff02}' }
+
+fn Draft.read_enemy(edit self, edit input: scan.Scanner) {
+  name = read_enemy_name(edit input)
 
   // Hit points aren't part of the formula, so a boss may have more than its type holds.
   expect_word(edit input, "hp")

@@ -192,3 +192,22 @@ test "wherever a character can't be read, the refusal gives its line and its cod
 
   expect is_allowed
 }
+
+test "a middle dot can only be in a name, after its first letter" {
+  expect mistake(each("base", "弱点"), each("火・水", "火・", "a1・・2")) == "accepted"
+  expect mistake("base", "・base") == "4: can't read `・` (U+30FB) here"
+  expect mistake("弱点", "・弱点") == "10: can't read `・` (U+30FB) here"
+  expect mistake("base * ", each("base ・ ", "2・", "(base)・"))
+    == "5: can't read `・` (U+30FB) here"
+}
+
+test "a character's code is given only when it's the reason" {
+  expect mistake("#2\"", "#2”")
+    == "11: the enemy's name has no closing quote, and `”` (U+201D) isn't one"
+  expect mistake("#2", "\u{202e}")
+    == "11: an enemy's name can't be blank or have control characters (U+202E)"
+  expect mistake("#2\"", "！") == "11: the enemy's name has no closing quote"
+  expect mistake("#2\" hp", "＝\" mp") == "11: expected `hp`"
+  expect mistake("defense  #", "防御  # ＝") == "4: `防御` isn't a stat or an earlier step"
+  expect mistake("- defense", "- ｄefense") == "4: `ｄefense` isn't a stat or an earlier step"
+}

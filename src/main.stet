@@ -6,6 +6,7 @@ import ./audit
 import ./chart
 import ./formula { Combination, Formula, Mistake }
 import ./report
+import ./typing
 import ./worksheet
 
 // Checks a role-playing game's damage formula.
@@ -41,7 +42,8 @@ fn Work.combination(self, formula: Formula) -> Combination {
     if @element is not none { fail Refusal { message: "this formula has no elements" } }
   } else {
     names = formula.elements.map(each => each.name).join(", ")
-    element = formula.elements.find_where(each => each.name == @element)
+    wanted = @element.map(name => typing.half_width(name))
+    element = formula.elements.find_where(each => each.name == wanted)
       else fail Refusal { message: "--element has to be one of: {names}" }
   }
 
