@@ -39,6 +39,7 @@ test "a mistake in a step names its line" {
   expect mistake("- defense", "- base") == "4: `base` isn't a stat or an earlier step"
   expect mistake("base * element", "base element") == "5: didn't expect `element`"
   expect mistake("damage =", "base =") == "5: there's already a step called `base`"
+  expect mistake("damage =", "total =") == "5: the last step has to be called `damage`"
   expect mistake("base =", "level =") == "4: `level` can't be the name of a step"
   expect mistake("base =", "2x =") == "4: a step's name starts with a letter"
   expect mistake("base =", "base") == "4: expected `NAME = ...`, `range`, `element` or `enemy`"
@@ -61,7 +62,6 @@ test "a mistake in a range, an element or an enemy names its line" {
 test "a file that lacks something is refused" {
   expect mistake(sample, "") == "0: the file has no formula in it"
   expect mistake("numbers int16", "").starts_with("4: begin with `numbers`")
-  expect mistake("damage =", "total =") == "0: the last step has to be called `damage`"
   expect mistake("range level", "#") == "0: level needs a range, as in `range level 1..99`"
   expect mistake("\ne", "\n#") == "5: `element` needs a line such as `element weak 150`"
 }

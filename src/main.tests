@@ -290,3 +290,19 @@ test "Japanese typing that's refused is given the reason" with scenarios {
       == refused("line 3: there's already a step called `攻撃1`")
   })
 }
+
+test "a file saved as Shift-JIS is refused at its first line that isn't UTF-8" with scenarios {
+  with_tool(() => {
+    attack: List<u8> = [0x8d, 0x55, 0x8c, 0x82]  // This is 攻撃.
+    expect audit_of(concat(["numbers int32\r\n", attack, " = attack\r\ndamage = ", attack]))
+      == refused("f.txt: line 2: it isn't UTF-8 text")
+  })
+}
+
+test "a last step that isn't damage is refused at its line" with scenarios {
+  with_tool(() => {
+    expect audit_of(file_with(["damage = attack", "capped = min(damage, 5)"]))
+      == refused("line 3: the last step has to be called `damage`")
+    expect audit_of(file_with([])) == refused("the last step has to be called `damage`")
+  })
+}
