@@ -1,4 +1,5 @@
 // These tests run the real main on a simulated machine.
+import sim
 import server/scenarios { CommandResult, run_command, write_file }
 import ./samples { any_enemies, any_file }
 
@@ -304,5 +305,32 @@ test "a last step that isn't damage is refused at its line" with scenarios {
     expect audit_of(file_with(["damage = attack", "capped = min(damage, 5)"]))
       == refused("line 3: the last step has to be called `damage`")
     expect audit_of(file_with([])) == refused("the last step has to be called `damage`")
+  })
+}
+
+// Makes up a line that spoils a good file, when it's put anywhere below the last step.
+fn any_bad_line() -> List<u8> {
+  if Sim.below(2) == 0 {
+    mistakes = ["total = 1", "damage = 1", "x ＝ 1", "x =", "range level 1..1", "element", "enemy"]
+    return copy sim.one_of(mistakes).bytes
+  }
+
+  // No byte beyond ASCII is a character by itself.
+  stray = [u8(0x80 + Sim.below(0x80))]
+  concat([sim.one_of(["", "# 炎", "enemy \""]), stray, sim.one_of(["", " = 1"])])
+}
+
+test "when one line spoils a file, the refusal gives that line" (_run: u32) with scenarios {
+  file = any_file()
+  good = "# 剣\n\n{file}\n# 敵\n{any_enemies(formula.parse(file))}"
+  var lines = good.lines().map(line => copy line.bytes)
+  index = 2 + file.lines().size + Sim.below(4)
+  lines.insert(index, any_bad_line())
+  bytes = concat([sim.one_of(["", "\u{feff}"]), lines.join(sim.one_of(["\n", "\r\n"]))])
+  trace(bytes.utf8_lossy())
+  with_tool(() => {
+    result = audit_of(bytes)
+    expect result.exit_code == 2 and result.stdout == ""
+    expect result.stderr.contains(" line {index + 1}: ")
   })
 }
