@@ -275,7 +275,10 @@ fn Draft.range(self, stat: Stat) -> Range {
 }
 
 fn Draft.finish(self) -> Formula {
-  if @steps.last()?.name != "damage" { fail lack("the last step has to be called `damage`") }
+  if @steps.last()?.name != "damage" {
+    fail Mistake { line: @steps.last()?.line, message: "the last step has to be called `damage`" }
+  }
+
   if @elements.is_empty()
       and @steps.first_where(step => step.expression.uses_element()) is some(step) {
     fail Mistake { line: step.line, message: "`element` needs a line such as `element weak 150`" }

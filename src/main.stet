@@ -21,8 +21,17 @@ Work is cli.Cli { element as "--element NAME" }
 
 type Refusal { message: Text }
 
+fn read_text(file: Path) -> Text {
+  bytes = io.read(file) catch e { fail Refusal { message: e.unquoted() } }
+  if bytes.utf8() is some(text) { return text }
+
+  index = bytes.split('\n').list().find_where(line => line.utf8() is none)
+    else panic("lines of UTF-8 make a file of UTF-8")
+  fail Refusal { message: "{file.display()}: line {index + 1}: it isn't UTF-8 text" }
+}
+
 fn read_formula(file: Path) -> Formula {
-  text = io.read_text(file) catch e { fail Refusal { message: e.unquoted() } }
+  text = read_text(file)
   formula.parse(text) catch Mistake { line, message } {
     place = if line is some(number) { "line {number}: " } else { "" }
     fail Refusal { message: place + message }
