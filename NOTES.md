@@ -1,22 +1,9 @@
 # Notes
 
 ## Open questions about the spec
-- **What does the game do when a number overflows?** The spec doesn't say. We assume that it wraps
-  around, as console integers do, and carry on with the wrapped number. A game that saturates has
-  to write its cap as a step.
-- **What is one "case" of more attack giving less damage?** We count both readings: the upgrades
-  that do less than the attack just below, and the combinations that do less than any lower attack.
-- **Is 64-bit arithmetic needed?** We assume not. A formula uses one type of 8, 16 or 32 bits.
-- **May the audit skip combinations whose result is already known?** The spec says that every one is
-  evaluated and compared, so we assume not. Bounds drop needless arithmetic, but a block that's all at
-  the floor or the cap is still compared lane by lane. Skipping those might save a tenth of the time.
 - **With three divisions in a rounding function, does a worked line need two pairs of parentheses?**
   We assume not, since one pair is enough for a step. So it shows `round((90 / 2 * 5 / 4) / 3)`, and not
   `round(((90 / 2) * 5 / 4) / 3)`, whichever was typed.
-- **Should negative damage fail the audit?** We assume not, since an element may heal. So a formula
-  that forgets its floor passes, and only "Damage runs from" and a chart's `never` show it.
-- **Should a problem with an enemy outside the defense range fail the audit?** We assume so, since the
-  enemy is in the game. The alternative is to refuse the file until the range covers it.
 
 ## Rules that must always hold
 1. Every case in range where more attack gives less damage is counted, once.
@@ -33,6 +20,13 @@
 9. Typing spaces or digits full-width, outside enemies' names, never changes a report.
 
 ## Other rules that a user would notice
+- An overflow wraps, and the formula carries on with the wrapped number. A game that saturates has to
+  write its cap as a step.
+- Both readings of a "case" of more attack giving less damage are counted: the upgrades that do less than
+  the attack just below, and the combinations that do less than any lower attack.
+- A formula uses one type of 8, 16 or 32 bits. There's no 64-bit type.
+- No combination is skipped. A block that's all at the floor or the cap is still compared lane by lane.
+- Negative damage alone doesn't fail an audit, since an element may heal.
 - A combination's overflow counts once, for its first step that overflows. Fixing that step can
   uncover another.
 - A division by zero ends the formula, so that combination has no damage. It ends a stretch, but a
