@@ -33,10 +33,10 @@ The example has 200 million combinations. Here's part of its report:
 
 ## Speed
 
-examples/late_game.txt has 8 billion combinations. On four cores with AVX-512 they take 0.26 s and
-7 MB, or 0.29 s and 9 MB with a fall and some overflows. With only AVX2 they take 0.6 s. slow/load.sh
-times both. It takes two or three times as long if `element` comes in an early step, since the
-elements share the steps before it, or if most combinations have something wrong.
+examples/late_game.txt has 8 billion combinations. On four cores with AVX-512, expect 0.4 to 0.9 s and
+7 MB, or a little longer and 9 MB with a fall and some overflows. slow/load.sh times both. With only AVX2,
+expect nearly twice the time. It takes two or three times as long if `element` comes in an early step,
+since the elements share the steps before it, or if most combinations have something wrong.
 
 Memory grows in two ways. It takes from nothing to about 16 bytes for each combination of an element and
 the two shorter ranges. And to list where the damage changes, stays or falls, each core at work keeps up
