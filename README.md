@@ -139,7 +139,8 @@ counts and the lists of places aren't worked again.
 - Counting stretches and useless upgrades, the range of the damage, the lists of places, and choosing
   each example.
 - Which enemies get an audit of their own, and that it covers all that their charts mark.
-- Reading the file, wording the report, laying out a chart, and the exit code.
+- Reading the file, including full-width typing, stacked divisions and the line that a refusal gives.
+- Wording the report, that a worked line reads back as a step, laying out a chart, and the exit code.
 
 For those, whole audits are compared with a slow model. test/by_hand.py works out every finding in exact
 fractions, for ranges of up to 4,100 values, and compares the built program's, on the real instructions
@@ -147,9 +148,9 @@ and all cores. test/late_game.sh checks the findings for 8 billion combinations.
 
 ## The code
 
-formula and expression read the file. plain defines what it means, with the arithmetic in numbers.
-program compiles it. blocks cuts up the ranges, audit goes through the blocks, and wavefront shares
-them among the cores, each of which has a worker.
+typing, formula and expression read the file. plain defines what it means, with the arithmetic in
+numbers. program compiles it. blocks cuts up the ranges, audit goes through the blocks, and wavefront
+shares them among the cores, each of which has a worker.
 
 For each block, plan chooses instructions, using bounds, and layout places their results. machine runs
 them on the SIMD kernels in rows and scale, a sheet at a time. marks compares each combination with the
