@@ -1,9 +1,8 @@
 # Notes
 
 ## Open questions about the spec
-- **With three divisions in a rounding function, does a worked line need two pairs of parentheses?**
-  We assume not, since one pair is enough for a step. So it shows `round((90 / 2 * 5 / 4) / 3)`, and not
-  `round(((90 / 2) * 5 / 4) / 3)`, whichever was typed.
+- **May a weapon's attack be negative when the game's type is unsigned?** We assume not, since it has to
+  fit the type. So `attack -2` is refused in uint8, even if every sum with the strength would fit.
 
 ## Rules that must always hold
 1. Every case in range where more attack gives less damage is counted, once.
@@ -17,7 +16,10 @@
 7. A mistake in my file is refused with its line, and never audited as some other formula.
 8. The arithmetic of any worked line, copied into a file as a step, is accepted (unless it's too long
    for a step) and gives the same answer.
-9. Typing spaces or digits full-width, outside enemies' names, never changes a report.
+9. Typing spaces or digits full-width, outside enemies' and weapons' names, never changes a report.
+10. Every case of every weapon upgrade is counted exactly once, as working both weapons by hand would
+    class it, and no audit passes with a worse case.
+11. Any overflow or division by zero that a weapon meets is reported under its step, and fails the audit.
 
 ## Other rules that a user would notice
 - An overflow wraps, and the formula carries on with the wrapped number. A game that saturates has to
@@ -44,11 +46,23 @@
 - A chart samples up to 11 attacks and 3 levels, so it can miss a fall that the audit counts.
 - An enemy's defense, and the stats given to `work`, may be outside the ranges, but have to fit the
   game's type. An enemy may have from 1 to 4,294,967,295 hp, whatever the type.
-- An enemy outside the defense range is only audited with its own element, and not for useless upgrades.
-  Its problems aren't added to the ranges' counts, but they fail the audit.
+- An enemy outside the defense range is audited with each element that it names, once each, in the order
+  of the `element` lines, and not for useless upgrades. Its problems aren't added to the ranges' counts,
+  but they fail the audit.
+- A turn's damage never wraps. A turn that does 0 or less never defeats the enemy, and never is more
+  turns than any number, and equals never. Unknown cases have no turns to compare.
+- A weapon upgrade's lists of enemies have the most cases first, ties in file order, and five at most.
+  Its example is the worse case with the largest loss. A tie goes to the first enemy, then the lowest
+  strength, and then the lowest level.
+- Weapons' names are compared as typed, so `"剣２"` isn't `"剣2"`. Two enemies with one name are still
+  counted and listed separately.
+- A weapon that's in no upgrade is still checked against the ranges, and its kind may follow `against`.
+  Strength may have a range in a file with no weapons.
+- A worked rounding function has the fewest parentheses that a step would need, whichever were typed:
+  `round((90 / 2 * 5 / 4) / 3)`.
 - Lines end with LF or CR LF. Any other line break with text on both sides is refused, even in a comment.
 - A refusal has no line only if no one line is at fault: the file can't be opened, has no steps, lacks a
-  range, or has too many combinations.
+  range for attack, defense or level, or has too many combinations.
 - A character that can't be read is reported ahead of any other mistake on its line.
 - Full-width letters and `ー` are letters, so `ａｔｔａｃｋ` isn't `attack`, and `ー` isn't a minus sign.
 - A step may have up to 500 terms, so that it fits on the stack. The ranges may have up to 2^63 - 1
