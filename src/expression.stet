@@ -61,6 +61,14 @@ pub fn expect_word(edit input: scan.Scanner, word: Str) {
   if read_word(edit input) != word { fail input.error("expected `{word}`") }
 }
 
+// Reads the next word only if it's this one.
+pub fn eat_word(edit input: scan.Scanner, word: Str) -> Bool {
+  var ahead = input
+  if read_word(edit ahead) != word { return false }
+  input = ahead
+  true
+}
+
 pub fn read_number(edit input: scan.Scanner, number_type: NumberType) -> Value {
   claim if succeeds { number_type.has(result) }
 
@@ -103,10 +111,8 @@ fn Parser.count_term(edit self, input: scan.Scanner) {
 fn Parser.expression(edit self, edit input: scan.Scanner) -> Expression {
   claim if succeeds { @has_read(result, old self) }
 
-  var ahead = input
-  if read_word(edit ahead) != "if" { return @sum(edit input) }
+  if not eat_word(edit input, "if") { return @sum(edit input) }
 
-  input = ahead
   left = @sum(edit input)
   comparison = read_comparison(edit input)
   right = @sum(edit input)

@@ -1,7 +1,7 @@
-// A designer's file: the steps of the formula, the ranges to try, the elements and the enemies.
+// A designer's file: the formula's steps, the ranges to try, and the elements, weapons and enemies.
 import scan
 import unicode
-import ./expression { Expression, Scope, Stat, expect_word, read_number, read_word }
+import ./expression { Expression, Scope, Stat, eat_word, expect_word, read_number, read_word }
 import ./numbers { NumberType, Value }
 import ./typing { code_note }
 
@@ -10,6 +10,10 @@ pub data Step { name: Text, line: Int, expression: Expression }
 pub data Element { name: Text, bonus: Value }
 pub type HitPoints = Value where it > 0
 pub data Enemy { name: Text, hit_points: HitPoints, defense: Value, element: Size }
+pub type Strikes = Int where 1 <= it <= 99
+
+// `from` is the position of the weapon that this one is an upgrade of.
+pub data Weapon { name: Text, line: Int, attack: Value, strikes: Strikes, kind: Text?, from: Size? }
 
 // The last step is the damage.
 pub type Formula {
@@ -18,7 +22,9 @@ pub type Formula {
   pub readonly attack: Range,
   pub readonly defense: Range,
   pub readonly level: Range,
+  pub readonly strength: Range?,
   pub readonly elements: List<Element>,
+  pub readonly weapons: List<Weapon>,
   pub readonly enemies: List<Enemy>,
 }
   // Every number in a formula, its ranges and its elements fits the game's type.
@@ -92,7 +98,7 @@ pub fn Formula.against(self, enemy: Enemy) -> Formula {
   require @number_type.holds(enemy.defense)
 
   elements: List<Element> = if @elements.is_empty() { [] } else { [@elements[enemy.element]] }
-  Formula { ..self, defense: Range.only(enemy.defense), elements, enemies: [] }
+  Formula { ..self, defense: Range.only(enemy.defense), elements, weapons: [], enemies: [] }
 }
 
 // Says whether this is one of the combinations that an audit tries.
@@ -170,7 +176,9 @@ type Draft {
   scope: Scope,
   steps: List<Step> = [],
   ranges: Map<Stat, Range> = Map(),
+  strength: Range? = none,
   elements: List<Element> = [],
+  weapons: List<Weapon> = [],
   enemies: List<Enemy> = [],
 }
   claim every step in @steps { step.expression.fits(@scope.number_type) }
@@ -184,8 +192,9 @@ fn Draft.read_line(edit self, edit input: scan.Scanner, line: Int) {
   match word {
     "range" => @read_range(edit input)
     "element" => @read_element(edit input)
+    "weapon" => @read_weapon(edit input, line)
     "enemy" => @read_enemy(edit input)
-    else => fail input.error("expected `NAME = ...`, `range`, `element` or `enemy`")
+    else => fail input.error("expected `NAME = ...`, `range`, `element`, `weapon` or `enemy`")
   }
 }
 
@@ -201,16 +210,32 @@ fn Draft.read_step(edit self, edit input: scan.Scanner, name: Str, line: Int) {
   @scope.steps.push(name)
 }
 
+// Strength isn't a Stat, since no step can use it.
 fn Draft.read_range(edit self, edit input: scan.Scanner) {
-  stat =
-    Stat.from_name(read_word(edit input)) else fail input.error("expected attack, defense or level")
-  if @ranges.has(stat) { fail input.error("{stat.name} already has a range") }
+  name = read_word(edit input)
+  if name == "strength" {
+    if @strength is not none { fail input.error("strength already has a range") }
+    @strength = read_ends(edit input, @scope.number_type)
+    return
+  }
 
-  low = read_number(edit input, @scope.number_type)
+  stat = Stat.from_name(name) else fail input.error("expected attack, defense, level or strength")
+  if @ranges.has(stat) { fail input.error("{stat.name} already has a range") }
+  @ranges[stat] = read_ends(edit input, @scope.number_type)
+}
+
+fn read_ends(edit input: scan.Scanner, number_type: NumberType) -> Range {
+  low = read_number(edit input, number_type)
   input.expect_token("..")
-  high = read_number(edit input, @scope.number_type)
+  high = read_number(edit input, number_type)
   if low > high { fail input.error("a range goes from low to high") }
-  @ranges[stat] = Range { low, high }
+  Range { low, high }
+}
+
+fn read_bare_name(edit input: scan.Scanner, owner: Str) -> Text {
+  name = read_word(edit input)
+  if name.is_empty() or name[0].is_digit() { fail input.error("expected the {owner}'s name") }
+  name
 }
 
 fn Draft.read_element(edit self, edit input: scan.Scanner) {
@@ -219,8 +244,7 @@ fn Draft.read_element(edit self, edit input: scan.Scanner) {
     fail input.error("list the elements before the enemies")
   }
 
-  name = read_word(edit input)
-  if name.is_empty() or name[0].is_digit() { fail input.error("expected the element's name") }
+  name = read_bare_name(edit input, "element")
   if @elements.any(element => element.name == name) {
     fail input.error("there's already an element called `{name}`")
   }
@@ -228,19 +252,27 @@ fn Draft.read_element(edit self, edit input: scan.Scanner) {
   @elements.push(Element { name, bonus: read_number(edit input, @scope.number_type) })
 }
 
-fn read_enemy_name(edit input: scan.Scanner) -> Text {
-  if not input.eat_token("\"") { fail input.error("expected the enemy's name, in quotes") }
+table Named | with_article: Str {
+  enemy     | "an enemy"
+  weapon    | "a weapon"
+}
+
+fn read_quoted_name(edit input: scan.Scanner, owner: Named) -> Text {
+  if not input.eat_token("\"") {
+    fail input.error("expected the {owner.name}'s name, in quotes")
+  }
+
   name = input.eat_until('"')
   if not input.eat("\"") {
     quote = name.chars.first_where(is_other_quote)
     note = quote.map(char => ", and `{char}`{code_note(char)} isn't one") else ""
-    fail input.error("the enemy's name has no closing quote{note}")
+    fail input.error("the {owner.name}'s name has no closing quote{note}")
   }
 
   control = name.chars.first_where(char => char.is_unsafe_to_print())
   if name.is_blank() or control is not none {
     note = control.map(code_note) else ""
-    fail input.error("an enemy's name can't be blank or have control characters{note}")
+    fail input.error("{owner.with_article}'s name can't be blank or have control characters{note}")
   }
 
   name
@@ -249,8 +281,39 @@ fn read_enemy_name(edit input: scan.Scanner) -> Text {
 // A Japanese input method types one of these for `"`.
 fn is_other_quote(char: Char) -> Bool { char is '“' | '”' | '\u{ff02}' }
 
+fn Draft.read_weapon(edit self, edit input: scan.Scanner, line: Int) {
+  name = read_quoted_name(edit input, :weapon)
+  if @weapons.any(weapon => weapon.name == name) {
+    fail input.error("there's already a weapon called `{name}`")
+  }
+
+  expect_word(edit input, "attack")
+  attack = read_number(edit input, @scope.number_type)
+  strikes: Strikes = if eat_word(edit input, "strikes") { read_strikes(edit input) } else { 1 }
+
+  var kind: Text? = none, from: Size? = none
+  if eat_word(edit input, "kind") { kind = read_bare_name(edit input, "kind") }
+  if eat_word(edit input, "from") {
+    wanted = read_quoted_name(edit input, :weapon)
+    from = @weapons.find_where(each => each.name == wanted)
+    if from is none {
+      fail input.error("no weapon called `{wanted}` is listed above")
+    }
+  }
+
+  @weapons.push(Weapon { name, line, attack, strikes, kind, from })
+}
+
+fn read_strikes(edit input: scan.Scanner) -> Strikes {
+  if read_word(edit input).to_int() is some(number) and Strikes.of(number) is some(strikes) {
+    return strikes
+  }
+
+  fail input.error("a weapon has from 1 to 99 strikes")
+}
+
 fn Draft.read_enemy(edit self, edit input: scan.Scanner) {
-  name = read_enemy_name(edit input)
+  name = read_quoted_name(edit input, :enemy)
 
   // Hit points aren't part of the formula, so a boss may have more than its type holds.
   expect_word(edit input, "hp")
@@ -274,6 +337,25 @@ fn Draft.range(self, stat: Stat) -> Range {
   @ranges.get(stat) else fail lack("{stat.name} needs a range, as in `range {stat.name} 1..99`")
 }
 
+// A weapon has to stay in the attack range, so that the audit finds whatever goes wrong with it.
+fn Draft.check_weapon(self, weapon: Weapon) {
+  line = weapon.line
+  strength = @strength
+    else fail Mistake { line, message: "a weapon needs a line such as `range strength 1..99`" }
+
+  attack = @range(:attack)
+  (low, high) = (strength.low + weapon.attack, strength.high + weapon.attack)
+  if low < attack.low or high > attack.high {
+    message = "with strength {strength}, this weapon gives attack {low}..{high}, "
+      + "which leaves the attack range {attack}"
+    fail Mistake { line, message }
+  }
+
+  if weapon.from is not none and @enemies.is_empty() {
+    fail Mistake { line, message: "an upgrade needs an enemy to be compared against" }
+  }
+}
+
 fn Draft.finish(self) -> Formula {
   if @steps.last()?.name != "damage" {
     fail Mistake { line: @steps.last()?.line, message: "the last step has to be called `damage`" }
@@ -284,13 +366,17 @@ fn Draft.finish(self) -> Formula {
     fail Mistake { line: step.line, message: "`element` needs a line such as `element weak 150`" }
   }
 
+  for weapon in @weapons { @check_weapon(weapon) }
+
   formula = Formula {
     number_type: @scope.number_type,
     steps: @steps,
     attack: @range(:attack),
     defense: @range(:defense),
     level: @range(:level),
+    strength: @strength,
     elements: @elements,
+    weapons: @weapons,
     enemies: @enemies,
   }
 

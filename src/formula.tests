@@ -29,9 +29,9 @@ test "a file from Windows reads the same" {
   expect parse("\u{feff}" + sample.replace("\n", "\r\n")) == parse(sample)
 }
 
-// Returns the complaint about the sample, once `from` is changed to `to`.
-fn mistake(from: Str, to: Str) -> Text {
-  _ = parse(sample.replace(from, to)) catch e { return "{e.line else 0}: {e.message}" }
+// Returns the complaint about the file, once `from` is changed to `to`.
+fn mistake(from: Str, to: Str, file: Str = sample) -> Text {
+  _ = parse(file.replace(from, to)) catch e { return "{e.line else 0}: {e.message}" }
   "accepted"
 }
 
@@ -42,14 +42,15 @@ test "a mistake in a step names its line" {
   expect mistake("damage =", "total =") == "5: the last step has to be called `damage`"
   expect mistake("base =", "level =") == "4: `level` can't be the name of a step"
   expect mistake("base =", "2x =") == "4: a step's name starts with a letter"
-  expect mistake("base =", "base") == "4: expected `NAME = ...`, `range`, `element` or `enemy`"
+  expect mistake("base =", "base")
+    == "4: expected `NAME = ...`, `range`, `element`, `weapon` or `enemy`"
 }
 
 test "a mistake in a range, an element or an enemy names its line" {
   expect mistake("1..10", "10..1") == "6: a range goes from low to high"
   expect mistake("1..10", "1..40000") == "6: 40000 doesn't fit in int16"
   expect mistake("range level", "range attack") == "8: attack already has a range"
-  expect mistake("range level", "range luck") == "8: expected attack, defense or level"
+  expect mistake("range level", "range luck") == "8: expected attack, defense, level or strength"
   expect mistake("neutral", "弱点") == "10: there's already an element called `弱点`"
   expect mistake("70000", "0") == "11: an enemy needs at least 1 hp"
   expect mistake("3 element 弱点", "3") == "11: expected `element`"
@@ -75,7 +76,7 @@ test "more combinations than a count can hold are refused" {
 }
 
 test "a damaged file is read or refused, and never panics" (position: u16, new_byte: u8?) {
-  var bytes = copy sample.bytes
+  var bytes = copy each(sample, armory).bytes
   index = Int(position) % bytes.size
   if new_byte is some(byte) { bytes[index] = byte } else { bytes.truncate(index) }
   _ = parse(bytes.utf8_lossy()) catch e { expect not e.message.is_empty() }
@@ -210,4 +211,77 @@ test "a character's code is given only when it's the reason" {
   expect mistake("#2\" hp", "＝\" mp") == "11: expected `hp`"
   expect mistake("defense  #", "防御  # ＝") == "4: `防御` isn't a stat or an earlier step"
   expect mistake("- defense", "- ｄefense") == "4: `ｄefense` isn't a stat or an earlier step"
+}
+
+const armory = """
+  numbers int8
+  weapon "Club" attack -2
+  weapon "炎の剣　#２" attack 5 strikes ９９ kind 炎・１ from "Club"  # A "comment".
+  weapon "Mace" attack 0 from "Club"
+  damage = attack * element
+  range attack 1..10
+  range defense 0..0
+  range level 1..1
+  range strength 3..5
+  element plain 1
+  element weak 2
+  enemy "Bat" hp 9 defense 0 element plain
+  """
+
+fn armory_mistake(from: Str, to: Str) -> Text { mistake(from, to, armory) }
+
+test "weapons may come before their ranges, and upgrades may branch" {
+  formula = parse(armory)
+  expect formula.strength == Range { low: 3, high: 5 }
+  expect formula.weapons == [
+    Weapon { name: "Club", line: 2, attack: -2, strikes: 1, kind: none, from: none },
+    Weapon { name: "炎の剣　#２", line: 3, attack: 5, strikes: 99, kind: "炎・1", from: 0 },
+    Weapon { name: "Mace", line: 4, attack: 0, strikes: 1, kind: none, from: 0 },
+  ]
+}
+
+test "a mistake in a weapon names its line" {
+  expect armory_mistake("Mace", "Club") == "4: there's already a weapon called `Club`"
+  expect armory_mistake("Mace", " ")
+    == "4: a weapon's name can't be blank or have control characters"
+  expect armory_mistake(`"Mace"`, "Mace") == "4: expected the weapon's name, in quotes"
+  expect armory_mistake("attack 0", "") == "4: expected `attack`"
+  expect armory_mistake("attack 0", "attack 128") == "4: 128 doesn't fit in int8"
+  expect armory_mistake("int8", "uint8") == "2: -2 doesn't fit in uint8"
+  expect armory_mistake("炎・１", "1st") == "3: expected the kind's name"
+  expect armory_mistake(`0 from "Club"`, "0 kind a strikes 2") == "4: didn't expect `strikes 2`"
+  expect armory_mistake("９９", each("0", "100", "-1", "", "1_0", "99999999999999999999"))
+    == "3: a weapon has from 1 to 99 strikes"
+}
+
+test "an upgrade needs a weapon above it, and an enemy" {
+  name = each("Club", "Mace", "Axe")
+  expect armory_mistake("-2", "-2 from \"{name}\"")
+    == "2: no weapon called `{name}` is listed above"
+  expect armory_mistake("enemy", "#") == "3: an upgrade needs an enemy to be compared against"
+  expect mistake("enemy", "#", armory.replace("from", "#")) == "accepted"
+}
+
+test "a weapon has to stay in the attack range at every strength" {
+  expect armory_mistake("range strength", "#")
+    == "2: a weapon needs a line such as `range strength 1..99`"
+  expect armory_mistake("-2", "-3")
+    == "2: with strength 3..5, this weapon gives attack 0..2, which leaves the attack range 1..10"
+  expect armory_mistake("attack 5", "attack 6")
+    == "3: with strength 3..5, this weapon gives attack 9..11, which leaves the attack range 1..10"
+  expect mistake("attack 5", "attack 127", armory.replace("1..10", "-128..127"))
+    .starts_with("3: with strength 3..5, this weapon gives attack 130..132, ")
+}
+
+test "strength has one range, which fits the type, and no step can use it" {
+  expect armory_mistake("3..5", "3..128") == "9: 128 doesn't fit in int8"
+  expect armory_mistake("range level", "range strength") == "9: strength already has a range"
+  expect armory_mistake("= attack", "= strength") == "5: `strength` isn't a stat or an earlier step"
+  expect armory_mistake("weapon", "#") == "accepted"
+}
+
+test "the words for weapons aren't reserved" {
+  word = each("weapon", "strength", "strikes", "kind", "from", "against")
+  expect armory_mistake("damage = attack", "{word} = attack\ndamage = {word}") == "accepted"
+  expect armory_mistake(each("plain", "炎・１"), word) == "accepted"
 }

@@ -4,7 +4,7 @@ import ./expression { read_word }
 
 const comment_or_quote = ascii_set("#\"")
 
-// Returns the line with plain spaces and digits, apart from its comment and any enemy's name.
+// Returns the line with plain spaces and digits, apart from its comment and any name in quotes.
 // Outside those, it refuses a character beyond ASCII that isn't part of a word. The parser would
 // only say what it expected, and such a character often looks just like that.
 pub fn plain_line(line: Str) -> Text {
