@@ -9,8 +9,17 @@ pub data Range { low: Value, high: Value } where low <= high
 pub data Step { name: Text, line: Int, expression: Expression }
 pub data Element { name: Text, bonus: Value }
 pub type HitPoints = Value where it > 0
-pub data Enemy { name: Text, hit_points: HitPoints, defense: Value, element: Size }
 pub type Strikes = Int where 1 <= it <= 99
+
+// `against` has the element that each of some kinds of weapon meets, in place of the enemy's own.
+pub data Enemy {
+  name: Text,
+  line: Int,
+  hit_points: HitPoints,
+  defense: Value,
+  element: Size,
+  against: Map<Text, Size> = Map(),
+}
 
 // `from` is the position of the weapon that this one is an upgrade of.
 pub data Weapon { name: Text, line: Int, attack: Value, strikes: Strikes, kind: Text?, from: Size? }
@@ -93,11 +102,18 @@ pub fn Formula.combination_count(self) -> Int {
   @attack.size() * @defense.size() * @level.size() * @element_count()
 }
 
-// Returns the formula with only this enemy's defense and element.
+pub fn Enemy.element_met_by(self, weapon: Weapon) -> Size {
+  kind = weapon.kind else return @element
+  @against.get(kind) else @element
+}
+
+// Returns the formula with only this enemy's defense, and the elements that it names.
 pub fn Formula.against(self, enemy: Enemy) -> Formula {
   require @number_type.holds(enemy.defense)
 
-  elements: List<Element> = if @elements.is_empty() { [] } else { [@elements[enemy.element]] }
+  var named = (enemy.against.values() + [enemy.element]).sorted()
+  named.dedup()
+  elements: List<Element> = if @elements.is_empty() { [] } else { named.map(at => @elements[at]) }
   Formula { ..self, defense: Range.only(enemy.defense), elements, weapons: [], enemies: [] }
 }
 
@@ -193,7 +209,7 @@ fn Draft.read_line(edit self, edit input: scan.Scanner, line: Int) {
     "range" => @read_range(edit input)
     "element" => @read_element(edit input)
     "weapon" => @read_weapon(edit input, line)
-    "enemy" => @read_enemy(edit input)
+    "enemy" => @read_enemy(edit input, line)
     else => fail input.error("expected `NAME = ...`, `range`, `element`, `weapon` or `enemy`")
   }
 }
@@ -312,7 +328,7 @@ fn read_strikes(edit input: scan.Scanner) -> Strikes {
   fail input.error("a weapon has from 1 to 99 strikes")
 }
 
-fn Draft.read_enemy(edit self, edit input: scan.Scanner) {
+fn Draft.read_enemy(edit self, edit input: scan.Scanner, line: Int) {
   name = read_quoted_name(edit input, :enemy)
 
   // Hit points aren't part of the formula, so a boss may have more than its type holds.
@@ -325,12 +341,26 @@ fn Draft.read_enemy(edit self, edit input: scan.Scanner) {
   var element: Size = 0
   if not @elements.is_empty() or input.skip_to_token() is not none {
     expect_word(edit input, "element")
-    wanted = read_word(edit input)
-    element = @elements.find_where(each => each.name == wanted)
-      else fail input.error("no element called `{wanted}` is listed above")
+    element = @read_listed_element(edit input)
   }
 
-  @enemies.push(Enemy { name, hit_points, defense, element })
+  var against = Map<Text, Size>()
+  while eat_word(edit input, "against") {
+    kind = read_bare_name(edit input, "kind")
+    if against.has(kind) {
+      fail input.error("this enemy already has an element against `{kind}`")
+    }
+
+    against[kind] = @read_listed_element(edit input)
+  }
+
+  @enemies.push(Enemy { name, line, hit_points, defense, element, against })
+}
+
+fn Draft.read_listed_element(self, edit input: scan.Scanner) -> Size {
+  wanted = read_word(edit input)
+  @elements.find_where(each => each.name == wanted)
+    else fail input.error("no element called `{wanted}` is listed above")
 }
 
 fn Draft.range(self, stat: Stat) -> Range {
@@ -356,6 +386,18 @@ fn Draft.check_weapon(self, weapon: Weapon) {
   }
 }
 
+// A misspelled kind would quietly leave its weapons to meet the enemy's own element.
+fn Draft.check_kinds(self) {
+  kinds = Set.of(@weapons.filter_map(weapon => weapon.kind))
+  for enemy in @enemies {
+    for kind, _ in enemy.against {
+      if not kinds.has(kind) {
+        fail Mistake { line: enemy.line, message: "no weapon has the kind `{kind}`" }
+      }
+    }
+  }
+}
+
 fn Draft.finish(self) -> Formula {
   if @steps.last()?.name != "damage" {
     fail Mistake { line: @steps.last()?.line, message: "the last step has to be called `damage`" }
@@ -367,6 +409,7 @@ fn Draft.finish(self) -> Formula {
   }
 
   for weapon in @weapons { @check_weapon(weapon) }
+  @check_kinds()
 
   formula = Formula {
     number_type: @scope.number_type,

@@ -21,7 +21,7 @@ test "a whole file" {
   expect formula.defense == Range { low: -2, high: 2 }
   expect formula.elements[1] == Element { name: "弱点", bonus: 2 }
   expect formula.enemies
-    == [Enemy { name: "スライム #2", hit_points: 70_000, defense: 3, element: 1 }]
+    == [Enemy { name: "スライム #2", line: 11, hit_points: 70_000, defense: 3, element: 1 }]
   expect formula.combination_count() == 100
 }
 
@@ -225,7 +225,7 @@ const armory = """
   range strength 3..5
   element plain 1
   element weak 2
-  enemy "Bat" hp 9 defense 0 element plain
+  enemy "Bat" hp 9 defense 0 element plain against 炎・１ weak
   """
 
 fn armory_mistake(from: Str, to: Str) -> Text { mistake(from, to, armory) }
@@ -277,11 +277,51 @@ test "strength has one range, which fits the type, and no step can use it" {
   expect armory_mistake("3..5", "3..128") == "9: 128 doesn't fit in int8"
   expect armory_mistake("range level", "range strength") == "9: strength already has a range"
   expect armory_mistake("= attack", "= strength") == "5: `strength` isn't a stat or an earlier step"
-  expect armory_mistake("weapon", "#") == "accepted"
+  expect mistake("range level", "range strength 1..9\nrange level") == "accepted"
 }
 
 test "the words for weapons aren't reserved" {
   word = each("weapon", "strength", "strikes", "kind", "from", "against")
   expect armory_mistake("damage = attack", "{word} = attack\ndamage = {word}") == "accepted"
   expect armory_mistake(each("plain", "炎・１"), word) == "accepted"
+}
+
+test "a weapon meets the element that an enemy has against its kind, or else the enemy's own" {
+  formula = parse(
+    armory + " against ice plain against holy weak\n" + """
+      weapon "Icicle" attack 0 kind ice
+      weapon "Cross" attack 0 kind holy
+      weapon "Twig" attack 0 kind weak
+      """
+  )
+
+  expect formula.weapons.map(weapon => formula.enemies[0].element_met_by(weapon))
+    == [0, 1, 0, 0, 1, 0]
+}
+
+test "a mistake after `against` names the enemy's line" {
+  expect armory_mistake("against 炎・１", "against frie") == "12: no weapon has the kind `frie`"
+  expect armory_mistake("１ weak", "１ weak against 炎・1 weak")
+    == "12: this enemy already has an element against `炎・1`"
+  expect armory_mistake("１ weak", "１ ice") == "12: no element called `ice` is listed above"
+  expect armory_mistake("炎・１ weak", "") == "12: expected the kind's name"
+  expect armory_mistake("0 element plain", "0") == "12: expected `element`"
+}
+
+test "an enemy's own formula has each element that it names, once, in the file's order" {
+  formula = parse(
+    sample + "\n" + """
+      element unused 3
+      element last 4
+      range strength 1..1
+      weapon "A" attack 0 kind a
+      weapon "B" attack 0 kind b
+      weapon "C" attack 0 kind c
+      enemy "Bat" hp 1 defense 9 element last against a 弱点 against b last against c neutral
+      """
+  )
+
+  names =
+    formula.enemies.map(enemy => formula.against(enemy).elements.map(each => each.name).join(" "))
+  expect names == ["弱点", "neutral 弱点 last"]
 }
