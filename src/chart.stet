@@ -11,7 +11,7 @@ const level_samples = 3
 const bar_width = 14
 
 // Returns none if that damage never defeats the enemy.
-pub fn hits_to_defeat(hit_points: HitPoints, damage: Value) -> Int? {
+pub fn hits_to_defeat(hit_points: HitPoints, damage: Int) -> Int? {
   claim (result is none) == (damage <= 0)
   claim if result is some(hits) { (hits - 1) * damage < hit_points <= hits * damage }
 

@@ -1,0 +1,80 @@
+// Compares an upgrade's turn with that of the weapon it replaces, and counts the cases.
+import ./chart { hits_to_defeat }
+import ./formula { HitPoints }
+import ./numbers { Value }
+
+// The report gives them in this order.
+pub type Class = better | same | resisted | worse | unknown
+
+// `damage` is for all of the weapon's strikes, so it needn't fit the game's type.
+pub data Turn { damage: Int, has_overflow: Bool = false }
+
+// `enemy` is a position in the formula's enemies.
+pub data Fight { enemy: Size, strength: Value, level: Value }
+
+// The turns of the old weapon, of the new one, and of the new one if it met the old one's element.
+// A turn is none if it divides by zero.
+pub data Case { fight: Fight, before: Turn?, after: Turn?, unresisted: Turn? }
+
+pub fn Case.class(self) -> Class {
+  (some(before), some(after)) = (@before, @after) else return :unknown
+  if after.damage > before.damage { return :better }
+  if after.damage == before.damage { return :same }
+
+  unresisted = @unresisted else return :worse
+  if before.has_overflow or after.has_overflow or unresisted.has_overflow { return :worse }
+  if unresisted.damage >= before.damage { :resisted } else { :worse }
+}
+
+// A worse case, and the damage of its two turns.
+pub data Loss { fight: Fight, before: Int, after: Int }
+
+fn Loss.rank(self) -> (Int, Int, Int, Int) {
+  (@after - @before, @fight.enemy, @fight.strength, @fight.level)
+}
+
+pub type Counts {
+  by_class: [Size; 5] = [0; 5],
+  pub readonly fewer_turns: Size = 0,
+  pub readonly more_turns: Size = 0,
+  pub readonly worst: Loss? = none,
+}
+
+pub fn Counts.new() -> Counts { Counts {} }
+
+pub fn Counts.get(self, class: Class) -> Size { @by_class[Int(class)] }
+
+pub fn Counts.total(self) -> Int { Class.all.sum(class => @get(class)) }
+
+pub fn Counts.add(edit self, case: Case, hit_points: HitPoints) {
+  class = case.class()
+  @by_class[Int(class)] += 1
+  (some(before), some(after)) = (case.before, case.after) else return
+
+  old_turns = hits_to_defeat(hit_points, before.damage)
+  new_turns = hits_to_defeat(hit_points, after.damage)
+  @fewer_turns += Int(is_fewer(new_turns, old_turns))
+  @more_turns += Int(is_fewer(old_turns, new_turns))
+  if class is :worse {
+    @offer(Loss { fight: case.fight, before: before.damage, after: after.damage })
+  }
+}
+
+// None means never.
+fn is_fewer(turns: Int?, other: Int?) -> Bool {
+  count = turns else return false
+  limit = other else return true
+  count < limit
+}
+
+pub fn Counts.join(edit self, other: Counts) {
+  for index, count in other.by_class { @by_class[index] += count }
+  @fewer_turns += other.fewer_turns
+  @more_turns += other.more_turns
+  if other.worst is some(loss) { @offer(loss) }
+}
+
+fn Counts.offer(edit self, loss: Loss) {
+  if @worst is some(kept) and kept.rank() <= loss.rank() { return }
+  @worst = loss
+}
