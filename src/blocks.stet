@@ -175,6 +175,10 @@ pub inline fn Block.own_lanes(self) -> [u32; row_size] {
 pub type Cut { pub readonly stat: Stat, range: Range, pub readonly count: Size }
   claim 1 <= @count <= @range.high - @range.low + 1
 
+pub fn Cut.new(stat: Stat, range: Range, max_size: Size) -> Cut {
+  Cut { stat, range, count: range.size().ceil_div(max_size) }
+}
+
 pub spec fn Cut.is_for(self, formula: Formula, axis: Axis) -> Bool {
   @range == formula.range(@stat) and @range.high - @range.low < @count * axis.max_size
 }
@@ -221,7 +225,7 @@ pub fn Grid.new(formula: Formula, max_sizes: [Size; 3]) -> Grid {
   stats = Stat.all.sorted_by(stat => -formula.range(stat).size())
   var cuts = Axis.all.map(axis => {
     (stat, most) = (stats[Int(axis)], min(max_sizes[Int(axis)], axis.max_size))
-    Cut { stat, range: formula.range(stat), count: formula.range(stat).size().ceil_div(most) }
+    Cut(stat, formula.range(stat), most)
   })
 
   // The cores can only work on different spans of y, so a long audit needs several of them.

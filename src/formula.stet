@@ -117,6 +117,10 @@ pub fn Formula.against(self, enemy: Enemy) -> Formula {
   Formula { ..self, defense: Range.only(enemy.defense), elements, weapons: [], enemies: [] }
 }
 
+pub fn Formula.with_any_defense(self) -> Formula {
+  Formula { ..self, defense: Range.whole(@number_type) }
+}
+
 // Says whether this is one of the combinations that an audit tries.
 pub spec fn Formula.has(self, at: Combination) -> Bool {
   @attack.has(at.attack)

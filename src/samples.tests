@@ -82,6 +82,49 @@ pub fn any_enemies(formula: Formula) -> Text {
   text
 }
 
+// Makes up a file with enemies, and weapons of which at least one is an upgrade.
+pub fn any_armed_file() -> Text {
+  var text = any_file()
+  made_up = formula.parse(text) catch e { panic("{e.message}") }
+
+  // Few made-up formulas would otherwise let an element decide a case.
+  if not made_up.elements.is_empty() and Sim.below(2) == 0 {
+    text = text.replace("damage = ", "damage = element + ")
+  }
+
+  (attack, size) = (made_up.attack, 1 + Sim.below(min(made_up.attack.size(), 6)))
+  room = attack.size() - size
+  below = if made_up.number_type.low < 0 { Sim.below(room + 1) } else { 0 }
+  text.add("range strength {attack.low + below}..{attack.low + below + size - 1}\n")
+
+  var kinds = Set<Text>()
+  for index in 0..2 + Sim.below(2) {
+    text.add("weapon \"blade {index}\" attack {Sim.below(room + 1) - below}")
+    text.add(sim.one_of(["", "", "", " strikes 2", " strikes 99"]))
+    if Sim.below(3) > 0 {
+      kind = "k{Sim.below(2)}"
+      kinds.add(kind)
+      text.add(" kind {kind}")
+    }
+
+    if index > 0 { text.add(" from \"blade {Sim.below(index)}\"") }
+    text.add("\n")
+  }
+
+  for enemy in any_enemies(made_up).lines() {
+    text.add(enemy)
+    for kind in kinds {
+      if not made_up.elements.is_empty() and Sim.below(4) > 0 {
+        text.add(" against {kind} e{Sim.below(made_up.elements.size)}")
+      }
+    }
+
+    text.add("\n")
+  }
+
+  text
+}
+
 fn any_number(number_type: NumberType) -> Int {
   number = match Sim.below(10) {
     0 => number_type.low + Sim.below(2)

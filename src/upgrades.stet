@@ -1,0 +1,124 @@
+// Compares each weapon upgrade with the weapon that it replaces, for every enemy, strength and
+// level.
+//
+// The strengths and levels are cut into blocks of one sheet, which have the strength as their
+// attack. The machine works a weapon's damage in a copy of the block that's moved by that weapon's
+// attack, so a lane has the same strength and level for both weapons.
+import parallel
+import ./blocks { Axis, Block, Cut, Span, row_size }
+import ./expression { Stat }
+import ./formula { Formula, HitPoints, Range, Strikes, Weapon }
+import ./machine { Machine }
+import ./numbers { NumberType }
+import ./program { Program }
+import ./sheet { Sheet, hole, overflowed }
+import ./turns { Case, Counts, Fight, Turn }
+
+pub data Upgrade { from: Weapon, to: Weapon, by_enemy: List<Counts> }
+
+pub fn Upgrade.counts(self) -> Counts {
+  var total = Counts()
+  for counts in @by_enemy { total.join(counts) }
+  total
+}
+
+// Tests lower `max_span`, so that short ranges are cut up too.
+pub fn compare(formula: Formula, max_span: Size = row_size) -> List<Upgrade> {
+  pairs = formula.weapons.filter_map(weapon => (formula.weapons[try weapon.from], weapon))
+  if pairs.is_empty() { return [] }
+
+  arena = Arena(formula, max_span)
+  parallel.map(pairs, ((from, to)) => Upgrade {
+    from,
+    to,
+    by_enemy: parallel.filled_by(formula.enemies.size, enemy => arena.count(from, to, enemy)),
+  })
+}
+
+// What all the upgrades share.
+type Arena { formula: read Formula, program: Program, x: Cut, y: Cut }
+
+// The longer range goes along x, which fills the lanes.
+fn Arena.new(formula: Formula, max_span: Size) -> Arena {
+  strength = formula.strength else panic("a file with a weapon has a range of strength")
+  var x = (Stat.attack, strength), y = (Stat.level, formula.level)
+  if strength.size() < formula.level.size() { swap(edit x, edit y) }
+
+  Arena {
+    formula,
+    // A program is only right within its ranges, and an enemy's defense may be outside the file's.
+    program: program.compile(formula.with_any_defense()),
+    x: Cut(x.0, x.1, min(max_span, Axis.x.max_size)),
+    y: Cut(y.0, y.1, min(max_span, Axis.y.max_size)),
+  }
+}
+
+fn Arena.count(self, from: Weapon, to: Weapon, index: Size) -> Counts {
+  enemy = @formula.enemies[index]
+  (old_element, new_element) = (enemy.element_met_by(from), enemy.element_met_by(to))
+  z = Span { stat: :defense, range: Range.only(enemy.defense), start: 0, size: 1 }
+
+  var counts = Counts(), bench = Bench { program: @program, machine: Machine(@program) }
+  for y in 0..@y.count {
+    for x in 0..@x.count {
+      block = Block { x: @x.span(x), y: @y.span(y), z, element: old_element }
+      before = bench.work(block, from)
+      after = bench.work(Block { ..block, element: new_element }, to)
+      unresisted = if new_element == old_element { after } else { bench.work(block, to) }
+      cases = Cases { enemy: index, block, before, after, unresisted }
+      cases.add_to(edit counts, enemy.hit_points)
+    }
+  }
+
+  counts
+}
+
+// `damage` is room to work in.
+type Bench { program: read Program, machine: Machine, damage: List<i32> = [] }
+
+fn Bench.work(edit self, unarmed: Block, weapon: Weapon) -> Turns {
+  block = Block { ..unarmed, x: armed(unarmed.x, weapon), y: armed(unarmed.y, weapon) }
+  @machine.share(@program, block)
+  @machine.start(@program, block)
+  @machine.run(block, 1)
+
+  var strike = Sheet {}
+  @damage.grow_to(block.sheet_size(), 0)
+  strike.read(@machine, edit @damage[..block.sheet_size()], @program.number_type)
+  Turns { strike, strikes: weapon.strikes, number_type: @program.number_type }
+}
+
+fn armed(span: Span, weapon: Weapon) -> Span {
+  if span.stat is not :attack { return span }
+  range = Range { low: span.range.low + weapon.attack, high: span.range.high + weapon.attack }
+  Span { ..span, range }
+}
+
+// A weapon's turn in each lane of a block.
+type Turns { strike: Sheet, strikes: Strikes, number_type: NumberType }
+
+fn Turns.get(self, lane: Size) -> Turn? {
+  state = @strike.states[lane]
+  if state == hole { return none }
+  damage = (Int(@strike.scores[lane]) + @number_type.low) * @strikes
+  Turn { damage, has_overflow: state == overflowed }
+}
+
+// The case in each lane of a block.
+type Cases { enemy: Size, block: Block, before: Turns, after: Turns, unresisted: Turns }
+
+fn Cases.get(self, x: Size, y: Size) -> Case {
+  (at, lane) = (@block.at(x, y, 1), y * row_size + x)
+  Case {
+    fight: Fight { enemy: @enemy, strength: at.attack, level: at.level },
+    before: @before.get(lane),
+    after: @after.get(lane),
+    unresisted: @unresisted.get(lane),
+  }
+}
+
+fn Cases.add_to(self, edit counts: Counts, hit_points: HitPoints) {
+  for y in 1..@block.y.size + 1 {
+    for x in 1..@block.x.size + 1 { counts.add(@get(x, y), hit_points) }
+  }
+}
