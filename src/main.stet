@@ -7,6 +7,7 @@ import ./chart
 import ./formula { Combination, Formula, Mistake }
 import ./report
 import ./typing
+import ./upgrades
 import ./worksheet
 
 // Checks a role-playing game's damage formula.
@@ -64,9 +65,11 @@ fn run(command: Command) -> u8 {
     :audit(file) => {
       formula = read_formula(file.path())
       (found, outsiders) = (audit.run(formula), audit.outsiders(formula))
-      problems = report.problems(found, outsiders)
+      compared = upgrades.compare(formula)
+      problems = report.problems(found, outsiders, compared)
       Console.print(report.findings(formula, found))
       if not outsiders.is_empty() { Console.print(report.outsider_findings(outsiders)) }
+      if not compared.is_empty() { Console.print(report.upgrade_findings(formula, compared)) }
       if not formula.enemies.is_empty() { Console.print(chart.all(formula)) }
       Console.print(report.verdict(problems))
       if problems.is_empty() { 0 } else { 1 }

@@ -4,13 +4,16 @@ import parallel
 import ./audit { Audit, Outsider, Trend }
 import ./backward { Cases }
 import ./expression { Stat }
-import ./formula { Combination, Formula, Range }
+import ./formula { Combination, Formula, Range, Weapon }
 import ./numbers { Value }
 import ./plain
 import ./tally { Example, Tally }
+import ./turns { Case, Class, Fight, Loss, Turn }
+import ./upgrades { Upgrade }
 import ./worksheet
 
 const max_spans_listed = 5
+const max_enemies_listed = 5
 const max_confirmed = 100_000
 
 pub fn findings(formula: Formula, audit: Audit) -> Text {
@@ -38,6 +41,12 @@ pub fn outsider_findings(outsiders: [Outsider]) -> Text {
   text
 }
 
+pub fn upgrade_findings(formula: Formula, upgrades: [Upgrade]) -> Text {
+  var report = Report { formula, text: "WEAPON UPGRADES\n" }
+  for upgrade in upgrades { report.upgrade(upgrade) }
+  report.text
+}
+
 spec fn is_clean(audit: Audit) -> Bool {
   audit.faults.overflows.sum(tally => tally.count) <= 0
     and audit.faults.zero_divisions.sum(tally => tally.count) <= 0
@@ -47,16 +56,25 @@ spec fn is_clean(audit: Audit) -> Bool {
 }
 
 // Returns what has to be fixed. Useless upgrades aren't included, since any cap makes some.
-pub fn problems(audit: Audit, outsiders: [Outsider]) -> List<Text> {
+pub fn problems(audit: Audit, outsiders: [Outsider], upgrades: [Upgrade]) -> List<Text> {
   // An audit only passes if it found no overflow, no division by zero and no backward result, in
-  // the ranges or against any enemy.
+  // the ranges or against any enemy, and no worse case of any weapon upgrade.
   claim result.is_empty()
-    == (is_clean(audit) and every outsider in outsiders { is_clean(outsider.found) })
+    == (is_clean(audit)
+      and every outsider in outsiders { is_clean(outsider.found) }
+      and every upgrade in upgrades {
+        every counts in upgrade.by_enemy { counts.get(:worse) == 0 }
+      })
 
   var found = problems_in(audit)
   count = outsiders.count(outsider => not problems_in(outsider.found).is_empty())
   if count > 0 {
     found.push("problems with {counted(count, "enemy", "enemies")} outside the defense range")
+  }
+
+  worse = upgrades.count(upgrade => upgrade.counts().get(:worse) > 0)
+  if worse > 0 {
+    found.push(counted(worse, "worse weapon upgrade", "worse weapon upgrades"))
   }
 
   found
@@ -270,4 +288,77 @@ fn stays_at(
     stretch.samples(most),
     value => plain.work(formula, at.with_stat(stat, value)).damage() != damage,
   ) is none
+}
+
+fn Report.upgrade(edit self, upgrade: Upgrade) {
+  counts = upgrade.counts()
+  cases = counted(counts.total(), "case", "cases")
+  classes = Class.all
+    .filter(class => counts.get(class) > 0)
+    .map(class => "{counts.get(class).with_commas()} {class.name}")
+  @line(1, "{upgrade.from.name} to {upgrade.to.name}, {cases}: {classes.join(", ")}.")
+
+  (fewer, more) = (counts.fewer_turns.with_commas(), counts.more_turns.with_commas())
+  @line(2, "Fewer turns in {fewer}, more in {more}.")
+  @enemies("Resisted by", upgrade, :resisted)
+  @enemies("Worse against", upgrade, :worse)
+  if counts.worst is some(loss) { @loss(upgrade, loss) }
+}
+
+fn Report.enemies(edit self, opening: Str, upgrade: Upgrade, class: Class) {
+  var found = List<(Str, Int)>()
+  for index, counts in upgrade.by_enemy {
+    if counts.get(class) > 0 {
+      found.push((@formula.enemies[index].name, counts.get(class)))
+    }
+  }
+
+  if found.is_empty() { return }
+
+  found.sort_by(((_, count)) => -count)
+  var listed =
+    found.first_items(max_enemies_listed).map(((name, count)) => "{name} ({count.with_commas()})")
+  if found.size > listed.size {
+    listed.push("and {(found.size - listed.size).with_commas()} more")
+  }
+
+  @line(2, "{opening} {listed.join(", ")}.")
+}
+
+fn Report.loss(edit self, upgrade: Upgrade, loss: Loss) {
+  (from, to, fight) = (upgrade.from, upgrade.to, loss.fight)
+  (old_at, new_at) = (combination(@formula, fight, from), combination(@formula, fight, to))
+  case = Case {
+    fight,
+    before: plain_turn(@formula, from, old_at),
+    after: plain_turn(@formula, to, new_at),
+    unresisted: plain_turn(@formula, to, Combination { ..new_at, element: old_at.element }),
+  }
+
+  confirm(case.class() is :worse)
+  confirm(case.before?.damage == loss.before and case.after?.damage == loss.after)
+
+  place = "against {@formula.enemies[fight.enemy].name} at strength {fight.strength}"
+  @line(2, "In the worst, {place}, a turn's damage goes from {loss.before} to {loss.after}:")
+  for (weapon, at) in [(from, old_at), (to, new_at)] {
+    strikes = weapon.strikes.with_noun("strike")
+    @line(3, "{weapon.name}, {strikes}: {worksheet.describe(@formula, at)}")
+    @worked(4, at)
+  }
+}
+
+fn combination(formula: Formula, fight: Fight, weapon: Weapon) -> Combination {
+  enemy = formula.enemies[fight.enemy]
+  Combination {
+    attack: fight.strength + weapon.attack,
+    defense: enemy.defense,
+    level: fight.level,
+    element: enemy.element_met_by(weapon),
+  }
+}
+
+fn plain_turn(formula: Formula, weapon: Weapon, at: Combination) -> Turn? {
+  working = plain.work(formula, at)
+  strike = try working.damage()
+  Turn { damage: strike * weapon.strikes, has_overflow: not working.overflows.is_empty() }
 }

@@ -1,6 +1,7 @@
 import sim
 import tasks
 import ./samples { any_file, formula_of }
+import ./turns { Counts }
 
 fn report_of(formula: Formula) -> Text { findings(formula, audit.run(formula)) }
 
@@ -71,4 +72,52 @@ test "a report isn't written if the plain version disagrees with an example" {
 test "a run that only divides by zero isn't listed as useless" {
   lines: List<Str> = ["range attack 0..30", "damage = min(attack, 26) + 0 / (attack / 10)"]
   expect report_of(formula_of("int8", lines)).contains("nothing changes along attack 26..30.")
+}
+
+const two_swords: List<Str> = [
+  "damage = attack * element",
+  "range attack 1..2000",
+  "range strength 1..1001",
+  "element immune 0",
+  "element plain 1",
+  `weapon "Iron" attack 2`,
+  `weapon "Flame" attack 0 strikes 2 kind fire from "Iron"`,
+  `enemy "Imp" hp 9 defense 1 element plain against fire immune`,
+]
+
+test "an upgrade lists resisted cases before worse ones, and the most cases first" {
+  made_up = formula_of(
+    "int16",
+    two_swords + ["element absorb -1", `enemy "Imp" hp 9 defense 1 element absorb`],
+  )
+
+  expect upgrade_findings(made_up, upgrades.compare(made_up)).starts_with("""
+    WEAPON UPGRADES
+      Iron to Flame, 2,002 cases: 1 better, 1 same, 1,000 resisted, 1,000 worse.
+        Fewer turns in 0, more in 1,001.
+        Resisted by Imp (1,000).
+        Worse against Imp (999), Imp (1).
+        In the worst, against Imp at strength 1001, a turn's damage goes from -1003 to -2002:
+    """)
+}
+
+test "an upgrade's example isn't written if the plain version disagrees with it" {
+  made_up = formula_of("int16", two_swords)
+
+  // The first is true, the next two have a wrong damage, and the last is really resisted.
+  (strength, before, after) = each((1, 3, 0), (1, 4, 0), (1, 3, 1), (2, 4, 0))
+  case = Case {
+    fight: Fight { enemy: 0, strength, level: 1 },
+    before: Turn { damage: before },
+    after: Turn { damage: after },
+    unresisted: none,
+  }
+
+  var counts = Counts()
+  counts.add(case, 9)
+  forged = Upgrade { from: made_up.weapons[0], to: made_up.weapons[1], by_enemy: [counts] }
+
+  sim.allow_panics(1)
+  text = tasks.isolated(() => upgrade_findings(made_up, [forged])) catch _ { "stopped" }
+  expect (text == "stopped") == ((strength, before, after) != (1, 3, 0))
 }
