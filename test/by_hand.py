@@ -3,7 +3,7 @@
 
 The other tests run vector code a lane at a time, so this, on an optimized build, is what tries the
 real instructions. It makes up formulas, works every combination in exact fractions, and compares
-every finding: its count, its places and its example.
+every finding: its count, its places and its example. It does the same for weapon upgrades.
 """
 import difflib
 import functools
@@ -14,7 +14,7 @@ import operator
 import os
 import random
 import subprocess
-from collections import defaultdict
+from collections import Counter, defaultdict, namedtuple
 from fractions import Fraction
 
 TYPES = {f"int{bits}": (-2 ** (bits - 1), 2 ** (bits - 1) - 1) for bits in (8, 16, 32)}
@@ -22,6 +22,10 @@ TYPES |= {f"uint{bits}": (0, 2 ** bits - 1) for bits in (8, 16, 32)}
 STATS = ["attack", "defense", "level"]
 COMPARISONS = {"<": operator.lt, "<=": operator.le, ">": operator.gt, ">=": operator.ge,
                "==": operator.eq, "!=": operator.ne}
+CLASSES = ["better", "same", "resisted", "worse", "unknown"]
+
+Weapon = namedtuple("Weapon", "name attack strikes kind old")
+Enemy = namedtuple("Enemy", "name hp defense element against")
 
 
 def nearest(x):
@@ -259,29 +263,135 @@ def reported_findings(report, steps):
     return [line for line in lines if line.split(" ")[0] not in skipped]
 
 
-def check_one(draw, seed, sizes):
-    random.seed(seed)
-    type_name, ranges, elements, steps = draw(sizes)
-    low, high = TYPES[type_name]
+def run_audit(type_name, ranges, elements, steps, more_lines=()):
+    """Returns the file's text, and how the program ended."""
     lines = [f"numbers {type_name}"]
     lines += [f"{name} = {text}" for name, (text, _) in steps.items()]
     lines += [f"range {stat} {span[0]}..{span[-1]}" for stat, span in zip(STATS, ranges)]
     lines += [f"element e{index} {bonus}" for index, bonus in enumerate(elements)]
-    text = "\n".join(lines)
+    text = "\n".join([*lines, *more_lines])
     path = f"formula-{os.getpid()}"
     with open(path, "w") as file:
         file.write(text)
+    return text, subprocess.run([os.environ["PROGRAM"], "audit", path], capture_output=True, text=True)
 
+
+def check_one(draw, seed, sizes):
+    random.seed(seed)
+    type_name, ranges, elements, steps = draw(sizes)
+    low, high = TYPES[type_name]
     results = {at: work(steps, dict(zip(STATS, at), element=elements[at[3]]), low, high)
                for at in itertools.product(*ranges, range(len(elements)))}
     expected = expected_findings(results, steps, ranges)
-    run = subprocess.run([os.environ["PROGRAM"], "audit", path], capture_output=True, text=True)
+    text, run = run_audit(type_name, ranges, elements, steps)
     reported = reported_findings(run.stdout, steps)
     differences = "\n".join(difflib.unified_diff(expected, reported, "expected", "reported"))
     context = f"seed {seed}:\n{text}\n{run.stderr}\n{differences}"
     assert reported == expected, context
     has_problem = any(line.startswith(("Step", "In the worst")) for line in expected)
     assert run.returncode == has_problem, context
+
+
+def any_armory(type_name, ranges):
+    """Returns the strengths, some weapons that stay in the attack range, and some enemies."""
+    (low, high), attacks = TYPES[type_name], ranges[0]
+    room = min(len(attacks) - 1, 4)
+    below = random.randint(0, room) if low < 0 else 0
+    weapons = []
+    for index, kind in enumerate(random.sample([None, "fire", "fire", "ice"], 4)):
+        attack, strikes = random.randint(0, room) - below, random.choice([1, 1, 1, 2, 99])
+        weapons.append(Weapon(f"W{index}", attack, strikes, kind, random.choice(weapons or [None])))
+
+    enemies = []
+    for index in range(7):
+        hp = random.choice([1, 50, 9999, 2 ** 32 - 1])
+        defense = random.choice([random.choice(ranges[1]), any_number(low, high)])
+        against = {kind: random.randrange(2) for kind in ["fire", "ice"] if random.random() < 0.7}
+        enemies.append(Enemy(f"E{index}", hp, defense, random.randrange(2), against))
+    return attacks[below:below + len(attacks) - room], weapons, enemies
+
+
+def armory_lines(strengths, weapons, enemies):
+    yield f"range strength {strengths[0]}..{strengths[-1]}"
+    for name, attack, strikes, kind, old in weapons:
+        yield (f'weapon "{name}" attack {attack} strikes {strikes}'
+               + (f" kind {kind}" if kind else "") + (f' from "{old.name}"' if old else ""))
+    for name, hp, defense, element, against in enemies:
+        yield (f'enemy "{name}" hp {hp} defense {defense} element e{element}'
+               + "".join(f" against {kind} e{met}" for kind, met in against.items()))
+
+
+def upgrade_lines(new, fights, result_at):
+    old, found, fewer, more, losses = new.old, {name: Counter() for name in CLASSES}, 0, 0, []
+    for enemy, strength, level in fights:
+        places = [(strength + weapon.attack, enemy.defense, level, enemy.against.get(kind, enemy.element))
+                  for weapon, kind in [(old, old.kind), (new, new.kind), (new, old.kind)]]
+        damages, overflows, zeros = zip(*map(result_at, places))
+        if zeros[0] or zeros[1]:
+            found["unknown"][enemy.name] += 1
+            continue
+
+        before, after = damages[0] * old.strikes, damages[1] * new.strikes
+        if after >= before:
+            found["better" if after > before else "same"][enemy.name] += 1
+        elif not any(overflows + zeros) and damages[2] * new.strikes >= before:
+            found["resisted"][enemy.name] += 1
+        else:
+            found["worse"][enemy.name] += 1
+            losses.append((before, after, enemy.name, strength, places))
+
+        old_turns, new_turns = (-(-enemy.hp // turn) if turn > 0 else math.inf for turn in (before, after))
+        fewer += new_turns < old_turns
+        more += new_turns > old_turns
+
+    counts = ", ".join(f"{each.total():,} {name}" for name, each in found.items() if each)
+    yield f"{old.name} to {new.name}, {counted(len(fights), 'case')}: {counts}."
+    yield f"Fewer turns in {fewer:,}, more in {more:,}."
+    for opening, each in [("Resisted by", found["resisted"]), ("Worse against", found["worse"])]:
+        if each:
+            listed = ", ".join(f"{name} ({count:,})" for name, count in each.most_common(5))
+            yield f"{opening} {listed}" + (f", and {len(each) - 5} more." if len(each) > 5 else ".")
+    if losses:
+        before, after, name, strength, places = max(losses, key=lambda loss: loss[0] - loss[1])
+        yield (f"In the worst, against {name} at strength {strength}, "
+               f"a turn's damage goes from {before} to {after}:")
+        for weapon, at in zip([old, new], places):
+            yield f"{weapon.name}, {counted(weapon.strikes, 'strike')}: {describe(at)}"
+
+
+def check_weapons(draw, seed, sizes):
+    random.seed(seed)
+    type_name, ranges, elements, steps = draw(sizes)
+    strengths, weapons, enemies = any_armory(type_name, ranges)
+    faults = set()
+
+    @functools.cache
+    def result_at(at):
+        values = dict(zip(STATS, at), element=elements[at[3]])
+        damage, overflow, zero = work(steps, values, *TYPES[type_name])
+        for step, what in [(overflow, "is the first to overflow"), (zero, "divides by zero")]:
+            if step:
+                faults.add(f"Step `{step}` (line {list(steps).index(step) + 2}) {what}")
+        return damage, overflow, zero
+
+    fights = list(itertools.product(enemies, strengths, ranges[2]))
+    expected = [line for new in weapons[1:] for line in upgrade_lines(new, fights, result_at)]
+    text, run = run_audit(type_name, ranges, elements, steps, armory_lines(strengths, weapons, enemies))
+    section = run.stdout.partition("WEAPON UPGRADES")[2].partition("HITS TO DEFEAT")[0]
+    reported = reported_findings(section, steps)
+    differences = "\n".join(difflib.unified_diff(expected, reported, "expected", "reported"))
+    context = f"seed {seed}:\n{text}\n{run.stderr}\n{differences}"
+    assert reported == expected, context
+    assert all(fault in run.stdout for fault in faults), context
+    assert run.returncode == ("Step `" in run.stdout or "In the worst" in run.stdout), context
+    if worse := sum(line.startswith("Worse against") for line in expected):
+        assert run.stdout.endswith(f" {counted(worse, 'worse weapon upgrade')}.\n"), context
+
+
+def weapon_cases():
+    # The first few have several blocks along the strength, the level or both.
+    for seed, sizes in enumerate([[70, 40, 34], [140, 35, 2]] * 8 + [[5, 9, 17], [1, 2, 8]] * 150):
+        yield game_formula if seed % 4 < 2 else any_formula, seed, sizes
 
 
 def cases():
@@ -302,3 +412,4 @@ def cases():
 if __name__ == "__main__":
     with multiprocessing.Pool(4) as pool:
         pool.starmap(check_one, cases(), chunksize=1)
+        pool.starmap(check_weapons, weapon_cases(), chunksize=1)
