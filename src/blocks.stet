@@ -172,7 +172,7 @@ pub inline fn Block.own_lanes(self) -> [u32; row_size] {
 }
 
 // One stat's range, cut into `count` spans of nearly equal size.
-pub type Cut { pub readonly stat: Stat, range: Range, pub readonly count: Size }
+pub type Cut { pub readonly stat: Stat, pub readonly range: Range, pub readonly count: Size }
   claim 1 <= @count <= @range.high - @range.low + 1
 
 pub fn Cut.new(stat: Stat, range: Range, max_size: Size) -> Cut {
@@ -183,7 +183,16 @@ pub spec fn Cut.is_for(self, formula: Formula, axis: Axis) -> Bool {
   @range == formula.range(@stat) and @range.high - @range.low < @count * axis.max_size
 }
 
+// How many values are in the first `count` spans.
+pub spec fn Cut.covered_by(self, count: Int) -> Int {
+  claim if count == @count { result == @range.size() }
+
+  count * (@range.size() / @count) + min(count, @range.size() % @count)
+}
+
 pub fn Cut.span(self, index: Size) -> Span {
+  claim result.size == @covered_by(index + 1) - @covered_by(index)
+
   (size, longer) = (@range.size() / @count, @range.size() % @count)
   start = index * size + min(index, longer)
   Span { stat: @stat, range: @range, start, size: size + Int(index < longer) }

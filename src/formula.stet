@@ -40,6 +40,12 @@ pub type Formula {
   claim every step in @steps { step.expression.fits(@number_type) }
   claim @attack.fits(@number_type) and @defense.fits(@number_type) and @level.fits(@number_type)
   claim every element in @elements { @number_type.has(element.bonus) }
+  // At every strength, a weapon's attack is one that the audit tries.
+  claim every weapon in @weapons {
+    @strength is some(range)
+      and @attack.has(range.low + weapon.attack)
+      and @attack.has(range.high + weapon.attack)
+  }
 
 // `element` is a position in the formula's elements, or 0 if it has none.
 pub data Combination { attack: Value, defense: Value, level: Value, element: Size }
@@ -111,9 +117,18 @@ pub fn Enemy.element_met_by(self, weapon: Weapon) -> Size {
 pub fn Formula.against(self, enemy: Enemy) -> Formula {
   require @number_type.holds(enemy.defense)
 
-  var named = (enemy.against.values() + [enemy.element]).sorted()
-  named.dedup()
-  elements: List<Element> = if @elements.is_empty() { [] } else { named.map(at => @elements[at]) }
+  // No weapon meets an element that's left out.
+  claim every weapon: Weapon {
+    if @elements.get(enemy.element_met_by(weapon)) is some(met) { result.elements.has(met) }
+  }
+
+  var elements = List<Element>()
+  for index, element in @elements {
+    if index == enemy.element or enemy.against.any((_, met) => met == index) {
+      elements.push(element)
+    }
+  }
+
   Formula { ..self, defense: Range.only(enemy.defense), elements, weapons: [], enemies: [] }
 }
 

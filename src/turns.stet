@@ -16,7 +16,29 @@ pub data Fight { enemy: Size, strength: Value, level: Value }
 // A turn is none if it divides by zero.
 pub data Case { fight: Fight, before: Turn?, after: Turn?, unresisted: Turn? }
 
+// How much more the new weapon's turn does.
+spec fn Case.gain(self) -> Int? { (try @after).damage - (try @before).damage }
+
 pub fn Case.class(self) -> Class {
+  claim match result {
+    :better => @gain() is some(gain) and gain > 0
+    :same => @gain() == 0
+    :resisted | :worse => @gain() is some(gain) and gain < 0
+    :unknown => @before is none or @after is none
+  }
+
+  claim (result is :resisted)
+    == (@before is some(a)
+      and @after is some(b)
+      and @unresisted is some(c)
+      and b.damage < a.damage <= c.damage
+      and not (a.has_overflow or b.has_overflow or c.has_overflow))
+
+  // A loss is never excused when the element made no difference.
+  claim if @gain() is some(gain) and gain < 0 and @unresisted?.damage == @after?.damage {
+    result is :worse
+  }
+
   (some(before), some(after)) = (@before, @after) else return :unknown
   if after.damage > before.damage { return :better }
   if after.damage == before.damage { return :same }
@@ -39,6 +61,8 @@ pub type Counts {
   pub readonly more_turns: Size = 0,
   pub readonly worst: Loss? = none,
 }
+  // Worse cases always come with an example.
+  claim (@worst is none) == (@by_class[Int(Class.worse)] == 0)
 
 pub fn Counts.new() -> Counts { Counts {} }
 
@@ -46,7 +70,23 @@ pub fn Counts.get(self, class: Class) -> Size { @by_class[Int(class)] }
 
 pub fn Counts.total(self) -> Int { Class.all.sum(class => @get(class)) }
 
+// Says whether some number of turns defeats the enemy with one weapon, and not with the other.
+spec fn wins_sooner(turn: Turn?, other: Turn?, hit_points: Int) -> Bool {
+  (some(a), some(b)) = (turn, other) else return false
+  any count: Int {
+    count > 0 and count * b.damage < hit_points <= count * a.damage
+  }
+}
+
 pub fn Counts.add(edit self, case: Case, hit_points: HitPoints) {
+  // A case counts once, under its own class.
+  claim every each: Class {
+    @get(each) == (old self).get(each) + Int(each == case.class())
+  }
+
+  claim @fewer_turns == old @fewer_turns + Int(wins_sooner(case.after, case.before, hit_points))
+  claim @more_turns == old @more_turns + Int(wins_sooner(case.before, case.after, hit_points))
+
   class = case.class()
   @by_class[Int(class)] += 1
   (some(before), some(after)) = (case.before, case.after) else return
@@ -56,7 +96,8 @@ pub fn Counts.add(edit self, case: Case, hit_points: HitPoints) {
   @fewer_turns += Int(is_fewer(new_turns, old_turns))
   @more_turns += Int(is_fewer(old_turns, new_turns))
   if class is :worse {
-    @offer(Loss { fight: case.fight, before: before.damage, after: after.damage })
+    @worst =
+      worse_of(@worst, Loss { fight: case.fight, before: before.damage, after: after.damage })
   }
 }
 
@@ -68,13 +109,14 @@ fn is_fewer(turns: Int?, other: Int?) -> Bool {
 }
 
 pub fn Counts.join(edit self, other: Counts) {
+  claim every class: Class { @get(class) == (old self).get(class) + other.get(class) }
+
   for index, count in other.by_class { @by_class[index] += count }
   @fewer_turns += other.fewer_turns
   @more_turns += other.more_turns
-  if other.worst is some(loss) { @offer(loss) }
+  if other.worst is some(loss) { @worst = worse_of(@worst, loss) }
 }
 
-fn Counts.offer(edit self, loss: Loss) {
-  if @worst is some(kept) and kept.rank() <= loss.rank() { return }
-  @worst = loss
+fn worse_of(so_far: Loss?, loss: Loss) -> Loss {
+  if so_far is some(kept) and kept.rank() <= loss.rank() { kept } else { loss }
 }

@@ -12,11 +12,15 @@ import ./machine { Machine }
 import ./numbers { NumberType }
 import ./program { Program }
 import ./sheet { Sheet, hole, overflowed }
-import ./turns { Case, Counts, Fight, Turn }
+import ./turns { Case, Class, Counts, Fight, Turn }
 
 pub data Upgrade { from: Weapon, to: Weapon, by_enemy: List<Counts> }
 
 pub fn Upgrade.counts(self) -> Counts {
+  claim every class: Class {
+    result.get(class) == @by_enemy.sum(counts => counts.get(class))
+  }
+
   var total = Counts()
   for counts in @by_enemy { total.join(counts) }
   total
@@ -24,6 +28,15 @@ pub fn Upgrade.counts(self) -> Counts {
 
 // Tests lower `max_span`, so that short ranges are cut up too.
 pub fn compare(formula: Formula, max_span: Size = row_size) -> List<Upgrade> {
+  // No upgrade or enemy is left out, and each pair has as many cases as strengths times levels.
+  claim result.size == formula.weapons.count(weapon => weapon.from is not none)
+  claim every upgrade in result {
+    upgrade.by_enemy.size == formula.enemies.size and every counts in upgrade.by_enemy {
+      formula.strength is some(strength)
+        and counts.total() == strength.size() * formula.level.size()
+    }
+  }
+
   pairs = formula.weapons.filter_map(weapon => (formula.weapons[try weapon.from], weapon))
   if pairs.is_empty() { return [] }
 
@@ -54,13 +67,20 @@ fn Arena.new(formula: Formula, max_span: Size) -> Arena {
 }
 
 fn Arena.count(self, from: Weapon, to: Weapon, index: Size) -> Counts {
+  claim result.total() == @x.range.size() * @y.range.size()
+
   enemy = @formula.enemies[index]
   (old_element, new_element) = (enemy.element_met_by(from), enemy.element_met_by(to))
   z = Span { stat: :defense, range: Range.only(enemy.defense), start: 0, size: 1 }
 
   var counts = Counts(), bench = Bench { program: @program, machine: Machine(@program) }
   for y in 0..@y.count {
+    invariant counts.total() == @x.range.size() * @y.covered_by(y)
+
     for x in 0..@x.count {
+      invariant counts.total()
+        == @x.range.size() * @y.covered_by(y) + @x.covered_by(x) * @y.span(y).size
+
       block = Block { x: @x.span(x), y: @y.span(y), z, element: old_element }
       before = bench.work(block, from)
       after = bench.work(Block { ..block, element: new_element }, to)
@@ -118,7 +138,15 @@ fn Cases.get(self, x: Size, y: Size) -> Case {
 }
 
 fn Cases.add_to(self, edit counts: Counts, hit_points: HitPoints) {
+  claim counts.total() == (old counts).total() + @block.x.size * @block.y.size
+
   for y in 1..@block.y.size + 1 {
-    for x in 1..@block.x.size + 1 { counts.add(@get(x, y), hit_points) }
+    invariant counts.total() == (old counts).total() + @block.x.size * (y - 1)
+
+    for x in 1..@block.x.size + 1 {
+      invariant counts.total() == (old counts).total() + @block.x.size * (y - 1) + x - 1
+
+      counts.add(@get(x, y), hit_points)
+    }
   }
 }
