@@ -6,10 +6,12 @@ and element in range, with SIMD on all cores. It compares each with the next ste
 - **Overflows** and divisions by zero, under the step that caused them.
 - **Backward results:** less damage from more attack or level, or more damage from more defense.
 - **Useless upgrades:** stretches of a stat along which the damage stays the same.
+- **Weapon upgrades:** which does less than the weapon it replaces, and against which enemy.
 - **Charts** of how many hits each enemy takes.
 
 Each backward result or overflow that it shows has its arithmetic written out, to check by hand. An
-enemy whose defense is outside the range gets an audit of its own, at every attack and level.
+enemy whose defense is outside the range gets an audit of its own, at every attack and level, and with
+each element that it names.
 
 ## Running it
 
@@ -17,8 +19,8 @@ enemy whose defense is outside the range gets an audit of its own, at every atta
     tmp/damage audit examples/sword.txt
     tmp/damage work examples/sword.txt --attack 501 --defense 480 --level 48 --element resist
 
-`audit` exits with 1 if it finds an overflow, a division by zero or a backward result, and otherwise
-with 0. `work` shows the steps for one combination. Both exit with 2 for bad input.
+`audit` exits with 1 if it finds an overflow, a division by zero, a backward result or a worse weapon
+upgrade, and otherwise with 0. `work` shows the steps for one combination. Both exit with 2 for bad input.
 
 The example has 200 million combinations. Here's part of its report:
 
@@ -46,6 +48,11 @@ or falls along the range, or on several cores, it takes a few times that.
 
 One long range beside two of under four values runs on a single core.
 
+100 upgrades, 200 enemies, 100 strengths and 99 levels add about 2 s to late_game.txt's audit, and
+slow/load.sh times them too. Much longer steps take more: with 45 divisions in all, and overflows nearly
+everywhere, they added 12 s. Each pair of an upgrade and an enemy runs on one core, and keeps about 100
+bytes.
+
 ## Writing a formula
 
     numbers int32    # the game's type: int8, uint8, int16, uint16, int32 or uint32
@@ -64,9 +71,9 @@ One long range beside two of under four values runs on a single core.
     enemy "Slime" hp 300 defense 10 element weak
 
 The file is UTF-8. Names may be Japanese, and may have `・` after their first letter. Full-width spaces
-and digits are read as plain ones, so `攻撃１` and `攻撃1` are one name, in `--element` too. An enemy's name
+and digits are read as plain ones, so `攻撃１` and `攻撃1` are one name, in `--element` too. A name in quotes
 is printed as typed. Other symbols, such as `＝`, `＊` and a separate dakuten, can only be in a comment or
-an enemy's name. Elsewhere they're refused with their line and their code, as in `U+FF1D`.
+in quotes. Elsewhere they're refused with their line and their code, as in `U+FF1D`.
 
 `numbers` comes first, and the last step is called `damage`. Elements and enemies are optional. A step
 may use the stats, `element`, earlier steps and:
@@ -85,6 +92,44 @@ A rounding function rounds only its last division, so any other has to be in fur
 another function. `round(attack * 150 / 100 * 125 / 100)` is refused. If the game rounds once, write
 `round(attack * 150 * 125 / 10000)`. If it drops the first remainder, write
 `round((attack * 150 / 100) * 125 / 100)`.
+
+## Comparing weapons
+
+    range strength 5..60
+    weapon "Iron Sword" attack 20
+    weapon "Twin Flames" attack 14 strikes 2 kind fire from "Iron Sword"
+    enemy "Yeti" hp 900 defense 30 element neutral against fire weak
+
+Weapons go anywhere after `numbers`, and their names can't repeat. `strikes` (1 to 99, or 1 if it's left
+out), `kind` and `from` are optional, in that order. `from` makes it an upgrade of a weapon above, which
+may have several. The formula's `attack` is the hero's strength plus the weapon's attack, which may be
+negative. Both have to fit the game's type, and their sum has to stay in the attack range. Steps can't
+use the strength.
+
+After its element, an enemy may have an `against KIND ELEMENT` for each kind that some weapon has. A
+weapon of that kind meets that element, and other weapons meet the enemy's own.
+
+An upgrade needs at least one enemy, and has a case for each enemy, strength and level. A turn's damage
+is the formula's damage times the strikes.
+
+| A case is | If |
+|-|-|
+| `better`, `same` | The new weapon's turn does more, or the same. |
+| `resisted` | It does less, but wouldn't if it met the old weapon's element, and none of those three workings overflows or divides by zero. |
+| `worse` | It does less, and isn't resisted. This fails the audit. |
+| `unknown` | Either weapon divides by zero. |
+
+The report gives those counts, how many cases take fewer turns or more to defeat the enemy, and the
+enemies with the most resisted or worse cases. The worst case is worked for both weapons:
+
+    Iron Sword to Twin Blades, 12 cases: 8 better, 1 same, 3 worse.
+      Fewer turns in 3, more in 1.
+      Worse against Golem (3).
+      In the worst, against Golem at strength 5, a turn's damage goes from 21 to 18:
+        Iron Sword, 1 strike: attack 25, defense 30, level 1
+          damage  max(25 * 2 + 1 - 30, 1) = 21
+        Twin Blades, 2 strikes: attack 19, defense 30, level 1
+          damage  max(19 * 2 + 1 - 30, 1) = 9
 
 ## How sure it is
 
@@ -118,16 +163,24 @@ code that joins the pieces is only tested.
 - What a block saves for the next is what each line remembers, including its best damage so far.
 - Given a block's marks, each line's stretch is handed on at its true length.
 - The list of problems, which decides PASSED, is empty just if nothing was counted, in the ranges or
-  against an enemy outside them.
+  against an enemy outside them, and no weapon upgrade has a case that was counted as worse.
+
+**Proved, of the weapon upgrades:**
+- Given a case's three workings, it's classed as the table above says, and counts once, under that
+  class. It counts as fewer turns, or more, just if some number of turns wins with one weapon alone.
+- Each upgrade counts as many cases against each enemy as there are strengths times levels, and its
+  count of each class is the sum of the enemies'.
+- In a file that's accepted, every weapon is in the attack range at every strength. The formula that's
+  made for an enemy outside the defense range has every element that a weapon can meet there.
 
 **Proved, of the rest:**
 - A chart's cell has the fewest hits that defeat the enemy, at its own defense and element.
 - Every number in the steps, ranges and elements of a file that's accepted fits the game's type.
 
-**Checked on every run:** each example of an overflow, a division by zero or a backward result is
-worked again by the plain version before it's printed. So is every value along each example of a
-stretch, or 100,000 of them spread evenly if it's longer. The program stops if they disagree. The
-counts and the lists of places aren't worked again.
+**Checked on every run:** each example of an overflow, a division by zero, a backward result or a worse
+weapon is worked again by the plain version before it's printed. So is every value along each example
+of a stretch, or 100,000 of them spread evenly if it's longer. The program stops if they disagree. The
+counts and the lists of places and enemies aren't worked again.
 
 **Only tested:**
 - `divide_small` and `divide_large`, at the edges of the types and beside whole numbers and halves.
@@ -139,12 +192,16 @@ counts and the lists of places aren't worked again.
 - Counting stretches and useless upgrades, the range of the damage, the lists of places, and choosing
   each example.
 - Which enemies get an audit of their own, and that it covers all that their charts mark.
+- That an upgrade's cases are all different, and that each is given the right three workings: their
+  weapons, strength, level, elements and strikes. Adding up the turns, and choosing the worst case.
+- That an overflow or a division by zero that a weapon meets reaches the report.
 - Reading the file, including full-width typing, stacked divisions and the line that a refusal gives.
 - Wording the report, that a worked line reads back as a step, laying out a chart, and the exit code.
 
 For those, whole audits are compared with a slow model. test/by_hand.py works out every finding in exact
 fractions, for ranges of up to 4,100 values, and compares the built program's, on the real instructions
-and all cores. test/late_game.sh checks the findings for 8 billion combinations.
+and all cores. test/late_game.sh checks the findings for 8 billion combinations, and
+test/many_weapons.sh those for 198 million cases of upgrades.
 
 ## The code
 
@@ -156,6 +213,8 @@ For each block, plan chooses instructions, using bounds, and layout places their
 them on the SIMD kernels in rows and scale, a sheet at a time. marks compares each combination with the
 three below it. faults, backward and stretches keep tallies of what's found, and packed holds what one
 block hands to the next. report, worksheet and chart write the results.
+
+upgrades runs the same machine for each weapon and enemy, and turns classes and counts the cases.
 
 meaning, traces and execution never run. They define, for the claims, what a formula, a program's nodes
 and a plan's instructions come to. A module's lemmas are in src/proofs/, and proofs/found/ has the
