@@ -1,8 +1,11 @@
 # Notes
 
 ## Open questions about the spec
-- **May a weapon's attack be negative when the game's type is unsigned?** We assume not, since it has to
-  fit the type. So `attack -2` is refused in uint8, even if every sum with the strength would fit.
+- **Is an enemy audited if its defense is in range, but some of its levels aren't?** We assume so, or a
+  bonus boss could overflow in its chart or against a weapon, and still pass (rules 6 and 11). It gets an
+  audit of its own, at all of its levels. If that finds nothing, the report doesn't mention it. Otherwise
+  it's under ENEMIES OUTSIDE THE LEVEL RANGE, after the enemies outside the defense range, and the verdict
+  has "problems with 1 enemy outside the level range".
 
 ## Rules that must always hold
 1. Every case in range where more attack gives less damage is counted, once.
@@ -20,6 +23,8 @@
 10. Every case of every weapon upgrade is counted exactly once, as working both weapons by hand would
     class it, and no audit passes with a worse case.
 11. Any overflow or division by zero that a weapon meets is reported under its step, and fails the audit.
+12. An upgrade is compared exactly once for each enemy, strength and level at which that enemy is met,
+    and at no other level.
 
 ## Other rules that a user would notice
 - An overflow wraps, and the formula carries on with the wrapped number. A game that saturates has to
@@ -44,11 +49,14 @@
 - Elements have no order, so they aren't compared with each other. They're listed before enemies.
 - A chart shows damage of 0 or less as `never`, and a division by zero as `/0`.
 - A chart samples up to 11 attacks and 3 levels, so it can miss a fall that the audit counts.
-- An enemy's defense, and the stats given to `work`, may be outside the ranges, but have to fit the
-  game's type. An enemy may have from 1 to 4,294,967,295 hp, whatever the type.
-- An enemy outside the defense range is audited with each element that it names, once each, in the order
-  of the `element` lines, and not for useless upgrades. Its problems aren't added to the ranges' counts,
-  but they fail the audit.
+- An enemy's defense and levels, and the stats given to `work`, may be outside the ranges, but have to fit
+  the game's type. An enemy may have from 1 to 4,294,967,295 hp, whatever the type.
+- An enemy's own audit tries just the levels where it's met, with each element that it names, once each,
+  in the order of the `element` lines, and doesn't look for useless upgrades. Its problems aren't added to
+  the ranges' counts, but they fail the audit. An enemy outside both ranges is only listed under defense.
+- An enemy's `levels` are printed after its defense whenever they were typed, even if they're the level
+  range.
+- An unsigned game refuses a weapon with a negative attack, even if every sum with the strength would fit.
 - A turn's damage never wraps. A turn that does 0 or less never defeats the enemy, and never is more
   turns than any number, and equals never. Unknown cases have no turns to compare.
 - A weapon upgrade's lists of enemies have the most cases first, ties in file order, and five at most.
