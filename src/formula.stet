@@ -11,12 +11,14 @@ pub data Element { name: Text, bonus: Value }
 pub type HitPoints = Value where it > 0
 pub type Strikes = Int where 1 <= it <= 99
 
+// `levels` is none if it's met along the whole level range.
 // `against` has the element that each of some kinds of weapon meets, in place of the enemy's own.
 pub data Enemy {
   name: Text,
   line: Int,
   hit_points: HitPoints,
   defense: Value,
+  levels: Range? = none,
   element: Size,
   against: Map<Text, Size> = Map(),
 }
@@ -357,6 +359,9 @@ fn Draft.read_enemy(edit self, edit input: scan.Scanner, line: Int) {
   expect_word(edit input, "defense")
   defense = read_number(edit input, @scope.number_type)
 
+  var levels: Range? = none
+  if eat_word(edit input, "levels") { levels = read_ends(edit input, @scope.number_type) }
+
   var element: Size = 0
   if not @elements.is_empty() or input.skip_to_token() is not none {
     expect_word(edit input, "element")
@@ -373,7 +378,7 @@ fn Draft.read_enemy(edit self, edit input: scan.Scanner, line: Int) {
     against[kind] = @read_listed_element(edit input)
   }
 
-  @enemies.push(Enemy { name, line, hit_points, defense, element, against })
+  @enemies.push(Enemy { name, line, hit_points, defense, levels, element, against })
 }
 
 fn Draft.read_listed_element(self, edit input: scan.Scanner) -> Size {

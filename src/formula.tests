@@ -325,3 +325,32 @@ test "an enemy's own formula has each element that it names, once, in the file's
     formula.enemies.map(enemy => formula.against(enemy).elements.map(each => each.name).join(" "))
   expect names == ["弱点", "neutral 弱点 last"]
 }
+
+test "an enemy's levels only have to fit the game's type" {
+  (low, high) = each((7, 7), (16, 20), (-32_768, 32_767))
+  formula = parse(sample.replace("defense 3", "defense 3 levels {low}..{high}"))
+  expect formula.enemies[0].levels == Range { low, high }
+  expect formula.level == Range.only(7)
+}
+
+fn levels_mistake(levels: Str) -> Text { mistake("defense 3", "defense 3 levels {levels}") }
+
+test "a mistake in an enemy's levels names its line" {
+  expect levels_mistake("20..16") == "11: a range goes from low to high"
+  expect levels_mistake("16..40000") == "11: 40000 doesn't fit in int16"
+  expect levels_mistake("-32769..1") == "11: -32769 doesn't fit in int16"
+  expect levels_mistake(each("16", "16-20", "16 20")) == "11: expected `..`"
+  expect levels_mistake(each("", "16..", "..20", "16...20")) == "11: expected a whole number"
+}
+
+test "an enemy's levels come once, straight after its defense" {
+  expect levels_mistake("1..2 levels 3..4") == "11: expected `element`"
+  expect mistake("defense 3", "levels 1..2 defense 3") == "11: expected `defense`"
+  expect mistake("3 element 弱点", "3 element 弱点 levels 1..2")
+    == "11: didn't expect `levels 1..2`"
+}
+
+test "`levels` isn't reserved" {
+  expect mistake(each("base", "弱点"), "levels") == "accepted"
+  expect armory_mistake("炎・１", "levels") == "accepted"
+}

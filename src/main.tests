@@ -562,3 +562,25 @@ test "weapons change nothing but their own section and the verdict" with scenari
     expect audit_of(unarmed).stdout.starts_with(sections.join("\n\n") + "\n\nPASSED")
   })
 }
+
+const early_game = """
+  numbers int16
+  damage = max(attack * 2 + level - defense, 1)
+  range attack 19..26
+  range defense 0..40
+  range level 1..20
+
+  """
+
+test "bad levels are refused at the enemy's line" with scenarios {
+  enemies = """
+    enemy "Slime" hp 100 defense 2 levels 1..5
+    enemy "Golem" hp 200 defense 30 levels {each("20..16", "16..40000", "16")}
+    """
+
+  with_tool(() => {
+    result = audit_of(early_game + enemies)
+    expect result.exit_code == 2 and result.stdout == ""
+    expect result.stderr.starts_with("damage: line 7: ")
+  })
+}

@@ -75,11 +75,21 @@ pub fn any_enemies(formula: Formula) -> Text {
     is_near = Sim.below(2) == 0 and formula.number_type.holds(near)
     defense = if is_near { near } else { any_number(formula.number_type) }
     text.add("enemy \"foe {index}\" hp {sim.one_of([1, 100, 4_294_967_295])} defense {defense}")
+    if Sim.below(2) == 0 { text.add(" levels {any_levels(formula)}") }
     if not formula.elements.is_empty() { text.add(" element e{Sim.below(formula.elements.size)}") }
     text.add("\n")
   }
 
   text
+}
+
+// These may be within the level range, across either end of it, or far from it.
+fn any_levels(formula: Formula) -> Text {
+  (number_type, span) = (formula.number_type, Sim.below(5))
+  near = formula.level.low - 1 + Sim.below(formula.level.size() + 2)
+  start = if Sim.below(2) == 0 { near } else { any_number(number_type) }
+  low = start.clamp(number_type.low, number_type.high - span)
+  "{low}..{low + span}"
 }
 
 // Makes up a file with enemies, and weapons of which at least one is an upgrade.
