@@ -8,7 +8,7 @@ import ./backward { Backward }
 import ./blocks { Axis, Block, Grid }
 import ./expression { Stat }
 import ./faults { Faults }
-import ./formula { Formula }
+import ./formula { Enemy, Formula, Range }
 import ./program { Program }
 import ./stretches { Stretches }
 import ./wavefront { Job }
@@ -20,8 +20,8 @@ pub data Trend { stat: Stat, backward: Backward = Backward {}, stretches: Stretc
 // A stat whose range is a single value has no trend.
 pub data Audit { faults: Faults, trends: List<Trend> }
 
-// The audit of an enemy whose defense is outside the range. `formula` is for that enemy alone.
-pub data Outsider { name: Text, formula: Formula, found: Audit }
+// The audit of an enemy that leaves the range of `stat`. `formula` is for that enemy alone.
+pub data Outsider { enemy: Enemy, stat: Stat, formula: Formula, found: Audit }
 
 // Tests lower these, so that short ranges are cut up too. A job has at least `blocks_per_job`,
 // since handing it to a core takes about as long as a block does.
@@ -49,13 +49,20 @@ pub fn run(formula: Formula, sizes: Sizes = Sizes {}) -> Audit {
   found
 }
 
-// Audits the enemies that `run` leaves out, so that no chart shows a problem that wasn't counted.
+// Audits the enemies that `run` doesn't cover, so that no chart or weapon meets a problem that
+// wasn't counted.
 pub fn outsiders(formula: Formula) -> List<Outsider> {
   formula.enemies.filter_map(enemy => {
-    if formula.defense.low <= enemy.defense <= formula.defense.high { return none }
+    stat = try stat_outside(formula, enemy)
     alone = formula.against(enemy)
-    Outsider { name: enemy.name, formula: alone, found: run(alone) }
+    Outsider { enemy, stat, formula: alone, found: run(alone) }
   })
+}
+
+fn stat_outside(formula: Formula, enemy: Enemy) -> Stat? {
+  if not formula.defense.covers(Range.only(enemy.defense)) { return :defense }
+  if not formula.level.covers(formula.levels_of(enemy)) { return :level }
+  none
 }
 
 // A job has `width` spans of x, one span of y, and every span of z with every element.

@@ -84,7 +84,8 @@ fn Cell.bar(self, most: Int) -> Text {
 }
 
 fn chart(formula: Formula, enemy: Enemy) -> Text {
-  (attacks, levels) = (formula.attack.samples(attack_samples), formula.level.samples(level_samples))
+  attacks = formula.attack.samples(attack_samples)
+  levels = formula.levels_of(enemy).samples(level_samples)
   cells = attacks.map(attack => levels.map(level => cell(formula, enemy, attack, level)))
   var most = 1
   for row in cells {
@@ -111,7 +112,7 @@ fn chart(formula: Formula, enemy: Enemy) -> Text {
     rows.push(row)
   }
 
-  var text = "  {enemy.name}: {enemy.hit_points.with_commas()} hp, defense {enemy.defense}"
+  var text = "  {enemy.name}: {enemy.hit_points.with_commas()} hp, {enemy.stats_text()}"
   if formula.elements.get(enemy.element) is some(element) { text.add(", element {element.name}") }
   text.add("\n")
   for line in unicode.format_table(rows, alignments).lines() { text.add("    {line.trim_end()}\n") }

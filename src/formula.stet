@@ -70,6 +70,8 @@ pub fn Range.joined(self, other: Range) -> Range {
   Range { low: min(@low, other.low), high: max(@high, other.high) }
 }
 
+pub fn Range.covers(self, other: Range) -> Bool { @low <= other.low and other.high <= @high }
+
 pub spec fn Range.has(self, number: Int) -> Bool { @low <= number <= @high }
 
 pub spec fn Range.fits(self, number_type: NumberType) -> Bool {
@@ -115,9 +117,19 @@ pub fn Enemy.element_met_by(self, weapon: Weapon) -> Size {
   @against.get(kind) else @element
 }
 
-// Returns the formula with only this enemy's defense, and the elements that it names.
+// Returns its defense, and its levels if it has any, as a report gives them.
+pub fn Enemy.stats_text(self) -> Text {
+  levels = @levels else return "defense {@defense}"
+  "defense {@defense}, levels {levels}"
+}
+
+// Returns the levels at which the hero meets this enemy. They may leave the level range.
+pub fn Formula.levels_of(self, enemy: Enemy) -> Range { enemy.levels else @level }
+
+// Returns the formula with only this enemy's defense and levels, and the elements that it names.
 pub fn Formula.against(self, enemy: Enemy) -> Formula {
   require @number_type.holds(enemy.defense)
+  require @number_type.holds(@levels_of(enemy).low), @number_type.holds(@levels_of(enemy).high)
 
   // No weapon meets an element that's left out.
   claim every weapon: Weapon {
@@ -131,11 +143,15 @@ pub fn Formula.against(self, enemy: Enemy) -> Formula {
     }
   }
 
-  Formula { ..self, defense: Range.only(enemy.defense), elements, weapons: [], enemies: [] }
+  (defense, level) = (Range.only(enemy.defense), @levels_of(enemy))
+  Formula { ..self, defense, level, elements, weapons: [], enemies: [] }
 }
 
-pub fn Formula.with_any_defense(self) -> Formula {
-  Formula { ..self, defense: Range.whole(@number_type) }
+// Returns the formula with ranges that cover every enemy's defense and levels.
+pub fn Formula.covering_enemies(self) -> Formula {
+  var level = @level
+  for enemy in @enemies { level = level.joined(@levels_of(enemy)) }
+  Formula { ..self, defense: Range.whole(@number_type), level }
 }
 
 // Says whether this is one of the combinations that an audit tries.

@@ -4,6 +4,7 @@ import io
 import system
 import ./audit
 import ./chart
+import ./expression { Stat }
 import ./formula { Combination, Formula, Mistake }
 import ./report
 import ./typing
@@ -68,7 +69,10 @@ fn run(command: Command) -> u8 {
       compared = upgrades.compare(formula)
       problems = report.problems(found, outsiders, compared)
       Console.print(report.findings(formula, found))
-      if not outsiders.is_empty() { Console.print(report.outsider_findings(outsiders)) }
+      for stat in Stat.all {
+        if report.outsider_findings(outsiders, stat) is some(section) { Console.print(section) }
+      }
+
       if not compared.is_empty() { Console.print(report.upgrade_findings(formula, compared)) }
       if not formula.enemies.is_empty() { Console.print(chart.all(formula)) }
       Console.print(report.verdict(problems))

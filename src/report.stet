@@ -30,15 +30,21 @@ pub fn findings(formula: Formula, audit: Audit) -> Text {
   report.text
 }
 
-pub fn outsider_findings(outsiders: [Outsider]) -> Text {
-  var text = "ENEMIES OUTSIDE THE DEFENSE RANGE\n"
+// Returns none if there's no enemy to list under this stat. One that only leaves the level range is
+// listed just if something goes wrong with it.
+pub fn outsider_findings(outsiders: [Outsider], stat: Stat) -> Text? {
+  var text = ""
   for outsider in outsiders {
+    if outsider.stat != stat { continue }
+    if stat is :level and problems_in(outsider.found).is_empty() { continue }
+
     var report = Report { formula: outsider.formula, margin: 1 }
     report.outsider(outsider)
     text.add(report.text)
   }
 
-  text
+  if text.is_empty() { return none }
+  "ENEMIES OUTSIDE THE {stat.name.upper_ascii()} RANGE\n{text}"
 }
 
 pub fn upgrade_findings(formula: Formula, upgrades: [Upgrade]) -> Text {
@@ -67,9 +73,11 @@ pub fn problems(audit: Audit, outsiders: [Outsider], upgrades: [Upgrade]) -> Lis
       })
 
   var found = problems_in(audit)
-  count = outsiders.count(outsider => not problems_in(outsider.found).is_empty())
-  if count > 0 {
-    found.push("problems with {counted(count, "enemy", "enemies")} outside the defense range")
+  for stat in Stat.all {
+    count = outsiders.count(each => each.stat == stat and not problems_in(each.found).is_empty())
+    if count > 0 {
+      found.push("problems with {counted(count, "enemy", "enemies")} outside the {stat.name} range")
+    }
   }
 
   worse = upgrades.count(upgrade => upgrade.counts().get(:worse) > 0)
@@ -161,7 +169,7 @@ fn Report.overview(edit self, audit: Audit) {
 fn Report.outsider(edit self, outsider: Outsider) {
   found = problems_in(outsider.found)
   summary = if found.is_empty() { "nothing goes wrong" } else { found.join(", ") }
-  @line(0, "{outsider.name}, at defense {@formula.defense.low}: {summary}.")
+  @line(0, "{outsider.enemy.name}, at {outsider.enemy.stats_text()}: {summary}.")
   @overflows(outsider.found)
   @zero_divisions(outsider.found)
   for trend in outsider.found.trends {

@@ -1,5 +1,5 @@
 // Compares each weapon upgrade with the weapon that it replaces, for every enemy, strength and
-// level.
+// level at which that enemy is met.
 //
 // The strengths and levels are cut into blocks of one sheet, which have the strength as their
 // attack. The machine works a weapon's damage in a copy of the block that's moved by that weapon's
@@ -7,7 +7,7 @@
 import parallel
 import ./blocks { Axis, Block, Cut, Span, row_size }
 import ./expression { Stat }
-import ./formula { Formula, HitPoints, Range, Strikes, Weapon }
+import ./formula { Enemy, Formula, HitPoints, Range, Strikes, Weapon }
 import ./machine { Machine }
 import ./numbers { NumberType }
 import ./program { Program }
@@ -26,21 +26,26 @@ pub fn Upgrade.counts(self) -> Counts {
   total
 }
 
+// The strengths times the enemy's own levels, or times the level range if it has none.
+spec fn case_count(formula: Formula, enemy: Enemy) -> Int? {
+  (try formula.strength).size() * (enemy.levels else formula.level).size()
+}
+
 // Tests lower `max_span`, so that short ranges are cut up too.
 pub fn compare(formula: Formula, max_span: Size = row_size) -> List<Upgrade> {
-  // No upgrade or enemy is left out, and each pair has as many cases as strengths times levels.
+  // No upgrade or enemy is left out, and each pair has the right number of cases.
   claim result.size == formula.weapons.count(weapon => weapon.from is not none)
   claim every upgrade in result {
-    upgrade.by_enemy.size == formula.enemies.size and every counts in upgrade.by_enemy {
-      formula.strength is some(strength)
-        and counts.total() == strength.size() * formula.level.size()
+    upgrade.by_enemy.size == formula.enemies.size and every index, counts in upgrade.by_enemy {
+      counts.total() == case_count(formula, formula.enemies[index])
     }
   }
 
   pairs = formula.weapons.filter_map(weapon => (formula.weapons[try weapon.from], weapon))
   if pairs.is_empty() { return [] }
 
-  arena = Arena(formula, max_span)
+  // A program is only right within its ranges, and an enemy may be outside the file's.
+  arena = Arena { formula, program: program.compile(formula.covering_enemies()), max_span }
   parallel.map(pairs, ((from, to)) => Upgrade {
     from,
     to,
@@ -49,39 +54,35 @@ pub fn compare(formula: Formula, max_span: Size = row_size) -> List<Upgrade> {
 }
 
 // What all the upgrades share.
-type Arena { formula: read Formula, program: Program, x: Cut, y: Cut }
+type Arena { formula: read Formula, program: Program, max_span: Size }
 
 // The longer range goes along x, which fills the lanes.
-fn Arena.new(formula: Formula, max_span: Size) -> Arena {
-  strength = formula.strength else panic("a file with a weapon has a range of strength")
-  var x = (Stat.attack, strength), y = (Stat.level, formula.level)
-  if strength.size() < formula.level.size() { swap(edit x, edit y) }
+fn Arena.cuts(self, enemy: Enemy) -> (Cut, Cut) {
+  strength = @formula.strength else panic("a file with a weapon has a range of strength")
+  levels = @formula.levels_of(enemy)
+  var x = (Stat.attack, strength), y = (Stat.level, copy levels)
+  if strength.size() < levels.size() { swap(edit x, edit y) }
 
-  Arena {
-    formula,
-    // A program is only right within its ranges, and an enemy's defense may be outside the file's.
-    program: program.compile(formula.with_any_defense()),
-    x: Cut(x.0, x.1, min(max_span, Axis.x.max_size)),
-    y: Cut(y.0, y.1, min(max_span, Axis.y.max_size)),
-  }
+  (Cut(x.0, x.1, min(@max_span, Axis.x.max_size)), Cut(y.0, y.1, min(@max_span, Axis.y.max_size)))
 }
 
 fn Arena.count(self, from: Weapon, to: Weapon, index: Size) -> Counts {
-  claim result.total() == @x.range.size() * @y.range.size()
+  claim result.total() == case_count(@formula, @formula.enemies[index])
 
   enemy = @formula.enemies[index]
   (old_element, new_element) = (enemy.element_met_by(from), enemy.element_met_by(to))
+  (xs, ys) = @cuts(enemy)
   z = Span { stat: :defense, range: Range.only(enemy.defense), start: 0, size: 1 }
 
   var counts = Counts(), bench = Bench { program: @program, machine: Machine(@program) }
-  for y in 0..@y.count {
-    invariant counts.total() == @x.range.size() * @y.covered_by(y)
+  for y in 0..ys.count {
+    invariant counts.total() == xs.range.size() * ys.covered_by(y)
 
-    for x in 0..@x.count {
+    for x in 0..xs.count {
       invariant counts.total()
-        == @x.range.size() * @y.covered_by(y) + @x.covered_by(x) * @y.span(y).size
+        == xs.range.size() * ys.covered_by(y) + xs.covered_by(x) * ys.span(y).size
 
-      block = Block { x: @x.span(x), y: @y.span(y), z, element: old_element }
+      block = Block { x: xs.span(x), y: ys.span(y), z, element: old_element }
       before = bench.work(block, from)
       after = bench.work(Block { ..block, element: new_element }, to)
       unresisted = if new_element == old_element { after } else { bench.work(block, to) }

@@ -19,11 +19,10 @@ fn worked(formula: Formula, fight: Fight, weapon: Weapon, kind: Text?) -> Workin
 fn fights(formula: Formula) -> List<Fight> {
   strengths = formula.strength else panic("the file has no strength")
   var all = List<Fight>()
-  for enemy in 0..formula.enemies.size {
+  for enemy, each in formula.enemies {
+    levels = each.levels else formula.level
     for strength in strengths.low..=strengths.high {
-      for level in formula.level.low..=formula.level.high {
-        all.push(Fight { enemy, strength, level })
-      }
+      for level in levels.low..=levels.high { all.push(Fight { enemy, strength, level }) }
     }
   }
 
@@ -93,7 +92,8 @@ test "whatever goes wrong with a weapon is counted under its step by an audit" (
   (in_range, outsiders) = (audit.run(made_up), audit.outsiders(made_up))
   for fight in fights(made_up) {
     name = made_up.enemies[fight.enemy].name
-    faults = outsiders.first_where(each => each.name == name)?.found.faults else in_range.faults
+    faults =
+      outsiders.first_where(each => each.enemy.name == name)?.found.faults else in_range.faults
     for weapon in made_up.weapons {
       working = worked(made_up, fight, weapon, weapon.kind)
       if working.overflows.first() is some(first) { expect faults.overflows[first.step].count > 0 }
@@ -114,6 +114,25 @@ test "a check that the defense range doesn't need is still made for an enemy out
     `enemy "Imp" hp 9 defense 1 element plain against fire immune`,
     `enemy "Golem" hp 9 defense 11 element plain against fire immune`,
     `enemy "Wisp" hp 9 defense 0 element plain against fire immune`,
+  ])
+
+  classes =
+    compare(made_up)[0].by_enemy.map(counts => Class.all.filter(class => counts.get(class) > 0))
+  expect classes == [[:resisted], [:worse], [:unknown]]
+}
+
+test "a check that the level range doesn't need is still made at an enemy's levels" {
+  made_up = formula_of("uint8", [
+    "damage = (attack - level) / level * element",
+    "range attack 10..11",
+    "range strength 10..10",
+    "element immune 0",
+    "element plain 1",
+    `weapon "Club" attack 0`,
+    `weapon "Torch" attack 1 kind fire from "Club"`,
+    `enemy "Imp" hp 9 defense 1 element plain against fire immune`,
+    `enemy "Omega" hp 9 defense 1 levels 11..11 element plain against fire immune`,
+    `enemy "Dummy" hp 9 defense 1 levels 0..0 element plain against fire immune`,
   ])
 
   classes =
