@@ -3,7 +3,8 @@
 
 The other tests run vector code a lane at a time, so this, on an optimized build, is what tries the
 real instructions. It makes up formulas, works every combination in exact fractions, and compares
-every finding: its count, its places and its example. It does the same for weapon upgrades.
+every finding: its count, its places and its example. It does the same for weapon upgrades, and for
+the enemies that are outside the ranges.
 """
 import difflib
 import functools
@@ -13,6 +14,7 @@ import multiprocessing
 import operator
 import os
 import random
+import re
 import subprocess
 from collections import Counter, defaultdict, namedtuple
 from fractions import Fraction
@@ -25,7 +27,7 @@ COMPARISONS = {"<": operator.lt, "<=": operator.le, ">": operator.gt, ">=": oper
 CLASSES = ["better", "same", "resisted", "worse", "unknown"]
 
 Weapon = namedtuple("Weapon", "name attack strikes kind old")
-Enemy = namedtuple("Enemy", "name hp defense element against")
+Enemy = namedtuple("Enemy", "name hp defense levels element against")
 
 
 def nearest(x):
@@ -292,6 +294,14 @@ def check_one(draw, seed, sizes):
     assert run.returncode == has_problem, context
 
 
+def any_levels(levels, low, high):
+    """Returns levels that are within these, across either end of them, or far from them."""
+    size = random.randint(1, len(levels) + 2)
+    start = random.choice([random.choice(levels) - 1, any_number(low, high)])
+    start = max(low, min(start, high - size + 1))
+    return range(start, start + size)
+
+
 def any_armory(type_name, ranges):
     """Returns the strengths, some weapons that stay in the attack range, and some enemies."""
     (low, high), attacks = TYPES[type_name], ranges[0]
@@ -307,7 +317,8 @@ def any_armory(type_name, ranges):
         hp = random.choice([1, 50, 9999, 2 ** 32 - 1])
         defense = random.choice([random.choice(ranges[1]), any_number(low, high)])
         against = {kind: random.randrange(2) for kind in ["fire", "ice"] if random.random() < 0.7}
-        enemies.append(Enemy(f"E{index}", hp, defense, random.randrange(2), against))
+        levels = random.choice([None, any_levels(ranges[2], low, high)])
+        enemies.append(Enemy(f"E{index}", hp, defense, levels, random.randrange(2), against))
     return attacks[below:below + len(attacks) - room], weapons, enemies
 
 
@@ -316,8 +327,9 @@ def armory_lines(strengths, weapons, enemies):
     for name, attack, strikes, kind, old in weapons:
         yield (f'weapon "{name}" attack {attack} strikes {strikes}'
                + (f" kind {kind}" if kind else "") + (f' from "{old.name}"' if old else ""))
-    for name, hp, defense, element, against in enemies:
-        yield (f'enemy "{name}" hp {hp} defense {defense} element e{element}'
+    for name, hp, defense, levels, element, against in enemies:
+        yield (f'enemy "{name}" hp {hp} defense {defense}'
+               + (f" levels {levels[0]}..{levels[-1]}" if levels else "") + f" element e{element}"
                + "".join(f" against {kind} e{met}" for kind, met in against.items()))
 
 
@@ -359,6 +371,33 @@ def upgrade_lines(new, fights, result_at):
             yield f"{weapon.name}, {counted(weapon.strikes, 'strike')}: {describe(at)}"
 
 
+def outsider_lines(enemy, ranges, steps, result_at):
+    own = [ranges[0], [enemy.defense], enemy.levels or ranges[2]]
+    elements = sorted({enemy.element, *enemy.against.values()})
+    results = {at: result_at(at) for at in itertools.product(*own, elements)}
+    lines = [*fault_lines(results, steps, 1, "is the first to overflow"),
+             *fault_lines(results, steps, 2, "divides by zero")]
+    for axis in (0, 2):
+        lines += [line for line in backward_lines(sweeps(results, axis), axis) if "never" not in line]
+
+    if not lines and enemy.defense in ranges[1]:
+        return []
+    levels = f", levels {enemy.levels[0]}..{enemy.levels[-1]}" if enemy.levels else ""
+    return [f"{enemy.name}, at defense {enemy.defense}{levels}", *lines]
+
+
+def outsider_sections(enemies, ranges, steps, result_at):
+    found = {"DEFENSE": [], "LEVEL": []}
+    for enemy in enemies:
+        if enemy.defense not in ranges[1]:
+            found["DEFENSE"] += outsider_lines(enemy, ranges, steps, result_at)
+        elif any(level not in ranges[2] for level in enemy.levels or []):
+            found["LEVEL"] += outsider_lines(enemy, ranges, steps, result_at)
+    for stat, lines in found.items():
+        if lines:
+            yield from [f"ENEMIES OUTSIDE THE {stat} RANGE", *lines]
+
+
 def check_weapons(draw, seed, sizes):
     random.seed(seed)
     type_name, ranges, elements, steps = draw(sizes)
@@ -374,11 +413,14 @@ def check_weapons(draw, seed, sizes):
                 faults.add(f"Step `{step}` (line {list(steps).index(step) + 2}) {what}")
         return damage, overflow, zero
 
-    fights = list(itertools.product(enemies, strengths, ranges[2]))
-    expected = [line for new in weapons[1:] for line in upgrade_lines(new, fights, result_at)]
+    fights = [(enemy, strength, level)
+              for enemy in enemies for strength in strengths for level in enemy.levels or ranges[2]]
+    expected = [*outsider_sections(enemies, ranges, steps, result_at), "WEAPON UPGRADES"]
+    expected += [line for new in weapons[1:] for line in upgrade_lines(new, fights, result_at)]
     text, run = run_audit(type_name, ranges, elements, steps, armory_lines(strengths, weapons, enemies))
-    section = run.stdout.partition("WEAPON UPGRADES")[2].partition("HITS TO DEFEAT")[0]
-    reported = reported_findings(section, steps)
+    sections = [each for each in run.stdout.split("\n\n") if each.startswith(("ENEMIES", "WEAPON"))]
+    without_totals = re.sub(r"(, at defense [^:]*):.*", r"\1", "\n".join(sections))
+    reported = reported_findings(without_totals, steps)
     differences = "\n".join(difflib.unified_diff(expected, reported, "expected", "reported"))
     context = f"seed {seed}:\n{text}\n{run.stderr}\n{differences}"
     assert reported == expected, context
