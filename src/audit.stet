@@ -52,11 +52,24 @@ pub fn run(formula: Formula, sizes: Sizes = Sizes {}) -> Audit {
 // Audits the enemies that `run` doesn't cover, so that no chart or weapon meets a problem that
 // wasn't counted.
 pub fn outsiders(formula: Formula) -> List<Outsider> {
+  // Wherever an enemy is met, its defense and that level are in the ranges of some audit.
+  claim every enemy in formula.enemies {
+    every level: Int {
+      if (enemy.levels else formula.level).has(level) {
+        tries(formula, enemy, level) or any each in result { tries(each.formula, enemy, level) }
+      }
+    }
+  }
+
   formula.enemies.filter_map(enemy => {
     stat = try stat_outside(formula, enemy)
     alone = formula.against(enemy)
     Outsider { enemy, stat, formula: alone, found: run(alone) }
   })
+}
+
+spec fn tries(formula: Formula, enemy: Enemy, level: Int) -> Bool {
+  formula.defense.has(enemy.defense) and formula.level.has(level)
 }
 
 fn stat_outside(formula: Formula, enemy: Enemy) -> Stat? {

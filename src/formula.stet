@@ -38,10 +38,11 @@ pub type Formula {
   pub readonly weapons: List<Weapon>,
   pub readonly enemies: List<Enemy>,
 }
-  // Every number in a formula, its ranges and its elements fits the game's type.
+  // Every number in the steps, ranges, elements and enemies' levels fits the game's type.
   claim every step in @steps { step.expression.fits(@number_type) }
   claim @attack.fits(@number_type) and @defense.fits(@number_type) and @level.fits(@number_type)
   claim every element in @elements { @number_type.has(element.bonus) }
+  claim every enemy in @enemies { enemy.levels_fit(@number_type) }
   // At every strength, a weapon's attack is one that the audit tries.
   claim every weapon in @weapons {
     @strength is some(range)
@@ -117,6 +118,11 @@ pub fn Enemy.element_met_by(self, weapon: Weapon) -> Size {
   @against.get(kind) else @element
 }
 
+spec fn Enemy.levels_fit(self, number_type: NumberType) -> Bool {
+  levels = @levels else return true
+  levels.fits(number_type)
+}
+
 // Returns its defense, and its levels if it has any, as a report gives them.
 pub fn Enemy.stats_text(self) -> Text {
   levels = @levels else return "defense {@defense}"
@@ -130,6 +136,9 @@ pub fn Formula.levels_of(self, enemy: Enemy) -> Range { enemy.levels else @level
 pub fn Formula.against(self, enemy: Enemy) -> Formula {
   require @number_type.holds(enemy.defense)
   require @number_type.holds(@levels_of(enemy).low), @number_type.holds(@levels_of(enemy).high)
+
+  claim result.attack == @attack and result.defense == Range.only(enemy.defense)
+  claim result.level == (enemy.levels else @level)
 
   // No weapon meets an element that's left out.
   claim every weapon: Weapon {
@@ -149,6 +158,8 @@ pub fn Formula.against(self, enemy: Enemy) -> Formula {
 
 // Returns the formula with ranges that cover every enemy's defense and levels.
 pub fn Formula.covering_enemies(self) -> Formula {
+  claim every enemy in @enemies { result.level.covers(enemy.levels else @level) }
+
   var level = @level
   for enemy in @enemies { level = level.joined(@levels_of(enemy)) }
   Formula { ..self, defense: Range.whole(@number_type), level }
@@ -237,6 +248,7 @@ type Draft {
   claim every step in @steps { step.expression.fits(@scope.number_type) }
   claim every _, range in @ranges { range.fits(@scope.number_type) }
   claim every element in @elements { @scope.number_type.has(element.bonus) }
+  claim every enemy in @enemies { enemy.levels_fit(@scope.number_type) }
 
 fn Draft.read_line(edit self, edit input: scan.Scanner, line: Int) {
   word = read_word(edit input)

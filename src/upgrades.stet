@@ -69,6 +69,11 @@ fn Arena.cuts(self, enemy: Enemy) -> (Cut, Cut) {
 fn Arena.count(self, from: Weapon, to: Weapon, index: Size) -> Counts {
   claim result.total() == case_count(@formula, @formula.enemies[index])
 
+  // No case is counted at a level where the enemy isn't met.
+  claim before Counts.add(_, case, _) {
+    (@formula.enemies[index].levels else @formula.level).has(case.fight.level)
+  }
+
   enemy = @formula.enemies[index]
   (old_element, new_element) = (enemy.element_met_by(from), enemy.element_met_by(to))
   (xs, ys) = @cuts(enemy)
