@@ -10,8 +10,8 @@ and element in range, with SIMD on all cores. It compares each with the next ste
 - **Charts** of how many hits each enemy takes.
 
 Each backward result or overflow that it shows has its arithmetic written out, to check by hand. An
-enemy whose defense is outside the range gets an audit of its own, at every attack and level, and with
-each element that it names.
+enemy whose defense or levels leave the ranges gets an audit of its own, at every attack, at each level
+where it's met, and with each element that it names.
 
 ## Running it
 
@@ -46,7 +46,8 @@ to four bits for each value of each range, and so does their total. That only sh
 `damage = attack` takes 100 MB for 400 million attacks, and 1 GB for all of int32. With useless upgrades
 or falls along the range, or on several cores, it takes a few times that.
 
-One long range beside two of under four values runs on a single core.
+One long range beside two of under four values runs on a single core. In an enemy's own audit, its levels
+cost what a range does: all of int32, with two attacks, took 28 s and 1.6 GB.
 
 100 upgrades, 200 enemies, 100 strengths and 99 levels add about 2 s to late_game.txt's audit, and
 slow/load.sh times them too. Much longer steps take more: with 45 divisions in all, and overflows nearly
@@ -93,6 +94,18 @@ another function. `round(attack * 150 / 100 * 125 / 100)` is refused. If the gam
 `round(attack * 150 * 125 / 10000)`. If it drops the first remainder, write
 `round((attack * 150 / 100) * 125 / 100)`.
 
+## When an enemy is met
+
+    enemy "Golem" hp 200 defense 30 levels 16..20 element neutral
+
+`levels` is optional, and comes straight after the defense. Both ends are included, so one level is
+`7..7`. The enemy's chart, its cases in weapon upgrades and any audit of its own use just those levels.
+An enemy without it is met along the whole level range. The main audit always tries the whole range.
+
+The levels only have to fit the game's type, so a bonus boss may come after the level range. If its
+defense is in range, its own audit is only shown when something goes wrong, under ENEMIES OUTSIDE THE
+LEVEL RANGE.
+
 ## Comparing weapons
 
     range strength 5..60
@@ -109,8 +122,8 @@ use the strength.
 After its element, an enemy may have an `against KIND ELEMENT` for each kind that some weapon has. A
 weapon of that kind meets that element, and other weapons meet the enemy's own.
 
-An upgrade needs at least one enemy, and has a case for each enemy, strength and level. A turn's damage
-is the formula's damage times the strikes.
+An upgrade needs at least one enemy, and has a case for each enemy, strength and level at which that
+enemy is met. A turn's damage is the formula's damage times the strikes.
 
 | A case is | If |
 |-|-|
@@ -168,14 +181,18 @@ code that joins the pieces is only tested.
 **Proved, of the weapon upgrades:**
 - Given a case's three workings, it's classed as the table above says, and counts once, under that
   class. It counts as fewer turns, or more, just if some number of turns wins with one weapon alone.
-- Each upgrade counts as many cases against each enemy as there are strengths times levels, and its
-  count of each class is the sum of the enemies'.
+- Each upgrade counts as many cases against each enemy as there are strengths times levels where that
+  enemy is met, and none of those cases names any other level. Its count of each class is the sum of the
+  enemies'.
 - In a file that's accepted, every weapon is in the attack range at every strength. The formula that's
-  made for an enemy outside the defense range has every element that a weapon can meet there.
+  made for an enemy's own audit has every element that a weapon can meet there.
 
 **Proved, of the rest:**
 - A chart's cell has the fewest hits that defeat the enemy, at its own defense and element.
-- Every number in the steps, ranges and elements of a file that's accepted fits the game's type.
+- At each level where an enemy is met, that level and its defense are within the file's ranges, or those
+  of an enemy's own audit. The formula that's made for an enemy has just its defense and its levels.
+- Every number in the steps, ranges, elements and enemies' levels of a file that's accepted fits the
+  game's type.
 
 **Checked on every run:** each example of an overflow, a division by zero, a backward result or a worse
 weapon is worked again by the plain version before it's printed. So is every value along each example
@@ -191,12 +208,13 @@ counts and the lists of places and enemies aren't worked again.
 - In any other block, deciding whether two sheets fit 16 bits, and marking the changes if they don't.
 - Counting stretches and useless upgrades, the range of the damage, the lists of places, and choosing
   each example.
-- Which enemies get an audit of their own, and that it covers all that their charts mark.
+- Which enemies' own audits are shown, and that the report covers all that their charts mark.
 - That an upgrade's cases are all different, and that each is given the right three workings: their
   weapons, strength, level, elements and strikes. Adding up the turns, and choosing the worst case.
 - That an overflow or a division by zero that a weapon meets reaches the report.
 - Reading the file, including full-width typing, stacked divisions and the line that a refusal gives.
-- Wording the report, that a worked line reads back as a step, laying out a chart, and the exit code.
+- Wording the report, that a worked line reads back as a step, choosing a chart's columns and laying it
+  out, and the exit code.
 
 For those, whole audits are compared with a slow model. test/by_hand.py works out every finding in exact
 fractions, for ranges of up to 4,100 values, and compares the built program's, on the real instructions
