@@ -146,80 +146,72 @@ enemies with the most resisted or worse cases. The worst case is worked for both
 
 ## How sure it is
 
-The proofs cover every formula and every number, for calls that return: none of them says that the
-program won't stop with a panic. They cover the pieces below. No proof covers a whole audit, since the
-code that joins the pieces is only tested.
+No proof covers a whole audit. The program cuts the ranges into small blocks of combinations, and most of
+the work on a block is proved, for every formula. But these are only tested, and the rules below depend on
+them:
+- Reading your file as you meant it, or refusing it at the right line.
+- Visiting every combination once and in order, giving each proved piece the right numbers, and adding up
+  what the cores found.
+- Wording the report, and the exit code.
 
-**Proved, of the damage and the overflows:**
-- The plain version gives the values, the first overflow and the division by zero that meaning.stet
-  defines. Wrapping is the hardware's, and each of the four ways of rounding is right.
-- No value is outside the bounds that are carried along the formula, for the whole ranges or for a
-  block. So a block only goes unchecked if nothing in it overflows or divides by zero, and its bounds
-  only send it straight to 16-bit lanes if each damage fits them (`quick_blocks_are_safe`).
-- If each of a block's instructions does what it should, the damage is the plain version's, whichever
-  checks, caps and sides of an `if` were left out. The first overflow is blamed on its own step, and
-  so is a division by zero (`matches_plain`).
-- Each instruction does what it should in every lane, given its operands. That includes the fixed-point
-  division in a scale, `divide_by`, `divide_by_guess` and the overflow check. It leaves out the two
-  float divisions, `divide_small` and `divide_large`.
-- Given a sheet's blame, each of its combinations counts once, for the step that's blamed.
+Nor is it proved that the program finishes, or that it won't stop with a panic.
 
-**Proved, of the comparisons:**
-- The blocks' spans cover each range once.
-- Given two 16-bit sheets, the comparison says that a step goes backward just if one does, along any
-  axis, and marks just the steps that change the damage.
-- One step along a line counts a fall from the nearest damage below once, under the right cause, and
-  counts a combination as behind just if some lower one does better.
-- A sheet's counts are those of taking each such step in turn, whichever vector kernel is used. That
-  supposes that the worker describes the sheet and its lines truly: whether it has holes or may have a
-  fall, that its spare lanes repeat the last, and that a line only holds a point while it's in a hole.
-- What a block saves for the next is what each line remembers, including its best damage so far.
-- Given a block's marks, each line's stretch is handed on at its true length.
-- The list of problems, which decides PASSED, is empty just if nothing was counted, in the ranges or
-  against an enemy outside them, and no weapon upgrade has a case that was counted as worse.
+**The damage and the overflows**
+- **The plain version's arithmetic is right.** That's the version that works one combination at a time,
+  for `work`, the examples and the charts. Its rounding and wrapping are proved, and so is the step that it
+  names for the first overflow or a division by zero.
+- **The SIMD damage is exactly the plain version's.** It's proved that the operations chosen for a block
+  give that damage (`matches_plain`), and that each is done rightly, apart from two ways of dividing. Those
+  two (`divide_small` and `divide_large`) are only tested. So is running the operations in order, and
+  passing their results on.
+- **No overflow or division by zero is missed, and each names its step.** It's proved that a block only
+  skips its checks if nothing in it goes wrong (`quick_blocks_are_safe`). With the same gaps as for the
+  damage, it's proved that SIMD names the plain version's step, and that a combination counts once there.
+  Only a combination's first overflow is counted.
 
-**Proved, of the weapon upgrades:**
-- Given a case's three workings, it's classed as the table above says, and counts once, under that
-  class. It counts as fewer turns, or more, just if some number of turns wins with one weapon alone.
-- Each upgrade counts as many cases against each enemy as there are strengths times levels where that
-  enemy is met, and none of those cases names any other level. Its count of each class is the sum of the
-  enemies'.
-- In a file that's accepted, every weapon is in the attack range at every strength. The formula that's
-  made for an enemy's own audit has every element that a weapon can meet there.
+**Backward results and useless upgrades**
+- **Every backward result is counted once.** It's proved that the blocks cover each range once. Given the
+  damages, it's proved that each backward result counts once, rightly with or without an overflow, even
+  across a division by zero. So does each combination that's backward from any lower value. Most blocks
+  only need a quick comparison in 16 bits. That's proved too, but the choice to use it is only partly proved.
+- **A stretch is only called useless if the damage is the same all along it.** This is mostly tested,
+  including every count of stretches and useless upgrades. Two pieces are proved: the quick comparison marks
+  just where the damage changes, and a stretch keeps its true length from one block to the next.
 
-**Proved, of the rest:**
-- A chart's cell has the fewest hits that defeat the enemy, at its own defense and element.
-- At each level where an enemy is met, that level and its defense are within the file's ranges, or those
-  of an enemy's own audit. The formula that's made for an enemy has just its defense and its levels.
-- Every number in the steps, ranges, elements and enemies' levels of a file that's accepted fits the
-  game's type.
+**Weapons and enemies**
+- **An upgrade is compared once for each enemy, strength and level at which that enemy is met.** It's
+  proved that each enemy has the right number of cases, and that none names another level. That the cases
+  are all different is only tested.
+- **Each case is classed as the table above says.** Given each turn's damage, and whether it went wrong,
+  the class is proved. So is whether it takes fewer turns or more, and that it counts once in its class's
+  total. Working each turn with the right stats, element and strikes is only tested, and so are the totals
+  for fewer and more turns.
+- **Any overflow or division by zero that a weapon or a chart meets is reported.** It's proved that every
+  weapon stays in the attack range, and that each enemy's defense and levels are in some audit's ranges. The
+  ranges made for an enemy's own audit are proved to have every attack, just its defense and levels, and
+  each element that a weapon can meet there. Running that audit, and showing what it finds, are only tested.
+- **A chart shows the fewest hits that defeat the enemy.** Each cell's hits are proved, at the enemy's own
+  defense and element, and so is whether it overflows. Choosing the rows and columns, and marking `!`, are
+  only tested.
 
-**Checked on every run:** each example of an overflow, a division by zero, a backward result or a worse
-weapon is worked again by the plain version before it's printed. So is every value along each example
-of a stretch, or 100,000 of them spread evenly if it's longer. The program stops if they disagree. The
-counts and the lists of places and enemies aren't worked again.
+**The verdict and the file**
+- **An audit passes just if it counted no overflow, division by zero, backward result or worse case.**
+  That's proved of the list of problems that decides the verdict, and includes the enemies' own audits.
+- **The numbers in an accepted file fit the game's type.** That's proved for the steps, the elements, the
+  enemies' levels and the ranges of attack, defense and level. The proof leaves out strength, a weapon's
+  attack and an enemy's defense.
 
-**Only tested:**
-- `divide_small` and `divide_large`, at the edges of the types and beside whole numbers and halves.
-- That each instruction is run in its turn and is given its operands (layout, and machine's `perform`).
-  Made-up formulas are compared with the plain version on every combination.
-- That each block and sheet is visited once, in order, and that the proved pieces are given the right
-  ones (audit, wavefront and worker). Adding up the cores' findings.
-- In any other block, deciding whether two sheets fit 16 bits, and marking the changes if they don't.
-- Counting stretches and useless upgrades, the range of the damage, the lists of places, and choosing
-  each example.
-- Which enemies' own audits are shown, and that the report covers all that their charts mark.
-- That an upgrade's cases are all different, and that each is given the right three workings: their
-  weapons, strength, level, elements and strikes. Adding up the turns, and choosing the worst case.
-- That an overflow or a division by zero that a weapon meets reaches the report.
-- Reading the file, including full-width typing, stacked divisions and the line that a refusal gives.
-- Wording the report, that a worked line reads back as a step, choosing a chart's columns and laying it
-  out, and the exit code.
+**Checked on every run.** The plain version works each example again before it's printed, and the program
+stops if they disagree. For a stretch it tries every value, or 100,000 spread evenly if there are more. The
+counts aren't worked again.
 
-For those, whole audits are compared with a slow model. test/by_hand.py works out every finding in exact
-fractions, for ranges of up to 4,100 values, and compares the built program's, on the real instructions
-and all cores. test/late_game.sh checks the findings for 8 billion combinations, and
-test/many_weapons.sh those for 198 million cases of upgrades.
+**Also only tested.** That an example is the first, worst or longest of its kind, the lists of places and
+enemies, the range of the damage, and that a worked line reads back as a step.
+
+The tests compare SIMD with the plain version on made-up formulas, and whole audits with a slow model.
+test/by_hand.py works out every finding in exact fractions, for ranges of up to 4,100 values, and compares
+the built program's, on the real instructions and all cores. test/late_game.sh checks the findings for 8
+billion combinations, and test/many_weapons.sh those for 198 million cases of upgrades.
 
 ## The code
 
