@@ -63,3 +63,61 @@ attack 1..99, defense 0..50 and level 1..20. The first two also have strength 5.
      and 237 to an enemy of defense 255. The report says of that enemy that "nothing goes wrong".
 4. **Should elements that no step uses be pointed out?** Leave `* element / 100` out of the step above, and
    every element does the same, with no remark. Using `element` without listing any is refused.
+
+## 2027-01-08, at b2c0995
+No new bug. The code hasn't changed since the review above, so its two bugs and four questions still stand.
+
+### What I tried
+- 23,854 made-up files against a new brute-force model, this time line by line through the report. That
+  takes in the choice of each example and its ties, each worked step's answer, the lists of places and
+  enemies, the damage's range, and a chart's rows and marks, but not its bars. The ranges were often at
+  the edges of a block or of the type. All matched.
+- The same files on a `--no-avx512` build, with one to four cores. Every report was the same, byte for
+  byte. That build takes 1.5 to 1.8 s on late_game.txt, against 0.7 to 0.9 s.
+- About 660,000 worked lines from those reports, pasted back in as steps. Each gave the same answer.
+- The two unproved ways of dividing: 14 billion quotients on each build, with every rounding and both signs,
+  up to and around 2^22 and near int32's ends. Each was checked by its remainder, and none was wrong.
+- About 50 odd steps, names, strikes and flags, lookup tables of up to 9,999 steps, and a stretch as long as
+  uint32. None panicked.
+- The slowest was `damage = -1000 / (attack / 1000000000)` over all of int32, with one defense and level. It
+  took 185 s, and was right. I don't count it, since no game divides by zero at two billion attacks in a row.
+
+### For the owner to decide
+Each of these follows the rules as written, but could hurt a designer. They all have attack 1..99, defense
+0..50 and level 1..20, and are in int32 unless they say otherwise.
+
+1. **Should more healing count as a backward result?** NOTES.md allows negative damage "since an element may
+   heal". But a stronger hero heals more, so such an element fails the audit, and can hide a real fall.
+
+       edge   = if attack < 50 then attack else attack - 2
+       damage = max(edge * 2 + level - defense, 1) * element / 100
+       element neutral 100
+       element absorb -100
+
+   This ends in "FAILED: 271,611 backward results", and ends just the same with the `- 2` taken out. Every
+   backward example is of `absorb`, and the place is "attack 2..99". Without that element, the report finds
+   the mistake: 1,020 cases "on reaching attack 50".
+
+2. **Should "Whatever the other stats are" take in enemies outside the ranges?**
+
+       damage = min(max(attack * 4 - defense, 1), 99)
+       enemy "Boss" hp 900 defense 255
+
+   The report says "Whatever the other stats are, nothing changes along attack 38..99". Its own chart has
+   the Boss going from 900 hits at attack 59 to 10 at attack 89. A designer could cut the very upgrades that
+   beat the boss.
+
+3. **Should a step that nothing uses be pointed out?** Here the last step names `base` in place of `floored`.
+   It passes, and the only sign is "Damage runs from -47 to 218", though the file has no element to heal.
+
+       base    = attack * 2 + level - defense
+       floored = max(base, 1)
+       damage  = min(base, 999)
+
+4. **Should a turn that doesn't fit the game's type be pointed out?** NOTES.md says that a turn never wraps.
+   In uint8, with `damage = attack` and strength 5..10, this is "120 better" and passes. Triple's turns do
+   258 to 273, so a game that adds up its strikes in a byte would do 2 to 17, against Iron's 86 to 91.
+
+       weapon "Iron" attack 81
+       weapon "Triple" attack 81 strikes 3 from "Iron"
+       enemy "Orc" hp 250 defense 1
