@@ -1,11 +1,7 @@
 # Notes
 
 ## Open questions about the spec
-- **Is an enemy audited if its defense is in range, but some of its levels aren't?** We assume so, or a
-  bonus boss could overflow in its chart or against a weapon, and still pass (rules 6 and 11). It gets an
-  audit of its own, at all of its levels. If that finds nothing, the report doesn't mention it. Otherwise
-  it's under ENEMIES OUTSIDE THE LEVEL RANGE, after the enemies outside the defense range, and the verdict
-  has "problems with 1 enemy outside the level range".
+None.
 
 ## Rules that must always hold
 1. Every case in range where more attack gives less damage is counted, once.
@@ -54,11 +50,16 @@
 - An enemy's own audit tries just the levels where it's met, with each element that it names, once each,
   in the order of the `element` lines, and doesn't look for useless upgrades. Its problems aren't added to
   the ranges' counts, but they fail the audit. An enemy outside both ranges is only listed under defense.
+- An enemy whose defense is in range, but whose levels aren't, is audited at all of its levels. If that
+  finds something, the verdict has "problems with 1 enemy outside the level range".
+- An enemy outside a range isn't compared with the end of that range.
 - An enemy's `levels` are printed after its defense whenever they were typed, even if they're the level
   range.
 - An unsigned game refuses a weapon with a negative attack, even if every sum with the strength would fit.
 - A turn's damage never wraps. A turn that does 0 or less never defeats the enemy, and never is more
   turns than any number, and equals never. Unknown cases have no turns to compare.
+- A weapon is only compared with the one that it replaces, and not with those further back in its line.
+- There's no remark on a step or an element that nothing uses, or on a turn that doesn't fit the game's type.
 - A weapon upgrade's lists of enemies have the most cases first, ties in file order, and five at most.
   Its example is the worse case with the largest loss. A tie goes to the first enemy, then the lowest
   strength, and then the lowest level.
