@@ -4,7 +4,8 @@ import sim
 import ./backward { Cases }
 import ./formula { Combination, Range }
 import ./plain
-import ./samples { any_file, combinations, formula_of }
+import ./report
+import ./samples { any_file, any_healing_file, combinations, formula_of }
 import ./tally { Example, Tally }
 
 // The model meets the lowest stats first, so it keeps the first of a tie.
@@ -51,16 +52,22 @@ fn model_backward(formula: Formula, stat: Stat) -> Backward {
   for at in in_order(formula, stat) {
     here = plain.work(formula, at)
     damage = here.damage() else continue
-    var losses = List<(Int, Bool)>()
+    var losses = List<(Int, Int, Bool)>()
     for lower in below(formula, stat, at) {
       there = plain.work(formula, lower)
       before = there.damage() else continue
       loss = if stat is :defense { damage - before } else { before - damage }
-      losses.push((loss, here.overflows.size + there.overflows.size > 0))
+      losses.push((loss, before, here.overflows.size + there.overflows.size > 0))
     }
 
-    if losses.any(((loss, _)) => loss > 0) { found.behind += 1 }
-    if losses.first() is some((loss, overflowed)) and loss > 0 {
+    if losses.any(((loss, _, _)) => loss > 0) { found.behind += 1 }
+    if losses.first() is some((loss, before, overflowed)) and loss > 0 {
+      bonus = formula.elements.get(at.element)?.bonus else 0
+      if bonus < 0 and before <= 0 and damage <= 0 and not overflowed {
+        found.healing += 1
+        continue
+      }
+
       edit cases = if overflowed { found.by_overflow } else { found.by_formula }
       note(edit cases.tally, loss, at)
       cases.places.add(at.get(stat) - formula.range(stat).low)
@@ -105,11 +112,30 @@ fn model(formula: Formula) -> Audit {
 }
 
 test "the audit matches the model, however the ranges are cut" (x: u8, y: u8, z: u8, per_job: u8) {
-  text = any_file()
+  text = if each(false, true) { any_healing_file() } else { any_file() }
   trace(text)
   made_up = formula.parse(text)
   block: [Size; 3] = [1 + Int(x % 12), 1 + Int(y % 5), 1 + Int(z % 4)]
   expect run(made_up, Sizes { block, blocks_per_job: 1 + Int(per_job % 8) }) == model(made_up)
+}
+
+test "any fall from a damage above 0 fails the audit, whatever heals" (_run: u32) {
+  text = any_healing_file()
+  trace(text)
+  made_up = formula.parse(text)
+  verdict = report.verdict(report.problems(run(made_up), [], []))
+  for at in combinations(made_up) {
+    damage = plain.work(made_up, at).damage() else continue
+    for stat in Stat.all {
+      for lower in below(made_up, stat, at) {
+        other = plain.work(made_up, lower).damage() else continue
+        (from, to) = if stat is :defense { (damage, other) } else { (other, damage) }
+        if from > 0 and to < from {
+          expect verdict.contains("FAILED") and verdict.contains("backward")
+        }
+      }
+    }
+  }
 }
 
 test "an overflow counts for the step that caused it, and not for those it spoils" {

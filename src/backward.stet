@@ -16,7 +16,8 @@ import ./tally { Tally, count_own, is_set }
 pub data Cases { tally: Tally = Tally {}, places: BitSet = BitSet.new() }
 
 pub data Backward {
-  by_formula: Cases = Cases {},   // Neither of the two overflowed.
+  healing: Int = 0,               // Both of the two heal, so there's nothing to fix.
+  by_formula: Cases = Cases {},   // They don't, and neither overflowed.
   by_overflow: Cases = Cases {},  // One of them did.
   behind: Int = 0,                // The combinations that are backward from any one below them.
 }

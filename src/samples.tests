@@ -42,8 +42,16 @@ pub fn whole_block(formula: Formula, first: Stat = :attack, element: Size = 0) -
 }
 
 // Makes up a file with short ranges. Its numbers lean toward the ends of their type.
-pub fn any_file() -> Text {
-  number_type = sim.one_of(NumberType.all)
+pub fn any_file() -> Text { any_file_in(sim.one_of(NumberType.all)) }
+
+// The same, but the damage is multiplied by the element, and the last element is below 0.
+pub fn any_healing_file() -> Text {
+  text = any_file_in(sim.one_of(NumberType.all.filter(each => each.low < 0)))
+  element = "element e{text.count("\nelement ")} {-1 - Sim.below(3)}"
+  text.replace("damage = ", "{element}\ndamage = {Sim.below(5)} + element * ")
+}
+
+fn any_file_in(number_type: NumberType) -> Text {
   var text = "numbers {number_type.name}\n"
   var names: List<Text> = ["attack", "attack", "defense", "level"]
   for stat, most in Map.of_pairs([("attack", 12), ("defense", 5), ("level", 4)]) {
@@ -92,9 +100,9 @@ fn any_levels(formula: Formula) -> Text {
   "{low}..{low + span}"
 }
 
-// Makes up a file with enemies, and weapons of which at least one is an upgrade.
-pub fn any_armed_file() -> Text {
-  var text = any_file()
+// Adds enemies to a made-up file, and weapons of which at least one is an upgrade.
+pub fn any_armed_file(file: Str) -> Text {
+  var text: Text = file
   made_up = formula.parse(text) catch e { panic("{e.message}") }
 
   // Few made-up formulas would otherwise let an element decide a case.

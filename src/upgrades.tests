@@ -1,19 +1,29 @@
 import ./audit
 import ./formula { Combination, Enemy }
 import ./plain { Working }
-import ./samples { any_armed_file, formula_of }
+import ./samples { any_armed_file, any_file, any_healing_file, formula_of }
 import ./turns { Class, Loss }
 
 // The model works each case with the plain version, and shares no rule with the code.
 fn worked(formula: Formula, fight: Fight, weapon: Weapon, kind: Text?) -> Working {
   enemy = formula.enemies[fight.enemy]
-  var element = enemy.element
+  (attack, element) = (fight.strength + weapon.attack, element_against(enemy, kind))
+  plain.work(formula, Combination { attack, defense: enemy.defense, level: fight.level, element })
+}
+
+fn element_against(enemy: Enemy, kind: Text?) -> Size {
   for each, met in enemy.against {
-    if each == kind { element = met }
+    if each == kind { return met }
   }
 
-  attack = fight.strength + weapon.attack
-  plain.work(formula, Combination { attack, defense: enemy.defense, level: fight.level, element })
+  enemy.element
+}
+
+fn heals(formula: Formula, fight: Fight, weapon: Weapon) -> Bool {
+  working = worked(formula, fight, weapon, weapon.kind)
+  met = formula.elements.get(element_against(formula.enemies[fight.enemy], weapon.kind))
+  (some(bonus), some(damage)) = (met?.bonus, working.damage()) else return false
+  bonus < 0 and damage <= 0 and working.overflows.is_empty()
 }
 
 fn fights(formula: Formula) -> List<Fight> {
@@ -54,10 +64,11 @@ fn model(formula: Formula, from: Weapon, to: Weapon) -> Summary {
     is_excused = workings.all(working => working.overflows.is_empty())
       and workings[2].damage() is some(strike)
       and strike * to.strikes >= before
+    both_heal = heals(formula, fight, from) and heals(formula, fight, to)
     class: Class = match (after - before).sign() {
       1 => :better
       0 => :same
-      else => if is_excused { :resisted } else { :worse }
+      else => if is_excused or both_heal { :resisted } else { :worse }
     }
 
     found.classes[fight.enemy][Int(class)] += 1
@@ -78,7 +89,7 @@ fn Upgrade.summary(self) -> Summary {
 }
 
 test "each upgrade matches the model, however the ranges are cut" (span: u8) {
-  text = any_armed_file()
+  text = any_armed_file(if each(false, true) { any_healing_file() } else { any_file() })
   trace(text)
   made_up = formula.parse(text)
   expected = made_up.weapons.filter_map(to => model(made_up, made_up.weapons[try to.from], to))
@@ -86,7 +97,7 @@ test "each upgrade matches the model, however the ranges are cut" (span: u8) {
 }
 
 test "whatever goes wrong with a weapon is counted under its step by an audit" (_run: u32) {
-  text = any_armed_file()
+  text = any_armed_file(any_file())
   trace(text)
   made_up = formula.parse(text)
   (in_range, outsiders) = (audit.run(made_up), audit.outsiders(made_up))

@@ -126,8 +126,17 @@ def game_formula(sizes):
     return type_name, ranges, random.sample([0, 50, 100, 133, 4000], 2), steps
 
 
+def healing_formula(sizes):
+    """The same, with an element below 0 and no floor. Its damage may start above 0."""
+    _, ranges, _, steps = game_formula(sizes)
+    boosted = operation("({} / {})", operation("({} * {})", "spoiled", "element"), 10)
+    steps["damage"] = operation("({} + {})", boosted, random.choice([0, 0, 1, 40, -40]))
+    elements = [random.choice([-1, -10]), random.choice([-3, 0, 10])]
+    return random.choice(["int32", "int16"]), ranges, random.sample(elements, 2), steps
+
+
 def work(steps, values, low, high):
-    """Returns the damage, the first step to overflow and the step that divides by zero."""
+    """Returns the damage, the first step to overflow, the step that divides by zero, and if it heals."""
     overflows = []
 
     def store(exact):
@@ -139,8 +148,9 @@ def work(steps, values, low, high):
         try:
             values[name] = evaluate(values, store)
         except ZeroDivisionError:
-            return None, next(iter(overflows), None), name
-    return values["damage"], next(iter(overflows), None), None
+            return None, next(iter(overflows), None), name, False
+    heals = values["element"] < 0 and values["damage"] <= 0 and not overflows
+    return values["damage"], next(iter(overflows), None), None, heals
 
 
 def counted(count, one, many=None):
@@ -190,18 +200,20 @@ def sweeps(results, axis):
 def backward_lines(all_sweeps, axis):
     stat = STATS[axis]
     sign, more = (-1, "more") if stat == "defense" else (1, "less")
-    falls, behind = {"no overflow": [], "an overflow": []}, 0
+    falls, healing, behind = {"no overflow": [], "an overflow": []}, 0, 0
     for sweep in all_sweeps:
         best = -math.inf
         with_damage = [point for point in sweep if point[1] is not None]
-        for (lower, before, first, _), (at, after, second, _) in itertools.pairwise(with_damage):
+        for (lower, before, first, _, healed), (at, after, second, _, heals) in itertools.pairwise(with_damage):
             best = max(best, sign * before)
             behind += sign * after < best
-            if sign * after < sign * before:
+            if healed and heals:
+                healing += sign * after < sign * before
+            elif sign * after < sign * before:
                 cause = "an overflow" if first or second else "no overflow"
                 falls[cause].append((abs(before - after), at, lower, before, after))
 
-    if not (count := sum(map(len, falls.values()))):
+    if not (count := healing + sum(map(len, falls.values()))):
         yield f"More {stat} never gives {more} damage."
         return
     yield f"One more {stat} gives {more} damage in {counted(count, 'case')}."
@@ -214,6 +226,8 @@ def backward_lines(all_sweeps, axis):
             yield f"{counted(len(cases), 'case')} with {cause}, on reaching {stat} {places}."
             yield f"In the worst, damage goes from {before} to {after}:"
             yield from [describe(lower), describe(at)]
+    if healing:
+        yield f"{counted(healing, 'case')} of healing, left out of the verdict."
 
 
 def stretch_lines(all_sweeps, axis, values):
@@ -246,7 +260,7 @@ def stretch_lines(all_sweeps, axis, values):
 
 def expected_findings(results, steps, ranges):
     lines, stretches = [], []
-    if damages := [damage for damage, _, _ in results.values() if damage is not None]:
+    if damages := [damage for damage, *_ in results.values() if damage is not None]:
         lines.append(f"Damage runs from {min(damages)} to {max(damages)}.")
     lines += fault_lines(results, steps, 1, "is the first to overflow")
     lines += fault_lines(results, steps, 2, "divides by zero")
@@ -338,7 +352,7 @@ def upgrade_lines(new, fights, result_at):
     for enemy, strength, level in fights:
         places = [(strength + weapon.attack, enemy.defense, level, enemy.against.get(kind, enemy.element))
                   for weapon, kind in [(old, old.kind), (new, new.kind), (new, old.kind)]]
-        damages, overflows, zeros = zip(*map(result_at, places))
+        damages, overflows, zeros, heals = zip(*map(result_at, places))
         if zeros[0] or zeros[1]:
             found["unknown"][enemy.name] += 1
             continue
@@ -347,6 +361,8 @@ def upgrade_lines(new, fights, result_at):
         if after >= before:
             found["better" if after > before else "same"][enemy.name] += 1
         elif not any(overflows + zeros) and damages[2] * new.strikes >= before:
+            found["resisted"][enemy.name] += 1
+        elif heals[0] and heals[1]:
             found["resisted"][enemy.name] += 1
         else:
             found["worse"][enemy.name] += 1
@@ -378,7 +394,9 @@ def outsider_lines(enemy, ranges, steps, result_at):
     lines = [*fault_lines(results, steps, 1, "is the first to overflow"),
              *fault_lines(results, steps, 2, "divides by zero")]
     for axis in (0, 2):
-        lines += [line for line in backward_lines(sweeps(results, axis), axis) if "never" not in line]
+        found = list(backward_lines(sweeps(results, axis), axis))
+        if any(line.startswith("In the worst") for line in found):
+            lines += found
 
     if not lines and enemy.defense in ranges[1]:
         return []
@@ -407,11 +425,11 @@ def check_weapons(draw, seed, sizes):
     @functools.cache
     def result_at(at):
         values = dict(zip(STATS, at), element=elements[at[3]])
-        damage, overflow, zero = work(steps, values, *TYPES[type_name])
+        damage, overflow, zero, heals = work(steps, values, *TYPES[type_name])
         for step, what in [(overflow, "is the first to overflow"), (zero, "divides by zero")]:
             if step:
                 faults.add(f"Step `{step}` (line {list(steps).index(step) + 2}) {what}")
-        return damage, overflow, zero
+        return damage, overflow, zero, heals
 
     fights = [(enemy, strength, level)
               for enemy in enemies for strength in strengths for level in enemy.levels or ranges[2]]
@@ -434,6 +452,8 @@ def weapon_cases():
     # The first few have several blocks along the strength, the level or both.
     for seed, sizes in enumerate([[70, 40, 34], [140, 35, 2]] * 8 + [[5, 9, 17], [1, 2, 8]] * 150):
         yield game_formula if seed % 4 < 2 else any_formula, seed, sizes
+    for seed, sizes in enumerate([[140, 35, 2]] * 3 + [[5, 9, 17]] * 40):
+        yield healing_formula, seed, sizes
 
 
 def cases():
@@ -446,6 +466,9 @@ def cases():
         yield any_formula, seed, sizes
     for seed, sizes in enumerate([[400, 3, 2], [130, 35, 2]] * 10):
         yield game_formula, seed, sizes
+
+    for seed, sizes in enumerate([[70, 40, 34], [4100, 9, 2]] + [[130, 35, 2], [5, 9, 17]] * 20):
+        yield healing_formula, seed, sizes
 
     for seed in range(int(os.environ.get("FORMULAS", 300))):
         yield any_formula, seed, [5, 9, 17]
