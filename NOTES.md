@@ -4,7 +4,8 @@
 None.
 
 ## Rules that must always hold
-1. Every case in range where more attack gives less damage is counted, once.
+1. Every case in range where more attack gives less damage is counted, once. Any fall from a damage
+   above 0 fails the audit, whatever heals.
 2. Each example in a report comes out the same when I work it by hand.
 3. No overflow is missed, and each one names the step that caused it, not a later step that was
    handed a wrapped number.
@@ -34,6 +35,7 @@ None.
   uncover another.
 - A division by zero ends the formula, so that combination has no damage. It ends a stretch, but a
   backward result is still counted across it, from the nearest value below that has a damage.
+- A fall across a division by zero is of healing if the combinations on both sides of it heal.
 - A backward result is "with an overflow" if either of its two combinations had one in any step.
 - The example shown is the largest of its kind. A tie goes to the lowest value of the stat that's
   being raised, and then to the lowest attack, defense and level, and the first element.

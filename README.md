@@ -19,8 +19,9 @@ where it's met, and with each element that it names.
     tmp/damage audit examples/sword.txt
     tmp/damage work examples/sword.txt --attack 501 --defense 480 --level 48 --element resist
 
-`audit` exits with 1 if it finds an overflow, a division by zero, a backward result or a worse weapon
-upgrade, and otherwise with 0. `work` shows the steps for one combination. Both exit with 2 for bad input.
+`audit` exits with 1 if it finds an overflow, a division by zero, a backward result that isn't healing or
+a worse weapon upgrade, and otherwise with 0. `work` shows the steps for one combination. Both exit with 2
+for bad input.
 
 The example has 200 million combinations. Here's part of its report:
 
@@ -93,6 +94,18 @@ A rounding function rounds only its last division, so any other has to be in fur
 another function. `round(attack * 150 / 100 * 125 / 100)` is refused. If the game rounds once, write
 `round(attack * 150 * 125 / 10000)`. If it drops the first remainder, write
 `round((attack * 150 / 100) * 125 / 100)`.
+
+## Elements that heal
+
+    element absorb -100
+
+A combination *heals* if its element's number is below 0, its damage is 0 or less, and no step overflows.
+A stronger hero may heal more, so a backward result between two such combinations doesn't fail the audit.
+It still counts in its stat's first two lines, but has no place or example, only a last line:
+
+    91,365 cases of healing, left out of the verdict.
+
+An enemy's own audit does the same, and leaves out a stat whose cases are all of healing.
 
 ## When an enemy is met
 

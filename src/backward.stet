@@ -6,6 +6,7 @@ import cpu/simd512
 import ./expression { Stat }
 import ./blocks { Axis, Block, row_size }
 import ./formula { Range }
+import ./numbers { NumberType, Value }
 import ./packed { Packed }
 import ./sheet { Sheet, clean, hole }
 import ./tally { Tally, count_own, is_set }
@@ -22,9 +23,12 @@ pub data Backward {
   behind: Int = 0,                // The combinations that are backward from any one below them.
 }
 
-pub fn Backward.count(self) -> Int { @by_formula.tally.count + @by_overflow.tally.count }
+pub fn Backward.count(self) -> Int { @healing + @count_to_fix() }
+
+pub fn Backward.count_to_fix(self) -> Int { @by_formula.tally.count + @by_overflow.tally.count }
 
 pub fn Backward.join(edit self, other: Backward, swept: Stat) {
+  @healing += other.healing
   @by_formula.join(other.by_formula, swept)
   @by_overflow.join(other.by_overflow, swept)
   @behind += other.behind
@@ -146,6 +150,17 @@ pub proof fn zeros_are_enough(first: Point, next: Point) {
   }
 }
 
+// With an element of this bonus, a combination that doesn't overflow heals if its score is below
+// the limit.
+pub fn healing_limit(bonus: Value, number_type: NumberType) -> u32 {
+  if bonus < 0 { u32(1 - number_type.low) } else { 0 }
+}
+
+// Says whether a step that ends at this score lost something between two combinations that heal.
+inline fn is_healing(formula_loss: u32, score: u32, turn: u32, limit: u32) -> Bool {
+  (formula_loss != 0) & (max((score +% formula_loss) ^ turn, score ^ turn) < limit)
+}
+
 // The `Line`s that leave a block along one axis, if they aren't all zeros.
 pub type Memory {
   lags: Packed = Packed(),
@@ -238,7 +253,8 @@ pub fn Tracker.save(self, edit memory: Box<Memory>?) {
   }
 }
 
-// Takes each step up to a lane of sheet `z`. `below` is sheet `z - 1`.
+// Takes each step up to a lane of sheet `z`. `below` is sheet `z - 1`, and `limit` is the block's
+// `healing_limit`.
 pub fn Tracker.add_sheet(
   edit self,
   edit found: Backward,
@@ -248,6 +264,7 @@ pub fn Tracker.add_sheet(
   sheet: Sheet,
   below: Sheet,
   may_fall: Bool,
+  limit: u32,
 ) {
   spec expected = Steps(old @axis, block, z, sheet, below)
   spec applies = expected.fit()
@@ -260,8 +277,10 @@ pub fn Tracker.add_sheet(
   // Whichever kernel is chosen, or none, the counts are those of walking each line a step at a
   // time.
   claim if applies {
-    found.by_formula.tally.count
-        == (old found).by_formula.tally.count + (old self).count_losses(expected, false)
+    found.by_formula.tally.count + found.healing
+        == (old found).by_formula.tally.count
+          + (old found).healing
+          + (old self).count_losses(expected, false)
       and found.by_overflow.tally.count
         == (old found).by_overflow.tally.count + (old self).count_losses(expected, true)
       and found.behind == (old found).behind + (old self).count_behind(expected)
@@ -308,6 +327,10 @@ pub fn Tracker.add_sheet(
     if max(sheet.worst_state, below.worst_state) == clean {
       clean_steps_lose_by_formula(old self, steps)
     }
+  }
+
+  if limit > 0 {
+    found.healing += steps.remove_healing(edit losses.by_formula, limit)
   }
 
   found.by_formula.add_losses(block, @axis, z, losses.by_formula)
@@ -373,6 +396,24 @@ simd fn Steps.has_fall(self) -> Bool {
   }
 
   fallen != 0
+}
+
+// Sets each loss that's a case of healing to 0, and returns how many there were.
+simd fn Steps.remove_healing(self, edit by_formula: [u32], limit: u32) -> u32 {
+  simd512.enable()
+  turn = @turn
+  var counts = [u32(0); row_size]
+  for y in 0..@block.y.size {
+    edit losses = blocks.row(edit by_formula, y + 1)
+    scores = blocks.row(@higher.scores, y)
+    for k in 0..row_size {
+      heals = is_healing(losses[k], scores[k] ^ turn, turn, limit)
+      counts[k] +%= if heals { 1 } else { 0 }
+      losses[k] = if heals { 0 } else { losses[k] }
+    }
+  }
+
+  sum_of_own(counts, @block)
 }
 
 inline fn sum_of_own(counts: [u32; row_size], block: Block) -> u32 {

@@ -63,8 +63,8 @@ spec fn is_clean(audit: Audit) -> Bool {
 
 // Returns what has to be fixed. Useless upgrades aren't included, since any cap makes some.
 pub fn problems(audit: Audit, outsiders: [Outsider], upgrades: [Upgrade]) -> List<Text> {
-  // An audit only passes if it found no overflow, no division by zero and no backward result, in
-  // the ranges or against any enemy, and no worse case of any weapon upgrade.
+  // An audit only passes if it found no overflow, no division by zero and no backward result but
+  // healing, in the ranges or against any enemy, and no worse case of any weapon upgrade.
   claim result.is_empty()
     == (is_clean(audit)
       and every outsider in outsiders { is_clean(outsider.found) }
@@ -94,7 +94,11 @@ fn problems_in(audit: Audit) -> List<Text> {
   counts = [
     (total(audit.faults.overflows), "overflow", "overflows"),
     (total(audit.faults.zero_divisions), "division by zero", "divisions by zero"),
-    (audit.trends.sum(trend => trend.backward.count()), "backward result", "backward results"),
+    (
+      audit.trends.sum(trend => trend.backward.count_to_fix()),
+      "backward result",
+      "backward results",
+    ),
   ]
 
   var found = List<Text>()
@@ -173,7 +177,7 @@ fn Report.outsider(edit self, outsider: Outsider) {
   @overflows(outsider.found)
   @zero_divisions(outsider.found)
   for trend in outsider.found.trends {
-    if trend.backward.count() > 0 { @backward(trend) }
+    if trend.backward.count_to_fix() > 0 { @backward(trend) }
   }
 }
 
@@ -218,6 +222,9 @@ fn Report.backward(edit self, trend: Trend) {
   )
   @fall(stat, found.by_formula, "with no overflow")
   @fall(stat, found.by_overflow, "with an overflow")
+  if found.healing > 0 {
+    @line(2, "{counted(found.healing, "case", "cases")} of healing, left out of the verdict.")
+  }
 }
 
 fn Report.fall(edit self, stat: Stat, cases: Cases, cause: Str) {
