@@ -141,7 +141,7 @@ enemy is met. A turn's damage is the formula's damage times the strikes.
 | A case is | If |
 |-|-|
 | `better`, `same` | The new weapon's turn does more, or the same. |
-| `resisted` | It does less, but wouldn't if it met the old weapon's element, and none of those three workings overflows or divides by zero. |
+| `resisted` | It does less, but wouldn't if it met the old weapon's element, and none of those three workings overflows or divides by zero. Or it does less, and both weapons' combinations heal. |
 | `worse` | It does less, and isn't resisted. This fails the audit. |
 | `unknown` | Either weapon divides by zero. |
 

@@ -72,6 +72,11 @@ pub type Program {
   claim @damage < @nodes.size and @blame.is_before(@nodes.size)
   claim @stages.suit(@nodes)
 
+// A formula with no elements is tried once, with no bonus.
+pub fn Program.bonus(self, element: Size) -> Value {
+  if @bonuses.is_empty() { 0 } else { @bonuses[element] }
+}
+
 // Says whether, for every combination in range, the nodes give the damage that the formula means,
 // and blame the first step that overflows and the one that divides by zero.
 pub spec fn Program.is_compiled_from(self, formula: Formula) -> Bool {

@@ -375,5 +375,6 @@ fn combination(formula: Formula, fight: Fight, weapon: Weapon) -> Combination {
 fn plain_turn(formula: Formula, weapon: Weapon, at: Combination) -> Turn? {
   working = plain.work(formula, at)
   strike = try working.damage()
-  Turn { damage: strike * weapon.strikes, has_overflow: not working.overflows.is_empty() }
+  bonus = formula.elements.get(at.element)?.bonus else 0
+  Turn { damage: strike * weapon.strikes, has_overflow: not working.overflows.is_empty(), bonus }
 }

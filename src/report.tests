@@ -75,11 +75,11 @@ test "a run that only divides by zero isn't listed as useless" {
 }
 
 const two_swords: List<Str> = [
-  "damage = attack * element",
+  "damage = attack * (element - 1)",
   "range attack 1..2000",
   "range strength 1..1001",
-  "element immune 0",
-  "element plain 1",
+  "element immune 1",
+  "element plain 2",
   `weapon "Iron" attack 2`,
   `weapon "Flame" attack 0 strikes 2 kind fire from "Iron"`,
   `enemy "Imp" hp 9 defense 1 element plain against fire immune`,
@@ -88,7 +88,7 @@ const two_swords: List<Str> = [
 test "an upgrade lists resisted cases before worse ones, and the most cases first" {
   made_up = formula_of(
     "int16",
-    two_swords + ["element absorb -1", `enemy "Imp" hp 9 defense 1 element absorb`],
+    two_swords + ["element cursed 0", `enemy "Imp" hp 9 defense 1 element cursed`],
   )
 
   expect upgrade_findings(made_up, upgrades.compare(made_up)).starts_with("""

@@ -6,8 +6,11 @@ import ./numbers { Value }
 // The report gives them in this order.
 pub type Class = better | same | resisted | worse | unknown
 
-// `damage` is for all of the weapon's strikes, so it needn't fit the game's type.
-pub data Turn { damage: Int, has_overflow: Bool = false }
+// `damage` is for all of the weapon's strikes, so it needn't fit the game's type. `bonus` is the
+// number of the element that it meets.
+pub data Turn { damage: Int, has_overflow: Bool = false, bonus: Value = 0 }
+
+fn Turn.heals(self) -> Bool { @bonus < 0 and @damage <= 0 and not @has_overflow }
 
 // `enemy` is a position in the formula's enemies.
 pub data Fight { enemy: Size, strength: Value, level: Value }
@@ -30,18 +33,21 @@ pub fn Case.class(self) -> Class {
   claim (result is :resisted)
     == (@before is some(a)
       and @after is some(b)
-      and @unresisted is some(c)
-      and b.damage < a.damage <= c.damage
-      and not (a.has_overflow or b.has_overflow or c.has_overflow))
+      and b.damage < a.damage
+      and not (a.has_overflow or b.has_overflow)
+      and ((@unresisted is some(c) and a.damage <= c.damage and not c.has_overflow)
+        or (a.bonus < 0 and b.bonus < 0 and a.damage <= 0)))
 
-  // A loss is never excused when the element made no difference.
+  // When the element made no difference, a loss is never excused if the old weapon hurt the enemy,
+  // or met an element that can't heal.
   claim if @gain() is some(gain) and gain < 0 and @unresisted?.damage == @after?.damage {
-    result is :worse
+    if @before is some(a) and (a.damage > 0 or a.bonus >= 0) { result is :worse }
   }
 
   (some(before), some(after)) = (@before, @after) else return :unknown
   if after.damage > before.damage { return :better }
   if after.damage == before.damage { return :same }
+  if before.heals() and after.heals() { return :resisted }
 
   unresisted = @unresisted else return :worse
   if before.has_overflow or after.has_overflow or unresisted.has_overflow { return :worse }

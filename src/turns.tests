@@ -36,6 +36,23 @@ test "an overflow in any of the three workings stops a case from being resisted,
   expect case.class() == class
 }
 
+test "a turn that does less is also resisted if both weapons heal, whatever the third working does" {
+  (healing, more) = (Turn { damage: each(0, -5), bonus: -1 }, Turn { damage: -9, bonus: -2 })
+  (before, after, class) = each(
+    (healing, more, Class.resisted),
+    (Turn { ..healing, damage: 1 }, more, Class.worse),
+    (Turn { ..healing, bonus: 0 }, more, Class.worse),
+    (Turn { ..healing, has_overflow: true }, more, Class.worse),
+    (healing, Turn { ..more, bonus: 0 }, Class.worse),
+    (healing, Turn { ..more, has_overflow: true }, Class.worse),
+    (healing, healing, Class.same),
+    (more, healing, Class.better),
+  )
+
+  unresisted: Turn? = each(none, more, Turn { ..more, has_overflow: true })
+  expect Case { fight: first_fight, before, after, unresisted }.class() == class
+}
+
 // Returns the counts of fewer turns and more, against 100 hp.
 fn turns_of(before: Int?, after: Int?) -> (Int, Int) {
   var counts = Counts()

@@ -9,7 +9,7 @@ import ./blocks { Axis, Block, Cut, Span, row_size }
 import ./expression { Stat }
 import ./formula { Enemy, Formula, HitPoints, Range, Strikes, Weapon }
 import ./machine { Machine }
-import ./numbers { NumberType }
+import ./numbers { NumberType, Value }
 import ./program { Program }
 import ./sheet { Sheet, hole, overflowed }
 import ./turns { Case, Class, Counts, Fight, Turn }
@@ -111,7 +111,8 @@ fn Bench.work(edit self, unarmed: Block, weapon: Weapon) -> Turns {
   var strike = Sheet {}
   @damage.grow_to(block.sheet_size(), 0)
   strike.read(@machine, edit @damage[..block.sheet_size()], @program.number_type)
-  Turns { strike, strikes: weapon.strikes, number_type: @program.number_type }
+  bonus = @program.bonus(block.element)
+  Turns { strike, strikes: weapon.strikes, bonus, number_type: @program.number_type }
 }
 
 fn armed(span: Span, weapon: Weapon) -> Span {
@@ -121,13 +122,13 @@ fn armed(span: Span, weapon: Weapon) -> Span {
 }
 
 // A weapon's turn in each lane of a block.
-type Turns { strike: Sheet, strikes: Strikes, number_type: NumberType }
+type Turns { strike: Sheet, strikes: Strikes, bonus: Value, number_type: NumberType }
 
 fn Turns.get(self, lane: Size) -> Turn? {
   state = @strike.states[lane]
   if state == hole { return none }
   damage = (Int(@strike.scores[lane]) + @number_type.low) * @strikes
-  Turn { damage, has_overflow: state == overflowed }
+  Turn { damage, has_overflow: state == overflowed, bonus: @bonus }
 }
 
 // The case in each lane of a block.

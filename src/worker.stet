@@ -104,8 +104,7 @@ fn Worker.compare_quickly(edit self, program: Program, block: Block) -> Bool {
 fn Worker.compare_fully(edit self, program: Program, block: Block, edit trackers: [Tracker]) {
   @changes.clear()
   @damage.grow_to(block.sheet_size(), 0)
-  bonus = program.bonuses.get(block.element) else 0  // A formula may have no elements.
-  healing_limit = backward.healing_limit(bonus, program.number_type)
+  healing_limit = backward.healing_limit(program.bonus(block.element), program.number_type)
   for z in 0..=block.z.size {
     @machine.run(block, z)
     swap(edit @sheet, edit @below)
