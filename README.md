@@ -187,6 +187,8 @@ Nor is it proved that the program finishes, or that it won't stop with a panic.
   damages, it's proved that each backward result counts once, rightly with or without an overflow, even
   across a division by zero. So does each combination that's backward from any lower value. Most blocks
   only need a quick comparison in 16 bits. That's proved too, but the choice to use it is only partly proved.
+- **Only healing is left out of the verdict.** Given the damages and the element's number, it's proved that a
+  backward result counts as healing just if both of its combinations heal. So a fall from above 0 never does.
 - **A stretch is only called useless if the damage is the same all along it.** This is mostly tested,
   including every count of stretches and useless upgrades. Two pieces are proved: the quick comparison marks
   just where the damage changes, and a stretch keeps its true length from one block to the next.
@@ -195,10 +197,10 @@ Nor is it proved that the program finishes, or that it won't stop with a panic.
 - **An upgrade is compared once for each enemy, strength and level at which that enemy is met.** It's
   proved that each enemy has the right number of cases, and that none names another level. That the cases
   are all different is only tested.
-- **Each case is classed as the table above says.** Given each turn's damage, and whether it went wrong,
-  the class is proved. So is whether it takes fewer turns or more, and that it counts once in its class's
-  total. Working each turn with the right stats, element and strikes is only tested, and so are the totals
-  for fewer and more turns.
+- **Each case is classed as the table above says.** Given each turn's damage and element, and whether it
+  went wrong, the class is proved. So is whether it takes fewer turns or more, and that it counts once in
+  its class's total. Working each turn with the right stats, element and strikes is only tested, and so are
+  the totals for fewer and more turns.
 - **Any overflow or division by zero that a weapon or a chart meets is reported.** It's proved that every
   weapon stays in the attack range, and that each enemy's defense and levels are in some audit's ranges. The
   ranges made for an enemy's own audit are proved to have every attack, just its defense and levels, and
@@ -208,8 +210,9 @@ Nor is it proved that the program finishes, or that it won't stop with a panic.
   only tested.
 
 **The verdict and the file**
-- **An audit passes just if it counted no overflow, division by zero, backward result or worse case.**
-  That's proved of the list of problems that decides the verdict, and includes the enemies' own audits.
+- **An audit passes just if it counted no overflow, division by zero, backward result or worse case,**
+  healing aside. That's proved of the list of problems that decides the verdict, and includes the enemies'
+  own audits.
 - **The numbers in an accepted file fit the game's type.** That's proved for the steps, the elements, the
   enemies' levels and the ranges of attack, defense and level. The proof leaves out strength, a weapon's
   attack and an enemy's defense.

@@ -161,6 +161,32 @@ inline fn is_healing(formula_loss: u32, score: u32, turn: u32, limit: u32) -> Bo
   (formula_loss != 0) & (max((score +% formula_loss) ^ turn, score ^ turn) < limit)
 }
 
+spec fn Point.damage(self, turn: u32, number_type: NumberType) -> Int {
+  number_type.low + (@score ^ turn)
+}
+
+// A fall is taken for healing just if both of its combinations heal, even across a hole.
+pub proof fn only_healing_is_excused(
+  line: Line,
+  points: [Point],
+  next: Point,
+  turn: u32,
+  bonus: Value,
+  number_type: NumberType,
+) {
+  require points.size > 0, line.remembers(points), turn == 0 or turn == u32.max_value()
+
+  spec loss = line.step(points[points.size - 1], next).formula_loss
+  claim is_healing(loss, next.score, turn, healing_limit(bonus, number_type))
+    == (last_damage(points) is some(last)
+      and last.score > next.score
+      and bonus < 0
+      and last.state == clean
+      and next.state == clean
+      and last.damage(turn, number_type) <= 0
+      and next.damage(turn, number_type) <= 0)
+}
+
 // The `Line`s that leave a block along one axis, if they aren't all zeros.
 pub type Memory {
   lags: Packed = Packed(),
@@ -286,6 +312,10 @@ pub fn Tracker.add_sheet(
       and found.behind == (old found).behind + (old self).count_behind(expected)
   }
 
+  claim if applies {
+    found.healing == (old found).healing + (old self).count_healing(expected, limit)
+  }
+
   claim if applies { @has_taken(old self, expected) }
 
   steps = Steps(@axis, block, z, sheet, below)
@@ -297,6 +327,10 @@ pub fn Tracker.add_sheet(
     if not may_lose {
       no_fall_no_loss(self, steps)
       if @lags.is_empty() { nothing_to_remember(self, steps) }
+    }
+
+    if limit == 0 or not may_lose {
+      tally.counts_nothing(@healing(steps, limit), block.x.size, block.y.size)
     }
   }
 
@@ -330,6 +364,9 @@ pub fn Tracker.add_sheet(
   }
 
   if limit > 0 {
+    spec healing = (old self).healing(steps, limit)
+    prove if applies { steps.are_healing(healing, losses.by_formula, limit) }
+
     found.healing += steps.remove_healing(edit losses.by_formula, limit)
   }
 
@@ -400,16 +437,50 @@ simd fn Steps.has_fall(self) -> Bool {
 
 // Sets each loss that's a case of healing to 0, and returns how many there were.
 simd fn Steps.remove_healing(self, edit by_formula: [u32], limit: u32) -> u32 {
+  claim every healing: List<u32> {
+    if @fit() and @are_healing(healing, old by_formula, limit) {
+      result == count_own(healing, @block.x.size, @block.y.size)
+        and count_own(old by_formula, @block.x.size, @block.y.size)
+          == count_own(by_formula, @block.x.size, @block.y.size) + result
+    }
+  } by {
+    if @fit() and @are_healing(healing, old by_formula, limit) {
+      tally.counts_add(old by_formula, by_formula, healing, @block.x.size, @block.y.size)
+    }
+  }
+
   simd512.enable()
   turn = @turn
   var counts = [u32(0); row_size]
   for y in 0..@block.y.size {
+    invariant every row in 1..=@block.y.size {
+      every x in 0..row_size {
+        loss_at(by_formula, x, row)
+          == if row <= y and @heals(old by_formula, limit, x, row) {
+            0
+          } else {
+            loss_at(old by_formula, x, row)
+          }
+      }
+    }
+
+    invariant every healing: List<u32> {
+      if @fit() and @are_healing(healing, old by_formula, limit) {
+        every x in 1..=@block.x.size { counts[x] == tally.count_in_column(healing, x, y) }
+      }
+    }
+
+    spec counts_were = counts
     edit losses = blocks.row(edit by_formula, y + 1)
     scores = blocks.row(@higher.scores, y)
     for k in 0..row_size {
       heals = is_healing(losses[k], scores[k] ^ turn, turn, limit)
       counts[k] +%= if heals { 1 } else { 0 }
       losses[k] = if heals { 0 } else { losses[k] }
+    }
+
+    prove every x in 0..row_size {
+      counts[x] == counts_were[x] +% (if @heals(old by_formula, limit, x, y + 1) { 1 } else { 0 })
     }
   }
 

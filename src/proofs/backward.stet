@@ -230,6 +230,39 @@ spec fn Tracker.count_losses(self, steps: Steps, by_overflow: Bool) -> Int {
   count_own(@losses(steps, by_overflow), steps.block.x.size, steps.block.y.size)
 }
 
+// A sheet with a 1 for each step that's a case of healing.
+spec fn Tracker.healing(self, steps: Steps, limit: u32) -> [u32] {
+  opaque
+
+  claim every y in 1..=32 {
+    every x in 0..row_size { is_set(result, x, y) == @heals(steps, limit, x, y) }
+  }
+
+  range_list(0, blocks.max_sheet_size)
+    .map(k => if @heals(steps, limit, k % row_size, k / row_size) { u32(1) } else { 0 })
+}
+
+spec fn Tracker.heals(self, steps: Steps, limit: u32, x: Int, y: Int) -> Bool {
+  is_healing(@step_to(steps, x, y).formula_loss, steps.to(x, y).score, steps.turn, limit)
+}
+
+spec fn Tracker.count_healing(self, steps: Steps, limit: u32) -> Int {
+  count_own(@healing(steps, limit), steps.block.x.size, steps.block.y.size)
+}
+
+spec fn loss_at(losses: [u32], x: Int, y: Int) -> u32 { losses.get(y * row_size + x) else 0 }
+
+spec fn Steps.heals(self, losses: [u32], limit: u32, x: Int, y: Int) -> Bool {
+  is_healing(loss_at(losses, x, y), @to(x, y).score, @turn, limit)
+}
+
+// Says whether `marked` has just the losses that are cases of healing.
+spec fn Steps.are_healing(self, marked: [u32], losses: [u32], limit: u32) -> Bool {
+  every y in 1..=@block.y.size {
+    every x in 1..=@block.x.size { is_set(marked, x, y) == @heals(losses, limit, x, y) }
+  }
+}
+
 // Says whether a line only holds on to a point if it comes into this sheet in a hole.
 spec fn Tracker.holds_only_in_holes(self, steps: Steps) -> Bool {
   every y in 1..=steps.block.y.size {
