@@ -971,3 +971,27 @@ test "negative damage isn't healing unless the element's number is below 0" with
     expect absorbed.exit_code == 0
   })
 }
+
+test "a typo in a weapon's kind is refused, and doesn't pass a worse sword" with scenarios {
+  file = """
+    numbers int32
+    damage = max(attack * 2 + level - defense, 1) * element / 100
+    range attack 1..99
+    range defense 0..50
+    range level 1..20
+    range strength 5..10
+    element neutral 100
+    element weak 200
+    weapon "Flame" attack 30 kind frie
+    weapon "Inferno" attack 20 kind fire from "Flame"
+    enemy "Yeti" hp 900 defense 10 element neutral against fire weak
+    """
+
+  refusal =
+    refused("line 9: no enemy names the kind `frie` after `against`, so correct it or leave it out")
+  with_tool(() => {
+    expect audit_of(file) == refusal
+    expect run_command("work f.txt --attack 1 --defense 1 --level 1 --element weak") == refusal
+    expect audit_of(file.replace("frie", "fire")).stdout.contains("120 cases: 120 worse.")
+  })
+}
