@@ -49,6 +49,11 @@ pub type Formula {
       and @attack.has(range.low + weapon.attack)
       and @attack.has(range.high + weapon.attack)
   }
+  // Each kind is named by both a weapon and an enemy, so a typo in either can't go unmatched.
+  claim every kind: Text {
+    (any weapon in @weapons { weapon.kind == kind })
+      == any enemy in @enemies { enemy.against.has(kind) }
+  }
 
 // `element` is a position in the formula's elements, or 0 if it has none.
 pub data Combination { attack: Value, defense: Value, level: Value, element: Size }
