@@ -74,6 +74,7 @@ None.
 - Lines end with LF or CR LF. Any other line break with text on both sides is refused, even in a comment.
 - A refusal has no line only if no one line is at fault: the file can't be opened, has no steps, lacks a
   range for attack, defense or level, or has too many combinations.
+- A weapon's kind that no enemy names is only reported if the file has no other mistake.
 - A character that can't be read is reported ahead of any other mistake on its line.
 - Full-width letters and `ー` are letters, so `ａｔｔａｃｋ` isn't `attack`, and `ー` isn't a minus sign.
 - A step may have up to 500 terms, so that it fits on the stack. The ranges may have up to 2^63 - 1

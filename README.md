@@ -133,7 +133,8 @@ negative. Both have to fit the game's type, and their sum has to stay in the att
 use the strength.
 
 After its element, an enemy may have an `against KIND ELEMENT` for each kind that some weapon has. A
-weapon of that kind meets that element, and other weapons meet the enemy's own.
+weapon of that kind meets that element, and other weapons meet the enemy's own. A weapon whose kind no
+enemy names is refused, since it may be a typo.
 
 An upgrade needs at least one enemy, and has a case for each enemy, strength and level at which that
 enemy is met. A turn's damage is the formula's damage times the strikes.
@@ -213,6 +214,7 @@ Nor is it proved that the program finishes, or that it won't stop with a panic.
 - **An audit passes just if it counted no overflow, division by zero, backward result or worse case,**
   healing aside. That's proved of the list of problems that decides the verdict, and includes the enemies'
   own audits.
+- **Each kind in an accepted file is named by both a weapon and an enemy.** That's proved.
 - **The numbers in an accepted file fit the game's type.** That's proved for the steps, the elements, the
   enemies' levels and the ranges of attack, defense and level. The proof leaves out strength, a weapon's
   attack and an enemy's defense.

@@ -444,13 +444,36 @@ fn Draft.check_weapon(self, weapon: Weapon) {
 }
 
 // A misspelled kind would quietly leave its weapons to meet the enemy's own element.
-fn Draft.check_kinds(self) {
+fn Draft.check_enemy_kinds(self) {
+  claim fails or every enemy in @enemies {
+    every kind, _ in enemy.against {
+      any weapon in @weapons { weapon.kind == kind }
+    }
+  }
+
   kinds = Set.of(@weapons.filter_map(weapon => weapon.kind))
   for enemy in @enemies {
     for kind, _ in enemy.against {
       if not kinds.has(kind) {
         fail Mistake { line: enemy.line, message: "no weapon has the kind `{kind}`" }
       }
+    }
+  }
+}
+
+// So would one that's misspelled in a weapon.
+fn Draft.check_weapon_kinds(self) {
+  claim fails or every weapon in @weapons {
+    if weapon.kind is some(kind) {
+      any enemy in @enemies { enemy.against.has(kind) }
+    }
+  }
+
+  for weapon in @weapons {
+    kind = weapon.kind else continue
+    if not @enemies.any(enemy => enemy.against.has(kind)) {
+      message = "no enemy names the kind `{kind}` after `against`, so correct it or leave it out"
+      fail Mistake { line: weapon.line, message }
     }
   }
 }
@@ -466,25 +489,31 @@ fn Draft.finish(self) -> Formula {
   }
 
   for weapon in @weapons { @check_weapon(weapon) }
-  @check_kinds()
+  @check_enemy_kinds()
 
-  formula = Formula {
+  (attack, defense, level) = (@range(:attack), @range(:defense), @range(:level))
+  if count_combinations(attack, defense, level, @elements) is none {
+    fail lack("the ranges have too many combinations to count")
+  }
+
+  @check_weapon_kinds()
+
+  Formula {
     number_type: @scope.number_type,
     steps: @steps,
-    attack: @range(:attack),
-    defense: @range(:defense),
-    level: @range(:level),
+    attack,
+    defense,
+    level,
     strength: @strength,
     elements: @elements,
     weapons: @weapons,
     enemies: @enemies,
   }
+}
 
-  var count = formula.element_count()
-  for stat in Stat.all {
-    count = count.checked_mul(formula.range(stat).size())
-      else fail lack("the ranges have too many combinations to count")
-  }
-
-  formula
+// Returns none if there are too many to count.
+fn count_combinations(attack: Range, defense: Range, level: Range, elements: [Element]) -> Int? {
+  var count = max(elements.size, 1)
+  for range in [attack, defense, level] { count = try count.checked_mul(range.size()) }
+  count
 }

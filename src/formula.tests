@@ -259,7 +259,7 @@ test "an upgrade needs a weapon above it, and an enemy" {
   expect armory_mistake("-2", "-2 from \"{name}\"")
     == "2: no weapon called `{name}` is listed above"
   expect armory_mistake("enemy", "#") == "3: an upgrade needs an enemy to be compared against"
-  expect mistake("enemy", "#", armory.replace("from", "#")) == "accepted"
+  expect mistake("enemy", "#", armory.replace("from", "#").replace("kind", "#")) == "accepted"
 }
 
 test "a weapon has to stay in the attack range at every strength" {
@@ -292,6 +292,7 @@ test "a weapon meets the element that an enemy has against its kind, or else the
       weapon "Icicle" attack 0 kind ice
       weapon "Cross" attack 0 kind holy
       weapon "Twig" attack 0 kind weak
+      enemy "Ent" hp 9 defense 0 element plain against weak weak
       """
   )
 
@@ -306,6 +307,28 @@ test "a mistake after `against` names the enemy's line" {
   expect armory_mistake("１ weak", "１ ice") == "12: no element called `ice` is listed above"
   expect armory_mistake("炎・１ weak", "") == "12: expected the kind's name"
   expect armory_mistake("0 element plain", "0") == "12: expected `element`"
+}
+
+test "the first weapon whose kind no enemy names is refused, even if it's in no upgrade" {
+  advice = "after `against`, so correct it or leave it out"
+  expect mistake("attack 0", "attack 0 kind ice", armory.replace("-2", "-2 kind 木２"))
+    == "2: no enemy names the kind `木2` {advice}"
+  expect mistake("enemy", "#", armory.replace("from", "#"))
+    == "3: no enemy names the kind `炎・1` {advice}"
+}
+
+test "any other mistake is reported ahead of a kind that no enemy names" {
+  (from, to) = each(
+    ("damage", "total"),
+    ("range level", "#"),
+    ("attack 0", "attack 9"),
+    ("against 炎・１", "against frie"),
+    ("0..0\nrange level 1..1", "0..2147483647\nrange level 0..2147483647"),
+  )
+
+  wide = armory.replace("int8", "int32")
+  expect mistake(from, to, wide) != "accepted"
+  expect mistake(from, to, wide.replace("-2", "-2 kind wood")) == mistake(from, to, wide)
 }
 
 test "an enemy's own formula has each element that it names, once, in the file's order" {

@@ -119,7 +119,7 @@ pub fn any_armed_file(file: Str) -> Text {
   for index in 0..2 + Sim.below(2) {
     text.add("weapon \"blade {index}\" attack {Sim.below(room + 1) - below}")
     text.add(sim.one_of(["", "", "", " strikes 2", " strikes 99"]))
-    if Sim.below(3) > 0 {
+    if not made_up.elements.is_empty() and Sim.below(3) > 0 {
       kind = "k{Sim.below(2)}"
       kinds.add(kind)
       text.add(" kind {kind}")
@@ -129,10 +129,13 @@ pub fn any_armed_file(file: Str) -> Text {
     text.add("\n")
   }
 
-  for enemy in any_enemies(made_up).lines() {
+  listed = any_enemies(made_up)
+  enemies = listed.lines()
+  for index, enemy in enemies {
     text.add(enemy)
     for kind in kinds {
-      if not made_up.elements.is_empty() and Sim.below(4) > 0 {
+      is_last_chance = index == enemies.size - 1 and not text.contains("against {kind}")
+      if is_last_chance or Sim.below(4) > 0 {
         text.add(" against {kind} e{Sim.below(made_up.elements.size)}")
       }
     }

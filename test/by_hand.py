@@ -333,6 +333,9 @@ def any_armory(type_name, ranges):
         against = {kind: random.randrange(2) for kind in ["fire", "ice"] if random.random() < 0.7}
         levels = random.choice([None, any_levels(ranges[2], low, high)])
         enemies.append(Enemy(f"E{index}", hp, defense, levels, random.randrange(2), against))
+    for kind in ["fire", "ice"]:
+        if not any(kind in enemy.against for enemy in enemies):
+            enemies[0].against[kind] = enemies[0].element
     return attacks[below:below + len(attacks) - room], weapons, enemies
 
 

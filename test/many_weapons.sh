@@ -30,7 +30,7 @@ END
     if [ $((n % 2)) = 1 ]; then kind=fire; else kind=steel; fi
     echo "weapon \"Blade $n\" attack $n kind $kind from \"Blade $((n - 1))\""
     echo "enemy \"Drake $n\" hp 1 defense $((100 + n)) element neutral against fire immune"
-    echo "enemy \"Slime $n\" hp 1 defense $((101 - n)) element neutral"
+    echo "enemy \"Slime $n\" hp 1 defense $((101 - n)) element neutral against steel neutral"
   done
 } > formula
 
