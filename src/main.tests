@@ -995,3 +995,42 @@ test "a typo in a weapon's kind is refused, and doesn't pass a worse sword" with
     expect audit_of(file.replace("frie", "fire")).stdout.contains("120 cases: 120 worse.")
   })
 }
+
+test "the attacks that beat a boss outside the ranges aren't simply called useless" with scenarios {
+  file = """
+    numbers int32
+    damage = min(max(attack * 4 - defense, 1), 99)
+    range attack 1..99
+    range defense 0..50
+    range level 1..20
+    enemy "Boss" hp 900 defense 255
+    """
+
+  with_tool(() => {
+    result = audit_of(file)
+    expect result.exit_code == 0
+    for stretch in ["attack 38..99", "level 1..20"] {
+      expect result.stdout.contains(
+        "along {stretch}, except perhaps against 1 enemy outside the ranges.\n"
+      )
+    }
+  })
+}
+
+test "an enemy is one exception, even if it isn't shown or leaves both ranges" with scenarios {
+  file = """
+    numbers int32
+    damage = max(attack + level - defense, 1)
+    range attack 1..3
+    range defense 10..10
+    range level 1..1
+    enemy "Slime" hp 5 defense 10
+    enemy "Shade" hp 50 defense 10 levels 20..20
+    enemy "Omega" hp 50 defense 12 levels 20..20
+    """
+
+  with_tool(() => {
+    expect audit_of(file).stdout
+      .contains("along attack 1..3, except perhaps against 2 enemies outside the ranges.\n")
+  })
+}
