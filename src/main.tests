@@ -1,7 +1,7 @@
 // These tests run the real main on a simulated machine.
 import sim
 import server/scenarios { CommandResult, run_command, write_file }
-import ./samples { any_enemies, any_file }
+import ./samples { any_enemies, any_file, combinations }
 
 const sword = """
   numbers int16
@@ -1032,5 +1032,33 @@ test "an enemy is one exception, even if it isn't shown or leaves both ranges" w
   with_tool(() => {
     expect audit_of(file).stdout
       .contains("along attack 1..3, except perhaps against 2 enemies outside the ranges.\n")
+  })
+}
+
+test "a useless stretch makes an exception of each enemy that it wasn't tried on" (_run: u32)
+    with scenarios {
+  file = any_file()
+  text = file + any_enemies(formula.parse(file))
+  trace(text)
+  made_up = formula.parse(text)
+  tried = Set.of(combinations(made_up).map(at => (Int(at.defense), Int(at.level))))
+  untried = made_up.enemies.count(enemy => {
+    levels = enemy.levels else made_up.level
+    not (tried.has((enemy.defense, levels.low)) and tried.has((enemy.defense, levels.high)))
+  })
+
+  exception: Text? = match untried {
+    0 => none
+    1 => "1 enemy outside the ranges."
+    else => "{untried} enemies outside the ranges."
+  }
+
+  with_tool(() => {
+    result = audit_of(text)
+    for line in result.stdout.lines() {
+      if line.contains("Whatever") {
+        expect line.cut_text(", except perhaps against ").1 == exception
+      }
+    }
   })
 }
