@@ -10,7 +10,8 @@ None.
 3. No overflow is missed, and each one names the step that caused it, not a later step that was
    handed a wrapped number.
 4. The SIMD damage is exactly the plain version's, for every combination.
-5. A stretch is only called useless if the damage is the same all along it.
+5. A stretch is only called useless if the damage is the same all along it. If an enemy leaves the
+   ranges, the report says that it may be an exception.
 6. A chart shows the fewest hits that defeat the enemy. Whatever it marks as wrong is explained in the
    report, and fails the audit.
 7. A mistake in my file is refused with its line, and never audited as some other formula.

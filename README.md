@@ -119,6 +119,11 @@ The levels only have to fit the game's type, so a bonus boss may come after the 
 defense is in range, its own audit is only shown when something goes wrong, under ENEMIES OUTSIDE THE
 LEVEL RANGE.
 
+Useless upgrades are only looked for within the ranges. So the report counts the enemies whose defense or
+levels leave them, whether or not their own audits are shown:
+
+    Whatever the other stats are, nothing changes along attack 38..99, except perhaps against 1 enemy outside the ranges.
+
 ## Comparing weapons
 
     range strength 5..60

@@ -68,7 +68,7 @@ fn run(command: Command) -> u8 {
       (found, outsiders) = (audit.run(formula), audit.outsiders(formula))
       compared = upgrades.compare(formula)
       problems = report.problems(found, outsiders, compared)
-      Console.print(report.findings(formula, found))
+      Console.print(report.findings(formula, found, outsiders))
       for stat in Stat.all {
         if report.outsider_findings(outsiders, stat) is some(section) { Console.print(section) }
       }

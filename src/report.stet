@@ -16,7 +16,7 @@ const max_spans_listed = 5
 const max_enemies_listed = 5
 const max_confirmed = 100_000
 
-pub fn findings(formula: Formula, audit: Audit) -> Text {
+pub fn findings(formula: Formula, audit: Audit, outsiders: [Outsider]) -> Text {
   var report = Report { formula }
   report.overview(audit)
   report.heading("OVERFLOWS", total(audit.faults.overflows) == 0)
@@ -26,7 +26,7 @@ pub fn findings(formula: Formula, audit: Audit) -> Text {
   report.heading("BACKWARD RESULTS", audit.trends.is_empty())
   for trend in audit.trends { report.backward(trend) }
   report.heading("USELESS UPGRADES", audit.trends.is_empty())
-  for trend in audit.trends { report.stretches(trend) }
+  for trend in audit.trends { report.stretches(trend, outsiders.size) }
   report.text
 }
 
@@ -254,7 +254,7 @@ fn nearest_below(formula: Formula, stat: Stat, at: Combination) -> (Combination,
   panic("a backward result has nothing below it")
 }
 
-fn Report.stretches(edit self, trend: Trend) {
+fn Report.stretches(edit self, trend: Trend, outsider_count: Size) {
   (stat, found, range) = (trend.stat, trend.stretches, @formula.range(trend.stat))
   if found.useless_steps == 0 {
     return @line(1, "One more {stat.name} never leaves the damage the same.")
@@ -263,17 +263,25 @@ fn Report.stretches(edit self, trend: Trend) {
   steps = @formula.combination_count() / range.size() * (range.size() - 1)
   share = "{found.useless_steps.with_commas()} of {counted(steps, "case", "cases")}"
   @line(1, "One more {stat.name} does nothing in {share}.")
-  @dead_stretches(trend)
+  @dead_stretches(trend, outsider_count)
   @stretch(stat, found.at_bottom, "at the bottom of the range")
   @stretch(stat, found.in_middle, "in the middle of the range")
   @stretch(stat, found.at_top, "up to the top of the range")
 }
 
-fn Report.dead_stretches(edit self, trend: Trend) {
+fn Report.dead_stretches(edit self, trend: Trend, outsider_count: Size) {
   var dead = Spans {}
   trend.stretches.each_dead(@formula.range(trend.stat), stretch => dead.add(stretch))
   if dead.count == 0 { return }
-  @line(2, "Whatever the other stats are, nothing changes along {trend.stat.name} {dead.text()}.")
+
+  var sentence =
+    "Whatever the other stats are, nothing changes along {trend.stat.name} {dead.text()}"
+  if outsider_count > 0 {
+    enemies = counted(outsider_count, "enemy", "enemies")
+    sentence.add(", except perhaps against {enemies} outside the ranges")
+  }
+
+  @line(2, "{sentence}.")
 }
 
 fn Report.stretch(edit self, stat: Stat, tally: Tally, place: Str) {
