@@ -62,6 +62,11 @@ fn Work.combination(self, formula: Formula) -> Combination {
 }
 
 fn run(command: Command) -> u8 {
+  // It only gives 0 or 1 once all that it printed is known to be written.
+  claim if succeeds and result <= 1 {
+    after Console.print(_) returned _ { Stdout.flush returned :done }
+  }
+
   match command {
     :audit(file) => {
       formula = read_formula(file.path())

@@ -1,7 +1,9 @@
 #!/usr/bin/env python3
 """Checks what the built program does when its report can't all be written."""
 import os
+import resource
 import subprocess
+import time
 
 LOST = (101, b"The program couldn't write its standard output.\n")
 
@@ -28,6 +30,26 @@ def check_full_disk(command):
     assert ended == LOST, (command, ended)
 
 
+def check_little_room(command, code, report):
+    for room in [0, 1, 2048, 65_536, len(report) - 1, len(report)]:
+        # Python ignores the signal for a file that's too large, and the program inherits that.
+        with open("report", "w") as file:
+            ended = ending(command, file, restore_signals=False,
+                           preexec_fn=lambda: resource.setrlimit(resource.RLIMIT_FSIZE, (room, room)))
+        assert ended == (LOST if room < len(report) else (code, b"")), (command, room, ended)
+        with open("report", "rb") as file:
+            assert file.read() == report[:room], (command, room)
+
+
+def check_slow_reader(command, code, report):
+    reader, writer = os.pipe()
+    os.set_blocking(writer, False)
+    with subprocess.Popen(command, stdout=writer) as program, open(reader, "rb") as pipe:
+        os.close(writer)
+        time.sleep(3)
+        assert pipe.read() == report and program.wait() == code, command
+
+
 def check_closed_pipe(command):
     reader, writer = os.pipe()
     os.close(reader)
@@ -37,6 +59,9 @@ def check_closed_pipe(command):
 
 write_formula("passes", "attack")
 write_formula("fails", "100 - attack")
-for name in ["passes", "fails"]:
+for name, code in [("passes", 0), ("fails", 1)]:
+    whole = subprocess.run(audit(name), capture_output=True).stdout
     check_closed_pipe(audit(name))
+    check_slow_reader(audit(name), code, whole)
+    check_little_room(audit(name), code, whole)
     check_full_disk(audit(name))
