@@ -23,6 +23,7 @@ None.
 11. Any overflow or division by zero that a weapon meets is reported under its step, and fails the audit.
 12. An upgrade is compared exactly once for each enemy, strength and level at which that enemy is met,
     and at no other level.
+13. An audit that exits with 0 or 1 has written its whole report.
 
 ## Other rules that a user would notice
 - An overflow wraps, and the formula carries on with the wrapped number. A game that saturates has to

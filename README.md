@@ -21,7 +21,8 @@ where it's met, and with each element that it names.
 
 `audit` exits with 1 if it finds an overflow, a division by zero, a backward result that isn't healing or
 a worse weapon upgrade, and otherwise with 0. `work` shows the steps for one combination. Both exit with 2
-for bad input.
+for bad input. If any output can't be written, as on a full disk, they say so and exit with 101. A reader
+that closes the pipe early ends them quietly, with 141.
 
 The example has 200 million combinations. Here's part of its report:
 
@@ -219,6 +220,8 @@ Nor is it proved that the program finishes, or that it won't stop with a panic.
 - **An audit passes just if it counted no overflow, division by zero, backward result or worse case,**
   healing aside. That's proved of the list of problems that decides the verdict, and includes the enemies'
   own audits.
+- **An audit that exits with 0 or 1 has written its whole report.** It's proved that it only gives those
+  codes if, after its last print, the runtime says that no output was lost.
 - **Each kind in an accepted file is named by both a weapon and an enemy.** That's proved.
 - **The numbers in an accepted file fit the game's type.** That's proved for the steps, the elements, the
   enemies' levels and the ranges of attack, defense and level. The proof leaves out strength, a weapon's

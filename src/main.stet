@@ -67,7 +67,7 @@ fn run(command: Command) -> u8 {
     after Console.print(_) returned _ { Stdout.flush returned :done }
   }
 
-  match command {
+  code: u8 = match command {
     :audit(file) => {
       formula = read_formula(file.path())
       (found, outsiders) = (audit.run(formula), audit.outsiders(formula))
@@ -88,6 +88,13 @@ fn run(command: Command) -> u8 {
       for line in worksheet.lines(formula, work.combination(formula)) { Console.print(line) }
       0
     }
+  }
+
+  // The runtime would end the same way, but it only reports lost output if main returns 0.
+  match Stdout.flush() {
+    :done => code
+    :failed(:closed) => 141
+    :failed(_) => io.report(101, "The program couldn't write its standard output.")
   }
 }
 

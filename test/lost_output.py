@@ -2,6 +2,7 @@
 """Checks what the built program does when its report can't all be written."""
 import os
 import resource
+import signal
 import subprocess
 import time
 
@@ -12,11 +13,11 @@ def audit(name):
     return [os.environ["PROGRAM"], "audit", name]
 
 
-def write_formula(name, damage):
+def write_formula(name, damage, enemy_count):
     with open(name, "w") as file:
         file.write(f"numbers int32\ndamage = {damage}\n")
         file.write("range attack 1..99\nrange defense 0..9\nrange level 1..9\n")
-        file.write('enemy "Slime" hp 900 defense 1\n' * 200)  # The report is more than a pipe holds.
+        file.write('enemy "Slime" hp 900 defense 1\n' * enemy_count)
 
 
 def ending(command, output, **options):
@@ -53,15 +54,17 @@ def check_slow_reader(command, code, report):
 def check_closed_pipe(command):
     reader, writer = os.pipe()
     os.close(reader)
-    ended = ending(["sh", "-c", '"$@"; exit $?', "sh", *command], writer)
-    assert ended == (141, b""), (command, ended)
+    assert ending(command, writer) == (-signal.SIGPIPE, b""), command
+    assert ending(command, writer, restore_signals=False) == (141, b""), command
 
 
-write_formula("passes", "attack")
-write_formula("fails", "100 - attack")
-for name, code in [("passes", 0), ("fails", 1)]:
-    whole = subprocess.run(audit(name), capture_output=True).stdout
-    check_closed_pipe(audit(name))
-    check_slow_reader(audit(name), code, whole)
-    check_little_room(audit(name), code, whole)
-    check_full_disk(audit(name))
+# With 200 enemies, the report is more than a pipe or the program's buffer holds.
+for enemy_count in [0, 200]:
+    for damage, code in [("attack", 0), ("100 - attack", 1)]:
+        name = f"exits-{code}-with-{enemy_count}-enemies"
+        write_formula(name, damage, enemy_count)
+        whole = subprocess.run(audit(name), capture_output=True).stdout
+        check_closed_pipe(audit(name))
+        check_slow_reader(audit(name), code, whole)
+        check_little_room(audit(name), code, whole)
+        check_full_disk(audit(name))
