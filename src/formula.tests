@@ -75,6 +75,22 @@ test "more combinations than a count can hold are refused" {
   }
 }
 
+const huge_boss = """
+  numbers uint32
+  damage = attack
+  range attack 0..4294967295
+  range defense 0..0
+  range level 1..1
+  enemy "Boss" hp 900 defense 0 levels 0..4294967295
+  """
+
+test "an enemy whose own audit has too many combinations is refused at its line" {
+  expect parse(huge_boss) fails Mistake {
+    line: some(6),
+    message: "this enemy's own audit has too many combinations to count",
+  }
+}
+
 test "a damaged file is read or refused, and never panics" (position: u16, new_byte: u8?) {
   var bytes = copy each(sample, armory).bytes
   index = Int(position) % bytes.size
