@@ -91,6 +91,49 @@ test "an enemy whose own audit has too many combinations is refused at its line"
   }
 }
 
+// The first two multiply to just 2^63 - 1.
+const huge_sizes = [2_323_823_089, 3_969_050_863, 3_969_050_864, 1 << 32, 1 << 31, 1 << 30, 1]
+
+test "a file is refused just if one of its audits has more than 2^63 - 1 combinations" (_run: u32) {
+  (attacks, defenses) = (sim.one_of(huge_sizes), sim.one_of([1, 2]))
+  levels = sim.one_of([1, sim.one_of(huge_sizes)])
+  var lines: List<Text> = [
+    "numbers uint32",
+    "damage = attack",
+    "range attack 0..{attacks - 1}",
+    "range defense 0..{defenses - 1}",
+    "range level 0..{levels - 1}",
+    "range strength 0..0",
+    "element e0 0",
+    "element e1 0",
+    "element e2 0",
+    `weapon "A" attack 0 kind a`,
+    `weapon "B" attack 0 kind b`,
+  ]
+
+  // Each audit's line, and its combinations.
+  var audits: List<(Int?, i128)> = [(none, i128(attacks) * defenses * levels * 3)]
+  for _ in 0..1 + Sim.below(2) {
+    own_levels = sim.one_of(huge_sizes)
+    named = List.filled_by(3, _ => "e{Sim.below(1 + Sim.below(3))}")
+    lines.push(
+      "enemy \"Boss\" hp 1 defense {Sim.below(3)} levels 0..{own_levels - 1} "
+        + "element {named[0]} against a {named[1]} against b {named[2]}"
+    )
+    audits.push((lines.size, i128(attacks) * own_levels * Set.of(named).size))
+  }
+
+  trace(lines)
+  too_large = audits.first_where(((_, count)) => count > 9_223_372_036_854_775_807)
+  _ = parse(lines.join("\n")) catch e {
+    expect too_large is some((line, _)) and line == e.line
+    expect e.message.ends_with("too many combinations to count")
+    return
+  }
+
+  expect too_large is none
+}
+
 test "a damaged file is read or refused, and never panics" (position: u16, new_byte: u8?) {
   var bytes = copy each(sample, armory).bytes
   index = Int(position) % bytes.size
