@@ -76,8 +76,10 @@ None.
 - Lines end with LF or CR LF. Any other line break with text on both sides is refused, even in a comment.
 - A refusal has no line only if no one line is at fault: the file can't be opened, has no steps, lacks a
   range for attack, defense or level, or has too many combinations.
-- A weapon's kind that no enemy names is only reported if the file has no other mistake.
+- A weapon's kind that no enemy names is reported after any other mistake in the file, but ahead of an
+  enemy with too many combinations.
 - A character that can't be read is reported ahead of any other mistake on its line.
 - Full-width letters and `ー` are letters, so `ａｔｔａｃｋ` isn't `attack`, and `ー` isn't a minus sign.
 - A step may have up to 500 terms, so that it fits on the stack. The ranges may have up to 2^63 - 1
-  combinations, so that they can be counted.
+  combinations, so that they can be counted. So may an enemy's own audit, counting the elements that it
+  tries, and the first enemy with more is refused at its line. `work` refuses the same files as `audit`.

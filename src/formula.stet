@@ -123,6 +123,15 @@ pub fn Enemy.element_met_by(self, weapon: Weapon) -> Size {
   @against.get(kind) else @element
 }
 
+fn Enemy.elements_named(self, elements: [Element]) -> List<Element> {
+  var named = List<Element>()
+  for index, element in elements {
+    if index == @element or @against.any((_, met) => met == index) { named.push(element) }
+  }
+
+  named
+}
+
 spec fn Enemy.levels_fit(self, number_type: NumberType) -> Bool {
   levels = @levels else return true
   levels.fits(number_type)
@@ -150,13 +159,7 @@ pub fn Formula.against(self, enemy: Enemy) -> Formula {
     if @elements.get(enemy.element_met_by(weapon)) is some(met) { result.elements.has(met) }
   }
 
-  var elements = List<Element>()
-  for index, element in @elements {
-    if index == enemy.element or enemy.against.any((_, met) => met == index) {
-      elements.push(element)
-    }
-  }
-
+  elements = enemy.elements_named(@elements)
   (defense, level) = (Range.only(enemy.defense), @levels_of(enemy))
   Formula { ..self, defense, level, elements, weapons: [], enemies: [] }
 }
@@ -497,6 +500,13 @@ fn Draft.finish(self) -> Formula {
   }
 
   @check_weapon_kinds()
+  for enemy in @enemies {
+    (levels, elements) = (enemy.levels else level, enemy.elements_named(@elements))
+    if count_combinations(attack, Range.only(enemy.defense), levels, elements) is none {
+      message = "this enemy's own audit has too many combinations to count"
+      fail Mistake { line: enemy.line, message }
+    }
+  }
 
   Formula {
     number_type: @scope.number_type,

@@ -89,6 +89,10 @@ test "an enemy whose own audit has too many combinations is refused at its line"
     line: some(6),
     message: "this enemy's own audit has too many combinations to count",
   }
+
+  at_limit = huge_boss.replace("attack 0..4294967295", "attack 1..2323823089")
+  expect mistake("0..4294967295", "1..3969050863", at_limit) == "accepted"
+  expect mistake("0..4294967295", "0..3969050863", at_limit).starts_with("6: ")
 }
 
 // The first two multiply to just 2^63 - 1.
