@@ -472,9 +472,9 @@ fn Draft.check_weapon_kinds(self) {
     }
   }
 
+  kinds = Set.of(@enemies.flat_map(enemy => enemy.against.keys()))
   for weapon in @weapons {
-    kind = weapon.kind else continue
-    if not @enemies.any(enemy => enemy.against.has(kind)) {
+    if weapon.kind is some(kind) and not kinds.has(kind) {
       message = "no enemy names the kind `{kind}` after `against`, so correct it or leave it out"
       fail Mistake { line: weapon.line, message }
     }
