@@ -40,7 +40,8 @@ The example has 200 million combinations. Here's part of its report:
 examples/late_game.txt has 8 billion combinations. On four cores with AVX-512, expect 0.4 to 0.9 s and
 7 MB, or a little longer and 9 MB with a fall and some overflows. slow/load.sh times both. With only AVX2,
 expect nearly twice the time. It takes two or three times as long if `element` comes in an early step,
-since the elements share the steps before it, or if most combinations have something wrong.
+since the elements share the steps before it, or if one of the eight elements heals. If most combinations
+overflow, expect 4 to 9 s, and if they all divide by zero, 12 to 30 s.
 
 Memory grows in two ways. It takes from nothing to about 16 bytes for each combination of an element and
 the two shorter ranges. And to list where the damage changes, stays or falls, each core at work keeps up
@@ -232,12 +233,14 @@ stops if they disagree. For a stretch it tries every value, or 100,000 spread ev
 counts aren't worked again.
 
 **Also only tested.** That an example is the first, worst or longest of its kind, the lists of places and
-enemies, the range of the damage, and that a worked line reads back as a step.
+enemies, the range of the damage, and that a worked line reads back as a step. So are the count of enemies
+outside the ranges, and the limit on an audit's combinations.
 
 The tests compare SIMD with the plain version on made-up formulas, and whole audits with a slow model.
 test/by_hand.py works out every finding in exact fractions, for ranges of up to 4,100 values, and compares
 the built program's, on the real instructions and all cores. test/late_game.sh checks the findings for 8
-billion combinations, and test/many_weapons.sh those for 198 million cases of upgrades.
+billion combinations, and test/many_weapons.sh those for 198 million cases of upgrades. test/lost_output.py
+tries a full disk, a report that's cut short, a slow reader and a closed pipe.
 
 ## The code
 
