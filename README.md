@@ -165,6 +165,22 @@ enemies with the most resisted or worse cases. The worst case is worked for both
         Twin Blades, 2 strikes: attack 19, defense 30, level 1
           damage  max(19 * 2 + 1 - 30, 1) = 9
 
+## What a pass doesn't tell you
+
+An audit can pass with any of these in your file, so look for them yourself.
+
+- **A weapon is only compared with the one that it replaces.** If Steel replaces Flame, and Flame replaces
+  Iron, then Steel may do less than Iron without any case being worse.
+- **An enemy outside a range isn't compared with that range's end.** If the levels stop at 20, and a boss
+  has `levels 21..30`, then a fall on reaching level 21 isn't seen. Nor is more damage at a boss's defense
+  than at the top of the defense range. Widen the range to have them compared.
+- **Unused steps and elements get no remark.** If `damage` names the step before your floor, or you leave
+  out `* element / 100`, then the formula is audited just as you wrote it.
+- **A turn's total isn't checked against the game's type.** Three strikes of 86 count as 258 even in uint8,
+  though a game that adds them up in a byte would wrap.
+- **Negative damage alone passes,** since an element may heal. The report's second line gives the lowest
+  damage.
+
 ## How sure it is
 
 No proof covers a whole audit. The program cuts the ranges into small blocks of combinations, and most of
