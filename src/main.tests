@@ -3,6 +3,83 @@ import sim
 import server/scenarios { CommandResult, run_command, write_file }
 import ./samples { any_enemies, any_file, combinations }
 
+with scenarios
+
+// Runs a command on a new machine, which has this file as f.txt.
+pub fn run_with(file: [u8], command: Str) -> CommandResult {
+  var result = CommandResult {}
+  scenarios.run(main, autostart: false, () => {
+    write_file("f.txt", file)
+    result = run_command(command)
+  })
+
+  result
+}
+
+pub fn audit_of(file: [u8]) -> CommandResult { run_with(file, "audit f.txt") }
+
+pub fn work_of(file: [u8], options: Str) -> CommandResult { run_with(file, "work f.txt {options}") }
+
+// Expects the command to have been refused, with nothing else printed, and returns the reason.
+pub fn refusal(result: CommandResult) -> Text {
+  reason = result.stderr.trim_prefix("damage: ").trim_suffix("\n")
+  expect result == CommandResult { exit_code: 2, stderr: "damage: {reason}\n" }
+  reason
+}
+
+// What an audit printed, cut at its blank lines. Each of `findings` begins with its heading.
+pub data Printout {
+  exit_code: Int,
+  overview: Text,
+  findings: List<Text>,
+  charts: List<Text>,
+  verdict: Text,
+}
+
+const above_charts = """
+  HITS TO DEFEAT
+    Bars are on a log scale. ! is more hits than in the row above, and * is an overflow.
+  """
+
+// Expects the file to be audited, with a chart for each enemy.
+pub fn printout_of(file: Str) -> Printout {
+  result = audit_of(file)
+  expect result.stderr == "" and result.stdout.ends_with("\n")
+
+  var parts = result.stdout.trim_suffix("\n").split_text("\n\n").map(part => "{part}")
+  overview = parts.remove(0)
+  verdict = parts.pop() else panic("a report has a verdict")
+  var charts = List<Text>()
+  if parts.find(above_charts) is some(index) {
+    charts = parts.split_off(index + 1)
+    parts.truncate(index)
+    expect not charts.is_empty()
+  }
+
+  expect charts.size == file.count("\nenemy ")
+  Printout { exit_code: result.exit_code, overview, findings: parts, charts, verdict }
+}
+
+fn Printout.position(self, heading: Str) -> Size {
+  @findings.find_where(section => section.starts_with("{heading}\n"))
+    else panic("the report has no {heading}")
+}
+
+pub fn Printout.section(self, heading: Str) -> Text { @findings[@position(heading)] }
+
+// Returns this section, the findings after it, and the verdict.
+pub fn Printout.ending(self, heading: Str) -> Text {
+  (@findings[@position(heading)..] + [@verdict]).join("\n\n")
+}
+
+pub fn Printout.without(self, heading: Str) -> Printout {
+  var rest = self
+  _ = rest.findings.remove(@position(heading))
+  rest
+}
+
+pub const passed = "PASSED: no overflows, divisions by zero or backward results."
+
 const sword = """
   numbers int16
   base = attack * level - defense
@@ -14,120 +91,93 @@ const sword = """
   element weak 150
   """
 
-fn with_tool(scene: fn()) {
-  scenarios.run(main, autostart: false, files: [("sword", sword)], scene)
+test "work shows each step, and each overflow" {
+  expect work_of(sword, "--attack 22 --defense 1 --level 10 --element weak").stdout == """
+    base    22 * 10 - 1 = 219
+    damage  max(round(219 * 150 / 100), 1) = 1
+            ^ overflow: 219 * 150 is 32850, which wraps to -32686
+
+    """
+
+  dividing = sword.replace("- defense", "/ defense")
+  expect work_of(dividing, "--attack -2 --defense 0 --level 1 --element weak")
+    == CommandResult { stdout: "base  (-2) * 1 / 0 = division by zero\n" }
 }
 
-fn refused(message: Str) -> CommandResult {
-  CommandResult { exit_code: 2, stderr: "damage: {message}\n" }
+test "bad input is refused with exit code 2" {
+  stats = "--attack 1 --defense 1 --level"
+  expect refusal(work_of(sword, "{stats} 1")) == "--element has to be one of: plain, weak"
+  expect refusal(work_of(sword, "{stats} 40000")) == "40000 doesn't fit in int16"
+  expect refusal(run_with(sword, "work lost {stats} 1")) == "lost: no such file or folder"
+  expect refusal(work_of(sword.replace("base *", "bass *"), "{stats} 1"))
+    == "line 3: `bass` isn't a stat or an earlier step"
 }
 
-test "work shows each step, and each overflow" with scenarios {
-  with_tool(() => {
-    expect run_command("work sword --attack 22 --defense 1 --level 10 --element weak").stdout == """
-      base    22 * 10 - 1 = 219
-      damage  max(round(219 * 150 / 100), 1) = 1
-              ^ overflow: 219 * 150 is 32850, which wraps to -32686
+test "an audit that finds problems shows them, and exits with 1" {
+  file = """
+    numbers uint8
+    power = if attack < 5 then attack * 10 else attack * 7
+    damage = max(power, 20) * 4
+    range attack 1..10
+    range defense 0..0
+    range level 1..1
+    """
 
-      """
+  result = audit_of(file)
+  expect result.exit_code == 1
+  expect result.stdout == """
+    Tried 10 combinations in uint8: attack 1..10, defense 0..0, level 1..1.
+    Damage runs from 24 to 252.
 
-    write_file("zero", sword.replace("- defense", "/ defense"))
-    expect run_command("work zero --attack -2 --defense 0 --level 1 --element weak")
-      == CommandResult { stdout: "base  (-2) * 1 / 0 = division by zero\n" }
-  })
-}
+    OVERFLOWS
+      Step `damage` (line 3) is the first to overflow in 1 combination.
+        First at attack 10, defense 0, level 1:
+          power   if 10 < 5 then 10 * 10 else 10 * 7 = 70
+          damage  max(70, 20) * 4 = 24
+                  ^ overflow: 70 * 4 is 280, which wraps to 24
 
-test "bad input is refused with exit code 2" with scenarios {
-  with_tool(() => {
-    stats = "--attack 1 --defense 1 --level"
-    expect run_command("work sword {stats} 1") == refused("--element has to be one of: plain, weak")
-    expect run_command("work sword {stats} 40000") == refused("40000 doesn't fit in int16")
-    expect run_command("work lost {stats} 1") == refused("lost: no such file or folder")
-
-    write_file("typo", sword.replace("base *", "bass *"))
-    expect run_command("work typo {stats} 1")
-      == refused("line 3: `bass` isn't a stat or an earlier step")
-  })
-}
-
-test "an audit that finds problems shows them, and exits with 1" with scenarios {
-  with_tool(() => {
-    write_file(
-      "small",
-      """
-        numbers uint8
-        power = if attack < 5 then attack * 10 else attack * 7
-        damage = max(power, 20) * 4
-        range attack 1..10
-        range defense 0..0
-        range level 1..1
-        """,
-    )
-
-    result = run_command("audit small")
-    expect result.exit_code == 1
-    expect result.stdout == """
-      Tried 10 combinations in uint8: attack 1..10, defense 0..0, level 1..1.
-      Damage runs from 24 to 252.
-
-      OVERFLOWS
-        Step `damage` (line 3) is the first to overflow in 1 combination.
-          First at attack 10, defense 0, level 1:
+    BACKWARD RESULTS
+      One more attack gives less damage in 2 cases.
+        2 combinations give less damage than some lower attack does.
+        1 case with no overflow, on reaching attack 5.
+        In the worst, damage goes from 160 to 140:
+          attack 4, defense 0, level 1
+            power   if 4 < 5 then 4 * 10 else 4 * 7 = 40
+            damage  max(40, 20) * 4 = 160
+          attack 5, defense 0, level 1
+            power   if 5 < 5 then 5 * 10 else 5 * 7 = 35
+            damage  max(35, 20) * 4 = 140
+        1 case with an overflow, on reaching attack 10.
+        In the worst, damage goes from 252 to 24:
+          attack 9, defense 0, level 1
+            power   if 9 < 5 then 9 * 10 else 9 * 7 = 63
+            damage  max(63, 20) * 4 = 252
+          attack 10, defense 0, level 1
             power   if 10 < 5 then 10 * 10 else 10 * 7 = 70
             damage  max(70, 20) * 4 = 24
                     ^ overflow: 70 * 4 is 280, which wraps to 24
 
-      BACKWARD RESULTS
-        One more attack gives less damage in 2 cases.
-          2 combinations give less damage than some lower attack does.
-          1 case with no overflow, on reaching attack 5.
-          In the worst, damage goes from 160 to 140:
-            attack 4, defense 0, level 1
-              power   if 4 < 5 then 4 * 10 else 4 * 7 = 40
-              damage  max(40, 20) * 4 = 160
-            attack 5, defense 0, level 1
-              power   if 5 < 5 then 5 * 10 else 5 * 7 = 35
-              damage  max(35, 20) * 4 = 140
-          1 case with an overflow, on reaching attack 10.
-          In the worst, damage goes from 252 to 24:
-            attack 9, defense 0, level 1
-              power   if 9 < 5 then 9 * 10 else 9 * 7 = 63
-              damage  max(63, 20) * 4 = 252
-            attack 10, defense 0, level 1
-              power   if 10 < 5 then 10 * 10 else 10 * 7 = 70
-              damage  max(70, 20) * 4 = 24
-                      ^ overflow: 70 * 4 is 280, which wraps to 24
+    USELESS UPGRADES
+      One more attack does nothing in 1 of 9 cases.
+        Whatever the other stats are, nothing changes along attack 1..2.
+        1 stretch at the bottom of the range. The longest stays at 80 damage:
+          attack 1..2, defense 0, level 1
 
-      USELESS UPGRADES
-        One more attack does nothing in 1 of 9 cases.
-          Whatever the other stats are, nothing changes along attack 1..2.
-          1 stretch at the bottom of the range. The longest stays at 80 damage:
-            attack 1..2, defense 0, level 1
+    FAILED: 1 overflow, 2 backward results.
 
-      FAILED: 1 overflow, 2 backward results.
-
-      """
-  })
+    """
 }
 
-test "an audit that finds only useless upgrades passes" with scenarios {
-  with_tool(() => {
-    write_file("wide", sword.replace("int16", "int32"))
-    result = run_command("audit wide")
-    expect result.exit_code == 0
-    expect result.stdout.contains("More attack never gives less damage.")
-    expect result.stdout.contains("One more attack does nothing in")
-    expect result.stdout.ends_with("PASSED: no overflows, divisions by zero or backward results.\n")
-  })
+test "an audit that finds only useless upgrades passes" {
+  printout = printout_of(sword.replace("int16", "int32"))
+  expect printout.section("BACKWARD RESULTS").contains("More attack never gives less damage.")
+  expect printout.section("USELESS UPGRADES").contains("One more attack does nothing in")
+  expect printout.exit_code == 0 and printout.verdict == passed
 }
 
-test "an audit charts each enemy" with scenarios {
-  with_tool(() => {
-    write_file("foes", sword + "\nenemy \"竜王\" hp 90 defense 2 element plain")
-    stdout = run_command("audit foes").stdout
-    expect stdout.contains("HITS TO DEFEAT\n")
-    expect stdout.contains("\n  竜王: 90 hp, defense 2, element plain\n")
-  })
+test "an audit charts each enemy" {
+  printout = printout_of(sword + "\nenemy \"竜王\" hp 90 defense 2 element plain")
+  expect printout.charts[0].starts_with("  竜王: 90 hp, defense 2, element plain\n")
 }
 
 const metal_slime = """
@@ -139,57 +189,48 @@ const metal_slime = """
   enemy "Metal Slime" hp 400 defense 255
   """
 
-test "an overflow against an enemy outside the defense range fails the audit" with scenarios {
-  with_tool(() => {
-    write_file("metal", metal_slime)
-    result = run_command("audit metal")
-    expect result.exit_code == 1
-    expect result.stdout.contains("Step `damage` (line 2) is the first to overflow")
-  })
+test "an overflow against an enemy outside the defense range fails the audit" {
+  printout = printout_of(metal_slime)
+  expect printout.exit_code == 1
+  expect printout.section("ENEMIES OUTSIDE THE DEFENSE RANGE")
+    .contains("Step `damage` (line 2) is the first to overflow")
 }
 
-test "an enemy outside the defense range is audited with its own element alone" with scenarios {
-  with_tool(() => {
-    ranges = sword.replace("1..30", "1..20")
-    sound = "\nenemy \"Golem\" hp 90 defense 5 element weak"
-      + "\nenemy \"Ghost\" hp 90 defense -19 element plain"
-      + "\nenemy \"Bat\" hp 90 defense 4 element weak"
-    write_file("sound", ranges + sound)
-    expect run_command("audit sound").exit_code == 0
+test "an enemy outside the defense range is audited with its own element alone" {
+  ranges = sword.replace("1..30", "1..20")
+  sound = "\nenemy \"Golem\" hp 90 defense 5 element weak"
+    + "\nenemy \"Ghost\" hp 90 defense -19 element plain"
+    + "\nenemy \"Bat\" hp 90 defense 4 element weak"
+  expect printout_of(ranges + sound).exit_code == 0
 
-    write_file("broken", ranges + sound + "\nenemy \"Wisp\" hp 90 defense -19 element weak")
-    stdout = run_command("audit broken").stdout
-    expect stdout.contains("""
-      ENEMIES OUTSIDE THE DEFENSE RANGE
-        Golem, at defense 5: nothing goes wrong.
-        Ghost, at defense -19: nothing goes wrong.
-        Wisp, at defense -19: 1 overflow, 2 backward results.
-          Step `damage` (line 3) is the first to overflow in 1 combination.
-            First at attack 20, defense -19, level 10, element weak:
-              base    20 * 10 - (-19) = 219
-      """)
-    expect stdout.ends_with("\nFAILED: problems with 1 enemy outside the defense range.\n")
-  })
+  printout = printout_of(ranges + sound + "\nenemy \"Wisp\" hp 90 defense -19 element weak")
+  expect printout.section("ENEMIES OUTSIDE THE DEFENSE RANGE").starts_with("""
+    ENEMIES OUTSIDE THE DEFENSE RANGE
+      Golem, at defense 5: nothing goes wrong.
+      Ghost, at defense -19: nothing goes wrong.
+      Wisp, at defense -19: 1 overflow, 2 backward results.
+        Step `damage` (line 3) is the first to overflow in 1 combination.
+          First at attack 20, defense -19, level 10, element weak:
+            base    20 * 10 - (-19) = 219
+    """)
+  expect printout.verdict == "FAILED: problems with 1 enemy outside the defense range."
 }
 
-test "whatever a chart marks is explained, and fails the audit" (_run: u32) with scenarios {
+test "whatever a chart marks is explained, and fails the audit" (_run: u32) {
   file = any_file()
   text = file + any_enemies(formula.parse(file))
   trace(text)
-  with_tool(() => {
-    write_file("made_up", text)
-    result = run_command("audit made_up")
-    (findings, some(charts)) = result.stdout.cut_text("* is an overflow.") else panic("no chart")
-    for (mark, finding) in [
-      ("*", "is the first to overflow"),
-      ("/0", "divides by zero"),
-      ("!", "One more attack gives less damage"),
-    ] {
-      if charts.contains(mark) {
-        expect findings.contains(finding) and charts.contains("FAILED") and result.exit_code == 1
-      }
+  printout = printout_of(text)
+  for (mark, finding) in [
+    ("*", "is the first to overflow"),
+    ("/0", "divides by zero"),
+    ("!", "One more attack gives less damage"),
+  ] {
+    if printout.charts.any(each => each.contains(mark)) {
+      expect printout.findings.any(section => section.contains(finding))
+      expect printout.exit_code == 1 and printout.verdict.starts_with("FAILED")
     }
-  })
+  }
 }
 
 // Returns a file that has these lines from line 2 on.
@@ -197,115 +238,94 @@ fn file_with(lines: [Str]) -> Text {
   "numbers int32\n{lines.join("\n")}\nrange attack 1..9\nrange defense 0..0\nrange level 1..1\n"
 }
 
-fn audit_of(file: [u8]) -> CommandResult {
-  write_file("f.txt", file)
-  run_command("audit f.txt")
+test "stacked multipliers in a rounding function are refused, with both ways out" {
+  expect refusal(audit_of(file_with(["damage = round(attack * 150 / 100 * 125 / 100)"])))
+    == "line 2: round only rounds its last division, so write one division, as in "
+      + "round(a * 3 * 5 / 8), or put the others in parentheses, as in round((a * 3 / 2) * 5 / 4)"
+
+  file = file_with(["base = attack / 2 / 3", "damage = 1 + round_up((base / 2 / 3))"])
+  expect refusal(audit_of(file)).starts_with("line 3: round_up only rounds its last division")
 }
 
-test "stacked multipliers in a rounding function are refused, with both ways out" with scenarios {
-  with_tool(() => {
-    expect audit_of(file_with(["damage = round(attack * 150 / 100 * 125 / 100)"])) == refused(
-      "line 2: round only rounds its last division, so write one division, as in "
-        + "round(a * 3 * 5 / 8), or put the others in parentheses, as in round((a * 3 / 2) * 5 / 4)"
-    )
+test "work shows the parentheses around a rounding function's earlier divisions" {
+  file = file_with([
+    "twice = round((attack * 150 / 100) * 125 / 100)",
+    "once = round(attack * 150 * 125 / 10000)",
+    "mixed = round_up((twice / 2 + once) / 3)",
+    "damage = mixed * 100 / 2 / 7",
+  ])
 
-    result = audit_of(file_with(["base = attack / 2 / 3", "damage = 1 + round_up((base / 2 / 3))"]))
-    expect result.exit_code == 2 and result.stdout == ""
-    expect result.stderr.starts_with("damage: line 3: round_up only rounds its last division")
-  })
+  expect work_of(file, "--attack 3 --defense 0 --level 1") == CommandResult {
+    stdout: """
+      twice   round((3 * 150 / 100) * 125 / 100) = 5
+      once    round(3 * 150 * 125 / 10000) = 6
+      mixed   round_up((5 / 2 + 6) / 3) = 3
+      damage  3 * 100 / 2 / 7 = 21
+
+      """,
+  }
 }
 
-test "work shows the parentheses around a rounding function's earlier divisions" with scenarios {
-  with_tool(() => {
-    write_file("stacked", file_with([
-      "twice = round((attack * 150 / 100) * 125 / 100)",
-      "once = round(attack * 150 * 125 / 10000)",
-      "mixed = round_up((twice / 2 + once) / 3)",
-      "damage = mixed * 100 / 2 / 7",
-    ]))
+test "full-width spaces and digits are read, in a file and in --element" {
+  file = file_with([
+    "　攻撃１　=　attack * ２　# 基本",
+    "\u{3000}",
+    "damage = 攻撃1 * element / １0０",
+    "element　炎・氷{each("2", "２")}　１５０",
+  ])
 
-    expect run_command("work stacked --attack 3 --defense 0 --level 1") == CommandResult {
-      stdout: """
-        twice   round((3 * 150 / 100) * 125 / 100) = 5
-        once    round(3 * 150 * 125 / 10000) = 6
-        mixed   round_up((5 / 2 + 6) / 3) = 3
-        damage  3 * 100 / 2 / 7 = 21
-
-        """,
-    }
-  })
+  stats = "--attack 7 --defense 0 --level 1"
+  expect work_of(file, "{stats} --element 炎・氷{each("2", "２")}")
+    == CommandResult { stdout: "攻撃1   7 * 2 = 14\ndamage  14 * 150 / 100 = 21\n" }
 }
 
-test "full-width spaces and digits are read, in a file and in --element" with scenarios {
-  with_tool(() => {
-    write_file("typed", file_with([
-      "　攻撃１　=　attack * ２　# 基本",
-      "\u{3000}",
-      "damage = 攻撃1 * element / １0０",
-      "element　炎・氷{each("2", "２")}　１５０",
-    ]))
+test "a file with Japanese typing is audited" {
+  file = """
+    numbers int32
+    物理・威力 = attack * ３
+    damage = 物理・威力
+    range　attack　１..１２
+    range defense ０..０
+    range level 1..1
+    """
 
-    stats = "--attack 7 --defense 0 --level 1"
-    expect run_command("work typed {stats} --element 炎・氷{each("2", "２")}")
-      == CommandResult { stdout: "攻撃1   7 * 2 = 14\ndamage  14 * 150 / 100 = 21\n" }
-  })
+  expect audit_of(file) == CommandResult {
+    stdout: """
+      Tried 12 combinations in int32: attack 1..12, defense 0..0, level 1..1.
+      Damage runs from 3 to 36.
+
+      OVERFLOWS
+        None.
+
+      BACKWARD RESULTS
+        More attack never gives less damage.
+
+      USELESS UPGRADES
+        One more attack never leaves the damage the same.
+
+      PASSED: no overflows, divisions by zero or backward results.
+
+      """,
+  }
 }
 
-test "a file with Japanese typing is audited" with scenarios {
-  with_tool(() => {
-    file = """
-      numbers int32
-      物理・威力 = attack * ３
-      damage = 物理・威力
-      range　attack　１..１２
-      range defense ０..０
-      range level 1..1
-      """
-
-    expect audit_of(file) == CommandResult {
-      stdout: """
-        Tried 12 combinations in int32: attack 1..12, defense 0..0, level 1..1.
-        Damage runs from 3 to 36.
-
-        OVERFLOWS
-          None.
-
-        BACKWARD RESULTS
-          More attack never gives less damage.
-
-        USELESS UPGRADES
-          One more attack never leaves the damage the same.
-
-        PASSED: no overflows, divisions by zero or backward results.
-
-        """,
-    }
-  })
+test "Japanese typing that's refused is given the reason" {
+  expect refusal(audit_of(file_with(["damage ＝ attack"])))
+    == "line 2: can't read `＝` (U+FF1D) here"
+  expect refusal(audit_of(file_with(["攻撃１ = attack", "攻撃1 = attack * 2", "damage = 攻撃1"])))
+    == "line 3: there's already a step called `攻撃1`"
 }
 
-test "Japanese typing that's refused is given the reason" with scenarios {
-  with_tool(() => {
-    expect audit_of(file_with(["damage ＝ attack"]))
-      == refused("line 2: can't read `＝` (U+FF1D) here")
-    expect audit_of(file_with(["攻撃１ = attack", "攻撃1 = attack * 2", "damage = 攻撃1"]))
-      == refused("line 3: there's already a step called `攻撃1`")
-  })
+test "a file saved as Shift-JIS is refused at its first line that isn't UTF-8" {
+  attack: List<u8> = [0x8d, 0x55, 0x8c, 0x82]  // This is 攻撃.
+  expect refusal(audit_of(concat(["numbers int32\r\n", attack, " = attack\r\ndamage = ", attack])))
+    == "f.txt: line 2: it isn't UTF-8 text"
 }
 
-test "a file saved as Shift-JIS is refused at its first line that isn't UTF-8" with scenarios {
-  with_tool(() => {
-    attack: List<u8> = [0x8d, 0x55, 0x8c, 0x82]  // This is 攻撃.
-    expect audit_of(concat(["numbers int32\r\n", attack, " = attack\r\ndamage = ", attack]))
-      == refused("f.txt: line 2: it isn't UTF-8 text")
-  })
-}
-
-test "a last step that isn't damage is refused at its line" with scenarios {
-  with_tool(() => {
-    expect audit_of(file_with(["damage = attack", "capped = min(damage, 5)"]))
-      == refused("line 3: the last step has to be called `damage`")
-    expect audit_of(file_with([])) == refused("the last step has to be called `damage`")
-  })
+test "a last step that isn't damage is refused at its line" {
+  expect refusal(audit_of(file_with(["damage = attack", "capped = min(damage, 5)"])))
+    == "line 3: the last step has to be called `damage`"
+  expect refusal(audit_of(file_with([]))) == "the last step has to be called `damage`"
 }
 
 // Makes up a line that spoils a good file, when it's put anywhere below the last step.
@@ -320,7 +340,7 @@ fn any_bad_line() -> List<u8> {
   concat([sim.one_of(["", "# 炎", "enemy \""]), stray, sim.one_of(["", " = 1"])])
 }
 
-test "when one line spoils a file, the refusal gives that line" (_run: u32) with scenarios {
+test "when one line spoils a file, the refusal gives that line" (_run: u32) {
   file = any_file()
   good = "# 剣\n\n{file}\n# 敵\n{any_enemies(formula.parse(file))}"
   var lines = good.lines().map(line => copy line.bytes)
@@ -328,23 +348,10 @@ test "when one line spoils a file, the refusal gives that line" (_run: u32) with
   lines.insert(index, any_bad_line())
   bytes = concat([sim.one_of(["", "\u{feff}"]), lines.join(sim.one_of(["\n", "\r\n"]))])
   trace(bytes.utf8_lossy())
-  with_tool(() => {
-    result = audit_of(bytes)
-    expect result.exit_code == 2 and result.stdout == ""
-    expect result.stderr.contains(" line {index + 1}: ")
-  })
+  expect refusal(audit_of(bytes)).trim_prefix("f.txt: ").starts_with("line {index + 1}: ")
 }
 
-// Returns the exit code, and the report from `heading` on, without the charts.
-fn findings_from(heading: Str, file: Str) -> (Int, Text) {
-  result = audit_of(file)
-  lines = result.stdout.lines()
-  (some(start), some(end)) =
-    (lines.find(heading), lines.find("HITS TO DEFEAT")) else panic("a section is missing")
-  (result.exit_code, lines[start..end].join("\n") + "\n" + lines[lines.size - 1])
-}
-
-test "twin blades that do less to an armored enemy fail the audit" with scenarios {
+test "twin blades that do less to an armored enemy fail the audit" {
   file = """
     numbers int32
     damage = max(attack * 2 + level - defense, 1)
@@ -375,12 +382,11 @@ test "twin blades that do less to an armored enemy fail the audit" with scenario
     FAILED: 1 worse weapon upgrade.
     """
 
-  with_tool(() => {
-    expect findings_from("WEAPON UPGRADES", file) == (1, expected)
-  })
+  printout = printout_of(file)
+  expect printout.exit_code == 1 and printout.ending("WEAPON UPGRADES") == expected
 }
 
-test "an upgrade that's only resisted passes" with scenarios {
+test "an upgrade that's only resisted passes" {
   file = """
     numbers int16
     weapon = attack - defense
@@ -411,12 +417,11 @@ test "an upgrade that's only resisted passes" with scenarios {
     PASSED: no overflows, divisions by zero or backward results.
     """
 
-  with_tool(() => {
-    expect findings_from("WEAPON UPGRADES", file) == (0, expected)
-  })
+  printout = printout_of(file)
+  expect printout.exit_code == 0 and printout.ending("WEAPON UPGRADES") == expected
 }
 
-test "a division by zero is an unknown case, and only five enemies are listed" with scenarios {
+test "a division by zero is an unknown case, and only five enemies are listed" {
   file = """
     numbers int32
     damage = (attack - defense) * element / 100 / level
@@ -455,12 +460,11 @@ test "a division by zero is an unknown case, and only five enemies are listed" w
     FAILED: 40 divisions by zero, 1 worse weapon upgrade.
     """
 
-  with_tool(() => {
-    expect findings_from("WEAPON UPGRADES", file) == (1, expected)
-  })
+  printout = printout_of(file)
+  expect printout.exit_code == 1 and printout.ending("WEAPON UPGRADES") == expected
 }
 
-test "an overflow that only a weapon's kind meets is reported under its step" with scenarios {
+test "an overflow that only a weapon's kind meets is reported under its step" {
   file = """
     numbers uint8
     base = attack - defense
@@ -512,12 +516,12 @@ test "an overflow that only a weapon's kind meets is reported under its step" wi
     FAILED: problems with 1 enemy outside the defense range, 1 worse weapon upgrade.
     """
 
-  with_tool(() => {
-    expect findings_from("ENEMIES OUTSIDE THE DEFENSE RANGE", file) == (1, expected)
-  })
+  printout = printout_of(file)
+  expect printout.exit_code == 1
+  expect printout.ending("ENEMIES OUTSIDE THE DEFENSE RANGE") == expected
 }
 
-test "a mistake about weapons is refused at the line that's at fault" with scenarios {
+test "a mistake about weapons is refused at the line that's at fault" {
   start = """
     numbers int32
     damage = attack * element / 100
@@ -538,14 +542,10 @@ test "a mistake about weapons is refused at the line that's at fault" with scena
     (8, "{iron}\n{steel}\n{slime}"),
   )
 
-  with_tool(() => {
-    result = audit_of("{start}\n{rest}\n")
-    expect result.exit_code == 2 and result.stdout == ""
-    expect result.stderr.starts_with("damage: line {line}: ")
-  })
+  expect refusal(audit_of("{start}\n{rest}\n")).starts_with("line {line}: ")
 }
 
-test "weapons change nothing but their own section and the verdict" with scenarios {
+test "weapons change nothing but their own section and the verdict" {
   unarmed = sword.replace("int16", "int32") + "\nenemy \"Bat\" hp 90 defense 2 element plain"
   armed = unarmed + " against ice weak\nrange strength 2..9\nweapon \"Icicle\" attack 1 kind ice\n"
   downgrades = """
@@ -553,14 +553,12 @@ test "weapons change nothing but their own section and the verdict" with scenari
     weapon "Puddle" attack -1 from "Icicle"
     """
 
-  with_tool(() => {
-    expect audit_of(armed) == audit_of(unarmed)
+  expect audit_of(armed) == audit_of(unarmed)
 
-    var sections = audit_of(armed + downgrades).stdout.split_text("\n\n").map(each => "{each}")
-    expect sections.pop() == "FAILED: 2 worse weapon upgrades.\n"
-    sections.retain(section => not section.starts_with("WEAPON UPGRADES"))
-    expect audit_of(unarmed).stdout.starts_with(sections.join("\n\n") + "\n\nPASSED")
-  })
+  printout = printout_of(armed + downgrades)
+  expect printout.exit_code == 1 and printout.verdict == "FAILED: 2 worse weapon upgrades."
+  expect Printout { ..printout.without("WEAPON UPGRADES"), exit_code: 0, verdict: passed }
+    == printout_of(unarmed)
 }
 
 const early_game = """
@@ -572,20 +570,16 @@ const early_game = """
 
   """
 
-test "bad levels are refused at the enemy's line" with scenarios {
+test "bad levels are refused at the enemy's line" {
   enemies = """
     enemy "Slime" hp 100 defense 2 levels 1..5
     enemy "Golem" hp 200 defense 30 levels {each("20..16", "16..40000", "16")}
     """
 
-  with_tool(() => {
-    result = audit_of(early_game + enemies)
-    expect result.exit_code == 2 and result.stdout == ""
-    expect result.stderr.starts_with("damage: line 7: ")
-  })
+  expect refusal(audit_of(early_game + enemies)).starts_with("line 7: ")
 }
 
-test "an upgrade isn't judged at levels where the enemy isn't met" with scenarios {
+test "an upgrade isn't judged at levels where the enemy isn't met" {
   file = early_game + """
     range strength 5..6
     weapon "Iron Sword" attack 20
@@ -615,13 +609,12 @@ test "an upgrade isn't judged at levels where the enemy isn't met" with scenario
             26  6  ████████████    5  ███████████    5  ███████████
     """
 
-  with_tool(() => {
-    expect findings_from("WEAPON UPGRADES", file) == (0, expected)
-    expect audit_of(file).stdout.contains(last_chart)
-  })
+  printout = printout_of(file)
+  expect printout.exit_code == 0 and printout.ending("WEAPON UPGRADES") == expected
+  expect printout.charts.last() == last_chart
 }
 
-test "an enemy with no levels is met along the whole range" with scenarios {
+test "an enemy with no levels is met along the whole range" {
   file = early_game + """
     range strength 5..6
     weapon "Iron Sword" attack 20
@@ -657,13 +650,12 @@ test "an enemy with no levels is met along the whole range" with scenarios {
             26   9  ███████████      8  ██████████      8  ██████████
     """
 
-  with_tool(() => {
-    expect findings_from("WEAPON UPGRADES", file) == (1, expected)
-    expect audit_of(file).stdout.contains(last_chart)
-  })
+  printout = printout_of(file)
+  expect printout.exit_code == 1 and printout.ending("WEAPON UPGRADES") == expected
+  expect printout.charts.last() == last_chart
 }
 
-test "an enemy may have one or two levels, and elements after them" with scenarios {
+test "an enemy may have one or two levels, and elements after them" {
   file = """
     numbers int16
     levels = attack + level
@@ -698,13 +690,12 @@ test "an enemy may have one or two levels, and elements after them" with scenari
             13  12  █████████████   10  ████████████
     """
 
-  with_tool(() => {
-    expect findings_from("WEAPON UPGRADES", file) == (0, expected)
-    expect audit_of(file).stdout.contains(last_chart)
-  })
+  printout = printout_of(file)
+  expect printout.exit_code == 0 and printout.ending("WEAPON UPGRADES") == expected
+  expect printout.charts.last() == last_chart
 }
 
-test "an enemy outside the defense range is audited at just its levels" with scenarios {
+test "an enemy outside the defense range is audited at just its levels" {
   file = """
     numbers uint16
     damage = attack * 2 + level - defense
@@ -753,10 +744,10 @@ test "an enemy outside the defense range is audited at just its levels" with sce
             12  10  ███████████     6  █████████   4  ███████
     """
 
-  with_tool(() => {
-    expect findings_from("ENEMIES OUTSIDE THE DEFENSE RANGE", file) == (1, expected)
-    expect audit_of(file).stdout.contains(last_chart)
-  })
+  printout = printout_of(file)
+  expect printout.exit_code == 1
+  expect printout.ending("ENEMIES OUTSIDE THE DEFENSE RANGE") == expected
+  expect printout.charts.last() == last_chart
 }
 
 // With defense 0, this first overflows at level 26.
@@ -769,7 +760,7 @@ const post_game = """
 
   """
 
-test "an overflow at a level outside the range is explained, and fails the audit" with scenarios {
+test "an overflow at a level outside the range is explained, and fails the audit" {
   file = post_game + """
     enemy "Omega" hp 900 defense 0 levels 26..26
     enemy "Dragon" hp 900 defense 0 levels 20..25
@@ -800,25 +791,19 @@ test "an overflow at a level outside the range is explained, and fails the audit
     FAILED: problems with 1 enemy outside the defense range, problems with 2 enemies outside the level range.
     """
 
-  with_tool(() => {
-    expect findings_from("ENEMIES OUTSIDE THE DEFENSE RANGE", file) == (1, expected)
-  })
+  printout = printout_of(file)
+  expect printout.exit_code == 1
+  expect printout.ending("ENEMIES OUTSIDE THE DEFENSE RANGE") == expected
 }
 
-test "a sound enemy's levels add nothing to a report but its chart" with scenarios {
+test "a sound enemy's levels add nothing to a report but its chart" {
   levels = each("1..20", "5..6", "20..25", "21..25")
-  with_tool(() => {
-    result = audit_of(post_game + "enemy \"Dragon\" hp 900 defense 0 levels {levels}")
-    var sections = result.stdout.split_text("\n\n").map(each => "{each}")
-    expect sections[4].starts_with("HITS TO DEFEAT")
-    expect sections[5].starts_with("  Dragon: 900 hp, defense 0, levels {levels}\n")
-
-    sections.remove_range(4, 6)
-    expect result.exit_code == 0 and sections.join("\n\n") == audit_of(post_game).stdout
-  })
+  printout = printout_of(post_game + "enemy \"Dragon\" hp 900 defense 0 levels {levels}")
+  expect printout.charts[0].starts_with("  Dragon: 900 hp, defense 0, levels {levels}\n")
+  expect printout.exit_code == 0 and Printout { ..printout, charts: [] } == printout_of(post_game)
 }
 
-test "a healing element doesn't hide a real fall" with scenarios {
+test "a healing element doesn't hide a real fall" {
   file = """
     numbers int32
     edge = if attack < 50 then attack else attack - 2
@@ -849,18 +834,14 @@ test "a healing element doesn't hide a real fall" with scenarios {
       One more level gives less damage in 88,191 cases.
         88,191 combinations give less damage than some lower level does.
         88,191 cases of healing, left out of the verdict.
-
-    USELESS UPGRADES
     """
 
-  with_tool(() => {
-    result = audit_of(file)
-    expect result.stdout.contains(expected)
-    expect result.exit_code == 1 and result.stdout.ends_with("\nFAILED: 1,020 backward results.\n")
-  })
+  printout = printout_of(file)
+  expect printout.section("BACKWARD RESULTS") == expected
+  expect printout.exit_code == 1 and printout.verdict == "FAILED: 1,020 backward results."
 }
 
-test "a stronger hero or sword may heal more, in the ranges or outside them" with scenarios {
+test "a stronger hero or sword may heal more, in the ranges or outside them" {
   file = """
     numbers int32
     damage = max(attack * 2 + level - defense, 1) * element / 100
@@ -904,12 +885,11 @@ test "a stronger hero or sword may heal more, in the ranges or outside them" wit
     PASSED: no overflows, divisions by zero or backward results.
     """
 
-  with_tool(() => {
-    expect findings_from("BACKWARD RESULTS", file) == (0, expected)
-  })
+  printout = printout_of(file)
+  expect printout.exit_code == 0 and printout.ending("BACKWARD RESULTS") == expected
 }
 
-test "a fall from above 0, or with an overflow, isn't healing" with scenarios {
+test "a fall from above 0, or with an overflow, isn't healing" {
   file = """
     numbers int8
     damage = attack * element + 45
@@ -938,18 +918,14 @@ test "a fall from above 0, or with an overflow, isn't healing" with scenarios {
                     ^ overflow: 5 * (-30) is -150, which wraps to 106
                     ^ overflow: 106 + 45 is 151, which wraps to -105
         2 cases of healing, left out of the verdict.
-
-    USELESS UPGRADES
     """
 
-  with_tool(() => {
-    result = audit_of(file)
-    expect result.exit_code == 1 and result.stdout.contains(expected)
-    expect result.stdout.ends_with("\nFAILED: 1 overflow, 2 backward results.\n")
-  })
+  printout = printout_of(file)
+  expect printout.section("BACKWARD RESULTS") == expected
+  expect printout.exit_code == 1 and printout.verdict == "FAILED: 1 overflow, 2 backward results."
 }
 
-test "negative damage isn't healing unless the element's number is below 0" with scenarios {
+test "negative damage isn't healing unless the element's number is below 0" {
   file = """
     numbers int32
     edge = if attack < 3 then attack else attack - 2
@@ -960,19 +936,19 @@ test "negative damage isn't healing unless the element's number is below 0" with
     element plain 0
     """
 
-  with_tool(() => {
-    plain = audit_of(file)
-    expect plain.stdout.contains("\n    1 case with no overflow, on reaching attack 3.\n")
-    expect plain.exit_code == 1 and plain.stdout.ends_with("\nFAILED: 1 backward result.\n")
-    expect not plain.stdout.contains("healing")
+  plain = printout_of(file)
+  expect plain.section("BACKWARD RESULTS")
+    .contains("\n    1 case with no overflow, on reaching attack 3.\n")
+  expect plain.exit_code == 1 and plain.verdict == "FAILED: 1 backward result."
+  expect not plain.findings.any(section => section.contains("healing"))
 
-    absorbed = audit_of(file.replace("plain 0", "absorb -1"))
-    expect absorbed.stdout.contains("does.\n    1 case of healing, left out of the verdict.\n")
-    expect absorbed.exit_code == 0
-  })
+  absorbed = printout_of(file.replace("plain 0", "absorb -1"))
+  expect absorbed.section("BACKWARD RESULTS")
+    .ends_with("does.\n    1 case of healing, left out of the verdict.")
+  expect absorbed.exit_code == 0
 }
 
-test "a typo in a weapon's kind is refused, and doesn't pass a worse sword" with scenarios {
+test "a typo in a weapon's kind is refused, and doesn't pass a worse sword" {
   file = """
     numbers int32
     damage = max(attack * 2 + level - defense, 1) * element / 100
@@ -987,16 +963,15 @@ test "a typo in a weapon's kind is refused, and doesn't pass a worse sword" with
     enemy "Yeti" hp 900 defense 10 element neutral against fire weak
     """
 
-  refusal =
-    refused("line 9: no enemy names the kind `frie` after `against`, so correct it or leave it out")
-  with_tool(() => {
-    expect audit_of(file) == refusal
-    expect run_command("work f.txt --attack 1 --defense 1 --level 1 --element weak") == refusal
-    expect audit_of(file.replace("frie", "fire")).stdout.contains("120 cases: 120 worse.")
-  })
+  reason = "line 9: no enemy names the kind `frie` after `against`, so correct it or leave it out"
+  expect refusal(audit_of(file)) == reason
+  expect refusal(work_of(file, "--attack 1 --defense 1 --level 1 --element weak")) == reason
+
+  corrected = printout_of(file.replace("frie", "fire"))
+  expect corrected.section("WEAPON UPGRADES").contains("120 cases: 120 worse.")
 }
 
-test "the attacks that beat a boss outside the ranges aren't simply called useless" with scenarios {
+test "the attacks that beat a boss outside the ranges aren't simply called useless" {
   file = """
     numbers int32
     damage = min(max(attack * 4 - defense, 1), 99)
@@ -1006,18 +981,15 @@ test "the attacks that beat a boss outside the ranges aren't simply called usele
     enemy "Boss" hp 900 defense 255
     """
 
-  with_tool(() => {
-    result = audit_of(file)
-    expect result.exit_code == 0
-    for stretch in ["attack 38..99", "level 1..20"] {
-      expect result.stdout.contains(
-        "along {stretch}, except perhaps against 1 enemy outside the ranges.\n"
-      )
-    }
-  })
+  printout = printout_of(file)
+  expect printout.exit_code == 0
+  for stretch in ["attack 38..99", "level 1..20"] {
+    expect printout.section("USELESS UPGRADES")
+      .contains("along {stretch}, except perhaps against 1 enemy outside the ranges.\n")
+  }
 }
 
-test "an enemy is one exception, even if it isn't shown or leaves both ranges" with scenarios {
+test "an enemy is one exception, even if it isn't shown or leaves both ranges" {
   file = """
     numbers int32
     damage = max(attack + level - defense, 1)
@@ -1029,14 +1001,12 @@ test "an enemy is one exception, even if it isn't shown or leaves both ranges" w
     enemy "Omega" hp 50 defense 12 levels 20..20
     """
 
-  with_tool(() => {
-    expect audit_of(file).stdout
-      .contains("along attack 1..3, except perhaps against 2 enemies outside the ranges.\n")
-  })
+  expect printout_of(file)
+    .section("USELESS UPGRADES")
+    .contains("along attack 1..3, except perhaps against 2 enemies outside the ranges.\n")
 }
 
-test "a useless stretch makes an exception of each enemy that it wasn't tried on" (_run: u32)
-    with scenarios {
+test "a useless stretch makes an exception of each enemy that it wasn't tried on" (_run: u32) {
   file = any_file()
   text = file + any_enemies(formula.parse(file))
   trace(text)
@@ -1053,12 +1023,9 @@ test "a useless stretch makes an exception of each enemy that it wasn't tried on
     else => "{untried} enemies outside the ranges."
   }
 
-  with_tool(() => {
-    result = audit_of(text)
-    for line in result.stdout.lines() {
-      if line.contains("Whatever") {
-        expect line.cut_text(", except perhaps against ").1 == exception
-      }
+  for line in printout_of(text).findings.join("\n").lines() {
+    if line.contains("Whatever") {
+      expect line.cut_text(", except perhaps against ").1 == exception
     }
-  })
+  }
 }
