@@ -1,7 +1,6 @@
 // These tests run the real main on a simulated machine.
-import sim
 import server/scenarios { CommandResult, run_command, write_file }
-import ./samples { any_enemies, any_file, combinations }
+import ./samples { any_enemies, any_file, combinations, sword }
 
 with scenarios
 
@@ -80,106 +79,6 @@ pub fn Printout.without(self, heading: Str) -> Printout {
 
 pub const passed = "PASSED: no overflows, divisions by zero or backward results."
 
-const sword = """
-  numbers int16
-  base = attack * level - defense
-  damage = max(round(base * element / 100), 1)
-  range attack 1..30
-  range defense 0..4
-  range level 1..10
-  element plain 100
-  element weak 150
-  """
-
-test "work shows each step, and each overflow" {
-  expect work_of(sword, "--attack 22 --defense 1 --level 10 --element weak").stdout == """
-    base    22 * 10 - 1 = 219
-    damage  max(round(219 * 150 / 100), 1) = 1
-            ^ overflow: 219 * 150 is 32850, which wraps to -32686
-
-    """
-
-  dividing = sword.replace("- defense", "/ defense")
-  expect work_of(dividing, "--attack -2 --defense 0 --level 1 --element weak")
-    == CommandResult { stdout: "base  (-2) * 1 / 0 = division by zero\n" }
-}
-
-test "bad input is refused with exit code 2" {
-  stats = "--attack 1 --defense 1 --level"
-  expect refusal(work_of(sword, "{stats} 1")) == "--element has to be one of: plain, weak"
-  expect refusal(work_of(sword, "{stats} 40000")) == "40000 doesn't fit in int16"
-  expect refusal(run_with(sword, "work lost {stats} 1")) == "lost: no such file or folder"
-  expect refusal(work_of(sword.replace("base *", "bass *"), "{stats} 1"))
-    == "line 3: `bass` isn't a stat or an earlier step"
-}
-
-test "an audit that finds problems shows them, and exits with 1" {
-  file = """
-    numbers uint8
-    power = if attack < 5 then attack * 10 else attack * 7
-    damage = max(power, 20) * 4
-    range attack 1..10
-    range defense 0..0
-    range level 1..1
-    """
-
-  result = audit_of(file)
-  expect result.exit_code == 1
-  expect result.stdout == """
-    Tried 10 combinations in uint8: attack 1..10, defense 0..0, level 1..1.
-    Damage runs from 24 to 252.
-
-    OVERFLOWS
-      Step `damage` (line 3) is the first to overflow in 1 combination.
-        First at attack 10, defense 0, level 1:
-          power   if 10 < 5 then 10 * 10 else 10 * 7 = 70
-          damage  max(70, 20) * 4 = 24
-                  ^ overflow: 70 * 4 is 280, which wraps to 24
-
-    BACKWARD RESULTS
-      One more attack gives less damage in 2 cases.
-        2 combinations give less damage than some lower attack does.
-        1 case with no overflow, on reaching attack 5.
-        In the worst, damage goes from 160 to 140:
-          attack 4, defense 0, level 1
-            power   if 4 < 5 then 4 * 10 else 4 * 7 = 40
-            damage  max(40, 20) * 4 = 160
-          attack 5, defense 0, level 1
-            power   if 5 < 5 then 5 * 10 else 5 * 7 = 35
-            damage  max(35, 20) * 4 = 140
-        1 case with an overflow, on reaching attack 10.
-        In the worst, damage goes from 252 to 24:
-          attack 9, defense 0, level 1
-            power   if 9 < 5 then 9 * 10 else 9 * 7 = 63
-            damage  max(63, 20) * 4 = 252
-          attack 10, defense 0, level 1
-            power   if 10 < 5 then 10 * 10 else 10 * 7 = 70
-            damage  max(70, 20) * 4 = 24
-                    ^ overflow: 70 * 4 is 280, which wraps to 24
-
-    USELESS UPGRADES
-      One more attack does nothing in 1 of 9 cases.
-        Whatever the other stats are, nothing changes along attack 1..2.
-        1 stretch at the bottom of the range. The longest stays at 80 damage:
-          attack 1..2, defense 0, level 1
-
-    FAILED: 1 overflow, 2 backward results.
-
-    """
-}
-
-test "an audit that finds only useless upgrades passes" {
-  printout = printout_of(sword.replace("int16", "int32"))
-  expect printout.section("BACKWARD RESULTS").contains("More attack never gives less damage.")
-  expect printout.section("USELESS UPGRADES").contains("One more attack does nothing in")
-  expect printout.exit_code == 0 and printout.verdict == passed
-}
-
-test "an audit charts each enemy" {
-  printout = printout_of(sword + "\nenemy \"竜王\" hp 90 defense 2 element plain")
-  expect printout.charts[0].starts_with("  竜王: 90 hp, defense 2, element plain\n")
-}
-
 const metal_slime = """
   numbers uint16
   damage = attack * 2 + 100 - defense
@@ -214,141 +113,6 @@ test "an enemy outside the defense range is audited with its own element alone" 
             base    20 * 10 - (-19) = 219
     """)
   expect printout.verdict == "FAILED: problems with 1 enemy outside the defense range."
-}
-
-test "whatever a chart marks is explained, and fails the audit" (_run: u32) {
-  file = any_file()
-  text = file + any_enemies(formula.parse(file))
-  trace(text)
-  printout = printout_of(text)
-  for (mark, finding) in [
-    ("*", "is the first to overflow"),
-    ("/0", "divides by zero"),
-    ("!", "One more attack gives less damage"),
-  ] {
-    if printout.charts.any(each => each.contains(mark)) {
-      expect printout.findings.any(section => section.contains(finding))
-      expect printout.exit_code == 1 and printout.verdict.starts_with("FAILED")
-    }
-  }
-}
-
-// Returns a file that has these lines from line 2 on.
-fn file_with(lines: [Str]) -> Text {
-  "numbers int32\n{lines.join("\n")}\nrange attack 1..9\nrange defense 0..0\nrange level 1..1\n"
-}
-
-test "stacked multipliers in a rounding function are refused, with both ways out" {
-  expect refusal(audit_of(file_with(["damage = round(attack * 150 / 100 * 125 / 100)"])))
-    == "line 2: round only rounds its last division, so write one division, as in "
-      + "round(a * 3 * 5 / 8), or put the others in parentheses, as in round((a * 3 / 2) * 5 / 4)"
-
-  file = file_with(["base = attack / 2 / 3", "damage = 1 + round_up((base / 2 / 3))"])
-  expect refusal(audit_of(file)).starts_with("line 3: round_up only rounds its last division")
-}
-
-test "work shows the parentheses around a rounding function's earlier divisions" {
-  file = file_with([
-    "twice = round((attack * 150 / 100) * 125 / 100)",
-    "once = round(attack * 150 * 125 / 10000)",
-    "mixed = round_up((twice / 2 + once) / 3)",
-    "damage = mixed * 100 / 2 / 7",
-  ])
-
-  expect work_of(file, "--attack 3 --defense 0 --level 1") == CommandResult {
-    stdout: """
-      twice   round((3 * 150 / 100) * 125 / 100) = 5
-      once    round(3 * 150 * 125 / 10000) = 6
-      mixed   round_up((5 / 2 + 6) / 3) = 3
-      damage  3 * 100 / 2 / 7 = 21
-
-      """,
-  }
-}
-
-test "full-width spaces and digits are read, in a file and in --element" {
-  file = file_with([
-    "　攻撃１　=　attack * ２　# 基本",
-    "\u{3000}",
-    "damage = 攻撃1 * element / １0０",
-    "element　炎・氷{each("2", "２")}　１５０",
-  ])
-
-  stats = "--attack 7 --defense 0 --level 1"
-  expect work_of(file, "{stats} --element 炎・氷{each("2", "２")}")
-    == CommandResult { stdout: "攻撃1   7 * 2 = 14\ndamage  14 * 150 / 100 = 21\n" }
-}
-
-test "a file with Japanese typing is audited" {
-  file = """
-    numbers int32
-    物理・威力 = attack * ３
-    damage = 物理・威力
-    range　attack　１..１２
-    range defense ０..０
-    range level 1..1
-    """
-
-  expect audit_of(file) == CommandResult {
-    stdout: """
-      Tried 12 combinations in int32: attack 1..12, defense 0..0, level 1..1.
-      Damage runs from 3 to 36.
-
-      OVERFLOWS
-        None.
-
-      BACKWARD RESULTS
-        More attack never gives less damage.
-
-      USELESS UPGRADES
-        One more attack never leaves the damage the same.
-
-      PASSED: no overflows, divisions by zero or backward results.
-
-      """,
-  }
-}
-
-test "Japanese typing that's refused is given the reason" {
-  expect refusal(audit_of(file_with(["damage ＝ attack"])))
-    == "line 2: can't read `＝` (U+FF1D) here"
-  expect refusal(audit_of(file_with(["攻撃１ = attack", "攻撃1 = attack * 2", "damage = 攻撃1"])))
-    == "line 3: there's already a step called `攻撃1`"
-}
-
-test "a file saved as Shift-JIS is refused at its first line that isn't UTF-8" {
-  attack: List<u8> = [0x8d, 0x55, 0x8c, 0x82]  // This is 攻撃.
-  expect refusal(audit_of(concat(["numbers int32\r\n", attack, " = attack\r\ndamage = ", attack])))
-    == "f.txt: line 2: it isn't UTF-8 text"
-}
-
-test "a last step that isn't damage is refused at its line" {
-  expect refusal(audit_of(file_with(["damage = attack", "capped = min(damage, 5)"])))
-    == "line 3: the last step has to be called `damage`"
-  expect refusal(audit_of(file_with([]))) == "the last step has to be called `damage`"
-}
-
-// Makes up a line that spoils a good file, when it's put anywhere below the last step.
-fn any_bad_line() -> List<u8> {
-  if Sim.below(2) == 0 {
-    mistakes = ["total = 1", "damage = 1", "x ＝ 1", "x =", "range level 1..1", "element", "enemy"]
-    return copy sim.one_of(mistakes).bytes
-  }
-
-  // No byte beyond ASCII is a character by itself.
-  stray = [u8(0x80 + Sim.below(0x80))]
-  concat([sim.one_of(["", "# 炎", "enemy \""]), stray, sim.one_of(["", " = 1"])])
-}
-
-test "when one line spoils a file, the refusal gives that line" (_run: u32) {
-  file = any_file()
-  good = "# 剣\n\n{file}\n# 敵\n{any_enemies(formula.parse(file))}"
-  var lines = good.lines().map(line => copy line.bytes)
-  index = 2 + file.lines().size + Sim.below(4)
-  lines.insert(index, any_bad_line())
-  bytes = concat([sim.one_of(["", "\u{feff}"]), lines.join(sim.one_of(["\n", "\r\n"]))])
-  trace(bytes.utf8_lossy())
-  expect refusal(audit_of(bytes)).trim_prefix("f.txt: ").starts_with("line {index + 1}: ")
 }
 
 test "twin blades that do less to an armored enemy fail the audit" {

@@ -5,6 +5,22 @@ import ./expression { Stat }
 import ./formula { Combination, Formula }
 import ./numbers { Comparison, NumberType, Rounding }
 
+pub const sword = """
+  numbers int16
+  base = attack * level - defense
+  damage = max(round(base * element / 100), 1)
+  range attack 1..30
+  range defense 0..4
+  range level 1..10
+  element plain 100
+  element weak 150
+  """
+
+// Returns a file that has these lines from line 2 on.
+pub fn file_with(lines: [Str]) -> Text {
+  "numbers int32\n{lines.join("\n")}\nrange attack 1..9\nrange defense 0..0\nrange level 1..1\n"
+}
+
 // Puts the steps under a `numbers` line. Ranges are 1..1 unless `lines` gives them.
 pub fn formula_of(number_type: Str, lines: [Str]) -> Formula {
   var text = "numbers {number_type}\n" + lines.join("\n")
