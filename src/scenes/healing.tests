@@ -1,6 +1,6 @@
 // Elements that heal, whose backward results are left out of the verdict.
-import server/scenarios
-import ../main { printout_of }
+import server/scenarios { CommandResult }
+import ../main { audit_of, printout_of }
 
 with scenarios
 
@@ -147,4 +147,119 @@ test "negative damage isn't healing unless the element's number is below 0" {
   expect absorbed.section("BACKWARD RESULTS")
     .ends_with("does.\n    1 case of healing, left out of the verdict.")
   expect absorbed.exit_code == 0
+}
+
+test "a fall across a division by zero is healing if both sides heal" {
+  file = """
+    numbers int16
+    share = 12 / (attack - 3) + 12
+    floored = max(share, 0)
+    damage = if element < 0 then floored * element else 24 - floored
+    range attack 1..5
+    range defense 0..0
+    range level 1..1
+    element plain 1
+    element absorb -1
+    """
+
+  stdout = """
+    Tried 10 combinations in int16: attack 1..5, defense 0..0, level 1..1, 2 elements.
+    Damage runs from -24 to 24.
+
+    OVERFLOWS
+      None.
+
+    DIVISIONS BY ZERO
+      Step `share` (line 2) divides by zero in 2 combinations.
+        First at attack 3, defense 0, level 1, element plain:
+          share  12 / (3 - 3) + 12 = division by zero
+
+    BACKWARD RESULTS
+      One more attack gives less damage in 2 cases.
+        4 combinations give less damage than some lower attack does.
+        1 case with no overflow, on reaching attack 4.
+        In the worst, damage goes from 24 to 0:
+          attack 2, defense 0, level 1, element plain
+            share    12 / (2 - 3) + 12 = 0
+            floored  max(0, 0) = 0
+            damage   if 1 < 0 then 0 * 1 else 24 - 0 = 24
+          attack 4, defense 0, level 1, element plain
+            share    12 / (4 - 3) + 12 = 24
+            floored  max(24, 0) = 24
+            damage   if 1 < 0 then 24 * 1 else 24 - 24 = 0
+        1 case of healing, left out of the verdict.
+
+    USELESS UPGRADES
+      One more attack never leaves the damage the same.
+
+    FAILED: 2 divisions by zero, 1 backward result.
+
+    """
+
+  expect audit_of(file) == CommandResult { exit_code: 1, stdout }
+}
+
+test "an enemy's own audit leaves out a stat whose cases are all of healing" {
+  file = """
+    numbers int32
+    edge = if attack + defense == 53 then attack - 2 else attack
+    damage = (edge + level) * element / 100
+    range attack 1..4
+    range defense 0..0
+    range level 1..2
+    range strength 1..1
+    element neutral 100
+    element absorb -100
+    weapon "Torch" attack 1 kind fire
+    enemy "Bomb" hp 12 defense 50 element neutral against fire absorb
+    """
+
+  stdout = """
+    Tried 16 combinations in int32: attack 1..4, defense 0..0, level 1..2, 2 elements.
+    Damage runs from -6 to 6.
+
+    OVERFLOWS
+      None.
+
+    BACKWARD RESULTS
+      One more attack gives less damage in 6 cases.
+        6 combinations give less damage than some lower attack does.
+        6 cases of healing, left out of the verdict.
+      One more level gives less damage in 4 cases.
+        4 combinations give less damage than some lower level does.
+        4 cases of healing, left out of the verdict.
+
+    USELESS UPGRADES
+      One more attack never leaves the damage the same.
+      One more level never leaves the damage the same.
+
+    ENEMIES OUTSIDE THE DEFENSE RANGE
+      Bomb, at defense 50: 2 backward results.
+        One more attack gives less damage in 6 cases.
+          6 combinations give less damage than some lower attack does.
+          2 cases with no overflow, on reaching attack 3.
+          In the worst, damage goes from 3 to 2:
+            attack 2, defense 50, level 1, element neutral
+              edge    if 2 + 50 == 53 then 2 - 2 else 2 = 2
+              damage  (2 + 1) * 100 / 100 = 3
+            attack 3, defense 50, level 1, element neutral
+              edge    if 3 + 50 == 53 then 3 - 2 else 3 = 1
+              damage  (1 + 1) * 100 / 100 = 2
+          4 cases of healing, left out of the verdict.
+
+    HITS TO DEFEAT
+      Bars are on a log scale. ! is more hits than in the row above, and * is an overflow.
+
+      Bomb: 12 hp, defense 50, element neutral
+        attack     level 1             level 2
+             1  6  ██████████████   4  ███████████
+             2  4  ███████████      3  █████████
+             3  6  ██████████████!  4  ███████████!
+             4  3  █████████        2  ██████
+
+    FAILED: problems with 1 enemy outside the defense range.
+
+    """
+
+  expect audit_of(file) == CommandResult { exit_code: 1, stdout }
 }

@@ -1,7 +1,7 @@
 // Enemies outside the ranges, which have audits of their own.
-import server/scenarios
+import server/scenarios { CommandResult }
 import ../formula
-import ../main { Printout, printout_of }
+import ../main { Printout, audit_of, printout_of }
 import ../samples { any_enemies, any_file, combinations, sword }
 
 with scenarios
@@ -207,4 +207,77 @@ test "a useless stretch makes an exception of each enemy that it wasn't tried on
       expect line.cut_text(", except perhaps against ").1 == exception
     }
   }
+}
+
+test "an enemy that leaves the level range is audited at all of its levels" {
+  file = """
+    numbers uint8
+    damage = attack * level - defense
+    range attack 9..10
+    range defense 0..9
+    range level 1..20
+    enemy "Dragon" hp 900 defense 0 levels 20..25
+    enemy "Omega" hp 900 defense 0 levels 25..26
+    """
+
+  stdout = """
+    Tried 400 combinations in uint8: attack 9..10, defense 0..9, level 1..20.
+    Damage runs from 0 to 200.
+
+    OVERFLOWS
+      None.
+
+    BACKWARD RESULTS
+      More attack never gives less damage.
+      More defense never gives more damage.
+      More level never gives less damage.
+
+    USELESS UPGRADES
+      One more attack never leaves the damage the same.
+      One more defense never leaves the damage the same.
+      One more level never leaves the damage the same.
+
+    ENEMIES OUTSIDE THE LEVEL RANGE
+      Omega, at defense 0, levels 25..26: 1 overflow, 2 backward results.
+        Step `damage` (line 2) is the first to overflow in 1 combination.
+          First at attack 10, defense 0, level 26:
+            damage  10 * 26 - 0 = 4
+                    ^ overflow: 10 * 26 is 260, which wraps to 4
+        One more attack gives less damage in 1 case.
+          1 combination gives less damage than some lower attack does.
+          1 case with an overflow, on reaching attack 10.
+          In the worst, damage goes from 234 to 4:
+            attack 9, defense 0, level 26
+              damage  9 * 26 - 0 = 234
+            attack 10, defense 0, level 26
+              damage  10 * 26 - 0 = 4
+                      ^ overflow: 10 * 26 is 260, which wraps to 4
+        One more level gives less damage in 1 case.
+          1 combination gives less damage than some lower level does.
+          1 case with an overflow, on reaching level 26.
+          In the worst, damage goes from 250 to 4:
+            attack 10, defense 0, level 25
+              damage  10 * 25 - 0 = 250
+            attack 10, defense 0, level 26
+              damage  10 * 26 - 0 = 4
+                      ^ overflow: 10 * 26 is 260, which wraps to 4
+
+    HITS TO DEFEAT
+      Bars are on a log scale. ! is more hits than in the row above, and * is an overflow.
+
+      Dragon: 900 hp, defense 0, levels 20..25
+        attack     level 20           level 22           level 25
+             9  5  ██████████████  5  ██████████████  4  ████████████
+            10  5  ██████████████  5  ██████████████  4  ████████████
+
+      Omega: 900 hp, defense 0, levels 25..26
+        attack     level 25       level 26
+             9  4  ████        4  ████
+            10  4  ████      225  ██████████████!*
+
+    FAILED: problems with 1 enemy outside the level range.
+
+    """
+
+  expect audit_of(file) == CommandResult { exit_code: 1, stdout }
 }

@@ -53,3 +53,21 @@ test "when one line spoils a file, the refusal gives that line" (_run: u32) {
   trace(bytes.utf8_lossy())
   expect refusal(audit_of(bytes)).trim_prefix("f.txt: ").starts_with("line {index + 1}: ")
 }
+
+test "a kind that no enemy names comes after too large ranges, and before too large an enemy" {
+  file = """
+    numbers uint32
+    damage = attack
+    range attack 0..4294967295
+    range defense 0..0
+    range level 1..1
+    range strength 0..0
+    enemy "Boss" hp 900 defense 0 levels 0..4294967295
+    weapon "Flame" attack 0 kind fire
+    """
+
+  stats = "--attack 1 --defense 0 --level 1"
+  expect refusal(work_of(file, stats)).starts_with("line 8: no enemy names the kind `fire`")
+  expect refusal(work_of(file.replace("level 1..1", "level 0..4294967295"), stats))
+    == "the ranges have too many combinations to count"
+}

@@ -1,5 +1,5 @@
 // The findings in the ranges, the charts and the verdict.
-import server/scenarios
+import server/scenarios { CommandResult }
 import ../formula
 import ../main { audit_of, passed, printout_of }
 import ../samples { any_enemies, any_file, sword }
@@ -88,4 +88,55 @@ test "whatever a chart marks is explained, and fails the audit" (_run: u32) {
       expect printout.exit_code == 1 and printout.verdict.starts_with("FAILED")
     }
   }
+}
+
+test "a report has the largest damage and hit points in full" {
+  file = """
+    numbers uint32
+    damage = attack + 4294967293
+    range attack 1..4
+    range defense 0..0
+    range level 1..1
+    enemy "Titan" hp 4294967295 defense 0
+    """
+
+  stdout = """
+    Tried 4 combinations in uint32: attack 1..4, defense 0..0, level 1..1.
+    Damage runs from 0 to 4294967295.
+
+    OVERFLOWS
+      Step `damage` (line 2) is the first to overflow in 2 combinations.
+        First at attack 3, defense 0, level 1:
+          damage  3 + 4294967293 = 0
+                  ^ overflow: 3 + 4294967293 is 4294967296, which wraps to 0
+
+    BACKWARD RESULTS
+      One more attack gives less damage in 1 case.
+        2 combinations give less damage than some lower attack does.
+        1 case with an overflow, on reaching attack 3.
+        In the worst, damage goes from 4294967295 to 0:
+          attack 2, defense 0, level 1
+            damage  2 + 4294967293 = 4294967295
+          attack 3, defense 0, level 1
+            damage  3 + 4294967293 = 0
+                    ^ overflow: 3 + 4294967293 is 4294967296, which wraps to 0
+
+    USELESS UPGRADES
+      One more attack never leaves the damage the same.
+
+    HITS TO DEFEAT
+      Bars are on a log scale. ! is more hits than in the row above, and * is an overflow.
+
+      Titan: 4,294,967,295 hp, defense 0
+        attack                 level 1
+             1              2  █
+             2              1  █
+             3          never  !*
+             4  4,294,967,295  ██████████████*
+
+    FAILED: 2 overflows, 1 backward result.
+
+    """
+
+  expect audit_of(file) == CommandResult { exit_code: 1, stdout }
 }

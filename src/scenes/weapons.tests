@@ -1,5 +1,5 @@
 // Weapon upgrades, and mistakes in weapons.
-import server/scenarios
+import server/scenarios { CommandResult }
 import ../main { Printout, audit_of, passed, printout_of, refusal, work_of }
 import ../samples { sword }
 
@@ -236,4 +236,57 @@ test "a typo in a weapon's kind is refused, and doesn't pass a worse sword" {
 
   corrected = printout_of(file.replace("frie", "fire"))
   expect corrected.section("WEAPON UPGRADES").contains("120 cases: 120 worse.")
+}
+
+test "losing a weakness is resisted, and a turn needn't fit the game's type" {
+  file = """
+    numbers uint8
+    unused = attack / 2
+    damage = attack * element
+    range attack 86..88
+    range defense 1..1
+    range level 1..1
+    range strength 5..6
+    element neutral 1
+    element weak 2
+    weapon "Flame" attack 81 kind fire
+    weapon "Steel" attack 82 from "Flame"
+    weapon "Triple" attack 81 strikes 3 from "Steel"
+    enemy "Yeti" hp 250 defense 1 element neutral against fire weak
+    """
+
+  stdout = """
+    Tried 6 combinations in uint8: attack 86..88, defense 1..1, level 1..1, 2 elements.
+    Damage runs from 86 to 176.
+
+    OVERFLOWS
+      None.
+
+    BACKWARD RESULTS
+      More attack never gives less damage.
+
+    USELESS UPGRADES
+      One more attack never leaves the damage the same.
+
+    WEAPON UPGRADES
+      Flame to Steel, 2 cases: 2 resisted.
+        Fewer turns in 0, more in 2.
+        Resisted by Yeti (2).
+      Steel to Triple, 2 cases: 2 better.
+        Fewer turns in 2, more in 0.
+
+    HITS TO DEFEAT
+      Bars are on a log scale. ! is more hits than in the row above, and * is an overflow.
+
+      Yeti: 250 hp, defense 1, element neutral
+        attack     level 1
+            86  3  ██████████████
+            87  3  ██████████████
+            88  3  ██████████████
+
+    PASSED: no overflows, divisions by zero or backward results.
+
+    """
+
+  expect audit_of(file) == CommandResult { stdout }
 }

@@ -36,3 +36,27 @@ test "work shows the parentheses around a rounding function's earlier divisions"
       """,
   }
 }
+
+test "work rounds a negative division each way, and stops at a division by zero" {
+  file = """
+    numbers int8
+    low = round_down(attack / defense)
+    high = round_up(attack / defense)
+    near = round(attack / defense)
+    share = (low + high + near) / level
+    damage = share
+    range attack 1..9
+    range defense 1..9
+    range level 1..9
+    """
+
+  stdout = """
+    low    round_down((-7) / 2) = -4
+    high   round_up((-7) / 2) = -3
+    near   round((-7) / 2) = -4
+    share  ((-4) + (-3) + (-4)) / 0 = division by zero
+
+    """
+
+  expect work_of(file, "--attack -7 --defense 2 --level 0") == CommandResult { stdout }
+}
