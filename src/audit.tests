@@ -5,7 +5,7 @@ import ./backward { Cases }
 import ./formula { Combination, Range }
 import ./plain
 import ./report
-import ./samples { any_file, any_healing_file, combinations, formula_of }
+import ./samples { any_file, any_healing_file, any_sketch, combinations, formula_of }
 import ./tally { Example, Tally }
 
 // The model meets the lowest stats first, so it keeps the first of a tie.
@@ -211,10 +211,12 @@ test "a floor, a plateau and a cap are told apart" {
 
 test "an upgrade is listed just if it changes nothing, and some damage stays the same" (size: u8) {
   // The last step gives some values of one stat no damage.
-  (file, spoiled) = (any_file(), sim.one_of(Stat.all))
-  limit = sim.one_of(formula.parse(file).range(spoiled).samples(3))
-  text = file.replace("damage =", "sound =")
-    + "damage = if {spoiled.name} < {limit} then 1 / 0 else sound"
+  var sketch = any_sketch()
+  spoiled = sim.one_of(Stat.all)
+  limit = sim.one_of(sketch.range(spoiled).samples(3))
+  sketch.steps.push("sound = {sketch.damage}")
+  sketch.damage = "if {spoiled.name} < {limit} then 1 / 0 else sound"
+  text = sketch.text()
   trace(text)
   made_up = formula.parse(text)
   for trend in run(made_up, Sizes { block: [1 + Int(size % 12); 3] }).trends {

@@ -1,5 +1,5 @@
 import sim
-import ./samples { any_enemies, any_file }
+import ./samples { any_file_with_enemies }
 
 const sample = """
   # A comment, and then a blank line.
@@ -161,8 +161,7 @@ test "a comment doesn't hide the line after a lone CR" {
 const other_breaks = ["\r", "\u{b}", "\u{c}", "\u{85}", "\u{2028}", "\u{2029}"]
 
 test "however a line ends, the file is read the same or refused at that line" (_run: u32) {
-  file = any_file()
-  lines = (file + any_enemies(parse(file))).lines().map(line => line + sim.one_of(["", " # Note."]))
+  lines = any_file_with_enemies().lines().map(line => line + sim.one_of(["", " # Note."]))
   (count, other) = (1 + Sim.below(lines.size - 1), sim.one_of(other_breaks))
   ending = other + sim.one_of(["", "\n", "\r\n"])
   text = lines[..count].join("\n") + ending + lines[count..].join("\n")
@@ -177,8 +176,7 @@ test "however a line ends, the file is read the same or refused at that line" (_
 
 // Makes up a file with Japanese names for its steps and elements.
 fn any_japanese_file() -> Text {
-  file = any_file()
-  (file + any_enemies(parse(file))).replace("s0", "攻撃10").replace("e1", "炎1")
+  any_file_with_enemies().replace("s0", "攻撃10").replace("e1", "炎1")
 }
 
 // Types some of the spaces and digits full-width.

@@ -2,7 +2,7 @@
 import sim
 import ./blocks { Block, Span }
 import ./expression { Stat }
-import ./formula { Combination, Formula }
+import ./formula { Combination, Formula, Range }
 import ./numbers { Comparison, NumberType, Rounding }
 
 pub const sword = """
@@ -57,109 +57,151 @@ pub fn whole_block(formula: Formula, first: Stat = :attack, element: Size = 0) -
   Block { x: spans[0], y: spans[1], z: spans[2], element }
 }
 
-// Makes up a file with short ranges. Its numbers lean toward the ends of their type.
-pub fn any_file() -> Text { any_file_in(sim.one_of(NumberType.all)) }
-
-// The same, but the damage is multiplied by the element, and the last element is below 0.
-pub fn any_healing_file() -> Text {
-  text = any_file_in(sim.one_of(NumberType.all.filter(each => each.low < 0)))
-  element = "element e{text.count("\nelement ")} {-1 - Sim.below(3)}"
-  text.replace("damage = ", "{element}\ndamage = {Sim.below(5)} + element * ")
+// A made-up file, in parts that can still be added to. `elements` has their numbers, and `damage`
+// is the right-hand side of the last step. The other lists have whole lines.
+pub data Sketch {
+  number_type: NumberType,
+  ranges: Map<Stat, Range>,
+  elements: List<Int>,
+  steps: List<Text>,
+  damage: Text,
+  armory: List<Text> = [],
+  enemies: List<Text> = [],
 }
 
-fn any_file_in(number_type: NumberType) -> Text {
-  var text = "numbers {number_type.name}\n"
-  var names: List<Text> = ["attack", "attack", "defense", "level"]
-  for stat, most in Map.of_pairs([("attack", 12), ("defense", 5), ("level", 4)]) {
-    span = Sim.below(most)
-    low = min(any_number(number_type), number_type.high - span)
-    text.add("range {stat} {low}..{low + span}\n")
+pub fn Sketch.text(self) -> Text {
+  var text = "numbers {@number_type.name}\n"
+  for stat, range in @ranges { text.add("range {stat.name} {range}\n") }
+  for index, bonus in @elements { text.add("element e{index} {bonus}\n") }
+  for line in @steps + ["damage = {@damage}"] + @armory + @enemies { text.add("{line}\n") }
+  text
+}
+
+pub fn any_file() -> Text { any_sketch().text() }
+
+pub fn any_healing_file() -> Text { any_healing_sketch().text() }
+
+pub fn any_file_with_enemies() -> Text {
+  var sketch = any_sketch()
+  sketch.add_enemies()
+  sketch.text()
+}
+
+// Gives the sketch enemies, and weapons of which at least one is an upgrade.
+pub fn any_armed_file(take sketch: Sketch) -> Text {
+  // Few made-up formulas would otherwise let an element decide a case.
+  if not sketch.elements.is_empty() and Sim.below(2) == 0 {
+    sketch.damage = "element + {sketch.damage}"
   }
 
-  for index in 0..Sim.below(3) {
-    text.add("element e{index} {any_number(number_type)}\n")
+  kinds = sketch.add_weapons()
+  sketch.add_enemies()
+  for kind in kinds { sketch.name_kind(kind) }
+  sketch.text()
+}
+
+// Makes up a formula with short ranges. Its numbers lean toward the ends of their type.
+pub fn any_sketch() -> Sketch { any_sketch_in(sim.one_of(NumberType.all)) }
+
+// The same, but the damage is multiplied by the element, and the last element is below 0.
+pub fn any_healing_sketch() -> Sketch {
+  var sketch = any_sketch_in(sim.one_of(NumberType.all.filter(each => each.low < 0)))
+  sketch.elements.push(-1 - Sim.below(3))
+  sketch.damage = "{Sim.below(5)} + element * {sketch.damage}"
+  sketch
+}
+
+fn any_sketch_in(number_type: NumberType) -> Sketch {
+  var ranges = Map<Stat, Range>()
+  for (stat, most) in [(Stat.attack, 12), (:defense, 5), (:level, 4)] {
+    span = Sim.below(most)
+    low = min(any_number(number_type), number_type.high - span)
+    ranges[stat] = Range { low, high: low + span }
+  }
+
+  var names: List<Text> = ["attack", "attack", "defense", "level"]
+  var elements = List<Int>(), steps = List<Text>()
+  for _ in 0..Sim.below(3) {
+    elements.push(any_number(number_type))
     names.push("element")
   }
 
   for index in 0..Sim.below(3) {
-    text.add("s{index} = {any_expression(number_type, names, 2)}\n")
+    steps.push("s{index} = {any_expression(number_type, names, 2)}")
     names.push("s{index}")
     names.push("s{index}")
   }
 
-  text + "damage = {any_expression(number_type, names, 3)}\n"
+  Sketch { number_type, ranges, elements, steps, damage: any_expression(number_type, names, 3) }
 }
 
-// Makes up a few more lines for that file. A defense is often just beside the range, or far from
-// it.
-pub fn any_enemies(formula: Formula) -> Text {
-  var text = ""
-  for index in 0..1 + Sim.below(3) {
-    near = formula.defense.low - 1 + Sim.below(formula.defense.size() + 2)
-    is_near = Sim.below(2) == 0 and formula.number_type.holds(near)
-    defense = if is_near { near } else { any_number(formula.number_type) }
-    text.add("enemy \"foe {index}\" hp {sim.one_of([1, 100, 4_294_967_295])} defense {defense}")
-    if Sim.below(2) == 0 { text.add(" levels {any_levels(formula)}") }
-    if not formula.elements.is_empty() { text.add(" element e{Sim.below(formula.elements.size)}") }
-    text.add("\n")
-  }
+pub fn Sketch.range(self, stat: Stat) -> Range {
+  @ranges.get(stat) else panic("a sketch has every range")
+}
 
-  text
+// Returns a value that's in the stat's range, or just beside it.
+fn Sketch.any_near(self, stat: Stat) -> Int {
+  @range(stat).low - 1 + Sim.below(@range(stat).size() + 2)
+}
+
+fn Sketch.any_element(self) -> Text { "e{Sim.below(@elements.size)}" }
+
+// A defense is often just beside the range, or far from it.
+fn Sketch.add_enemies(edit self) {
+  for index in 0..1 + Sim.below(3) {
+    near = @any_near(:defense)
+    is_near = Sim.below(2) == 0 and @number_type.holds(near)
+    defense = if is_near { near } else { any_number(@number_type) }
+    var line = "enemy \"foe {index}\" hp {sim.one_of([1, 100, 4_294_967_295])} defense {defense}"
+    if Sim.below(2) == 0 { line.add(" levels {@any_levels()}") }
+    if not @elements.is_empty() { line.add(" element {@any_element()}") }
+    @enemies.push(line)
+  }
 }
 
 // These may be within the level range, across either end of it, or far from it.
-fn any_levels(formula: Formula) -> Text {
-  (number_type, span) = (formula.number_type, Sim.below(5))
-  near = formula.level.low - 1 + Sim.below(formula.level.size() + 2)
-  start = if Sim.below(2) == 0 { near } else { any_number(number_type) }
-  low = start.clamp(number_type.low, number_type.high - span)
-  "{low}..{low + span}"
+fn Sketch.any_levels(self) -> Range {
+  span = Sim.below(5)
+  start = if Sim.below(2) == 0 { @any_near(:level) } else { any_number(@number_type) }
+  low = start.clamp(@number_type.low, @number_type.high - span)
+  Range { low, high: low + span }
 }
 
-// Adds enemies to a made-up file, and weapons of which at least one is an upgrade.
-pub fn any_armed_file(file: Str) -> Text {
-  var text: Text = file
-  made_up = formula.parse(text) catch e { panic("{e.message}") }
-
-  // Few made-up formulas would otherwise let an element decide a case.
-  if not made_up.elements.is_empty() and Sim.below(2) == 0 {
-    text = text.replace("damage = ", "damage = element + ")
-  }
-
-  (attack, size) = (made_up.attack, 1 + Sim.below(min(made_up.attack.size(), 6)))
+// Adds a range of strength too, and returns the weapons' kinds.
+fn Sketch.add_weapons(edit self) -> Set<Text> {
+  attack = @range(:attack)
+  size = 1 + Sim.below(min(attack.size(), 6))
   room = attack.size() - size
-  below = if made_up.number_type.low < 0 { Sim.below(room + 1) } else { 0 }
-  text.add("range strength {attack.low + below}..{attack.low + below + size - 1}\n")
+  below = if @number_type.low < 0 { Sim.below(room + 1) } else { 0 }
+  @armory.push("range strength {attack.low + below}..{attack.low + below + size - 1}")
 
   var kinds = Set<Text>()
   for index in 0..2 + Sim.below(2) {
-    text.add("weapon \"blade {index}\" attack {Sim.below(room + 1) - below}")
-    text.add(sim.one_of(["", "", "", " strikes 2", " strikes 99"]))
-    if not made_up.elements.is_empty() and Sim.below(3) > 0 {
+    var line = "weapon \"blade {index}\" attack {Sim.below(room + 1) - below}"
+    line.add(sim.one_of(["", "", "", " strikes 2", " strikes 99"]))
+    if not @elements.is_empty() and Sim.below(3) > 0 {
       kind = "k{Sim.below(2)}"
       kinds.add(kind)
-      text.add(" kind {kind}")
+      line.add(" kind {kind}")
     }
 
-    if index > 0 { text.add(" from \"blade {Sim.below(index)}\"") }
-    text.add("\n")
+    if index > 0 { line.add(" from \"blade {Sim.below(index)}\"") }
+    @armory.push(line)
   }
 
-  listed = any_enemies(made_up)
-  enemies = listed.lines()
-  for index, enemy in enemies {
-    text.add(enemy)
-    for kind in kinds {
-      is_last_chance = index == enemies.size - 1 and not text.contains("against {kind}")
-      if is_last_chance or Sim.below(4) > 0 {
-        text.add(" against {kind} e{Sim.below(made_up.elements.size)}")
-      }
+  kinds
+}
+
+// Gives most of the enemies an element against this kind, and always at least one of them.
+fn Sketch.name_kind(edit self, kind: Str) {
+  var is_named = false
+  for index in 0..@enemies.size {
+    is_last_chance = index == @enemies.size - 1 and not is_named
+    if is_last_chance or Sim.below(4) > 0 {
+      @enemies[index].add(" against {kind} {@any_element()}")
+      is_named = true
     }
-
-    text.add("\n")
   }
-
-  text
 }
 
 fn any_number(number_type: NumberType) -> Int {

@@ -1,7 +1,7 @@
 import ./audit
 import ./formula { Combination, Enemy }
 import ./plain { Working }
-import ./samples { any_armed_file, any_file, any_healing_file, formula_of }
+import ./samples { any_armed_file, any_healing_sketch, any_sketch, formula_of }
 import ./turns { Class, Loss }
 
 // The model works each case with the plain version, and shares no rule with the code.
@@ -89,7 +89,7 @@ fn Upgrade.summary(self) -> Summary {
 }
 
 test "each upgrade matches the model, however the ranges are cut" (span: u8) {
-  text = any_armed_file(if each(false, true) { any_healing_file() } else { any_file() })
+  text = any_armed_file(if each(false, true) { any_healing_sketch() } else { any_sketch() })
   trace(text)
   made_up = formula.parse(text)
   expected = made_up.weapons.filter_map(to => model(made_up, made_up.weapons[try to.from], to))
@@ -97,7 +97,7 @@ test "each upgrade matches the model, however the ranges are cut" (span: u8) {
 }
 
 test "whatever goes wrong with a weapon is counted under its step by an audit" (_run: u32) {
-  text = any_armed_file(any_file())
+  text = any_armed_file(any_sketch())
   trace(text)
   made_up = formula.parse(text)
   (in_range, outsiders) = (audit.run(made_up), audit.outsiders(made_up))

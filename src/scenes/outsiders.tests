@@ -2,7 +2,7 @@
 import server/scenarios { CommandResult }
 import ../formula
 import ../main { Printout, audit_of, printout_of }
-import ../samples { any_enemies, any_file, combinations, sword }
+import ../samples { any_file_with_enemies, combinations, sword }
 
 with scenarios
 
@@ -186,8 +186,7 @@ test "an enemy is one exception, even if it isn't shown or leaves both ranges" {
 }
 
 test "a useless stretch makes an exception of each enemy that it wasn't tried on" (_run: u32) {
-  file = any_file()
-  text = file + any_enemies(formula.parse(file))
+  text = any_file_with_enemies()
   trace(text)
   made_up = formula.parse(text)
   tried = Set.of(combinations(made_up).map(at => (Int(at.defense), Int(at.level))))

@@ -1,9 +1,8 @@
 // Bad input, which exits with 2. Mistakes about weapons, levels and typing are with those subjects.
 import sim
 import server/scenarios
-import ../formula
 import ../main { audit_of, refusal, run_with, work_of }
-import ../samples { any_enemies, any_file, file_with, sword }
+import ../samples { any_file_with_enemies, file_with, sword }
 
 with scenarios
 
@@ -44,10 +43,10 @@ fn any_bad_line() -> List<u8> {
 }
 
 test "when one line spoils a file, the refusal gives that line" (_run: u32) {
-  file = any_file()
-  good = "# 剣\n\n{file}\n# 敵\n{any_enemies(formula.parse(file))}"
+  (above, some(below)) = any_file_with_enemies().cut_text("enemy ") else panic("it has an enemy")
+  good = "# 剣\n\n{above}\n# 敵\nenemy {below}"
   var lines = good.lines().map(line => copy line.bytes)
-  index = 2 + file.lines().size + Sim.below(4)
+  index = 2 + above.lines().size + Sim.below(4)
   lines.insert(index, any_bad_line())
   bytes = concat([sim.one_of(["", "\u{feff}"]), lines.join(sim.one_of(["\n", "\r\n"]))])
   trace(bytes.utf8_lossy())

@@ -1,8 +1,7 @@
 // The findings in the ranges, the charts and the verdict.
 import server/scenarios { CommandResult }
-import ../formula
 import ../main { audit_of, passed, printout_of }
-import ../samples { any_enemies, any_file, sword }
+import ../samples { any_file_with_enemies, sword }
 
 with scenarios
 
@@ -74,8 +73,7 @@ test "an audit charts each enemy" {
 }
 
 test "whatever a chart marks is explained, and fails the audit" (_run: u32) {
-  file = any_file()
-  text = file + any_enemies(formula.parse(file))
+  text = any_file_with_enemies()
   trace(text)
   printout = printout_of(text)
   for (mark, finding) in [
