@@ -113,37 +113,25 @@ test "whatever goes wrong with a weapon is counted under its step by an audit" (
   }
 }
 
-test "a check that the defense range doesn't need is still made for an enemy outside it" {
+test "a check that a range doesn't need is still made for an enemy outside it" {
+  // The stat's range is 1..1. At 11 the subtraction overflows, and at 0 it divides by zero.
+  (stat, overflowing, dividing) = each(
+    ("defense", "defense 11", "defense 0"),
+    ("level", "defense 1 levels 11..11", "defense 1 levels 0..0"),
+  )
+
+  enemies = ["defense 1", overflowing, dividing].map(
+    stats => "enemy \"Imp\" hp 9 {stats} element plain against fire immune"
+  )
   made_up = formula_of("uint8", [
-    "damage = (attack - defense) / defense * element",
+    "damage = (attack - {stat}) / {stat} * element",
     "range attack 10..11",
     "range strength 10..10",
     "element immune 0",
     "element plain 1",
     `weapon "Club" attack 0`,
     `weapon "Torch" attack 1 kind fire from "Club"`,
-    `enemy "Imp" hp 9 defense 1 element plain against fire immune`,
-    `enemy "Golem" hp 9 defense 11 element plain against fire immune`,
-    `enemy "Wisp" hp 9 defense 0 element plain against fire immune`,
-  ])
-
-  classes =
-    compare(made_up)[0].by_enemy.map(counts => Class.all.filter(class => counts.get(class) > 0))
-  expect classes == [[:resisted], [:worse], [:unknown]]
-}
-
-test "a check that the level range doesn't need is still made at an enemy's levels" {
-  made_up = formula_of("uint8", [
-    "damage = (attack - level) / level * element",
-    "range attack 10..11",
-    "range strength 10..10",
-    "element immune 0",
-    "element plain 1",
-    `weapon "Club" attack 0`,
-    `weapon "Torch" attack 1 kind fire from "Club"`,
-    `enemy "Imp" hp 9 defense 1 element plain against fire immune`,
-    `enemy "Omega" hp 9 defense 1 levels 11..11 element plain against fire immune`,
-    `enemy "Dummy" hp 9 defense 1 levels 0..0 element plain against fire immune`,
+    enemies.join("\n"),
   ])
 
   classes =
