@@ -25,9 +25,19 @@ STATS = ["attack", "defense", "level"]
 COMPARISONS = {"<": operator.lt, "<=": operator.le, ">": operator.gt, ">=": operator.ge,
                "==": operator.eq, "!=": operator.ne}
 CLASSES = ["better", "same", "resisted", "worse", "unknown"]
+FAULTS = {"overflow_step": "is the first to overflow", "zero_step": "divides by zero"}
 
 Weapon = namedtuple("Weapon", "name attack strikes kind old")
 Enemy = namedtuple("Enemy", "name hp defense levels element against")
+
+# What one combination comes to. `overflow_step` is the first step to overflow, and `zero_step` is the
+# one that divides by zero, in which case there's no damage. Any of those three may be None.
+Result = namedtuple("Result", "damage overflow_step zero_step heals")
+
+# `at` is a combination: an attack, a defense, a level, and the position of an element.
+Fall = namedtuple("Fall", "size at lower before after")
+Stretch = namedtuple("Stretch", "size at damage")
+Loss = namedtuple("Loss", "before after enemy strength places")
 
 
 def nearest(x):
@@ -135,22 +145,28 @@ def healing_formula(sizes):
     return random.choice(["int32", "int16"]), ranges, random.sample(elements, 2), steps
 
 
-def work(steps, values, low, high):
-    """Returns the damage, the first step to overflow, the step that divides by zero, and if it heals."""
-    overflows = []
+def work(type_name, elements, steps, at):
+    """Returns the Result of one combination."""
+    low, high = TYPES[type_name]
+    *stats, element = at
+    values, overflows = dict(zip(STATS, stats), element=elements[element]), []
 
     def store(exact):
         if not low <= exact <= high:
             overflows.append(name)
         return (exact - low) % (high - low + 1) + low
 
+    zero_step = None
     for name, (_, evaluate) in steps.items():
         try:
             values[name] = evaluate(values, store)
         except ZeroDivisionError:
-            return None, next(iter(overflows), None), name, False
-    heals = values["element"] < 0 and values["damage"] <= 0 and not overflows
-    return values["damage"], next(iter(overflows), None), None, heals
+            zero_step = name
+            break
+
+    damage = None if zero_step else values["damage"]
+    heals = not zero_step and values["element"] < 0 and damage <= 0 and not overflows
+    return Result(damage, next(iter(overflows), None), zero_step, heals)
 
 
 def counted(count, one, many=None):
@@ -166,8 +182,8 @@ def replaced(at, axis, value):
 
 
 def largest(examples, axis):
-    """Takes pairs of a size and a combination, and more. NOTES.md says how a tie is settled."""
-    return min(examples, key=lambda example: (-example[0], example[1][axis], example[1]))
+    """Takes Falls or Stretches. NOTES.md says how a tie is settled."""
+    return min(examples, key=lambda example: (-example.size, example.at[axis], example.at))
 
 
 def runs(values):
@@ -182,18 +198,23 @@ def longest_five(spans):
     return listed + (f", and {len(spans) - 5:,} more" if len(spans) > 5 else "")
 
 
-def fault_lines(results, steps, column, what):
-    for line, name in enumerate(steps, start=2):
-        if found := [at for at, result in results.items() if result[column] == name]:
-            yield f"Step `{name}` (line {line}) {what} in {counted(len(found), 'combination')}."
-            yield f"First at {describe(min(found))}:"
+def fault_opening(steps, name, what):
+    return f"Step `{name}` (line {list(steps).index(name) + 2}) {what}"
+
+
+def fault_lines(results, steps):
+    for fault, what in FAULTS.items():
+        for name in steps:
+            if found := [at for at, result in results.items() if getattr(result, fault) == name]:
+                yield f"{fault_opening(steps, name, what)} in {counted(len(found), 'combination')}."
+                yield f"First at {describe(min(found))}:"
 
 
 def sweeps(results, axis):
-    """Returns each list of the combinations that differ only in one stat, with their results."""
-    found = defaultdict(list)
+    """Splits the results into sets whose combinations differ only in one stat, keeping their order."""
+    found = defaultdict(dict)
     for at, result in results.items():
-        found[replaced(at, axis, None)].append((at, *result))
+        found[replaced(at, axis, None)][at] = result
     return found.values()
 
 
@@ -203,15 +224,16 @@ def backward_lines(all_sweeps, axis):
     falls, healing, behind = {"no overflow": [], "an overflow": []}, 0, 0
     for sweep in all_sweeps:
         best = -math.inf
-        with_damage = [point for point in sweep if point[1] is not None]
-        for (lower, before, first, _, healed), (at, after, second, _, heals) in itertools.pairwise(with_damage):
+        with_damage = [(at, result) for at, result in sweep.items() if result.damage is not None]
+        for (lower, below), (at, here) in itertools.pairwise(with_damage):
+            before, after = below.damage, here.damage
             best = max(best, sign * before)
             behind += sign * after < best
-            if healed and heals:
+            if below.heals and here.heals:
                 healing += sign * after < sign * before
             elif sign * after < sign * before:
-                cause = "an overflow" if first or second else "no overflow"
-                falls[cause].append((abs(before - after), at, lower, before, after))
+                cause = "an overflow" if below.overflow_step or here.overflow_step else "no overflow"
+                falls[cause].append(Fall(abs(before - after), at, lower, before, after))
 
     if not (count := healing + sum(map(len, falls.values()))):
         yield f"More {stat} never gives {more} damage."
@@ -221,11 +243,11 @@ def backward_lines(all_sweeps, axis):
            f"than some lower {stat} does.")
     for cause, cases in falls.items():
         if cases:
-            places = longest_five(runs({case[1][axis] for case in cases}))
-            _, at, lower, before, after = largest(cases, axis)
+            places = longest_five(runs({case.at[axis] for case in cases}))
+            worst = largest(cases, axis)
             yield f"{counted(len(cases), 'case')} with {cause}, on reaching {stat} {places}."
-            yield f"In the worst, damage goes from {before} to {after}:"
-            yield from [describe(lower), describe(at)]
+            yield f"In the worst, damage goes from {worst.before} to {worst.after}:"
+            yield from [describe(worst.lower), describe(worst.at)]
     if healing:
         yield f"{counted(healing, 'case')} of healing, left out of the verdict."
 
@@ -234,20 +256,20 @@ def stretch_lines(all_sweeps, axis, values):
     stat = STATS[axis]
     bottom, middle, top, unchanged = [], [], [], set(values[1:])
     for sweep in all_sweeps:
-        for damage, group in itertools.groupby(sweep, key=lambda point: point[1]):
-            points = [point[0] for point in group]
+        for damage, group in itertools.groupby(sweep, key=lambda at: sweep[at].damage):
+            points = list(group)
             first, last = points[0][axis], points[-1][axis]
             unchanged.discard(first)
             if damage is not None and first < last:
                 place = top if last == values[-1] else bottom if first == values[0] else middle
-                place.append((last - first, points[-1], damage))
+                place.append(Stretch(last - first, points[-1], damage))
 
-    if not (useless := sum(stretch[0] for stretch in bottom + middle + top)):
+    if not (useless := sum(stretch.size for stretch in bottom + middle + top)):
         yield f"One more {stat} never leaves the damage the same."
         return
     cases = counted(len(all_sweeps) * (len(values) - 1), "case")
     yield f"One more {stat} does nothing in {useless:,} of {cases}."
-    with_damage = {at[axis] for sweep in all_sweeps for at, damage, *_ in sweep if damage is not None}
+    with_damage = {at[axis] for sweep in all_sweeps for at in sweep if sweep[at].damage is not None}
     if dead := [(low - 1, high) for low, high in runs(unchanged & with_damage)]:
         yield f"Whatever the other stats are, nothing changes along {stat} {longest_five(dead)}."
     for place, found in [("at the bottom", bottom), ("in the middle", middle), ("up to the top", top)]:
@@ -260,10 +282,9 @@ def stretch_lines(all_sweeps, axis, values):
 
 def expected_findings(results, steps, ranges):
     lines, stretches = [], []
-    if damages := [damage for damage, *_ in results.values() if damage is not None]:
+    if damages := [result.damage for result in results.values() if result.damage is not None]:
         lines.append(f"Damage runs from {min(damages)} to {max(damages)}.")
-    lines += fault_lines(results, steps, 1, "is the first to overflow")
-    lines += fault_lines(results, steps, 2, "divides by zero")
+    lines += fault_lines(results, steps)
     for axis, values in enumerate(ranges):
         all_sweeps = sweeps(results, axis)
         lines += backward_lines(all_sweeps, axis)
@@ -292,18 +313,22 @@ def run_audit(type_name, ranges, elements, steps, more_lines=()):
     return text, subprocess.run([os.environ["PROGRAM"], "audit", path], capture_output=True, text=True)
 
 
-def check_one(draw, seed, sizes):
-    random.seed(seed)
-    type_name, ranges, elements, steps = draw(sizes)
-    low, high = TYPES[type_name]
-    results = {at: work(steps, dict(zip(STATS, at), element=elements[at[3]]), low, high)
-               for at in itertools.product(*ranges, range(len(elements)))}
-    expected = expected_findings(results, steps, ranges)
-    text, run = run_audit(type_name, ranges, elements, steps)
-    reported = reported_findings(run.stdout, steps)
+def compare(expected, reported, seed, text, run):
+    """Fails unless the lines are the same. Returns what any later failure should show."""
     differences = "\n".join(difflib.unified_diff(expected, reported, "expected", "reported"))
     context = f"seed {seed}:\n{text}\n{run.stderr}\n{differences}"
     assert reported == expected, context
+    return context
+
+
+def check_one(draw, seed, sizes):
+    random.seed(seed)
+    type_name, ranges, elements, steps = draw(sizes)
+    results = {at: work(type_name, elements, steps, at)
+               for at in itertools.product(*ranges, range(len(elements)))}
+    expected = expected_findings(results, steps, ranges)
+    text, run = run_audit(type_name, ranges, elements, steps)
+    context = compare(expected, reported_findings(run.stdout, steps), seed, text, run)
     has_problem = any(line.startswith(("Step", "In the worst")) for line in expected)
     assert run.returncode == has_problem, context
 
@@ -355,21 +380,22 @@ def upgrade_lines(new, fights, result_at):
     for enemy, strength, level in fights:
         places = [(strength + weapon.attack, enemy.defense, level, enemy.against.get(kind, enemy.element))
                   for weapon, kind in [(old, old.kind), (new, new.kind), (new, old.kind)]]
-        damages, overflows, zeros, heals = zip(*map(result_at, places))
-        if zeros[0] or zeros[1]:
+        old_strike, new_strike, unresisted = results = [result_at(at) for at in places]
+        if old_strike.zero_step or new_strike.zero_step:
             found["unknown"][enemy.name] += 1
             continue
 
-        before, after = damages[0] * old.strikes, damages[1] * new.strikes
+        before, after = old_strike.damage * old.strikes, new_strike.damage * new.strikes
+        goes_wrong = any(result.overflow_step or result.zero_step for result in results)
         if after >= before:
             found["better" if after > before else "same"][enemy.name] += 1
-        elif not any(overflows + zeros) and damages[2] * new.strikes >= before:
+        elif not goes_wrong and unresisted.damage * new.strikes >= before:
             found["resisted"][enemy.name] += 1
-        elif heals[0] and heals[1]:
+        elif old_strike.heals and new_strike.heals:
             found["resisted"][enemy.name] += 1
         else:
             found["worse"][enemy.name] += 1
-            losses.append((before, after, enemy.name, strength, places))
+            losses.append(Loss(before, after, enemy, strength, places))
 
         old_turns, new_turns = (-(-enemy.hp // turn) if turn > 0 else math.inf for turn in (before, after))
         fewer += new_turns < old_turns
@@ -383,10 +409,10 @@ def upgrade_lines(new, fights, result_at):
             listed = ", ".join(f"{name} ({count:,})" for name, count in each.most_common(5))
             yield f"{opening} {listed}" + (f", and {len(each) - 5} more." if len(each) > 5 else ".")
     if losses:
-        before, after, name, strength, places = max(losses, key=lambda loss: loss[0] - loss[1])
-        yield (f"In the worst, against {name} at strength {strength}, "
-               f"a turn's damage goes from {before} to {after}:")
-        for weapon, at in zip([old, new], places):
+        worst = max(losses, key=lambda loss: loss.before - loss.after)
+        yield (f"In the worst, against {worst.enemy.name} at strength {worst.strength}, "
+               f"a turn's damage goes from {worst.before} to {worst.after}:")
+        for weapon, at in zip([old, new], worst.places):
             yield f"{weapon.name}, {counted(weapon.strikes, 'strike')}: {describe(at)}"
 
 
@@ -394,8 +420,7 @@ def outsider_lines(enemy, ranges, steps, result_at):
     own = [ranges[0], [enemy.defense], enemy.levels or ranges[2]]
     elements = sorted({enemy.element, *enemy.against.values()})
     results = {at: result_at(at) for at in itertools.product(*own, elements)}
-    lines = [*fault_lines(results, steps, 1, "is the first to overflow"),
-             *fault_lines(results, steps, 2, "divides by zero")]
+    lines = list(fault_lines(results, steps))
     for axis in (0, 2):
         found = list(backward_lines(sweeps(results, axis), axis))
         if any(line.startswith("In the worst") for line in found):
@@ -427,12 +452,11 @@ def check_weapons(draw, seed, sizes):
 
     @functools.cache
     def result_at(at):
-        values = dict(zip(STATS, at), element=elements[at[3]])
-        damage, overflow, zero, heals = work(steps, values, *TYPES[type_name])
-        for step, what in [(overflow, "is the first to overflow"), (zero, "divides by zero")]:
-            if step:
-                faults.add(f"Step `{step}` (line {list(steps).index(step) + 2}) {what}")
-        return damage, overflow, zero, heals
+        result = work(type_name, elements, steps, at)
+        for fault, what in FAULTS.items():
+            if name := getattr(result, fault):
+                faults.add(fault_opening(steps, name, what))
+        return result
 
     fights = [(enemy, strength, level)
               for enemy in enemies for strength in strengths for level in enemy.levels or ranges[2]]
@@ -441,10 +465,7 @@ def check_weapons(draw, seed, sizes):
     text, run = run_audit(type_name, ranges, elements, steps, armory_lines(strengths, weapons, enemies))
     sections = [each for each in run.stdout.split("\n\n") if each.startswith(("ENEMIES", "WEAPON"))]
     without_totals = re.sub(r"(, at defense [^:]*):.*", r"\1", "\n".join(sections))
-    reported = reported_findings(without_totals, steps)
-    differences = "\n".join(difflib.unified_diff(expected, reported, "expected", "reported"))
-    context = f"seed {seed}:\n{text}\n{run.stderr}\n{differences}"
-    assert reported == expected, context
+    context = compare(expected, reported_findings(without_totals, steps), seed, text, run)
     assert all(fault in run.stdout for fault in faults), context
     assert run.returncode == ("Step `" in run.stdout or "In the worst" in run.stdout), context
     if worse := sum(line.startswith("Worse against") for line in expected):
