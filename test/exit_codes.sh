@@ -1,5 +1,5 @@
 #!/bin/sh
-# Tests the output and exit codes of the built program, $PROGRAM. It runs in an empty folder.
+# Checks how the built program, $PROGRAM, ends for `work`, a missing file and --help.
 set -eu
 
 # Runs a command, saves what it prints in the files out and err, and checks its exit code.
