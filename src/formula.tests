@@ -29,11 +29,13 @@ test "a file from Windows reads the same" {
   expect parse("\u{feff}" + sample.replace("\n", "\r\n")) == parse(sample)
 }
 
-// Returns the complaint about the file, once `from` is changed to `to`.
-fn mistake(from: Str, to: Str, file: Str = sample) -> Text {
-  _ = parse(file.replace(from, to)) catch e { return "{e.line else 0}: {e.message}" }
+fn mistake_in(file: Str) -> Text {
+  _ = parse(file) catch e { return "{e.line else 0}: {e.message}" }
   "accepted"
 }
+
+// Returns the complaint about the file, once `from` is changed to `to`.
+fn mistake(from: Str, to: Str, file: Str = sample) -> Text { mistake_in(file.replace(from, to)) }
 
 test "a mistake in a step names its line" {
   expect mistake("- defense", "- base") == "4: `base` isn't a stat or an earlier step"
@@ -390,6 +392,43 @@ test "any other mistake is reported ahead of a kind that no enemy names" {
   wide = armory.replace("int8", "int32")
   expect mistake(from, to, wide) != "accepted"
   expect mistake(from, to, wide.replace("-2", "-2 kind wood")) == mistake(from, to, wide)
+}
+
+test "of several mistakes in the whole file, the same one is always reported first" {
+  var file: Text = """
+    numbers uint32
+    total = attack * element
+    range attack 0..4294967295
+    # defense
+    range level 0..4294967295
+    # strength
+    # elements
+    weapon "Flame" attack 0 kind fire
+    weapon "Frost" attack 0 kind ice
+    enemy "Boss" hp 9 defense 0 levels 0..4294967295 # element
+    """
+
+  // Each row has the refusal, and then the edits that mend it.
+  rounds: List<(Str, List<(Str, Str)>)> = [
+    ("2: the last step has to be called", [("total", "damage")]),
+    (
+      "2: `element` needs a line",
+      [("# elements", "element e 1"), ("# element", "element e against frie e")],
+    ),
+    ("8: a weapon needs a line", [("# strength", "range strength 0..0")]),
+    ("10: no weapon has the kind `frie`", [("frie", "fire")]),
+    ("0: defense needs a range", [("# defense", "range defense 0..0")]),
+    ("0: the ranges have too many", [("level 0..4294967295", "level 1..1")]),
+    ("9: no enemy names the kind `ice`", [(" kind ice", "")]),
+    ("10: this enemy's own audit has too many", [(" levels 0..4294967295", "")]),
+  ]
+
+  for (refusal, edits) in rounds {
+    expect mistake_in(file).starts_with(refusal)
+    for (from, to) in edits { file = file.replace(from, to) }
+  }
+
+  expect mistake_in(file) == "accepted"
 }
 
 test "an enemy's own formula has each element that it names, once, in the file's order" {
