@@ -116,8 +116,19 @@ pub fn Formula.range(self, stat: Stat) -> Range {
 // A formula with no elements is still tried once.
 pub fn Formula.element_count(self) -> Int { max(@elements.size, 1) }
 
+// What one audit tries: every combination of these.
+type Extent { attack: Range, defense: Range, level: Range, elements: List<Element> }
+
+// Returns none if there are too many to count.
+fn Extent.combination_count(self) -> Int? {
+  var count = max(@elements.size, 1)
+  for range in [@attack, @defense, @level] { count = try count.checked_mul(range.size()) }
+  count
+}
+
 pub fn Formula.combination_count(self) -> Int {
-  @attack.size() * @defense.size() * @level.size() * @element_count()
+  extent = Extent { attack: @attack, defense: @defense, level: @level, elements: @elements }
+  extent.combination_count() else panic("a file with too many combinations is refused")
 }
 
 pub fn Enemy.element_met_by(self, weapon: Weapon) -> Size {
@@ -125,13 +136,14 @@ pub fn Enemy.element_met_by(self, weapon: Weapon) -> Size {
   @against.get(kind) else @element
 }
 
-fn Enemy.elements_named(self, elements: [Element]) -> List<Element> {
+// Returns what this enemy's own audit tries, in a file that has these ranges and elements.
+fn Enemy.extent(self, attack: Range, level: Range, elements: [Element]) -> Extent {
   var named = List<Element>()
   for index, element in elements {
     if index == @element or @against.any((_, met) => met == index) { named.push(element) }
   }
 
-  named
+  Extent { attack, defense: Range.only(@defense), level: @levels else level, elements: named }
 }
 
 spec fn Enemy.levels_fit(self, number_type: NumberType) -> Bool {
@@ -161,9 +173,8 @@ pub fn Formula.against(self, enemy: Enemy) -> Formula {
     if @elements.get(enemy.element_met_by(weapon)) is some(met) { result.elements.has(met) }
   }
 
-  elements = enemy.elements_named(@elements)
-  (defense, level) = (Range.only(enemy.defense), @levels_of(enemy))
-  Formula { ..self, defense, level, elements, weapons: [], enemies: [] }
+  Extent { attack, defense, level, elements } = enemy.extent(@attack, @level, @elements)
+  Formula { ..self, attack, defense, level, elements, weapons: [], enemies: [] }
 }
 
 // Returns the formula with ranges that cover every enemy's defense and levels.

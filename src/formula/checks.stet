@@ -1,6 +1,44 @@
 // The checks that have to wait until every line has been read.
 part of formula
 
+// Only the first mistake that's found is reported, so the order of these checks decides which
+// refusal a user sees. NOTES.md promises the last two their places, and a test holds the whole
+// order.
+fn Draft.finish(self) -> Formula {
+  @check_last_step()
+  @check_use_of_element()
+  for weapon in @weapons { @check_weapon(weapon) }
+  @check_enemy_kinds()
+  extent = @checked_extent()
+  @check_weapon_kinds()
+  for enemy in @enemies { check_enemy_size(enemy, extent) }
+
+  Formula {
+    number_type: @scope.number_type,
+    steps: @steps,
+    attack: extent.attack,
+    defense: extent.defense,
+    level: extent.level,
+    strength: @strength,
+    elements: @elements,
+    weapons: @weapons,
+    enemies: @enemies,
+  }
+}
+
+fn Draft.check_last_step(self) {
+  if @steps.last()?.name != "damage" {
+    fail Mistake { line: @steps.last()?.line, message: "the last step has to be called `damage`" }
+  }
+}
+
+fn Draft.check_use_of_element(self) {
+  if @elements.is_empty()
+      and @steps.first_where(step => step.expression.uses_element()) is some(step) {
+    fail Mistake { line: step.line, message: "`element` needs a line such as `element weak 150`" }
+  }
+}
+
 fn Draft.range(self, stat: Stat) -> Range {
   @ranges.get(stat) else fail lack("{stat.name} needs a range, as in `range {stat.name} 1..99`")
 }
@@ -24,7 +62,7 @@ fn Draft.check_weapon(self, weapon: Weapon) {
   }
 }
 
-// A misspelled kind would quietly leave its weapons to meet the enemy's own element.
+// An `against` whose kind is misspelled would quietly apply to no weapon.
 fn Draft.check_enemy_kinds(self) {
   claim fails or every enemy in @enemies {
     every kind, _ in enemy.against {
@@ -42,7 +80,18 @@ fn Draft.check_enemy_kinds(self) {
   }
 }
 
-// So would one that's misspelled in a weapon.
+// Refuses a file that lacks a range, or whose ranges are too large.
+fn Draft.checked_extent(self) -> Extent {
+  (attack, defense, level) = (@range(:attack), @range(:defense), @range(:level))
+  extent = Extent { attack, defense, level, elements: @elements }
+  if extent.combination_count() is none {
+    fail lack("the ranges have too many combinations to count")
+  }
+
+  extent
+}
+
+// A weapon whose kind is misspelled would quietly meet each enemy's own element.
 fn Draft.check_weapon_kinds(self) {
   claim fails or every weapon in @weapons {
     if weapon.kind is some(kind) {
@@ -59,49 +108,9 @@ fn Draft.check_weapon_kinds(self) {
   }
 }
 
-fn Draft.finish(self) -> Formula {
-  if @steps.last()?.name != "damage" {
-    fail Mistake { line: @steps.last()?.line, message: "the last step has to be called `damage`" }
+fn check_enemy_size(enemy: Enemy, whole: Extent) {
+  if enemy.extent(whole.attack, whole.level, whole.elements).combination_count() is none {
+    message = "this enemy's own audit has too many combinations to count"
+    fail Mistake { line: enemy.line, message }
   }
-
-  if @elements.is_empty()
-      and @steps.first_where(step => step.expression.uses_element()) is some(step) {
-    fail Mistake { line: step.line, message: "`element` needs a line such as `element weak 150`" }
-  }
-
-  for weapon in @weapons { @check_weapon(weapon) }
-  @check_enemy_kinds()
-
-  (attack, defense, level) = (@range(:attack), @range(:defense), @range(:level))
-  if count_combinations(attack, defense, level, @elements) is none {
-    fail lack("the ranges have too many combinations to count")
-  }
-
-  @check_weapon_kinds()
-  for enemy in @enemies {
-    (levels, elements) = (enemy.levels else level, enemy.elements_named(@elements))
-    if count_combinations(attack, Range.only(enemy.defense), levels, elements) is none {
-      message = "this enemy's own audit has too many combinations to count"
-      fail Mistake { line: enemy.line, message }
-    }
-  }
-
-  Formula {
-    number_type: @scope.number_type,
-    steps: @steps,
-    attack,
-    defense,
-    level,
-    strength: @strength,
-    elements: @elements,
-    weapons: @weapons,
-    enemies: @enemies,
-  }
-}
-
-// Returns none if there are too many to count.
-fn count_combinations(attack: Range, defense: Range, level: Range, elements: [Element]) -> Int? {
-  var count = max(elements.size, 1)
-  for range in [attack, defense, level] { count = try count.checked_mul(range.size()) }
-  count
 }
