@@ -68,6 +68,10 @@ pub fn outsiders(formula: Formula) -> List<Outsider> {
   })
 }
 
+pub fn outsider_count(formula: Formula) -> Size {
+  formula.enemies.count(enemy => stat_outside(formula, enemy) is not none)
+}
+
 spec fn tries(formula: Formula, enemy: Enemy, level: Int) -> Bool {
   formula.defense.has(enemy.defense) and formula.level.has(level)
 }

@@ -4,9 +4,9 @@ import sim
 import ./backward { Cases }
 import ./formula { Combination, Range }
 import ./plain
-import ./report
 import ./samples { any_file, any_healing_file, any_sketch, combinations, formula_of }
 import ./tally { Example, Tally }
+import ./verdict { judge }
 
 // The model meets the lowest stats first, so it keeps the first of a tie.
 fn note(edit tally: Tally, size: Int, at: Combination) {
@@ -123,7 +123,7 @@ test "any fall from a damage above 0 fails the audit, whatever heals" (_run: u32
   text = any_healing_file()
   trace(text)
   made_up = formula.parse(text)
-  verdict = report.verdict(report.problems(run(made_up), [], []))
+  verdict = judge(run(made_up), [], [])
   for at in combinations(made_up) {
     damage = plain.work(made_up, at).damage() else continue
     for stat in Stat.all {
@@ -131,7 +131,7 @@ test "any fall from a damage above 0 fails the audit, whatever heals" (_run: u32
         other = plain.work(made_up, lower).damage() else continue
         (from, to) = if stat is :defense { (damage, other) } else { (other, damage) }
         if from > 0 and to < from {
-          expect verdict.contains("FAILED") and verdict.contains("backward")
+          expect not verdict.passes() and verdict.in_ranges.backward_results > 0
         }
       }
     }

@@ -3,12 +3,11 @@ import cli
 import io
 import system
 import ./audit
-import ./chart
-import ./expression { Stat }
 import ./formula { Combination, Formula, Mistake }
 import ./report
 import ./typing
 import ./upgrades
+import ./verdict { judge }
 import ./worksheet
 
 // Checks a role-playing game's damage formula.
@@ -72,16 +71,12 @@ fn run(command: Command) -> u8 {
       formula = read_formula(file.path())
       (found, outsiders) = (audit.run(formula), audit.outsiders(formula))
       compared = upgrades.compare(formula)
-      problems = report.problems(found, outsiders, compared)
-      Console.print(report.findings(formula, found, outsiders))
-      for stat in Stat.all {
-        if report.outsider_findings(outsiders, stat) is some(section) { Console.print(section) }
+      verdict = judge(found, outsiders, compared)
+      for section in report.sections(formula, found, outsiders, compared, verdict) {
+        Console.print(section)
       }
 
-      if not compared.is_empty() { Console.print(report.upgrade_findings(formula, compared)) }
-      if not formula.enemies.is_empty() { Console.print(chart.all(formula)) }
-      Console.print(report.verdict(problems))
-      if problems.is_empty() { 0 } else { 1 }
+      if verdict.passes() { 0 } else { 1 }
     }
     :work(file, work) => {
       formula = read_formula(file.path())

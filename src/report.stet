@@ -3,6 +3,7 @@
 import parallel
 import ./audit { Audit, Outsider, Trend }
 import ./backward { Cases }
+import ./chart
 import ./expression { Stat }
 import ./formula { Combination, Formula, Range, Weapon }
 import ./numbers { Value }
@@ -10,33 +11,54 @@ import ./plain
 import ./tally { Example, Tally }
 import ./turns { Case, Class, Fight, Loss, Turn }
 import ./upgrades { Upgrade }
+import ./verdict { Problems, Verdict, has_failed, problems_in }
 import ./worksheet
 
 const max_spans_listed = 5
 const max_enemies_listed = 5
 const max_confirmed = 100_000
 
-pub fn findings(formula: Formula, audit: Audit, outsiders: [Outsider]) -> Text {
+// Returns the whole report, in pieces that are each printed as a line.
+pub fn sections(
+  formula: Formula,
+  audit: Audit,
+  outsiders: [Outsider],
+  upgrades: [Upgrade],
+  verdict: Verdict,
+) -> List<Text> {
+  var all: List<Text> = [range_findings(formula, audit)]
+  for stat in Stat.all {
+    if outsider_findings(outsiders, stat) is some(section) { all.push(section) }
+  }
+
+  if not upgrades.is_empty() { all.push(upgrade_findings(formula, upgrades)) }
+  if not formula.enemies.is_empty() { all.push(chart.all(formula)) }
+  all.push(last_line(verdict))
+  all
+}
+
+fn range_findings(formula: Formula, audit: Audit) -> Text {
+  problems = problems_in(audit)
   var report = Report { formula }
   report.overview(audit)
-  report.heading("OVERFLOWS", total(audit.faults.overflows) == 0)
+  report.heading("OVERFLOWS", problems.overflows == 0)
   report.overflows(audit)
-  if total(audit.faults.zero_divisions) > 0 { report.heading("DIVISIONS BY ZERO", false) }
+  if problems.zero_divisions > 0 { report.heading("DIVISIONS BY ZERO", false) }
   report.zero_divisions(audit)
   report.heading("BACKWARD RESULTS", audit.trends.is_empty())
   for trend in audit.trends { report.backward(trend) }
   report.heading("USELESS UPGRADES", audit.trends.is_empty())
-  for trend in audit.trends { report.stretches(trend, outsiders.size) }
+  for trend in audit.trends { report.stretches(trend) }
   report.text
 }
 
 // Returns none if there's no enemy to list under this stat. One that only leaves the level range is
 // listed just if something goes wrong with it.
-pub fn outsider_findings(outsiders: [Outsider], stat: Stat) -> Text? {
+fn outsider_findings(outsiders: [Outsider], stat: Stat) -> Text? {
   var text = ""
   for outsider in outsiders {
     if outsider.stat != stat { continue }
-    if stat is :level and problems_in(outsider.found).is_empty() { continue }
+    if stat is :level and not has_failed(outsider) { continue }
 
     var report = Report { formula: outsider.formula, margin: 1 }
     report.outsider(outsider)
@@ -47,77 +69,53 @@ pub fn outsider_findings(outsiders: [Outsider], stat: Stat) -> Text? {
   "ENEMIES OUTSIDE THE {stat.name.upper_ascii()} RANGE\n{text}"
 }
 
-pub fn upgrade_findings(formula: Formula, upgrades: [Upgrade]) -> Text {
+fn upgrade_findings(formula: Formula, upgrades: [Upgrade]) -> Text {
   var report = Report { formula, text: "WEAPON UPGRADES\n" }
   for upgrade in upgrades { report.upgrade(upgrade) }
   report.text
 }
 
-spec fn is_clean(audit: Audit) -> Bool {
-  audit.faults.overflows.sum(tally => tally.count) <= 0
-    and audit.faults.zero_divisions.sum(tally => tally.count) <= 0
-    and audit.trends.sum(
-      trend => trend.backward.by_formula.tally.count + trend.backward.by_overflow.tally.count
-    ) <= 0
+fn last_line(verdict: Verdict) -> Text {
+  if verdict.passes() {
+    return "PASSED: no overflows, divisions by zero or backward results."
+  }
+
+  "FAILED: {reasons(verdict).join(", ")}."
 }
 
-// Returns what has to be fixed. Useless upgrades aren't included, since any cap makes some.
-pub fn problems(audit: Audit, outsiders: [Outsider], upgrades: [Upgrade]) -> List<Text> {
-  // An audit only passes if it found no overflow, no division by zero and no backward result but
-  // healing, in the ranges or against any enemy, and no worse case of any weapon upgrade.
-  claim result.is_empty()
-    == (is_clean(audit)
-      and every outsider in outsiders { is_clean(outsider.found) }
-      and every upgrade in upgrades {
-        every counts in upgrade.by_enemy { counts.get(:worse) == 0 }
-      })
+fn reasons(verdict: Verdict) -> List<Text> {
+  // A failed audit always says why.
+  claim result.is_empty() == verdict.passes()
 
-  var found = problems_in(audit)
+  var found = problem_counts(verdict.in_ranges)
   for stat in Stat.all {
-    count = outsiders.count(each => each.stat == stat and not problems_in(each.found).is_empty())
+    count = verdict.failed_enemies.count(left => left == stat)
     if count > 0 {
       found.push("problems with {counted(count, "enemy", "enemies")} outside the {stat.name} range")
     }
   }
 
-  worse = upgrades.count(upgrade => upgrade.counts().get(:worse) > 0)
-  if worse > 0 {
-    found.push(counted(worse, "worse weapon upgrade", "worse weapon upgrades"))
+  if verdict.worse_upgrades > 0 {
+    found.push(verdict.worse_upgrades.with_noun("worse weapon upgrade"))
   }
 
   found
 }
 
-fn problems_in(audit: Audit) -> List<Text> {
-  claim result.is_empty() == is_clean(audit)
-
-  counts = [
-    (total(audit.faults.overflows), "overflow", "overflows"),
-    (total(audit.faults.zero_divisions), "division by zero", "divisions by zero"),
-    (
-      audit.trends.sum(trend => trend.backward.count_to_fix()),
-      "backward result",
-      "backward results",
-    ),
-  ]
+fn problem_counts(problems: Problems) -> List<Text> {
+  claim result.is_empty() == problems.is_empty()
 
   var found = List<Text>()
-  for (count, one, many) in counts {
+  for (count, one, many) in [
+    (problems.overflows, "overflow", "overflows"),
+    (problems.zero_divisions, "division by zero", "divisions by zero"),
+    (problems.backward_results, "backward result", "backward results"),
+  ] {
     if count > 0 { found.push(counted(count, one, many)) }
   }
 
   found
 }
-
-pub fn verdict(problems: [Text]) -> Text {
-  if problems.is_empty() {
-    return "PASSED: no overflows, divisions by zero or backward results."
-  }
-
-  "FAILED: {problems.join(", ")}."
-}
-
-fn total(tallies: [Tally]) -> Int { tallies.sum(tally => tally.count) }
 
 fn counted(count: Int, one: Str, many: Str) -> Text {
   "{count.with_commas()} {if count == 1 { one } else { many }}"
@@ -171,8 +169,8 @@ fn Report.overview(edit self, audit: Audit) {
 }
 
 fn Report.outsider(edit self, outsider: Outsider) {
-  found = problems_in(outsider.found)
-  summary = if found.is_empty() { "nothing goes wrong" } else { found.join(", ") }
+  counts = problem_counts(problems_in(outsider.found))
+  summary = if has_failed(outsider) { counts.join(", ") } else { "nothing goes wrong" }
   @line(0, "{outsider.enemy.name}, at {outsider.enemy.stats_text()}: {summary}.")
   @overflows(outsider.found)
   @zero_divisions(outsider.found)
@@ -254,7 +252,7 @@ fn nearest_below(formula: Formula, stat: Stat, at: Combination) -> (Combination,
   panic("a backward result has nothing below it")
 }
 
-fn Report.stretches(edit self, trend: Trend, outsider_count: Size) {
+fn Report.stretches(edit self, trend: Trend) {
   (stat, found, range) = (trend.stat, trend.stretches, @formula.range(trend.stat))
   if found.useless_steps == 0 {
     return @line(1, "One more {stat.name} never leaves the damage the same.")
@@ -263,19 +261,20 @@ fn Report.stretches(edit self, trend: Trend, outsider_count: Size) {
   steps = @formula.combination_count() / range.size() * (range.size() - 1)
   share = "{found.useless_steps.with_commas()} of {counted(steps, "case", "cases")}"
   @line(1, "One more {stat.name} does nothing in {share}.")
-  @dead_stretches(trend, outsider_count)
+  @dead_stretches(trend)
   @stretch(stat, found.at_bottom, "at the bottom of the range")
   @stretch(stat, found.in_middle, "in the middle of the range")
   @stretch(stat, found.at_top, "up to the top of the range")
 }
 
-fn Report.dead_stretches(edit self, trend: Trend, outsider_count: Size) {
+fn Report.dead_stretches(edit self, trend: Trend) {
   var dead = Spans {}
   trend.stretches.each_dead(@formula.range(trend.stat), stretch => dead.add(stretch))
   if dead.count == 0 { return }
 
   var sentence =
     "Whatever the other stats are, nothing changes along {trend.stat.name} {dead.text()}"
+  outsider_count = audit.outsider_count(@formula)
   if outsider_count > 0 {
     enemies = counted(outsider_count, "enemy", "enemies")
     sentence.add(", except perhaps against {enemies} outside the ranges")

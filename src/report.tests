@@ -3,7 +3,7 @@ import tasks
 import ./samples { any_file, formula_of }
 import ./turns { Counts }
 
-fn report_of(formula: Formula) -> Text { findings(formula, audit.run(formula), []) }
+fn report_of(formula: Formula) -> Text { range_findings(formula, audit.run(formula)) }
 
 test "the plain version confirms every example, for made-up formulas" (_run: u32) {
   text = any_file()
@@ -65,7 +65,7 @@ test "a report isn't written if the plain version disagrees with an example" {
   }
 
   sim.allow_panics(1)
-  text = tasks.isolated(() => findings(made_up, found, [])) catch _ { "stopped" }
+  text = tasks.isolated(() => range_findings(made_up, found)) catch _ { "stopped" }
   expect (text == "stopped") == (forgery != :nothing)
 }
 
