@@ -1,22 +1,18 @@
-// Words an audit for a designer. Each example that the SIMD version found is worked again by the
-// plain one, and the program panics if they disagree, so that it never prints a false example.
-import parallel
+// Words an audit for a designer. Every example goes through recheck before it's written.
 import ./audit { Audit, Outsider, Trend }
 import ./backward { Cases }
 import ./chart
 import ./expression { Stat }
-import ./formula { Combination, Formula, Range, Weapon }
-import ./numbers { Value }
-import ./plain
-import ./tally { Example, Tally }
-import ./turns { Case, Class, Fight, Loss, Turn }
+import ./formula { Combination, Formula, Range }
+import ./recheck
+import ./tally { Tally }
+import ./turns { Class, Loss }
 import ./upgrades { Upgrade }
 import ./verdict { Problems, Verdict, has_failed, problems_in }
 import ./worksheet
 
 const max_spans_listed = 5
 const max_enemies_listed = 5
-const max_confirmed = 100_000
 
 // Returns the whole report, in pieces that are each printed as a line.
 pub fn sections(
@@ -121,12 +117,6 @@ fn counted(count: Int, one: Str, many: Str) -> Text {
   "{count.with_commas()} {if count == 1 { one } else { many }}"
 }
 
-fn confirm(is_same: Bool) {
-  if not is_same {
-    panic("the SIMD version found an example that the plain version doesn't")
-  }
-}
-
 // Some runs of a stat's values, of which only the longest few are listed.
 type Spans { longest: List<Range> = [], count: Int = 0 }
 
@@ -182,7 +172,7 @@ fn Report.outsider(edit self, outsider: Outsider) {
 fn Report.overflows(edit self, audit: Audit) {
   for step, tally in audit.faults.overflows {
     example = tally.largest else continue
-    confirm(plain.work(@formula, example.at).overflows.first()?.step == step)
+    recheck.overflow(@formula, step, example.at)
     @fault(step, "is the first to overflow", tally.count, example.at)
   }
 }
@@ -190,8 +180,7 @@ fn Report.overflows(edit self, audit: Audit) {
 fn Report.zero_divisions(edit self, audit: Audit) {
   for step, tally in audit.faults.zero_divisions {
     example = tally.largest else continue
-    working = plain.work(@formula, example.at)
-    confirm(working.divided_by_zero and working.values.size == step)
+    recheck.zero_division(@formula, step, example.at)
     @fault(step, "divides by zero", tally.count, example.at)
   }
 }
@@ -226,30 +215,18 @@ fn Report.backward(edit self, trend: Trend) {
 }
 
 fn Report.fall(edit self, stat: Stat, cases: Cases, cause: Str) {
-  Example { size, at } = cases.tally.largest else return
-  (lower, before) = nearest_below(@formula, stat, at)
-  after = plain.work(@formula, at).damage() else panic("a backward result has no damage")
-  confirm(size == if stat is :defense { after - before } else { before - after })
+  example = cases.tally.largest else return
+  recheck.Fall { lower, before, after } = recheck.fall(@formula, stat, example)
 
   var places = Spans {}
   cases.each_place(@formula.range(stat), place => places.add(place))
   count = counted(cases.tally.count, "case", "cases")
   @line(2, "{count} {cause}, on reaching {stat.name} {places.text()}.")
   @line(2, "In the worst, damage goes from {before} to {after}:")
-  for each in [lower, at] {
+  for each in [lower, example.at] {
     @line(3, worksheet.describe(@formula, each))
     @worked(4, each)
   }
-}
-
-// Returns the step down from `at`, and its damage, passing over any that divide by zero.
-fn nearest_below(formula: Formula, stat: Stat, at: Combination) -> (Combination, Int) {
-  for value in reverse formula.range(stat).low..at.get(stat) {
-    lower = at.with_stat(stat, value)
-    if plain.work(formula, lower).damage() is some(damage) { return (lower, damage) }
-  }
-
-  panic("a backward result has nothing below it")
 }
 
 fn Report.stretches(edit self, trend: Trend) {
@@ -284,32 +261,13 @@ fn Report.dead_stretches(edit self, trend: Trend) {
 }
 
 fn Report.stretch(edit self, stat: Stat, tally: Tally, place: Str) {
-  Example { size, at } = tally.largest else return
-  stretch = Range { low: at.get(stat) - size, high: at.get(stat) }
-  damage = plain.work(@formula, at).damage() else panic("a stretch has no damage")
-  confirm(stays_at(damage, @formula, at, stat, stretch))
-
+  example = tally.largest else return
+  (stretch, damage) = recheck.stretch(@formula, stat, example)
   @line(
     2,
     "{counted(tally.count, "stretch", "stretches")} {place}. The longest stays at {damage} damage:",
   )
-  @line(3, worksheet.describe(@formula, at, (stat, stretch)))
-}
-
-// Says whether the plain version gives this damage all along a stretch. One that's longer than
-// `most` is tried at that many values, spread evenly, since it could take minutes to try them all.
-fn stays_at(
-  damage: Value,
-  formula: Formula,
-  at: Combination,
-  stat: Stat,
-  stretch: Range,
-  most: Int = max_confirmed,
-) -> Bool {
-  parallel.find_where(
-    stretch.samples(most),
-    value => plain.work(formula, at.with_stat(stat, value)).damage() != damage,
-  ) is none
+  @line(3, worksheet.describe(@formula, example.at, (stat, stretch)))
 }
 
 fn Report.upgrade(edit self, upgrade: Upgrade) {
@@ -349,17 +307,7 @@ fn Report.enemies(edit self, opening: Str, upgrade: Upgrade, class: Class) {
 
 fn Report.loss(edit self, upgrade: Upgrade, loss: Loss) {
   (from, to, fight) = (upgrade.from, upgrade.to, loss.fight)
-  (old_at, new_at) = (combination(@formula, fight, from), combination(@formula, fight, to))
-  case = Case {
-    fight,
-    before: plain_turn(@formula, from, old_at),
-    after: plain_turn(@formula, to, new_at),
-    unresisted: plain_turn(@formula, to, Combination { ..new_at, element: old_at.element }),
-  }
-
-  confirm(case.class() is :worse)
-  confirm(case.before?.damage == loss.before and case.after?.damage == loss.after)
-
+  (old_at, new_at) = recheck.loss(@formula, from, to, loss)
   place = "against {@formula.enemies[fight.enemy].name} at strength {fight.strength}"
   @line(2, "In the worst, {place}, a turn's damage goes from {loss.before} to {loss.after}:")
   for (weapon, at) in [(from, old_at), (to, new_at)] {
@@ -367,21 +315,4 @@ fn Report.loss(edit self, upgrade: Upgrade, loss: Loss) {
     @line(3, "{weapon.name}, {strikes}: {worksheet.describe(@formula, at)}")
     @worked(4, at)
   }
-}
-
-fn combination(formula: Formula, fight: Fight, weapon: Weapon) -> Combination {
-  enemy = formula.enemies[fight.enemy]
-  Combination {
-    attack: fight.strength + weapon.attack,
-    defense: enemy.defense,
-    level: fight.level,
-    element: enemy.element_met_by(weapon),
-  }
-}
-
-fn plain_turn(formula: Formula, weapon: Weapon, at: Combination) -> Turn? {
-  working = plain.work(formula, at)
-  strike = try working.damage()
-  bonus = formula.elements.get(at.element)?.bonus else 0
-  Turn { damage: strike * weapon.strikes, has_overflow: not working.overflows.is_empty(), bonus }
 }

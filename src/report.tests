@@ -1,7 +1,7 @@
 import sim
 import tasks
 import ./samples { any_file, formula_of }
-import ./turns { Counts }
+import ./turns { Case, Counts, Fight, Turn }
 
 fn report_of(formula: Formula) -> Text { range_findings(formula, audit.run(formula)) }
 
@@ -31,15 +31,6 @@ test "a small fall's place is listed beside a large one's" {
 
   expect report_of(formula_of("int8", lines))
     .contains("4 cases with no overflow, on reaching attack 15, 38..40.")
-}
-
-test "a stretch isn't confirmed if the damage differs anywhere along it" {
-  (odd, other) = (each(1..=9), each("8", "7 / (attack - attack)"))
-  step = "damage = if attack == {odd} then {other} else 7"
-  made_up = formula_of("int8", ["range attack 1..9", step])
-  at = Combination { attack: 9, defense: 1, level: 1, element: 0 }
-  expect stays_at(7, made_up, at, :attack, Range { low: 2, high: 8 }) == (odd is 1 | 9)
-  expect stays_at(7, made_up, at, :attack, made_up.attack, most: 3) == (odd is not 1 | 5 | 9)
 }
 
 type Forgery = nothing | overflow_step | zero_step | fall_size | stretch_size
