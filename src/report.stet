@@ -11,8 +11,7 @@ import ./upgrades { Upgrade }
 import ./verdict { Problems, Verdict, has_failed, problems_in }
 import ./worksheet
 
-const max_spans_listed = 5
-const max_enemies_listed = 5
+const max_listed = 5
 
 // Returns the whole report, in pieces that are each printed as a line.
 pub fn sections(
@@ -87,7 +86,9 @@ fn reasons(verdict: Verdict) -> List<Text> {
   for stat in Stat.all {
     count = verdict.failed_enemies.count(left => left == stat)
     if count > 0 {
-      found.push("problems with {counted(count, "enemy", "enemies")} outside the {stat.name} range")
+      found.push(
+        "problems with {count.with_noun("enemy", "enemies")} outside the {stat.name} range"
+      )
     }
   }
 
@@ -107,14 +108,16 @@ fn problem_counts(problems: Problems) -> List<Text> {
     (problems.zero_divisions, "division by zero", "divisions by zero"),
     (problems.backward_results, "backward result", "backward results"),
   ] {
-    if count > 0 { found.push(counted(count, one, many)) }
+    if count > 0 { found.push(count.with_noun(one, many)) }
   }
 
   found
 }
 
-fn counted(count: Int, one: Str, many: Str) -> Text {
-  "{count.with_commas()} {if count == 1 { one } else { many }}"
+// Joins the items that are listed, and counts the rest of the `total`.
+fn listing(items: [Text], total: Int) -> Text {
+  text = items.join(", ")
+  if total == items.size { text } else { "{text}, and {(total - items.size).with_commas()} more" }
 }
 
 // Some runs of a stat's values, of which only the longest few are listed.
@@ -123,14 +126,12 @@ type Spans { longest: List<Range> = [], count: Int = 0 }
 fn Spans.add(edit self, span: Range) {
   @count += 1
   @longest.insert(@longest.partition_point(kept => kept.size() >= span.size()), span)
-  @longest.truncate(max_spans_listed)
+  @longest.truncate(max_listed)
 }
 
 fn Spans.text(self) -> Text {
   in_order = @longest.sorted_by(span => span.low)
-  listed = in_order.map(span => if span.size() == 1 { "{span.low}" } else { "{span}" }).join(", ")
-  if @count == @longest.size { return listed }
-  "{listed}, and {(@count - @longest.size).with_commas()} more"
+  listing(in_order.map(span => if span.size() == 1 { "{span.low}" } else { "{span}" }), @count)
 }
 
 type Report { formula: read Formula, margin: Size = 0, text: Text = "" }
@@ -149,7 +150,7 @@ fn Report.worked(edit self, depth: Size, at: Combination) {
 }
 
 fn Report.overview(edit self, audit: Audit) {
-  count = counted(@formula.combination_count(), "combination", "combinations")
+  count = @formula.combination_count().with_noun("combination")
   var ranges = Stat.all.map(stat => "{stat.name} {@formula.range(stat)}")
   if not @formula.elements.is_empty() { ranges.push(@formula.elements.size.with_noun("element")) }
   @line(0, "Tried {count} in {@formula.number_type.name}: {ranges.join(", ")}.")
@@ -187,30 +188,25 @@ fn Report.zero_divisions(edit self, audit: Audit) {
 
 fn Report.fault(edit self, index: Size, what: Str, count: Int, at: Combination) {
   step = @formula.steps[index]
-  @line(
-    1,
-    "Step `{step.name}` (line {step.line}) {what} in {counted(count, "combination", "combinations")}.",
-  )
+  @line(1, "Step `{step.name}` (line {step.line}) {what} in {count.with_noun("combination")}.")
   @line(2, "First at {worksheet.describe(@formula, at)}:")
   @worked(3, at)
 }
 
 fn Report.backward(edit self, trend: Trend) {
   (stat, found) = (trend.stat, trend.backward)
-  (more, any_lower) = (if stat is :defense { "more" } else { "less" }, "some lower {stat.name}")
+  more = if stat is :defense { "more" } else { "less" }
   if found.count() == 0 {
     return @line(1, "More {stat.name} never gives {more} damage.")
   }
 
-  @line(1, "One more {stat.name} gives {more} damage in {counted(found.count(), "case", "cases")}.")
-  @line(
-    2,
-    "{counted(found.behind, "combination gives", "combinations give")} {more} damage than {any_lower} does.",
-  )
+  @line(1, "One more {stat.name} gives {more} damage in {found.count().with_noun("case")}.")
+  behind = found.behind.with_noun("combination gives", "combinations give")
+  @line(2, "{behind} {more} damage than some lower {stat.name} does.")
   @fall(stat, found.by_formula, "with no overflow")
   @fall(stat, found.by_overflow, "with an overflow")
   if found.healing > 0 {
-    @line(2, "{counted(found.healing, "case", "cases")} of healing, left out of the verdict.")
+    @line(2, "{found.healing.with_noun("case")} of healing, left out of the verdict.")
   }
 }
 
@@ -220,7 +216,7 @@ fn Report.fall(edit self, stat: Stat, cases: Cases, cause: Str) {
 
   var places = Spans {}
   cases.each_place(@formula.range(stat), place => places.add(place))
-  count = counted(cases.tally.count, "case", "cases")
+  count = cases.tally.count.with_noun("case")
   @line(2, "{count} {cause}, on reaching {stat.name} {places.text()}.")
   @line(2, "In the worst, damage goes from {before} to {after}:")
   for each in [lower, example.at] {
@@ -236,7 +232,7 @@ fn Report.stretches(edit self, trend: Trend) {
   }
 
   steps = @formula.combination_count() / range.size() * (range.size() - 1)
-  share = "{found.useless_steps.with_commas()} of {counted(steps, "case", "cases")}"
+  share = "{found.useless_steps.with_commas()} of {steps.with_noun("case")}"
   @line(1, "One more {stat.name} does nothing in {share}.")
   @dead_stretches(trend)
   @stretch(stat, found.at_bottom, "at the bottom of the range")
@@ -253,7 +249,7 @@ fn Report.dead_stretches(edit self, trend: Trend) {
     "Whatever the other stats are, nothing changes along {trend.stat.name} {dead.text()}"
   outsider_count = audit.outsider_count(@formula)
   if outsider_count > 0 {
-    enemies = counted(outsider_count, "enemy", "enemies")
+    enemies = outsider_count.with_noun("enemy", "enemies")
     sentence.add(", except perhaps against {enemies} outside the ranges")
   }
 
@@ -263,16 +259,14 @@ fn Report.dead_stretches(edit self, trend: Trend) {
 fn Report.stretch(edit self, stat: Stat, tally: Tally, place: Str) {
   example = tally.largest else return
   (stretch, damage) = recheck.stretch(@formula, stat, example)
-  @line(
-    2,
-    "{counted(tally.count, "stretch", "stretches")} {place}. The longest stays at {damage} damage:",
-  )
+  count = tally.count.with_noun("stretch", "stretches")
+  @line(2, "{count} {place}. The longest stays at {damage} damage:")
   @line(3, worksheet.describe(@formula, example.at, (stat, stretch)))
 }
 
 fn Report.upgrade(edit self, upgrade: Upgrade) {
   counts = upgrade.counts()
-  cases = counted(counts.total(), "case", "cases")
+  cases = counts.total().with_noun("case")
   classes = Class.all
     .filter(class => counts.get(class) > 0)
     .map(class => "{counts.get(class).with_commas()} {class.name}")
@@ -296,13 +290,8 @@ fn Report.enemies(edit self, opening: Str, upgrade: Upgrade, class: Class) {
   if found.is_empty() { return }
 
   found.sort_by(((_, count)) => -count)
-  var listed =
-    found.first_items(max_enemies_listed).map(((name, count)) => "{name} ({count.with_commas()})")
-  if found.size > listed.size {
-    listed.push("and {(found.size - listed.size).with_commas()} more")
-  }
-
-  @line(2, "{opening} {listed.join(", ")}.")
+  listed = found.first_items(max_listed).map(((name, count)) => "{name} ({count.with_commas()})")
+  @line(2, "{opening} {listing(listed, found.size)}.")
 }
 
 fn Report.loss(edit self, upgrade: Upgrade, loss: Loss) {
