@@ -1,7 +1,7 @@
 // The model here does the audit in the slow and obvious way, with the plain version.
 import bitset { BitSet }
 import sim
-import ./backward { Cases }
+import ./backward { Falls }
 import ./formula { Combination, Range }
 import ./plain
 import ./samples { any_file, any_healing_file, any_sketch, combinations, formula_of }
@@ -68,9 +68,9 @@ fn model_backward(formula: Formula, stat: Stat) -> Backward {
         continue
       }
 
-      edit cases = if overflowed { found.by_overflow } else { found.by_formula }
-      note(edit cases.tally, loss, at)
-      cases.places.add(at.get(stat) - formula.range(stat).low)
+      edit falls = if overflowed { found.by_overflow } else { found.by_formula }
+      note(edit falls.tally, loss, at)
+      falls.places.add(at.get(stat) - formula.range(stat).low)
     }
   }
 
@@ -171,7 +171,7 @@ test "a fall is counted once, and so is each attack until the damage recovers" {
 
   at = Combination { attack: 10, defense: 1, level: 1, element: 0 }
   tally = Tally { count: 300, largest: Example { size: 3, at } }
-  expect found == Backward { by_formula: Cases { tally, places: BitSet.of([9]) }, behind: 900 }
+  expect found == Backward { by_formula: Falls { tally, places: BitSet.of([9]) }, behind: 900 }
 }
 
 test "a division by zero doesn't hide a fall across it" {

@@ -14,12 +14,12 @@ import ./tally { Tally, count_own, is_set }
 // Each combination is compared with the nearest one below it that has a damage. An example is the
 // higher of the two, and its size is the difference in damage. `places` has n if one of these
 // cases is n steps up the stat's range.
-pub data Cases { tally: Tally = Tally {}, places: BitSet = BitSet.new() }
+pub data Falls { tally: Tally = Tally {}, places: BitSet = BitSet.new() }
 
 pub data Backward {
   healing: Int = 0,               // Both of the two heal, so there's nothing to fix.
-  by_formula: Cases = Cases {},   // They don't, and neither overflowed.
-  by_overflow: Cases = Cases {},  // One of them did.
+  by_formula: Falls = Falls {},   // They don't, and neither overflowed.
+  by_overflow: Falls = Falls {},  // One of them did.
   behind: Int = 0,                // The combinations that are backward from any one below them.
 }
 
@@ -34,12 +34,12 @@ pub fn Backward.join(edit self, other: Backward, swept: Stat) {
   @behind += other.behind
 }
 
-fn Cases.join(edit self, other: Cases, swept: Stat) {
+fn Falls.join(edit self, other: Falls, swept: Stat) {
   @tally.join(other.tally, swept)
   @places.add_all(other.places)
 }
 
-fn Cases.add_losses(edit self, block: Block, axis: Axis, z: Size, losses: [u32]) {
+fn Falls.add_losses(edit self, block: Block, axis: Axis, z: Size, losses: [u32]) {
   claim if block.x.size < row_size {
     @tally.count == old @tally.count + count_own(losses, block.x.size, block.y.size)
   }
@@ -56,7 +56,7 @@ fn Cases.add_losses(edit self, block: Block, axis: Axis, z: Size, losses: [u32])
 }
 
 // Visits each run of the stat's values at which there's a case.
-pub fn Cases.each_place(self, range: Range, visit: fn(Range)) {
+pub fn Falls.each_place(self, range: Range, visit: fn(Range)) {
   var from = 0
   while @places.first_from(from) is some(start) {
     from = start + 1
@@ -65,7 +65,7 @@ pub fn Cases.each_place(self, range: Range, visit: fn(Range)) {
   }
 }
 
-// One combination, with its score turned so that it should never fall.
+// One combination, with its score flipped, if need be, so that it should never fall.
 type Point { score: u32, state: u32 }
 
 // What a line has to remember, besides its latest point. `held` is the last point that had a
@@ -157,12 +157,12 @@ pub fn healing_limit(bonus: Value, number_type: NumberType) -> u32 {
 }
 
 // Says whether a step that ends at this score lost something between two combinations that heal.
-inline fn is_healing(formula_loss: u32, score: u32, turn: u32, limit: u32) -> Bool {
-  (formula_loss != 0) & (max((score +% formula_loss) ^ turn, score ^ turn) < limit)
+inline fn is_healing(formula_loss: u32, score: u32, flip: u32, limit: u32) -> Bool {
+  (formula_loss != 0) & (max((score +% formula_loss) ^ flip, score ^ flip) < limit)
 }
 
-spec fn Point.damage(self, turn: u32, number_type: NumberType) -> Int {
-  number_type.low + (@score ^ turn)
+spec fn Point.damage(self, flip: u32, number_type: NumberType) -> Int {
+  number_type.low + (@score ^ flip)
 }
 
 // A fall is taken for healing just if both of its combinations heal, even across a hole.
@@ -170,21 +170,21 @@ pub proof fn only_healing_is_excused(
   line: Line,
   points: [Point],
   next: Point,
-  turn: u32,
+  flip: u32,
   bonus: Value,
   number_type: NumberType,
 ) {
-  require points.size > 0, line.remembers(points), turn == 0 or turn == u32.max_value()
+  require points.size > 0, line.remembers(points), flip == 0 or flip == u32.max_value()
 
   spec loss = line.step(points[points.size - 1], next).formula_loss
-  claim is_healing(loss, next.score, turn, healing_limit(bonus, number_type))
+  claim is_healing(loss, next.score, flip, healing_limit(bonus, number_type))
     == (last_damage(points) is some(last)
       and last.score > next.score
       and bonus < 0
       and last.state == clean
       and next.state == clean
-      and last.damage(turn, number_type) <= 0
-      and next.damage(turn, number_type) <= 0)
+      and last.damage(flip, number_type) <= 0
+      and next.damage(flip, number_type) <= 0)
 }
 
 // The `Line`s that leave a block along one axis, if they aren't all zeros.
@@ -377,16 +377,17 @@ pub fn Tracker.add_sheet(
 }
 
 // The steps up to sheet `z` along one axis, from each point of `lower` to the same of `higher`.
-// Both begin with the block's first own row. A score is XORed with `turn`.
-type Steps { block: read Block, z: Size, lower: sheet.Lanes, higher: sheet.Lanes, turn: u32 }
+// Both begin with the block's first own row. XORing a score with `flip` reverses
+// the order of scores for defense, where it has every bit set, and changes nothing otherwise.
+type Steps { block: read Block, z: Size, lower: sheet.Lanes, higher: sheet.Lanes, flip: u32 }
 
 inline fn Steps.new(axis: Axis, block: Block, z: Size, sheet: Sheet, below: Sheet) -> Steps {
   claim result.block == block and result.z == z and result.go_up(axis, sheet, below)
 
-  // More defense should give less damage, so its scores are turned upside down.
+  // More defense should give less damage, so its scores are flipped upside down.
   claim every a: u32 {
     every b: u32 {
-      ((a ^ result.turn) > (b ^ result.turn))
+      ((a ^ result.flip) > (b ^ result.flip))
         == if block.span(axis).stat is :defense { a < b } else { a > b }
     }
   }
@@ -397,15 +398,15 @@ inline fn Steps.new(axis: Axis, block: Block, z: Size, sheet: Sheet, below: Shee
     :z => below.from(row_size)
   }
 
-  turn = if block.span(axis).stat is :defense { u32.max_value() } else { 0 }
-  Steps { block, z, lower, higher: sheet.from(row_size), turn }
+  flip = if block.span(axis).stat is :defense { u32.max_value() } else { 0 }
+  Steps { block, z, lower, higher: sheet.from(row_size), flip }
 }
 
 simd fn Steps.has_fall(self) -> Bool {
   claim if @fit() { result == @fall() }
 
   simd512.enable()
-  (own, turn) = (@block.own_lanes(), @turn)
+  (own, flip) = (@block.own_lanes(), @flip)
   var falls = [u32(0); row_size]
   for y in 0..@block.y.size {
     invariant every x in 0..row_size {
@@ -415,7 +416,7 @@ simd fn Steps.has_fall(self) -> Bool {
     (before, after) = (blocks.row(@lower.scores, y), blocks.row(@higher.scores, y))
     spec falls_were = falls
     for k in 0..row_size {
-      falls[k] |= max(before[k] ^ turn, after[k] ^ turn) ^ (after[k] ^ turn)
+      falls[k] |= max(before[k] ^ flip, after[k] ^ flip) ^ (after[k] ^ flip)
     }
 
     prove every x in 0..row_size {
@@ -450,7 +451,7 @@ simd fn Steps.remove_healing(self, edit by_formula: [u32], limit: u32) -> u32 {
   }
 
   simd512.enable()
-  turn = @turn
+  flip = @flip
   var counts = [u32(0); row_size]
   for y in 0..@block.y.size {
     invariant every row in 1..=@block.y.size {
@@ -474,7 +475,7 @@ simd fn Steps.remove_healing(self, edit by_formula: [u32], limit: u32) -> u32 {
     edit losses = blocks.row(edit by_formula, y + 1)
     scores = blocks.row(@higher.scores, y)
     for k in 0..row_size {
-      heals = is_healing(losses[k], scores[k] ^ turn, turn, limit)
+      heals = is_healing(losses[k], scores[k] ^ flip, flip, limit)
       counts[k] +%= if heals { 1 } else { 0 }
       losses[k] = if heals { 0 } else { losses[k] }
     }
@@ -527,7 +528,7 @@ simd fn Tracker.cross_rows(edit self, edit losses: Losses, steps: Steps) -> u32 
   claim if applies { result == (old self).count_behind(steps) }
 
   simd512.enable()
-  turn = steps.turn
+  flip = steps.flip
   var behind = [u32(0); row_size]
   for y in 0..steps.block.y.size {
     invariant if applies {
@@ -550,8 +551,8 @@ simd fn Tracker.cross_rows(edit self, edit losses: Losses, steps: Steps) -> u32 
         lag: lags[k],
         held: Point { score: held_scores[k], state: held_states[k] },
       }.step(
-        Point { score: before[k] ^ turn, state: states_before[k] },
-        Point { score: after[k] ^ turn, state: states_after[k] },
+        Point { score: before[k] ^ flip, state: states_before[k] },
+        Point { score: after[k] ^ flip, state: states_after[k] },
       )
 
       lags[k] = step.line.lag
@@ -624,8 +625,8 @@ fn Tracker.walk_rows(edit self, edit losses: Losses, steps: Steps) -> u32 {
       }
 
       step = line.step(
-        Point { score: steps.lower.scores[k] ^ steps.turn, state: steps.lower.states[k] },
-        Point { score: steps.higher.scores[k] ^ steps.turn, state: steps.higher.states[k] },
+        Point { score: steps.lower.scores[k] ^ steps.flip, state: steps.lower.states[k] },
+        Point { score: steps.higher.scores[k] ^ steps.flip, state: steps.higher.states[k] },
       )
 
       line = step.line
@@ -652,7 +653,7 @@ simd fn Tracker.scan_rows(edit self, edit losses: Losses, steps: Steps) -> u32 {
   claim if applies { result == (old self).count_behind(steps) }
 
   simd512.enable()
-  turn = steps.turn
+  flip = steps.flip
   var behind = [u32(0); row_size]
   for y in 0..steps.block.y.size {
     invariant if applies {
@@ -667,9 +668,9 @@ simd fn Tracker.scan_rows(edit self, edit losses: Losses, steps: Steps) -> u32 {
     edit by_overflow = blocks.row(edit losses.by_overflow, y + 1)
     (before, states_before) = (blocks.row(steps.lower.scores, y), blocks.row(steps.lower.states, y))
     (scores, states) = (blocks.row(steps.higher.scores, y), blocks.row(steps.higher.states, y))
-    best_before = (scores[0] ^ turn) + lag
+    best_before = (scores[0] ^ flip) + lag
     var after = [u32(0); row_size], best = [u32(0); row_size]
-    for k in 0..row_size { after[k] = scores[k] ^ turn }
+    for k in 0..row_size { after[k] = scores[k] ^ flip }
     for k in 0..row_size { best[k] = max(after[k], best_before) }
     best = running_max(best)
     proof if applies {
@@ -685,7 +686,7 @@ simd fn Tracker.scan_rows(edit self, edit losses: Losses, steps: Steps) -> u32 {
     }
 
     for k in 0..row_size {
-      loss = max(before[k] ^ turn, after[k]) -% after[k]
+      loss = max(before[k] ^ flip, after[k]) -% after[k]
       formula_loss = if (states_before[k] | states[k]) == clean { loss } else { 0 }
       by_formula[k] = formula_loss
       by_overflow[k] = loss ^ formula_loss
@@ -738,7 +739,7 @@ simd fn Tracker.climb_rows(edit self, steps: Steps) -> u32 {
   }
 
   simd512.enable()
-  turn = steps.turn
+  flip = steps.flip
   var behind = [u32(0); row_size]
   for y in 0..steps.block.y.size {
     invariant if applies {
@@ -747,17 +748,17 @@ simd fn Tracker.climb_rows(edit self, steps: Steps) -> u32 {
 
     edit lag = @lags[(steps.z - 1) * steps.block.y.size + y]
     scores = blocks.row(steps.higher.scores, y)
-    best = (scores[0] ^ turn) + lag
+    best = (scores[0] ^ flip) + lag
     proof if applies {
       climbing_is_running_best(steps, best, y + 1)
       lags_behind_best(old self, steps, steps.climbed(best, y + 1), y + 1)
     }
 
     for k in 0..row_size {
-      behind[k] +%= if (scores[k] ^ turn) < best { 1 } else { 0 }
+      behind[k] +%= if (scores[k] ^ flip) < best { 1 } else { 0 }
     }
 
-    lag = best - min(best, scores[row_size - 1] ^ turn)
+    lag = best - min(best, scores[row_size - 1] ^ flip)
   }
 
   sum_of_own(behind, steps.block)
@@ -771,7 +772,7 @@ simd fn Tracker.climb_across_rows(edit self, steps: Steps) -> u32 {
   }
 
   simd512.enable()
-  turn = steps.turn
+  flip = steps.flip
   var behind = [u32(0); row_size]
   for y in 0..steps.block.y.size {
     invariant if applies {
@@ -782,7 +783,7 @@ simd fn Tracker.climb_across_rows(edit self, steps: Steps) -> u32 {
     edit lags = blocks.row(edit @lags, if @axis is :y { steps.z - 1 } else { y })
     (before, after) = (blocks.row(steps.lower.scores, y), blocks.row(steps.higher.scores, y))
     for k in 0..row_size {
-      lag = max((before[k] ^ turn) +% lags[k], after[k] ^ turn) -% (after[k] ^ turn)
+      lag = max((before[k] ^ flip) +% lags[k], after[k] ^ flip) -% (after[k] ^ flip)
       lags[k] = lag
       behind[k] +%= min(lag, 1)
     }

@@ -1,7 +1,7 @@
 // Charts how many hits each enemy takes, at a few attacks and levels.
 import parallel
 import unicode
-import ./formula { Combination, Enemy, Formula, HitPoints }
+import ./formula { Combination, Enemy, Formula, hits_to_defeat }
 import ./meaning
 import ./numbers { Value }
 import ./plain
@@ -9,14 +9,6 @@ import ./plain
 const attack_samples = 11
 const level_samples = 3
 const bar_width = 14
-
-// Returns none if that damage never defeats the enemy.
-pub fn hits_to_defeat(hit_points: HitPoints, damage: Int) -> Int? {
-  claim (result is none) == (damage <= 0)
-  claim if result is some(hits) { (hits - 1) * damage < hit_points <= hits * damage }
-
-  if damage <= 0 { none } else { hit_points.ceil_div(damage) }
-}
 
 pub fn all(formula: Formula) -> Text {
   var text = "HITS TO DEFEAT\n"

@@ -131,6 +131,14 @@ pub fn Formula.combination_count(self) -> Int {
   extent.combination_count() else panic("a file with too many combinations is refused")
 }
 
+// Returns none if that damage never defeats the enemy.
+pub fn hits_to_defeat(hit_points: HitPoints, damage: Int) -> Int? {
+  claim (result is none) == (damage <= 0)
+  claim if result is some(hits) { (hits - 1) * damage < hit_points <= hits * damage }
+
+  if damage <= 0 { none } else { hit_points.ceil_div(damage) }
+}
+
 pub fn Enemy.element_met_by(self, weapon: Weapon) -> Size {
   kind = weapon.kind else return @element
   @against.get(kind) else @element

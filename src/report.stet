@@ -1,6 +1,6 @@
 // Words an audit for a designer. Every example goes through recheck before it's written.
 import ./audit { Audit, Outsider, Trend }
-import ./backward { Cases }
+import ./backward { Falls }
 import ./chart
 import ./expression { Stat }
 import ./formula { Combination, Formula, Range }
@@ -210,13 +210,13 @@ fn Report.backward(edit self, trend: Trend) {
   }
 }
 
-fn Report.fall(edit self, stat: Stat, cases: Cases, cause: Str) {
-  example = cases.tally.largest else return
+fn Report.fall(edit self, stat: Stat, falls: Falls, cause: Str) {
+  example = falls.tally.largest else return
   recheck.Fall { lower, before, after } = recheck.fall(@formula, stat, example)
 
   var places = Spans {}
-  cases.each_place(@formula.range(stat), place => places.add(place))
-  count = cases.tally.count.with_noun("case")
+  falls.each_place(@formula.range(stat), place => places.add(place))
+  count = falls.tally.count.with_noun("case")
   @line(2, "{count} {cause}, on reaching {stat.name} {places.text()}.")
   @line(2, "In the worst, damage goes from {before} to {after}:")
   for each in [lower, example.at] {

@@ -1,6 +1,5 @@
 // Compares an upgrade's turn with that of the weapon it replaces, and counts the cases.
-import ./chart { hits_to_defeat }
-import ./formula { HitPoints }
+import ./formula { HitPoints, hits_to_defeat }
 import ./numbers { Value }
 
 // The report gives them in this order.

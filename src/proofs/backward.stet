@@ -4,13 +4,13 @@ part of backward
 
 spec fn zeros() -> Line { Line { lag: 0, held: Point { score: 0, state: clean } } }
 
-spec fn point(lanes: sheet.Lanes, k: Int, turn: u32) -> Point {
-  Point { score: (lanes.scores.get(k) else 0) ^ turn, state: lanes.states.get(k) else 0 }
+spec fn point(lanes: sheet.Lanes, k: Int, flip: u32) -> Point {
+  Point { score: (lanes.scores.get(k) else 0) ^ flip, state: lanes.states.get(k) else 0 }
 }
 
-spec fn Steps.from(self, x: Int, y: Int) -> Point { point(@lower, (y - 1) * row_size + x, @turn) }
+spec fn Steps.from(self, x: Int, y: Int) -> Point { point(@lower, (y - 1) * row_size + x, @flip) }
 
-spec fn Steps.to(self, x: Int, y: Int) -> Point { point(@higher, (y - 1) * row_size + x, @turn) }
+spec fn Steps.to(self, x: Int, y: Int) -> Point { point(@higher, (y - 1) * row_size + x, @flip) }
 
 spec fn Steps.fit(self) -> Bool {
   1 <= @block.x.size < row_size and 1 <= @block.y.size <= 32 and 1 <= @z <= 32
@@ -243,7 +243,7 @@ spec fn Tracker.healing(self, steps: Steps, limit: u32) -> [u32] {
 }
 
 spec fn Tracker.heals(self, steps: Steps, limit: u32, x: Int, y: Int) -> Bool {
-  is_healing(@step_to(steps, x, y).formula_loss, steps.to(x, y).score, steps.turn, limit)
+  is_healing(@step_to(steps, x, y).formula_loss, steps.to(x, y).score, steps.flip, limit)
 }
 
 spec fn Tracker.count_healing(self, steps: Steps, limit: u32) -> Int {
@@ -253,7 +253,7 @@ spec fn Tracker.count_healing(self, steps: Steps, limit: u32) -> Int {
 spec fn loss_at(losses: [u32], x: Int, y: Int) -> u32 { losses.get(y * row_size + x) else 0 }
 
 spec fn Steps.heals(self, losses: [u32], limit: u32, x: Int, y: Int) -> Bool {
-  is_healing(loss_at(losses, x, y), @to(x, y).score, @turn, limit)
+  is_healing(loss_at(losses, x, y), @to(x, y).score, @flip, limit)
 }
 
 // Says whether `marked` has just the losses that are cases of healing.
@@ -330,18 +330,18 @@ spec fn Steps.go_up(self, axis: Axis, sheet: Sheet, below: Sheet) -> Bool {
   every y in 1..=@block.y.size {
     every x in 0..row_size {
       k = y * row_size + x
-      @to(x, y) == point_of(sheet, k, @turn)
+      @to(x, y) == point_of(sheet, k, @flip)
         and @from(x, y) == match axis {
-          :x => point_of(sheet, k - 1, @turn)
-          :y => point_of(sheet, k - row_size, @turn)
-          :z => point_of(below, k, @turn)
+          :x => point_of(sheet, k - 1, @flip)
+          :y => point_of(sheet, k - row_size, @flip)
+          :z => point_of(below, k, @flip)
         }
     }
   }
 }
 
-spec fn point_of(of: Sheet, k: Int, turn: u32) -> Point {
-  Point { score: (of.scores.get(k) else 0) ^ turn, state: of.states.get(k) else 0 }
+spec fn point_of(of: Sheet, k: Int, flip: u32) -> Point {
+  Point { score: (of.scores.get(k) else 0) ^ flip, state: of.states.get(k) else 0 }
 }
 
 // Says whether the lanes past a block's last own one repeat it.
