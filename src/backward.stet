@@ -13,7 +13,7 @@ import ./tally { Tally, count_own, is_set }
 
 // Each combination is compared with the nearest one below it that has a damage. An example is the
 // higher of the two, and its size is the difference in damage. `places` has n if one of these
-// cases is n steps up the stat's range.
+// cases is n moves up the stat's range.
 pub data Falls { tally: Tally = Tally {}, places: BitSet = BitSet.new() }
 
 pub data Backward {
@@ -73,9 +73,9 @@ type Point { score: u32, state: u32 }
 // lines have nothing but zeros here.
 type Line { lag: u32, held: Point }
 
-type Step { line: Line, formula_loss: u32, overflow_loss: u32, behind: u32 }
+type Move { line: Line, formula_loss: u32, overflow_loss: u32, behind: u32 }
 
-inline fn Line.step(self, lower: Point, higher: Point) -> Step {
+inline fn Line.move(self, lower: Point, higher: Point) -> Move {
   claim if lower.state == clean and higher.state == clean { result.overflow_loss == 0 }
 
   (was_hole, is_hole) = (lower.state == hole, higher.state == hole)
@@ -89,7 +89,7 @@ inline fn Line.step(self, lower: Point, higher: Point) -> Step {
     state: if is_hole { state_before } else { clean },
   }
 
-  Step {
+  Move {
     line: Line { lag, held },
     formula_loss,
     overflow_loss: loss ^ formula_loss,
@@ -123,12 +123,12 @@ spec fn Line.remembers(self, points: [Point]) -> Bool {
 
 // Each fall from the nearest damage below is counted once, under the right cause, and a point is
 // behind just if some lower one does better. A line keeps all that it needs for that.
-pub proof fn steps_count_each_fall(line: Line, points: [Point], next: Point) {
+pub proof fn moves_count_each_fall(line: Line, points: [Point], next: Point) {
   require points.size > 0, line.remembers(points)
 
-  spec step = line.step(points[points.size - 1], next)
-  claim step.line.remembers(points + [next])
-  claim (step.formula_loss, step.overflow_loss)
+  spec move = line.move(points[points.size - 1], next)
+  claim move.line.remembers(points + [next])
+  claim (move.formula_loss, move.overflow_loss)
     == if next.state != hole and last_damage(points) is some(last) and last.score > next.score {
       loss = u32(last.score - next.score)
       if last.state == clean and next.state == clean { (loss, u32(0)) } else { (u32(0), loss) }
@@ -136,7 +136,7 @@ pub proof fn steps_count_each_fall(line: Line, points: [Point], next: Point) {
       (u32(0), u32(0))
     }
 
-  claim step.behind == Int(
+  claim move.behind == Int(
     next.state != hole and any point in points { point.state != hole and point.score > next.score }
   )
 }
@@ -145,8 +145,8 @@ pub proof fn steps_count_each_fall(line: Line, points: [Point], next: Point) {
 pub proof fn zeros_are_enough(first: Point, next: Point) {
   claim zeros().remembers([first])
   claim if first.state != hole and next.state != hole and first.score <= next.score {
-    zeros().step(first, next)
-      == Step { line: zeros(), formula_loss: 0, overflow_loss: 0, behind: 0 }
+    zeros().move(first, next)
+      == Move { line: zeros(), formula_loss: 0, overflow_loss: 0, behind: 0 }
   }
 }
 
@@ -156,7 +156,7 @@ pub fn healing_limit(bonus: Value, number_type: NumberType) -> u32 {
   if bonus < 0 { u32(1 - number_type.low) } else { 0 }
 }
 
-// Says whether a step that ends at this score lost something between two combinations that heal.
+// Says whether a move that ends at this score lost something between two combinations that heal.
 inline fn is_healing(formula_loss: u32, score: u32, flip: u32, limit: u32) -> Bool {
   (formula_loss != 0) & (max((score +% formula_loss) ^ flip, score ^ flip) < limit)
 }
@@ -176,7 +176,7 @@ pub proof fn only_healing_is_excused(
 ) {
   require points.size > 0, line.remembers(points), flip == 0 or flip == u32.max_value()
 
-  spec loss = line.step(points[points.size - 1], next).formula_loss
+  spec loss = line.move(points[points.size - 1], next).formula_loss
   claim is_healing(loss, next.score, flip, healing_limit(bonus, number_type))
     == (last_damage(points) is some(last)
       and last.score > next.score
@@ -279,7 +279,7 @@ pub fn Tracker.save(self, edit memory: Box<Memory>?) {
   }
 }
 
-// Takes each step up to a lane of sheet `z`. `below` is sheet `z - 1`, and `limit` is the block's
+// Takes each move up to a lane of sheet `z`. `below` is sheet `z - 1`, and `limit` is the block's
 // `healing_limit`.
 pub fn Tracker.add_sheet(
   edit self,
@@ -292,7 +292,7 @@ pub fn Tracker.add_sheet(
   may_fall: Bool,
   limit: u32,
 ) {
-  spec expected = Steps(old @axis, block, z, sheet, below)
+  spec expected = SheetMoves(old @axis, block, z, sheet, below)
   spec applies = expected.fit()
     and sheet.covers(block)
     and below.covers(block)
@@ -300,7 +300,7 @@ pub fn Tracker.add_sheet(
     and (old self).holds_only_in_holes(expected)
     and (may_fall or not expected.fall())
 
-  // Whichever kernel is chosen, or none, the counts are those of walking each line a step at a
+  // Whichever kernel is chosen, or none, the counts are those of walking each line a move at a
   // time.
   claim if applies {
     found.by_formula.tally.count + found.healing
@@ -318,19 +318,19 @@ pub fn Tracker.add_sheet(
 
   claim if applies { @has_taken(old self, expected) }
 
-  steps = Steps(@axis, block, z, sheet, below)
+  moves = SheetMoves(@axis, block, z, sheet, below)
   has_holes = sheet.has_holes() or (@axis is :z and below.has_holes())
-  may_lose = has_holes or (may_fall and steps.has_fall())
+  may_lose = has_holes or (may_fall and moves.has_fall())
   proof if applies {
-    prove has_holes or @has_no_holes(steps)
-    prove @axis != :x or steps.are_along_rows()
+    prove has_holes or @has_no_holes(moves)
+    prove @axis != :x or moves.are_along_rows()
     if not may_lose {
-      no_fall_no_loss(self, steps)
-      if @lags.is_empty() { nothing_to_remember(self, steps) }
+      no_fall_no_loss(self, moves)
+      if @lags.is_empty() { nothing_to_remember(self, moves) }
     }
 
     if limit == 0 or not may_lose {
-      tally.counts_nothing(@healing(steps, limit), block.x.size, block.y.size)
+      tally.counts_nothing(@healing(moves, limit), block.x.size, block.y.size)
     }
   }
 
@@ -338,36 +338,36 @@ pub fn Tracker.add_sheet(
 
   @make_room(block)
   proof if applies {
-    same_lines_take_same_steps(old self, self, steps)
-    prove has_holes or @has_no_holes(steps)
+    same_lines_take_same_moves(old self, self, moves)
+    prove has_holes or @has_no_holes(moves)
   }
 
   if not may_lose {
-    found.behind += if @axis is :x { @climb_rows(steps) } else { @climb_across_rows(steps) }
+    found.behind += if @axis is :x { @climb_rows(moves) } else { @climb_across_rows(moves) }
     return
   }
 
   losses.by_formula.grow_to(block.sheet_size(), 0)
   losses.by_overflow.grow_to(block.sheet_size(), 0)
   found.behind += match @axis {
-    :x if has_holes => @walk_rows(edit losses, steps)
-    :x => @scan_rows(edit losses, steps)
-    :y | :z => @cross_rows(edit losses, steps)
+    :x if has_holes => @walk_rows(edit losses, moves)
+    :x => @scan_rows(edit losses, moves)
+    :y | :z => @cross_rows(edit losses, moves)
   }
 
   proof if applies {
-    tally.same_count(losses.by_formula, (old self).losses(steps, false), block.x.size, block.y.size)
-    tally.same_count(losses.by_overflow, (old self).losses(steps, true), block.x.size, block.y.size)
+    tally.same_count(losses.by_formula, (old self).losses(moves, false), block.x.size, block.y.size)
+    tally.same_count(losses.by_overflow, (old self).losses(moves, true), block.x.size, block.y.size)
     if max(sheet.worst_state, below.worst_state) == clean {
-      clean_steps_lose_by_formula(old self, steps)
+      clean_moves_lose_by_formula(old self, moves)
     }
   }
 
   if limit > 0 {
-    spec healing = (old self).healing(steps, limit)
-    prove if applies { steps.are_healing(healing, losses.by_formula, limit) }
+    spec healing = (old self).healing(moves, limit)
+    prove if applies { moves.are_healing(healing, losses.by_formula, limit) }
 
-    found.healing += steps.remove_healing(edit losses.by_formula, limit)
+    found.healing += moves.remove_healing(edit losses.by_formula, limit)
   }
 
   found.by_formula.add_losses(block, @axis, z, losses.by_formula)
@@ -376,12 +376,18 @@ pub fn Tracker.add_sheet(
   }
 }
 
-// The steps up to sheet `z` along one axis, from each point of `lower` to the same of `higher`.
+// The moves up to sheet `z` along one axis, from each point of `lower` to the same of `higher`.
 // Both begin with the block's first own row. XORing a score with `flip` reverses
 // the order of scores for defense, where it has every bit set, and changes nothing otherwise.
-type Steps { block: read Block, z: Size, lower: sheet.Lanes, higher: sheet.Lanes, flip: u32 }
+type SheetMoves { block: read Block, z: Size, lower: sheet.Lanes, higher: sheet.Lanes, flip: u32 }
 
-inline fn Steps.new(axis: Axis, block: Block, z: Size, sheet: Sheet, below: Sheet) -> Steps {
+inline fn SheetMoves.new(
+  axis: Axis,
+  block: Block,
+  z: Size,
+  sheet: Sheet,
+  below: Sheet,
+) -> SheetMoves {
   claim result.block == block and result.z == z and result.go_up(axis, sheet, below)
 
   // More defense should give less damage, so its scores are flipped upside down.
@@ -399,10 +405,10 @@ inline fn Steps.new(axis: Axis, block: Block, z: Size, sheet: Sheet, below: Shee
   }
 
   flip = if block.span(axis).stat is :defense { u32.max_value() } else { 0 }
-  Steps { block, z, lower, higher: sheet.from(row_size), flip }
+  SheetMoves { block, z, lower, higher: sheet.from(row_size), flip }
 }
 
-simd fn Steps.has_fall(self) -> Bool {
+simd fn SheetMoves.has_fall(self) -> Bool {
   claim if @fit() { result == @fall() }
 
   simd512.enable()
@@ -437,7 +443,7 @@ simd fn Steps.has_fall(self) -> Bool {
 }
 
 // Sets each loss that's a case of healing to 0, and returns how many there were.
-simd fn Steps.remove_healing(self, edit by_formula: [u32], limit: u32) -> u32 {
+simd fn SheetMoves.remove_healing(self, edit by_formula: [u32], limit: u32) -> u32 {
   claim every healing: List<u32> {
     if @fit() and @are_healing(healing, old by_formula, limit) {
       result == count_own(healing, @block.x.size, @block.y.size)
@@ -517,93 +523,93 @@ inline fn sum_of_own(counts: [u32; row_size], block: Block) -> u32 {
   sum
 }
 
-// Each of the rest takes the steps, fills in the losses and returns how many points are behind.
+// Each of the rest takes the moves, fills in the losses and returns how many points are behind.
 // This one is for y and z, where each lane is a line of its own.
-simd fn Tracker.cross_rows(edit self, edit losses: Losses, steps: Steps) -> u32 {
-  spec applies = steps.fit() and old @axis != :x
+simd fn Tracker.cross_rows(edit self, edit losses: Losses, moves: SheetMoves) -> u32 {
+  spec applies = moves.fit() and old @axis != :x
   claim if applies {
-    @has_taken(old self, steps) and losses.are_from(old self, steps, steps.block.y.size)
+    @has_taken(old self, moves) and losses.are_from(old self, moves, moves.block.y.size)
   }
 
-  claim if applies { result == (old self).count_behind(steps) }
+  claim if applies { result == (old self).count_behind(moves) }
 
   simd512.enable()
-  flip = steps.flip
+  flip = moves.flip
   var behind = [u32(0); row_size]
-  for y in 0..steps.block.y.size {
+  for y in 0..moves.block.y.size {
     invariant if applies {
-      @has_crossed(old self, steps, y) and losses.are_from(old self, steps, y)
+      @has_crossed(old self, moves, y) and losses.are_from(old self, moves, y)
     }
 
-    invariant if applies { (old self).counts_by_lane(behind, steps, y) }
+    invariant if applies { (old self).counts_by_lane(behind, moves, y) }
 
-    index = if @axis is :y { steps.z - 1 } else { y }
+    index = if @axis is :y { moves.z - 1 } else { y }
     spec (was, behind_was) = (self, behind)
     edit lags = blocks.row(edit @lags, index)
     edit held_scores = blocks.row(edit @held_scores, index)
     edit held_states = blocks.row(edit @held_states, index)
     edit by_formula = blocks.row(edit losses.by_formula, y + 1)
     edit by_overflow = blocks.row(edit losses.by_overflow, y + 1)
-    (before, states_before) = (blocks.row(steps.lower.scores, y), blocks.row(steps.lower.states, y))
-    (after, states_after) = (blocks.row(steps.higher.scores, y), blocks.row(steps.higher.states, y))
+    (before, states_before) = (blocks.row(moves.lower.scores, y), blocks.row(moves.lower.states, y))
+    (after, states_after) = (blocks.row(moves.higher.scores, y), blocks.row(moves.higher.states, y))
     for k in 0..row_size {
-      step = Line {
+      move = Line {
         lag: lags[k],
         held: Point { score: held_scores[k], state: held_states[k] },
-      }.step(
+      }.move(
         Point { score: before[k] ^ flip, state: states_before[k] },
         Point { score: after[k] ^ flip, state: states_after[k] },
       )
 
-      lags[k] = step.line.lag
-      held_scores[k] = step.line.held.score
-      held_states[k] = step.line.held.state
-      by_formula[k] = step.formula_loss
-      by_overflow[k] = step.overflow_loss
-      behind[k] +%= step.behind
+      lags[k] = move.line.lag
+      held_scores[k] = move.line.held.score
+      held_states[k] = move.line.held.state
+      by_formula[k] = move.formula_loss
+      by_overflow[k] = move.overflow_loss
+      behind[k] +%= move.behind
     }
 
     prove every x in 0..row_size {
-      step = was.line(index * row_size + x).step(steps.from(x, y + 1), steps.to(x, y + 1))
-      @line(index * row_size + x) == step.line
-        and losses.has(step, x, y + 1)
-        and behind[x] == behind_was[x] +% step.behind
+      move = was.line(index * row_size + x).move(moves.from(x, y + 1), moves.to(x, y + 1))
+      @line(index * row_size + x) == move.line
+        and losses.has(move, x, y + 1)
+        and behind[x] == behind_was[x] +% move.behind
     }
 
     prove if applies {
-      every x in 1..=steps.block.x.size {
-        was.line(index * row_size + x).step(steps.from(x, y + 1), steps.to(x, y + 1))
-          == (old self).step_to(steps, x, y + 1)
+      every x in 1..=moves.block.x.size {
+        was.line(index * row_size + x).move(moves.from(x, y + 1), moves.to(x, y + 1))
+          == (old self).move_to(moves, x, y + 1)
       }
     }
   }
 
-  sum_of_own(behind, steps.block)
+  sum_of_own(behind, moves.block)
 }
 
-// Along x, a row is one line. This takes it a step at a time, which holes need.
-fn Tracker.walk_rows(edit self, edit losses: Losses, steps: Steps) -> u32 {
-  spec applies = steps.fit() and old @axis == :x
+// Along x, a row is one line. This takes it a move at a time, which holes need.
+fn Tracker.walk_rows(edit self, edit losses: Losses, moves: SheetMoves) -> u32 {
+  spec applies = moves.fit() and old @axis == :x
   claim if applies {
-    @has_taken(old self, steps) and losses.are_from(old self, steps, steps.block.y.size)
+    @has_taken(old self, moves) and losses.are_from(old self, moves, moves.block.y.size)
   }
 
-  claim if applies { result == (old self).count_behind(steps) }
+  claim if applies { result == (old self).count_behind(moves) }
 
   var behind: u32 = 0
-  for y in 0..steps.block.y.size {
+  for y in 0..moves.block.y.size {
     invariant if applies {
-      @has_walked(old self, steps, y) and losses.are_from(old self, steps, y)
+      @has_walked(old self, moves, y) and losses.are_from(old self, moves, y)
     }
 
-    index = (steps.z - 1) * steps.block.y.size + y
+    index = (moves.z - 1) * moves.block.y.size + y
     var line = Line {
       lag: @lags[index],
       held: Point { score: @held_scores[index], state: @held_states[index] },
     }
 
     spec behind_before = behind
-    for k in y * row_size + 1..y * row_size + steps.block.x.size + 1 {
+    for k in y * row_size + 1..y * row_size + moves.block.x.size + 1 {
       spec done = k - y * row_size - 1
 
       invariant if applies {
@@ -611,28 +617,28 @@ fn Tracker.walk_rows(edit self, edit losses: Losses, steps: Steps) -> u32 {
           == if done == 0 {
             (old self).line(index)
           } else {
-            (old self).step_to(steps, done, y + 1).line
+            (old self).move_to(moves, done, y + 1).line
           }
       }
 
       invariant if applies {
-        losses.are_from(old self, steps, y)
-          and every x in 1..done + 1 { losses.has((old self).step_to(steps, x, y + 1), x, y + 1) }
+        losses.are_from(old self, moves, y)
+          and every x in 1..done + 1 { losses.has((old self).move_to(moves, x, y + 1), x, y + 1) }
       }
 
       invariant if applies {
-        behind == behind_before + tally.count_in_row((old self).behind(steps), done, y + 1)
+        behind == behind_before + tally.count_in_row((old self).behind(moves), done, y + 1)
       }
 
-      step = line.step(
-        Point { score: steps.lower.scores[k] ^ steps.flip, state: steps.lower.states[k] },
-        Point { score: steps.higher.scores[k] ^ steps.flip, state: steps.higher.states[k] },
+      move = line.move(
+        Point { score: moves.lower.scores[k] ^ moves.flip, state: moves.lower.states[k] },
+        Point { score: moves.higher.scores[k] ^ moves.flip, state: moves.higher.states[k] },
       )
 
-      line = step.line
-      losses.by_formula[row_size + k] = step.formula_loss
-      losses.by_overflow[row_size + k] = step.overflow_loss
-      behind += step.behind
+      line = move.line
+      losses.by_formula[row_size + k] = move.formula_loss
+      losses.by_overflow[row_size + k] = move.overflow_loss
+      behind += move.behind
     }
 
     (@lags[index], @held_scores[index], @held_states[index]) =
@@ -643,45 +649,45 @@ fn Tracker.walk_rows(edit self, edit losses: Losses, steps: Steps) -> u32 {
 }
 
 // With no holes along x, the best score so far is a running maximum.
-simd fn Tracker.scan_rows(edit self, edit losses: Losses, steps: Steps) -> u32 {
+simd fn Tracker.scan_rows(edit self, edit losses: Losses, moves: SheetMoves) -> u32 {
   spec applies =
-    steps.fit() and old @axis == :x and (old self).has_no_holes(steps) and steps.are_along_rows()
+    moves.fit() and old @axis == :x and (old self).has_no_holes(moves) and moves.are_along_rows()
   claim if applies {
-    @has_taken(old self, steps) and losses.are_from(old self, steps, steps.block.y.size)
+    @has_taken(old self, moves) and losses.are_from(old self, moves, moves.block.y.size)
   }
 
-  claim if applies { result == (old self).count_behind(steps) }
+  claim if applies { result == (old self).count_behind(moves) }
 
   simd512.enable()
-  flip = steps.flip
+  flip = moves.flip
   var behind = [u32(0); row_size]
-  for y in 0..steps.block.y.size {
+  for y in 0..moves.block.y.size {
     invariant if applies {
-      @has_walked(old self, steps, y) and losses.are_from(old self, steps, y)
+      @has_walked(old self, moves, y) and losses.are_from(old self, moves, y)
     }
 
-    invariant if applies { (old self).counts_by_lane(behind, steps, y) }
+    invariant if applies { (old self).counts_by_lane(behind, moves, y) }
 
     spec behind_was = behind
-    edit lag = @lags[(steps.z - 1) * steps.block.y.size + y]
+    edit lag = @lags[(moves.z - 1) * moves.block.y.size + y]
     edit by_formula = blocks.row(edit losses.by_formula, y + 1)
     edit by_overflow = blocks.row(edit losses.by_overflow, y + 1)
-    (before, states_before) = (blocks.row(steps.lower.scores, y), blocks.row(steps.lower.states, y))
-    (scores, states) = (blocks.row(steps.higher.scores, y), blocks.row(steps.higher.states, y))
+    (before, states_before) = (blocks.row(moves.lower.scores, y), blocks.row(moves.lower.states, y))
+    (scores, states) = (blocks.row(moves.higher.scores, y), blocks.row(moves.higher.states, y))
     best_before = (scores[0] ^ flip) + lag
     var after = [u32(0); row_size], best = [u32(0); row_size]
     for k in 0..row_size { after[k] = scores[k] ^ flip }
     for k in 0..row_size { best[k] = max(after[k], best_before) }
     best = running_max(best)
     proof if applies {
-      prove every x in 0..row_size { after[x] == steps.to(x, y + 1).score }
-      lags_behind_best(old self, steps, best, y + 1)
+      prove every x in 0..row_size { after[x] == moves.to(x, y + 1).score }
+      lags_behind_best(old self, moves, best, y + 1)
     }
 
     for k in 0..row_size { behind[k] +%= min(best[k] -% after[k], 1) }
     prove if applies {
-      every x in 1..=steps.block.x.size {
-        behind[x] == behind_was[x] +% (old self).step_to(steps, x, y + 1).behind
+      every x in 1..=moves.block.x.size {
+        behind[x] == behind_was[x] +% (old self).move_to(moves, x, y + 1).behind
       }
     }
 
@@ -695,13 +701,13 @@ simd fn Tracker.scan_rows(edit self, edit losses: Losses, steps: Steps) -> u32 {
     lag = best[row_size - 1] - after[row_size - 1]
 
     prove if applies {
-      every x in 1..=steps.block.x.size {
-        losses.has((old self).step_to(steps, x, y + 1), x, y + 1)
+      every x in 1..=moves.block.x.size {
+        losses.has((old self).move_to(moves, x, y + 1), x, y + 1)
       }
     }
   }
 
-  sum_of_own(behind, steps.block)
+  sum_of_own(behind, moves.block)
 }
 
 inline fn running_max(row: [u32; row_size]) -> [u32; row_size] {
@@ -728,30 +734,30 @@ inline fn spread(row: [u32; row_size], distance: Size) -> [u32; row_size] {
 }
 
 // With no falls or holes, there are no losses, and a line can only be catching up. This is for x.
-simd fn Tracker.climb_rows(edit self, steps: Steps) -> u32 {
-  spec applies = steps.fit()
+simd fn Tracker.climb_rows(edit self, moves: SheetMoves) -> u32 {
+  spec applies = moves.fit()
     and old @axis == :x
-    and (old self).has_no_holes(steps)
-    and steps.are_along_rows()
-    and not steps.fall()
+    and (old self).has_no_holes(moves)
+    and moves.are_along_rows()
+    and not moves.fall()
   claim if applies {
-    @has_taken(old self, steps) and result == (old self).count_behind(steps)
+    @has_taken(old self, moves) and result == (old self).count_behind(moves)
   }
 
   simd512.enable()
-  flip = steps.flip
+  flip = moves.flip
   var behind = [u32(0); row_size]
-  for y in 0..steps.block.y.size {
+  for y in 0..moves.block.y.size {
     invariant if applies {
-      @has_walked(old self, steps, y) and (old self).counts_by_lane(behind, steps, y)
+      @has_walked(old self, moves, y) and (old self).counts_by_lane(behind, moves, y)
     }
 
-    edit lag = @lags[(steps.z - 1) * steps.block.y.size + y]
-    scores = blocks.row(steps.higher.scores, y)
+    edit lag = @lags[(moves.z - 1) * moves.block.y.size + y]
+    scores = blocks.row(moves.higher.scores, y)
     best = (scores[0] ^ flip) + lag
     proof if applies {
-      climbing_is_running_best(steps, best, y + 1)
-      lags_behind_best(old self, steps, steps.climbed(best, y + 1), y + 1)
+      climbing_is_running_best(moves, best, y + 1)
+      lags_behind_best(old self, moves, moves.climbed(best, y + 1), y + 1)
     }
 
     for k in 0..row_size {
@@ -761,27 +767,27 @@ simd fn Tracker.climb_rows(edit self, steps: Steps) -> u32 {
     lag = best - min(best, scores[row_size - 1] ^ flip)
   }
 
-  sum_of_own(behind, steps.block)
+  sum_of_own(behind, moves.block)
 }
 
 // The same, for y and z.
-simd fn Tracker.climb_across_rows(edit self, steps: Steps) -> u32 {
-  spec applies = steps.fit() and old @axis != :x and (old self).has_no_holes(steps)
+simd fn Tracker.climb_across_rows(edit self, moves: SheetMoves) -> u32 {
+  spec applies = moves.fit() and old @axis != :x and (old self).has_no_holes(moves)
   claim if applies {
-    @has_taken(old self, steps) and result == (old self).count_behind(steps)
+    @has_taken(old self, moves) and result == (old self).count_behind(moves)
   }
 
   simd512.enable()
-  flip = steps.flip
+  flip = moves.flip
   var behind = [u32(0); row_size]
-  for y in 0..steps.block.y.size {
+  for y in 0..moves.block.y.size {
     invariant if applies {
-      @has_crossed(old self, steps, y) and (old self).counts_by_lane(behind, steps, y)
+      @has_crossed(old self, moves, y) and (old self).counts_by_lane(behind, moves, y)
     }
 
-    spec (behind_was, index) = (behind, if @axis is :y { steps.z - 1 } else { y })
-    edit lags = blocks.row(edit @lags, if @axis is :y { steps.z - 1 } else { y })
-    (before, after) = (blocks.row(steps.lower.scores, y), blocks.row(steps.higher.scores, y))
+    spec (behind_was, index) = (behind, if @axis is :y { moves.z - 1 } else { y })
+    edit lags = blocks.row(edit @lags, if @axis is :y { moves.z - 1 } else { y })
+    (before, after) = (blocks.row(moves.lower.scores, y), blocks.row(moves.higher.scores, y))
     for k in 0..row_size {
       lag = max((before[k] ^ flip) +% lags[k], after[k] ^ flip) -% (after[k] ^ flip)
       lags[k] = lag
@@ -789,12 +795,12 @@ simd fn Tracker.climb_across_rows(edit self, steps: Steps) -> u32 {
     }
 
     prove if applies {
-      every x in 1..=steps.block.x.size {
-        step = (old self).step_to(steps, x, y + 1)
-        @line(index * row_size + x) == step.line and behind[x] == behind_was[x] +% step.behind
+      every x in 1..=moves.block.x.size {
+        move = (old self).move_to(moves, x, y + 1)
+        @line(index * row_size + x) == move.line and behind[x] == behind_was[x] +% move.behind
       }
     }
   }
 
-  sum_of_own(behind, steps.block)
+  sum_of_own(behind, moves.block)
 }

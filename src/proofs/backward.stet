@@ -1,4 +1,4 @@
-// What a sheet's steps come to if each line is walked a step at a time, which is what each of the
+// What a sheet's moves come to if each line is walked a move at a time, which is what each of the
 // vector kernels has to match. Rows are numbered from 1, as in a sheet.
 part of backward
 
@@ -8,15 +8,19 @@ spec fn point(lanes: sheet.Lanes, k: Int, flip: u32) -> Point {
   Point { score: (lanes.scores.get(k) else 0) ^ flip, state: lanes.states.get(k) else 0 }
 }
 
-spec fn Steps.from(self, x: Int, y: Int) -> Point { point(@lower, (y - 1) * row_size + x, @flip) }
+spec fn SheetMoves.from(self, x: Int, y: Int) -> Point {
+  point(@lower, (y - 1) * row_size + x, @flip)
+}
 
-spec fn Steps.to(self, x: Int, y: Int) -> Point { point(@higher, (y - 1) * row_size + x, @flip) }
+spec fn SheetMoves.to(self, x: Int, y: Int) -> Point {
+  point(@higher, (y - 1) * row_size + x, @flip)
+}
 
-spec fn Steps.fit(self) -> Bool {
+spec fn SheetMoves.fit(self) -> Bool {
   1 <= @block.x.size < row_size and 1 <= @block.y.size <= 32 and 1 <= @z <= 32
 }
 
-spec fn Steps.line_index(self, axis: Axis, x: Int, y: Int) -> Int {
+spec fn SheetMoves.line_index(self, axis: Axis, x: Int, y: Int) -> Int {
   match axis {
     :x => (@z - 1) * @block.y.size + y - 1
     :y => (@z - 1) * row_size + x
@@ -24,131 +28,136 @@ spec fn Steps.line_index(self, axis: Axis, x: Int, y: Int) -> Int {
   }
 }
 
-// The step up to lane x of row y.
-spec fn Tracker.step_to(self, steps: Steps, x: Int, y: Int) -> Step {
+// The move up to lane x of row y.
+spec fn Tracker.move_to(self, moves: SheetMoves, x: Int, y: Int) -> Move {
   decreases max(x, 0) + max(y, 0)
 
   line = if @axis is :x and x > 1 {
-    @step_to(steps, x - 1, y).line
+    @move_to(moves, x - 1, y).line
   } else if @axis is :y and y > 1 {
-    @step_to(steps, x, y - 1).line
+    @move_to(moves, x, y - 1).line
   } else {
-    @line(steps.line_index(@axis, x, y))
+    @line(moves.line_index(@axis, x, y))
   }
 
-  line.step(steps.from(x, y), steps.to(x, y))
+  line.move(moves.from(x, y), moves.to(x, y))
 }
 
 // A sheet with a 1 for each point that's behind.
-spec fn Tracker.behind(self, steps: Steps) -> [u32] {
+spec fn Tracker.behind(self, moves: SheetMoves) -> [u32] {
   opaque
 
   claim every y in 1..=32 {
-    every x in 0..row_size { is_set(result, x, y) == (@step_to(steps, x, y).behind != 0) }
+    every x in 0..row_size { is_set(result, x, y) == (@move_to(moves, x, y).behind != 0) }
   }
 
-  range_list(0, blocks.max_sheet_size).map(k => @step_to(steps, k % row_size, k / row_size).behind)
+  range_list(0, blocks.max_sheet_size).map(k => @move_to(moves, k % row_size, k / row_size).behind)
 }
 
-spec fn Tracker.count_behind(self, steps: Steps) -> Int {
-  count_own(@behind(steps), steps.block.x.size, steps.block.y.size)
+spec fn Tracker.count_behind(self, moves: SheetMoves) -> Int {
+  count_own(@behind(moves), moves.block.x.size, moves.block.y.size)
 }
 
-// Says whether each line remembers what it would after its last step in this sheet.
-spec fn Tracker.has_taken(self, before: Tracker, steps: Steps) -> Bool {
-  (lanes, rows) = (steps.block.x.size, steps.block.y.size)
+// Says whether each line remembers what it would after its last move in this sheet.
+spec fn Tracker.has_taken(self, before: Tracker, moves: SheetMoves) -> Bool {
+  (lanes, rows) = (moves.block.x.size, moves.block.y.size)
   @axis == before.axis
     and match @axis {
       :x => every y in 1..=rows {
-        @line(steps.line_index(:x, lanes, y)) == before.step_to(steps, lanes, y).line
+        @line(moves.line_index(:x, lanes, y)) == before.move_to(moves, lanes, y).line
       }
       :y => every x in 1..=lanes {
-        @line(steps.line_index(:y, x, rows)) == before.step_to(steps, x, rows).line
+        @line(moves.line_index(:y, x, rows)) == before.move_to(moves, x, rows).line
       }
       :z => every y in 1..=rows {
         every x in 1..=lanes {
-          @line(steps.line_index(:z, x, y)) == before.step_to(steps, x, y).line
+          @line(moves.line_index(:z, x, y)) == before.move_to(moves, x, y).line
         }
       }
     }
-    and @keeps_others(before, steps)
+    and @keeps_others(before, moves)
 }
 
 // Along x and y, each sheet has lines of its own.
-spec fn Tracker.keeps_others(self, before: Tracker, steps: Steps) -> Bool {
-  size = if @axis is :x { steps.block.y.size } else { row_size }
+spec fn Tracker.keeps_others(self, before: Tracker, moves: SheetMoves) -> Bool {
+  size = if @axis is :x { moves.block.y.size } else { row_size }
   @axis == before.axis
     and (@axis is :z or every index: Size {
-      (steps.z - 1) * size <= index < (steps.z - 1) * size + size
+      (moves.z - 1) * size <= index < (moves.z - 1) * size + size
         or @line(index) == before.line(index)
     })
 }
 
-spec fn Losses.has(self, step: Step, x: Int, y: Int) -> Bool {
-  @by_formula.get(y * row_size + x) == step.formula_loss
-    and @by_overflow.get(y * row_size + x) == step.overflow_loss
+spec fn Losses.has(self, move: Move, x: Int, y: Int) -> Bool {
+  @by_formula.get(y * row_size + x) == move.formula_loss
+    and @by_overflow.get(y * row_size + x) == move.overflow_loss
 }
 
-spec fn Losses.are_from(self, tracker: Tracker, steps: Steps, rows: Int) -> Bool {
+spec fn Losses.are_from(self, tracker: Tracker, moves: SheetMoves, rows: Int) -> Bool {
   every y in 1..rows + 1 {
-    every x in 1..=steps.block.x.size { @has(tracker.step_to(steps, x, y), x, y) }
+    every x in 1..=moves.block.x.size { @has(tracker.move_to(moves, x, y), x, y) }
   }
 }
 
 // Says whether the first `rows` rows are done, along y or z.
-spec fn Tracker.has_crossed(self, before: Tracker, steps: Steps, rows: Int) -> Bool {
-  @keeps_others(before, steps) and every x in 1..=steps.block.x.size {
+spec fn Tracker.has_crossed(self, before: Tracker, moves: SheetMoves, rows: Int) -> Bool {
+  @keeps_others(before, moves) and every x in 1..=moves.block.x.size {
     if @axis is :y {
-      index = steps.line_index(:y, x, 1)
+      index = moves.line_index(:y, x, 1)
       @line(index)
-        == if rows == 0 { before.line(index) } else { before.step_to(steps, x, rows).line }
+        == if rows == 0 { before.line(index) } else { before.move_to(moves, x, rows).line }
     } else {
-      every y in 1..=steps.block.y.size {
-        index = steps.line_index(:z, x, y)
-        @line(index) == if y > rows { before.line(index) } else { before.step_to(steps, x, y).line }
+      every y in 1..=moves.block.y.size {
+        index = moves.line_index(:z, x, y)
+        @line(index) == if y > rows { before.line(index) } else { before.move_to(moves, x, y).line }
       }
     }
   }
 }
 
 // The same, along x.
-spec fn Tracker.has_walked(self, before: Tracker, steps: Steps, rows: Int) -> Bool {
-  @keeps_others(before, steps) and every y in 1..=steps.block.y.size {
-    index = steps.line_index(:x, 1, y)
+spec fn Tracker.has_walked(self, before: Tracker, moves: SheetMoves, rows: Int) -> Bool {
+  @keeps_others(before, moves) and every y in 1..=moves.block.y.size {
+    index = moves.line_index(:x, 1, y)
     @line(index)
       == if y > rows {
         before.line(index)
       } else {
-        before.step_to(steps, steps.block.x.size, y).line
+        before.move_to(moves, moves.block.x.size, y).line
       }
   }
 }
 
-spec fn Tracker.counts_by_lane(self, behind: [u32; row_size], steps: Steps, rows: Int) -> Bool {
-  every x in 1..=steps.block.x.size {
-    behind[min(x, row_size - 1)] == tally.count_in_column(@behind(steps), x, rows)
+spec fn Tracker.counts_by_lane(
+  self,
+  behind: [u32; row_size],
+  moves: SheetMoves,
+  rows: Int,
+) -> Bool {
+  every x in 1..=moves.block.x.size {
+    behind[min(x, row_size - 1)] == tally.count_in_column(@behind(moves), x, rows)
   }
 }
 
-// The quicker kernels are for steps with no hole, where a line has no point to hold on to.
-spec fn Tracker.has_no_holes(self, steps: Steps) -> Bool {
-  every y in 1..=steps.block.y.size {
-    every x in 1..=steps.block.x.size {
-      steps.from(x, y).state != hole
-        and steps.to(x, y).state != hole
-        and @line(steps.line_index(@axis, x, y)).held == zeros().held
+// The quicker kernels are for moves with no hole, where a line has no point to hold on to.
+spec fn Tracker.has_no_holes(self, moves: SheetMoves) -> Bool {
+  every y in 1..=moves.block.y.size {
+    every x in 1..=moves.block.x.size {
+      moves.from(x, y).state != hole
+        and moves.to(x, y).state != hole
+        and @line(moves.line_index(@axis, x, y)).held == zeros().held
     }
   }
 }
 
-spec fn Steps.fall(self) -> Bool {
+spec fn SheetMoves.fall(self) -> Bool {
   any y in 1..=@block.y.size {
     any x in 1..=@block.x.size { @from(x, y).score > @to(x, y).score }
   }
 }
 
-// Each step begins where the one on its left ended, and the spare lanes repeat the last own one.
-spec fn Steps.are_along_rows(self) -> Bool {
+// Each move begins where the one on its left ended, and the spare lanes repeat the last own one.
+spec fn SheetMoves.are_along_rows(self) -> Bool {
   every y in 1..=@block.y.size {
     every x in 1..row_size {
       @from(x, y) == @to(x - 1, y)
@@ -158,7 +167,7 @@ spec fn Steps.are_along_rows(self) -> Bool {
 }
 
 // Says whether `best` has the best score up to each lane of row y, starting from `first`.
-spec fn Steps.has_running_best(self, best: [u32], first: Int, y: Int) -> Bool {
+spec fn SheetMoves.has_running_best(self, best: [u32], first: Int, y: Int) -> Bool {
   best.size == row_size
     and best[0] == first
     and every x in 1..row_size { best[x] == max(best[x - 1], @to(x, y).score) }
@@ -172,161 +181,161 @@ spec fn is_max_over(spread_out: [u32; row_size], row: [u32; row_size], width: In
   }
 }
 
-proof fn lags_behind_best(tracker: Tracker, steps: Steps, best: [u32], y: Int) {
+proof fn lags_behind_best(tracker: Tracker, moves: SheetMoves, best: [u32], y: Int) {
   require tracker.axis is :x,
-    steps.fit(),
-    tracker.has_no_holes(steps),
-    steps.are_along_rows(),
-    1 <= y <= steps.block.y.size
-  require steps.has_running_best(
+    moves.fit(),
+    tracker.has_no_holes(moves),
+    moves.are_along_rows(),
+    1 <= y <= moves.block.y.size
+  require moves.has_running_best(
     best,
-    steps.to(0, y).score + tracker.line(steps.line_index(:x, 1, y)).lag,
+    moves.to(0, y).score + tracker.line(moves.line_index(:x, 1, y)).lag,
     y,
   )
 
-  claim every x in 1..=steps.block.x.size {
-    step = tracker.step_to(steps, x, y)
-    step.line.held == zeros().held and step.line.lag == best[x] - steps.to(x, y).score
+  claim every x in 1..=moves.block.x.size {
+    move = tracker.move_to(moves, x, y)
+    move.line.held == zeros().held and move.line.lag == best[x] - moves.to(x, y).score
   }
 
-  claim best[row_size - 1] == best[steps.block.x.size]
+  claim best[row_size - 1] == best[moves.block.x.size]
 
-  prove every x in steps.block.x.size..row_size { best[x] == best[steps.block.x.size] }
+  prove every x in moves.block.x.size..row_size { best[x] == best[moves.block.x.size] }
 }
 
-proof fn climbing_is_running_best(steps: Steps, first: u32, y: Int) {
-  require steps.fit(),
-    steps.are_along_rows(),
-    not steps.fall(),
-    1 <= y <= steps.block.y.size,
-    first >= steps.to(0, y).score
+proof fn climbing_is_running_best(moves: SheetMoves, first: u32, y: Int) {
+  require moves.fit(),
+    moves.are_along_rows(),
+    not moves.fall(),
+    1 <= y <= moves.block.y.size,
+    first >= moves.to(0, y).score
 
-  claim steps.has_running_best(steps.climbed(first, y), first, y)
+  claim moves.has_running_best(moves.climbed(first, y), first, y)
 }
 
-spec fn Steps.climbed(self, first: u32, y: Int) -> [u32] {
+spec fn SheetMoves.climbed(self, first: u32, y: Int) -> [u32] {
   range_list(0, row_size).map(x => max(first, @to(x, y).score))
 }
 
-// A sheet with each step's loss of one kind.
-spec fn Tracker.losses(self, steps: Steps, by_overflow: Bool) -> [u32] {
+// A sheet with each move's loss of one kind.
+spec fn Tracker.losses(self, moves: SheetMoves, by_overflow: Bool) -> [u32] {
   opaque
 
   claim every y in 1..=32 {
     every x in 0..row_size {
-      step = @step_to(steps, x, y)
+      move = @move_to(moves, x, y)
       is_set(result, x, y)
-        == ((if by_overflow { step.overflow_loss } else { step.formula_loss }) != 0)
+        == ((if by_overflow { move.overflow_loss } else { move.formula_loss }) != 0)
     }
   }
 
   range_list(0, blocks.max_sheet_size).map(k => {
-    step = @step_to(steps, k % row_size, k / row_size)
-    if by_overflow { step.overflow_loss } else { step.formula_loss }
+    move = @move_to(moves, k % row_size, k / row_size)
+    if by_overflow { move.overflow_loss } else { move.formula_loss }
   })
 }
 
-spec fn Tracker.count_losses(self, steps: Steps, by_overflow: Bool) -> Int {
-  count_own(@losses(steps, by_overflow), steps.block.x.size, steps.block.y.size)
+spec fn Tracker.count_losses(self, moves: SheetMoves, by_overflow: Bool) -> Int {
+  count_own(@losses(moves, by_overflow), moves.block.x.size, moves.block.y.size)
 }
 
-// A sheet with a 1 for each step that's a case of healing.
-spec fn Tracker.healing(self, steps: Steps, limit: u32) -> [u32] {
+// A sheet with a 1 for each move that's a case of healing.
+spec fn Tracker.healing(self, moves: SheetMoves, limit: u32) -> [u32] {
   opaque
 
   claim every y in 1..=32 {
-    every x in 0..row_size { is_set(result, x, y) == @heals(steps, limit, x, y) }
+    every x in 0..row_size { is_set(result, x, y) == @heals(moves, limit, x, y) }
   }
 
   range_list(0, blocks.max_sheet_size)
-    .map(k => if @heals(steps, limit, k % row_size, k / row_size) { u32(1) } else { 0 })
+    .map(k => if @heals(moves, limit, k % row_size, k / row_size) { u32(1) } else { 0 })
 }
 
-spec fn Tracker.heals(self, steps: Steps, limit: u32, x: Int, y: Int) -> Bool {
-  is_healing(@step_to(steps, x, y).formula_loss, steps.to(x, y).score, steps.flip, limit)
+spec fn Tracker.heals(self, moves: SheetMoves, limit: u32, x: Int, y: Int) -> Bool {
+  is_healing(@move_to(moves, x, y).formula_loss, moves.to(x, y).score, moves.flip, limit)
 }
 
-spec fn Tracker.count_healing(self, steps: Steps, limit: u32) -> Int {
-  count_own(@healing(steps, limit), steps.block.x.size, steps.block.y.size)
+spec fn Tracker.count_healing(self, moves: SheetMoves, limit: u32) -> Int {
+  count_own(@healing(moves, limit), moves.block.x.size, moves.block.y.size)
 }
 
 spec fn loss_at(losses: [u32], x: Int, y: Int) -> u32 { losses.get(y * row_size + x) else 0 }
 
-spec fn Steps.heals(self, losses: [u32], limit: u32, x: Int, y: Int) -> Bool {
+spec fn SheetMoves.heals(self, losses: [u32], limit: u32, x: Int, y: Int) -> Bool {
   is_healing(loss_at(losses, x, y), @to(x, y).score, @flip, limit)
 }
 
 // Says whether `marked` has just the losses that are cases of healing.
-spec fn Steps.are_healing(self, marked: [u32], losses: [u32], limit: u32) -> Bool {
+spec fn SheetMoves.are_healing(self, marked: [u32], losses: [u32], limit: u32) -> Bool {
   every y in 1..=@block.y.size {
     every x in 1..=@block.x.size { is_set(marked, x, y) == @heals(losses, limit, x, y) }
   }
 }
 
 // Says whether a line only holds on to a point if it comes into this sheet in a hole.
-spec fn Tracker.holds_only_in_holes(self, steps: Steps) -> Bool {
-  every y in 1..=steps.block.y.size {
-    every x in 1..=steps.block.x.size {
-      first = steps.from(if @axis is :x { 1 } else { x }, if @axis is :y { 1 } else { y })
-      first.state == hole or @line(steps.line_index(@axis, x, y)).held == zeros().held
+spec fn Tracker.holds_only_in_holes(self, moves: SheetMoves) -> Bool {
+  every y in 1..=moves.block.y.size {
+    every x in 1..=moves.block.x.size {
+      first = moves.from(if @axis is :x { 1 } else { x }, if @axis is :y { 1 } else { y })
+      first.state == hole or @line(moves.line_index(@axis, x, y)).held == zeros().held
     }
   }
 }
 
-proof fn same_lines_take_same_steps(a: Tracker, b: Tracker, steps: Steps) {
-  require steps.fit(), a.axis == b.axis, every index: Size { a.line(index) == b.line(index) }
+proof fn same_lines_take_same_moves(a: Tracker, b: Tracker, moves: SheetMoves) {
+  require moves.fit(), a.axis == b.axis, every index: Size { a.line(index) == b.line(index) }
 
-  claim every y in 1..=steps.block.y.size {
-    every x in 1..=steps.block.x.size { a.step_to(steps, x, y) == b.step_to(steps, x, y) }
+  claim every y in 1..=moves.block.y.size {
+    every x in 1..=moves.block.x.size { a.move_to(moves, x, y) == b.move_to(moves, x, y) }
   }
 
-  claim a.count_behind(steps) == b.count_behind(steps) by {
-    prove every y in 1..=steps.block.y.size {
-      every x in 1..=steps.block.x.size { a.step_to(steps, x, y) == b.step_to(steps, x, y) }
+  claim a.count_behind(moves) == b.count_behind(moves) by {
+    prove every y in 1..=moves.block.y.size {
+      every x in 1..=moves.block.x.size { a.move_to(moves, x, y) == b.move_to(moves, x, y) }
     }
 
-    tally.same_count(a.behind(steps), b.behind(steps), steps.block.x.size, steps.block.y.size)
+    tally.same_count(a.behind(moves), b.behind(moves), moves.block.x.size, moves.block.y.size)
   }
 }
 
-proof fn no_fall_no_loss(tracker: Tracker, steps: Steps) {
-  require steps.fit(), tracker.has_no_holes(steps), not steps.fall()
+proof fn no_fall_no_loss(tracker: Tracker, moves: SheetMoves) {
+  require moves.fit(), tracker.has_no_holes(moves), not moves.fall()
 
-  claim tracker.count_losses(steps, false) == 0 and tracker.count_losses(steps, true) == 0
+  claim tracker.count_losses(moves, false) == 0 and tracker.count_losses(moves, true) == 0
 
-  tally.counts_nothing(tracker.losses(steps, false), steps.block.x.size, steps.block.y.size)
-  tally.counts_nothing(tracker.losses(steps, true), steps.block.x.size, steps.block.y.size)
+  tally.counts_nothing(tracker.losses(moves, false), moves.block.x.size, moves.block.y.size)
+  tally.counts_nothing(tracker.losses(moves, true), moves.block.x.size, moves.block.y.size)
 }
 
-proof fn clean_steps_lose_by_formula(tracker: Tracker, steps: Steps) {
-  require steps.fit()
-  require every y in 1..=steps.block.y.size {
-    every x in 1..=steps.block.x.size {
-      steps.from(x, y).state == clean and steps.to(x, y).state == clean
-    }
-  }
-
-  claim tracker.count_losses(steps, true) == 0
-
-  tally.counts_nothing(tracker.losses(steps, true), steps.block.x.size, steps.block.y.size)
-}
-
-proof fn nothing_to_remember(tracker: Tracker, steps: Steps) {
-  require steps.fit(), tracker.has_no_holes(steps), not steps.fall(), tracker.lags.is_empty()
-
-  claim tracker.count_behind(steps) == 0 and tracker.has_taken(tracker, steps)
-
-  prove every y in 1..=steps.block.y.size {
-    every x in 1..=steps.block.x.size {
-      tracker.step_to(steps, x, y).line == zeros() and tracker.step_to(steps, x, y).behind == 0
+proof fn clean_moves_lose_by_formula(tracker: Tracker, moves: SheetMoves) {
+  require moves.fit()
+  require every y in 1..=moves.block.y.size {
+    every x in 1..=moves.block.x.size {
+      moves.from(x, y).state == clean and moves.to(x, y).state == clean
     }
   }
 
-  tally.counts_nothing(tracker.behind(steps), steps.block.x.size, steps.block.y.size)
+  claim tracker.count_losses(moves, true) == 0
+
+  tally.counts_nothing(tracker.losses(moves, true), moves.block.x.size, moves.block.y.size)
 }
 
-// Says whether each step goes to a lane of the sheet, from the one below it along the axis.
-spec fn Steps.go_up(self, axis: Axis, sheet: Sheet, below: Sheet) -> Bool {
+proof fn nothing_to_remember(tracker: Tracker, moves: SheetMoves) {
+  require moves.fit(), tracker.has_no_holes(moves), not moves.fall(), tracker.lags.is_empty()
+
+  claim tracker.count_behind(moves) == 0 and tracker.has_taken(tracker, moves)
+
+  prove every y in 1..=moves.block.y.size {
+    every x in 1..=moves.block.x.size {
+      tracker.move_to(moves, x, y).line == zeros() and tracker.move_to(moves, x, y).behind == 0
+    }
+  }
+
+  tally.counts_nothing(tracker.behind(moves), moves.block.x.size, moves.block.y.size)
+}
+
+// Says whether each move goes to a lane of the sheet, from the one below it along the axis.
+spec fn SheetMoves.go_up(self, axis: Axis, sheet: Sheet, below: Sheet) -> Bool {
   every y in 1..=@block.y.size {
     every x in 0..row_size {
       k = y * row_size + x
