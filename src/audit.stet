@@ -14,7 +14,7 @@ import ./stretches { Stretches }
 import ./wavefront { Job }
 import ./worker { Face, Worker }
 
-// What one step up in a stat does.
+// What one move up in a stat does.
 pub data Trend { stat: Stat, backward: Backward = Backward {}, stretches: Stretches = Stretches {} }
 
 // A stat whose range is a single value has no trend.

@@ -87,7 +87,7 @@ fn model_stretches(formula: Formula, stat: Stat) -> Stretches {
     if value > range.low and length == 0 { found.changes.add(value - range.low) }
     if damage is none or length == 0 { continue }
 
-    found.useless_steps += 1
+    found.useless_moves += 1
     found.useless.add(value - range.low)
     if value == range.high {
       note(edit found.at_top, length, at)

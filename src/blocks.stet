@@ -2,7 +2,7 @@
 //
 // A block is a stack of sheets along z, a sheet is some rows along y, and a row has a lane for each
 // x. Along each axis, index 0 repeats the last value of the block before, so that each of a block's
-// own combinations can be compared with the one below it.
+// own combinations can be compared with the one below it. Going from that one to it is a move.
 import bitset { BitSet }
 import ./expression { Stat }
 import ./formula { Combination, Formula, Range }
@@ -40,7 +40,7 @@ pub table Axis | max_size: Size {
   z            | 32
 }
 
-// A block's own values of one stat. `start` is how many steps up the range the first of them is.
+// A block's own values of one stat. `start` is how many moves up the range the first of them is.
 pub data Span { stat: Stat, range: Range, start: Size, size: Size }
 
 pub spec fn Span.value_at(self, index: Int) -> Int {
@@ -67,7 +67,7 @@ pub fn Span.values(self) -> Range { Range { low: @value(0), high: @value(@size) 
 
 pub fn Span.is_last(self) -> Bool { @start + @size == @range.size() }
 
-// `indexes` has a bit for each of some own values. Adds how many steps up the range they are.
+// `indexes` has a bit for each of some own values. Adds how many moves up the range they are.
 pub fn Span.add_positions(self, indexes: u64, edit positions: BitSet) {
   var rest = indexes
   while rest != 0 {
@@ -209,7 +209,7 @@ pub proof fn spans_tile_range(cut: Cut, index: Size) {
   claim span.start + span.size <= cut.range.size() and span.is_last() == (index + 1 == cut.count)
 }
 
-// A block is never too large for the words that mark its steps.
+// A block is never too large for the words that mark its moves.
 pub proof fn spans_fit(cut: Cut, index: Size, formula: Formula, axis: Axis) {
   require index < cut.count, cut.is_for(formula, axis)
 

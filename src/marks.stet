@@ -1,5 +1,5 @@
-// A bit for each step up in a block, along each of its three axes. A line's bits are in one word,
-// or two along x, so whatever reads them gets through 32 steps at once in each lane.
+// A bit for each move up in a block, along each of its three axes. A line's bits are in one word,
+// or two along x, so whatever reads them gets through 32 moves at once in each lane.
 part proofs/marks
 
 import masks
@@ -20,19 +20,19 @@ pub fn Marks.new() -> Marks {
   Marks { x: List.filled(2 * max_x_lines, u32(0)), y: halves, z: halves }
 }
 
-// Says whether the step up to this combination along the axis is marked.
+// Says whether the move up to this combination along the axis is marked.
 pub spec fn Marks.has(self, block: Block, axis: Axis, x: Int, y: Int, z: Int) -> Bool {
   match axis {
     :x => has_bit32(
       @x.get(x / word_bits * max_x_lines + (z - 1) * block.y.size + y - 1) else 0,
       x % word_bits,
     )
-    :y => has_step(@y, z - 1, y - 1, x)
-    :z => has_step(@z, y - 1, z - 1, x)
+    :y => has_move(@y, z - 1, y - 1, x)
+    :z => has_move(@z, y - 1, z - 1, x)
   }
 }
 
-// The same, for the step up to an index on one of the block's own lines.
+// The same, for the move up to an index on one of the block's own lines.
 pub spec fn Marks.has_on_line(self, block: Block, axis: Axis, line: Int, index: Int) -> Bool {
   require block.x.size > 0 and block.y.size > 0
 
@@ -43,11 +43,11 @@ pub spec fn Marks.has_on_line(self, block: Block, axis: Axis, line: Int, index: 
   }
 }
 
-spec fn has_step(halves: [u16], index: Int, step: Int, x: Int) -> Bool {
-  has_bit(halves.get((2 * index + step / half_bits) * row_size + x) else 0, step % half_bits)
+spec fn has_move(halves: [u16], index: Int, move: Int, x: Int) -> Bool {
+  has_bit(halves.get((2 * index + move / half_bits) * row_size + x) else 0, move % half_bits)
 }
 
-// Says whether no step along z is marked from sheet `z` up.
+// Says whether no move along z is marked from sheet `z` up.
 pub spec fn Marks.is_clear_from(self, block: Block, z: Int) -> Bool {
   every y in 1..=block.y.size {
     every x in 0..row_size {
@@ -68,7 +68,7 @@ pub fn Marks.add_all(edit self, other: Marks) {
   for k, half in other.z { @z[k] |= half }
 }
 
-// Marks each step up to a lane of sheet `z` that passes the test. `below` is sheet `z - 1`.
+// Marks each move up to a lane of sheet `z` that passes the test. `below` is sheet `z - 1`.
 pub inline fn Marks.add_sheet(
   edit self,
   block: Block,
@@ -92,21 +92,21 @@ pub inline fn Marks.add_sheet(
 inline fn add_row(
   edit halves: [u16],
   index: Int,
-  step: Int,
+  move: Int,
   lower: [u32],
   higher: [u32],
   test: fn(u32, u32) -> Bool,
 ) {
-  require lower.size == row_size, higher.size == row_size, step >= 0
+  require lower.size == row_size, higher.size == row_size, move >= 0
 
-  edit row = blocks.row(edit halves, 2 * index + step / half_bits)
-  bit = u16(1) << (step % half_bits)
+  edit row = blocks.row(edit halves, 2 * index + move / half_bits)
+  bit = u16(1) << (move % half_bits)
   for k in 0..row_size {
     row[k] |= if test(lower[k], higher[k]) { bit } else { 0 }
   }
 }
 
-// The damage one step down along an axis, from lane x of row y.
+// The damage one move down along an axis, from lane x of row y.
 pub spec fn lower(axis: Axis, sheet: [u16], below: [u16], x: Int, y: Int) -> u16 {
   match axis {
     :x => damage_at(sheet, x - 1, y)
@@ -149,10 +149,10 @@ pub spec fn Marks.adds_changes(
   }
 }
 
-// Marks each step up to sheet `z` that changes the damage, and says whether any goes backward. This
+// Marks each move up to sheet `z` that changes the damage, and says whether any goes backward. This
 // is where most combinations are compared. It needs 16-bit sheets, and no `clear` before the first.
 pub simd fn Marks.compare(edit self, block: Block, z: Size, sheet: [u16], below: [u16]) -> Bool {
-  // No backward step is missed, along any axis, and none is made up.
+  // No backward move is missed, along any axis, and none is made up.
   claim result == any y in 1..=block.y.size {
     any x in 1..row_size {
       is_backward(block, :x, sheet, below, x, y)
@@ -161,7 +161,7 @@ pub simd fn Marks.compare(edit self, block: Block, z: Size, sheet: [u16], below:
     }
   }
 
-  // A step is marked just if it changes the damage, and the sheets before keep their marks.
+  // A move is marked just if it changes the damage, and the sheets before keep their marks.
   claim if z == 1 or (old self).is_clear_from(block, z) {
     @is_clear_from(block, z + 1) and @adds_changes(old self, block, z, sheet, below)
   }
@@ -228,7 +228,7 @@ inline fn Marks.compare_rows(
       invariant has_x_marks(@x, old @x, first_line, passed, sheet)
       invariant has_z_marks(@z, old @z, z, passed, sheet, below)
       invariant every k in 0..word_bits { y_bit[k] == u16.wrap(1 << (y - half * half_bits)) }
-      invariant every k in 0..row_size { has_y_steps(y_marks[k], half, passed, k, sheet) }
+      invariant every k in 0..row_size { has_y_moves(y_marks[k], half, passed, k, sheet) }
 
       (at, z_at) = ((y + 1) * row_size, (2 * y + z_half) * row_size)
       var here = [u16(0); row_size], left = [u16(0); row_size], under = [u16(0); row_size]
@@ -245,7 +245,7 @@ inline fn Marks.compare_rows(
         y_marks[k] = if here[k] != above[k] { y_marks[k] +% y_bit[k % 32] } else { y_marks[k] }
       }
 
-      prove every k in 0..row_size { has_y_steps(y_marks[k], half, y + 1, k, sheet) } by {
+      prove every k in 0..row_size { has_y_moves(y_marks[k], half, y + 1, k, sheet) } by {
         adds_bit(marks_before[k], y - half * half_bits)
       }
 
@@ -275,10 +275,10 @@ inline fn any_after_first(row: [u16; row_size]) -> Bool {
   masks.bitmask_x64(k => row[k] != 0) > 1
 }
 
-// The steps that one of a line's words is about: those up to `count` indexes, from `first`.
-pub data Steps { axis: Axis, first: Size, count: Int where 1 <= it <= word_bits }
+// The moves that one of a line's words is about: those up to `count` indexes, from `first`.
+pub data WordMoves { axis: Axis, first: Size, count: Int where 1 <= it <= word_bits }
 
-pub spec fn Steps.are_in_one_word(self) -> Bool {
+pub spec fn WordMoves.are_in_one_word(self) -> Bool {
   if @axis is :x {
     @first % word_bits + @count <= word_bits
   } else {
@@ -286,40 +286,40 @@ pub spec fn Steps.are_in_one_word(self) -> Bool {
   }
 }
 
-// There's no step up to the bottom of a range.
-pub inline fn each_word(axis: Axis, span: Span, visit: fn(Steps)) {
+// There's no move up to the bottom of a range.
+pub inline fn each_word(axis: Axis, span: Span, visit: fn(WordMoves)) {
   var first: Size = if span.start == 0 { 2 } else { 1 }
   while first <= span.size {
     last = if axis is :x and first < word_bits { min(span.size, word_bits - 1) } else { span.size }
-    visit(Steps { axis, first, count: last - first + 1 })
+    visit(WordMoves { axis, first, count: last - first + 1 })
     first = last + 1
   }
 }
 
-// Returns a word with a bit for each step.
-pub inline fn Steps.all_bits(self) -> u32 { u32.max_value() >> (word_bits - @count) }
+// Returns a word with a bit for each move.
+pub inline fn WordMoves.all_bits(self) -> u32 { u32.max_value() >> (word_bits - @count) }
 
 type Shift = Int where 0 <= it < word_bits
 
-fn Steps.first_bit(self) -> Shift {
+fn WordMoves.first_bit(self) -> Shift {
   if @axis is :x { @first % word_bits } else { @first - 1 }
 }
 
-fn Marks.x_words(self, block: Block, steps: Steps) -> [u32] {
-  @x[steps.first / word_bits * max_x_lines..][..block.line_count(:x)]
+fn Marks.x_words(self, block: Block, moves: WordMoves) -> [u32] {
+  @x[moves.first / word_bits * max_x_lines..][..block.line_count(:x)]
 }
 
 fn Marks.halves(self, block: Block, axis: Axis) -> [u16] {
   if axis is :y { @y[..block.z.size * 2 * row_size] } else { @z[..block.y.size * 2 * row_size] }
 }
 
-// Returns the steps that are marked in any line, and those that are marked in every line. Those
+// Returns the moves that are marked in any line, and those that are marked in every line. Those
 // lines include a few of the block before along x.
-pub simd fn Marks.any_and_every(self, block: Block, steps: Steps) -> (u32, u32) {
-  claim every line in 0..block.lines(steps.axis) {
-    every bit in 0..steps.count {
-      if block.has_sizes_in_limits() and steps.are_in_one_word() {
-        if @has_on_line(block, steps.axis, line, steps.first + bit) {
+pub simd fn Marks.any_and_every(self, block: Block, moves: WordMoves) -> (u32, u32) {
+  claim every line in 0..block.lines(moves.axis) {
+    every bit in 0..moves.count {
+      if block.has_sizes_in_limits() and moves.are_in_one_word() {
+        if @has_on_line(block, moves.axis, line, moves.first + bit) {
           has_bit32(result.0, bit)
         } else {
           not has_bit32(result.1, bit)
@@ -327,20 +327,20 @@ pub simd fn Marks.any_and_every(self, block: Block, steps: Steps) -> (u32, u32) 
       }
     }
   } by {
-    line_is_in_word(self, block, steps, line, bit)
+    line_is_in_word(self, block, moves, line, bit)
   }
 
   simd512.enable()
   var in_any: u32 = 0, in_every = u32.max_value()
-  if steps.axis is :x {
-    for done, word in @x_words(block, steps) {
-      invariant every line in 0..done { is_between(in_every, @word(block, steps, line), in_any) }
+  if moves.axis is :x {
+    for done, word in @x_words(block, moves) {
+      invariant every line in 0..done { is_between(in_every, @word(block, moves, line), in_any) }
 
       in_any |= word
       in_every &= word
     }
   } else {
-    halves = @halves(block, steps.axis)
+    halves = @halves(block, moves.axis)
     var ors = [[u16(0); row_size]; 2], ands = [[u16.max_value(); row_size]; 2]
     for index in 0..halves.size / (2 * row_size) {
       invariant are_between(ands, halves, ors, 2 * index)
@@ -396,48 +396,48 @@ pub simd fn Marks.any_and_every(self, block: Block, steps: Steps) -> (u32, u32) 
     }
   }
 
-  prove every line in 0..block.lines(steps.axis) {
-    if block.has_sizes_in_limits() { is_between(in_every, @word(block, steps, line), in_any) }
+  prove every line in 0..block.lines(moves.axis) {
+    if block.has_sizes_in_limits() { is_between(in_every, @word(block, moves, line), in_any) }
   } by {
-    if steps.axis != :x {
+    if moves.axis != :x {
       (index, x, halves) =
-        (line / block.x.size, 1 + line % block.x.size, @halves(block, steps.axis))
-      prove @word(block, steps, line) == word_in(halves, index, x)
+        (line / block.x.size, 1 + line % block.x.size, @halves(block, moves.axis))
+      prove @word(block, moves, line) == word_in(halves, index, x)
     }
   }
 
   (
-    (in_any >> steps.first_bit()) & steps.all_bits(),
-    (in_every >> steps.first_bit()) & steps.all_bits(),
+    (in_any >> moves.first_bit()) & moves.all_bits(),
+    (in_every >> moves.first_bit()) & moves.all_bits(),
   )
 }
 
 inline fn joined(low: u16, high: u16) -> u32 { u32(low) | (u32(high) << half_bits) }
 
-// Writes a word for each of the block's own lines, with a bit for each step that isn't marked.
+// Writes a word for each of the block's own lines, with a bit for each move that isn't marked.
 // `words` needs room for a row more than that.
-pub simd fn Marks.unmarked(self, block: Block, steps: Steps, edit words: [u32]) {
-  claim every line in 0..block.lines(steps.axis) {
-    if block.has_sizes_in_limits() and steps.are_in_one_word() {
-      words[line] <= steps.all_bits() and every bit in 0..steps.count {
-        has_bit32(words[line], bit) != @has_on_line(block, steps.axis, line, steps.first + bit)
+pub simd fn Marks.unmarked(self, block: Block, moves: WordMoves, edit words: [u32]) {
+  claim every line in 0..block.lines(moves.axis) {
+    if block.has_sizes_in_limits() and moves.are_in_one_word() {
+      words[line] <= moves.all_bits() and every bit in 0..moves.count {
+        has_bit32(words[line], bit) != @has_on_line(block, moves.axis, line, moves.first + bit)
       }
     }
   } by {
-    unmarked_is_right(self, block, steps, line)
+    unmarked_is_right(self, block, moves, line)
   }
 
   simd512.enable()
-  (shift, all_bits) = (steps.first_bit(), steps.all_bits())
-  if steps.axis is :x {
-    marked = @x_words(block, steps)
+  (shift, all_bits) = (moves.first_bit(), moves.all_bits())
+  if moves.axis is :x {
+    marked = @x_words(block, moves)
     edit out = words[..marked.size]
     for k in 0..marked.size { out[k] = (~marked[k] >> shift) & all_bits }
     return
   }
 
   // Lane 0 isn't the block's own. It goes to the end, where the next row overwrites it.
-  halves = @halves(block, steps.axis)
+  halves = @halves(block, moves.axis)
   for index in 0..halves.size / (2 * row_size) {
     invariant index * block.x.size <= words.size or not block.has_sizes_in_limits()
 

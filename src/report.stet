@@ -227,12 +227,12 @@ fn Report.fall(edit self, stat: Stat, falls: Falls, cause: Str) {
 
 fn Report.stretches(edit self, trend: Trend) {
   (stat, found, range) = (trend.stat, trend.stretches, @formula.range(trend.stat))
-  if found.useless_steps == 0 {
+  if found.useless_moves == 0 {
     return @line(1, "One more {stat.name} never leaves the damage the same.")
   }
 
-  steps = @formula.combination_count() / range.size() * (range.size() - 1)
-  share = "{found.useless_steps.with_commas()} of {steps.with_noun("case")}"
+  moves = @formula.combination_count() / range.size() * (range.size() - 1)
+  share = "{found.useless_moves.with_commas()} of {moves.with_noun("case")}"
   @line(1, "One more {stat.name} does nothing in {share}.")
   @dead_stretches(trend)
   @stretch(stat, found.at_bottom, "at the bottom of the range")

@@ -6,28 +6,28 @@ import cpu/simd512
 import ./expression { Stat }
 import ./formula { Range }
 import ./blocks { Axis, Block }
-import ./marks { Marks, Steps }
+import ./marks { Marks, WordMoves }
 import ./packed { Packed }
 import ./tally { Example, Tally }
 
-// An example is the last combination of its stretch, and its size is the steps up to there. A floor
+// An example is the last combination of its stretch, and its size is the moves up to there. A floor
 // or a cap usually explains a stretch at an end of the range, so those are kept from hiding the
 // ones in the middle. One that covers the whole range is at the top.
 pub data Stretches {
-  useless_steps: Int = 0,
+  useless_moves: Int = 0,
   at_bottom: Tally = Tally {},
   in_middle: Tally = Tally {},
   at_top: Tally = Tally {},
 
-  // Has n if the nth step up the range changes the outcome of any combination.
+  // Has n if the nth move up the range changes the outcome of any combination.
   changes: BitSet = BitSet.new(),
 
-  // Has n if that step leaves any combination's damage the same. A hole has no damage.
+  // Has n if that move leaves any combination's damage the same. A hole has no damage.
   useless: BitSet = BitSet.new(),
 }
 
 pub fn Stretches.join(edit self, other: Stretches, swept: Stat) {
-  @useless_steps += other.useless_steps
+  @useless_moves += other.useless_moves
   @at_bottom.join(other.at_bottom, swept)
   @in_middle.join(other.in_middle, swept)
   @at_top.join(other.at_top, swept)
@@ -49,8 +49,8 @@ pub fn Stretches.each_dead(self, range: Range, visit: fn(Range)) {
   }
 }
 
-// Room to work in, with an item for each line of a block. `same` has a bit for each step that
-// leaves the damage the same. `flat` is the steps since it last changed, before those, and
+// Room to work in, with an item for each line of a block. `same` has a bit for each move that
+// leaves the damage the same. `flat` is the moves since it last changed, before those, and
 // `next_flat` is that count after them.
 pub type Finder { same: List<u32>, flat: List<u32>, next_flat: List<u32> }
 
@@ -59,8 +59,8 @@ pub fn Finder.new() -> Finder {
   Finder { same: room, flat: room, next_flat: room }
 }
 
-// How many steps in a row, up to this index of a line, aren't marked. `flat` of them came before
-// the block. There's no step up to the bottom of a range.
+// How many moves in a row, up to this index of a line, aren't marked. `flat` of them came before
+// the block. There's no move up to the bottom of a range.
 pub spec fn length_at(
   flat: Int,
   marked: Marks,
@@ -81,7 +81,7 @@ pub spec fn length_at(
 }
 
 // Follows a block's lines along an axis, and brings their counts in `flat` up to date. `changes`
-// has the steps that change the outcome. If there are holes, `breaks` also has the steps from one
+// has the moves that change the outcome. If there are holes, `breaks` also has the moves from one
 // to the next, which change nothing but aren't part of a stretch.
 pub fn Finder.add_block(
   edit self,
@@ -100,40 +100,40 @@ pub fn Finder.add_block(
   (span, lines) = (block.span(axis), block.line_count(axis))
   spec marked = breaks else changes
   spec var done = Int(span.start == 0)
-  marks.each_word(axis, span, steps => {
+  marks.each_word(axis, span, moves => {
     invariant if block.has_sizes_in_limits() {
       has_lengths(flat, old flat, marked, block, axis, done)
     }
 
     spec was = flat
     prove if block.has_sizes_in_limits() {
-      steps.first == done + 1 and steps.axis == axis and steps.are_in_one_word()
+      moves.first == done + 1 and moves.axis == axis and moves.are_in_one_word()
     }
 
-    (in_any, in_every) = changes.any_and_every(block, steps)
-    span.add_positions(u64(in_any) << steps.first, edit found.changes)
-    in_no_stretch = breaks?.any_and_every(block, steps).1 else in_every
-    span.add_positions(u64(in_no_stretch ^ steps.all_bits()) << steps.first, edit found.useless)
+    (in_any, in_every) = changes.any_and_every(block, moves)
+    span.add_positions(u64(in_any) << moves.first, edit found.changes)
+    in_no_stretch = breaks?.any_and_every(block, moves).1 else in_every
+    span.add_positions(u64(in_no_stretch ^ moves.all_bits()) << moves.first, edit found.useless)
     if breaks is some(with_holes) {
-      @add_steps(edit found, edit flat, block, steps, with_holes)
+      @add_moves(edit found, edit flat, block, moves, with_holes)
     } else if in_any == 0 {
-      found.useless_steps += lines * steps.count
-      flat.add_to_each(u32(steps.count))
-    } else if in_every != steps.all_bits() or flat.common() != 0 {
-      @add_steps(edit found, edit flat, block, steps, changes)
+      found.useless_moves += lines * moves.count
+      flat.add_to_each(u32(moves.count))
+    } else if in_every != moves.all_bits() or flat.common() != 0 {
+      @add_moves(edit found, edit flat, block, moves, changes)
     }
 
     proof if block.has_sizes_in_limits() {
       prove every line in 0..lines {
         u32.wrap(flat.get(line))
-          == u32.wrap(length_over(u32.wrap(was.get(line)), marked, block, steps, line, steps.count))
+          == u32.wrap(length_over(u32.wrap(was.get(line)), marked, block, moves, line, moves.count))
       } by {
-        shortcuts_hold(u32.wrap(was.get(line)), marked, block, steps, line)
+        shortcuts_hold(u32.wrap(was.get(line)), marked, block, moves, line)
       }
 
       prove every line in 0..lines {
         u32.wrap(flat.get(line)) == u32.wrap(
-          length_at((old flat).get(line), marked, block, axis, line, done + steps.count)
+          length_at((old flat).get(line), marked, block, axis, line, done + moves.count)
         )
       } by {
         carries_on(
@@ -141,14 +141,14 @@ pub fn Finder.add_block(
           u32.wrap(was.get(line)),
           marked,
           block,
-          steps,
+          moves,
           line,
-          steps.count,
+          moves.count,
         )
       }
     }
 
-    spec done += steps.count
+    spec done += moves.count
   })
 
   if span.is_last() and flat.common() != 0 {
@@ -181,38 +181,38 @@ simd fn add_at_top(edit tally: Tally, block: Block, axis: Axis, sizes: [u32]) {
   }
 }
 
-fn Finder.add_steps(
+fn Finder.add_moves(
   edit self,
   edit found: Stretches,
   edit packed: Packed,
   block: Block,
-  steps: Steps,
+  moves: WordMoves,
   breaks: Marks,
 ) {
-  claim every line in 0..block.lines(steps.axis) {
-    if block.has_sizes_in_limits() and steps.are_in_one_word() {
+  claim every line in 0..block.lines(moves.axis) {
+    if block.has_sizes_in_limits() and moves.are_in_one_word() {
       packed.get(line) == u32.wrap(
-        length_over(u32.wrap((old packed).get(line)), breaks, block, steps, line, steps.count)
+        length_over(u32.wrap((old packed).get(line)), breaks, block, moves, line, moves.count)
       )
     }
   }
 
-  (span, lines) = (block.span(steps.axis), block.line_count(steps.axis))
-  breaks.unmarked(block, steps, edit @same)
+  (span, lines) = (block.span(moves.axis), block.line_count(moves.axis))
+  breaks.unmarked(block, moves, edit @same)
   packed.unpack(edit @flat[..lines])
   (same, flat) = (@same[..lines], @flat[..lines])
-  ends = follow(same, flat, edit @next_flat[..lines], steps, u32(span.start + steps.first - 2))
+  ends = follow(same, flat, edit @next_flat[..lines], moves, u32(span.start + moves.first - 2))
   packed.pack(@next_flat[..lines])
   prove every line in 0..lines {
-    if block.has_sizes_in_limits() and steps.are_in_one_word() {
-      length_after(flat[line], same[line], steps.count)
-        == length_over(flat[line], breaks, block, steps, line, steps.count)
+    if block.has_sizes_in_limits() and moves.are_in_one_word() {
+      length_after(flat[line], same[line], moves.count)
+        == length_over(flat[line], breaks, block, moves, line, moves.count)
     }
   } by {
-    word_has_length(flat[line], same[line], breaks, block, steps, line)
+    word_has_length(flat[line], same[line], breaks, block, moves, line)
   }
 
-  found.useless_steps += ends.useless_steps
+  found.useless_moves += ends.useless_moves
   found.at_bottom.count += ends.at_bottom
   found.in_middle.count += ends.in_middle
 
@@ -221,34 +221,34 @@ fn Finder.add_steps(
     found.at_bottom,
     ends.longest_at_bottom,
     block,
-    steps,
+    moves,
     Int(ends.longest_at_bottom) - span.start + 1,
   )
-      or might_keep(found.in_middle, ends.longest_first_in_middle, block, steps, steps.first - 1)
-      or (ends.in_middle > 0 and might_keep_inner(found.in_middle, block, steps, same)) {
-    found.offer_examples(block, steps, same, flat, ends)
+      or might_keep(found.in_middle, ends.longest_first_in_middle, block, moves, moves.first - 1)
+      or (ends.in_middle > 0 and might_keep_inner(found.in_middle, block, moves, same)) {
+    found.offer_examples(block, moves, same, flat, ends)
   }
 }
 
 // Says whether a stretch of this size that ends at this index could become the example.
-fn might_keep(tally: Tally, size: Int, block: Block, steps: Steps, index: Int) -> Bool {
+fn might_keep(tally: Tally, size: Int, block: Block, moves: WordMoves, index: Int) -> Bool {
   size >= (tally.largest?.size else 1)
     and tally.would_keep(
-      Example { size, at: block.on_line(steps.axis, 0, index) },
-      block.span(steps.axis).stat,
+      Example { size, at: block.on_line(moves.axis, 0, index) },
+      block.span(moves.axis).stat,
     )
 }
 
-// The stretches that one word's steps put an end to. Only the first in each line is measured.
+// The stretches that one word's moves put an end to. Only the first in each line is measured.
 type Ends {
-  useless_steps: u32,
+  useless_moves: u32,
   at_bottom: u32,
   in_middle: u32,
   longest_at_bottom: u32,
   longest_first_in_middle: u32,
 }
 
-// A stretch's length after `count` more steps. `same` has a bit for each that changes nothing.
+// A stretch's length after `count` more moves. `same` has a bit for each that changes nothing.
 spec fn length_after(flat: Int, same: u32, count: Int) -> Int {
   if count <= 0 {
     flat
@@ -259,41 +259,41 @@ spec fn length_after(flat: Int, same: u32, count: Int) -> Int {
   }
 }
 
-// `steps_before` is how many steps of the range come before these.
+// `moves_before` is how many moves of the range come before these.
 simd fn follow(
   same: [u32],
   flat: [u32],
   edit next_flat: [u32],
-  steps: Steps,
-  steps_before: u32,
+  moves: WordMoves,
+  moves_before: u32,
 ) -> Ends {
   require flat.size == same.size, next_flat.size == same.size
   claim every k, word in same {
-    word > steps.all_bits() or next_flat[k] == u32.wrap(length_after(flat[k], word, steps.count))
+    word > moves.all_bits() or next_flat[k] == u32.wrap(length_after(flat[k], word, moves.count))
   }
 
   simd512.enable()
-  (all_bits, unused_bits) = (steps.all_bits(), u32(32 - steps.count))
-  var useless_steps: u32 = 0, ended: u32 = 0, at_bottom: u32 = 0
+  (all_bits, unused_bits) = (moves.all_bits(), u32(32 - moves.count))
+  var useless_moves: u32 = 0, ended: u32 = 0, at_bottom: u32 = 0
   var longest_at_bottom: u32 = 0, longest_first_in_middle: u32 = 0
   for k in 0..same.size {
     breaks = same[k] ^ all_bits
-    useless_steps +%= u32(same[k].count_ones())
+    useless_moves +%= u32(same[k].count_ones())
     ended +%= u32((((same[k] <<% 1) | min(flat[k], 1)) & breaks).count_ones())
 
     first = if breaks == 0 { 0 } else { flat[k] +% u32(breaks.trailing_zeros()) }
-    from_bottom = if flat[k] == steps_before { first } else { 0 }
+    from_bottom = if flat[k] == moves_before { first } else { 0 }
     at_bottom +%= min(from_bottom, 1)
     longest_at_bottom = max(longest_at_bottom, from_bottom)
     longest_first_in_middle = max(longest_first_in_middle, first ^ from_bottom)
 
     last = u32(breaks.leading_zeros()) -% unused_bits
     next_flat[k] = if breaks == 0 { last +% flat[k] } else { last }
-    proof if same[k] <= all_bits { leading_zeros_measure(flat[k], same[k], steps) }
+    proof if same[k] <= all_bits { leading_zeros_measure(flat[k], same[k], moves) }
   }
 
   Ends {
-    useless_steps,
+    useless_moves,
     at_bottom,
     in_middle: ended - at_bottom,
     longest_at_bottom,
@@ -302,21 +302,21 @@ simd fn follow(
 }
 
 // Says whether a stretch that lies within one of these words could become the example.
-fn might_keep_inner(tally: Tally, block: Block, steps: Steps, same: [u32]) -> Bool {
+fn might_keep_inner(tally: Tally, block: Block, moves: WordMoves, same: [u32]) -> Bool {
   kept = tally.largest else return true
-  if kept.size >= steps.count { return false }
+  if kept.size >= moves.count { return false }
 
   // One of the same size has to end sooner than the kept one, or as soon and with lower stats.
-  span = block.span(steps.axis)
-  level_with = kept.at.get(span.stat) - span.value(steps.first)
-  wins_tie = might_keep(tally, kept.size, block, steps, steps.first + level_with)
-  sooner = (level_with + Int(wins_tie)).clamp(0, steps.count)
-  has_stretch(same, steps, kept.size, u32((1 << sooner) - 1))
+  span = block.span(moves.axis)
+  level_with = kept.at.get(span.stat) - span.value(moves.first)
+  wins_tie = might_keep(tally, kept.size, block, moves, moves.first + level_with)
+  sooner = (level_with + Int(wins_tie)).clamp(0, moves.count)
+  has_stretch(same, moves, kept.size, u32((1 << sooner) - 1))
 }
 
-// Says whether any word ends a stretch that's longer than `size`, or that long with its last step
+// Says whether any word ends a stretch that's longer than `size`, or that long with its last move
 // among `sooner`.
-simd fn has_stretch(same: [u32], steps: Steps, size: Int, sooner: u32) -> Bool {
+simd fn has_stretch(same: [u32], moves: WordMoves, size: Int, sooner: u32) -> Bool {
   require 1 <= size < 32
 
   simd512.enable()
@@ -334,32 +334,32 @@ simd fn has_stretch(same: [u32], steps: Steps, size: Int, sooner: u32) -> Bool {
     found |= long & ~(word >> 1) & (sooner | (long <<% 1))
   }
 
-  found & (steps.all_bits() >> 1) != 0
+  found & (moves.all_bits() >> 1) != 0
 }
 
 fn Stretches.offer_examples(
   edit self,
   block: Block,
-  steps: Steps,
+  moves: WordMoves,
   same: [u32],
   flat: [u32],
   known: Ends,
 ) {
-  span = block.span(steps.axis)
+  span = block.span(moves.axis)
   for line, word in same {
-    breaks = word ^ steps.all_bits()
+    breaks = word ^ moves.all_bits()
     var ends = ((word <<% 1) | min(flat[line], 1)) & breaks
     while ends != 0 {
       bit = ends.trailing_zeros()
       ends &= ends - 1
       earlier = breaks & ((u32(1) << bit) - 1)
       size = if earlier == 0 { bit + flat[line] } else { bit - earlier.bit_width() }
-      index = steps.first + bit - 1
+      index = moves.first + bit - 1
       is_at_bottom = size == span.start + index - 1
       edit tally = if is_at_bottom { @at_bottom } else { @in_middle }
       longest = if is_at_bottom { known.longest_at_bottom } else { known.longest_first_in_middle }
       if size >= longest and not tally.has_better(size, span.value(index), span.stat) {
-        tally.offer(Example { size, at: block.on_line(steps.axis, line, index) }, span.stat)
+        tally.offer(Example { size, at: block.on_line(moves.axis, line, index) }, span.stat)
       }
     }
   }

@@ -15,7 +15,7 @@ import ./stretches { Finder }
 pub data Face { flat: Packed = Packed(), memory: Box<Memory>? = none }
 
 // `found` has a trend for each axis, and the rest is room to work in. `changes` has the block's
-// steps that change the outcome, and `breaks` those that leave a hole, if there are any.
+// moves that change the outcome, and `breaks` those that leave a hole, if there are any.
 pub type Worker {
   pub readonly found: Audit,
   machine: Machine,
@@ -134,7 +134,7 @@ fn Worker.compare_fully(edit self, program: Program, block: Block, edit trackers
   if edit @breaks is some(breaks) { breaks.add_all(@changes) }
 }
 
-// Marks the steps up to sheet `z`. Returns false if it has seen that none of them is backward.
+// Marks the moves up to sheet `z`. Returns false if it has seen that none of them is backward.
 simd fn Worker.mark(edit self, block: Block, z: Size) -> Bool {
   simd512.enable()
   has_holes = @sheet.has_holes() or @below.has_holes()

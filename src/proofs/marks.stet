@@ -43,14 +43,14 @@ spec fn has_y_marks(
   halves.size == before.size and every i, marks in halves {
     half = i / row_size - 2 * (z - 1)
     if 0 <= half < halves_done {
-      has_y_steps(marks, half, rows, i % row_size, sheet)
+      has_y_moves(marks, half, rows, i % row_size, sheet)
     } else {
       marks == before[i]
     }
   }
 }
 
-spec fn has_y_steps(marks: u16, half: Int, rows: Int, x: Int, sheet: [u16]) -> Bool {
+spec fn has_y_moves(marks: u16, half: Int, rows: Int, x: Int, sheet: [u16]) -> Bool {
   every bit in 0..half_bits {
     y = half * half_bits + bit + 1
     has_bit(marks, bit) == (y <= rows and damage_at(sheet, x, y) != damage_at(sheet, x, y - 1))
@@ -134,19 +134,19 @@ spec fn word_in(halves: [u16], index: Int, x: Int) -> u32 {
   )
 }
 
-spec fn Marks.word(self, block: Block, steps: Steps, line: Int) -> u32 {
-  if steps.axis is :x {
-    return @x.get(steps.first / word_bits * max_x_lines + line) else 0
+spec fn Marks.word(self, block: Block, moves: WordMoves, line: Int) -> u32 {
+  if moves.axis is :x {
+    return @x.get(moves.first / word_bits * max_x_lines + line) else 0
   }
 
   if block.x.size == 0 { return 0 }
-  word_in(if steps.axis is :y { @y } else { @z }, line / block.x.size, 1 + line % block.x.size)
+  word_in(if moves.axis is :y { @y } else { @z }, line / block.x.size, 1 + line % block.x.size)
 }
 
-spec fn Marks.unmarked_word(self, block: Block, steps: Steps, line: Int) -> u32 {
-  require steps.are_in_one_word()
+spec fn Marks.unmarked_word(self, block: Block, moves: WordMoves, line: Int) -> u32 {
+  require moves.are_in_one_word()
 
-  (~@word(block, steps, line) >> steps.first_bit()) & steps.all_bits()
+  (~@word(block, moves, line) >> moves.first_bit()) & moves.all_bits()
 }
 
 // Says whether `word` has every bit of `fewest`, and none that `most` lacks.
@@ -190,19 +190,19 @@ proof fn halves_are_between(
   claim is_between(fewest, joined(low, high), most) by bits
 }
 
-proof fn line_is_in_word(marks: Marks, block: Block, steps: Steps, line: Int, bit: Int) {
-  require block.has_sizes_in_limits(), steps.are_in_one_word(), 0 <= line, 0 <= bit < steps.count
+proof fn line_is_in_word(marks: Marks, block: Block, moves: WordMoves, line: Int, bit: Int) {
+  require block.has_sizes_in_limits(), moves.are_in_one_word(), 0 <= line, 0 <= bit < moves.count
 
-  claim marks.has_on_line(block, steps.axis, line, steps.first + bit)
-    == has_bit32(marks.word(block, steps, line), steps.first_bit() + bit)
+  claim marks.has_on_line(block, moves.axis, line, moves.first + bit)
+    == has_bit32(marks.word(block, moves, line), moves.first_bit() + bit)
   claim every word: u32 {
-    has_bit32((word >> steps.first_bit()) & steps.all_bits(), bit)
-      == has_bit32(word, steps.first_bit() + bit)
+    has_bit32((word >> moves.first_bit()) & moves.all_bits(), bit)
+      == has_bit32(word, moves.first_bit() + bit)
   }
 
   claim every fewest: u32 {
     every most: u32 {
-      (word, k) = (marks.word(block, steps, line), steps.first_bit() + bit)
+      (word, k) = (marks.word(block, moves, line), moves.first_bit() + bit)
       if is_between(fewest, word, most) {
         if has_bit32(word, k) { has_bit32(most, k) } else { not has_bit32(fewest, k) }
       }
@@ -212,12 +212,12 @@ proof fn line_is_in_word(marks: Marks, block: Block, steps: Steps, line: Int, bi
   prove line / block.y.size * block.y.size + line % block.y.size == line
 }
 
-proof fn unmarked_is_right(marks: Marks, block: Block, steps: Steps, line: Int) {
-  require block.has_sizes_in_limits(), steps.are_in_one_word(), 0 <= line
+proof fn unmarked_is_right(marks: Marks, block: Block, moves: WordMoves, line: Int) {
+  require block.has_sizes_in_limits(), moves.are_in_one_word(), 0 <= line
 
-  spec word = marks.unmarked_word(block, steps, line)
-  claim word <= steps.all_bits()
-  claim every bit in 0..steps.count {
-    has_bit32(word, bit) != marks.has_on_line(block, steps.axis, line, steps.first + bit)
+  spec word = marks.unmarked_word(block, moves, line)
+  claim word <= moves.all_bits()
+  claim every bit in 0..moves.count {
+    has_bit32(word, bit) != marks.has_on_line(block, moves.axis, line, moves.first + bit)
   }
 }
