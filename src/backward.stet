@@ -6,6 +6,7 @@ import cpu/simd512
 import ./expression { Stat }
 import ./blocks { Axis, Block, row_size }
 import ./formula { Range }
+import ./healing { Ceiling, ceiling_for, heals }
 import ./numbers { NumberType, Value }
 import ./packed { Packed }
 import ./sheet { Sheet, clean, hole }
@@ -73,7 +74,8 @@ type Point { score: u32, state: u32 }
 // lines have nothing but zeros here.
 type Line { lag: u32, held: Point }
 
-type Move { line: Line, formula_loss: u32, overflow_loss: u32, behind: u32 }
+// A loss is clean if neither of its combinations overflowed, whether or not they heal.
+type Move { line: Line, clean_loss: u32, overflow_loss: u32, behind: u32 }
 
 inline fn Line.move(self, lower: Point, higher: Point) -> Move {
   claim if lower.state == clean and higher.state == clean { result.overflow_loss == 0 }
@@ -83,7 +85,7 @@ inline fn Line.move(self, lower: Point, higher: Point) -> Move {
   state_before = if was_hole { @held.state } else { lower.state }
   after = if is_hole { before } else { higher.score }
   (loss, lag) = (max(before, after) -% after, max(before +% @lag, after) -% after)
-  formula_loss = if (state_before | higher.state) == clean { loss } else { 0 }
+  clean_loss = if (state_before | higher.state) == clean { loss } else { 0 }
   held = Point {
     score: if is_hole { before } else { 0 },
     state: if is_hole { state_before } else { clean },
@@ -91,8 +93,8 @@ inline fn Line.move(self, lower: Point, higher: Point) -> Move {
 
   Move {
     line: Line { lag, held },
-    formula_loss,
-    overflow_loss: loss ^ formula_loss,
+    clean_loss,
+    overflow_loss: loss ^ clean_loss,
     behind: if is_hole { 0 } else { min(lag, 1) },
   }
 }
@@ -128,7 +130,7 @@ pub proof fn moves_count_each_fall(line: Line, points: [Point], next: Point) {
 
   spec move = line.move(points[points.size - 1], next)
   claim move.line.remembers(points + [next])
-  claim (move.formula_loss, move.overflow_loss)
+  claim (move.clean_loss, move.overflow_loss)
     == if next.state != hole and last_damage(points) is some(last) and last.score > next.score {
       loss = u32(last.score - next.score)
       if last.state == clean and next.state == clean { (loss, u32(0)) } else { (u32(0), loss) }
@@ -145,20 +147,16 @@ pub proof fn moves_count_each_fall(line: Line, points: [Point], next: Point) {
 pub proof fn zeros_are_enough(first: Point, next: Point) {
   claim zeros().remembers([first])
   claim if first.state != hole and next.state != hole and first.score <= next.score {
-    zeros().move(first, next)
-      == Move { line: zeros(), formula_loss: 0, overflow_loss: 0, behind: 0 }
+    zeros().move(first, next) == Move { line: zeros(), clean_loss: 0, overflow_loss: 0, behind: 0 }
   }
 }
 
-// With an element of this bonus, a combination that doesn't overflow heals if its score is below
-// the limit.
-pub fn healing_limit(bonus: Value, number_type: NumberType) -> u32 {
-  if bonus < 0 { u32(1 - number_type.low) } else { 0 }
-}
-
-// Says whether a move that ends at this score lost something between two combinations that heal.
-inline fn is_healing(formula_loss: u32, score: u32, flip: u32, limit: u32) -> Bool {
-  (formula_loss != 0) & (max((score +% formula_loss) ^ flip, score ^ flip) < limit)
+// Says whether a move lost something between two combinations that heal. It ends at `score`, and
+// began at `score` plus the loss, even if there's a hole between them.
+inline fn is_healing(clean_loss: u32, score: u32, flip: u32, ceiling: Ceiling) -> Bool {
+  // Both scores are flipped, but the ceiling isn't. XORing them again undoes the flip.
+  (before, after) = ((score +% clean_loss) ^ flip, score ^ flip)
+  (clean_loss != 0) & (max(before, after) <= ceiling.score)
 }
 
 spec fn Point.damage(self, flip: u32, number_type: NumberType) -> Int {
@@ -176,8 +174,10 @@ pub proof fn only_healing_is_excused(
 ) {
   require points.size > 0, line.remembers(points), flip == 0 or flip == u32.max_value()
 
-  spec loss = line.move(points[points.size - 1], next).formula_loss
-  claim is_healing(loss, next.score, flip, healing_limit(bonus, number_type))
+  spec loss = line.move(points[points.size - 1], next).clean_loss
+  spec is_excused =
+    ceiling_for(bonus, number_type) is some(ceiling) and is_healing(loss, next.score, flip, ceiling)
+  claim is_excused
     == (last_damage(points) is some(last)
       and last.score > next.score
       and bonus < 0
@@ -185,6 +185,13 @@ pub proof fn only_healing_is_excused(
       and next.state == clean
       and last.damage(flip, number_type) <= 0
       and next.damage(flip, number_type) <= 0)
+
+  // That's the rule that a weapon's turn is held to.
+  claim is_excused
+    == (last_damage(points) is some(last)
+      and last.score > next.score
+      and heals(bonus, last.damage(flip, number_type), last.state != clean)
+      and heals(bonus, next.damage(flip, number_type), next.state != clean))
 }
 
 // The `Line`s that leave a block along one axis, if they aren't all zeros.
@@ -205,8 +212,9 @@ spec fn remembered(memory: Box<Memory>?, index: Int) -> Line {
   }
 }
 
-// Room for a sheet of losses of each kind.
-pub type Losses { by_formula: List<u32> = [], by_overflow: List<u32> = [] }
+// Room for a sheet of losses of each kind. The clean ones are counted either as healing or as the
+// formula's fault.
+pub type Losses { clean: List<u32> = [], overflowed: List<u32> = [] }
 
 pub fn Losses.new() -> Losses { Losses {} }
 
@@ -279,8 +287,8 @@ pub fn Tracker.save(self, edit memory: Box<Memory>?) {
   }
 }
 
-// Takes each move up to a lane of sheet `z`. `below` is sheet `z - 1`, and `limit` is the block's
-// `healing_limit`.
+// Takes each move up to a lane of sheet `z`. `below` is sheet `z - 1`. `ceiling` is none if the
+// block's element never heals.
 pub fn Tracker.add_sheet(
   edit self,
   edit found: Backward,
@@ -290,7 +298,7 @@ pub fn Tracker.add_sheet(
   sheet: Sheet,
   below: Sheet,
   may_fall: Bool,
-  limit: u32,
+  ceiling: Ceiling?,
 ) {
   spec expected = SheetMoves(old @axis, block, z, sheet, below)
   spec applies = expected.fit()
@@ -313,7 +321,7 @@ pub fn Tracker.add_sheet(
   }
 
   claim if applies {
-    found.healing == (old found).healing + (old self).count_healing(expected, limit)
+    found.healing == (old found).healing + (old self).count_healing(expected, ceiling)
   }
 
   claim if applies { @has_taken(old self, expected) }
@@ -329,8 +337,8 @@ pub fn Tracker.add_sheet(
       if @lags.is_empty() { nothing_to_remember(self, moves) }
     }
 
-    if limit == 0 or not may_lose {
-      tally.counts_nothing(@healing(moves, limit), block.x.size, block.y.size)
+    if ceiling is some(top) and not may_lose {
+      tally.counts_nothing(@healing(moves, top), block.x.size, block.y.size)
     }
   }
 
@@ -347,8 +355,8 @@ pub fn Tracker.add_sheet(
     return
   }
 
-  losses.by_formula.grow_to(block.sheet_size(), 0)
-  losses.by_overflow.grow_to(block.sheet_size(), 0)
+  losses.clean.grow_to(block.sheet_size(), 0)
+  losses.overflowed.grow_to(block.sheet_size(), 0)
   found.behind += match @axis {
     :x if has_holes => @walk_rows(edit losses, moves)
     :x => @scan_rows(edit losses, moves)
@@ -356,23 +364,23 @@ pub fn Tracker.add_sheet(
   }
 
   proof if applies {
-    tally.same_count(losses.by_formula, (old self).losses(moves, false), block.x.size, block.y.size)
-    tally.same_count(losses.by_overflow, (old self).losses(moves, true), block.x.size, block.y.size)
+    tally.same_count(losses.clean, (old self).losses(moves, false), block.x.size, block.y.size)
+    tally.same_count(losses.overflowed, (old self).losses(moves, true), block.x.size, block.y.size)
     if max(sheet.worst_state, below.worst_state) == clean {
-      clean_moves_lose_by_formula(old self, moves)
+      clean_moves_have_clean_losses(old self, moves)
     }
   }
 
-  if limit > 0 {
-    spec healing = (old self).healing(moves, limit)
-    prove if applies { moves.are_healing(healing, losses.by_formula, limit) }
+  if ceiling is some(top) {
+    spec marked = (old self).healing(moves, top)
+    prove if applies { moves.are_healing(marked, losses.clean, top) }
 
-    found.healing += moves.remove_healing(edit losses.by_formula, limit)
+    found.healing += moves.remove_healing(edit losses.clean, top)
   }
 
-  found.by_formula.add_losses(block, @axis, z, losses.by_formula)
+  found.by_formula.add_losses(block, @axis, z, losses.clean)
   if max(sheet.worst_state, below.worst_state) != clean {
-    found.by_overflow.add_losses(block, @axis, z, losses.by_overflow)
+    found.by_overflow.add_losses(block, @axis, z, losses.overflowed)
   }
 }
 
@@ -443,16 +451,16 @@ simd fn SheetMoves.has_fall(self) -> Bool {
 }
 
 // Sets each loss that's a case of healing to 0, and returns how many there were.
-simd fn SheetMoves.remove_healing(self, edit by_formula: [u32], limit: u32) -> u32 {
-  claim every healing: List<u32> {
-    if @fit() and @are_healing(healing, old by_formula, limit) {
-      result == count_own(healing, @block.x.size, @block.y.size)
-        and count_own(old by_formula, @block.x.size, @block.y.size)
-          == count_own(by_formula, @block.x.size, @block.y.size) + result
+simd fn SheetMoves.remove_healing(self, edit clean_losses: [u32], ceiling: Ceiling) -> u32 {
+  claim every marked: List<u32> {
+    if @fit() and @are_healing(marked, old clean_losses, ceiling) {
+      result == count_own(marked, @block.x.size, @block.y.size)
+        and count_own(old clean_losses, @block.x.size, @block.y.size)
+          == count_own(clean_losses, @block.x.size, @block.y.size) + result
     }
   } by {
-    if @fit() and @are_healing(healing, old by_formula, limit) {
-      tally.counts_add(old by_formula, by_formula, healing, @block.x.size, @block.y.size)
+    if @fit() and @are_healing(marked, old clean_losses, ceiling) {
+      tally.counts_add(old clean_losses, clean_losses, marked, @block.x.size, @block.y.size)
     }
   }
 
@@ -462,32 +470,33 @@ simd fn SheetMoves.remove_healing(self, edit by_formula: [u32], limit: u32) -> u
   for y in 0..@block.y.size {
     invariant every row in 1..=@block.y.size {
       every x in 0..row_size {
-        loss_at(by_formula, x, row)
-          == if row <= y and @heals(old by_formula, limit, x, row) {
+        loss_at(clean_losses, x, row)
+          == if row <= y and @heals(old clean_losses, ceiling, x, row) {
             0
           } else {
-            loss_at(old by_formula, x, row)
+            loss_at(old clean_losses, x, row)
           }
       }
     }
 
-    invariant every healing: List<u32> {
-      if @fit() and @are_healing(healing, old by_formula, limit) {
-        every x in 1..=@block.x.size { counts[x] == tally.count_in_column(healing, x, y) }
+    invariant every marked: List<u32> {
+      if @fit() and @are_healing(marked, old clean_losses, ceiling) {
+        every x in 1..=@block.x.size { counts[x] == tally.count_in_column(marked, x, y) }
       }
     }
 
     spec counts_were = counts
-    edit losses = blocks.row(edit by_formula, y + 1)
+    edit losses = blocks.row(edit clean_losses, y + 1)
     scores = blocks.row(@higher.scores, y)
     for k in 0..row_size {
-      heals = is_healing(losses[k], scores[k] ^ flip, flip, limit)
-      counts[k] +%= if heals { 1 } else { 0 }
-      losses[k] = if heals { 0 } else { losses[k] }
+      is_excused = is_healing(losses[k], scores[k] ^ flip, flip, ceiling)
+      counts[k] +%= if is_excused { 1 } else { 0 }
+      losses[k] = if is_excused { 0 } else { losses[k] }
     }
 
     prove every x in 0..row_size {
-      counts[x] == counts_were[x] +% (if @heals(old by_formula, limit, x, y + 1) { 1 } else { 0 })
+      counts[x]
+        == counts_were[x] +% (if @heals(old clean_losses, ceiling, x, y + 1) { 1 } else { 0 })
     }
   }
 
@@ -548,8 +557,8 @@ simd fn Tracker.cross_rows(edit self, edit losses: Losses, moves: SheetMoves) ->
     edit lags = blocks.row(edit @lags, index)
     edit held_scores = blocks.row(edit @held_scores, index)
     edit held_states = blocks.row(edit @held_states, index)
-    edit by_formula = blocks.row(edit losses.by_formula, y + 1)
-    edit by_overflow = blocks.row(edit losses.by_overflow, y + 1)
+    edit clean_losses = blocks.row(edit losses.clean, y + 1)
+    edit overflow_losses = blocks.row(edit losses.overflowed, y + 1)
     (before, states_before) = (blocks.row(moves.lower.scores, y), blocks.row(moves.lower.states, y))
     (after, states_after) = (blocks.row(moves.higher.scores, y), blocks.row(moves.higher.states, y))
     for k in 0..row_size {
@@ -564,8 +573,8 @@ simd fn Tracker.cross_rows(edit self, edit losses: Losses, moves: SheetMoves) ->
       lags[k] = move.line.lag
       held_scores[k] = move.line.held.score
       held_states[k] = move.line.held.state
-      by_formula[k] = move.formula_loss
-      by_overflow[k] = move.overflow_loss
+      clean_losses[k] = move.clean_loss
+      overflow_losses[k] = move.overflow_loss
       behind[k] +%= move.behind
     }
 
@@ -636,8 +645,8 @@ fn Tracker.walk_rows(edit self, edit losses: Losses, moves: SheetMoves) -> u32 {
       )
 
       line = move.line
-      losses.by_formula[row_size + k] = move.formula_loss
-      losses.by_overflow[row_size + k] = move.overflow_loss
+      losses.clean[row_size + k] = move.clean_loss
+      losses.overflowed[row_size + k] = move.overflow_loss
       behind += move.behind
     }
 
@@ -670,8 +679,8 @@ simd fn Tracker.scan_rows(edit self, edit losses: Losses, moves: SheetMoves) -> 
 
     spec behind_was = behind
     edit lag = @lags[(moves.z - 1) * moves.block.y.size + y]
-    edit by_formula = blocks.row(edit losses.by_formula, y + 1)
-    edit by_overflow = blocks.row(edit losses.by_overflow, y + 1)
+    edit clean_losses = blocks.row(edit losses.clean, y + 1)
+    edit overflow_losses = blocks.row(edit losses.overflowed, y + 1)
     (before, states_before) = (blocks.row(moves.lower.scores, y), blocks.row(moves.lower.states, y))
     (scores, states) = (blocks.row(moves.higher.scores, y), blocks.row(moves.higher.states, y))
     best_before = (scores[0] ^ flip) + lag
@@ -693,9 +702,9 @@ simd fn Tracker.scan_rows(edit self, edit losses: Losses, moves: SheetMoves) -> 
 
     for k in 0..row_size {
       loss = max(before[k] ^ flip, after[k]) -% after[k]
-      formula_loss = if (states_before[k] | states[k]) == clean { loss } else { 0 }
-      by_formula[k] = formula_loss
-      by_overflow[k] = loss ^ formula_loss
+      clean_loss = if (states_before[k] | states[k]) == clean { loss } else { 0 }
+      clean_losses[k] = clean_loss
+      overflow_losses[k] = loss ^ clean_loss
     }
 
     lag = best[row_size - 1] - after[row_size - 1]

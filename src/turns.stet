@@ -1,5 +1,6 @@
 // Compares an upgrade's turn with that of the weapon it replaces, and counts the cases.
 import ./formula { HitPoints, hits_to_defeat }
+import ./healing
 import ./numbers { Value }
 
 // The report gives them in this order.
@@ -9,7 +10,7 @@ pub type Class = better | same | resisted | worse | unknown
 // number of the element that it meets.
 pub data Turn { damage: Int, has_overflow: Bool = false, bonus: Value = 0 }
 
-fn Turn.heals(self) -> Bool { @bonus < 0 and @damage <= 0 and not @has_overflow }
+fn Turn.heals(self) -> Bool { healing.heals(@bonus, @damage, @has_overflow) }
 
 // `enemy` is a position in the formula's enemies.
 pub data Fight { enemy: Size, strength: Value, level: Value }

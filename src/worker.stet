@@ -4,6 +4,7 @@ import ./audit { Audit }
 import ./backward { Losses, Memory, Tracker }
 import ./blocks { Axis, Block, row_size }
 import ./formula { Range }
+import ./healing
 import ./machine { Machine }
 import ./marks { Marks }
 import ./packed { Packed }
@@ -104,7 +105,7 @@ fn Worker.compare_quickly(edit self, program: Program, block: Block) -> Bool {
 fn Worker.compare_fully(edit self, program: Program, block: Block, edit trackers: [Tracker]) {
   @changes.clear()
   @damage.grow_to(block.sheet_size(), 0)
-  healing_limit = backward.healing_limit(program.bonus(block.element), program.number_type)
+  ceiling = healing.ceiling_for(program.bonus(block.element), program.number_type)
   for z in 0..=block.z.size {
     @machine.run(block, z)
     swap(edit @sheet, edit @below)
@@ -126,7 +127,7 @@ fn Worker.compare_fully(edit self, program: Program, block: Block, edit trackers
         @sheet,
         @below,
         may_fall,
-        healing_limit,
+        ceiling,
       )
     }
   }

@@ -89,8 +89,8 @@ spec fn Tracker.keeps_others(self, before: Tracker, moves: SheetMoves) -> Bool {
 }
 
 spec fn Losses.has(self, move: Move, x: Int, y: Int) -> Bool {
-  @by_formula.get(y * row_size + x) == move.formula_loss
-    and @by_overflow.get(y * row_size + x) == move.overflow_loss
+  @clean.get(y * row_size + x) == move.clean_loss
+    and @overflowed.get(y * row_size + x) == move.overflow_loss
 }
 
 spec fn Losses.are_from(self, tracker: Tracker, moves: SheetMoves, rows: Int) -> Bool {
@@ -225,13 +225,13 @@ spec fn Tracker.losses(self, moves: SheetMoves, by_overflow: Bool) -> [u32] {
     every x in 0..row_size {
       move = @move_to(moves, x, y)
       is_set(result, x, y)
-        == ((if by_overflow { move.overflow_loss } else { move.formula_loss }) != 0)
+        == ((if by_overflow { move.overflow_loss } else { move.clean_loss }) != 0)
     }
   }
 
   range_list(0, blocks.max_sheet_size).map(k => {
     move = @move_to(moves, k % row_size, k / row_size)
-    if by_overflow { move.overflow_loss } else { move.formula_loss }
+    if by_overflow { move.overflow_loss } else { move.clean_loss }
   })
 }
 
@@ -240,35 +240,36 @@ spec fn Tracker.count_losses(self, moves: SheetMoves, by_overflow: Bool) -> Int 
 }
 
 // A sheet with a 1 for each move that's a case of healing.
-spec fn Tracker.healing(self, moves: SheetMoves, limit: u32) -> [u32] {
+spec fn Tracker.healing(self, moves: SheetMoves, ceiling: Ceiling) -> [u32] {
   opaque
 
   claim every y in 1..=32 {
-    every x in 0..row_size { is_set(result, x, y) == @heals(moves, limit, x, y) }
+    every x in 0..row_size { is_set(result, x, y) == @heals(moves, ceiling, x, y) }
   }
 
   range_list(0, blocks.max_sheet_size)
-    .map(k => if @heals(moves, limit, k % row_size, k / row_size) { u32(1) } else { 0 })
+    .map(k => if @heals(moves, ceiling, k % row_size, k / row_size) { u32(1) } else { 0 })
 }
 
-spec fn Tracker.heals(self, moves: SheetMoves, limit: u32, x: Int, y: Int) -> Bool {
-  is_healing(@move_to(moves, x, y).formula_loss, moves.to(x, y).score, moves.flip, limit)
+spec fn Tracker.heals(self, moves: SheetMoves, ceiling: Ceiling, x: Int, y: Int) -> Bool {
+  is_healing(@move_to(moves, x, y).clean_loss, moves.to(x, y).score, moves.flip, ceiling)
 }
 
-spec fn Tracker.count_healing(self, moves: SheetMoves, limit: u32) -> Int {
-  count_own(@healing(moves, limit), moves.block.x.size, moves.block.y.size)
+spec fn Tracker.count_healing(self, moves: SheetMoves, ceiling: Ceiling?) -> Int {
+  top = ceiling else return 0
+  count_own(@healing(moves, top), moves.block.x.size, moves.block.y.size)
 }
 
 spec fn loss_at(losses: [u32], x: Int, y: Int) -> u32 { losses.get(y * row_size + x) else 0 }
 
-spec fn SheetMoves.heals(self, losses: [u32], limit: u32, x: Int, y: Int) -> Bool {
-  is_healing(loss_at(losses, x, y), @to(x, y).score, @flip, limit)
+spec fn SheetMoves.heals(self, losses: [u32], ceiling: Ceiling, x: Int, y: Int) -> Bool {
+  is_healing(loss_at(losses, x, y), @to(x, y).score, @flip, ceiling)
 }
 
 // Says whether `marked` has just the losses that are cases of healing.
-spec fn SheetMoves.are_healing(self, marked: [u32], losses: [u32], limit: u32) -> Bool {
+spec fn SheetMoves.are_healing(self, marked: [u32], losses: [u32], ceiling: Ceiling) -> Bool {
   every y in 1..=@block.y.size {
-    every x in 1..=@block.x.size { is_set(marked, x, y) == @heals(losses, limit, x, y) }
+    every x in 1..=@block.x.size { is_set(marked, x, y) == @heals(losses, ceiling, x, y) }
   }
 }
 
@@ -307,7 +308,7 @@ proof fn no_fall_no_loss(tracker: Tracker, moves: SheetMoves) {
   tally.counts_nothing(tracker.losses(moves, true), moves.block.x.size, moves.block.y.size)
 }
 
-proof fn clean_moves_lose_by_formula(tracker: Tracker, moves: SheetMoves) {
+proof fn clean_moves_have_clean_losses(tracker: Tracker, moves: SheetMoves) {
   require moves.fit()
   require every y in 1..=moves.block.y.size {
     every x in 1..=moves.block.x.size {
