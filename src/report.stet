@@ -13,11 +13,11 @@ import ./worksheet
 
 const max_listed = 5
 
-// Returns the whole report, in pieces that are each printed as a line.
+// Returns the whole report, in pieces that are each printed with a line break after them.
 pub fn sections(
   formula: Formula,
   audit: Audit,
-  outsiders: [Outsider],
+  take outsiders: List<Outsider>,
   upgrades: [Upgrade],
   verdict: Verdict,
 ) -> List<Text> {
@@ -25,6 +25,9 @@ pub fn sections(
   for stat in Stat.all {
     if outsider_findings(outsiders, stat) is some(section) { all.push(section) }
   }
+
+  // The charts can use this memory, which is some megabytes if there are thousands of enemies.
+  drop(outsiders)
 
   if not upgrades.is_empty() { all.push(upgrade_findings(formula, upgrades)) }
   if not formula.enemies.is_empty() { all.push(chart.all(formula)) }
