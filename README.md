@@ -1,61 +1,81 @@
 # Damage Formula Auditor
 
-`damage` runs a role-playing game's damage formula over every combination of attack, defense, level
-and element in range, with SIMD on all cores. It compares each with the next step up, and reports:
+`damage` is a command for the designers of a role-playing game, who want to be sure that a stronger hero
+or a better sword never does less. You write the game's damage formula in a text file, with ranges for
+attack, defense and level. It works out every combination of those with each element, and compares each
+with the one just above it. Its report tells you:
 
-- **Overflows** and divisions by zero, under the step that caused them.
-- **Backward results:** less damage from more attack or level, or more damage from more defense.
-- **Useless upgrades:** stretches of a stat along which the damage stays the same.
-- **Weapon upgrades:** which does less than the weapon it replaces, and against which enemy.
-- **Charts** of how many hits each enemy takes.
+- which steps **overflow** or divide by zero.
+- where results go **backward**, with less damage from more attack or level, or more from more defense.
+- where upgrades are **useless**, because the damage stays the same along a stretch of a stat.
+- which **weapons** do less than the ones that they replace, and against which enemies.
+- how many **hits** each enemy takes, in a chart.
 
-Each backward result or overflow that it shows has its arithmetic written out, to check by hand. An
-enemy whose defense or levels leave the ranges gets an audit of its own, at every attack, at each level
-where it's met, and with each element that it names.
+## Auditing a formula
 
-## Running it
+This file is examples/first.txt. Past 20 attack, each point is meant to be worth a little less, but the
+designer has written 15 where 20 was needed.
+
+    numbers int16
+
+    power  = if attack <= 20 then attack * 3 else attack * 2 + 15
+    damage = min(max(power + level - defense, 1), 999)
+
+    range attack 1..30
+    range defense 0..5
+    range level 1..1
+
+Build the program, and audit the file:
 
     stet build -o tmp/damage
-    tmp/damage audit examples/sword.txt
-    tmp/damage work examples/sword.txt --attack 501 --defense 480 --level 48 --element resist
+    tmp/damage audit examples/first.txt
+
+The report finds the mistake, and writes out the arithmetic so that you can check it by hand:
+
+    Tried 180 combinations in int16: attack 1..30, defense 0..5, level 1..1.
+    Damage runs from 1 to 76.
+
+    OVERFLOWS
+      None.
+
+    BACKWARD RESULTS
+      One more attack gives less damage in 6 cases.
+        12 combinations give less damage than some lower attack does.
+        6 cases with no overflow, on reaching attack 21.
+        In the worst, damage goes from 61 to 58:
+          attack 20, defense 0, level 1
+            power   if 20 <= 20 then 20 * 3 else 20 * 2 + 15 = 60
+            damage  min(max(60 + 1 - 0, 1), 999) = 61
+          attack 21, defense 0, level 1
+            power   if 21 <= 20 then 21 * 3 else 21 * 2 + 15 = 57
+            damage  min(max(57 + 1 - 0, 1), 999) = 58
+      More defense never gives more damage.
+
+    USELESS UPGRADES
+      One more attack never leaves the damage the same.
+      One more defense does nothing in 2 of 150 cases.
+        1 stretch up to the top of the range. The longest stays at 1 damage:
+          attack 1, defense 3..5, level 1
+
+    FAILED: 6 backward results.
+
+Change the 15 to 20, and the audit passes. Useless upgrades never fail it, since any floor or cap makes
+some. To see the steps for a combination of your choice, use `work`. If the file has elements, name one
+too, as in `--element weak`.
+
+    tmp/damage work examples/first.txt --attack 21 --defense 5 --level 1
+
+That prints:
+
+    power   if 21 <= 20 then 21 * 3 else 21 * 2 + 15 = 57
+    damage  min(max(57 + 1 - 5, 1), 999) = 53
 
 `audit` exits with 1 if it finds an overflow, a division by zero, a backward result that isn't healing or
-a worse weapon upgrade, and otherwise with 0. `work` shows the steps for one combination. Both exit with 2
-for bad input. If any output can't be written, as on a full disk, they say so and exit with 101. A reader
-that closes the pipe early ends them quietly, with 141.
+a worse weapon upgrade, and otherwise with 0. Both commands exit with 2 for bad input. If any output can't
+be written, as on a full disk, they say so and exit with 101. A reader that closes the pipe early ends them
+quietly, with 141.
 
-The example has 200 million combinations. Here's part of its report:
-
-    One more attack gives less damage in 13,060 cases.
-      184,882 combinations give less damage than some lower attack does.
-      11,210 cases with no overflow, on reaching attack 501.
-      In the worst, damage goes from 9938 to 9275:
-        attack 500, defense 480, level 48, element resist
-          edge     if 500 <= 500 then 500 else 495 + (500 - 500) * 3 / 4 = 500
-          power    500 + (500 + 48) / 32 * (500 * 48 / 32) = 13250
-          ...
-
-## Speed
-
-examples/late_game.txt has 8 billion combinations. On four cores with AVX-512, expect 0.4 to 0.9 s and
-7 MB, or a little longer and 9 MB with a fall and some overflows. slow/load.sh times both. With only AVX2,
-expect nearly twice the time. It takes two or three times as long if `element` comes in an early step,
-since the elements share the steps before it, or if one of the eight elements heals. If most combinations
-overflow, expect 4 to 9 s, and if they all divide by zero, 12 to 30 s.
-
-Memory grows in two ways. It takes from nothing to about 16 bytes for each combination of an element and
-the two shorter ranges. And to list where the damage changes, stays or falls, each core at work keeps up
-to four bits for each value of each range, and so does their total. That only shows on a huge range:
-`damage = attack` takes 100 MB for 400 million attacks, and 1 GB for all of int32. With useless upgrades
-or falls along the range, or on several cores, it takes a few times that.
-
-One long range beside two of under four values runs on a single core. In an enemy's own audit, its levels
-cost what a range does: all of int32, with two attacks, took 28 s and 1.6 GB.
-
-100 upgrades, 200 enemies, 100 strengths and 99 levels add about 2 s to late_game.txt's audit, and
-slow/load.sh times them too. Much longer steps take more: with 45 divisions in all, and overflows nearly
-everywhere, they added 12 s. Each pair of an upgrade and an enemy runs on one core, and keeps about 100
-bytes.
+For a fuller example, try examples/sword.txt, which has elements, enemies and 200 million combinations.
 
 ## Writing a formula
 
@@ -117,9 +137,10 @@ An enemy's own audit does the same, and leaves out a stat whose cases are all of
 `7..7`. The enemy's chart, its cases in weapon upgrades and any audit of its own use just those levels.
 An enemy without it is met along the whole level range. The main audit always tries the whole range.
 
-The levels only have to fit the game's type, so a bonus boss may come after the level range. If its
-defense is in range, its own audit is only shown when something goes wrong, under ENEMIES OUTSIDE THE
-LEVEL RANGE.
+The levels only have to fit the game's type, so a bonus boss may come after the level range. An enemy whose
+defense or levels leave the ranges gets an audit of its own, at every attack, at each level where it's met,
+and with each element that it names. If its defense is in range, that audit is only shown when something
+goes wrong, under ENEMIES OUTSIDE THE LEVEL RANGE.
 
 Useless upgrades are only looked for within the ranges. So the report counts the enemies whose defense or
 levels leave them, whether or not their own audits are shown:
@@ -128,10 +149,26 @@ levels leave them, whether or not their own audits are shown:
 
 ## Comparing weapons
 
-    range strength 5..60
-    weapon "Iron Sword" attack 20
-    weapon "Twin Flames" attack 14 strikes 2 kind fire from "Iron Sword"
-    enemy "Yeti" hp 900 defense 30 element neutral against fire weak
+This file is examples/weapons.txt:
+
+    numbers int32
+
+    damage = max(attack * 2 + level - defense, 1) * element / 100
+
+    range attack 1..40
+    range defense 0..50
+    range level 1..2
+    range strength 5..7
+
+    element neutral 100
+    element weak 200
+
+    weapon "Flame Sword" attack 18 kind fire
+    weapon "Iron Sword" attack 20 from "Flame Sword"
+    weapon "Twin Blades" attack 14 strikes 2 from "Iron Sword"
+
+    enemy "Yeti" hp 100 defense 4 element neutral against fire weak
+    enemy "Golem" hp 100 defense 30 element neutral
 
 Weapons go anywhere after `numbers`, and their names can't repeat. `strikes` (1 to 99, or 1 if it's left
 out), `kind` and `from` are optional, in that order. `from` makes it an upgrade of a weapon above, which
@@ -154,20 +191,28 @@ enemy is met. A turn's damage is the formula's damage times the strikes.
 | `unknown` | Either weapon divides by zero. |
 
 The report gives those counts, how many cases take fewer turns or more to defeat the enemy, and the
-enemies with the most resisted or worse cases. The worst case is worked for both weapons:
+enemies with the most resisted or worse cases. The worst case is worked for both weapons. Here's that
+part of the report on the file above:
 
-    Iron Sword to Twin Blades, 12 cases: 8 better, 1 same, 3 worse.
-      Fewer turns in 3, more in 1.
-      Worse against Golem (3).
-      In the worst, against Golem at strength 5, a turn's damage goes from 21 to 18:
-        Iron Sword, 1 strike: attack 25, defense 30, level 1
-          damage  max(25 * 2 + 1 - 30, 1) = 21
-        Twin Blades, 2 strikes: attack 19, defense 30, level 1
-          damage  max(19 * 2 + 1 - 30, 1) = 9
+    WEAPON UPGRADES
+      Flame Sword to Iron Sword, 12 cases: 6 better, 6 resisted.
+        Fewer turns in 5, more in 3.
+        Resisted by Yeti (6).
+      Iron Sword to Twin Blades, 12 cases: 8 better, 1 same, 3 worse.
+        Fewer turns in 3, more in 1.
+        Worse against Golem (3).
+        In the worst, against Golem at strength 5, a turn's damage goes from 21 to 18:
+          Iron Sword, 1 strike: attack 25, defense 30, level 1, element neutral
+            damage  max(25 * 2 + 1 - 30, 1) * 100 / 100 = 21
+          Twin Blades, 2 strikes: attack 19, defense 30, level 1, element neutral
+            damage  max(19 * 2 + 1 - 30, 1) * 100 / 100 = 9
+
+`resisted` also covers losing a weakness. This Yeti resists nothing, but it's weak to fire. The Iron Sword
+only does less to it by giving up that bonus, so those cases don't fail the audit.
 
 ## What a pass doesn't tell you
 
-An audit can pass with any of these in your file, so look for them yourself.
+A pass leaves these things unchecked, so look at them yourself.
 
 - **A weapon is only compared with the one that it replaces.** If Steel replaces Flame, and Flame replaces
   Iron, then Steel may do less than Iron without any case being worse.
@@ -181,96 +226,94 @@ An audit can pass with any of these in your file, so look for them yourself.
 - **Negative damage alone passes,** since an element may heal. The report's second line gives the lowest
   damage.
 
-## How sure it is
+## What's proved, and what's only tested
 
-No proof covers a whole audit. The program cuts the ranges into small blocks of combinations, and most of
-the work on a block is proved, for every formula. But these are only tested, and the rules below depend on
-them:
-- Reading your file as you meant it, or refusing it at the right line.
-- Visiting every combination once and in order, giving each proved piece the right numbers, and adding up
-  what the cores found.
-- Wording the report, and the exit code.
+No proof covers a whole audit. Most of the arithmetic, and the rules for counting backward results, classing
+upgrades and reaching the verdict, are proved piece by piece, for every formula. Reading your file, visiting
+every combination, handing each piece the right numbers, adding up the results, wording the report and
+choosing the exit code are only tested, and everything below depends on them. Nor is it proved that the
+program finishes, or that it won't crash.
 
-Nor is it proved that the program finishes, or that it won't stop with a panic.
+- **Damage.** The plain arithmetic behind `work`, the examples and the charts is proved to round and wrap
+  rightly, and to name the step that first overflows or that divides by zero. The audit uses faster SIMD
+  operations, which are proved to give the same damage and name the same step. But two of its ways of
+  dividing are only tested, and so is running the operations in order and passing their results on.
+- **Backward results.** Given the damages, it's proved that each counts once, and that it counts as healing
+  just if both of its combinations heal. The choice to use a quicker comparison is only partly proved.
+- **Useless upgrades** are mostly just tested, including all of their counts.
+- **Weapons.** It's proved that each enemy has the right number of cases, all at levels where it's met, and
+  that a case gets the right class, given its turns. Working out those turns, that no case repeats, and the
+  totals for fewer and more turns are only tested.
+- **Enemies.** It's proved that every weapon's attack, and every enemy's defense and levels, are in the ranges
+  of some audit, and that each number of hits in a chart is right. Running an enemy's own audit, and choosing
+  a chart's rows, columns and `!` marks, are only tested.
+- **The verdict.** It's proved that an audit passes just if it counted no overflow, division by zero, worse
+  case or backward result other than healing, in the ranges or against any enemy. It's also proved that it
+  only exits with 0 or 1 after being told that none of its output was lost.
+- **Your file.** If it's accepted, it's proved that each kind is named by both a weapon and an enemy, and that
+  the numbers in its steps, elements, levels and ranges of attack and defense fit the game's type.
 
-**The damage and the overflows**
-- **The plain version's arithmetic is right.** That's the version that works one combination at a time,
-  for `work`, the examples and the charts. Its rounding and wrapping are proved, and so is the step that it
-  names for the first overflow or a division by zero.
-- **The SIMD damage is exactly the plain version's.** It's proved that the operations chosen for a block
-  give that damage (`matches_plain`), and that each is done rightly, apart from two ways of dividing. Those
-  two (`divide_small` and `divide_large`) are only tested. So is running the operations in order, and
-  passing their results on.
-- **No overflow or division by zero is missed, and each names its step.** It's proved that a block only
-  skips its checks if nothing in it goes wrong (`quick_blocks_are_safe`). With the same gaps as for the
-  damage, it's proved that SIMD names the plain version's step, and that a combination counts once there.
-  Only a combination's first overflow is counted.
+Each example is also worked again with the plain arithmetic before it's printed, and the program stops if the
+two disagree. A stretch is tried at every value, or at 100,000 spread evenly if there are more. The counts
+aren't worked again. Whatever this section doesn't call proved is only tested, such as whether an example is
+the first, worst or longest of its kind.
 
-**Backward results and useless upgrades**
-- **Every backward result is counted once.** It's proved that the blocks cover each range once. Given the
-  damages, it's proved that each backward result counts once, rightly with or without an overflow, even
-  across a division by zero. So does each combination that's backward from any lower value. Most blocks
-  only need a quick comparison in 16 bits. That's proved too, but the choice to use it is only partly proved.
-- **Only healing is left out of the verdict.** Given the damages and the element's number, it's proved that a
-  backward result counts as healing just if both of its combinations heal. So a fall from above 0 never does.
-- **A stretch is only called useless if the damage is the same all along it.** This is mostly tested,
-  including every count of stretches and useless upgrades. Two pieces are proved: the quick comparison marks
-  just where the damage changes, and a stretch keeps its true length from one block to the next.
+## Speed
 
-**Weapons and enemies**
-- **An upgrade is compared once for each enemy, strength and level at which that enemy is met.** It's
-  proved that each enemy has the right number of cases, and that none names another level. That the cases
-  are all different is only tested.
-- **Each case is classed as the table above says.** Given each turn's damage and element, and whether it
-  went wrong, the class is proved. So is whether it takes fewer turns or more, and that it counts once in
-  its class's total. Working each turn with the right stats, element and strikes is only tested, and so are
-  the totals for fewer and more turns.
-- **Any overflow or division by zero that a weapon or a chart meets is reported.** It's proved that every
-  weapon stays in the attack range, and that each enemy's defense and levels are in some audit's ranges. The
-  ranges made for an enemy's own audit are proved to have every attack, just its defense and levels, and
-  each element that a weapon can meet there. Running that audit, and showing what it finds, are only tested.
-- **A chart shows the fewest hits that defeat the enemy.** Each cell's hits are proved, at the enemy's own
-  defense and element, and so is whether it overflows. Choosing the rows and columns, and marking `!`, are
-  only tested.
+examples/late_game.txt has 8 billion combinations. On four cores with AVX-512, expect 0.4 to 0.9 s and
+7 MB, or a little longer and 9 MB with a fall and some overflows. slow/load.sh times both. With only AVX2,
+expect nearly twice the time. It takes two or three times as long if `element` comes in an early step,
+since the elements share the steps before it, or if one of the eight elements heals. If most combinations
+overflow, expect 4 to 9 s, and if they all divide by zero, 12 to 30 s.
 
-**The verdict and the file**
-- **An audit passes just if it counted no overflow, division by zero, backward result or worse case,**
-  healing aside. That's proved of the list of problems that decides the verdict, and includes the enemies'
-  own audits.
-- **An audit that exits with 0 or 1 has written its whole report.** It's proved that it only gives those
-  codes if, after its last print, the runtime says that no output was lost.
-- **Each kind in an accepted file is named by both a weapon and an enemy.** That's proved.
-- **The numbers in an accepted file fit the game's type.** That's proved for the steps, the elements, the
-  enemies' levels and the ranges of attack, defense and level. The proof leaves out strength, a weapon's
-  attack and an enemy's defense.
+Memory grows in two ways. It takes from nothing to about 16 bytes for each combination of an element and
+the two shorter ranges. And to list where the damage changes, stays or falls, each core at work keeps up
+to four bits for each value of each range, and so does their total. That only shows on a huge range:
+`damage = attack` takes 100 MB for 400 million attacks, and 1 GB for all of int32. With useless upgrades
+or falls along the range, or on several cores, it takes a few times that.
 
-**Checked on every run.** The plain version works each example again before it's printed, and the program
-stops if they disagree. For a stretch it tries every value, or 100,000 spread evenly if there are more. The
-counts aren't worked again.
+One long range beside two of under four values runs on a single core. In an enemy's own audit, its levels
+cost what a range does: all of int32, with two attacks, took 28 s and 1.6 GB.
 
-**Also only tested.** That an example is the first, worst or longest of its kind, the lists of places and
-enemies, the range of the damage, and that a worked line reads back as a step. So are the count of enemies
-outside the ranges, and the limit on an audit's combinations.
-
-The tests compare SIMD with the plain version on made-up formulas, and whole audits with a slow model.
-test/by_hand.py works out every finding in exact fractions, for ranges of up to 4,100 values, and compares
-the built program's, on the real instructions and all cores. test/late_game.sh checks the findings for 8
-billion combinations, and test/many_weapons.sh those for 198 million cases of upgrades. test/lost_output.py
-tries a full disk, a report that's cut short, a slow reader and a closed pipe.
+100 upgrades, 200 enemies, 100 strengths and 99 levels add about 2 s to late_game.txt's audit, and
+slow/load.sh times them too. Much longer steps take more: with 45 divisions in all, and overflows nearly
+everywhere, they added 12 s. Each pair of an upgrade and an enemy runs on one core, and keeps about 100
+bytes.
 
 ## The code
 
-typing, formula and expression read the file. plain defines what it means, with the arithmetic in
-numbers. program compiles it. blocks cuts up the ranges, audit goes through the blocks, and wavefront
-shares them among the cores, each of which has a worker.
+main is the command. formula has the data model, and its parts in src/formula/ read a file: reader takes a
+line at a time, with typing and expression, and checks refuses what's wrong with the file as a whole. plain
+defines what a formula means, with the arithmetic in numbers, and program compiles it. blocks cuts the ranges
+into small blocks of combinations, audit goes through the blocks, and wavefront shares them among the cores,
+each of which has a worker.
 
 For each block, plan chooses instructions, using bounds, and layout places their results. machine runs
 them on the SIMD kernels in rows and scale, a sheet at a time. marks compares each combination with the
 three below it. faults, backward and stretches keep tallies of what's found, and packed holds what one
-block hands to the next. report, worksheet and chart write the results.
+block hands to the next.
 
-upgrades runs the same machine for each weapon and enemy, and turns classes and counts the cases.
+upgrades runs the same machine for each weapon and enemy, and turns classes and counts the cases. healing has
+the rule that turns and backward share. verdict decides whether the audit passes. report words the sections
+and puts them in order, with worksheet and chart, and has recheck work each example again.
+
+In the code, a *step* is a line of the formula, a *move* is from one value of a stat to the next, and a *turn*
+is all of a weapon's strikes.
 
 meaning, traces and execution never run. They define, for the claims, what a formula, a program's nodes
 and a plan's instructions come to. A module's lemmas are in src/proofs/, and proofs/found/ has the
-prover's longer searches.
+prover's longer searches. `stet prove --list-claims` prints every claim. The two that are only tested are on
+`divide_small` and `divide_large`, in rows.
+
+A module's tests are beside it. They compare SIMD with the plain version, and whole audits with a slow model,
+on files that samples.tests makes up. src/scenes/ tests the whole command, with a file for each subject and
+the helpers in main.tests. The scripts in test/ try the built program:
+
+- by_hand.py works out every finding in exact fractions, for ranges of up to 4,100 values, and compares the
+  program's, on the real instructions and all cores.
+- large.sh and late_game.sh check the findings for 5 and 8 billion combinations, and many_weapons.sh checks
+  those for 198 million cases of upgrades.
+- exit_codes.sh tries `work`, a missing file and `--help`. lost_output.py tries a full disk, a report that's
+  cut short, a slow reader and a closed pipe.
+
+Before you commit, run `stet prove --thorough` and `stet test --thorough --scripts`.
