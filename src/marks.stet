@@ -439,8 +439,6 @@ pub simd fn Marks.unmarked(self, block: Block, moves: WordMoves, edit words: [u3
   // Lane 0 isn't the block's own. It goes to the end, where the next row overwrites it.
   halves = @halves(block, moves.axis)
   for index in 0..halves.size / (2 * row_size) {
-    invariant index * block.x.size <= words.size or not block.has_sizes_in_limits()
-
     (low, high) = (blocks.row(halves, 2 * index), blocks.row(halves, 2 * index + 1))
     var row = [u32(0); row_size]
     for k in 0..row_size { row[k] = (~joined(low[k], high[k]) >> shift) & all_bits }

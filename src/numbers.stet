@@ -97,7 +97,6 @@ pub proof fn near_fraction_is_exact(n: Int, over: Int, near: Int, one: Int) {
   claim near >= 0 and near / one == n / over
 
   q = n / over
-  mul_monotonic(q * over, n, one)
 
   // n / over is at least 1 / over short of the next whole number, so the error can't reach that.
   mul_monotonic(n + 1, (q + 1) * over, one)

@@ -276,7 +276,6 @@ inline fn guess(a: i32, b: i32, reciprocal_bits: i32, rounding: Rounding) -> i32
   right_or_one_more = small_lane(F32(biased).mul_add(F32.from_bits(u32.wrap(reciprocal_bits)), 0.5))
   proof if is_guessable(a, b) and reciprocal_bits == reciprocal_of(b) {
     guess_is_close(biased, b)
-    prove biased / b <= right_or_one_more <= biased / b + 1
 
     // So the remainder fits a lane, and is negative just if the guess is one too many.
     prove -b <= biased - right_or_one_more * b < b

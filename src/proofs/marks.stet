@@ -120,7 +120,6 @@ proof fn marks_are_changes(
       }
     }
   } by {
-    prove not before.has(block, :z, x, y, z)
     adds_bit(before.z[(2 * (y - 1) + (z - 1) / half_bits) * row_size + x], (z - 1) % half_bits)
   }
 }

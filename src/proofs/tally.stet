@@ -11,18 +11,9 @@ proof fn ones_count_row(bits: u64, sizes: [u32], lanes: Int, y: Int) {
 
   claim bits.count_ones() == count_in_row(sizes, lanes, y)
 
-  if lanes == 0 {} else {
-    takes_one_bit(bits, lanes)
+  if lanes != 0 {
     ones_count_row(bits & ~(u64(1) << lanes), sizes, lanes - 1, y)
   }
-}
-
-proof fn takes_one_bit(bits: u64, at: Int) {
-  require 0 <= at < 64
-
-  spec rest = bits & ~(u64(1) << at)
-  claim bits.count_ones() == rest.count_ones() + Int(has_bit(bits, at))
-  claim every k in 0..64 { has_bit(rest, k) == (k != at and has_bit(bits, k)) }
 }
 
 pub spec fn count_in_column(sizes: [u32], x: Int, rows: Int) -> Int {
